@@ -1,4 +1,5 @@
 // A recipe: its ingredients, its mixing stages, and how much of each ingredient goes into each.
+import ./bowls { Bowl, Portion, Step }
 
 pub type IngredientId = distinct Int
 pub type StageId = distinct Int
@@ -46,4 +47,89 @@ pub fn Recipe.tenths(self, slot: Slot) -> Tenths { @amounts.get(slot)?.tenths el
 // A total is never stored, so it can't disagree with its cells.
 pub fn Recipe.total(self, ingredient: IngredientId) -> Int {
   @stages.sum(stage => @tenths(:cell(ingredient, stage.id)))
+}
+
+pub fn Recipe.nanograms(self, slot: Slot) -> Nanograms { @amounts.get(slot)?.nanograms else 0 }
+
+pub fn Recipe.dough(self) -> StageId { @stages[@stages.size - 1].id }
+
+pub fn Recipe.position(self, stage: StageId) -> Size {
+  @stages.find_where(each => each.id == stage) else panic("the recipe has that stage")
+}
+
+// Something that can be followed from the bowl that it's weighed into, through to the dough.
+pub type Part = flour | water | ingredient(IngredientId)
+
+pub fn Ingredient.share_of(self, part: Part) -> PerThousand {
+  match part {
+    :flour => @flour
+    :water => @water
+    :ingredient(id) => if id == @id { 1000 } else { 0 }
+  }
+}
+
+// The nanograms of a part in the ingredients that are weighed straight into a stage.
+fn Recipe.part_added(self, part: Part, stage: StageId) -> Int {
+  @ingredients.sum(
+    each => Int(i128(@nanograms(:cell(each.id, stage))) * each.share_of(part) / 1000)
+  )
+}
+
+fn Recipe.step(self, stage: Stage, added: Portion, kept: Int) -> Step {
+  Step { added, kept, into: if stage.into is some(later) { @position(later) } else { 0 } }
+}
+
+fn Recipe.steps(self, part: Part) -> List<Step> {
+  @stages.map(stage => {
+    weight = @ingredients.sum(each => @nanograms(:cell(each.id, stage.id)))
+    @step(stage, Portion { weight, part: @part_added(part, stage.id) }, @nanograms(:kept(stage.id)))
+  })
+}
+
+// A bowl for each stage, in nanograms.
+pub fn Recipe.follow(self, part: Part) -> List<Bowl> {
+  claim result.size == @stages.size
+
+  // **Counted once.** The flour in the ingredients is either in the dough or kept back, and the
+  // same goes for any other part.
+  claim result[@stages.size - 1].mixed.part + result[..@stages.size - 1].sum(bowl => bowl.kept.part)
+    == @stages.sum(stage => @part_added(part, stage.id))
+
+  bowls.pour(@steps(part))
+}
+
+// The nanograms of a part that are mixed in a stage, including what earlier stages bring to it.
+pub fn Recipe.part_in(self, part: Part, stage: StageId) -> Int {
+  @follow(part)[@position(stage)].mixed.part
+}
+
+// The nanograms of the dough's flour that have been through a stage.
+pub fn Recipe.flour_through(self, stage: StageId) -> Int {
+  var steps = @steps(:flour)
+  for edit step in steps { step.added.part = 0 }
+  steps[@position(stage)].added.part = @part_in(:flour, stage)
+  bowls.pour(steps)[steps.size - 1].mixed.part
+}
+
+// What a stage weighs before any is kept back, in nanograms.
+pub fn Recipe.exact_weight(self, stage: StageId) -> Int {
+  @follow(:flour)[@position(stage)].mixed.weight
+}
+
+// The same in tenths of a gram, as the sum of the rounded weights that go into it.
+pub fn Recipe.weight(self, stage: StageId) -> Int {
+  steps = @stages.map(each => {
+    weight = @ingredients.sum(ingredient => @tenths(:cell(ingredient.id, each.id)))
+    @step(each, Portion { weight, part: 0 }, @tenths(:kept(each.id)))
+  })
+
+  bowls.pour(steps)[@position(stage)].mixed.weight
+}
+
+// The tenths of a gram that go on from a stage, once some has been kept back.
+pub fn Recipe.passed_on(self, stage: StageId) -> Int { @weight(stage) - @tenths(:kept(stage)) }
+
+// The stages that go straight into this one.
+pub fn Recipe.feeders(self, stage: StageId) -> List<Stage> {
+  @stages.filter(each => each.into == some(stage))
 }

@@ -1,0 +1,60 @@
+// Follows a recipe from bowl to bowl, to find out how much of something ends up in the dough. All
+// the figures on the screen come from here, so this is where flour is counted once.
+
+// A weight, and the part of it that's being followed, such as its flour.
+pub data Portion { weight: Int, part: Int }
+
+// What happens in one stage: `added` is weighed into it, and `kept` is taken out of it. The rest
+// goes into the stage at position `into`, or is baked if this is the last.
+pub data Step { added: Portion, kept: Int, into: Size }
+
+// Everything that's mixed in a stage, and how much of that is kept back.
+pub data Bowl { mixed: Portion, kept: Portion }
+
+// What's kept back is a fair sample of the bowl.
+fn sample(mixed: Portion, weight: Int) -> Portion {
+  claim result.weight == weight
+  claim if 0 <= weight <= mixed.weight and mixed.part >= 0 { 0 <= result.part <= mixed.part }
+  claim if mixed.weight > 0 {
+    -mixed.weight < mixed.part * weight - result.part * mixed.weight < mixed.weight
+  }
+
+  if mixed.weight <= 0 { return Portion { weight, part: 0 } }
+  Portion { weight, part: Int(i128(mixed.part) * weight / mixed.weight) }
+}
+
+pub fn pour(steps: [Step]) -> List<Bowl> {
+  require steps.size > 0
+  require every at in 0..steps.size - 1 { at < steps[at].into < steps.size }
+
+  claim result.size == steps.size
+
+  // **Counted once.** Whatever is weighed in is either in the last bowl or kept back before it.
+  claim result[steps.size - 1].mixed.part + result[..steps.size - 1].sum(bowl => bowl.kept.part)
+    == steps.sum(step => step.added.part)
+  claim result[steps.size - 1].mixed.weight + steps[..steps.size - 1].sum(step => step.kept)
+    == steps.sum(step => step.added.weight)
+
+  var waiting = steps.map(step => step.added), bowls = List<Bowl>()
+  last = steps.size - 1
+  for at in 0..last {
+    invariant bowls.size == at and waiting.size == steps.size
+    invariant waiting[at..].sum(mixed => mixed.part) + bowls.sum(bowl => bowl.kept.part)
+      == steps.sum(step => step.added.part)
+    invariant waiting[at..].sum(mixed => mixed.weight) + steps[..at].sum(step => step.kept)
+      == steps.sum(step => step.added.weight)
+
+    mixed = waiting[at]
+    kept = sample(mixed, steps[at].kept)
+    into = steps[at].into
+    waiting[into] = Portion {
+      weight: waiting[into].weight + (mixed.weight - kept.weight),
+      part: waiting[into].part + (mixed.part - kept.part),
+    }
+
+    bowls.push(Bowl { mixed, kept })
+  }
+
+  bowls.push(Bowl { mixed: waiting[last], kept: Portion { weight: 0, part: 0 } })
+  bowls
+}
