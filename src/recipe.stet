@@ -57,6 +57,12 @@ pub fn Recipe.position(self, stage: StageId) -> Size {
   @stages.find_where(each => each.id == stage) else panic("the recipe has that stage")
 }
 
+pub fn Recipe.stage(self, id: StageId) -> read Stage { @stages[@position(id)] }
+
+pub fn Recipe.ingredient(self, id: IngredientId) -> read Ingredient {
+  @ingredients.first_where(each => each.id == id) else panic("the recipe has that ingredient")
+}
+
 // Something that can be followed from the bowl that it's weighed into, through to the dough.
 pub type Part = flour | water | ingredient(IngredientId)
 

@@ -16,7 +16,12 @@ fn draw_table(edit frame: Frame, app: App) {
   for y, row in grid.layout(app.recipe) {
     for x, spot in row {
       text = spot.text(app.recipe)
-      frame.put(x * 14, y, if x == 0 { text } else { text.pad_start(13) }, Style {})
+      frame.put(
+        if x == 0 { 0 } else { x * 12 + 2 },
+        y,
+        if x == 0 { text } else { text.pad_start(12) },
+        Style {},
+      )
     }
   }
 }
