@@ -1,0 +1,106 @@
+// The grams of things in a recipe, as the solver needs them. A *point* gives the grams in each of
+// the recipe's slots, and a *form* says how much a measure gains for a gram more in each.
+//
+// Weights are sums of slots, so their forms are the same everywhere. Flour and water aren't, since
+// what's kept back of a stage takes a share of everything in it. Their forms are tangents, which
+// give the exact value at their own point and a close one nearby.
+import ./recipe { IngredientId, Part, Recipe, Slot, StageId, nanograms_per_tenth }
+import ./region { dot }
+
+pub type Measure =
+  | amount(Slot)
+  | total(IngredientId)
+  | weight(StageId)
+  | passed_on(StageId)
+  // How much of the part that's in one stage is still there in that stage or a later one.
+  | part(Part, from: StageId, to: StageId)
+
+pub fn part_in(part: Part, stage: StageId) -> Measure { :part(part, stage, stage) }
+
+pub const nanograms_per_gram = 10 * nanograms_per_tenth
+
+pub fn grams(nanograms: Int) -> F64 { F64(nanograms) / F64(nanograms_per_gram) }
+
+// A recipe's slots, numbered as the variables of a point.
+pub type Space { pub readonly recipe: read Recipe, variables: Map<Slot, Size> }
+
+pub fn Space.new(recipe: Recipe) -> Space {
+  var variables = Map<Slot, Size>()
+  for variable, slot in recipe.amounts.keys() { variables[slot] = variable }
+  Space { recipe, variables }
+}
+
+// The point that the recipe is at.
+pub fn Space.start(self) -> List<F64> {
+  @recipe.amounts.map((_, amount) => grams(amount.nanograms))
+}
+
+pub fn Space.value(self, measure: Measure, point: [F64]) -> F64 {
+  dot(@form(measure, point), point)
+}
+
+pub fn Space.form(self, measure: Measure, point: [F64]) -> List<F64> {
+  var form = List.filled(@variables.size, 0.0)
+  match measure {
+    :amount(slot) => @add_slot(edit form, slot, 1)
+    :total(id) => for stage in @recipe.stages { @add_slot(edit form, :cell(id, stage.id), 1) }
+    :weight(stage) => @add_weight(edit form, stage)
+    :passed_on(stage) => @add_passed_on(edit form, stage)
+    :part(part, from, to) => {
+      form = @part_form(part, from, point)
+      var stage = from
+      while stage != to {
+        @keep_back(edit form, stage, point)
+        stage = @recipe.stage(stage).into else panic("every stage leads to the dough")
+      }
+    }
+  }
+
+  form
+}
+
+fn Space.add_slot(self, edit form: [F64], slot: Slot, coefficient: F64) {
+  if @variables.get(slot) is some(variable) { form[variable] += coefficient }
+}
+
+fn Space.add_weight(self, edit form: [F64], stage: StageId) {
+  for ingredient in @recipe.ingredients { @add_slot(edit form, :cell(ingredient.id, stage), 1) }
+  for feeder in @recipe.feeders(stage) { @add_passed_on(edit form, feeder.id) }
+}
+
+fn Space.add_passed_on(self, edit form: [F64], stage: StageId) {
+  @add_weight(edit form, stage)
+  @add_slot(edit form, :kept(stage), -1)
+}
+
+fn Space.part_form(self, part: Part, stage: StageId, point: [F64]) -> List<F64> {
+  var form = List.filled(@variables.size, 0.0)
+  for ingredient in @recipe.ingredients {
+    share = ingredient.share_of(part)
+    if share > 0 {
+      @add_slot(edit form, :cell(ingredient.id, stage), F64(share) / 1000)
+    }
+  }
+
+  for feeder in @recipe.feeders(stage) {
+    for variable, gain in @form(:part(part, feeder.id, stage), point) { form[variable] += gain }
+  }
+
+  form
+}
+
+// Turns the form of a part in a stage into the tangent of `part * (1 - kept / weight)`.
+fn Space.keep_back(self, edit form: [F64], stage: StageId, point: [F64]) {
+  kept = @variables.get(:kept(stage)) else return
+  weight_form = @form(:weight(stage), point)
+  weight = dot(weight_form, point)
+  if weight < 1e-6 { return }
+
+  kept_share = point[kept] / weight
+  strength = dot(form, point) / weight
+  for variable, gain in weight_form {
+    form[variable] = form[variable] * (1 - kept_share) + gain * strength * kept_share
+  }
+
+  form[kept] -= strength
+}

@@ -1,0 +1,121 @@
+// Finds grams for a recipe's slots that meet every *demand*, and as many *wishes* as they can.
+//
+// Each round replaces the measures by their tangents and solves that linear problem, as in Newton's
+// method. It works in floats and only proposes an answer, which sheet.stet then checks.
+import ./measures { Measure, Space }
+import ./region { Region, dot }
+
+pub type Goal = equal(Measure, F64) | ratio(Measure, Measure, F64) | at_least(Measure, F64)
+
+// A ratio says nothing about an empty bowl, so what it's measured against has to weigh this much.
+pub const least_grams = 0.1
+
+// Most problems settle in three or four.
+const max_rounds = 20
+
+// Earlier wishes count for more. A `floor` below zero allows negative amounts.
+pub fn solve(space: Space, demands: [Goal], wishes: [Goal], floor: F64 = 0) -> List<F64>? {
+  var point = settle(space, space.start(), demands, wishes, floor)
+  if meets_all(space, point, demands) { return point }
+
+  // The wishes can pull each round a different way, so this looks near the last one without them.
+  point = settle(space, point, demands, [], floor)
+  if meets_all(space, point, demands) { point } else { none }
+}
+
+fn settle(space: Space, start: [F64], demands: [Goal], wishes: [Goal], floor: F64) -> List<F64> {
+  var point = copy start
+  for _ in 0..max_rounds {
+    previous = replace(edit point, next_point(space, point, demands, wishes, floor))
+    if is_near(point, previous) { break }
+  }
+
+  point
+}
+
+fn next_point(
+  space: Space,
+  point: [F64],
+  demands: [Goal],
+  wishes: [Goal],
+  floor: F64,
+) -> List<F64> {
+  var region = Region.new(point.size, floor)
+  for stage in space.recipe.stages {
+    region.at_least(space.form(:passed_on(stage.id), point), floor)
+  }
+
+  for demand in demands { pursue(edit region, demand.tangent(space, point)) }
+
+  // A wish that can't be met in full waits its turn again, so that it doesn't use up the room that
+  // later ones need.
+  var missed = List<Condition>()
+  for wish in wishes {
+    condition = wish.tangent(space, point)
+    if not try_to_meet(edit region, condition) { missed.push(condition) }
+  }
+
+  for condition in missed { pursue(edit region, condition) }
+  for variable, slot in space.recipe.amounts.keys() {
+    region.approach(space.form(:amount(slot), point), point[variable])
+  }
+
+  region.point()
+}
+
+// A goal in linear terms: a form with its least value, and a form with its target.
+type Condition { at_least: (List<F64>, F64)?, equal: (List<F64>, F64)? }
+
+fn Goal.tangent(self, space: Space, point: [F64]) -> Condition {
+  match self {
+    :equal(measure, grams) => Condition {
+      at_least: none,
+      equal: (space.form(measure, point), grams),
+    }
+    :at_least(measure, grams) => Condition {
+      at_least: (space.form(measure, point), grams),
+      equal: none,
+    }
+    :ratio(part, whole, ratio) => {
+      whole_form = space.form(whole, point)
+      var excess = space.form(part, point)
+      for variable, gain in whole_form { excess[variable] -= ratio * gain }
+      Condition { at_least: (whole_form, least_grams), equal: (excess, 0.0) }
+    }
+  }
+}
+
+fn pursue(edit region: Region, condition: Condition) {
+  if condition.at_least is some((form, low)) { region.at_least(form, low) }
+  if condition.equal is some((form, target)) { region.approach(form, target) }
+}
+
+fn try_to_meet(edit region: Region, condition: Condition) -> Bool {
+  if condition.at_least is some((form, low)) { region.at_least(form, low) }
+  if condition.equal is some((form, target)) { region.try_equal(form, target) } else { true }
+}
+
+// How far off a result may be, in grams. Floats are coarser in a larger batch.
+fn tolerance(point: [F64]) -> F64 { 1e-7 + 1e-12 * point.sum(grams => grams.abs()) }
+
+fn is_near(point: [F64], other: [F64]) -> Bool {
+  allowed = tolerance(point)
+  for variable, grams in point {
+    if (grams - other[variable]).abs() > allowed { return false }
+  }
+
+  true
+}
+
+fn meets_all(space: Space, point: [F64], demands: [Goal]) -> Bool {
+  allowed = 10 * tolerance(point)
+  demands.all(demand => {
+    condition = demand.tangent(space, point)
+    if condition.at_least is some((form, low)) and dot(form, point) < low - allowed { return false }
+    if condition.equal is some((form, target)) {
+      (dot(form, point) - target).abs() <= allowed
+    } else {
+      true
+    }
+  })
+}
