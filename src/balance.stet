@@ -1,0 +1,120 @@
+// Rebalances a recipe after a change: turns locks and a typed figure into the solver's goals, and
+// its answer back into a recipe.
+import ./figures { Figure }
+import ./measures { Measure, Space, part_in }
+import ./recipe { Nanograms, Recipe, nanograms_per_tenth }
+import ./rounding { Pin, TooHeavy }
+import ./solver { Goal, least_grams }
+import ./wishes { Preference }
+
+// A figure that the baker has typed, as a count of its last decimal place.
+pub data Entry { figure: Figure, reading: Int }
+
+// `draft` is `before` with any rows, stages and cells added or removed, and not yet balanced.
+pub data Change { before: read Recipe, draft: Recipe, typed: Entry?, preference: Preference }
+
+// Returns none if the solver can't make the change while these figures are locked.
+pub fn Change.balanced(self, locks: [Figure]) -> Recipe? {
+  point = try @solve(locks)
+  var recipe = rounding.round(Space.new(@draft), point, @pins(locks))
+  recipe.loaf = @loaf_after(recipe, locks)
+  recipe
+}
+
+pub fn Change.solve(self, locks: [Figure], floor: F64 = 0) -> List<F64>? {
+  dough_grams = @loaves() * @loaf_grams()
+  wished = match @preference {
+    :same_weights => wishes.same_weights(@draft, locks)
+    :same_proportions => wishes.same_proportions(@before, dough_grams)
+  }
+
+  solver.solve(Space.new(@draft), @demands(locks), wished, floor)
+}
+
+// A lock is held at its unrounded value, so the locks can never contradict each other.
+fn Change.demands(self, locks: [Figure]) -> List<Goal> {
+  before = Space.new(@before)
+  var demands = locks.filter_map(figure => match try terms(figure, @before) {
+    (grams, none) => Goal.equal(grams, before.value(grams, before.start()))
+    (part, some(whole)) => wishes.same_ratio(before, part, whole)
+  })
+
+  if @typed is some(entry) and terms(entry.figure, @draft) is some((part, whole)) {
+    demands.push(
+      if whole is some(base) {
+        :ratio(part, base, entry.value() / 100)
+      } else {
+        :equal(part, entry.value())
+      }
+    )
+  }
+
+  // The dough is the loaves times their weight. If either is free, it follows the dough.
+  dough = Measure.weight(@draft.dough())
+  if @fixes(:loaves, locks) {
+    demands.push(
+      if @fixes(:loaf_weight, locks) or @loaves() == 0 {
+        :equal(dough, @loaves() * @loaf_grams())
+      } else {
+        :at_least(dough, @loaves() * least_grams)
+      }
+    )
+  }
+
+  demands
+}
+
+// A figure as so many grams, or as one measure against another. Loaves aren't either.
+fn terms(figure: Figure, recipe: Recipe) -> (Measure, Measure?)? {
+  dough = recipe.dough()
+  match figure {
+    :amount(slot) => (:amount(slot), none)
+    :total(id) => (:total(id), none)
+    :weight(stage) => (:weight(stage), none)
+    :flour(stage) => (part_in(:flour, stage), none)
+    :water(stage) => (part_in(:water, stage), none)
+    :percent(id) => (part_in(:ingredient(id), dough), part_in(:flour, dough))
+    :wetness(stage) => (part_in(:water, stage), part_in(:flour, stage))
+    :flour_share(stage) => (:part(:flour, stage, dough), part_in(:flour, dough))
+    :loaves | :loaf_weight => none
+  }
+}
+
+fn Entry.value(self) -> F64 { F64(@reading) / F64(10.pow(@figure.unit().places)) }
+
+fn Change.typed_value(self, figure: Figure) -> F64? {
+  if @typed is some(entry) and entry.figure == figure { entry.value() } else { none }
+}
+
+fn Change.fixes(self, figure: Figure, locks: [Figure]) -> Bool {
+  locks.has(figure) or @typed_value(figure) is not none
+}
+
+fn Change.loaves(self) -> F64 {
+  @typed_value(:loaves) else F64(@before.exact_weight(@before.dough())) / F64(@before.loaf)
+}
+
+fn Change.loaf_grams(self) -> F64 { @typed_value(:loaf_weight) else measures.grams(@before.loaf) }
+
+// A loaf has to fit its tin, so its weight only follows the dough if the count can't.
+fn Change.loaf_after(self, recipe: Recipe, locks: [Figure]) -> Nanograms {
+  if @typed is some(entry) and entry.figure is :loaf_weight {
+    return entry.reading * nanograms_per_tenth
+  }
+
+  if locks.has(:loaf_weight) or not @fixes(:loaves, locks) or @loaves() == 0 { return @before.loaf }
+
+  nanograms = (F64(recipe.exact_weight(recipe.dough())) / @loaves()).round().to_int()
+    else fail TooHeavy {}
+  Nanograms.of(nanograms) else fail TooHeavy {}
+}
+
+// The figures that are sums of rounded weights have to come out at the tenths that they show.
+fn Change.pins(self, locks: [Figure]) -> List<Pin> {
+  var entries = locks.filter_map(figure => Entry { figure, reading: try figure.reading(@before) })
+  if @typed is some(entry) { entries.push(entry) }
+  entries.filter_map(entry => {
+    if entry.figure is not :amount(_) | :total(_) | :weight(_) { return none }
+    Pin { measure: (try terms(entry.figure, @draft)).0, tenths: entry.reading }
+  })
+}

@@ -1,0 +1,111 @@
+// Locks seldom settle every weight. This decides what else stays as it was, most important first.
+import ./figures { Figure }
+import ./measures { Measure, Space, part_in }
+import ./recipe { Ingredient, IngredientId, Recipe, Slot, Stage, StageId }
+import ./solver { Goal, least_grams }
+
+pub type Preference = same_weights | same_proportions
+
+// Typing an ingredient's grams changes that ingredient, unless its percentage is locked. Typing
+// anything else adjusts the recipe as a whole.
+pub fn preference_after(typed: Figure, locks: [Figure]) -> Preference {
+  match typed {
+    :amount(:cell(id, _)) | :total(id) if not locks.has(:percent(id)) => :same_weights
+    else => :same_proportions
+  }
+}
+
+// A goal that a ratio stays as it is now, unless it's a ratio to nothing.
+pub fn same_ratio(space: Space, part: Measure, whole: Measure) -> Goal? {
+  start = space.start()
+  whole_grams = space.value(whole, start)
+  if whole_grams < least_grams / 2 { return none }
+  :ratio(part, whole, space.value(part, start) / whole_grams)
+}
+
+// If a lock forces some amount to move, the ones at the end of this list go first.
+pub fn same_weights(recipe: Recipe, locks: [Figure]) -> List<Goal> {
+  main_flour = recipe.ingredients.max_by(each => recipe.total(each.id) * each.flour)?.id
+  liquid = main_liquid(recipe, recipe.dough())
+  slots = recipe.amounts.keys().sorted_by(slot => match slot {
+    :kept(_) => (0, 0, 0)
+    :cell(id, stage) => {
+      rank = if locks.has(:percent(id)) {
+        4  // It has to follow the flour.
+      } else if some(id) == liquid {
+        3
+      } else if some(id) == main_flour {
+        2
+      } else {
+        1
+      }
+
+      (rank, Int(recipe.position(stage)), -recipe.nanograms(slot))
+    }
+  })
+
+  slots.map(slot => same_amount(recipe, slot))
+}
+
+// Each early stage's own recipe, then its share of the dough, then the dough's percentages and
+// wetness, then the size of the batch, and last what's kept back.
+pub fn same_proportions(recipe: Recipe, dough_grams: F64) -> List<Goal> {
+  space = Space.new(recipe)
+  dough = recipe.dough()
+  early = recipe.stages.filter(stage => stage.id != dough)
+
+  var wishes = early.flat_map(stage => stage_recipe(space, stage.id))
+  wishes.append(early.filter_map(stage => stage_share(space, stage.id)))
+  flour = part_in(:flour, dough)
+  for ingredient in lightest_first(recipe, dough, except: main_liquid(recipe, dough)) {
+    if same_ratio(space, part_in(:ingredient(ingredient.id), dough), flour) is some(wish) {
+      wishes.push(wish)
+    }
+  }
+
+  if same_ratio(space, part_in(:water, dough), flour) is some(wish) { wishes.push(wish) }
+  wishes.push(:equal(:weight(dough), dough_grams))
+  for stage in early { wishes.push(same_amount(recipe, :kept(stage.id))) }
+  wishes
+}
+
+fn same_amount(recipe: Recipe, slot: Slot) -> Goal {
+  :equal(:amount(slot), measures.grams(recipe.nanograms(slot)))
+}
+
+// A stage with no flour, such as a soaker, is measured against its weight.
+fn stage_recipe(space: Space, stage: StageId) -> List<Goal> {
+  recipe = space.recipe
+  wetness = same_ratio(space, part_in(:water, stage), part_in(:flour, stage))
+  whole = if wetness is none { Measure.weight(stage) } else { part_in(:flour, stage) }
+  liquid = if wetness is none { none } else { main_liquid(recipe, stage) }
+
+  parts = recipe.feeders(stage).map(feeder => Measure.passed_on(feeder.id))
+    + lightest_first(recipe, stage, except: liquid)
+      .map(each => Measure.amount(:cell(each.id, stage)))
+  var wishes = parts.filter_map(part => same_ratio(space, part, whole))
+  if wetness is some(wish) { wishes.push(wish) }
+  wishes
+}
+
+fn stage_share(space: Space, stage: StageId) -> Goal? {
+  dough = space.recipe.dough()
+  has_flour = Figure.wetness(stage).reading(space.recipe) is not none
+  part: Measure = if has_flour { :part(:flour, stage, dough) } else { :passed_on(stage) }
+  same_ratio(space, part, part_in(:flour, dough))
+}
+
+// The ingredient that's adjusted to get a stage's wetness right: its wettest, which is usually
+// water.
+fn main_liquid(recipe: Recipe, stage: StageId) -> IngredientId? {
+  liquids =
+    recipe.ingredients.filter(each => each.water > 0 and recipe.amounts.has(:cell(each.id, stage)))
+  liquids.max_by(each => (each.water, recipe.nanograms(:cell(each.id, stage))))?.id
+}
+
+// The heaviest comes last, so that it's the main flour that makes room for another.
+fn lightest_first(recipe: Recipe, stage: StageId, except: IngredientId?) -> List<Ingredient> {
+  recipe.ingredients
+    .filter(each => recipe.amounts.has(:cell(each.id, stage)) and some(each.id) != except)
+    .sorted_by(each => recipe.total(each.id))
+}
