@@ -1,0 +1,102 @@
+// A recipe with its locks. Every change goes through here, and whatever the solver proposes is
+// checked in whole numbers before it's accepted.
+import ./balance { Change, Entry }
+import ./figures { Figure }
+import ./flaws { Flaw }
+import ./recipe { Amount, Recipe, Slot }
+import ./rounding { TooHeavy }
+import ./wishes { Preference }
+
+pub type Sheet { pub readonly recipe: Recipe, pub readonly locks: List<Figure> }
+  // **Nothing negative.** An amount can't be, by its type, and nor can what a stage passes on.
+  claim not flaws.is_overdrawn(@recipe)
+
+pub type Refusal =
+  | locked(Figure)  // The change is to a locked figure itself.
+  | conflict
+  | too_heavy
+  | no_reading  // There's nothing there to lock.
+  | zero_loaf
+  | failed_check  // The solver's answer wasn't accurate enough.
+
+pub fn Sheet.new(take recipe: Recipe, take locks: List<Figure>) -> Sheet {
+  claim if succeeds {
+    identical(result.recipe, old recipe) and result.locks == old locks
+  }
+
+  if flaws.find(recipe, locks) is some(flaw) { fail flaw }
+  Sheet { recipe, locks }
+}
+
+pub fn Sheet.with_lock_toggled(self, figure: Figure) -> Sheet {
+  claim if succeeds { identical(result.recipe, @recipe) }
+  claim if succeeds {
+    every other: Figure {
+      result.locks.has(other) == (@locks.has(other) != (other == figure))
+    }
+  }
+
+  if @locks.has(figure) {
+    return Sheet { ..self, locks: @locks.filter(lock => lock != figure) }
+  }
+
+  if figure.reading(@recipe) is none { fail Refusal.no_reading }
+  Sheet { ..self, locks: @locks + [figure] }
+}
+
+// **Locked figures never move.**
+spec fn keeps_locks(before: Sheet, after: Sheet) -> Bool {
+  after.locks == before.locks
+    and every lock in before.locks { lock.reading(after.recipe) == lock.reading(before.recipe) }
+}
+
+pub fn Sheet.overtyped(self, figure: Figure, reading: Int) -> Sheet {
+  require 0 <= reading <= recipe.max_tenths
+
+  claim if succeeds { keeps_locks(self, result) }
+  claim if succeeds { figure.reading(result.recipe) == some(reading) }
+
+  if figure.reading(@recipe) == some(reading) { return self }
+  if @locks.has(figure) { fail Refusal.locked(figure) }
+  if figure is :loaves | :loaf_weight and reading == 0 { fail Refusal.zero_loaf }
+
+  var draft = copy @recipe
+  if figure is :amount(slot) { _ = draft.amounts.get_or_insert(slot, Amount.of_tenths(0)) }
+  typed = Entry { figure, reading }
+  sheet = @balanced(draft, typed, wishes.preference_after(figure, @locks))
+  if figure.reading(sheet.recipe) != some(reading) { fail Refusal.failed_check }
+  sheet
+}
+
+// Takes on a draft whose ingredients, stages or cells differ, and rebalances it if a lock needs
+// that.
+pub fn Sheet.reshaped(self, draft: Recipe, preference: Preference = :same_weights) -> Sheet {
+  claim if succeeds { keeps_locks(self, result) }
+
+  remaining = Set.of(figures.all(draft))
+  for lock in @locks {
+    is_emptied = lock is :amount(slot) and not draft.amounts.has(slot)
+    if is_emptied or not remaining.has(lock) { fail Refusal.locked(lock) }
+  }
+
+  if preference is :same_weights and @checked(draft) is some(sheet) { return sheet }
+  @balanced(draft, none, preference)
+}
+
+fn Sheet.balanced(self, draft: Recipe, typed: Entry?, preference: Preference) -> Sheet {
+  claim if succeeds { keeps_locks(self, result) }
+
+  change = Change { before: @recipe, draft, typed, preference }
+  proposal = change.balanced(@locks) catch TooHeavy(_) { fail Refusal.too_heavy }
+  recipe = proposal else fail Refusal.conflict
+  if flaws.find(recipe, []) == some(Flaw.too_heavy) { fail Refusal.too_heavy }
+  @checked(recipe) else fail Refusal.failed_check
+}
+
+fn Sheet.checked(self, recipe: Recipe) -> Sheet? {
+  claim if result is some(sheet) { keeps_locks(self, sheet) }
+
+  if flaws.find(recipe, @locks) is not none { return none }
+  if @locks.any(lock => lock.reading(recipe) != lock.reading(@recipe)) { return none }
+  Sheet { recipe, locks: @locks }
+}

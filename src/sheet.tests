@@ -1,0 +1,52 @@
+import ./helpers { sample_with, shown }
+import ./sample { dough, levain, milk, salt, water }
+
+test "a figure can be locked and unlocked, but an empty cell can't" {
+  locked = sample_with([]).with_lock_toggled(:loaves)
+  expect locked.locks == [:loaves] and locked.with_lock_toggled(:loaves).locks.is_empty()
+  expect locked.with_lock_toggled(:amount(:cell(salt, levain))) fails :no_reading
+}
+
+test "a locked figure can't be overtyped or taken away" {
+  figure = Figure.amount(:cell(salt, dough))
+  sheet = sample_with([figure])
+  expect sheet.overtyped(figure, 130_0) fails :locked(_)
+
+  var draft = copy sheet.recipe
+  _ = draft.amounts.swap_remove(:cell(salt, dough))
+  expect sheet.reshaped(draft) fails :locked(_)
+}
+
+test "typing in an empty cell fills it" {
+  sheet = sample_with([:total(salt)]).overtyped(:amount(:cell(salt, levain)), 15_0)
+  expect shown(sheet.recipe, [:amount(:cell(salt, dough)), :total(salt)]) == "105 g, 120 g"
+}
+
+test "a locked total keeps its last digit at any size" {
+  sheet = sample_with([]).overtyped(:loaves, 7_00).with_lock_toggled(:total(water))
+  after = sheet.overtyped(:wetness(levain), each(50_0..50_9))
+  expect after.recipe.total(water) == sheet.recipe.total(water)
+}
+
+test "a percentage that's locked on an exact half doesn't tip over" {
+  sheet = sample_with([]).overtyped(:total(salt), 127_5).with_lock_toggled(:percent(salt))
+  expect shown(sheet.overtyped(:loaves, 1_00 * each(1..30)).recipe, [:percent(salt)]) == "2.13%"
+}
+
+test "a draft that would move a lock is rebalanced" {
+  sheet = sample_with([:wetness(dough)])
+  var draft = copy sheet.recipe
+  _ = draft.amounts.swap_remove(:cell(milk, dough))
+  expect shown(sheet.reshaped(draft).recipe, [:amount(:cell(water, dough))]) == "3600 g"
+}
+
+test "a change that would need a negative amount is refused" {
+  expect sample_with([:total(water)])
+    .overtyped(:amount(:cell(water, levain)), 3480_1) fails :conflict
+}
+
+test "no loaves, and more than ten tonnes, are refused" {
+  expect sample_with([]).overtyped(each(Figure.loaves, Figure.loaf_weight), 0) fails :zero_loaf
+  expect sample_with([]).overtyped(:loaves, each(11_200_00, recipe.max_tenths)) fails :too_heavy
+  expect sample_with([]).overtyped(:loaves, 11_000_00).recipe.weight(dough) == 9_900_000_0
+}
