@@ -15,12 +15,39 @@ const max_rounds = 20
 
 // Earlier wishes count for more. A `floor` below zero allows negative amounts.
 pub fn solve(space: Space, demands: [Goal], wishes: [Goal], floor: F64 = 0) -> List<F64>? {
-  var point = settle(space, space.start(), demands, wishes, floor)
-  if meets_all(space, point, demands) { return point }
+  starts = starting_points(space)
+  for start in starts {
+    wished = settle(space, start, demands, wishes, floor)
+    if meets_all(space, wished, demands) { return wished }
 
-  // The wishes can pull each round a different way, so this looks near the last one without them.
-  point = settle(space, point, demands, [], floor)
-  if meets_all(space, point, demands) { point } else { none }
+    // The wishes can pull each round a different way, so this looks nearby without them.
+    nearby = settle(space, wished, demands, [], floor)
+    if meets_all(space, nearby, demands) { return nearby }
+  }
+
+  // They can also lead into a corner that the tangents see no way out of.
+  for start in starts {
+    point = settle(space, start, demands, [], floor)
+    if meets_all(space, point, demands) { return point }
+  }
+
+  none
+}
+
+// Tangents can mislead, most of all where a stage is empty or kept back whole. So after the recipe
+// as it is come the same with nothing kept, and then a little of everything everywhere.
+fn starting_points(space: Space) -> List<List<F64>> {
+  slots = space.recipe.amounts.keys()
+  if not slots.any(slot => slot is :kept(_)) { return [space.start()] }  // Every tangent is exact.
+
+  none_kept = slots.map(slot => if slot is :kept(_) {
+    0.0
+  } else {
+    measures.grams(space.recipe.nanograms(slot))
+  })
+
+  even = slots.map(slot => if slot is :kept(_) { 50.0 } else { 100.0 })
+  [space.start(), none_kept, even]
 }
 
 fn settle(space: Space, start: [F64], demands: [Goal], wishes: [Goal], floor: F64) -> List<F64> {

@@ -1,0 +1,156 @@
+// Tries the rules in NOTES.md on random recipes, locks and changes.
+import random { Rng }
+import ./figures { Figure }
+import ./recipe { Amount, Ingredient, IngredientId, Recipe, Slot, Stage, StageId }
+import ./sheet { Sheet }
+
+// The flour and water of a flour, water, a starter, milk, butter and salt.
+const contents = [(1000, 0), (0, 1000), (500, 500), (0, 870), (0, 160), (0, 0)]
+
+fn random_sheet(edit rng: Rng) -> Sheet {
+  stage_count = 1 + rng.below(4)
+  var recipe = Recipe {
+    title: "Test",
+    ingredients: List.filled_by(2 + rng.below(6), at => {
+      (flour, water) = contents[if at < 2 { at } else { rng.below(contents.size) }]
+      Ingredient { id: IngredientId(at), name: "Ingredient {at}", flour, water }
+    }),
+    stages: List.filled_by(stage_count, at => {
+      later = stage_count - at - 1
+      into: StageId? = if later == 0 { none } else { StageId(at + 1 + rng.below(later)) }
+      Stage { id: StageId(at), name: "Stage {at}", into }
+    }),
+    amounts: Map(),
+    loaf: Amount.of_tenths(500_0).nanograms,
+  }
+
+  for stage in copy recipe.stages {
+    for ingredient in recipe.ingredients {
+      if rng.below(3) == 0 { continue }
+      recipe.amounts[:cell(ingredient.id, stage.id)] =
+        Amount.of_tenths(rng.below(10.pow(2 + rng.below(4))))
+    }
+
+    if stage.into is not none and rng.below(2) == 0 {
+      recipe.amounts[:kept(stage.id)] =
+        Amount.of_tenths(recipe.weight(stage.id) * rng.below(80) / 100)
+    }
+  }
+
+  var sheet = Sheet.new(recipe, [])
+  for _ in 0..rng.below(8) {
+    sheet = sheet.with_lock_toggled(random_figure(edit rng, sheet)) catch :no_reading { continue }
+  }
+
+  sheet
+}
+
+fn random_figure(edit rng: Rng, sheet: Sheet) -> Figure {
+  all = figures.all(sheet.recipe)
+  all[rng.below(all.size)]
+}
+
+// From nothing to three times what the figure is now.
+fn random_reading(edit rng: Rng, sheet: Sheet, figure: Figure) -> Int {
+  now = figure.reading(sheet.recipe) else 100_0
+  if rng.below(20) == 0 { 0 } else { min(rng.below(3 * now + 10), recipe.max_tenths) }
+}
+
+// A plain model, written from the spec: the grams of each ingredient that end up in the dough,
+// found by tipping each bowl into the next.
+fn baked_grams(recipe: Recipe) -> List<F64> {
+  var bowls = Map.of(recipe.stages, stage => {
+    (
+      stage.id,
+      recipe.ingredients.map(
+        each => F64(recipe.amounts.get(:cell(each.id, stage.id))?.nanograms else 0) / 1e9
+      ),
+    )
+  })
+
+  for stage in recipe.stages {
+    bowl = copy bowls.get(stage.id) else panic("each stage has a bowl")
+    into = stage.into else return bowl
+    kept = F64(recipe.amounts.get(:kept(stage.id))?.nanograms else 0) / 1e9
+    edit next = bowls.get(into) else panic("each stage has a bowl")
+    for at, grams in bowl {
+      if grams > 0 { next[at] += grams * (1 - kept / bowl.sum()) }
+    }
+  }
+
+  panic("the last stage is the dough")
+}
+
+fn is_shown_as(figure: Figure, recipe: Recipe, expected: F64) -> Bool {
+  reading = figure.reading(recipe) else return false
+  (F64(reading) - expected).abs() < 0.502 + expected * 1e-7
+}
+
+fn expect_sound(recipe: Recipe) {
+  baked = baked_grams(recipe)
+  var flour = 0.0, water = 0.0
+  for at, ingredient in recipe.ingredients {
+    flour += baked[at] * F64(ingredient.flour) / 1000
+    water += baked[at] * F64(ingredient.water) / 1000
+  }
+
+  expect baked.all(grams => grams > -1e-6)
+  expect is_shown_as(:flour(recipe.dough()), recipe, flour * 10)
+  expect is_shown_as(:water(recipe.dough()), recipe, water * 10)
+  expect is_shown_as(:loaves, recipe, baked.sum() / F64(recipe.loaf) * 1e11)
+  if flour >= 0.1 {
+    expect is_shown_as(:wetness(recipe.dough()), recipe, water / flour * 1000)
+    for at, each in recipe.ingredients {
+      expect is_shown_as(:percent(each.id), recipe, baked[at] / flour * 10_000)
+    }
+  }
+
+  // All that's weighed is either baked or kept.
+  expect recipe.ingredients.sum(each => recipe.total(each.id))
+    == recipe.weight(recipe.dough()) + recipe.stages.sum(stage => recipe.tenths(:kept(stage.id)))
+}
+
+test "an accepted change gives what was typed, moves no lock, and agrees with the model" (
+  seed: u64,
+) {
+  var rng = random.new(seed)
+  start = random_sheet(edit rng)
+  var sheet = copy start
+  for _ in 0..6 {
+    figure = random_figure(edit rng, sheet)
+    reading = random_reading(edit rng, sheet, figure)
+    sheet = sheet.overtyped(figure, reading) catch _ { continue }
+    expect figure.reading(sheet.recipe) == some(reading)
+    expect start.locks.all(lock => lock.reading(sheet.recipe) == lock.reading(start.recipe))
+    expect_sound(sheet.recipe)
+  }
+}
+
+// Makes a few changes, and types the first again. The locks allowed it once, so they still do, and
+// a conflict would be the solver's fault. Returns whether there was a change to go back to.
+fn goes_back(seed: Int) -> Bool {
+  var rng = random.new(u64(seed))
+  var sheet = random_sheet(edit rng), first: (Figure, Int)? = none
+  for _ in 0..4 {
+    figure = random_figure(edit rng, sheet)
+    reading = random_reading(edit rng, sheet, figure)
+    is_new = figure.reading(sheet.recipe) != some(reading)
+    sheet = sheet.overtyped(figure, reading) catch _ { continue }
+    if first is none and is_new { first = (figure, reading) }
+  }
+
+  (figure, reading) = first else return false
+
+  // Keeping the proportions of a recipe this wild can take more than ten tonnes.
+  _ = sheet.overtyped(figure, reading) catch :too_heavy { return false }
+  true
+}
+
+test "a figure that the locks once allowed can be typed again" {
+  set_time_limit(120s)
+  expect List.filled_by(2000, seed => seed).count(goes_back) > 1750
+}
+
+test "cases that were refused when the solver had one starting point" {
+  expect goes_back(each(7401, 19_912, 32_759, 60_848, 69_983, 70_998, 91_356))
+}
