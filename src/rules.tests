@@ -154,3 +154,39 @@ test "a figure that the locks once allowed can be typed again" {
 test "cases that were refused when the solver had one starting point" {
   expect goes_back(each(7401, 19_912, 32_759, 60_848, 69_983, 70_998, 91_356))
 }
+
+fn is_conflict(recipe: Recipe, locks: [Figure], figure: Figure, reading: Int) -> Bool {
+  _ = Sheet.new(recipe, copy locks).overtyped(figure, reading) catch e {
+    return e is sheet.Refusal(:conflict(_))
+  }
+
+  false
+}
+
+test "the locks that are named rule the change out by themselves, and each is needed" {
+  set_time_limit(120s)
+  var named_count = 0
+  for seed in 0..1000 {
+    var rng = random.new(u64(seed))
+    start = random_sheet(edit rng)
+    figure = random_figure(edit rng, start)
+    reading = random_reading(edit rng, start, figure)
+    _ = start.overtyped(figure, reading) catch refusal {
+      :conflict(conflict) = refusal else continue
+      expect is_conflict(start.recipe, conflict.locks, figure, reading)
+      for lock in conflict.locks {
+        expect not is_conflict(
+          start.recipe,
+          conflict.locks.filter(other => other != lock),
+          figure,
+          reading,
+        )
+      }
+
+      named_count += conflict.locks.size
+      continue
+    }
+  }
+
+  expect named_count > 100
+}

@@ -1,6 +1,7 @@
 // A recipe with its locks. Every change goes through here, and whatever the solver proposes is
 // checked in whole numbers before it's accepted.
 import ./balance { Change, Entry }
+import ./conflicts { Conflict }
 import ./figures { Figure }
 import ./flaws { Flaw }
 import ./recipe { Amount, Recipe, Slot }
@@ -13,7 +14,7 @@ pub type Sheet { pub readonly recipe: Recipe, pub readonly locks: List<Figure> }
 
 pub type Refusal =
   | locked(Figure)  // The change is to a locked figure itself.
-  | conflict
+  | conflict(Conflict)
   | too_heavy
   | no_reading  // There's nothing there to lock.
   | zero_loaf
@@ -88,7 +89,7 @@ fn Sheet.balanced(self, draft: Recipe, typed: Entry?, preference: Preference) ->
 
   change = Change { before: @recipe, draft, typed, preference }
   proposal = change.balanced(@locks) catch TooHeavy(_) { fail Refusal.too_heavy }
-  recipe = proposal else fail Refusal.conflict
+  recipe = proposal else fail Refusal.conflict(conflicts.explain(change, @locks))
   if flaws.find(recipe, []) == some(Flaw.too_heavy) { fail Refusal.too_heavy }
   @checked(recipe) else fail Refusal.failed_check
 }

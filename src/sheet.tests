@@ -42,7 +42,10 @@ test "a draft that would move a lock is rebalanced" {
 
 test "a change that would need a negative amount is refused" {
   expect sample_with([:total(water)])
-    .overtyped(:amount(:cell(water, levain)), 3480_1) fails :conflict
+    .overtyped(:amount(:cell(water, levain)), 3480_1) fails :conflict(Conflict {
+      locks: [:total(_)],
+      ..,
+    })
 }
 
 test "no loaves, and more than ten tonnes, are refused" {

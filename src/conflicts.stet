@@ -1,0 +1,52 @@
+// Explains a change that can't be made.
+import ./balance { Change }
+import ./figures { Figure }
+import ./measures { Space }
+import ./recipe { Slot, StageId, max_tenths }
+
+pub data Conflict {
+  // These are enough to rule the change out, and no fewer of them are. If there are none, it's the
+  // empty cells that rule it out.
+  locks: List<Figure>,
+  // None if even a negative amount wouldn't help, as when the locks already decide the figure.
+  shortfall: Shortfall?,
+}
+
+pub type Place = slot(Slot) | passed_on(StageId)
+
+// Where the change would need a negative amount, and how many tenths of a gram below zero.
+pub data Shortfall { place: Place, tenths: Int }
+
+pub fn explain(change: Change, locks: [Figure]) -> Conflict {
+  claim every named in result.locks { locks.has(named) }
+
+  var needed = copy locks
+  for lock in locks {
+    invariant every named in needed { locks.has(named) }
+
+    others = needed.filter(other => other != lock)
+    if change.solve(others) is none { needed = others }
+  }
+
+  Conflict { locks: needed, shortfall: shortfall(change, needed) }
+}
+
+// Solves again with negative amounts allowed, and finds the lowest.
+fn shortfall(change: Change, locks: [Figure]) -> Shortfall? {
+  point = try change.solve(locks, floor: -F64(max_tenths / 10))
+  space = Space.new(change.draft)
+  amounts =
+    change.draft.amounts.keys().map(slot => (Place.slot(slot), space.value(:amount(slot), point)))
+  passed = change.draft.stages.map(
+    stage => (Place.passed_on(stage.id), space.value(:passed_on(stage.id), point))
+  )
+
+  // A negative amount drags its stage down too, and is the better explanation.
+  for candidates in [amounts, passed] {
+    if candidates.min_by(((_, grams)) => grams) is some((place, grams)) and grams < -1e-4 {
+      return Shortfall { place, tenths: max(try (-grams * 10).round().to_int(), 1) }
+    }
+  }
+
+  none
+}
