@@ -13,9 +13,6 @@ pub type Spot =
   | destination(StageId)
   | figure(Figure)
 
-// The headings of the rows, and an ingredient's flour and water, come before the stages.
-pub const first_stage_column = 3
-
 // Every row has the same number of spots. The first row and the first column are headings.
 pub fn layout(recipe: Recipe) -> List<List<Spot>> {
   var heading: List<Spot> = [:blank, :label("Flour"), :label("Water")]
@@ -86,10 +83,9 @@ pub fn Spot.text(self, recipe: Recipe) -> Text {
       if feeders.is_empty() { return empty }
       numbers.format(feeders.sum(feeder => recipe.passed_on(feeder.id)), 1)
     }
-    :destination(id) => if recipe.stage(id).into is some(into) {
-      recipe.stage(into).name
-    } else {
-      ""
+    :destination(id) => {
+      into = recipe.stage(id).into else return ""
+      if into == recipe.dough() { "dough" } else { recipe.stage(into).name }
     }
     :figure(figure) => {
       reading = figure.reading(recipe) else return empty

@@ -31,7 +31,7 @@ fn run_on_screen(edit app: App) -> ui.Ending {
 
 fn main() -> u8 {
   _ = cli.read<Options>("formula") catch e { return cli.report(e) }
-  var app = App.new(sample.sourdough())
+  var app = App.new(sample.starting_sheet())
   ending = run_on_screen(edit app) catch e {
     return io.report(1, "formula: can't use the terminal: {e}")
   }

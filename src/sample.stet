@@ -1,4 +1,5 @@
 // The recipe that a new file starts with.
+import ./sheet { Sheet }
 import ./recipe { Amount, Ingredient, IngredientId, Recipe, Slot, Stage, StageId, Tenths }
 
 pub const bread_flour = IngredientId(1)
@@ -44,5 +45,12 @@ pub fn sourdough() -> Recipe {
     ],
     amounts: Map.of(weights, ((slot, tenths)) => (slot, Amount.of_tenths(tenths))),
     loaf: Amount.of_tenths(900_0).nanograms,
+  }
+}
+
+// The sourdough, with the locks that most bakers would want.
+pub fn starting_sheet() -> Sheet {
+  Sheet.new(sourdough(), [:loaf_weight, :percent(salt), :amount(:kept(levain))]) catch flaw {
+    panic("the sample has a flaw: {flaw.message}")
   }
 }

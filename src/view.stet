@@ -1,27 +1,48 @@
 // What the screen shows, and what each key does.
 import extra/term_ui as ui
-import extra/tui { Frame, Style }
+import extra/tui { Key, Style }
 import ./app { App }
-import ./grid
+import ./drawing
+
+const page_rows = 10
+
+const moves: List<(Key, Int, Int)> = [
+  (:up, -1, 0),
+  (:down, 1, 0),
+  (:left, 0, -1),
+  (:right, 0, 1),
+  (:char('k'), -1, 0),
+  (:char('j'), 1, 0),
+  (:char('h'), 0, -1),
+  (:char('l'), 0, 1),
+  (:page_up, -page_rows, 0),
+  (:page_down, page_rows, 0),
+]
 
 // This runs again after every key, so the state only changes inside a handler.
 pub fn show(edit app: App) {
-  ui.label(app.recipe.title, style: Style { bold: true })
-  ui.canvas((edit frame) => draw_table(edit frame, app))
-  if ui.is_pressed(:char('q'), help: "quit") { ui.quit() }
-  ui.key_help()
+  ui.label(" {app.sheet.recipe.title}", style: Style { bold: true, color: :green })
+  ui.canvas((edit frame) => drawing.draw_table(edit frame, app))
+  ui.column(padding: (1, 0), () => {
+    match app.notice {
+      some(:done(text)) => ui.text(text)
+      some(:refused(text)) => ui.text(text, style: Style { color: :red, bold: true })
+      none => {}
+    }
+
+    table_keys(edit app)
+    ui.key_help()
+  })
 }
 
-fn draw_table(edit frame: Frame, app: App) {
-  for y, row in grid.layout(app.recipe) {
-    for x, spot in row {
-      text = spot.text(app.recipe)
-      frame.put(
-        if x == 0 { 0 } else { x * 12 + 2 },
-        y,
-        if x == 0 { text } else { text.pad_start(12) },
-        Style {},
-      )
-    }
+fn table_keys(edit app: App) {
+  for (key, down, right) in moves {
+    if ui.is_pressed(key) { app.move(down, right) }
   }
+
+  if ui.is_pressed(:home) { app.move(0, -app.column) }
+  if ui.is_pressed(:char('w')) { app.go_to(:figure(:wetness(app.sheet.recipe.dough()))) }
+  if ui.is_pressed(:char('n')) { app.go_to(:figure(:loaves)) }
+  if ui.is_pressed(:char(' '), help: "lock") { app.toggle_lock() }
+  if ui.is_pressed(:char('q'), help: "quit") { ui.quit() }
 }

@@ -1,10 +1,21 @@
 // A Session runs the view with no terminal.
 import ./sample
 
-fn screen_after(keys: Str) -> Text {
-  var app = App.new(sample.sourdough()), session = ui.Session.new((100, 24))
-  session.send_keys(keys)
-  session.render((edit provider) => with ui.View = edit provider { show(edit app) }).text()
+fn render(edit session: ui.Session, edit app: App) -> tui.Frame {
+  session.render((edit provider) => with ui.View = edit provider { show(edit app) })
+}
+
+fn after(keys: Str, size: (Int, Int) = (80, 24)) -> (App, tui.Frame) {
+  var app = App.new(sample.starting_sheet()), session = ui.Session.new(size)
+  session.send_keys(keys, uses_alt: false)
+  frame = render(edit session, edit app)
+  (app, frame)
+}
+
+fn screen_after(keys: Str) -> Text { after(keys).1.text() }
+
+fn selected_after(keys: Str, size: (Int, Int) = (80, 24)) -> Text {
+  ui.highlighted_text(after(keys, size).1).trim()
 }
 
 // The line that starts with this heading, with single spaces between its words.
@@ -15,7 +26,7 @@ fn line_of(screen: Str, heading: Str) -> Text {
 
 test "each ingredient has its grams in each stage, and its total" {
   expect line_of(screen_after(""), "Bread flour") == "Bread flour 100% · 600.0 4600.0 5200.0 85.49%"
-  expect line_of(screen_after(""), "Salt") == "Salt · · · 120.0 120.0 2.00%"
+  expect line_of(screen_after(""), "Salt") == "Salt · · · 120.0 120.0 2.00%*"
 }
 
 test "each stage has its weight, flour, water and wetness" {
@@ -25,4 +36,30 @@ test "each stage has its weight, flour, water and wetness" {
   expect line_of(screen, "All flour") == "All flour 850.0 6000.0"
   expect line_of(screen, "Wetness") == "Wetness 100.0% 75.0%"
   expect line_of(screen, "Loaves") == "Loaves 12"
+}
+
+test "the cursor starts on the wetness, moves by arrows or letters, and stops at the edges" {
+  expect selected_after("") == "75.0%"
+    and selected_after("n") == "12"
+    and selected_after("nw") == "75.0%"
+  expect selected_after("\x1b[D") == "100.0%" and selected_after("kk") == "6000.0"
+  expect selected_after("k".repeat(40) + "l".repeat(9)) == "Baker's %"
+  expect selected_after("j".repeat(40) + "\x1b[H") == "Loaf weight"
+}
+
+test "Space locks and unlocks a figure" {
+  expect selected_after(" ") == "75.0%*" and selected_after("  ") == "75.0%"
+  expect screen_after(" ").contains("Locked Final dough wetness.")
+  expect screen_after("j ").contains("can't be locked")
+}
+
+test "a small screen scrolls to the cursor, and keeps the headings" {
+  expect selected_after("nj", (40, 8)) == "900.0*"
+  expect selected_after("k".repeat(13) + "ll", (40, 8)) == "85.49%"
+  screen = after("nj", (40, 8)).1.text()
+  expect screen.contains("Final dough") and screen.contains("Loaf weight") and screen.contains("↑")
+}
+
+test "a screen of any size can be drawn" (columns: u8, rows: u8, down: u8) {
+  _ = after("k".repeat(Int(down % 20)), (Int(columns), Int(rows)))
 }
