@@ -14,11 +14,11 @@ pub type Figure =
   | loaves
   | loaf_weight
 
-pub table Unit | places: Places | suffix: Str {
-  grams        | 1              | " g"
-  fine_percent | 2              | "%"
-  percent      | 1              | "%"
-  count        | 2              | ""
+pub table Unit | places: Places | suffix: Str | hint: Str {
+  grams        | 1              | " g"        | " (g)"
+  fine_percent | 2              | "%"         | " (%)"
+  percent      | 1              | "%"         | " (%)"
+  count        | 2              | ""          | ""
 }
 
 pub fn Figure.unit(self) -> Unit {

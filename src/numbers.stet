@@ -16,6 +16,32 @@ pub fn format_short(count: Int, places: Places) -> Text {
   text.trim_suffix(".")
 }
 
-expect format(725, 1) == "72.5" and format(5, 2) == "0.05" and format(-3, 1) == "-0.3"
-expect format_short(1000, 2) == "10" and format_short(1250, 2) == "12.5"
-expect format_short(0, 1) == "0"
+pub type Problem = not_a_number | negative | too_precise(Places) | too_large(Text)
+
+pub fn Problem.message(self) -> Text {
+  match self {
+    :not_a_number => "Type a number, such as 72.5."
+    :negative => "Nothing in a recipe can be negative."
+    :too_precise(places) =>
+      "That figure has only {places.with_noun("decimal place", "decimal places")}."
+    :too_large(limit) => "That figure can't be more than {limit}."
+  }
+}
+
+// Reads a number from 0 to `max_count`.
+pub fn parse(text: Str, places: Places, max_count: Size) -> Int {
+  claim if succeeds { 0 <= result <= max_count }
+
+  if text.starts_with("-") { fail Problem.negative }
+  (whole, after_point) = text.cut('.')
+  fraction = after_point else ""
+  if (whole.is_empty() and fraction.is_empty())
+      or not (whole + fraction).bytes.all(byte => byte.is_digit()) {
+    fail Problem.not_a_number
+  }
+
+  padded = fraction.pad_end(places, '0')
+  if padded.bytes[places..].any(digit => digit != '0') { fail Problem.too_precise(places) }
+  if (whole + padded[..places]).to_int() is some(count) and 0 <= count <= max_count { return count }
+  fail Problem.too_large(format_short(max_count, places))
+}

@@ -30,7 +30,7 @@ pub fn show(edit app: App) {
       none => {}
     }
 
-    table_keys(edit app)
+    if app.prompt is none { table_keys(edit app) } else { prompt_line(edit app) }
     ui.key_help()
   })
 }
@@ -43,6 +43,23 @@ fn table_keys(edit app: App) {
   if ui.is_pressed(:home) { app.move(0, -app.column) }
   if ui.is_pressed(:char('w')) { app.go_to(:figure(:wetness(app.sheet.recipe.dough()))) }
   if ui.is_pressed(:char('n')) { app.go_to(:figure(:loaves)) }
+  for char in "0123456789.-".chars {
+    if ui.is_pressed(:char(char)) { app.start_typing("{char}") }
+  }
+
+  if ui.is_pressed(:enter, help: "type") { app.start_typing("") }
   if ui.is_pressed(:char(' '), help: "lock") { app.toggle_lock() }
   if ui.is_pressed(:char('q'), help: "quit") { ui.quit() }
+}
+
+fn prompt_line(edit app: App) {
+  edit prompt = app.prompt else return
+  var is_submitted = false
+  ui.row(gap: 1, () => {
+    ui.label("{prompt.label}:", style: Style { bold: true })
+    is_submitted = ui.text_input("answer", edit prompt.answer)
+  })
+
+  if is_submitted { app.submit() }
+  if ui.is_pressed(:escape, help: "cancel") { (app.prompt, app.notice) = (none, none) }
 }

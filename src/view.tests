@@ -63,3 +63,50 @@ test "a small screen scrolls to the cursor, and keeps the headings" {
 test "a screen of any size can be drawn" (columns: u8, rows: u8, down: u8) {
   _ = after("k".repeat(Int(down % 20)), (Int(columns), Int(rows)))
 }
+
+// The whole screen as one line, so that it doesn't matter where a message wraps.
+fn words_after(keys: Str) -> Text { screen_after(keys).words().list().join(" ") }
+
+test "a digit starts overtyping, and Enter rebalances the table" {
+  expect screen_after("8").contains("Final dough wetness (%): 8")
+  screen = screen_after("80\rn24\r")
+  expect line_of(screen, "Wetness") == "Wetness 100.0% 80.0%"
+  expect line_of(screen, "Weight").ends_with(" 21600.0") and screen.contains("Set Loaves at 24.")
+  expect line_of(screen, "Kept back") == "Kept back 200.0*"
+}
+
+test "the figures that moved are marked" {
+  (app, _) = after("n24\r")
+  expect app.moved.has(:total(sample.salt)) and not app.moved.has(:percent(sample.milk))
+}
+
+test "a unit may be typed, and Esc or an empty line changes nothing" {
+  expect selected_after("\r80%\r") == "80.0%" and selected_after("kk3000 g\r") == "3000.0"
+  expect after(each("80\x1b", "\r\r")).0 == after("").0
+}
+
+test "a number that can't be read stays open to be corrected" {
+  expect screen_after("7x\r").contains("Type a number") and selected_after("7x\r\x7f0\r") == "70.0%"
+  expect screen_after("-5\r").contains("can be negative")
+}
+
+test "a locked figure can't be overtyped" {
+  (app, frame) = after(" 8")
+  expect app.prompt is none and frame.text().contains("Final dough wetness is locked.")
+}
+
+const lock_flour_and_milk = "kk " + "kkkkkkkl "
+
+test "a refusal names its locks, marks them in the table, and changes nothing" {
+  keys = lock_flour_and_milk + "w10\r"
+  expect words_after(keys).contains(
+    "Refused: Final dough wetness at 10% would need -1170 g of Water in Final dough. "
+      + "Conflicting locks: Final dough flour (6000 g), Milk total (1000 g)."
+  )
+  expect line_of(screen_after(keys + "kk"), "All flour") == "All flour 850.0 6000.0!"
+  expect after(keys).0.sheet == after(lock_flour_and_milk).0.sheet
+}
+
+test "a refusal with no lock behind it says so" {
+  expect words_after("jh101\r").contains("No lock is in the way")
+}

@@ -1,0 +1,49 @@
+// What the baker is told about a refusal.
+import ./conflicts { Conflict, Shortfall }
+import ./figures { Figure }
+import ./numbers
+import ./recipe { Recipe }
+import ./sheet { Refusal }
+
+// `change` is what was tried, worded to begin a sentence. `recipe` is as it was before.
+pub fn refusal(reason: Refusal, change: Str, recipe: Recipe) -> Text {
+  match reason {
+    :locked(figure) => "{figure.name(recipe)} is locked. Unlock it with Space first."
+    :conflict(found) => "Refused: {change} {conflict(found, recipe)}"
+    :too_heavy => "Refused: {change} would take the batch past ten tonnes."
+    :no_reading => "There's no figure there to lock."
+    :zero_loaf => "Refused: loaves and their weight have to be more than 0."
+    :failed_check => "Refused: {change} can't be worked out to the last digit."
+  }
+}
+
+fn conflict(found: Conflict, recipe: Recipe) -> Text {
+  reason = if found.shortfall is some(short) {
+    "would need {shortfall(short, recipe)}."
+  } else if found.locks.is_empty() {
+    "can't be reached."
+  } else {
+    "would move a locked figure."
+  }
+
+  if found.locks.is_empty() {
+    return "{reason} No lock is in the way, so try filling an empty cell."
+  }
+
+  names = found.locks.map(lock => lock_name(lock, recipe)).join(", ")
+  "{reason} Conflicting {if found.locks.size == 1 { "lock" } else { "locks" }}: {names}."
+}
+
+fn shortfall(short: Shortfall, recipe: Recipe) -> Text {
+  what = match short.place {
+    :slot(slot) => Figure.amount(slot).name(recipe)
+    :passed_on(stage) => "{recipe.stage(stage).name} to go on"
+  }
+
+  "-{numbers.format_short(short.tenths, 1)} g of {what}"
+}
+
+fn lock_name(lock: Figure, recipe: Recipe) -> Text {
+  reading = lock.reading(recipe) else panic("a locked figure has a reading")
+  "{lock.name(recipe)} ({lock.quantity(reading)})"
+}
