@@ -49,7 +49,7 @@ pub fn Figure.reading(self, recipe: Recipe) -> Int? {
   }
 }
 
-fn to_tenths(nanograms: Int) -> Int { rounded(nanograms, nanograms_per_tenth) }
+pub fn to_tenths(nanograms: Int) -> Int { rounded(nanograms, nanograms_per_tenth) }
 
 // Nothing is measured against less than a tenth of a gram, give or take the solver's last digits.
 fn ratio(part: Int, whole: Int, scale: Int) -> Int? {

@@ -3,6 +3,7 @@ import extra/term_ui as ui
 import extra/tui { Key, Style }
 import ./app { App }
 import ./drawing
+import ./hints
 
 const page_rows = 10
 
@@ -27,7 +28,7 @@ pub fn show(edit app: App) {
     match app.notice {
       some(:done(text)) => ui.text(text)
       some(:refused(text)) => ui.text(text, style: Style { color: :red, bold: true })
-      none => {}
+      none => ui.text(hints.about(app.spot(), app.sheet.recipe))
     }
 
     if app.prompt is none { table_keys(edit app) } else { prompt_line(edit app) }

@@ -110,3 +110,13 @@ test "a refusal names its locks, marks them in the table, and changes nothing" {
 test "a refusal with no lock behind it says so" {
   expect words_after("jh101\r").contains("No lock is in the way")
 }
+
+test "the line under the table says where the flour and water are hidden" {
+  expect words_after("").contains(
+    "The water in Final dough: 3391.8 g from Water, 88.2 g from Starter, 870 g from Milk, 150 g from Egg."
+  )
+  expect words_after("kkh").contains(
+    "The flour in Levain: 600 g from Bread flour, 150 g from Whole wheat, 100 g from Starter."
+  )
+  expect words_after("k".repeat(10) + "l").contains("176.5 g of Starter reaches the dough")
+}
