@@ -24,6 +24,10 @@ pub data App {
   moved: Set<Figure> = Set(),
   // The locks that the last refusal named.
   blocking: List<Figure> = [],
+  // The sheets that undo and redo lead to, with the nearest last. Locking is a step too, so going
+  // back takes a lock off before its figure can move.
+  past: List<Frozen<Sheet>> = [],
+  future: List<Frozen<Sheet>> = [],
 }
 
 pub fn App.new(take sheet: Sheet) -> App {
@@ -53,9 +57,9 @@ pub fn App.go_to(edit self, spot: Spot) {
 pub fn App.toggle_lock(edit self) {
   :figure(figure) =
     @spot() else return @refuse("That can't be locked. It never moves unless you change it.")
-  @sheet = @sheet.with_lock_toggled(figure) catch reason { return @refuse_change(reason, "") }
-  verb = if @sheet.locks.has(figure) { "Locked" } else { "Unlocked" }
-  @tell("{verb} {figure.name(@sheet.recipe)}.")
+  sheet = @sheet.with_lock_toggled(figure) catch reason { return @refuse_change(reason, "") }
+  verb = if sheet.locks.has(figure) { "Locked" } else { "Unlocked" }
+  @accept(sheet, "{verb} {figure.name(@sheet.recipe)}.")
 }
 
 // Starts overtyping what's under the cursor, with the key that was pressed.
@@ -95,7 +99,28 @@ fn App.overtype(edit self, figure: Figure, answer: Str) {
   @accept(sheet, "Set {change}.")
 }
 
+pub fn App.undo(edit self) {
+  sheet = @past.pop() else return @refuse("There's nothing to undo.")
+  @future.push(Frozen.of(@sheet))
+  @show(sheet.value, "Undone.")
+}
+
+pub fn App.redo(edit self) {
+  sheet = @future.pop() else return @refuse("There's nothing to redo.")
+  @past.push(Frozen.of(@sheet))
+  @show(sheet.value, "Redone.")
+}
+
 fn App.accept(edit self, take sheet: Sheet, text: Str) {
+  if sheet != @sheet {
+    @past.push(Frozen.of(@sheet))
+    @future.clear()
+  }
+
+  @show(sheet, text)
+}
+
+fn App.show(edit self, take sheet: Sheet, text: Str) {
   before = replace(edit @sheet, sheet)
   existing = Set.of(figures.all(before.recipe))
   @moved = Set.of(figures.all(@sheet.recipe).filter(figure => {

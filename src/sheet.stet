@@ -12,6 +12,8 @@ pub type Sheet { pub readonly recipe: Recipe, pub readonly locks: List<Figure> }
   // **Nothing negative.** An amount can't be, by its type, and nor can what a stage passes on.
   claim not flaws.is_overdrawn(@recipe)
 
+pub Sheet is Equal
+
 pub type Refusal =
   | locked(Figure)  // The change is to a locked figure itself.
   | conflict(Conflict)

@@ -50,6 +50,8 @@ fn table_keys(edit app: App) {
 
   if ui.is_pressed(:enter, help: "type") { app.start_typing("") }
   if ui.is_pressed(:char(' '), help: "lock") { app.toggle_lock() }
+  if ui.is_pressed(:char('u'), help: "undo") { app.undo() }
+  if ui.is_pressed(:char('r')) { app.redo() }
   if ui.is_pressed(:char('q'), help: "quit") { ui.quit() }
 }
 

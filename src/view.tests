@@ -120,3 +120,14 @@ test "the line under the table says where the flour and water are hidden" {
   )
   expect words_after("k".repeat(10) + "l").contains("176.5 g of Starter reaches the dough")
 }
+
+test "undo and redo go through changes and locks in order" {
+  expect selected_after("80\r u") == "80.0%" and after("80\r uu").0.sheet == sample.starting_sheet()
+  expect selected_after("80\r uurr") == "80.0%*"
+  expect screen_after("u").contains("nothing to undo")
+    and screen_after("80\ru70\rr").contains("nothing to redo")
+}
+
+test "a refusal, or typing what's already there, isn't a step to undo" {
+  expect selected_after(each("80\r80\ru", "80\rn0\rwu")) == "75.0%"
+}
