@@ -12,6 +12,13 @@ pub type Tenths = Int where 0 <= it <= max_tenths
 pub type Nanograms = Int where 0 <= it <= max_tenths * nanograms_per_tenth
 pub type PerThousand = Int where 0 <= it <= 1000
 
+// Names are printed on cards, so they can't hold anything that would control a terminal or printer.
+pub type Name = Text where is_name(it), "a name is one line of printable text"
+
+pub fn is_name(text: Str) -> Bool {
+  not text.is_blank() and text.chars.all(char => char != '\t' and not char.is_unsafe_to_print())
+}
+
 // `tenths` is what the baker sees and weighs, in tenths of a gram. `nanograms` is the same weight
 // before rounding, so that a recipe which is scaled down and up again keeps its proportions.
 pub data Amount { tenths: Tenths, nanograms: Nanograms }
@@ -21,11 +28,11 @@ pub fn Amount.of_tenths(tenths: Tenths) -> Amount {
 }
 
 // `flour` and `water` say how much of its weight counts as each.
-pub data Ingredient { id: IngredientId, name: Text, flour: PerThousand, water: PerThousand }
+pub data Ingredient { id: IngredientId, name: Name, flour: PerThousand, water: PerThousand }
   where flour + water <= 1000, "its flour and water come to more than 100%"
 
 // Each stage goes into a later one, apart from the last, which is the dough.
-pub data Stage { id: StageId, name: Text, into: StageId? }
+pub data Stage { id: StageId, name: Name, into: StageId? }
 
 pub type Stages = List<Stage> where it.size > 0, "a recipe needs a stage"
 
@@ -34,7 +41,7 @@ pub type Stages = List<Stage> where it.size > 0, "a recipe needs a stage"
 pub type Slot = cell(IngredientId, StageId) | kept(StageId)
 
 pub data Recipe {
-  title: Text,
+  title: Name,
   ingredients: List<Ingredient>,
   stages: Stages,
   // A slot that isn't here is empty, and the solver never fills it.

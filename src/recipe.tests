@@ -15,3 +15,7 @@ test "starter that's kept back is weighed, but isn't in the dough" {
   expect recipe.weight(levain) == 1700_0 and recipe.passed_on(levain) == 1500_0
   expect recipe.weight(dough) == 10_800_0 and recipe.exact_weight(dough) == 10_800 * gram
 }
+
+test "a name is one line of printable text" {
+  expect is_name("Crème fraîche") and not is_name(each("", " ", "a\nb", "a\tb", "a\x1b[2J"))
+}
