@@ -1,15 +1,28 @@
 // The state of the interface, and what the baker can do to it. There are no ports here.
+part editing
+
+import unicode
+import ./drafts
 import ./figures { Figure }
 import ./grid { Spot }
+import ./hints
 import ./messages
 import ./numbers
-import ./recipe
+import ./recipe { IngredientId, Name, Part, Recipe, StageId, is_name, max_tenths }
 import ./sheet { Refusal, Sheet }
+import ./wishes { Preference }
 
 pub type Notice = done(Text) | refused(Text)
 
 // What a line of typing is for.
-pub type Question = figure(Figure)
+pub type Question = figure(Figure) | content(IngredientId, Part) | name(Named)
+
+pub type Named =
+  | title
+  | ingredient(IngredientId)
+  | stage(StageId)
+  | new_ingredient
+  | new_stage(before: StageId)
 
 pub data Prompt { question: Question, label: Text, answer: Text }
 
@@ -43,15 +56,24 @@ pub fn App.move(edit self, down: Int, right: Int) {
   spots = grid.layout(@sheet.recipe)
   @row = (@row + down).clamp(0, spots.size - 1)
   @column = (@column + right).clamp(0, spots[0].size - 1)
-
-  // A refusal stays in view while the baker goes to the locks that it names.
-  if @blocking.is_empty() { @notice = none }
+  @dismiss_notice()
 }
 
 pub fn App.go_to(edit self, spot: Spot) {
+  @place_cursor(spot)
+  @dismiss_notice()
+}
+
+// Leaves the cursor where it is if the table has no such spot.
+fn App.place_cursor(edit self, spot: Spot) {
   for row, spots in grid.layout(@sheet.recipe) {
-    if spots.find(spot) is some(column) { return @move(row - @row, column - @column) }
+    if spots.find(spot) is some(column) { (@row, @column) = (row, column) }
   }
+}
+
+// A refusal stays in view while the baker goes to the locks that it names.
+fn App.dismiss_notice(edit self) {
+  if @blocking.is_empty() { @notice = none }
 }
 
 pub fn App.toggle_lock(edit self) {
@@ -60,43 +82,6 @@ pub fn App.toggle_lock(edit self) {
   sheet = @sheet.with_lock_toggled(figure) catch reason { return @refuse_change(reason, "") }
   verb = if sheet.locks.has(figure) { "Locked" } else { "Unlocked" }
   @accept(sheet, "{verb} {figure.name(@sheet.recipe)}.")
-}
-
-// Starts overtyping what's under the cursor, with the key that was pressed.
-pub fn App.start_typing(edit self, typed: Str) {
-  :figure(figure) = @spot() else return @refuse("That isn't a figure that you can type.")
-  if @sheet.locks.has(figure) { return @refuse_change(:locked(figure), "") }
-  @ask(:figure(figure), figure.name(@sheet.recipe) + figure.unit().hint, typed)
-}
-
-fn App.ask(edit self, question: Question, label: Str, answer: Str) {
-  (@prompt, @notice, @blocking) = (Prompt { question, label, answer }, none, [])
-}
-
-// An answer that can't be read stays open, to be corrected.
-pub fn App.submit(edit self) {
-  prompt = copy @prompt else return
-  answer = prompt.answer.trim()
-  if not answer.is_empty() {
-    @answer(prompt.question, answer) catch problem { return @refuse(problem.message()) }
-  }
-
-  @prompt = none
-}
-
-fn App.answer(edit self, question: Question, answer: Str) {
-  match question {
-    :figure(figure) => @overtype(figure, answer)
-  }
-}
-
-fn App.overtype(edit self, figure: Figure, answer: Str) {
-  unit = figure.unit()
-  reading =
-    numbers.parse(answer.trim_suffix(unit.suffix.trim()).trim(), unit.places, recipe.max_tenths)
-  change = "{figure.name(@sheet.recipe)} at {figure.quantity(reading)}"
-  sheet = @sheet.overtyped(figure, reading) catch reason { return @refuse_change(reason, change) }
-  @accept(sheet, "Set {change}.")
 }
 
 pub fn App.undo(edit self) {

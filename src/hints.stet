@@ -6,11 +6,13 @@ import ./recipe { Part, Recipe, StageId }
 
 pub fn about(spot: Spot, recipe: Recipe) -> Text {
   match spot {
-    :blank | :label(_) | :ingredient(_) | :stage(_) => ""
+    :blank | :label(_) => ""
+    :ingredient(_) => "Enter renames this ingredient, and x removes it."
+    :stage(_) => "Enter renames this stage, and x removes it."
     :content(id, part) =>
       "How much of the weight of {recipe.ingredient(id).name} counts as {noun(part)}."
     :carried_in(_) => "What earlier stages bring to this one, after any is kept back."
-    :destination(_) => "The stage that this one is mixed into."
+    :destination(_) => "The stage that this one is mixed into. Enter picks another."
     :figure(figure) => about_figure(figure, recipe)
   }
 }
@@ -24,7 +26,7 @@ fn about_figure(figure: Figure, recipe: Recipe) -> Text {
       flour = grams(recipe.part_in(:flour, recipe.dough()))
       "{baked} of {recipe.ingredient(id).name} reaches the dough, which has {flour} of flour."
     }
-    :amount(:cell(_, _)) => "{figure.name(recipe)}."
+    :amount(:cell(_, _)) => "{figure.name(recipe)}. Type its grams, or x to empty the cell."
     :amount(:kept(stage)) =>
       "Grams of {recipe.stage(stage).name} kept for tomorrow. They don't count in the dough."
     :weight(stage) => "All that's mixed in {recipe.stage(stage).name}."

@@ -48,8 +48,12 @@ fn table_keys(edit app: App) {
     if ui.is_pressed(:char(char)) { app.start_typing("{char}") }
   }
 
-  if ui.is_pressed(:enter, help: "type") { app.start_typing("") }
+  if ui.is_pressed(:enter, help: "type") { app.open() }
   if ui.is_pressed(:char(' '), help: "lock") { app.toggle_lock() }
+  if ui.is_pressed(:char('a'), help: "add") { app.ask_new_ingredient() }
+  if ui.is_pressed(:char('s'), help: "stage") { app.ask_new_stage() }
+  if ui.is_pressed(:char('t')) { app.ask_title() }
+  if ui.is_pressed(:char('x')) or ui.is_pressed(:delete) { app.remove() }
   if ui.is_pressed(:char('u'), help: "undo") { app.undo() }
   if ui.is_pressed(:char('r')) { app.redo() }
   if ui.is_pressed(:char('q'), help: "quit") { ui.quit() }
@@ -64,5 +68,5 @@ fn prompt_line(edit app: App) {
   })
 
   if is_submitted { app.submit() }
-  if ui.is_pressed(:escape, help: "cancel") { (app.prompt, app.notice) = (none, none) }
+  if ui.is_pressed(:escape, help: "cancel") { app.cancel() }
 }

@@ -131,3 +131,53 @@ test "undo and redo go through changes and locks in order" {
 test "a refusal, or typing what's already there, isn't a step to undo" {
   expect selected_after(each("80\r80\ru", "80\rn0\rwu")) == "75.0%"
 }
+
+const top_left = "k".repeat(30) + "\x1b[H"
+
+test "a new ingredient gets a row, a guess at its water, and the cursor" {
+  expect words_after("aHoney\r").contains("Added Honey, as 0% flour and 17% water.")
+  screen = screen_after("aHoney\r300\rh" + "h20\r")
+  expect line_of(screen, "Honey") == "Honey · 20% · 300.0 300.0 5.00%"
+  expect line_of(screen, "Wetness") == "Wetness 100.0% 76.0%"
+  expect screen_after("aHoney\rhhh90\r").contains("more than 100%")
+}
+
+test "a new stage goes left of the cursor, and can be sent into another" {
+  screen = screen_after("hsRefresh\rj50\r" + "j".repeat(10) + "\r")
+  expect line_of(screen, "Flour") == "Flour Water Refresh Levain Final dough Total Baker's %"
+  expect line_of(screen, "Goes into") == "Goes into Levain dough"
+  expect line_of(screen, "Earlier stages") == "Earlier stages · 50.0 1550.0"
+}
+
+test "things can be renamed, but not to a name that's taken" {
+  expect screen_after(top_left + "j\r\x15Spelt\r").contains("Spelt")
+  expect screen_after(top_left + "lll\r\x15Poolish\rt\x15Tin loaf\r").starts_with(" Tin loaf")
+  expect screen_after(each("asalt\r", "sLEVAIN\r")).contains("There's already one called")
+}
+
+test "x removes an ingredient or a stage, or empties a cell" {
+  expect not screen_after(top_left + "jjjjjjxj").contains("Egg")
+  expect screen_after(top_left + "lllx").contains("Levain kept back is locked")
+  expect line_of(screen_after("hkkkk " + top_left + "lllx"), "Weight") == "Weight 9285.0"
+  expect line_of(screen_after("k".repeat(8) + "x"), "Egg") == "Egg · 75% · · 0.0 0.00%"
+  expect screen_after(top_left + "llllx").contains("has to stay")
+}
+
+test "no keys move the cursor off the table, or move a figure while it's locked" (
+  choices: List<u8>,
+) {
+  var app = App.new(sample.starting_sheet()), session = ui.Session.new((80, 24))
+  for choice in choices.first_items(60) {
+    before = copy app.sheet
+    session.send_keys(keys_to_try[choice % keys_to_try.size])
+    _ = render(edit session, edit app)
+    for lock in before.locks {
+      expect lock.reading(app.sheet.recipe) == lock.reading(before.recipe)
+    }
+  }
+}
+
+const keys_to_try: List<Text> = [
+  "k", "kkkk", "j", "h", "l", "\x1b[H", "\x1b[5~", "w", "n", " ", "x", "u", "r", "\r", "\x1b",
+  "0\r", "3\r", "65\r", "900\r", "aRye\r", "aButter\r", "sSoaker\r",
+]

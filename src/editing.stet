@@ -1,0 +1,184 @@
+// Typing over a spot, and changing the table's rows and columns.
+part of app
+
+// Starts overtyping the number under the cursor, with the key that was pressed.
+pub fn App.start_typing(edit self, typed: Str) {
+  match @spot() {
+    :figure(figure) if @sheet.locks.has(figure) => @refuse_change(:locked(figure), "")
+    :figure(figure) => @ask(:figure(figure), figure.name(@sheet.recipe) + figure.unit().hint, typed)
+    :content(id, part) => @ask(:content(id, part), "{@content_name(id, part)} (%)", typed)
+    :blank | :label(_) | :ingredient(_) | :stage(_) | :carried_in(_) | :destination(_) =>
+      @refuse("That isn't a figure that you can type.")
+  }
+}
+
+// Edits whatever is under the cursor.
+pub fn App.open(edit self) {
+  match @spot() {
+    :ingredient(id) => @ask(:name(:ingredient(id)), "Name", @spot().text(@sheet.recipe))
+    :stage(id) => @ask(:name(:stage(id)), "Name", @spot().text(@sheet.recipe))
+    :destination(id) => {
+      draft = drafts.reroute(@sheet.recipe, id)
+        else return @refuse("There's no other stage after this one.")
+      route = "{draft.stage(id).name} into {Spot.destination(id).text(draft)}"
+      @reshape(draft, "mixing {route}", "Mixing {route}.")
+    }
+    :blank | :label(_) | :content(_, _) | :carried_in(_) | :figure(_) => @start_typing("")
+  }
+}
+
+pub fn App.ask_title(edit self) { @ask(:name(:title), "Title", copy @sheet.recipe.title) }
+
+pub fn App.ask_new_ingredient(edit self) { @ask(:name(:new_ingredient), "New ingredient", "") }
+
+// It goes to the left of the cursor's stage, or else of the dough.
+pub fn App.ask_new_stage(edit self) {
+  before = if grid.layout(@sheet.recipe)[0][@column] is :stage(id) {
+    id
+  } else {
+    @sheet.recipe.dough()
+  }
+
+  @ask(:name(:new_stage(before)), "New stage", "")
+}
+
+// Removes the ingredient or the stage under the cursor, or empties the cell.
+pub fn App.remove(edit self) {
+  recipe = copy @sheet.recipe
+  match @spot() {
+    :ingredient(id) =>
+      @remove_named(drafts.remove_ingredient(recipe, id), recipe.ingredient(id).name)
+    :stage(id) => {
+      draft = drafts.remove_stage(recipe, id)
+        else return @refuse("The last stage is the dough, so it has to stay.")
+      @remove_named(draft, recipe.stage(id).name)
+    }
+    :figure(:amount(slot)) => {
+      figure = Figure.amount(slot)
+      preference: Preference = if slot is :kept(_) { :same_proportions } else { :same_weights }
+      name = figure.name(recipe)
+      @reshape(drafts.empty_slot(recipe, slot), "emptying {name}", "Emptied {name}.", preference)
+    }
+    else => @refuse("Only a cell, or the name of an ingredient or a stage, can be removed.")
+  }
+}
+
+fn App.remove_named(edit self, draft: Recipe, name: Str) {
+  @reshape(draft, "removing {name}", "Removed {name}. Press u to undo.")
+}
+
+fn App.ask(edit self, question: Question, label: Str, answer: Str) {
+  (@prompt, @notice, @blocking) = (Prompt { question, label, answer }, none, [])
+}
+
+type Unreadable { message: Text }
+
+// An answer that can't be read stays open, to be corrected.
+pub fn App.submit(edit self) {
+  prompt = copy @prompt else return
+  answer = unicode.trim(prompt.answer)
+  if answer.is_empty() { return @cancel() }
+  @answer(prompt.question, answer) catch problem { return @refuse(problem.message) }
+  @prompt = none
+}
+
+pub fn App.cancel(edit self) { (@prompt, @notice) = (none, none) }
+
+fn App.answer(edit self, question: Question, answer: Str) {
+  match question {
+    :figure(figure) => @overtype(figure, read_number(answer, figure.unit(), max_tenths))
+    :content(id, part) => @set_content(id, part, read_number(answer, :percent, 1000))
+    :name(named) => @give_name(named, answer)
+  }
+}
+
+fn read_number(answer: Str, unit: figures.Unit, max_count: Size) -> Int {
+  digits = answer.trim_suffix(unit.suffix.trim()).trim()
+  numbers.parse(digits, unit.places, max_count) catch problem {
+    fail Unreadable { message: problem.message() }
+  }
+}
+
+fn App.overtype(edit self, figure: Figure, reading: Int) {
+  change = "{figure.name(@sheet.recipe)} at {figure.quantity(reading)}"
+  sheet = @sheet.overtyped(figure, reading) catch reason { return @refuse_change(reason, change) }
+  @accept(sheet, "Set {change}.")
+}
+
+fn App.content_name(self, id: IngredientId, part: Part) -> Text {
+  "{@sheet.recipe.ingredient(id).name}'s own {hints.noun(part)}"
+}
+
+fn App.set_content(edit self, id: IngredientId, part: Part, share: Int) {
+  draft = drafts.set_content(@sheet.recipe, id, part, share)
+    else fail Unreadable { message: "Its flour and water would come to more than 100%." }
+  change = "{@content_name(id, part)} at {numbers.format_short(share, 1)}%"
+  @reshape(draft, change, "Set {change}.")
+}
+
+fn App.give_name(edit self, named: Named, name: Str) {
+  if not is_name(name) {
+    fail Unreadable { message: "A name is one line of printable text." }
+  }
+
+  if is_taken(@sheet.recipe, named, name) {
+    fail Unreadable { message: "There's already one called {name}." }
+  }
+
+  recipe = copy @sheet.recipe
+  match named {
+    :title => @rename(Recipe { ..recipe, title: name })
+    :ingredient(id) => @rename(drafts.rename_ingredient(recipe, id, name))
+    :stage(id) => @rename(drafts.rename_stage(recipe, id, name))
+    :new_ingredient => {
+      draft = drafts.add_ingredient(recipe, name)
+      added = draft.ingredients[recipe.ingredients.size]
+      guess = "{numbers.format_short(added.flour, 1)}% flour and {numbers.format_short(added.water, 1)}% water"
+      @add(
+        draft,
+        :figure(:amount(:cell(added.id, draft.dough()))),
+        "Added {name}, as {guess}. Correct those if they're off.",
+      )
+    }
+    :new_stage(before) => {
+      draft = drafts.add_stage(recipe, name, before)
+      @add(
+        draft,
+        :stage(draft.stages[recipe.position(before)].id),
+        "Added {name}. Type grams in its column.",
+      )
+    }
+  }
+}
+
+// Two ingredients or two stages with one name couldn't be told apart on a card.
+fn is_taken(recipe: Recipe, named: Named, name: Str) -> Bool {
+  key = unicode.name_key(name)
+  match named {
+    :title => false
+    :ingredient(_) | :new_ingredient => recipe.ingredients.any(
+      each => named != :ingredient(each.id) and unicode.name_key(each.name) == key
+    )
+    :stage(_) | :new_stage(_) =>
+      recipe.stages.any(each => named != :stage(each.id) and unicode.name_key(each.name) == key)
+  }
+}
+
+fn App.rename(edit self, draft: Recipe) { @reshape(draft, "renaming it", "Renamed.") }
+
+fn App.add(edit self, draft: Recipe, added: Spot, done: Str) {
+  @reshape(draft, "adding it", done)
+  @place_cursor(added)
+}
+
+// `change` is what to call it if it's refused, and `done` is what to say if it isn't.
+fn App.reshape(
+  edit self,
+  draft: Recipe,
+  change: Str,
+  done: Str,
+  preference: Preference = :same_weights,
+) {
+  sheet = @sheet.reshaped(draft, preference) catch reason { return @refuse_change(reason, change) }
+  @accept(sheet, done)
+}
