@@ -26,8 +26,13 @@ pub type Named =
 
 pub data Prompt { question: Question, label: Text, answer: Text }
 
+pub type Page = table | cards | keys
+
 pub data App {
   sheet: Sheet,
+  page: Page = :table,
+  // The cards are printed once the terminal has been given back.
+  prints_on_exit: Bool = false,
   // The cursor's place in `grid.layout`.
   row: Size = 0,
   column: Size = 0,

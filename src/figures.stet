@@ -33,6 +33,14 @@ pub fn Figure.unit(self) -> Unit {
 // The figure as it's shown, as a count of its last decimal place. An empty cell has none, and nor
 // has a percentage of no flour.
 pub fn Figure.reading(self, recipe: Recipe) -> Int? {
+  // **It adds up.** The total that's shown is the sum of the cells that are shown.
+  claim if self is :total(id) {
+    result
+      == some(recipe.stages.sum(stage => recipe.amounts.get(:cell(id, stage.id))?.tenths else 0))
+  }
+
+  claim if self is :amount(slot) { result == recipe.amounts.get(slot)?.tenths }
+
   dough = recipe.dough()
   match self {
     :amount(slot) => (try recipe.amounts.get(slot)).tenths

@@ -7,6 +7,7 @@ import screen_io { ScreenIo }
 import terminal
 import extra/term_ui as ui
 import ./app { App }
+import ./cards
 import ./sample
 import ./view
 
@@ -36,7 +37,8 @@ fn main() -> u8 {
     return io.report(1, "formula: can't use the terminal: {e}")
   }
 
-  // Save the user's work however it ended, but act on what they chose only after a quit.
+  if app.prints_on_exit { Console.print(cards.text(app.sheet.recipe).trim_end()) }
+
   match ending {
     :quit => 0
     :interrupted => 130  // as a shell reports Ctrl-C

@@ -35,3 +35,9 @@ test "it says so if there's no terminal" {
   Terminal.attached = false
   expect main() == 1 and Log.lines.any(line => line.contains("can't use the terminal"))
 }
+
+test "p prints the cards after giving the terminal back" {
+  run_as_written()
+  Stdin.after(1s, "n6\rp")
+  expect main() == 0 and Stdout.out.ends_with("Divide into 6 loaves of 900.0 g.\n")
+}

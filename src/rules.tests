@@ -1,5 +1,6 @@
 // Tries the rules in NOTES.md on random recipes, locks and changes.
 import random { Rng }
+import ./cards
 import ./figures { Figure }
 import ./recipe { Amount, Ingredient, IngredientId, Recipe, Slot, Stage, StageId }
 import ./sheet { Sheet }
@@ -110,6 +111,23 @@ fn expect_sound(recipe: Recipe) {
     == recipe.weight(recipe.dough()) + recipe.stages.sum(stage => recipe.tenths(:kept(stage.id)))
 }
 
+// The sum of the first weight on each printed line that starts this way, in tenths of a gram.
+fn printed_sum(printed: Str, start: Str) -> Int {
+  printed.lines().filter_map(line => line.strip_prefix(start)).sum(rest => {
+    rest.trim().cut(' ').0.replace(".", "").to_int() else panic("no weight in {rest}")
+  })
+}
+
+fn expect_cards_add_up(recipe: Recipe) {
+  printed = cards.text(recipe)
+  expect not printed.contains(" -")
+  for each in recipe.ingredients {
+    expect printed_sum(printed, "[ ] {each.name} ") == recipe.total(each.id)
+  }
+
+  expect printed_sum(printed, "Mixes to ") == recipe.stages.sum(stage => recipe.weight(stage.id))
+}
+
 test "an accepted change gives what was typed, moves no lock, and agrees with the model" (
   seed: u64,
 ) {
@@ -123,6 +141,7 @@ test "an accepted change gives what was typed, moves no lock, and agrees with th
     expect figure.reading(sheet.recipe) == some(reading)
     expect start.locks.all(lock => lock.reading(sheet.recipe) == lock.reading(start.recipe))
     expect_sound(sheet.recipe)
+    expect_cards_add_up(sheet.recipe)
   }
 }
 

@@ -2,6 +2,7 @@
 import extra/term_ui as ui
 import extra/tui { Key, Style }
 import ./app { App }
+import ./cards
 import ./drawing
 import ./hints
 
@@ -20,8 +21,66 @@ const moves: List<(Key, Int, Int)> = [
   (:page_down, page_rows, 0),
 ]
 
+const key_list = """
+  Keys
+
+  Arrows, h j k l   move, as do Home, Page Up and Page Down
+  w, n              go to the dough's wetness, or the number of loaves
+  0 to 9            overtype a figure. Enter rebalances, and Esc cancels
+  Space             lock or unlock a figure
+  Enter             rename an ingredient or a stage, or pick where a stage goes
+  a, s              add an ingredient, or a stage
+  x, Delete         empty a cell, or remove an ingredient or a stage
+  t                 change the title
+  u, r              undo, redo
+  c                 see the weighing cards
+  p                 print the cards and quit
+  q                 quit
+
+  Marks
+
+  *                 locked
+  !                 a lock that stopped the last change
+  ·                 empty, and stays so until you type in it
+  cyan              moved by the last change
+  """
+
 // This runs again after every key, so the state only changes inside a handler.
 pub fn show(edit app: App) {
+  match app.page {
+    :table => table_page(edit app)
+    :cards => text_page(edit app, "cards", cards.text(app.sheet.recipe))
+    :keys => text_page(edit app, "keys", key_list)
+  }
+}
+
+fn text_page(edit app: App, name: Str, text: Str) {
+  lines = text.lines()
+  ui.scroll_list(name, lines.size, at => ui.label(" {lines[at]}"))
+  ui.column(padding: (1, 0), () => {
+    if ui.is_pressed(:char('j')) { ui.scroll_by(name, 1) }
+    if ui.is_pressed(:char('k')) { ui.scroll_by(name, -1) }
+    if ui.is_pressed(:escape, help: "back")
+        or ui.is_pressed(:char('c'))
+        or ui.is_pressed(:char('?')) {
+      app.page = :table
+    }
+
+    leaving_keys(edit app, print_help: "print the cards and quit")
+    ui.key_help()
+  })
+}
+
+fn leaving_keys(edit app: App, print_help: Str) {
+  if ui.is_pressed(:char('p'), help: print_help) {
+    app.prints_on_exit = true
+    ui.quit()
+  }
+
+  if ui.is_pressed(:char('q'), help: "quit") { ui.quit() }
+}
+
+fn table_page(edit app: App) {
   ui.label(" {app.sheet.recipe.title}", style: Style { bold: true, color: :green })
   ui.canvas((edit frame) => drawing.draw_table(edit frame, app))
   ui.column(padding: (1, 0), () => {
@@ -56,7 +115,9 @@ fn table_keys(edit app: App) {
   if ui.is_pressed(:char('x')) or ui.is_pressed(:delete) { app.remove() }
   if ui.is_pressed(:char('u'), help: "undo") { app.undo() }
   if ui.is_pressed(:char('r')) { app.redo() }
-  if ui.is_pressed(:char('q'), help: "quit") { ui.quit() }
+  if ui.is_pressed(:char('c'), help: "cards") { app.page = :cards }
+  if ui.is_pressed(:char('?'), help: "keys") { app.page = :keys }
+  leaving_keys(edit app, print_help: "")
 }
 
 fn prompt_line(edit app: App) {

@@ -181,3 +181,10 @@ const keys_to_try: List<Text> = [
   "k", "kkkk", "j", "h", "l", "\x1b[H", "\x1b[5~", "w", "n", " ", "x", "u", "r", "\r", "\x1b",
   "0\r", "3\r", "65\r", "900\r", "aRye\r", "aButter\r", "sSoaker\r",
 ]
+
+test "c shows the cards, which scroll, and ? shows the keys" {
+  expect screen_after("n24\rc").contains("Put 3000.0 g into Final dough.")
+  expect screen_after("c" + "j".repeat(9)).contains("Divide into 12 loaves")
+  expect screen_after("?").contains("lock or unlock")
+  expect screen_after(each("c\x1b", "cc", "??")) == screen_after("")
+}
