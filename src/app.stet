@@ -38,6 +38,7 @@ pub data App {
   column: Size = 0,
   prompt: Prompt? = none,
   notice: Notice? = none,
+  save_failure: LogLine? = none,
   // The figures that the last change moved.
   moved: Set<Figure> = Set(),
   // The locks that the last refusal named.

@@ -1,9 +1,11 @@
 // These tests run the real main on a fake terminal. Time is simulated, so waiting takes no time.
 import sockets { FakeSignals }
-import system { FakeEnv, FakeLog, FakeStdin, FakeStdout }
+import system { FakeDisk, FakeEnv, FakeLog, FakeStdin, FakeStdout }
 import unix { FakeTerminal }
+import ./figures
 
-with Env = FakeEnv.new(),
+with Env = FakeEnv { vars: Map(), arguments: ["bread.json"] },
+  Fs, Disk, FileInfo, FileControl = FakeDisk.new(),
   Log = FakeLog.new(),
   Signals = FakeSignals.new(),
   Stdin = FakeStdin { input: [], stays_open: true },
@@ -40,4 +42,52 @@ test "p prints the cards after giving the terminal back" {
   run_as_written()
   Stdin.after(1s, "n6\rp")
   expect main() == 0 and Stdout.out.ends_with("Divide into 6 loaves of 900.0 g.\n")
+}
+
+fn saved_loaves() -> Int? {
+  (_, sheet) = storage.open("bread.json")
+  figures.Figure.loaves.reading((try sheet).recipe)
+}
+
+test "each change is saved at once, and the next run carries on from it" {
+  run_as_written()
+  Stdin.after(1s, "n6\r")
+  Signals.after(2s, :term)
+  _ = main()
+  expect saved_loaves() == 6_00
+
+  Stdin.after(1s, "w80\rq")
+  expect main() == 0 and saved_loaves() == 6_00
+}
+
+test "a recipe can be built from a blank sheet" {
+  run_as_written()
+  Env.arguments = ["bread.json", "--blank"]
+  Stdin.after(1s, "aRye flour\r1000\raWater\rw80\raSalt\rll2\rn4\rp")
+  expect main() == 0 and Stdout.out.contains("[ ] Rye flour                1978.0 g")
+  expect main() == 1 and Log.lines.any(line => line.contains("that one exists"))
+}
+
+test "--cards prints a saved recipe's cards, with no terminal" {
+  run_as_written()
+  Terminal.attached = false
+  Env.arguments = ["bread.json", "--cards"]
+  expect main() == 1 and Log.lines.any(line => line.contains("no such recipe"))
+
+  io.save("bread.json", storage.encode(sample.starting_sheet()))
+  expect main() == 0 and Stdout.out == cards.text(sample.sourdough())
+}
+
+test "a file that isn't a recipe is left alone" {
+  run_as_written()
+  io.save("bread.json", "shopping list")
+  expect main() == 1 and Fs.files["bread.json"] == "shopping list"
+}
+
+test "a recipe that can't be saved is printed at the end" {
+  run_as_written()
+  Fs.free_bytes = 0
+  Stdin.after(1s, "aHoney\r")
+  Stdin.after(2s, "q")
+  expect main() == 1 and Stdout.out.contains("Not saved") and Stdout.out.contains(`"name": "Honey"`)
 }

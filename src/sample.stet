@@ -1,4 +1,5 @@
-// The recipe that a new file starts with.
+// The recipes that a new file can start with.
+import ./figures { Figure }
 import ./sheet { Sheet }
 import ./recipe { Amount, Ingredient, IngredientId, Recipe, Slot, Stage, StageId, Tenths }
 
@@ -50,7 +51,17 @@ pub fn sourdough() -> Recipe {
 
 // The sourdough, with the locks that most bakers would want.
 pub fn starting_sheet() -> Sheet {
-  Sheet.new(sourdough(), [:loaf_weight, :percent(salt), :amount(:kept(levain))]) catch flaw {
-    panic("the sample has a flaw: {flaw.message}")
-  }
+  sheet_of(sourdough(), [:loaf_weight, :percent(salt), :amount(:kept(levain))])
+}
+
+pub fn blank_sheet() -> Sheet {
+  stages: List<Stage> = [Stage { id: dough, name: "Final dough", into: none }]
+  sheet_of(
+    Recipe { ..sourdough(), title: "New bread", ingredients: [], stages, amounts: Map() },
+    [],
+  )
+}
+
+fn sheet_of(take recipe: Recipe, take locks: List<Figure>) -> Sheet {
+  Sheet.new(recipe, locks) catch flaw { panic("a sample has a flaw: {flaw.message}") }
 }

@@ -7,6 +7,7 @@ import ./drawing
 import ./hints
 
 const page_rows = 10
+const alarm = Style { color: :red, bold: true }
 
 const moves: List<(Key, Int, Int)> = [
   (:up, -1, 0),
@@ -47,6 +48,7 @@ const key_list = """
 
 // This runs again after every key, so the state only changes inside a handler.
 pub fn show(edit app: App) {
+  if app.save_failure is some(reason) { ui.text(" Not saved: {reason}", style: alarm) }
   match app.page {
     :table => table_page(edit app)
     :cards => text_page(edit app, "cards", cards.text(app.sheet.recipe))
@@ -86,7 +88,7 @@ fn table_page(edit app: App) {
   ui.column(padding: (1, 0), () => {
     match app.notice {
       some(:done(text)) => ui.text(text)
-      some(:refused(text)) => ui.text(text, style: Style { color: :red, bold: true })
+      some(:refused(text)) => ui.text(text, style: alarm)
       none => ui.text(hints.about(app.spot(), app.sheet.recipe))
     }
 
