@@ -1,0 +1,74 @@
+#!/usr/bin/env python3
+"""Types into the built program, $PROGRAM, with a recipe far larger than a bakery's, and checks the
+cards that it prints."""
+import fcntl
+import json
+import os
+import pty
+import re
+import select
+import struct
+import subprocess
+import sys
+import termios
+import time
+
+INGREDIENTS, STAGES = map(int, sys.argv[1:] or (40, 6))
+CONTENTS = [(1000, 0), (0, 1000), (500, 500), (0, 870), (1000, 0), (0, 0)]
+DOUGH = STAGES - 1
+
+
+def amount(tenths):
+    return {"tenths": tenths, "nanograms": tenths * 10**8}
+
+
+ingredients = [
+    {"id": i, "name": f"Item {i}", "flour": CONTENTS[i % 6][0], "water": CONTENTS[i % 6][1]}
+    for i in range(INGREDIENTS)
+]
+stages = [{"id": s, "name": f"Stage {s}", "into": min(s + 2, DOUGH)} for s in range(DOUGH)]
+stages.append({"id": DOUGH, "name": "Dough"})
+amounts = [
+    [{"cell": [i, s]}, amount((100 + (i * 37 + s * 91) % 400) * (20 if s == DOUGH else 1))]
+    for i in range(INGREDIENTS)
+    for s in range(STAGES)
+] + [[{"kept": s}, amount(1000)] for s in range(DOUGH)]
+
+# Every percentage is locked but those of the first flour and the first water.
+locks = ["loaf_weight"] + [{"percent": i} for i in range(2, INGREDIENTS)]
+locks += [{"amount": {"kept": s}} for s in range(DOUGH)]
+recipe = {"title": "Large", "ingredients": ingredients, "stages": stages, "amounts": amounts, "loaf": 900 * 10**9}
+with open("large.json", "w") as file:
+    json.dump({"recipe": recipe, "locks": locks}, file)
+
+keyboard, terminal = pty.openpty()
+fcntl.ioctl(terminal, termios.TIOCSWINSZ, struct.pack("4H", 40, 200, 0, 0))
+program = subprocess.Popen([os.environ["PROGRAM"], "large.json"], stdin=terminal, stdout=terminal)
+os.close(terminal)
+
+
+def press(keys, expected):
+    started, output = time.monotonic(), b""
+    os.write(keyboard, keys)
+    while expected not in output:
+        assert time.monotonic() - started < 120, f"no {expected} after {keys}"
+        if select.select([keyboard], [], [], 0.5)[0]:
+            output += os.read(keyboard, 65536)
+        else:
+            os.write(keyboard, b"\x0c")  # Ctrl-L has the whole screen sent, not just what changed.
+    print(f"{keys}: {time.monotonic() - started:.2f} s")
+
+
+try:
+    press(b"", b"quit")
+    press(b"n9000\r", b"Set")
+    press(b"w1\r", b"Conflicting")
+    press(b"q", b"\x1b[?1049l")
+    assert program.wait(30) == 0
+finally:
+    program.kill()
+
+cards = subprocess.check_output([os.environ["PROGRAM"], "large.json", "--cards"], text=True)
+weighed = sum(int(g.replace(".", "")) for g in re.findall(r"\[ \] Item \d+ +([\d.]+) g", cards))
+assert "Divide into 9,000 loaves of 900.0 g." in cards, cards[-300:]
+assert weighed == 9000 * 9000 + DOUGH * 1000, weighed
