@@ -20,12 +20,20 @@ pub data Shortfall { place: Place, tenths: Int }
 pub fn explain(change: Change, locks: [Figure]) -> Conflict {
   claim every named in result.locks { locks.has(named) }
 
-  var needed = copy locks
-  for lock in locks {
+  // Finding that there's no answer is the slow part, so this lets go of many locks at a time before
+  // it tries them one by one.
+  var needed = copy locks, group_size = locks.size
+  while group_size > 0 {
     invariant every named in needed { locks.has(named) }
 
-    others = needed.filter(other => other != lock)
-    if change.solve(others) is none { needed = others }
+    for group in locks.chunks(group_size) {
+      invariant every named in needed { locks.has(named) }
+
+      others = needed.filter(other => not group.has(other))
+      if others.size < needed.size and change.solve(others) is none { needed = others }
+    }
+
+    group_size /= 2
   }
 
   Conflict { locks: needed, shortfall: shortfall(change, needed) }
