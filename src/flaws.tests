@@ -1,5 +1,5 @@
-import ./recipe { Amount, IngredientId, StageId }
-import ./sample { dough, levain, milk, salt }
+import ./recipe { Amount, IngredientId, Stage, StageId }
+import ./sample { bread_flour, dough, levain, milk, salt }
 
 fn flaw_after(damage: fn(edit Recipe)) -> Flaw? {
   var recipe = sample.sourdough()
@@ -29,4 +29,22 @@ test "a lock has to be on a figure that's shown, and only once" {
   expect find(recipe, [:amount(:cell(milk, levain))]) == :stray_lock
   expect find(recipe, [:wetness(StageId(9))]) == :stray_lock
   expect find(recipe, [:loaves, :loaves]) == :stray_lock
+}
+
+test "a stage that's wildly overdrawn is a flaw, and doesn't overflow the stages after it" {
+  expect flaw_after(it => {
+    (first, second) = (StageId(8), StageId(9))
+    it.stages = [
+      Stage { id: StageId(7), name: "Empty", into: dough },
+      Stage { id: first, name: "First", into: second },
+      Stage { id: second, name: "Second", into: dough },
+      Stage { id: dough, name: "Dough", into: none },
+    ]
+    it.amounts = Map.of_pairs([
+      (Slot.cell(bread_flour, first), Amount.of_tenths(1)),
+      (Slot.kept(first), Amount.of_tenths(1_000_000)),
+      (Slot.cell(salt, second), Amount.of_tenths(1_000_000)),
+      (Slot.kept(second), Amount.of_tenths(1_000_000)),
+    ])
+  }) == :overdrawn
 }

@@ -116,27 +116,30 @@ pub fn Recipe.part_in(self, part: Part, stage: StageId) -> Int {
   @follow(part)[@position(stage)].mixed.part
 }
 
+// Steps that follow no part. They can be poured even if more is kept back than is mixed, so a
+// recipe can be checked for that.
+fn Recipe.weight_steps(self, weigh: fn(Slot) -> Int) -> List<Step> {
+  @stages.map(stage => {
+    weight = @ingredients.sum(each => weigh(:cell(each.id, stage.id)))
+    @step(stage, Portion { weight, part: 0 }, weigh(:kept(stage.id)))
+  })
+}
+
 // The nanograms of the dough's flour that have been through a stage.
 pub fn Recipe.flour_through(self, stage: StageId) -> Int {
-  var steps = @steps(:flour)
-  for edit step in steps { step.added.part = 0 }
+  var steps = @weight_steps(slot => @nanograms(slot))
   steps[@position(stage)].added.part = @part_in(:flour, stage)
   bowls.pour(steps)[steps.size - 1].mixed.part
 }
 
 // What a stage weighs before any is kept back, in nanograms.
 pub fn Recipe.exact_weight(self, stage: StageId) -> Int {
-  @follow(:flour)[@position(stage)].mixed.weight
+  bowls.pour(@weight_steps(slot => @nanograms(slot)))[@position(stage)].mixed.weight
 }
 
 // The same in tenths of a gram, as the sum of the rounded weights that go into it.
 pub fn Recipe.weight(self, stage: StageId) -> Int {
-  steps = @stages.map(each => {
-    weight = @ingredients.sum(ingredient => @tenths(:cell(ingredient.id, each.id)))
-    @step(each, Portion { weight, part: 0 }, @tenths(:kept(each.id)))
-  })
-
-  bowls.pour(steps)[@position(stage)].mixed.weight
+  bowls.pour(@weight_steps(slot => @tenths(slot)))[@position(stage)].mixed.weight
 }
 
 // The tenths of a gram that go on from a stage, once some has been kept back.
