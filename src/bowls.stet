@@ -11,13 +11,16 @@ pub data Step { added: Portion, kept: Int, into: Size }
 // Everything that's mixed in a stage, and how much of that is kept back.
 pub data Bowl { mixed: Portion, kept: Portion }
 
-// What's kept back is a fair sample of the bowl.
+// The part is the same fraction of what's kept as of the whole bowl, to within one unit.
+spec fn is_fair_sample(bowl: Bowl, weight: Int) -> Bool {
+  excess = bowl.mixed.part * weight - bowl.kept.part * bowl.mixed.weight
+  bowl.kept.weight == weight
+    and (bowl.mixed.weight <= 0 or -bowl.mixed.weight < excess < bowl.mixed.weight)
+}
+
 fn sample(mixed: Portion, weight: Int) -> Portion {
-  claim result.weight == weight
+  claim is_fair_sample(Bowl { mixed, kept: result }, weight)
   claim if 0 <= weight <= mixed.weight and mixed.part >= 0 { 0 <= result.part <= mixed.part }
-  claim if mixed.weight > 0 {
-    -mixed.weight < mixed.part * weight - result.part * mixed.weight < mixed.weight
-  }
 
   if mixed.weight <= 0 { return Portion { weight, part: 0 } }
   Portion { weight, part: Int(i128(mixed.part) * weight / mixed.weight) }
@@ -35,10 +38,14 @@ pub fn pour(steps: [Step]) -> List<Bowl> {
   claim result[steps.size - 1].mixed.weight + steps[..steps.size - 1].sum(step => step.kept)
     == steps.sum(step => step.added.weight)
 
+  // What's kept back takes its share, neither more nor less.
+  claim every at in 0..steps.size - 1 { is_fair_sample(result[at], steps[at].kept) }
+
   var waiting = steps.map(step => step.added), bowls = List<Bowl>()
   last = steps.size - 1
   for at in 0..last {
     invariant bowls.size == at and waiting.size == steps.size
+    invariant every done in 0..at { is_fair_sample(bowls[done], steps[done].kept) }
     invariant waiting[at..].sum(mixed => mixed.part) + bowls.sum(bowl => bowl.kept.part)
       == steps.sum(step => step.added.part)
     invariant waiting[at..].sum(mixed => mixed.weight) + steps[..at].sum(step => step.kept)
