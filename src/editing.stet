@@ -82,7 +82,8 @@ pub fn App.submit(edit self) {
   @prompt = none
 }
 
-pub fn App.cancel(edit self) { (@prompt, @notice) = (none, none) }
+// Closes the prompt, and clears any refusal with its marks.
+pub fn App.cancel(edit self) { (@prompt, @notice, @blocking) = (none, none, []) }
 
 fn App.answer(edit self, question: Question, answer: Str) {
   match question {

@@ -21,14 +21,12 @@ fn conflict(found: Conflict, recipe: Recipe) -> Text {
   reason = if found.shortfall is some(short) {
     "would need {shortfall(short, recipe)}."
   } else if found.locks.is_empty() {
-    "can't be reached."
+    "can't be reached with the cells that are filled in."
   } else {
     "would move a locked figure."
   }
 
-  if found.locks.is_empty() {
-    return "{reason} No lock is in the way, so try filling an empty cell."
-  }
+  if found.locks.is_empty() { return "{reason} No lock is in the way." }
 
   names = found.locks.map(lock => lock_name(lock, recipe)).join(", ")
   "{reason} Conflicting {if found.locks.size == 1 { "lock" } else { "locks" }}: {names}."

@@ -102,6 +102,7 @@ fn table_keys(edit app: App) {
     if ui.is_pressed(key) { app.move(down, right) }
   }
 
+  if ui.is_pressed(:escape) { app.cancel() }
   if ui.is_pressed(:home) { app.move(0, -app.column) }
   if ui.is_pressed(:char('w')) { app.go_to(:figure(:wetness(app.sheet.recipe.dough()))) }
   if ui.is_pressed(:char('n')) { app.go_to(:figure(:loaves)) }

@@ -188,3 +188,15 @@ test "c shows the cards, which scroll, and ? shows the keys" {
   expect screen_after("?").contains("lock or unlock")
   expect screen_after(each("c\x1b", "cc", "??")) == screen_after("")
 }
+
+test "a refusal stays while the cursor moves, until Esc or the next change" {
+  keys = lock_flour_and_milk + "w10\rkk"
+  expect screen_after(keys).contains("Refused")
+  screen = screen_after(keys + each("\x1b", " "))
+  expect not screen.contains("Refused") and not screen.contains("!")
+}
+
+test "an empty stage's wetness can't be typed" {
+  expect words_after("sPoolish\r" + "j".repeat(14) + "90\r")
+    .contains("can't be reached with the cells that are filled in")
+}
