@@ -2,7 +2,7 @@
 
 ## Open questions about the spec
 - **May a locked figure be overtyped?** The spec says that locked figures never move, so it may not. The baker unlocks it first.
-- **What moves, when several unlocked figures could?** The spec doesn't say. Typing a weight leaves the other weights alone, and typing anything else leaves the proportions alone.
+- **What moves, when several unlocked figures could?** The spec doesn't say. Typing an ingredient's grams leaves the other weights alone, and typing anything else leaves the proportions alone, as listed below.
 - **Does starter that's kept back count toward the dough?** It's weighed, so it's in each ingredient's total. It isn't baked, so its flour and water are in no percentage of the dough.
 
 ## Rules that must always hold
@@ -12,3 +12,31 @@
 4. I'm never asked to weigh a negative amount, or to keep back more starter than I mixed.
 5. A change that's refused changes nothing, and names the locks that are in its way.
 6. My saved recipe is never lost or damaged.
+
+## Other rules
+### What moves
+- After typing an ingredient's grams, or changing the table's rows or stages, only what a lock forces moves. Ingredients whose percentage is locked give way first, then the dough's wettest ingredient, then the main flour, and last what's kept back.
+- After typing any other figure, or the grams of an ingredient whose percentage is locked, these stay if they can, most important first: each early stage's own recipe, its share of the dough, the dough's percentages from the lightest ingredient up, its wetness, the size of the batch, and what's kept back.
+- A change is refused only if the locks or the empty cells rule it out. Short of that, unlocked figures give way, down to 0 g if they must.
+- An empty cell stays empty until it's typed in, and can't be locked. A cell that holds 0 g may be filled by the solver.
+- A loaf keeps its weight and the count follows the dough, unless the count is locked or typed. So the count can be a fraction, and the card then says how much dough is left over.
+- A refusal names one set of conflicting locks. Unlocking one may bring another set to light.
+- An ingredient, a stage or a cell can't be removed while one of its own figures is locked.
+
+### Numbers
+- Weights are shown and typed to 0.1 g, baker's percentages and loaves to two places, and wetness and shares to one. A lock holds a figure to the digits that are shown.
+- Percentages, All flour and All water come from unrounded weights, so they can differ in the last digit from what the rounded weights would give.
+- A rounded weight is within 0.1 g of its unrounded value, unless it makes up a locked total.
+- A percentage of less than 0.1 g of flour isn't shown.
+- A batch weighs at most ten tonnes, which keeps the arithmetic accurate. A change whose rebalanced recipe would weigh more is refused. A loaf weighs at least 0.1 g.
+
+### Stages and names
+- The last stage is the dough, and can't be removed. Every other stage goes into one later stage, and any of them may have some kept back.
+- Removing a stage removes its weights, and the stages that went into it go where it went.
+- A new ingredient's flour and water are guessed from how its name ends, and are 0% if it isn't known.
+- A name can't be given to two ingredients or to two stages.
+
+### Files
+- A new file is first written at the first change. Undo goes back only to the start of a session.
+- A damaged file is refused and left alone, and a file that another program has changed isn't overwritten.
+- After a failed save, the screen says so and the next change tries again. If it still fails at the end, the recipe is printed, and the exit code is 1.

@@ -1,3 +1,83 @@
 # The Baker's Formula Table
 
-A dough table for the terminal. SPEC.md says what it's to do.
+A dough table for the terminal. It counts the flour and water hidden in starters, milk and eggs. Lock the figures that matter and overtype another, and it solves for the remaining weights, including starter kept back for tomorrow. Then it prints a weighing card for each stage.
+
+```
+ Milk sourdough
+                 Flour  Water   Levain  Final dough   Total  Baker's %
+ Bread flour      100%      ·    600.0       4600.0  5200.0     85.49%
+ Whole wheat      100%      ·    150.0        650.0   800.0     13.04%
+ Water               ·   100%    750.0       2730.0  3480.0     56.53%
+ Starter           50%    50%    200.0            ·   200.0      2.94%
+ Milk                ·    87%        ·       1000.0  1000.0     16.67%
+ Egg                 ·    75%        ·        200.0   200.0      3.33%
+ Salt                ·      ·        ·        120.0   120.0      2.00%*
+ ─────────────────────────────────────────────────────────────────────
+ Earlier stages                      ·       1500.0
+ Weight                         1700.0      10800.0
+ Kept back                       200.0*
+ Goes into                       dough
+ All flour                       850.0       6000.0
+ All water                       850.0       4500.0
+ Wetness                        100.0%        75.0%
+ Share of flour                  12.5%
+ Loaves                                          12
+ Loaf weight                                  900.0*
+```
+
+## Running it
+
+    stet build                      # writes tmp/main
+    tmp/main bread.json             # opens the table. A new file starts as the sourdough above
+    tmp/main rye.json --blank       # starts a new file with no ingredients
+    tmp/main bread.json --cards     # prints the cards, to pipe to a printer
+
+Every change is saved at once. Weights are in grams, and `*` marks a lock. The Flour and Water columns say how much of an ingredient counts as each, and you can type over them too.
+
+| Key | What it does |
+|-|-|
+| Arrows, or h j k l | Move. w goes to the dough's wetness, and n to the number of loaves |
+| 0 to 9 | Overtype a figure. Enter rebalances, and Esc cancels |
+| Space | Lock or unlock a figure |
+| Enter | Rename an ingredient or a stage, or pick where a stage goes |
+| a, s | Add an ingredient, or a stage |
+| x, Delete | Empty a cell, or remove an ingredient or a stage |
+| t | Change the title |
+| u, r | Undo, redo |
+| c, p | See the cards, or print them and quit |
+| ?, q | List the keys, quit |
+
+To try it, open a new file and type `n`, `24`, Enter. The dough doubles, and the levain grows to 3200 g, of which 200 g is still kept back. Now lock the milk's percentage and type `w`, `10`, Enter:
+
+    Refused: Final dough wetness at 10% would need -3662.6 g of Water in Final
+    dough. Conflicting lock: Milk percentage (16.67%).
+
+## What's proved
+- **Grams add up.** An ingredient's total is the sum of its cells, and its weights on all the cards come to that total. Drawing those numbers and printing them is only tested.
+- **Flour is counted once.** The flour that's weighed into the stages is either in the dough or kept back, through any chain of stages, and what's kept back takes its fair share. The same holds for water. Working out the flour in each ingredient, and the percentages, is only tested, against a separate model.
+
+## What's checked on every change
+The solver works in floating point and isn't proved. Its answer is checked in whole numbers, and it's proved that no change gets past that check.
+- Every locked figure reads as it did, and the figure that you typed reads as you typed it.
+- No amount is negative, and no stage has more kept back than is mixed. A file is checked for these too.
+
+## What's only tested
+- A refusal changes nothing. The locks that it names rule the change out, and each is needed for that.
+- Which unlocked figures move, how weights are rounded, and the keys and the screen.
+- Saving, including a power cut, a failing disk and two windows on one file.
+- A change that the locks allow is accepted. This isn't guaranteed: starter that's kept back makes the problem nonlinear, and the search can miss an answer. Among 180,000 possible changes to wild random recipes, it wrongly blamed locks for 4, and gave up on 2.
+
+With 15 ingredients in 4 stages, a change takes about 0.01 s and a refusal 0.1 s. With 40 in 6 stages and 44 locks, they take 0.05 s and 1.6 s.
+
+## The code
+| In src/ | What it has |
+|-|-|
+| recipe, bowls, figures | A recipe, following it from bowl to bowl, and the figures that come from that |
+| sheet, flaws | A recipe with its locks, and the check that every change passes |
+| balance, wishes, conflicts | What a change demands, what else should stay, and why one is refused |
+| solver, measures, region, rounding | Newton's method over the simplex method, and rounding to tenths |
+| drafts, pantry, sample | Changes to rows and stages, guesses for new ingredients, and the first recipe |
+| app, editing, view, grid, drawing, hints, messages, numbers | The interface |
+| cards, storage, main | The cards, the file and the command line |
+
+src/rules.tests tries the rules in NOTES.md on random recipes, and the scripts in test/ type into the built program.
