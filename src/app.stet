@@ -52,6 +52,7 @@ pub data App {
 pub fn App.new(take sheet: Sheet) -> App {
   var app = App { sheet }
   app.go_to(:figure(:wetness(app.sheet.recipe.dough())))
+  if app.sheet.recipe.ingredients.is_empty() { app.tell("Press a to add an ingredient.") }
   app
 }
 

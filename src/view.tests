@@ -200,3 +200,8 @@ test "an empty stage's wetness can't be typed" {
   expect words_after("sPoolish\r" + "j".repeat(14) + "90\r")
     .contains("can't be reached with the cells that are filled in")
 }
+
+test "a blank sheet says how to begin" {
+  var app = App.new(sample.blank_sheet()), session = ui.Session.new((80, 24))
+  expect render(edit session, edit app).text().contains("Press a to add an ingredient.")
+}
