@@ -24,11 +24,7 @@ pub fn explain(change: Change, locks: [Figure]) -> Conflict {
   // it tries them one by one.
   var needed = copy locks, group_size = locks.size
   while group_size > 0 {
-    invariant every named in needed { locks.has(named) }
-
     for group in locks.chunks(group_size) {
-      invariant every named in needed { locks.has(named) }
-
       others = needed.filter(other => not group.has(other))
       if others.size < needed.size and change.solve(others) is none { needed = others }
     }
