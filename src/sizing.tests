@@ -1,0 +1,90 @@
+import ./drafts
+import ./figures { Figure }
+import ./helpers { shown }
+import ./recipe { IngredientId, Recipe, StageId }
+import ./sample { bread_flour, dough, egg, levain, milk, salt, starter, water, whole_wheat }
+import ./sheet { Sheet }
+
+fn cell(ingredient: IngredientId, stage: StageId) -> Figure { :amount(:cell(ingredient, stage)) }
+
+// The starting sourdough, once Space has been pressed on these figures and another has been typed.
+fn sized(toggled: [Figure], figure: Figure, reading: Int) -> Recipe {
+  var sheet = sample.starting_sheet()
+  for lock in toggled { sheet = sheet.with_lock_toggled(lock) }
+  sheet.overtyped(figure, reading).recipe
+}
+
+const wetness_and_flour: List<Figure> = [:wetness(dough), :flour(dough)]
+
+test "with the eggs locked, more loaves have a little less egg in each" {
+  recipe = sized([:total(egg)], :loaves, 13_00)
+  expect shown(recipe, wetness_and_flour) == "75%, 6502.3 g"
+  expect shown(recipe, [:total(egg), :percent(egg), :total(milk), :percent(milk), :total(salt)])
+    == "200 g, 3.08%, 1083.7 g, 16.67%, 130 g"
+  expect shown(recipe, [:flour_share(levain)]) == "12.5%"
+  expect shown(sized([:total(egg)], :loaves, 24_00), [:wetness(dough)]) == "75%"
+}
+
+test "with the starter locked, the levain stays as it is and its share gives way" {
+  recipe = sized([cell(starter, levain)], :loaves, 24_00)
+  expect shown(recipe, wetness_and_flour) == "75%, 12000 g"
+  expect shown(recipe, [:total(milk), :total(egg), :total(salt)]) == "2000 g, 400 g, 240 g"
+  expect shown(recipe, [bread_flour, whole_wheat, water, starter].map(id => cell(id, levain)))
+    == "600 g, 150 g, 750 g, 200 g"
+  expect shown(recipe, [:flour_share(levain), :percent(whole_wheat)]) == "6.3%, 13.04%"
+}
+
+test "with one flour locked, the other makes it up" {
+  recipe = sized([:total(bread_flour)], :loaves, 24_00)
+  expect shown(recipe, wetness_and_flour) == "75%, 12000 g"
+  expect shown(recipe, [:total(bread_flour), :total(whole_wheat), :total(milk), :total(egg)])
+    == "5200 g, 6711.8 g, 2000 g, 400 g"
+  expect shown(recipe, [:weight(levain), :wetness(levain), :flour_share(levain)])
+    == "3200 g, 100%, 12.5%"
+}
+
+test "a larger levain for the same loaves makes the same bread" {
+  recipe = sized([:loaves], :weight(levain), 2500_0)
+  expect shown(recipe, wetness_and_flour) == "75%, 6000 g"
+  expect shown(recipe, [:total(milk), :total(egg), cell(water, dough)]) == "1000 g, 200 g, 2330 g"
+  expect shown(recipe, [:wetness(levain), :flour_share(levain)]) == "100%, 19.2%"
+}
+
+test "heavier loaves from the same levain have a smaller share of it" {
+  recipe = sized([:loaves, :weight(levain), :loaf_weight], :loaf_weight, 1000_0)
+  expect shown(recipe, wetness_and_flour) == "75%, 6666.7 g"
+  expect shown(recipe, [:total(milk), :flour_share(levain)]) == "1111.1 g, 11.3%"
+}
+
+// A blank sheet with these ingredients in its dough. Their ids count from 1.
+fn sheet_of(weights: [(Str, Int)]) -> Sheet {
+  var sheet = sample.blank_sheet()
+  for at, (name, tenths) in weights {
+    sheet = sheet.reshaped(drafts.add_ingredient(sheet.recipe, name))
+      .overtyped(cell(IngredientId(at + 1), dough), tenths)
+  }
+
+  sheet
+}
+
+test "milk keeps the wetness when it's the wettest ingredient" {
+  sheet = sheet_of([("Bread flour", 1000_0), ("Milk", 400_0), ("Eggs", 200_0), ("Salt", 20_0)])
+  totals = [1, 2, 3, 4].map(id => Figure.total(IngredientId(id)))
+  recipe = sheet.with_lock_toggled(totals[2]).overtyped(:weight(dough), 3240_0).recipe
+  expect shown(sheet.recipe, [:wetness(dough)]) == "49.8%"
+  expect shown(recipe, [:wetness(dough)]) == "49.8%"
+
+  // The flour is 2017.35 g unrounded, and goes up so that the four come to 3240 g.
+  expect shown(recipe, totals) == "2017.4 g, 982.3 g, 200 g, 40.3 g"
+}
+
+test "with the flour locked, more loaves can only be wetter" {
+  recipe = sized([:flour(dough)], :loaves, 13_00)
+  expect shown(recipe, [cell(water, dough), :total(milk), :total(egg), :wetness(dough)])
+    == "3630 g, 1000 g, 200 g, 90%"
+}
+
+test "typing a percentage isn't sizing, so the wetness follows it" {
+  expect shown(sized([:total(egg)], :percent(water), 60_00), [:wetness(dough), :percent(milk)])
+    == "78.5%, 16.67%"
+}
