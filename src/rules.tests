@@ -1,12 +1,19 @@
 // Tries the rules in NOTES.md on random recipes, locks and changes.
 import random { Rng }
+import ./balance { Change, Entry }
 import ./cards
 import ./figures { Figure }
-import ./recipe { Amount, Ingredient, IngredientId, Recipe, Slot, Stage, StageId }
+import ./flaws
+import ./helpers
+import ./recipe { Amount, Ingredient, IngredientId, Nanograms, Recipe, Slot, Stage, StageId }
 import ./sheet { Sheet }
 
 // The flour and water of a flour, water, a starter, milk, butter and salt.
 const contents = [(1000, 0), (0, 1000), (500, 500), (0, 870), (0, 160), (0, 0)]
+
+// Every random recipe begins with these two.
+const flour_id = IngredientId(0)
+const water_id = IngredientId(1)
 
 fn random_sheet(edit rng: Rng) -> Sheet {
   stage_count = 1 + rng.below(4)
@@ -208,4 +215,155 @@ test "the locks that are named rule the change out by themselves, and each is ne
   }
 
   expect named_count > 100
+}
+
+// A random sheet whose dough has flour and water of its own, and a size to type on it.
+fn random_sizing(edit rng: Rng) -> (Sheet, Figure, Int) {
+  var sheet = random_sheet(edit rng)
+  while not [flour_id, water_id].all(
+    id => sheet.recipe.tenths(:cell(id, sheet.recipe.dough())) > 0
+  ) {
+    sheet = random_sheet(edit rng)
+  }
+
+  // Unless the size of the dough is fixed, it can give way and the wetness has no need to.
+  for fixed in [Figure.loaves, Figure.loaf_weight] {
+    if rng.below(3) > 0 and not sheet.locks.has(fixed) { sheet = sheet.with_lock_toggled(fixed) }
+  }
+
+  sizes = figures.all(sheet.recipe).filter(figure => figure is :loaves | :loaf_weight | :weight(_))
+  figure = sizes[rng.below(sizes.size)]
+  if sheet.locks.has(figure) { sheet = sheet.with_lock_toggled(figure) }
+  now = figure.reading(sheet.recipe) else panic("a size has a reading")
+  (sheet, figure, now * (50 + rng.below(200)) / 100)
+}
+
+// The grams of something in the dough, given its thousandths of each ingredient.
+fn baked_sum(recipe: Recipe, share: fn(Ingredient) -> Int) -> F64 {
+  var sum = 0.0
+  for at, grams in baked_grams(recipe) { sum += grams * F64(share(recipe.ingredients[at])) / 1000 }
+  sum
+}
+
+// Returns none if that would take more than there is.
+fn added_to_dough(take recipe: Recipe, id: IngredientId, grams: F64) -> Recipe? {
+  slot = Slot.cell(id, recipe.dough())
+  nanograms = try Nanograms.of(recipe.nanograms(slot) + try (grams * 1e9).round().to_int())
+  recipe.amounts[slot] = Amount { tenths: figures.to_tenths(nanograms), nanograms }
+  recipe
+}
+
+// What's weighed into the dough and has no lock on its grams, apart from flours and water.
+fn free_extras(sheet: Sheet) -> List<Ingredient> {
+  sheet.recipe.ingredients.filter(each => {
+    slot = Slot.cell(each.id, sheet.recipe.dough())
+    each.flour < 1000
+      and each.water < 1000
+      and sheet.recipe.amounts.has(slot)
+      and not sheet.locks.has(:amount(slot))
+      and not sheet.locks.has(:total(each.id))
+  })
+}
+
+// A baker's way to put an answer right, with no solver. It reweighs just the last bowl, for the
+// same weight of dough at the old wetness, with the free extras at their old percentages.
+fn remixed(start: Sheet, answer: Recipe) -> Recipe? {
+  extras = free_extras(start)
+  old_flour = baked_sum(start.recipe, each => each.flour)
+  old_scaled =
+    baked_sum(start.recipe, each => if extras.has(each) { 1000 } else { each.flour + each.water })
+  new_scaled =
+    baked_sum(answer, each => if extras.has(each) { 1000 } else { each.flour + each.water })
+  scale = new_scaled / old_scaled
+
+  var recipe = copy answer
+  for extra in extras {
+    at = Int(extra.id)
+    missing = baked_grams(start.recipe)[at] * scale - baked_grams(answer)[at]
+    recipe = try added_to_dough(recipe, extra.id, missing)
+  }
+
+  flour = old_flour * scale - baked_sum(recipe, each => each.flour)
+  water =
+    baked_sum(start.recipe, each => each.water) * scale - baked_sum(recipe, each => each.water)
+  added_to_dough(try added_to_dough(recipe, flour_id, flour), water_id, water)
+}
+
+fn unrounded(figure: Figure, recipe: Recipe) -> F64 {
+  dough = recipe.dough()
+  flour = F64(recipe.part_in(:flour, dough))
+  match figure {
+    :amount(slot) => F64(recipe.nanograms(slot))
+    :total(id) => F64(recipe.stages.sum(stage => recipe.nanograms(:cell(id, stage.id))))
+    :weight(stage) => F64(recipe.exact_weight(stage))
+    :flour(stage) => F64(recipe.part_in(:flour, stage))
+    :water(stage) => F64(recipe.part_in(:water, stage))
+    :percent(id) => F64(recipe.part_in(:ingredient(id), dough)) / flour
+    :wetness(stage) => F64(recipe.part_in(:water, stage)) / F64(recipe.part_in(:flour, stage))
+    :flour_share(stage) => F64(recipe.flour_through(stage)) / flour
+    :loaves => F64(recipe.exact_weight(dough)) / F64(recipe.loaf)
+    :loaf_weight => F64(recipe.loaf)
+  }
+}
+
+// A lock is held unrounded, so this compares more than the digits that are shown.
+fn has_same(recipe: Recipe, other: Recipe, fixed: [Figure]) -> Bool {
+  fixed.all(figure => {
+    (grams, other_grams) = (unrounded(figure, recipe), unrounded(figure, other))
+    (grams - other_grams).abs() <= 1e-6 * grams
+  })
+}
+
+// What the proportions that hold after any other figure make of a change, if that would be
+// accepted.
+fn usual_answer(start: Sheet, figure: Figure, reading: Int) -> Recipe? {
+  typed = Entry { figure, reading }
+  change = Change {
+    before: start.recipe,
+    draft: start.recipe,
+    typed,
+    preference: :same_proportions,
+  }
+
+  recipe = try (change.balanced(start.locks) catch _ { none })
+  is_sound = flaws.find(recipe, start.locks) is none
+    and figure.reading(recipe) == some(reading)
+    and helpers.shown(recipe, start.locks) == helpers.shown(start.recipe, start.locks)
+  if is_sound { recipe } else { none }
+}
+
+// Returns whether the usual answer lost the wetness, though flour and water could keep it.
+fn sizes_soundly(seed: Int) -> Bool {
+  var rng = random.new(u64(seed))
+  (start, figure, reading) = random_sizing(edit rng)
+  is_zero_loaf = figure is :loaves | :loaf_weight and reading == 0
+  if is_zero_loaf or figure.reading(start.recipe) == some(reading) { return false }
+
+  usual = usual_answer(start, figure, reading) else return false
+  answer = start.overtyped(figure, reading).recipe
+  expect figure.reading(answer) == some(reading)
+  expect start.locks.all(lock => lock.reading(answer) == lock.reading(start.recipe))
+  expect_sound(answer)
+
+  wetness = Figure.wetness(answer.dough())
+  if wetness.reading(usual) == wetness.reading(start.recipe) {
+    expect answer == usual
+    return false
+  }
+
+  flourless = free_extras(start).filter(each => each.flour == 0)
+  unmoved = [wetness] + flourless.map(each => Figure.percent(each.id))
+  is_possible = [answer, usual].filter_map(each => remixed(start, each)).any(by_hand => {
+    has_same(by_hand, answer, start.locks + [figure])
+      and helpers.shown(by_hand, unmoved) == helpers.shown(start.recipe, unmoved)
+  })
+
+  if not is_possible { return false }
+  expect helpers.shown(answer, unmoved) == helpers.shown(start.recipe, unmoved)
+  true
+}
+
+test "sizing keeps the wetness and the free percentages, whenever flour and water can" {
+  set_time_limit(120s)
+  expect List.filled_by(3000, seed => seed).count(sizes_soundly) > 300
 }

@@ -88,3 +88,28 @@ test "typing a percentage isn't sizing, so the wetness follows it" {
   expect shown(sized([:total(egg)], :percent(water), 60_00), [:wetness(dough), :percent(milk)])
     == "78.5%, 16.67%"
 }
+
+test "whichever figure is locked, the milk and the egg keep their percentages unless it's theirs" {
+  start = sample.starting_sheet().with_lock_toggled(:loaves)
+  (figure, reading) = each(
+    (Figure.loaves, 13_00),
+    (Figure.loaves, 24_00),
+    (Figure.weight(levain), 1400_0),
+    (Figure.weight(levain), 1900_0),
+  )
+  for lock in figures.all(start.recipe) {
+    if lock == figure or start.locks.has(lock) or lock.reading(start.recipe) is none { continue }
+    recipe = sized(
+      if figure is :loaves { [lock] } else { [lock, :loaves] },
+      figure,
+      reading,
+    ) catch :conflict(_) {
+      continue
+    }
+
+    for id in [milk, egg] {
+      if lock == :total(id) or lock == cell(id, dough) { continue }
+      expect shown(recipe, [:percent(id)]) == shown(start.recipe, [:percent(id)])
+    }
+  }
+}
