@@ -4,6 +4,7 @@ import ./figures { Figure }
 import ./measures { Measure, Space, part_in }
 import ./recipe { Nanograms, Recipe, nanograms_per_tenth }
 import ./rounding { Pin, TooHeavy }
+import ./sizing
 import ./solver { Goal, least_grams }
 import ./wishes { Preference }
 
@@ -14,18 +15,25 @@ pub data Entry { figure: Figure, reading: Int }
 pub data Change { before: read Recipe, draft: Recipe, typed: Entry?, preference: Preference }
 
 // Returns none if the solver can't make the change while these figures are locked.
-pub fn Change.balanced(self, locks: [Figure]) -> Recipe? {
-  point = try @solve(locks)
+pub fn Change.balanced(self, locks: [Figure]) -> Recipe? { @recipe_at(try @solve(locks), locks) }
+
+// Another answer to a change of the batch's size, given that the `usual` one changed the wetness.
+pub fn Change.resized(self, locks: [Figure], usual: Recipe) -> Recipe? {
+  first = Space.new(usual).start()
+  point = try sizing.solve(Space.new(@draft), @demands(locks), locks, @dough_grams(), first)
+  @recipe_at(point, locks)
+}
+
+fn Change.recipe_at(self, point: [F64], locks: [Figure]) -> Recipe {
   var recipe = rounding.round(Space.new(@draft), point, @pins(locks))
   recipe.loaf = @loaf_after(recipe, locks)
   recipe
 }
 
 pub fn Change.solve(self, locks: [Figure], floor: F64 = 0) -> List<F64>? {
-  dough_grams = @loaves() * @loaf_grams()
   wished = match @preference {
     :same_weights => wishes.same_weights(@draft, locks)
-    :same_proportions => wishes.same_proportions(@before, dough_grams)
+    :same_proportions => wishes.same_proportions(@before, @dough_grams())
   }
 
   solver.solve(Space.new(@draft), @demands(locks), wished, floor)
@@ -54,7 +62,7 @@ fn Change.demands(self, locks: [Figure]) -> List<Goal> {
   if @fixes(:loaves, locks) {
     demands.push(
       if @fixes(:loaf_weight, locks) or @loaves() == 0 {
-        :equal(dough, @loaves() * @loaf_grams())
+        :equal(dough, @dough_grams())
       } else {
         :at_least(dough, @loaves() * least_grams)
       }
@@ -95,6 +103,8 @@ fn Change.loaves(self) -> F64 {
 }
 
 fn Change.loaf_grams(self) -> F64 { @typed_value(:loaf_weight) else measures.grams(@before.loaf) }
+
+fn Change.dough_grams(self) -> F64 { @loaves() * @loaf_grams() }
 
 // A loaf has to fit its tin, so its weight only follows the dough if the count can't.
 fn Change.loaf_after(self, recipe: Recipe, locks: [Figure]) -> Nanograms {

@@ -22,13 +22,21 @@ pub const nanograms_per_gram = 10 * nanograms_per_tenth
 pub fn grams(nanograms: Int) -> F64 { F64(nanograms) / F64(nanograms_per_gram) }
 
 // A recipe's slots, numbered as the variables of a point.
-pub type Space { pub readonly recipe: read Recipe, variables: Map<Slot, Size> }
+pub type Space {
+  pub readonly recipe: read Recipe,
+  variables: Map<Slot, Size>,
+  has_same_kept_mix: Bool = false,
+}
 
 pub fn Space.new(recipe: Recipe) -> Space {
   var variables = Map<Slot, Size>()
   for variable, slot in recipe.amounts.keys() { variables[slot] = variable }
   Space { recipe, variables }
 }
+
+// A simpler picture, in which what's kept back is always the mixture that it is now, whatever goes
+// into its stage.
+pub fn Space.with_same_kept_mix(self) -> Space { Space { ..self, has_same_kept_mix: true } }
 
 // The point that the recipe is at.
 pub fn Space.start(self) -> List<F64> {
@@ -50,7 +58,12 @@ pub fn Space.form(self, measure: Measure, point: [F64]) -> List<F64> {
       form = @part_form(part, from, point)
       var stage = from
       while stage != to {
-        @keep_back(edit form, stage, point)
+        if @has_same_kept_mix {
+          @keep_back_same_mix(edit form, stage)
+        } else {
+          @keep_back(edit form, stage, point)
+        }
+
         stage = @recipe.stage(stage).into else panic("every stage leads to the dough")
       }
     }
@@ -103,4 +116,12 @@ fn Space.keep_back(self, edit form: [F64], stage: StageId, point: [F64]) {
   }
 
   form[kept] -= strength
+}
+
+// Takes as much of the part out with each gram that's kept back as a gram of the stage has now.
+fn Space.keep_back_same_mix(self, edit form: [F64], stage: StageId) {
+  kept = @variables.get(:kept(stage)) else return
+  start = @start()
+  weight = @value(:weight(stage), start)
+  if weight >= 1e-6 { form[kept] -= dot(form, start) / weight }
 }

@@ -68,7 +68,23 @@ pub fn Sheet.overtyped(self, figure: Figure, reading: Int) -> Sheet {
   typed = Entry { figure, reading }
   sheet = @balanced(draft, typed, wishes.preference_after(figure, @locks))
   if figure.reading(sheet.recipe) != some(reading) { fail Refusal.failed_check }
+  if figure.is_size() and figures.dough_wetness(sheet.recipe) != figures.dough_wetness(@recipe) {
+    return @resized(typed, sheet.recipe) else sheet
+  }
+
   sheet
+}
+
+// Returns none if there's no sound answer but the `usual` one, which then has to do.
+fn Sheet.resized(self, typed: Entry, usual: Recipe) -> Sheet? {
+  claim if result is some(sheet) {
+    keeps_locks(self, sheet) and typed.figure.reading(sheet.recipe) == some(typed.reading)
+  }
+
+  change = Change { before: @recipe, draft: @recipe, typed, preference: :same_proportions }
+  recipe = try (change.resized(@locks, usual) catch TooHeavy(_) { none })
+  if typed.figure.reading(recipe) != some(typed.reading) { return none }
+  @checked(recipe)
 }
 
 // Takes on a draft whose ingredients, stages or cells differ, and rebalances it if a lock needs

@@ -1,5 +1,4 @@
 import ./drafts
-import ./figures { Figure }
 import ./helpers { shown }
 import ./recipe { IngredientId, Recipe, StageId }
 import ./sample { bread_flour, dough, egg, levain, milk, salt, starter, water, whole_wheat }
@@ -87,6 +86,57 @@ test "with the flour locked, more loaves can only be wetter" {
 test "typing a percentage isn't sizing, so the wetness follows it" {
   expect shown(sized([:total(egg)], :percent(water), 60_00), [:wetness(dough), :percent(milk)])
     == "78.5%, 16.67%"
+}
+
+test "with the water locked, neither milk nor starter is piled in, and the levain keeps its recipe" {
+  watched = [:percent(milk), :percent(egg), :flour_share(levain), Figure.wetness(levain)]
+  expect shown(sized([:total(water)], :loaves, each(10_00, 12_20, 13_00, 24_00)), watched)
+    == "16.67%, 3.33%, 12.5%, 100%"
+}
+
+test "where the wetness can't be kept, a locked ingredient's percentage still gives way" {
+  recipe = sized([:total(water), :total(egg)], :loaves, 24_00)
+  expect shown(recipe, [:percent(milk), :total(egg), :flour_share(levain)])
+    == "16.67%, 200 g, 12.5%"
+}
+
+test "the levain gets wetter or stiffer only if the dough's own water can't keep the wetness" {
+  watched = [:wetness(dough), :percent(milk), :wetness(levain), cell(water, dough)]
+  expect shown(sized([cell(water, dough)], :loaves, 13_00), watched) == "75%, 16.67%, 128%, 2730 g"
+  expect shown(sized([:loaves], :weight(levain), 8000_0), watched) == "75%, 16.67%, 80.6%, 0 g"
+}
+
+test "a change that keeps the wetness anyway keeps the percentages too" {
+  recipe = sized([:total(egg), :loaf_weight], :loaves, 24_00)
+  expect shown(recipe, [:wetness(dough), :percent(egg), :loaf_weight]) == "75%, 3.33%, 450 g"
+}
+
+test "milk in a locked levain keeps its percentage until the dough has none left to give" {
+  sheet = sample.starting_sheet()
+    .with_lock_toggled(:total(milk))
+    .overtyped(cell(milk, levain), 800_0)
+    .with_lock_toggled(:total(milk))
+    .with_lock_toggled(cell(milk, levain))
+  unmoved = [Figure.wetness(dough), Figure.percent(milk)]
+  expect shown(sheet.overtyped(:loaves, each(10_00, 24_00)).recipe, unmoved)
+    == shown(sheet.recipe, unmoved)
+  expect shown(sheet.overtyped(:loaves, 8_00).recipe, [:wetness(dough), cell(milk, dough)])
+    == shown(sheet.recipe, [:wetness(dough)]) + ", 0 g"
+}
+
+test "water keeps the wetness when it all goes into an earlier stage" {
+  var draft = sample.sourdough()
+  for id in [water, milk, egg] { draft = drafts.empty_slot(draft, :cell(id, dough)) }
+  sheet = Sheet.new(draft, [:loaf_weight, cell(salt, dough)])
+  expect shown(sheet.overtyped(:loaves, 24_00).recipe, [:wetness(dough), :wetness(levain)])
+    == shown(draft, [:wetness(dough), :wetness(levain)])
+}
+
+test "a dough with no flour can be sized, and so can one down to nothing" {
+  sheet = sheet_of([("Water", 100_0)])
+  expect sheet.overtyped(:weight(dough), 300_0).recipe.total(IngredientId(1)) == 300_0
+  bread = sheet_of([("Bread flour", 100_0), ("Water", 70_0)])
+  expect shown(bread.overtyped(:weight(dough), 0).recipe, wetness_and_flour) == "none, 0 g"
 }
 
 test "whichever figure is locked, the milk and the egg keep their percentages unless it's theirs" {

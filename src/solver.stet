@@ -15,7 +15,18 @@ const max_rounds = 20
 
 // Earlier wishes count for more. A `floor` below zero allows negative amounts.
 pub fn solve(space: Space, demands: [Goal], wishes: [Goal], floor: F64 = 0) -> List<F64>? {
-  starts = starting_points(space)
+  solve_from(space.start(), space, demands, wishes, floor)
+}
+
+// The same, for when an answer is likelier to be near `first` than near the recipe as it is.
+pub fn solve_from(
+  first: [F64],
+  space: Space,
+  demands: [Goal],
+  wishes: [Goal],
+  floor: F64 = 0,
+) -> List<F64>? {
+  starts = starting_points(space, first)
   for start in starts {
     wished = settle(space, start, demands, wishes, floor)
     if meets_all(space, wished, demands) { return wished }
@@ -34,11 +45,11 @@ pub fn solve(space: Space, demands: [Goal], wishes: [Goal], floor: F64 = 0) -> L
   none
 }
 
-// Tangents can mislead, most of all where a stage is empty or kept back whole. So after the recipe
-// as it is come the same with nothing kept, and then a little of everything everywhere.
-fn starting_points(space: Space) -> List<List<F64>> {
+// Tangents can mislead, most of all where a stage is empty or kept back whole. So after the first
+// come the recipe with nothing kept, and then a little of everything everywhere.
+fn starting_points(space: Space, first: [F64]) -> List<List<F64>> {
   slots = space.recipe.amounts.keys()
-  if not slots.any(slot => slot is :kept(_)) { return [space.start()] }  // Every tangent is exact.
+  if not slots.any(slot => slot is :kept(_)) { return [copy first] }  // Every tangent is exact.
 
   none_kept = slots.map(slot => if slot is :kept(_) {
     0.0
@@ -47,7 +58,7 @@ fn starting_points(space: Space) -> List<List<F64>> {
   })
 
   even = slots.map(slot => if slot is :kept(_) { 50.0 } else { 100.0 })
-  [space.start(), none_kept, even]
+  [copy first, none_kept, even]
 }
 
 fn settle(space: Space, start: [F64], demands: [Goal], wishes: [Goal], floor: F64) -> List<F64> {
@@ -134,7 +145,7 @@ fn is_near(point: [F64], other: [F64]) -> Bool {
   true
 }
 
-fn meets_all(space: Space, point: [F64], demands: [Goal]) -> Bool {
+pub fn meets_all(space: Space, point: [F64], demands: [Goal]) -> Bool {
   allowed = 10 * tolerance(point)
   demands.all(demand => {
     condition = demand.tangent(space, point)

@@ -52,10 +52,8 @@ pub fn same_weights(recipe: Recipe, locks: [Figure]) -> List<Goal> {
 pub fn same_proportions(recipe: Recipe, dough_grams: F64) -> List<Goal> {
   space = Space.new(recipe)
   dough = recipe.dough()
-  early = recipe.stages.filter(stage => stage.id != dough)
 
-  var wishes = early.flat_map(stage => stage_recipe(space, stage.id))
-  wishes.append(early.filter_map(stage => stage_share(space, stage.id)))
+  var wishes = stage_recipes(space) + stage_shares(space)
   flour = part_in(:flour, dough)
   for ingredient in lightest_first(recipe, dough, except: main_liquid(recipe, dough)) {
     if same_ratio(space, part_in(:ingredient(ingredient.id), dough), flour) is some(wish) {
@@ -65,8 +63,23 @@ pub fn same_proportions(recipe: Recipe, dough_grams: F64) -> List<Goal> {
 
   if same_ratio(space, part_in(:water, dough), flour) is some(wish) { wishes.push(wish) }
   wishes.push(:equal(:weight(dough), dough_grams))
-  for stage in early { wishes.push(same_amount(recipe, :kept(stage.id))) }
-  wishes
+  wishes + same_kept(recipe)
+}
+
+fn early_stages(recipe: Recipe) -> List<StageId> {
+  recipe.stages.map(stage => stage.id).filter(id => id != recipe.dough())
+}
+
+pub fn stage_recipes(space: Space) -> List<Goal> {
+  early_stages(space.recipe).flat_map(stage => stage_recipe(space, stage))
+}
+
+pub fn stage_shares(space: Space) -> List<Goal> {
+  early_stages(space.recipe).filter_map(stage => stage_share(space, stage))
+}
+
+pub fn same_kept(recipe: Recipe) -> List<Goal> {
+  early_stages(recipe).map(stage => same_amount(recipe, :kept(stage)))
 }
 
 fn same_amount(recipe: Recipe, slot: Slot) -> Goal {
@@ -97,7 +110,7 @@ fn stage_share(space: Space, stage: StageId) -> Goal? {
 
 // The ingredient that's adjusted to get a stage's wetness right: its wettest, which is usually
 // water.
-fn main_liquid(recipe: Recipe, stage: StageId) -> IngredientId? {
+pub fn main_liquid(recipe: Recipe, stage: StageId) -> IngredientId? {
   liquids =
     recipe.ingredients.filter(each => each.water > 0 and recipe.amounts.has(:cell(each.id, stage)))
   liquids.max_by(each => (each.water, recipe.nanograms(:cell(each.id, stage))))?.id
