@@ -75,6 +75,11 @@ test "a digit starts overtyping, and Enter rebalances the table" {
   expect line_of(screen, "Kept back") == "Kept back 200.0*"
 }
 
+test "sizing says so when the locks make it change the wetness" {
+  expect words_after("kk n13\r")
+    .contains("Set Loaves at 13. The dough's wetness went from 75% to 90%.")
+}
+
 test "the figures that moved are marked" {
   (app, _) = after("n24\r")
   expect app.moved.has(:total(sample.salt)) and not app.moved.has(:percent(sample.milk))
