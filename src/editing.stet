@@ -101,6 +101,16 @@ fn read_number(answer: Str, unit: figures.Unit, max_count: Size) -> Int {
 }
 
 fn App.overtype(edit self, figure: Figure, reading: Int) {
+  // **Never in silence.** If sizing changes the dough's wetness, the baker is told from what to
+  // what.
+  spec before = figures.dough_wetness((old @sheet).recipe)
+  claim if figure.is_size() and figures.dough_wetness(@sheet.recipe) != before {
+    @notice is some(:done(text))
+      and text.ends_with(
+        "from {messages.wetness(before)} to {messages.wetness(figures.dough_wetness(@sheet.recipe))}."
+      )
+  }
+
   change = "{figure.name(@sheet.recipe)} at {figure.quantity(reading)}"
   sheet = @sheet.overtyped(figure, reading) catch reason { return @refuse_change(reason, change) }
   @accept(sheet, "Set {change}.")

@@ -17,6 +17,10 @@ pub fn refusal(reason: Refusal, change: Str, recipe: Recipe) -> Text {
   }
 }
 
+pub fn wetness(reading: Int?) -> Text {
+  if reading is some(tenths) { "{numbers.format_short(tenths, 1)}%" } else { "none" }
+}
+
 fn conflict(found: Conflict, recipe: Recipe) -> Text {
   reason = if found.shortfall is some(short) {
     "would need {shortfall(short, recipe)}."

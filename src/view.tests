@@ -1,4 +1,6 @@
 // A Session runs the view with no terminal.
+import ./figures { Figure }
+import ./helpers
 import ./sample
 
 fn render(edit session: ui.Session, edit app: App) -> tui.Frame {
@@ -78,6 +80,30 @@ test "a digit starts overtyping, and Enter rebalances the table" {
 test "sizing says so when the locks make it change the wetness" {
   expect words_after("kk n13\r")
     .contains("Set Loaves at 13. The dough's wetness went from 75% to 90%.")
+}
+
+test "whichever figure is locked, sizing mentions the wetness just when it changes" {
+  (size, answer) =
+    each((Figure.loaves, "13"), (Figure.loaf_weight, "800"), (Figure.weight(sample.levain), "2500"))
+  fixed: List<Figure> = [:loaves, :loaf_weight, :amount(:kept(sample.levain))]
+  start = helpers.sample_with(fixed.filter(figure => figure != size))
+  var changed_count = 0
+  for lock in figures.all(start.recipe) {
+    var app = App.new(start.with_lock_toggled(lock) catch :no_reading { continue })
+    app.go_to(:figure(size))
+    app.start_typing(answer)
+    app.submit()
+    some(:done(text)) = app.notice else continue
+    wetness = helpers.shown(app.sheet.recipe, [:wetness(sample.dough)])
+    if wetness == "75%" {
+      expect not text.contains("%")
+    } else {
+      expect text.contains("from 75% to {wetness}")
+      changed_count += 1
+    }
+  }
+
+  expect changed_count > 0
 }
 
 test "the figures that moved are marked" {
