@@ -12,14 +12,14 @@
 4. I'm never asked to weigh a negative amount, or to keep back more starter than I mixed.
 5. A change that's refused changes nothing, and names the locks that are in its way.
 6. My saved recipe is never lost or damaged.
-7. Sizing a batch never changes the dough's wetness when flour and the wettest ingredient could have kept it.
+7. Sizing a batch never changes the dough's wetness when flour and the wettest ingredient could have kept it, and never changes it without telling me.
 
 ## Other rules
 ### What moves
 - After typing an ingredient's grams, or changing the table's rows or stages, only what a lock forces moves. Ingredients whose percentage is locked give way first, then the dough's wettest ingredient, then the main flour, and last what's kept back.
 - After typing any other figure, or the grams of an ingredient whose percentage is locked, these stay if they can, most important first: each early stage's own recipe, its share of the dough, the dough's percentages from the lightest ingredient up, its wetness, the size of the batch, and what's kept back.
 - Typing Loaves, Loaf weight or a stage's Weight *sizes* the batch. If the order above would change how the dough's wetness reads, this holds instead:
-  - The dough keeps its wetness whenever more or less of the unlocked flours and of its wettest ingredient can keep it. If they can't, the change still goes through.
+  - The dough keeps its wetness whenever more or less of the unlocked flours and of its wettest ingredient can keep it. If they can't, the change still goes through, and the message gives the wetness before and after. That of a dough with no flour is given as "none".
   - What gives way is the percentage of an ingredient whose grams are locked, or the share of a stage whose grams are locked or typed. The heaviest unlocked flour makes up for a locked one.
   - Other ingredients with no flour in them keep their percentages where the locks allow, and a starter follows its stage. None of them is piled in to save the wetness.
   - A flour is anything with over three times as much flour as water. The wettest ingredient is the wettest that's weighed into the last stage, and after that any that nothing else in the recipe is wetter than.

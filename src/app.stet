@@ -104,6 +104,8 @@ pub fn App.redo(edit self) {
 }
 
 fn App.accept(edit self, take sheet: Sheet, text: Str) {
+  claim identical(@sheet, old sheet) and @notice is some(:done(shown)) and shown == text
+
   if sheet != @sheet {
     @past.push(Frozen.of(@sheet))
     @future.clear()

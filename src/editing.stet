@@ -113,7 +113,14 @@ fn App.overtype(edit self, figure: Figure, reading: Int) {
 
   change = "{figure.name(@sheet.recipe)} at {figure.quantity(reading)}"
   sheet = @sheet.overtyped(figure, reading) catch reason { return @refuse_change(reason, change) }
-  @accept(sheet, "Set {change}.")
+  (was, now) = (figures.dough_wetness(@sheet.recipe), figures.dough_wetness(sheet.recipe))
+  warning = if figure.is_size() and now != was {
+    " The dough's wetness went from {messages.wetness(was)} to {messages.wetness(now)}."
+  } else {
+    ""
+  }
+
+  @accept(sheet, "Set {change}.{warning}")
 }
 
 fn App.content_name(self, id: IngredientId, part: Part) -> Text {

@@ -1,4 +1,4 @@
-// What the baker is told about a refusal.
+// What the baker is told about a change.
 import ./conflicts { Conflict, Shortfall }
 import ./figures { Figure }
 import ./numbers
