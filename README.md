@@ -52,9 +52,14 @@ To try it, open a new file and type `n`, `24`, Enter. The dough doubles, and the
     Refused: Final dough wetness at 10% would need -3662.6 g of Water in Final
     dough. Conflicting lock: Milk percentage (16.67%).
 
+Lock what you have on hand, and then size the batch by typing Loaves, Loaf weight or a stage's Weight. With the egg's Total locked at 200 g, 24 loaves are still at 75% wetness, with less egg in each. If the locks leave no way for flour and water to keep the wetness, the change goes through and you're told:
+
+    Set Loaves at 13. The dough's wetness went from 75% to 90%.
+
 ## What's proved
 - **Grams add up.** An ingredient's total is the sum of its cells, and its weights on all the cards come to that total. Drawing those numbers and printing them is only tested.
 - **Flour is counted once.** The flour that's weighed into the stages is either in the dough or kept back, through any chain of stages, and what's kept back takes its fair share. The same holds for water. Working out the flour in each ingredient, and the percentages, is only tested, against a separate model.
+- **Sizing never changes the wetness in silence.** If typing a size changes how the dough's wetness reads, the message gives it before and after. Writing those two numbers out and drawing the message is only tested.
 
 ## What's checked on every change
 The solver works in floating point and isn't proved. Its answer is checked in whole numbers, and it's proved that no change gets past that check.
@@ -64,10 +69,11 @@ The solver works in floating point and isn't proved. Its answer is checked in wh
 ## What's only tested
 - A refusal changes nothing. The locks that it names rule the change out, and each is needed for that.
 - Which unlocked figures move, how weights are rounded, and the keys and the screen.
+- Sizing keeps the wetness when flour and the wettest ingredient can. On wild random recipes, it did so in all 13,000 cases where that needed care and reweighing the last bowl was seen to be enough. In 5 of them, a percentage gave way that needn't have. Where an early stage has to change too, there are only examples, and the search can miss an answer.
 - Saving, including a power cut, a failing disk and two windows on one file.
 - A change that the locks allow is accepted. This isn't guaranteed: starter that's kept back makes the problem nonlinear, and the search can miss an answer. Among 180,000 possible changes to wild random recipes, it wrongly blamed locks for 4, and gave up on 2.
 
-With 15 ingredients in 4 stages, a change takes about 0.01 s and a refusal 0.1 s. With 40 in 6 stages and 44 locks, they take 0.05 s and 1.6 s.
+With 15 ingredients in 4 stages, a change takes about 0.01 s and a refusal 0.1 s. With 40 in 6 stages and 44 locks, they take 0.05 s and 1.6 s, and sizing around locked grams up to 0.3 s.
 
 ## The code
 | In src/ | What it has |
@@ -75,6 +81,7 @@ With 15 ingredients in 4 stages, a change takes about 0.01 s and a refusal 0.1 s
 | recipe, bowls, figures | A recipe, following it from bowl to bowl, and the figures that come from that |
 | sheet, flaws | A recipe with its locks, and the check that every change passes |
 | balance, wishes, conflicts | What a change demands, what else should stay, and why one is refused |
+| sizing | Keeping the wetness when a batch is sized around locked grams |
 | solver, measures, region, rounding | Newton's method over the simplex method, and rounding to tenths |
 | drafts, pantry, sample | Changes to rows and stages, guesses for new ingredients, and the first recipe |
 | app, editing, view, grid, drawing, hints, messages, numbers | The interface |

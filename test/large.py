@@ -63,6 +63,10 @@ try:
     press(b"", b"quit")
     press(b"n9000\r", b"Set")
     press(b"w1\r", b"Conflicting")
+    # With the dough's flour locked, no search can keep the wetness, which is the slowest way to size.
+    press(b"wkk ", b"Locked")
+    press(b"n9500\r", b"went")
+    press(b"u", b"Undone")
     press(b"q", b"\x1b[?1049l")
     assert program.wait(30) == 0
 finally:
