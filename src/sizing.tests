@@ -163,3 +163,17 @@ test "whichever figure is locked, the milk and the egg keep their percentages un
     }
   }
 }
+
+test "a heavier soaker for the same loaves has the same seeds, and more of the water" {
+  (soaker, seeds) = (StageId(3), IngredientId(8))
+  start = sample.starting_sheet()
+  draft = drafts.add_stage(drafts.add_ingredient(start.recipe, "Seeds"), "Soaker", dough)
+  sheet = start.reshaped(drafts.empty_slot(draft, :cell(seeds, dough)))
+    .overtyped(cell(seeds, soaker), 500_0)
+    .overtyped(cell(water, soaker), 500_0)
+    .with_lock_toggled(:loaves)
+  recipe = sheet.overtyped(:weight(soaker), 1100_0).recipe
+  expect shown(recipe, wetness_and_flour) == shown(sheet.recipe, wetness_and_flour)
+  expect shown(recipe, [cell(seeds, soaker), cell(water, soaker), cell(water, dough)])
+    == "500 g, 600 g, 2630 g"
+}
