@@ -177,3 +177,64 @@ test "a heavier soaker for the same loaves has the same seeds, and more of the w
   expect shown(recipe, [cell(seeds, soaker), cell(water, soaker), cell(water, dough)])
     == "500 g, 600 g, 2630 g"
 }
+
+const both_wetnesses: List<Figure> = [:wetness(dough), :wetness(levain)]
+const kept = Figure.amount(:kept(levain))
+
+fn levain_column(recipe: Recipe) -> Text {
+  shown(recipe, [bread_flour, whole_wheat, water, starter].map(id => cell(id, levain)))
+}
+
+test "a larger share from the same starter is fed flour and water" {
+  recipe = sized([:loaves, cell(starter, levain)], :flour_share(levain), 20_0)
+  expect shown(recipe, both_wetnesses) == "75%, 100%"
+  expect shown(recipe, [:flour(dough), :total(milk), :weight(levain)]) == "6000 g, 1000 g, 2600 g"
+  expect shown(recipe, [cell(water, levain), cell(water, dough)]) == "1200 g, 2280 g"
+}
+
+test "keeping more back from the same starter leaves the levain as it is, with a smaller share" {
+  recipe = sized([:loaves, cell(starter, levain), kept], kept, 600_0)
+  expect shown(recipe, both_wetnesses) == "75%, 100%"
+  expect levain_column(recipe) == levain_column(sample.sourdough())
+  expect shown(recipe, [:flour(dough), :flour_share(levain), cell(water, dough)])
+    == "6000 g, 9.2%, 2930 g"
+}
+
+test "more flour in the levain for the same loaves makes the same bread" {
+  recipe = sized([:loaves], :flour(levain), 1200_0)
+  expect shown(recipe, both_wetnesses) == "75%, 100%"
+  expect shown(recipe, [:flour(dough), :total(milk), :weight(levain), :flour_share(levain)])
+    == "6000 g, 1000 g, 2400 g, 18.3%"
+}
+
+test "a heavier or lighter levain from the same starter is as wet as it was" {
+  watched = [:flour(levain), cell(water, levain), :flour_share(levain), Figure.loaves]
+  heavier = sized([cell(starter, levain)], :weight(levain), 2500_0)
+  expect shown(heavier, both_wetnesses + watched) == "75%, 100%, 1250 g, 1150 g, 12.5%, 18.4"
+  lighter = sized([cell(starter, levain)], :weight(levain), 1000_0)
+  expect shown(lighter, both_wetnesses + watched) == "75%, 100%, 500 g, 400 g, 12.5%, 6.4"
+}
+
+test "with the dough's own water locked, a larger share of the same levain brings the rest" {
+  recipe = sized([cell(water, dough)], :loaves, 13_00)
+  expect shown(recipe, both_wetnesses) == "75%, 100%"
+  expect shown(recipe, [:flour(dough), :total(milk), :weight(levain), :flour_share(levain)])
+    == "6500 g, 1083.3 g, 2280 g, 16%"
+  expect levain_column(recipe) == "804.7 g, 201.2 g, 1005.9 g, 268.2 g"
+}
+
+test "with the levain's water locked, a heavier levain is stiffer, and its starter follows its flour" {
+  recipe = sized([cell(water, levain)], :weight(levain), 2500_0)
+  expect shown(recipe, both_wetnesses + [cell(starter, levain), :flour_share(levain)])
+    == "75%, 59.7%, 368.4 g, 12.5%"
+}
+
+test "more flour in the same loaves can only be stiffer" {
+  recipe = sized([:loaves], :flour(dough), 6500_0)
+  expect shown(recipe, both_wetnesses + [:total(milk)]) == "61.2%, 100%, 1083.3 g"
+}
+
+test "a levain that leaves no room for the milk takes its place" {
+  recipe = sized([:loaves], :weight(levain), 9000_0)
+  expect shown(recipe, both_wetnesses + [:total(milk)]) == "75%, 100%, 0 g"
+}
