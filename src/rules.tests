@@ -217,8 +217,8 @@ test "the locks that are named rule the change out by themselves, and each is ne
   expect named_count > 100
 }
 
-// A random sheet whose dough has flour and water of its own, and a size to type on it.
-fn random_sizing(edit rng: Rng) -> (Sheet, Figure, Int) {
+// A random sheet whose dough has flour and water of its own.
+fn random_bread(edit rng: Rng) -> Sheet {
   var sheet = random_sheet(edit rng)
   while not [flour_id, water_id].all(
     id => sheet.recipe.tenths(:cell(id, sheet.recipe.dough())) > 0
@@ -231,6 +231,12 @@ fn random_sizing(edit rng: Rng) -> (Sheet, Figure, Int) {
     if rng.below(3) > 0 and not sheet.locks.has(fixed) { sheet = sheet.with_lock_toggled(fixed) }
   }
 
+  sheet
+}
+
+// A random bread, and a size to type on it.
+fn random_sizing(edit rng: Rng) -> (Sheet, Figure, Int) {
+  var sheet = random_bread(edit rng)
   sizes = figures.all(sheet.recipe).filter(figure => figure is :loaves | :loaf_weight | :weight(_))
   figure = sizes[rng.below(sizes.size)]
   if sheet.locks.has(figure) { sheet = sheet.with_lock_toggled(figure) }
@@ -366,4 +372,84 @@ fn sizes_soundly(seed: Int) -> Bool {
 test "sizing keeps the wetness and the free percentages, whenever flour and water can" {
   set_time_limit(120s)
   expect List.filled_by(3000, seed => seed).count(sizes_soundly) > 300
+}
+
+// In a random bread, this is anything but flour and water.
+fn is_extra(ingredient: Ingredient) -> Bool { ingredient.flour < 1000 and ingredient.water < 1000 }
+
+// A random bread, and any figure to type on it but an ingredient's grams or a water's percentage.
+fn random_typing(edit rng: Rng) -> (Sheet, Figure, Int) {
+  loop {
+    sheet = random_bread(edit rng)
+    figure = random_figure(edit rng, sheet)
+    if sheet.locks.has(figure) or figure is :amount(:cell(_, _)) | :total(_) { continue }
+    if figure is :percent(id) and sheet.recipe.ingredient(id).water == 1000 { continue }
+    now = figure.reading(sheet.recipe) else continue
+    reading = now * (50 + rng.below(150)) / 100
+    if 0 < reading <= recipe.max_tenths and reading != now { return (sheet, figure, reading) }
+  }
+}
+
+fn other_wetnesses(recipe: Recipe, typed: Figure) -> List<Figure> {
+  recipe.stages.map(stage => Figure.wetness(stage.id)).filter(figure => figure != typed)
+}
+
+fn cells_of(recipe: Recipe, id: IngredientId) -> List<Figure> {
+  recipe.amounts.keys()
+    .filter(slot => slot is :cell(each, _) and each == id)
+    .map(slot => Figure.amount(slot))
+}
+
+// The figures that say that an extra was left alone. A starter keeps its grams, and anything else
+// its percentage, unless the baker has said otherwise.
+fn extras_left_alone(start: Sheet, typed: Figure) -> List<Figure> {
+  start.recipe.ingredients.filter(is_extra).flat_map(each => {
+    cells = cells_of(start.recipe, each.id)
+    percent = Figure.percent(each.id)
+    if percent == typed or start.locks.has(percent) { return [] }
+    is_locked = start.locks.has(:total(each.id)) or cells.all(cell => start.locks.has(cell))
+    if is_locked or each.flour > 0 { cells } else { [percent] }
+  })
+}
+
+// Whether flour and water can give the typed figure and keep these others. The baker could show
+// that by locking them and all the extras, which leaves the table nothing to choose.
+fn can_keep(start: Sheet, kept: [Figure], figure: Figure, reading: Int) -> Bool {
+  var sheet = copy start
+  for lock in extras_left_alone(start, figure) + kept {
+    if sheet.locks.has(lock) { continue }
+    sheet = sheet.with_lock_toggled(lock) catch :no_reading { continue }
+  }
+
+  way = usual_answer(sheet, figure, reading) else return false
+  helpers.shown(way, kept) == helpers.shown(start.recipe, kept)
+}
+
+// Returns whether the usual answer lost a wetness, though flour and water could keep it.
+fn keeps_wetnesses(seed: Int) -> Bool {
+  var rng = random.new(u64(seed))
+  (start, figure, reading) = random_typing(edit rng)
+  usual = usual_answer(start, figure, reading) else return false
+  answer = start.overtyped(figure, reading).recipe
+  expect figure.reading(answer) == some(reading)
+  expect start.locks.all(lock => lock.reading(answer) == lock.reading(start.recipe))
+  expect_sound(answer)
+
+  // The dough's comes first, though not by changing the mixture that's kept back.
+  wetnesses = other_wetnesses(start.recipe, figure)
+  has_kept = start.recipe.amounts.any((slot, _) => slot is :kept(_))
+  doughs = wetnesses.filter(each => each == :wetness(answer.dough()) and not has_kept)
+  for kept in [wetnesses, doughs] {
+    before = helpers.shown(start.recipe, kept)
+    if not can_keep(start, kept, figure, reading) { continue }
+    expect helpers.shown(answer, kept) == before
+    return helpers.shown(usual, kept) != before
+  }
+
+  false
+}
+
+test "whatever figure is typed, every other wetness is kept whenever flour and water can keep it" {
+  set_time_limit(120s)
+  expect List.filled_by(2000, seed => seed).count(keeps_wetnesses) > 200
 }
