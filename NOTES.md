@@ -1,9 +1,7 @@
 # Notes
 
 ## Open questions about the spec
-- **May an early stage's own recipe change to keep the dough's wetness?** Sizing has to keep the wetness whenever flour and water can, so it may, as a last resort. With Water in Final dough locked, 13 loaves take a levain at 128% wetness.
-- **Does a stage's recipe outrank the percentage of something that's only in that stage?** When sizing would lose the wetness, it doesn't. So with the loaves locked, a heavier soaker has the same seeds and more of the water.
-- **Should sizing keep an answer that holds the wetness by dropping the milk?** Changes that already kept the wetness were to stay as they were, so it does. With the loaves locked, a 9000 g levain still gives 75% with no milk.
+- **Should a levain be spoiled just to keep less water back?** With Water's Total locked, a few grams more could reach the dough if the 200 g that's kept back were much stiffer. I don't count that as a way to keep the dough's wetness, so 12.2 loaves are at 73.7%, the levain stays at 100%, and you're told.
 
 ## Rules that must always hold
 1. An ingredient's grams across the stages add up exactly to its total, on the screen and on the cards.
@@ -12,17 +10,21 @@
 4. I'm never asked to weigh a negative amount, or to keep back more starter than I mixed.
 5. A change that's refused changes nothing, and names the locks that are in its way.
 6. My saved recipe is never lost or damaged.
-7. Sizing a batch never changes the dough's wetness when flour and the wettest ingredient could have kept it, and never changes it without telling me.
+7. When I type any figure but an ingredient's grams or the wettest ingredient's percentage, no other wetness changes when flour and the wettest ingredient could have kept them all.
+8. Sizing a batch never changes the dough's wetness without telling me.
 
 ## Other rules
 ### What moves
 - After typing an ingredient's grams, or changing the table's rows or stages, only what a lock forces moves. Ingredients whose percentage is locked give way first, then the dough's wettest ingredient, then the main flour, and last what's kept back.
 - After typing any other figure, or the grams of an ingredient whose percentage is locked, these stay if they can, most important first: each early stage's own recipe, its share of the dough, the dough's percentages from the lightest ingredient up, its wetness, the size of the batch, and what's kept back.
-- Typing Loaves, Loaf weight or a stage's Weight *sizes* the batch. If the order above would change how the dough's wetness reads, this holds instead:
-  - The dough keeps its wetness whenever more or less of the unlocked flours and of its wettest ingredient can keep it. If they can't, the change still goes through, and the message gives the wetness before and after. That of a dough with no flour is given as "none".
-  - What gives way is the percentage of an ingredient whose grams are locked, or the share of a stage whose grams are locked or typed. The heaviest unlocked flour makes up for a locked one.
-  - Other ingredients with no flour in them keep their percentages where the locks allow, and a starter follows its stage. None of them is piled in to save the wetness.
+- After typing any figure but an ingredient's grams or the wettest ingredient's percentage, if the order above would change how another wetness reads, this holds instead:
+  - Every stage whose wetness wasn't typed keeps it, whenever more or less of the unlocked flours and of the wettest ingredient can keep it. If they can't keep them all, the dough's comes first, and the change still goes through. An early stage's changes for the dough's sake only when changing its share won't do.
+  - After typing Loaves, Loaf weight or a stage's Weight, the message gives the dough's wetness before and after if it changed. That of a dough with no flour is given as "none".
+  - What gives way is the percentage of an ingredient whose grams are locked, or a stage's share. A stage that can keep its whole recipe does so, ahead of its share. The heaviest unlocked flour makes up for a locked one.
+  - Other ingredients with no flour in them keep their percentages where the locks allow, even ahead of a stage's recipe. So with the loaves locked, a heavier soaker has the same seeds and more of the water.
+  - A starter follows its stage's flour, unless that would cost a wetness. Then it keeps its grams, or else its percentage. A stage never grows just for the water or flour that its starter brings.
   - A flour is anything with over three times as much flour as water. The wettest ingredient is the wettest that's weighed into the last stage, and after that any that nothing else in the recipe is wetter than.
+- The first order stands if it keeps every wetness, even by leaving something out. With the loaves locked, a 9000 g levain gives 75% with no milk.
 - A locked figure can't be overtyped. It has to be unlocked first.
 - A change is refused only if the locks or the empty cells rule it out. Short of that, unlocked figures give way, down to 0 g if they must.
 - An empty cell stays empty until it's typed in, and can't be locked. A cell that holds 0 g may be filled by the solver.

@@ -4,8 +4,8 @@ import ./figures { Figure }
 import ./measures { Measure, Space, part_in }
 import ./recipe { Nanograms, Recipe, nanograms_per_tenth }
 import ./rounding { Pin, TooHeavy }
-import ./sizing
 import ./solver { Goal, least_grams }
+import ./wetness
 import ./wishes { Preference }
 
 // A figure that the baker has typed, as a count of its last decimal place.
@@ -17,10 +17,11 @@ pub data Change { before: read Recipe, draft: Recipe, typed: Entry?, preference:
 // Returns none if the solver can't make the change while these figures are locked.
 pub fn Change.balanced(self, locks: [Figure]) -> Recipe? { @recipe_at(try @solve(locks), locks) }
 
-// Another answer to a change of the batch's size, given that the `usual` one changed the wetness.
-pub fn Change.resized(self, locks: [Figure], usual: Recipe) -> Recipe? {
+// Another answer, for when the `usual` one does harm.
+pub fn Change.keeping_wetness(self, locks: [Figure], usual: Recipe) -> Recipe? {
+  fixed = locks + [(try @typed).figure]
   first = Space.new(usual).start()
-  point = try sizing.solve(Space.new(@draft), @demands(locks), locks, @dough_grams(), first)
+  point = wetness.solve(Space.new(@draft), @demands(locks), fixed, @dough_grams(), first)
   @recipe_at(point, locks)
 }
 

@@ -352,8 +352,13 @@ fn sizes_soundly(seed: Int) -> Bool {
   expect_sound(answer)
 
   wetness = Figure.wetness(answer.dough())
-  if wetness.reading(usual) == wetness.reading(start.recipe) {
+  wetnesses = other_wetnesses(answer, figure)
+  if helpers.shown(usual, wetnesses) == helpers.shown(start.recipe, wetnesses) {
     expect answer == usual
+  }
+
+  if wetness.reading(usual) == wetness.reading(start.recipe) {
+    expect wetness.reading(answer) == wetness.reading(usual)
     return false
   }
 
@@ -435,18 +440,22 @@ fn keeps_wetnesses(seed: Int) -> Bool {
   expect start.locks.all(lock => lock.reading(answer) == lock.reading(start.recipe))
   expect_sound(answer)
 
-  // The dough's comes first, though not by changing the mixture that's kept back.
+  // No wetness is lost that could have been kept beside the others.
   wetnesses = other_wetnesses(start.recipe, figure)
-  has_kept = start.recipe.amounts.any((slot, _) => slot is :kept(_))
-  doughs = wetnesses.filter(each => each == :wetness(answer.dough()) and not has_kept)
-  for kept in [wetnesses, doughs] {
-    before = helpers.shown(start.recipe, kept)
-    if not can_keep(start, kept, figure, reading) { continue }
-    expect helpers.shown(answer, kept) == before
-    return helpers.shown(usual, kept) != before
+  kept = wetnesses.filter(each => each.reading(answer) == each.reading(start.recipe))
+  lost = wetnesses.filter(each => not kept.has(each))
+  dough = Figure.wetness(answer.dough())
+  for each in lost.filter(each => each != dough) {
+    expect not can_keep(start, kept + [each], figure, reading)
   }
 
-  false
+  // The dough's comes first, though not by changing the mixture that's kept back.
+  if lost.has(dough) {
+    has_kept = start.recipe.amounts.any((slot, _) => slot is :kept(_))
+    expect not can_keep(start, if has_kept { wetnesses } else { [dough] }, figure, reading)
+  }
+
+  helpers.shown(usual, kept) != helpers.shown(start.recipe, kept)
 }
 
 test "whatever figure is typed, every other wetness is kept whenever flour and water can keep it" {

@@ -4,6 +4,7 @@ import ./balance { Change, Entry }
 import ./conflicts { Conflict }
 import ./figures { Figure }
 import ./flaws { Flaw }
+import ./harms { Harm }
 import ./recipe { Amount, Recipe, Slot }
 import ./rounding { TooHeavy }
 import ./wishes { Preference }
@@ -68,23 +69,25 @@ pub fn Sheet.overtyped(self, figure: Figure, reading: Int) -> Sheet {
   typed = Entry { figure, reading }
   sheet = @balanced(draft, typed, wishes.preference_after(figure, @locks))
   if figure.reading(sheet.recipe) != some(reading) { fail Refusal.failed_check }
-  if figure.is_size() and figures.dough_wetness(sheet.recipe) != figures.dough_wetness(@recipe) {
-    return @resized(typed, sheet.recipe) else sheet
-  }
-
-  sheet
+  if not harms.spares_wetness(figure, @recipe) { return sheet }
+  @less_harmful(draft, typed, sheet.recipe) else sheet
 }
 
-// Returns none if there's no sound answer but the `usual` one, which then has to do.
-fn Sheet.resized(self, typed: Entry, usual: Recipe) -> Sheet? {
+// Returns none if the `usual` answer does no harm, or if there's no sound answer that does as
+// little.
+fn Sheet.less_harmful(self, draft: Recipe, typed: Entry, usual: Recipe) -> Sheet? {
   claim if result is some(sheet) {
     keeps_locks(self, sheet) and typed.figure.reading(sheet.recipe) == some(typed.reading)
   }
 
-  change = Change { before: @recipe, draft: @recipe, typed, preference: :same_proportions }
-  recipe = try (change.resized(@locks, usual) catch TooHeavy(_) { none })
+  usual_harm = harms.harm(@recipe, usual, typed.figure)
+  if usual_harm == Harm {} { return none }
+
+  change = Change { before: @recipe, draft, typed, preference: :same_proportions }
+  recipe = try (change.keeping_wetness(@locks, usual) catch TooHeavy(_) { none })
   if typed.figure.reading(recipe) != some(typed.reading) { return none }
-  @checked(recipe)
+  sheet = try @checked(recipe)
+  if harms.harm(@recipe, recipe, typed.figure) <= usual_harm { sheet } else { none }
 }
 
 // Takes on a draft whose ingredients, stages or cells differ, and rebalances it if a lock needs

@@ -82,9 +82,8 @@ test "sizing says so when the locks make it change the wetness" {
     .contains("Set Loaves at 13. The dough's wetness went from 75% to 90%.")
 }
 
-test "whichever figure is locked, sizing mentions the wetness just when it changes" {
-  (size, answer) =
-    each((Figure.loaves, "13"), (Figure.loaf_weight, "800"), (Figure.weight(sample.levain), "2500"))
+// Returns how many of the locks made it change the dough's wetness.
+fn count_told(size: Figure, answer: Str) -> Int {
   fixed: List<Figure> = [:loaves, :loaf_weight, :amount(:kept(sample.levain))]
   start = helpers.sample_with(fixed.filter(figure => figure != size))
   var changed_count = 0
@@ -103,7 +102,12 @@ test "whichever figure is locked, sizing mentions the wetness just when it chang
     }
   }
 
-  expect changed_count > 0
+  changed_count
+}
+
+test "whichever figure is locked, sizing mentions the wetness just when it changes" {
+  expect count_told(:loaves, "13") > 0 and count_told(:loaf_weight, "800") > 0
+  expect count_told(:weight(sample.levain), "2500") == 0
 }
 
 test "the figures that moved are marked" {

@@ -53,20 +53,14 @@ pub fn same_proportions(recipe: Recipe, dough_grams: F64) -> List<Goal> {
   space = Space.new(recipe)
   dough = recipe.dough()
 
-  var wishes = stage_recipes(space) + stage_shares(space)
+  var wishes = stage_recipes(space) + stage_shares(space) + percentages(space)
   flour = part_in(:flour, dough)
-  for ingredient in lightest_first(recipe, dough, except: main_liquid(recipe, dough)) {
-    if same_ratio(space, part_in(:ingredient(ingredient.id), dough), flour) is some(wish) {
-      wishes.push(wish)
-    }
-  }
-
   if same_ratio(space, part_in(:water, dough), flour) is some(wish) { wishes.push(wish) }
   wishes.push(:equal(:weight(dough), dough_grams))
   wishes + same_kept(recipe)
 }
 
-fn early_stages(recipe: Recipe) -> List<StageId> {
+pub fn early_stages(recipe: Recipe) -> List<StageId> {
   recipe.stages.map(stage => stage.id).filter(id => id != recipe.dough())
 }
 
@@ -76,6 +70,18 @@ pub fn stage_recipes(space: Space) -> List<Goal> {
 
 pub fn stage_shares(space: Space) -> List<Goal> {
   early_stages(space.recipe).filter_map(stage => stage_share(space, stage))
+}
+
+// Those of what's weighed into the dough, apart from its main liquid.
+pub fn percentages(space: Space) -> List<Goal> {
+  dough = space.recipe.dough()
+  lightest_first(space.recipe, dough, except: main_liquid(space.recipe, dough))
+    .filter_map(each => same_percentage(space, each.id))
+}
+
+pub fn same_percentage(space: Space, id: IngredientId) -> Goal? {
+  dough = space.recipe.dough()
+  same_ratio(space, part_in(:ingredient(id), dough), part_in(:flour, dough))
 }
 
 pub fn same_kept(recipe: Recipe) -> List<Goal> {

@@ -7,7 +7,7 @@ import ./sheet { Sheet }
 fn cell(ingredient: IngredientId, stage: StageId) -> Figure { :amount(:cell(ingredient, stage)) }
 
 // The starting sourdough, once Space has been pressed on these figures and another has been typed.
-fn sized(toggled: [Figure], figure: Figure, reading: Int) -> Recipe {
+fn typing(toggled: [Figure], figure: Figure, reading: Int) -> Recipe {
   var sheet = sample.starting_sheet()
   for lock in toggled { sheet = sheet.with_lock_toggled(lock) }
   sheet.overtyped(figure, reading).recipe
@@ -16,16 +16,16 @@ fn sized(toggled: [Figure], figure: Figure, reading: Int) -> Recipe {
 const wetness_and_flour: List<Figure> = [:wetness(dough), :flour(dough)]
 
 test "with the eggs locked, more loaves have a little less egg in each" {
-  recipe = sized([:total(egg)], :loaves, 13_00)
+  recipe = typing([:total(egg)], :loaves, 13_00)
   expect shown(recipe, wetness_and_flour) == "75%, 6502.3 g"
   expect shown(recipe, [:total(egg), :percent(egg), :total(milk), :percent(milk), :total(salt)])
     == "200 g, 3.08%, 1083.7 g, 16.67%, 130 g"
   expect shown(recipe, [:flour_share(levain)]) == "12.5%"
-  expect shown(sized([:total(egg)], :loaves, 24_00), [:wetness(dough)]) == "75%"
+  expect shown(typing([:total(egg)], :loaves, 24_00), [:wetness(dough)]) == "75%"
 }
 
 test "with the starter locked, the levain stays as it is and its share gives way" {
-  recipe = sized([cell(starter, levain)], :loaves, 24_00)
+  recipe = typing([cell(starter, levain)], :loaves, 24_00)
   expect shown(recipe, wetness_and_flour) == "75%, 12000 g"
   expect shown(recipe, [:total(milk), :total(egg), :total(salt)]) == "2000 g, 400 g, 240 g"
   expect shown(recipe, [bread_flour, whole_wheat, water, starter].map(id => cell(id, levain)))
@@ -34,7 +34,7 @@ test "with the starter locked, the levain stays as it is and its share gives way
 }
 
 test "with one flour locked, the other makes it up" {
-  recipe = sized([:total(bread_flour)], :loaves, 24_00)
+  recipe = typing([:total(bread_flour)], :loaves, 24_00)
   expect shown(recipe, wetness_and_flour) == "75%, 12000 g"
   expect shown(recipe, [:total(bread_flour), :total(whole_wheat), :total(milk), :total(egg)])
     == "5200 g, 6711.8 g, 2000 g, 400 g"
@@ -43,14 +43,14 @@ test "with one flour locked, the other makes it up" {
 }
 
 test "a larger levain for the same loaves makes the same bread" {
-  recipe = sized([:loaves], :weight(levain), 2500_0)
+  recipe = typing([:loaves], :weight(levain), 2500_0)
   expect shown(recipe, wetness_and_flour) == "75%, 6000 g"
   expect shown(recipe, [:total(milk), :total(egg), cell(water, dough)]) == "1000 g, 200 g, 2330 g"
   expect shown(recipe, [:wetness(levain), :flour_share(levain)]) == "100%, 19.2%"
 }
 
 test "heavier loaves from the same levain have a smaller share of it" {
-  recipe = sized([:loaves, :weight(levain), :loaf_weight], :loaf_weight, 1000_0)
+  recipe = typing([:loaves, :weight(levain), :loaf_weight], :loaf_weight, 1000_0)
   expect shown(recipe, wetness_and_flour) == "75%, 6666.7 g"
   expect shown(recipe, [:total(milk), :flour_share(levain)]) == "1111.1 g, 11.3%"
 }
@@ -78,36 +78,38 @@ test "milk keeps the wetness when it's the wettest ingredient" {
 }
 
 test "with the flour locked, more loaves can only be wetter" {
-  recipe = sized([:flour(dough)], :loaves, 13_00)
+  recipe = typing([:flour(dough)], :loaves, 13_00)
   expect shown(recipe, [cell(water, dough), :total(milk), :total(egg), :wetness(dough)])
     == "3630 g, 1000 g, 200 g, 90%"
 }
 
-test "typing a percentage isn't sizing, so the wetness follows it" {
-  expect shown(sized([:total(egg)], :percent(water), 60_00), [:wetness(dough), :percent(milk)])
+test "the wetness follows the water's percentage" {
+  expect shown(typing([:total(egg)], :percent(water), 60_00), [:wetness(dough), :percent(milk)])
     == "78.5%, 16.67%"
 }
 
 test "with the water locked, neither milk nor starter is piled in, and the levain keeps its recipe" {
   watched = [:percent(milk), :percent(egg), :flour_share(levain), Figure.wetness(levain)]
-  expect shown(sized([:total(water)], :loaves, each(10_00, 12_20, 13_00, 24_00)), watched)
+  expect shown(typing([:total(water)], :loaves, each(10_00, 12_20, 13_00, 24_00)), watched)
     == "16.67%, 3.33%, 12.5%, 100%"
 }
 
 test "where the wetness can't be kept, a locked ingredient's percentage still gives way" {
-  recipe = sized([:total(water), :total(egg)], :loaves, 24_00)
+  recipe = typing([:total(water), :total(egg)], :loaves, 24_00)
   expect shown(recipe, [:percent(milk), :total(egg), :flour_share(levain)])
     == "16.67%, 200 g, 12.5%"
 }
 
-test "the levain gets wetter or stiffer only if the dough's own water can't keep the wetness" {
+test "the levain gets wetter or stiffer only if neither the dough's water nor its share will do" {
   watched = [:wetness(dough), :percent(milk), :wetness(levain), cell(water, dough)]
-  expect shown(sized([cell(water, dough)], :loaves, 13_00), watched) == "75%, 16.67%, 128%, 2730 g"
-  expect shown(sized([:loaves], :weight(levain), 8000_0), watched) == "75%, 16.67%, 80.6%, 0 g"
+  expect shown(typing([cell(water, dough)], :loaves, 13_00), watched) == "75%, 16.67%, 100%, 2730 g"
+  expect shown(typing([cell(water, dough), :flour_share(levain)], :loaves, 13_00), watched)
+    == "75%, 16.67%, 128%, 2730 g"
+  expect shown(typing([:loaves], :weight(levain), 8000_0), watched) == "75%, 16.67%, 80.6%, 0 g"
 }
 
 test "a change that keeps the wetness anyway keeps the percentages too" {
-  recipe = sized([:total(egg), :loaf_weight], :loaves, 24_00)
+  recipe = typing([:total(egg), :loaf_weight], :loaves, 24_00)
   expect shown(recipe, [:wetness(dough), :percent(egg), :loaf_weight]) == "75%, 3.33%, 450 g"
 }
 
@@ -149,7 +151,7 @@ test "whichever figure is locked, the milk and the egg keep their percentages un
   )
   for lock in figures.all(start.recipe) {
     if lock == figure or start.locks.has(lock) or lock.reading(start.recipe) is none { continue }
-    recipe = sized(
+    recipe = typing(
       if figure is :loaves { [lock] } else { [lock, :loaves] },
       figure,
       reading,
@@ -186,14 +188,14 @@ fn levain_column(recipe: Recipe) -> Text {
 }
 
 test "a larger share from the same starter is fed flour and water" {
-  recipe = sized([:loaves, cell(starter, levain)], :flour_share(levain), 20_0)
+  recipe = typing([:loaves, cell(starter, levain)], :flour_share(levain), 20_0)
   expect shown(recipe, both_wetnesses) == "75%, 100%"
   expect shown(recipe, [:flour(dough), :total(milk), :weight(levain)]) == "6000 g, 1000 g, 2600 g"
   expect shown(recipe, [cell(water, levain), cell(water, dough)]) == "1200 g, 2280 g"
 }
 
 test "keeping more back from the same starter leaves the levain as it is, with a smaller share" {
-  recipe = sized([:loaves, cell(starter, levain), kept], kept, 600_0)
+  recipe = typing([:loaves, cell(starter, levain), kept], kept, 600_0)
   expect shown(recipe, both_wetnesses) == "75%, 100%"
   expect levain_column(recipe) == levain_column(sample.sourdough())
   expect shown(recipe, [:flour(dough), :flour_share(levain), cell(water, dough)])
@@ -201,7 +203,7 @@ test "keeping more back from the same starter leaves the levain as it is, with a
 }
 
 test "more flour in the levain for the same loaves makes the same bread" {
-  recipe = sized([:loaves], :flour(levain), 1200_0)
+  recipe = typing([:loaves], :flour(levain), 1200_0)
   expect shown(recipe, both_wetnesses) == "75%, 100%"
   expect shown(recipe, [:flour(dough), :total(milk), :weight(levain), :flour_share(levain)])
     == "6000 g, 1000 g, 2400 g, 18.3%"
@@ -209,14 +211,14 @@ test "more flour in the levain for the same loaves makes the same bread" {
 
 test "a heavier or lighter levain from the same starter is as wet as it was" {
   watched = [:flour(levain), cell(water, levain), :flour_share(levain), Figure.loaves]
-  heavier = sized([cell(starter, levain)], :weight(levain), 2500_0)
+  heavier = typing([cell(starter, levain)], :weight(levain), 2500_0)
   expect shown(heavier, both_wetnesses + watched) == "75%, 100%, 1250 g, 1150 g, 12.5%, 18.4"
-  lighter = sized([cell(starter, levain)], :weight(levain), 1000_0)
+  lighter = typing([cell(starter, levain)], :weight(levain), 1000_0)
   expect shown(lighter, both_wetnesses + watched) == "75%, 100%, 500 g, 400 g, 12.5%, 6.4"
 }
 
 test "with the dough's own water locked, a larger share of the same levain brings the rest" {
-  recipe = sized([cell(water, dough)], :loaves, 13_00)
+  recipe = typing([cell(water, dough)], :loaves, 13_00)
   expect shown(recipe, both_wetnesses) == "75%, 100%"
   expect shown(recipe, [:flour(dough), :total(milk), :weight(levain), :flour_share(levain)])
     == "6500 g, 1083.3 g, 2280 g, 16%"
@@ -224,17 +226,27 @@ test "with the dough's own water locked, a larger share of the same levain bring
 }
 
 test "with the levain's water locked, a heavier levain is stiffer, and its starter follows its flour" {
-  recipe = sized([cell(water, levain)], :weight(levain), 2500_0)
+  recipe = typing([cell(water, levain)], :weight(levain), 2500_0)
   expect shown(recipe, both_wetnesses + [cell(starter, levain), :flour_share(levain)])
     == "75%, 59.7%, 368.4 g, 12.5%"
 }
 
 test "more flour in the same loaves can only be stiffer" {
-  recipe = sized([:loaves], :flour(dough), 6500_0)
+  recipe = typing([:loaves], :flour(dough), 6500_0)
   expect shown(recipe, both_wetnesses + [:total(milk)]) == "61.2%, 100%, 1083.3 g"
 }
 
+test "a starter doesn't follow its levain where that would cost a wetness" {
+  watched = both_wetnesses + [cell(starter, levain)]
+  expect shown(typing([:loaves, :total(water)], :weight(levain), 2500_0), watched)
+    == "75%, 100%, 200 g"
+  expect shown(typing([:loaves, :percent(water)], :weight(levain), 2500_0), watched)
+    == "75%, 100%, 191.8 g"
+  expect shown(typing([:loaves, :percent(water)], :flour_share(levain), 20_0), watched)
+    == "75%, 100%, 191.2 g"
+}
+
 test "a levain that leaves no room for the milk takes its place" {
-  recipe = sized([:loaves], :weight(levain), 9000_0)
+  recipe = typing([:loaves], :weight(levain), 9000_0)
   expect shown(recipe, both_wetnesses + [:total(milk)]) == "75%, 100%, 0 g"
 }

@@ -1,0 +1,179 @@
+// Makes a change without moving any stage's wetness, where the usual wishes would move one.
+//
+// First it finds which wetnesses flour and the wettest ingredient can keep, with everything else
+// tied down. Only then do starters follow their stages, or a stage would grow just for what its
+// starter brings.
+part trials
+
+import ./figures { Figure }
+import ./measures { Measure, Space, part_in }
+import ./recipe { Ingredient, Part, Slot, StageId, max_tenths }
+import ./roles
+import ./solver { Goal }
+import ./wishes
+
+// The goals that an answer is made from.
+type Batch {
+  space: Space,
+  demands: List<Goal>,
+  // This is empty if it's locked or typed, or if the dough has no flour.
+  dough_wetness: List<Goal>,
+  early_wetnesses: List<Goal>,
+  // The percentages of the flourless ingredients, and of the starters.
+  flourless: List<Goal>,
+  starters: List<Goal>,
+  // That a starter is as much of an early stage's flour as it was, and that what's weighed straight
+  // into the dough makes up its percentage.
+  feeding: List<Goal>,
+  topping_up: List<Goal>,
+  recipes: List<Goal>,
+  // The stages' shares, and then the dough's percentages.
+  proportions: List<Goal>,
+  // The size of the batch, and what's kept back.
+  sizes: List<Goal>,
+}
+
+// `demands` hold the `fixed` figures, which are locked or typed. `usual` is the answer that the
+// usual wishes gave.
+pub fn solve(
+  space: Space,
+  demands: [Goal],
+  fixed: [Figure],
+  dough_grams: F64,
+  usual: [F64],
+) -> List<F64> {
+  batch = Batch.new(space, demands, fixed, dough_grams)
+  point = batch.keeping(batch.wetnesses()) else batch.keeping_most(usual)
+  batch.fed(point) else point
+}
+
+fn Batch.new(space: Space, demands: [Goal], fixed: [Figure], dough_grams: F64) -> Batch {
+  recipe = space.recipe
+  dough = recipe.dough()
+  lightest_first = recipe.ingredients.sorted_by(each => recipe.total(each.id))
+  flourless = lightest_first.filter(each => roles.role(each, recipe, fixed) is :flourless)
+  starters = lightest_first.filter(each => roles.role(each, recipe, fixed) is :starter)
+  Batch {
+    space,
+    demands: copy demands,
+    dough_wetness: same_wetnesses(space, [dough], fixed),
+    early_wetnesses: same_wetnesses(space, wishes.early_stages(recipe), fixed),
+    flourless: flourless.filter_map(each => wishes.same_percentage(space, each.id)),
+    starters: starters.filter_map(each => wishes.same_percentage(space, each.id)),
+    feeding: starters.flat_map(each => same_feeding(space, each, fixed)),
+    topping_up: starters
+      .filter(each => roles.free_stages(each, recipe, fixed).has(dough))
+      .filter_map(each => wishes.same_percentage(space, each.id)),
+    recipes: wishes.stage_recipes(space),
+    proportions: wishes.stage_shares(space) + wishes.percentages(space),
+    sizes: [Goal.equal(:weight(dough), dough_grams)] + wishes.same_kept(recipe),
+  }
+}
+
+fn same_wetnesses(space: Space, stages: [StageId], fixed: [Figure]) -> List<Goal> {
+  stages
+    .filter(stage => not fixed.has(:wetness(stage)))
+    .filter_map(stage => wishes.same_ratio(space, part_in(:water, stage), part_in(:flour, stage)))
+}
+
+fn same_feeding(space: Space, starter: Ingredient, fixed: [Figure]) -> List<Goal> {
+  stages = roles.free_stages(starter, space.recipe, fixed)
+  stages.filter(stage => stage != space.recipe.dough()).map(stage => {
+    cell = Measure.amount(:cell(starter.id, stage))
+    wishes.same_ratio(space, cell, part_in(:flour, stage))
+      else :equal(cell, space.value(cell, space.start()))
+  })
+}
+
+fn Batch.wetnesses(self) -> List<Goal> { @dough_wetness + @early_wetnesses }
+
+// Keeps these wetnesses and every flourless percentage, with the starters at the grams that they
+// have now, or else in all their proportions.
+fn Batch.keeping(self, wetnesses: [Goal]) -> List<F64>? {
+  in_proportion = @feeding + @starters
+  same_grams = in_proportion.map(wish => @held(wish, @space.start()))
+  found = @meeting(@flourless + same_grams + wetnesses)
+  if found is not none or in_proportion.is_empty() { return found }
+  @meeting(@flourless + in_proportion + wetnesses)
+}
+
+fn Batch.meeting(self, needed: [Goal]) -> List<F64>? {
+  wished = @early_wetnesses + @recipes + @proportions + @sizes
+  point = try solver.solve(@space, @demands + needed, wished)
+  if is_light_enough(point) { point } else { none }
+}
+
+fn is_light_enough(point: [F64]) -> Bool { point.sum() * 10 <= F64(max_tenths) }
+
+// For when the locks make a percentage or a starter move, or cost a wetness.
+fn Batch.keeping_most(self, usual: [F64]) -> List<F64> {
+  var point = @best_found(usual)
+
+  // As in `solve_near`, changing the mixture that's kept back is no way to keep the dough's.
+  simpler = Batch { ..self, space: @space.with_same_kept_mix() }
+  if not @meets_all(point, @dough_wetness) and simpler.keeping(@dough_wetness) is not none {
+    point = @keeping(@dough_wetness) else point
+  }
+
+  for wetness in @early_wetnesses {
+    if not @meets(point, wetness) { point = @also_keeping(wetness, point) else point }
+  }
+
+  point
+}
+
+// Keeps one more wetness than `point` does. For that, a starter may keep its percentage and not its
+// stage's recipe. Then the grams that reach the dough are held, and so is what's kept back, since
+// either could make room to pile it in.
+fn Batch.also_keeping(self, wetness: Goal, point: [F64]) -> List<F64>? {
+  wetnesses = @met(point, @wetnesses()) + [wetness]
+  reached = @trial_at(point)
+  others = @as_allowed(@flourless, reached)
+    + @starters.map(wish => @in_grams(wish, reached.flour))
+    + @amounts_at(point, slot => slot is :kept(_))
+  @keeping(wetnesses) else @meeting(others + wetnesses)
+}
+
+// Has the starters follow their stages, and keeps all that `point` kept.
+fn Batch.fed(self, point: [F64]) -> List<F64>? {
+  reached = @trial_at(point)
+  kept = @as_allowed(@flourless, reached) + @met(point, @wetnesses())
+  needed = @demands + kept + @feeding + @topping_up
+
+  // A proportion that holds the flour still does no harm once the dough's wetness is safe.
+  proportions = if @meets_all(point, @dough_wetness) {
+    copy @proportions
+  } else {
+    @as_allowed(@proportions, reached)
+  }
+
+  wished = @early_wetnesses + @recipes + proportions + @sizes + @dough_wetness
+  found = try solver.solve_from(point, @space, needed, wished)
+  if is_light_enough(found) { found } else { none }
+}
+
+// A goal that the grams behind a ratio stay as they are at `point`.
+fn Batch.held(self, wish: Goal, point: [F64]) -> Goal {
+  :ratio(part, _, _) = wish else return wish
+  grams: Measure = if part is :part(:ingredient(id), _, _) { :total(id) } else { part }
+  :equal(grams, @space.value(grams, point))
+}
+
+fn Batch.amounts_at(self, point: [F64], is_wanted: fn(Slot) -> Bool) -> List<Goal> {
+  slots = @space.recipe.amounts.keys().filter(is_wanted)
+  slots.map(slot => Goal.equal(:amount(slot), @space.value(:amount(slot), point)))
+}
+
+fn Batch.in_dough(self, part: Part) -> Measure { part_in(part, @space.recipe.dough()) }
+
+fn Batch.grams(self, part: Part, point: [F64]) -> F64 { @space.value(@in_dough(part), point) }
+
+fn Batch.met(self, point: [F64], goals: [Goal]) -> List<Goal> {
+  goals.filter(goal => @meets(point, goal))
+}
+
+fn Batch.meets(self, point: [F64], goal: Goal) -> Bool { @meets_all(point, [goal]) }
+
+fn Batch.meets_all(self, point: [F64], goals: [Goal]) -> Bool {
+  solver.meets_all(@space, point, goals)
+}
