@@ -166,14 +166,21 @@ test "whichever figure is locked, the milk and the egg keep their percentages un
   }
 }
 
-test "a heavier soaker for the same loaves has the same seeds, and more of the water" {
-  (soaker, seeds) = (StageId(3), IngredientId(8))
+const soaker = StageId(3)
+const seeds = IngredientId(8)
+
+// The starting sourdough, with a soaker and with its loaves locked.
+fn seeded() -> Sheet {
   start = sample.starting_sheet()
   draft = drafts.add_stage(drafts.add_ingredient(start.recipe, "Seeds"), "Soaker", dough)
-  sheet = start.reshaped(drafts.empty_slot(draft, :cell(seeds, dough)))
+  start.reshaped(drafts.empty_slot(draft, :cell(seeds, dough)))
     .overtyped(cell(seeds, soaker), 500_0)
     .overtyped(cell(water, soaker), 500_0)
     .with_lock_toggled(:loaves)
+}
+
+test "a heavier soaker for the same loaves has the same seeds, and more of the water" {
+  sheet = seeded()
   recipe = sheet.overtyped(:weight(soaker), 1100_0).recipe
   expect shown(recipe, wetness_and_flour) == shown(sheet.recipe, wetness_and_flour)
   expect shown(recipe, [cell(seeds, soaker), cell(water, soaker), cell(water, dough)])
@@ -249,4 +256,52 @@ test "a starter doesn't follow its levain where that would cost a wetness" {
 test "a levain that leaves no room for the milk takes its place" {
   recipe = typing([:loaves], :weight(levain), 9000_0)
   expect shown(recipe, both_wetnesses + [:total(milk)]) == "75%, 100%, 0 g"
+}
+
+test "with the eggs locked, a stiffer dough is the same bread with less water" {
+  recipe = typing([:loaves, :total(egg)], :wetness(dough), 70_0)
+  expect shown(recipe, [:flour(dough), :total(milk), :percent(milk), :total(egg), :percent(egg)])
+    == "6172.2 g, 1028.7 g, 16.67%, 200 g, 3.24%"
+  expect shown(recipe, [:total(salt), :flour_share(levain), :wetness(levain)])
+    == "123.4 g, 12.5%, 100%"
+}
+
+test "with the eggs locked, a wetter dough keeps its milk" {
+  recipe = typing([:loaves, :total(egg)], :wetness(dough), each(76_0, 77_0, 80_0))
+  expect shown(recipe, [:percent(milk), :flour_share(levain), :wetness(levain)])
+    == "16.67%, 12.5%, 100%"
+}
+
+test "milk isn't piled in to keep a wetness that's locked" {
+  recipe = typing([:wetness(dough), :total(egg)], :loaves, 12_20)
+  expect shown(recipe, [:percent(milk), :flour_share(levain)]) == "16.67%, 12.5%"
+}
+
+test "with the dough's own water locked, the levain's share gives a typed wetness" {
+  watched = [:percent(milk), :wetness(levain), Figure.flour_share(levain)]
+  locks = [:loaves, cell(water, dough)]
+  expect shown(typing(locks, :wetness(dough), 80_0), watched) == "16.67%, 100%, 16.2%"
+  expect shown(typing(locks, :wetness(dough), 70_0), watched) == "16.67%, 100%, 8.8%"
+}
+
+test "seeds aren't piled in for the water in their soaker" {
+  var sheet = seeded()
+  for lock in [cell(water, dough), :total(milk), :total(egg), :flour_share(levain)] {
+    sheet = sheet.with_lock_toggled(lock)
+  }
+
+  recipe = sheet.overtyped(:wetness(dough), 90_0).recipe
+  expect shown(recipe, [:percent(seeds), :wetness(levain)]) == "8.33%, 100%"
+}
+
+test "milk is piled in when the locks leave no other way" {
+  locks = [:flour(dough), :total(water), :total(starter), Figure.percent(egg)]
+  recipe = typing(locks, :wetness(dough), 89_5)
+  expect shown(recipe, [:total(milk), :wetness(levain)]) == "2000 g, 100%"
+}
+
+test "the milk still gives way once a typed wetness has taken all the dough's own water" {
+  recipe = typing([:flour(dough)], :wetness(dough), 20_0)
+  expect shown(recipe, [cell(water, dough), :total(milk), :flour_share(levain)])
+    == "0 g, 344.8 g, 12.5%"
 }
