@@ -462,3 +462,72 @@ test "whatever figure is typed, every other wetness is kept whenever flour and w
   set_time_limit(120s)
   expect List.filled_by(2000, seed => seed).count(keeps_wetnesses) > 200
 }
+
+// A random typing. Two times in three, the dough's wetness is what's typed, or is locked.
+fn random_wetting(edit rng: Rng) -> (Sheet, Figure, Int) {
+  (sheet, figure, reading) = random_typing(edit rng)
+  wetness = Figure.wetness(sheet.recipe.dough())
+  if figure == wetness or sheet.locks.has(wetness) { return (sheet, figure, reading) }
+
+  now = wetness.reading(sheet.recipe) else return (sheet, figure, reading)
+  match rng.below(3) {
+    0 => (sheet, wetness, min(now * (80 + rng.below(40)) / 100, recipe.max_tenths))
+    1 => (sheet.with_lock_toggled(wetness), figure, reading)
+    else => (sheet, figure, reading)
+  }
+}
+
+// The extras whose percentage went up, though they have no lock and weren't typed.
+fn risen(start: Sheet, typed: Figure, after: Recipe) -> List<Ingredient> {
+  start.recipe.ingredients.filter(each => {
+    percent = Figure.percent(each.id)
+    is_extra(each)
+      and percent != typed
+      and not start.locks.has(:total(each.id))
+      and not cells_of(after, each.id).all(cell => start.locks.has(cell))
+      and (percent.reading(after) else 0) > (percent.reading(start.recipe) else 0)
+  })
+}
+
+// What has risen and has no flour. It may have come along with a larger share of an early stage,
+// but not if the last bowl has more of it too, or if that was the way to the dough's wetness.
+fn piled_in(start: Sheet, typed: Figure, after: Recipe) -> List<Text> {
+  dough = after.dough()
+  growth = baked_sum(after, each => each.flour) / baked_sum(start.recipe, each => each.flour)
+  piled = risen(start, typed, after).filter(each => {
+    slot = Slot.cell(each.id, dough)
+    added = F64(after.nanograms(slot)) - growth * F64(start.recipe.nanograms(slot))
+    is_topped_up = added > 1e8 and not start.locks.has(:amount(slot))
+    each.flour == 0 and (is_topped_up or typed == :wetness(dough))
+  })
+
+  piled.map(each => each.name)
+}
+
+// Returns whether the usual answer piled something in, though it had no need to.
+fn piles_nothing_in(seed: Int) -> Bool {
+  var rng = random.new(u64(seed))
+  (start, figure, reading) = random_wetting(edit rng)
+  if figure.reading(start.recipe) == some(reading) { return false }
+  usual = usual_answer(start, figure, reading) else return false
+  answer = start.overtyped(figure, reading).recipe
+
+  // An answer that did no harm stays as it was.
+  var watched = other_wetnesses(start.recipe, figure)
+  if figure == :wetness(answer.dough()) { watched += extras_left_alone(start, figure) }
+  starters = start.recipe.ingredients.filter(each => is_extra(each) and each.flour > 0)
+  if helpers.shown(usual, watched) == helpers.shown(start.recipe, watched)
+      and risen(start, figure, usual).is_empty()
+      and starters.all(each => usual.total(each.id) <= start.recipe.total(each.id)) {
+    expect answer == usual
+  }
+
+  if not can_keep(start, [], figure, reading) { return false }
+  expect piled_in(start, figure, answer).is_empty()
+  not piled_in(start, figure, usual).is_empty()
+}
+
+test "nothing is piled in unless the locks leave no other way, and a harmless answer stays" {
+  set_time_limit(120s)
+  expect List.filled_by(2000, seed => seed).count(piles_nothing_in) > 40
+}
