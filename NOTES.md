@@ -2,6 +2,7 @@
 
 ## Open questions about the spec
 - **Should a levain be spoiled just to keep less water back?** With Water's Total locked, a few grams more could reach the dough if the 200 g that's kept back were much stiffer. I don't count that as a way to keep the dough's wetness, so 12.2 loaves are at 73.7%, the levain stays at 100%, and you're told.
+- **Should a typed wetness leave the milk alone, even though the old answer piled nothing in?** I took it that typing a wetness isn't a change that "keeps every wetness". So with Loaves and the egg locked, 76% keeps the milk at 16.67%, where it used to fall to 538.5 g. Other figures keep their old answers: with the wetness and the egg locked, 11.9 loaves still have only 307.7 g of milk. Should that one change too?
 
 ## Rules that must always hold
 1. An ingredient's grams across the stages add up exactly to its total, on the screen and on the cards.
@@ -17,14 +18,15 @@
 ### What moves
 - After typing an ingredient's grams, or changing the table's rows or stages, only what a lock forces moves. Ingredients whose percentage is locked give way first, then the dough's wettest ingredient, then the main flour, and last what's kept back.
 - After typing any other figure, or the grams of an ingredient whose percentage is locked, these stay if they can, most important first: each early stage's own recipe, its share of the dough, the dough's percentages from the lightest ingredient up, its wetness, the size of the batch, and what's kept back.
-- After typing any figure but an ingredient's grams or the wettest ingredient's percentage, if the order above would change how another wetness reads, this holds instead:
+- After typing any figure but an ingredient's grams or the wettest ingredient's percentage, if the order above would change how another wetness reads, or pile something in, this holds instead:
   - Every stage whose wetness wasn't typed keeps it, whenever more or less of the unlocked flours and of the wettest ingredient can keep it. If they can't keep them all, the dough's comes first, and the change still goes through. An early stage's changes for the dough's sake only when changing its share won't do.
   - After typing Loaves, Loaf weight or a stage's Weight, the message gives the dough's wetness before and after if it changed. That of a dough with no flour is given as "none".
   - What gives way is the percentage of an ingredient whose grams are locked, or a stage's share. A stage that can keep its whole recipe does so, ahead of its share. The heaviest unlocked flour makes up for a locked one.
   - Other ingredients with no flour in them keep their percentages where the locks allow, even ahead of a stage's recipe. So with the loaves locked, a heavier soaker has the same seeds and more of the water.
-  - A starter follows its stage's flour, unless that would cost a wetness. Then it keeps its grams, or else its percentage. A stage never grows just for the water or flour that its starter brings.
+  - Nothing but flour and the wettest ingredient is piled in to keep a wetness, or to reach a typed one, unless the locks leave no other way to give the typed figure. Something is *piled in* if there's more of it than both the dough's percentage and its stage's recipe call for.
+  - A starter follows its stage's flour, unless that would cost a wetness. Then it keeps its grams, or else its percentage. A stage grows for the water or flour that its starter brings only if flour and the wettest ingredient can't give the typed figure.
   - A flour is anything with over three times as much flour as water. The wettest ingredient is the wettest that's weighed into the last stage, and after that any that nothing else in the recipe is wetter than.
-- The first order stands if it keeps every wetness, even by leaving something out. With the loaves locked, a 9000 g levain gives 75% with no milk.
+- The first order stands if it keeps every wetness and piles nothing in, even by leaving something out. With the loaves locked, a 9000 g levain gives 75% with no milk. But after typing the dough's wetness, what has no flour in it keeps its percentage for as long as the dough has liquid of its own.
 - A locked figure can't be overtyped. It has to be unlocked first.
 - A change is refused only if the locks or the empty cells rule it out. Short of that, unlocked figures give way, down to 0 g if they must.
 - An empty cell stays empty until it's typed in, and can't be locked. A cell that holds 0 g may be filled by the solver.

@@ -1,7 +1,8 @@
 // What an answer can spoil, even though it keeps the locks and gives the figure that was typed.
 import ./figures { Figure }
-import ./recipe { Recipe, Stage }
+import ./recipe { Ingredient, Recipe, Slot, Stage, StageId, nanograms_per_tenth }
 import ./roles
+import ./wishes
 
 // Whether typing this figure is meant to leave every other wetness alone. Typing an ingredient's
 // grams or the wettest one's percentage is a way to change a wetness.
@@ -21,15 +22,83 @@ pub fn wetness_changes(before: Recipe, after: Recipe, typed: Figure) -> List<Sta
   })
 }
 
-// These are worst first, so that the lesser harm compares as less.
-pub data Harm { changes_dough: Bool = false, changed_count: Size = 0 }
+pub data Harm {
+  changes_dough: Bool = false,
+  changed_count: Size = 0,
+  piled_count: Size = 0,
+  thinned_count: Size = 0,
+}
 
-pub Harm is Ordered
+// Whether the second search's answer, which does this harm, should replace the `usual` one. It may
+// lose a wetness that was only kept by piling something in. If both lose the same, it's the one
+// that hasn't held the flour still for a percentage's sake.
+pub fn Harm.beats(self, usual: Harm) -> Bool {
+  if self == usual { return @changed_count > 0 }
+  @piled_count < usual.piled_count or @worst_first() < usual.worst_first()
+}
 
-pub fn harm(before: Recipe, after: Recipe, typed: Figure) -> Harm {
+fn Harm.worst_first(self) -> (Bool, Int, Int, Int) {
+  (@changes_dough, @changed_count, @piled_count, @thinned_count)
+}
+
+pub fn harm(before: Recipe, after: Recipe, typed: Figure, locks: [Figure]) -> Harm {
+  answer = Answer { before, after, typed, fixed: locks + [typed] }
   changed = wetness_changes(before, after, typed)
   Harm {
     changes_dough: changed.any(stage => stage.id == before.dough()),
     changed_count: changed.size,
+    piled_count: before.ingredients.count(each => answer.piles_in(each)),
+    thinned_count: before.ingredients.count(each => answer.thins_out(each)),
   }
+}
+
+type Answer { before: read Recipe, after: read Recipe, typed: Figure, fixed: List<Figure> }
+
+// More of something isn't piled in if it only followed its stage, unless the stage grew to bring it
+// along, as a soaker can for a wetter dough.
+fn Answer.piles_in(self, ingredient: Ingredient) -> Bool {
+  stages = roles.free_stages(ingredient, @before, @fixed)
+  has_risen = @percent_gain(ingredient) > 0
+  has_more = @after.total(ingredient.id) > @before.total(ingredient.id)
+  outgrown = stages.filter(stage => @outgrows(ingredient, stage))
+  match roles.role(ingredient, @before, @fixed) {
+    :adjustable | :settled => false
+    :flourless => has_risen and (not outgrown.is_empty() or (has_more and @types_doughs_wetness()))
+    :starter => has_more and outgrown.any(stage => has_risen or stage != @before.dough())
+  }
+}
+
+// Whether it was cut to give the dough's wetness, while the dough still had liquid of its own.
+fn Answer.thins_out(self, ingredient: Ingredient) -> Bool {
+  dough = @before.dough()
+  liquid = wishes.main_liquid(@before, dough) else return false
+  @types_doughs_wetness()
+    and @after.tenths(:cell(liquid, dough)) > 0
+    and roles.role(ingredient, @before, @fixed) is :flourless
+    and @percent_gain(ingredient) < 0
+}
+
+fn Answer.types_doughs_wetness(self) -> Bool { @typed == :wetness(@before.dough()) }
+
+fn Answer.percent_gain(self, ingredient: Ingredient) -> Int {
+  percent = Figure.percent(ingredient.id)
+  if (percent.reading(@before), percent.reading(@after)) is (some(was), some(now)) {
+    now - was
+  } else {
+    0
+  }
+}
+
+// Whether there's visibly more of it in a stage than that stage's recipe had. A stage with no flour
+// is measured against its weight.
+fn Answer.outgrows(self, ingredient: Ingredient, stage: StageId) -> Bool {
+  (was, now) = if Figure.wetness(stage).reading(@before) is none {
+    (@before.exact_weight(stage), @after.exact_weight(stage))
+  } else {
+    (@before.part_in(:flour, stage), @after.part_in(:flour, stage))
+  }
+
+  slot = Slot.cell(ingredient.id, stage)
+  visible = @after.nanograms(slot) - nanograms_per_tenth / 2
+  i128(visible) * was > i128(@before.nanograms(slot)) * now
 }

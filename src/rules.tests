@@ -352,13 +352,12 @@ fn sizes_soundly(seed: Int) -> Bool {
   expect_sound(answer)
 
   wetness = Figure.wetness(answer.dough())
-  wetnesses = other_wetnesses(answer, figure)
-  if helpers.shown(usual, wetnesses) == helpers.shown(start.recipe, wetnesses) {
-    expect answer == usual
-  }
-
+  if is_harmless(start, figure, usual) { expect answer == usual }
   if wetness.reading(usual) == wetness.reading(start.recipe) {
-    expect wetness.reading(answer) == wetness.reading(usual)
+    if raises_nothing(start, figure, usual) {
+      expect wetness.reading(answer) == wetness.reading(usual)
+    }
+
     return false
   }
 
@@ -497,11 +496,26 @@ fn piled_in(start: Sheet, typed: Figure, after: Recipe) -> List<Text> {
   piled = risen(start, typed, after).filter(each => {
     slot = Slot.cell(each.id, dough)
     added = F64(after.nanograms(slot)) - growth * F64(start.recipe.nanograms(slot))
+    has_more = after.total(each.id) > start.recipe.total(each.id)
     is_topped_up = added > 1e8 and not start.locks.has(:amount(slot))
-    each.flour == 0 and (is_topped_up or typed == :wetness(dough))
+    each.flour == 0 and (is_topped_up or (typed == :wetness(dough) and has_more))
   })
 
   piled.map(each => each.name)
+}
+
+// Whether an answer raises no extra's percentage, and no starter's grams.
+fn raises_nothing(start: Sheet, typed: Figure, after: Recipe) -> Bool {
+  starters = start.recipe.ingredients.filter(each => is_extra(each) and each.flour > 0)
+  risen(start, typed, after).is_empty()
+    and starters.all(each => after.total(each.id) <= start.recipe.total(each.id))
+}
+
+fn is_harmless(start: Sheet, typed: Figure, after: Recipe) -> Bool {
+  var watched = other_wetnesses(start.recipe, typed)
+  if typed == :wetness(after.dough()) { watched += extras_left_alone(start, typed) }
+  helpers.shown(after, watched) == helpers.shown(start.recipe, watched)
+    and raises_nothing(start, typed, after)
 }
 
 // Returns whether the usual answer piled something in, though it had no need to.
@@ -512,16 +526,7 @@ fn piles_nothing_in(seed: Int) -> Bool {
   usual = usual_answer(start, figure, reading) else return false
   answer = start.overtyped(figure, reading).recipe
 
-  // An answer that did no harm stays as it was.
-  var watched = other_wetnesses(start.recipe, figure)
-  if figure == :wetness(answer.dough()) { watched += extras_left_alone(start, figure) }
-  starters = start.recipe.ingredients.filter(each => is_extra(each) and each.flour > 0)
-  if helpers.shown(usual, watched) == helpers.shown(start.recipe, watched)
-      and risen(start, figure, usual).is_empty()
-      and starters.all(each => usual.total(each.id) <= start.recipe.total(each.id)) {
-    expect answer == usual
-  }
-
+  if is_harmless(start, figure, usual) { expect answer == usual }
   if not can_keep(start, [], figure, reading) { return false }
   expect piled_in(start, figure, answer).is_empty()
   not piled_in(start, figure, usual).is_empty()

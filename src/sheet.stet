@@ -73,21 +73,21 @@ pub fn Sheet.overtyped(self, figure: Figure, reading: Int) -> Sheet {
   @less_harmful(draft, typed, sheet.recipe) else sheet
 }
 
-// Returns none if the `usual` answer does no harm, or if there's no sound answer that does as
-// little.
+// Returns none if the `usual` answer does no harm, or if no sound answer beats it.
 fn Sheet.less_harmful(self, draft: Recipe, typed: Entry, usual: Recipe) -> Sheet? {
   claim if result is some(sheet) {
     keeps_locks(self, sheet) and typed.figure.reading(sheet.recipe) == some(typed.reading)
   }
 
-  usual_harm = harms.harm(@recipe, usual, typed.figure)
+  usual_harm = harms.harm(@recipe, usual, typed.figure, @locks)
   if usual_harm == Harm {} { return none }
 
   change = Change { before: @recipe, draft, typed, preference: :same_proportions }
   recipe = try (change.keeping_wetness(@locks, usual) catch TooHeavy(_) { none })
   if typed.figure.reading(recipe) != some(typed.reading) { return none }
   sheet = try @checked(recipe)
-  if harms.harm(@recipe, recipe, typed.figure) <= usual_harm { sheet } else { none }
+  harm = harms.harm(@recipe, recipe, typed.figure, @locks)
+  if harm.beats(usual_harm) { sheet } else { none }
 }
 
 // Takes on a draft whose ingredients, stages or cells differ, and rebalances it if a lock needs

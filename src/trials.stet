@@ -14,8 +14,11 @@ fn Batch.best_found(self, usual: [F64]) -> List<F64> {
   // What's kept back can lead the search astray, but not once the early stages are settled. So this
   // doesn't miss an answer that only takes reweighing the last bowl.
   for earlier in [found, copy usual] {
-    point = @with_early_stages_of(earlier).search(earlier) else continue
-    if @meets_all(point, @dough_wetness) { return point }
+    settled = @with_early_stages_of(earlier)
+    point = settled.search(earlier) else continue
+    trial = settled.try_out(@grams(:flour, point)) else continue
+    allowed = @flourless.filter(wish => @allows(wish, trial))
+    if @meets_all(point, @dough_wetness) and @meets_all(point, allowed) { return point }
   }
 
   found
@@ -69,10 +72,6 @@ fn Batch.following(self, point: [F64]) -> List<Ingredient> {
 // What the locks allow in a dough with so much flour.
 type Trial { flour: F64, point: List<F64> }
 
-fn Batch.trial_at(self, point: [F64]) -> Trial {
-  Trial { flour: @grams(:flour, point), point: copy point }
-}
-
 // Asks for every percentage and share in grams, and not for the dough's weight. That way, only a
 // lock can stop something from following the flour.
 fn Batch.try_out(self, flour: F64) -> Trial? {
@@ -98,11 +97,13 @@ fn Batch.in_grams(self, wish: Goal, flour: F64) -> Goal {
   }
 }
 
+fn Batch.allows(self, wish: Goal, trial: Trial) -> Bool {
+  @meets(trial.point, @in_grams(wish, trial.flour))
+}
+
 // What couldn't follow the flour in the trial stays at the grams that it got to.
 fn Batch.as_allowed(self, wished: [Goal], trial: Trial) -> List<Goal> {
-  wished.map(wish => {
-    if @meets(trial.point, @in_grams(wish, trial.flour)) { wish } else { @held(wish, trial.point) }
-  })
+  wished.map(wish => if @allows(wish, trial) { wish } else { @held(wish, trial.point) })
 }
 
 // Everything else is tied down ahead of the wetnesses, so only flours and liquid can move to keep

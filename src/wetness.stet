@@ -7,9 +7,9 @@ part trials
 
 import ./figures { Figure }
 import ./measures { Measure, Space, part_in }
-import ./recipe { Ingredient, Part, Slot, StageId, max_tenths }
+import ./recipe { Ingredient, IngredientId, Part, Slot, StageId, max_tenths }
 import ./roles
-import ./solver { Goal }
+import ./solver { Goal, least_grams }
 import ./wishes
 
 // The goals that an answer is made from.
@@ -98,8 +98,7 @@ fn Batch.keeping(self, wetnesses: [Goal]) -> List<F64>? {
 }
 
 fn Batch.meeting(self, needed: [Goal]) -> List<F64>? {
-  wished = @early_wetnesses + @recipes + @proportions + @sizes
-  point = try solver.solve(@space, @demands + needed, wished)
+  point = try solver.solve(@space, @demands + needed, @recipes + @proportions + @sizes)
   if is_light_enough(point) { point } else { none }
 }
 
@@ -108,6 +107,7 @@ fn is_light_enough(point: [F64]) -> Bool { point.sum() * 10 <= F64(max_tenths) }
 // For when the locks make a percentage or a starter move, or cost a wetness.
 fn Batch.keeping_most(self, usual: [F64]) -> List<F64> {
   var point = @best_found(usual)
+  if @piles_in(point) { point = @keeping([]) else point }
 
   // As in `solve_near`, changing the mixture that's kept back is no way to keep the dough's.
   simpler = Batch { ..self, space: @space.with_same_kept_mix() }
@@ -122,29 +122,45 @@ fn Batch.keeping_most(self, usual: [F64]) -> List<F64> {
   point
 }
 
+// A trial can't tell that another amount of flour would give the typed figure with nothing piled
+// in. More in an early stage may be the locks' doing, unless the dough's wetness is fixed.
+fn Batch.piles_in(self, point: [F64]) -> Bool {
+  start = @space.start()
+  growth = @grams(:flour, point) / @grams(:flour, start)
+  (@flourless + @topping_up).any(wish => {
+    id = ingredient_of(wish)
+    cell = Measure.amount(:cell(id, @space.recipe.dough()))
+    is_topped_up = @exceeds(cell, point, growth) and not @meets(point, @same(cell, start))
+    @exceeds(@in_dough(:ingredient(id)), point, growth)
+      and (is_topped_up or (@dough_wetness.is_empty() and @exceeds(:total(id), point, 1)))
+  })
+}
+
+// Whether a measure is visibly more than so many times what it is now.
+fn Batch.exceeds(self, measure: Measure, point: [F64], times: F64) -> Bool {
+  @space.value(measure, point) > times * @space.value(measure, @space.start()) + least_grams / 2
+}
+
 // Keeps one more wetness than `point` does. For that, a starter may keep its percentage and not its
 // stage's recipe. Then the grams that reach the dough are held, and so is what's kept back, since
 // either could make room to pile it in.
 fn Batch.also_keeping(self, wetness: Goal, point: [F64]) -> List<F64>? {
   wetnesses = @met(point, @wetnesses()) + [wetness]
-  reached = @trial_at(point)
-  others = @as_allowed(@flourless, reached)
-    + @starters.map(wish => @in_grams(wish, reached.flour))
+  others = @flourless_as_at(point)
+    + @starters.map(wish => @in_grams(wish, @grams(:flour, point)))
     + @amounts_at(point, slot => slot is :kept(_))
   @keeping(wetnesses) else @meeting(others + wetnesses)
 }
 
 // Has the starters follow their stages, and keeps all that `point` kept.
 fn Batch.fed(self, point: [F64]) -> List<F64>? {
-  reached = @trial_at(point)
-  kept = @as_allowed(@flourless, reached) + @met(point, @wetnesses())
-  needed = @demands + kept + @feeding + @topping_up
+  needed = @demands + @flourless_as_at(point) + @met(point, @wetnesses()) + @feeding + @topping_up
 
   // A proportion that holds the flour still does no harm once the dough's wetness is safe.
   proportions = if @meets_all(point, @dough_wetness) {
     copy @proportions
   } else {
-    @as_allowed(@proportions, reached)
+    @proportions.map(wish => if @meets(point, wish) { wish } else { @held(wish, point) })
   }
 
   wished = @early_wetnesses + @recipes + proportions + @sizes + @dough_wetness
@@ -155,13 +171,28 @@ fn Batch.fed(self, point: [F64]) -> List<F64>? {
 // A goal that the grams behind a ratio stay as they are at `point`.
 fn Batch.held(self, wish: Goal, point: [F64]) -> Goal {
   :ratio(part, _, _) = wish else return wish
-  grams: Measure = if part is :part(:ingredient(id), _, _) { :total(id) } else { part }
-  :equal(grams, @space.value(grams, point))
+  @same(if part is :part(:ingredient(id), _, _) { :total(id) } else { part }, point)
+}
+
+// What has lost its percentage at `point` stays just where it is.
+fn Batch.flourless_as_at(self, point: [F64]) -> List<Goal> {
+  @flourless.flat_map(wish => {
+    if @meets(point, wish) { return [wish] }
+    @amounts_at(point, slot => slot is :cell(id, _) and id == ingredient_of(wish))
+  })
+}
+
+fn ingredient_of(percentage: Goal) -> IngredientId {
+  :ratio(:part(:ingredient(id), _, _), _, _) = percentage else panic("it's a percentage")
+  id
 }
 
 fn Batch.amounts_at(self, point: [F64], is_wanted: fn(Slot) -> Bool) -> List<Goal> {
-  slots = @space.recipe.amounts.keys().filter(is_wanted)
-  slots.map(slot => Goal.equal(:amount(slot), @space.value(:amount(slot), point)))
+  @space.recipe.amounts.keys().filter(is_wanted).map(slot => @same(:amount(slot), point))
+}
+
+fn Batch.same(self, measure: Measure, point: [F64]) -> Goal {
+  :equal(measure, @space.value(measure, point))
 }
 
 fn Batch.in_dough(self, part: Part) -> Measure { part_in(part, @space.recipe.dough()) }

@@ -300,6 +300,12 @@ test "milk is piled in when the locks leave no other way" {
   expect shown(recipe, [:total(milk), :wetness(levain)]) == "2000 g, 100%"
 }
 
+test "an answer that can't be bettered stays as it was" {
+  recipe = typing([:loaves, :total(water)], :wetness(dough), 70_0)
+  expect shown(recipe, [:total(milk), :flour_share(levain), :wetness(levain)])
+    == "798.4 g, 12.5%, 100%"
+}
+
 test "the milk still gives way once a typed wetness has taken all the dough's own water" {
   recipe = typing([:flour(dough)], :wetness(dough), 20_0)
   expect shown(recipe, [cell(water, dough), :total(milk), :flour_share(levain)])
