@@ -82,6 +82,37 @@ test "sizing says so when the locks make it change the wetness" {
     .contains("Set Loaves at 13. The dough's wetness went from 75% to 90%.")
 }
 
+// The message after locking some figures of the starting sourdough and typing another.
+fn message_after(toggled: [Figure], figure: Figure, answer: Str) -> Text {
+  var sheet = sample.starting_sheet()
+  for lock in toggled { sheet = sheet.with_lock_toggled(lock) }
+  var app = App.new(sheet)
+  app.go_to(:figure(figure))
+  app.start_typing(answer)
+  app.submit()
+  some(:done(text)) = app.notice else panic("it was refused")
+  text
+}
+
+const levain_water = Figure.amount(:cell(sample.water, sample.levain))
+
+test "the message names each stage whose wetness changed, with what it was and is" {
+  expect message_after([levain_water], :weight(sample.levain), "2500")
+    == "Set Levain weight at 2500 g. Levain's wetness went from 100% to 59.7%."
+  expect message_after([:loaves], :flour(sample.dough), "6500")
+    == "Set Final dough flour at 6500 g. Final dough's wetness went from 75% to 61.2%."
+  expect message_after([:loaves, :weight(sample.levain)], :flour_share(sample.levain), "20")
+    == "Set Levain share of flour at 20%. Levain's wetness went from 100% to 25%."
+}
+
+test "a wetness isn't mentioned if it was typed, or follows from grams or the water's percentage" {
+  expect message_after([:loaves, :total(sample.egg)], :wetness(sample.dough), "70")
+    == "Set Final dough wetness at 70%."
+  expect message_after([], levain_water, "900") == "Set Water in Levain at 900 g."
+  expect message_after([], :total(sample.milk), "2000") == "Set Milk total at 2000 g."
+  expect message_after([], :percent(sample.water), "60") == "Set Water percentage at 60%."
+}
+
 // Returns how many of the locks made it change the dough's wetness.
 fn count_told(size: Figure, answer: Str) -> Int {
   fixed: List<Figure> = [:loaves, :loaf_weight, :amount(:kept(sample.levain))]
