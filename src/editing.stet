@@ -100,15 +100,23 @@ fn read_number(answer: Str, unit: figures.Unit, max_count: Size) -> Int {
   }
 }
 
+// Typing an ingredient's grams or the wettest one's percentage is a way to change a wetness.
+spec fn is_unasked_change(before: Recipe, after: Recipe, typed: Figure, stage: StageId) -> Bool {
+  typed is not :amount(:cell(_, _)) | :total(_)
+    and not (typed is :percent(id) and roles.is_wettest(before.ingredient(id), before))
+    and typed != :wetness(stage)
+    and Figure.wetness(stage).reading(after) != Figure.wetness(stage).reading(before)
+}
+
 fn App.overtype(edit self, figure: Figure, reading: Int) {
-  // **Never in silence.** If sizing changes the dough's wetness, the baker is told from what to
-  // what.
-  spec before = figures.dough_wetness((old @sheet).recipe)
-  claim if figure.is_size() and figures.dough_wetness(@sheet.recipe) != before {
-    @notice is some(:done(text))
-      and text.ends_with(
-        "from {messages.wetness(before)} to {messages.wetness(figures.dough_wetness(@sheet.recipe))}."
-      )
+  // **Never in silence.** If a wetness changes that the baker didn't ask to change, the message
+  // names its stage, and says from what to what.
+  spec before = (old @sheet).recipe
+  claim every stage in before.stages {
+    if is_unasked_change(before, @sheet.recipe, figure, stage.id) {
+      @notice is some(:done(text))
+        and text.contains(messages.wetness_change(stage, before, @sheet.recipe))
+    }
   }
 
   change = "{figure.name(@sheet.recipe)} at {figure.quantity(reading)}"

@@ -2,7 +2,7 @@
 import ./conflicts { Conflict, Shortfall }
 import ./figures { Figure }
 import ./numbers
-import ./recipe { Recipe }
+import ./recipe { Recipe, Stage }
 import ./sheet { Refusal }
 
 // `change` is what was tried, worded to begin a sentence. `recipe` is as it was before.
@@ -15,6 +15,12 @@ pub fn refusal(reason: Refusal, change: Str, recipe: Recipe) -> Text {
     :zero_loaf => "Refused: loaves and their weight have to be more than 0."
     :failed_check => "Refused: {change} can't be worked out to the last digit."
   }
+}
+
+pub fn wetness_change(stage: Stage, before: Recipe, after: Recipe) -> Text {
+  figure = Figure.wetness(stage.id)
+  (was, now) = (wetness(figure.reading(before)), wetness(figure.reading(after)))
+  "{stage.name}'s wetness went from {was} to {now}."
 }
 
 pub fn wetness(reading: Int?) -> Text {

@@ -113,32 +113,45 @@ test "a wetness isn't mentioned if it was typed, or follows from grams or the wa
   expect message_after([], :percent(sample.water), "60") == "Set Water percentage at 60%."
 }
 
-// Returns how many of the locks made it change the dough's wetness.
-fn count_told(size: Figure, answer: Str) -> Int {
+// Types a figure under each lock in turn, beside those on the size of the batch. Returns the stages
+// whose wetness changed.
+fn told_under_each_lock(typed: Figure, answer: Str) -> List<Text> {
   fixed: List<Figure> = [:loaves, :loaf_weight, :amount(:kept(sample.levain))]
-  start = helpers.sample_with(fixed.filter(figure => figure != size))
-  var changed_count = 0
+  start = helpers.sample_with(fixed.filter(figure => figure != typed))
+  var told = List<Text>()
   for lock in figures.all(start.recipe) {
     var app = App.new(start.with_lock_toggled(lock) catch :no_reading { continue })
-    app.go_to(:figure(size))
+    app.go_to(:figure(typed))
     app.start_typing(answer)
     app.submit()
     some(:done(text)) = app.notice else continue
-    wetness = helpers.shown(app.sheet.recipe, [:wetness(sample.dough)])
-    if wetness == "75%" {
-      expect not text.contains("%")
-    } else {
-      expect text.contains("from 75% to {wetness}")
-      changed_count += 1
+    for stage in start.recipe.stages {
+      wetness = Figure.wetness(stage.id)
+      was = helpers.shown(start.recipe, [wetness])
+      now = helpers.shown(app.sheet.recipe, [wetness])
+      if now == was or wetness == typed {
+        expect not text.contains("{stage.name}'s wetness")
+      } else {
+        expect text.contains("{stage.name}'s wetness went from {was} to {now}.")
+        told.push_unique(stage.name)
+      }
     }
   }
 
-  changed_count
+  told.sorted()
 }
 
-test "whichever figure is locked, sizing mentions the wetness just when it changes" {
-  expect count_told(:loaves, "13") > 0 and count_told(:loaf_weight, "800") > 0
-  expect count_told(:weight(sample.levain), "2500") == 0
+test "whichever figure is locked, the message mentions a wetness just when it changes" {
+  set_time_limit(120s)
+  expect told_under_each_lock(:loaves, "13").has("Final dough")
+  expect told_under_each_lock(:loaf_weight, "800").has("Final dough")
+  expect told_under_each_lock(:weight(sample.levain), "2500") == ["Levain"]
+  expect told_under_each_lock(:flour_share(sample.levain), "20") == ["Final dough", "Levain"]
+  expect told_under_each_lock(:flour(sample.levain), "1200").has("Levain")
+  expect told_under_each_lock(:amount(:kept(sample.levain)), "600").has("Final dough")
+  expect told_under_each_lock(:percent(sample.milk), "25").has("Final dough")
+  expect told_under_each_lock(:wetness(sample.levain), "60") == ["Final dough"]
+  expect not told_under_each_lock(:wetness(sample.dough), "80").has("Final dough")
 }
 
 test "the figures that moved are marked" {
