@@ -12,7 +12,7 @@
 5. A change that's refused changes nothing, and names the locks that are in its way.
 6. My saved recipe is never lost or damaged.
 7. When I type any figure but an ingredient's grams or the wettest ingredient's percentage, no other wetness changes when flour and the wettest ingredient could have kept them all.
-8. Sizing a batch never changes the dough's wetness without telling me.
+8. When I type such a figure, no other wetness changes without my being told, in the dough or in any earlier stage.
 
 ## Other rules
 ### What moves
@@ -20,7 +20,7 @@
 - After typing any other figure, or the grams of an ingredient whose percentage is locked, these stay if they can, most important first: each early stage's own recipe, its share of the dough, the dough's percentages from the lightest ingredient up, its wetness, the size of the batch, and what's kept back.
 - After typing any figure but an ingredient's grams or the wettest ingredient's percentage, if the order above would change how another wetness reads, or pile something in, this holds instead:
   - Every stage whose wetness wasn't typed keeps it, whenever more or less of the unlocked flours and of the wettest ingredient can keep it. If they can't keep them all, the dough's comes first, and the change still goes through. An early stage's changes for the dough's sake only when changing its share won't do.
-  - After typing Loaves, Loaf weight or a stage's Weight, the message gives the dough's wetness before and after if it changed. That of a dough with no flour is given as "none".
+  - The message names each stage whose wetness changed all the same, and gives it before and after. That of a stage with no flour is given as "none".
   - What gives way is the percentage of an ingredient whose grams are locked, or a stage's share. A stage that can keep its whole recipe does so, ahead of its share. The heaviest unlocked flour makes up for a locked one.
   - Other ingredients with no flour in them keep their percentages where the locks allow, even ahead of a stage's recipe. So with the loaves locked, a heavier soaker has the same seeds and more of the water.
   - Nothing but flour and the wettest ingredient is piled in to keep a wetness, or to reach a typed one, unless the locks leave no other way to give the typed figure. Something is *piled in* if there's more of it than both the dough's percentage and its stage's recipe call for.

@@ -9,7 +9,6 @@ import ./hints
 import ./messages
 import ./numbers
 import ./recipe { IngredientId, Name, Part, Recipe, StageId, is_name, max_tenths }
-import ./roles
 import ./sheet { Refusal, Sheet }
 import ./wishes { Preference }
 

@@ -100,20 +100,12 @@ fn read_number(answer: Str, unit: figures.Unit, max_count: Size) -> Int {
   }
 }
 
-// Typing an ingredient's grams or the wettest one's percentage is a way to change a wetness.
-spec fn is_unasked_change(before: Recipe, after: Recipe, typed: Figure, stage: StageId) -> Bool {
-  typed is not :amount(:cell(_, _)) | :total(_)
-    and not (typed is :percent(id) and roles.is_wettest(before.ingredient(id), before))
-    and typed != :wetness(stage)
-    and Figure.wetness(stage).reading(after) != Figure.wetness(stage).reading(before)
-}
-
 fn App.overtype(edit self, figure: Figure, reading: Int) {
   // **Never in silence.** If a wetness changes that the baker didn't ask to change, the message
   // names its stage, and says from what to what.
   spec before = (old @sheet).recipe
   claim every stage in before.stages {
-    if is_unasked_change(before, @sheet.recipe, figure, stage.id) {
+    if messages.is_unasked_change(before, @sheet.recipe, figure, stage.id) {
       @notice is some(:done(text))
         and text.contains(messages.wetness_change(stage, before, @sheet.recipe))
     }
@@ -121,14 +113,7 @@ fn App.overtype(edit self, figure: Figure, reading: Int) {
 
   change = "{figure.name(@sheet.recipe)} at {figure.quantity(reading)}"
   sheet = @sheet.overtyped(figure, reading) catch reason { return @refuse_change(reason, change) }
-  (was, now) = (figures.dough_wetness(@sheet.recipe), figures.dough_wetness(sheet.recipe))
-  warning = if figure.is_size() and now != was {
-    " The dough's wetness went from {messages.wetness(was)} to {messages.wetness(now)}."
-  } else {
-    ""
-  }
-
-  @accept(sheet, "Set {change}.{warning}")
+  @accept(sheet, messages.overtyped(change, figure, @sheet.recipe, sheet.recipe))
 }
 
 fn App.content_name(self, id: IngredientId, part: Part) -> Text {

@@ -30,9 +30,6 @@ pub fn Figure.unit(self) -> Unit {
   }
 }
 
-// Typing one of these sizes the batch.
-pub fn Figure.is_size(self) -> Bool { self is :loaves | :loaf_weight | :weight(_) }
-
 // The figure as it's shown, as a count of its last decimal place. An empty cell has none, and nor
 // has a percentage of no flour.
 pub fn Figure.reading(self, recipe: Recipe) -> Int? {
@@ -59,8 +56,6 @@ pub fn Figure.reading(self, recipe: Recipe) -> Int? {
     :loaf_weight => to_tenths(recipe.loaf)
   }
 }
-
-pub fn dough_wetness(recipe: Recipe) -> Int? { Figure.wetness(recipe.dough()).reading(recipe) }
 
 pub fn to_tenths(nanograms: Int) -> Int { rounded(nanograms, nanograms_per_tenth) }
 

@@ -1,8 +1,10 @@
 // What the baker is told about a change.
 import ./conflicts { Conflict, Shortfall }
 import ./figures { Figure }
+import ./harms
 import ./numbers
-import ./recipe { Recipe, Stage }
+import ./recipe { Recipe, Stage, StageId }
+import ./roles
 import ./sheet { Refusal }
 
 // `change` is what was tried, worded to begin a sentence. `recipe` is as it was before.
@@ -17,13 +19,56 @@ pub fn refusal(reason: Refusal, change: Str, recipe: Recipe) -> Text {
   }
 }
 
+// Typing an ingredient's grams or the wettest one's percentage is a way to change a wetness.
+pub spec fn is_unasked_change(
+  before: Recipe,
+  after: Recipe,
+  typed: Figure,
+  stage: StageId,
+) -> Bool {
+  typed is not :amount(:cell(_, _)) | :total(_)
+    and not (typed is :percent(id) and roles.is_wettest(before.ingredient(id), before))
+    and typed != :wetness(stage)
+    and Figure.wetness(stage).reading(after) != Figure.wetness(stage).reading(before)
+}
+
+// What to say once a figure has been typed. `change` is the figure with its new reading.
+pub fn overtyped(change: Str, typed: Figure, before: Recipe, after: Recipe) -> Text {
+  claim every stage in before.stages {
+    if is_unasked_change(before, after, typed, stage.id) {
+      result.contains(wetness_change(stage, before, after))
+    }
+  }
+
+  var text = "Set {change}."
+  if not harms.spares_wetness(typed, before) { return text }
+
+  changed = harms.wetness_changes(before, after, typed)
+  for at, stage in changed {
+    invariant every done in 0..at { text.contains(wetness_change(changed[done], before, after)) }
+
+    text = followed_by(text, wetness_change(stage, before, after))
+  }
+
+  text
+}
+
+fn followed_by(text: Str, sentence: Str) -> Text {
+  claim result.contains(sentence)
+  claim every part: Text {
+    if text.contains(part) { result.contains(part) }
+  }
+
+  "{text} {sentence}"
+}
+
 pub fn wetness_change(stage: Stage, before: Recipe, after: Recipe) -> Text {
   figure = Figure.wetness(stage.id)
   (was, now) = (wetness(figure.reading(before)), wetness(figure.reading(after)))
   "{stage.name}'s wetness went from {was} to {now}."
 }
 
-pub fn wetness(reading: Int?) -> Text {
+fn wetness(reading: Int?) -> Text {
   if reading is some(tenths) { "{numbers.format_short(tenths, 1)}%" } else { "none" }
 }
 

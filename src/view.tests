@@ -79,7 +79,7 @@ test "a digit starts overtyping, and Enter rebalances the table" {
 
 test "sizing says so when the locks make it change the wetness" {
   expect words_after("kk n13\r")
-    .contains("Set Loaves at 13. The dough's wetness went from 75% to 90%.")
+    .contains("Set Loaves at 13. Final dough's wetness went from 75% to 90%.")
 }
 
 // The message after locking some figures of the starting sourdough and typing another.
@@ -103,6 +103,14 @@ test "the message names each stage whose wetness changed, with what it was and i
     == "Set Final dough flour at 6500 g. Final dough's wetness went from 75% to 61.2%."
   expect message_after([:loaves, :weight(sample.levain)], :flour_share(sample.levain), "20")
     == "Set Levain share of flour at 20%. Levain's wetness went from 100% to 25%."
+}
+
+test "the screen shows the wetness of two stages at once" {
+  lock_loaves_and_both_waters = "n " + top_left + "jjjlll l "
+  expect words_after(lock_loaves_and_both_waters + "whkkkkk2500\r").contains(
+    "Set Levain weight at 2500 g. Levain's wetness went from 100% to 59.7%. "
+      + "Final dough's wetness went from 75% to 77.7%."
+  )
 }
 
 test "a wetness isn't mentioned if it was typed, or follows from grams or the water's percentage" {
