@@ -57,14 +57,14 @@ type Answer { before: read Recipe, after: read Recipe, typed: Figure, fixed: Lis
 // More of something isn't piled in if it only followed its stage, unless the stage grew to bring it
 // along, as a soaker can for a wetter dough.
 fn Answer.piles_in(self, ingredient: Ingredient) -> Bool {
-  stages = roles.free_stages(ingredient, @before, @fixed)
-  has_risen = @percent_gain(ingredient) > 0
+  if @percent_gain(ingredient) <= 0 { return false }
+
   has_more = @after.total(ingredient.id) > @before.total(ingredient.id)
-  outgrown = stages.filter(stage => @outgrows(ingredient, stage))
+  outgrows = roles.free_stages(ingredient, @before, @fixed).any(at => @outgrows(ingredient, at))
   match roles.role(ingredient, @before, @fixed) {
     :adjustable | :settled => false
-    :flourless => has_risen and (not outgrown.is_empty() or (has_more and @types_doughs_wetness()))
-    :starter => has_more and outgrown.any(stage => has_risen or stage != @before.dough())
+    :flourless => outgrows or (has_more and @types_doughs_wetness())
+    :starter => outgrows and has_more
   }
 }
 

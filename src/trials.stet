@@ -75,15 +75,10 @@ type Trial { flour: F64, point: List<F64> }
 // Asks for every percentage and share in grams, and not for the dough's weight. That way, only a
 // lock can stop something from following the flour.
 fn Batch.try_out(self, flour: F64) -> Trial? {
-  var demands = List<Goal>(), locked = List<Goal>()
-  for demand in @demands {
-    match demand {
-      :ratio(_, whole, _) if whole == @in_dough(:flour) => locked.push(demand)
-      :equal(:weight(stage), _) if stage == @space.recipe.dough() => {}
-      else => demands.push(demand)
-    }
-  }
-
+  dough_weight = Measure.weight(@space.recipe.dough())
+  demands =
+    @demands.filter(demand => not (demand is :equal(measure, _) and measure == dough_weight))
+  locked = demands.filter(demand => demand is :ratio(_, whole, _) and whole == @in_dough(:flour))
   ratios = locked + @flourless + @feeding + @recipes + @proportions
   wished = ratios.map(wish => @in_grams(wish, flour)) + wishes.same_kept(@space.recipe)
   Trial { flour, point: try solver.solve(@space, demands, wished) }

@@ -311,3 +311,15 @@ test "the milk still gives way once a typed wetness has taken all the dough's ow
   expect shown(recipe, [cell(water, dough), :total(milk), :flour_share(levain)])
     == "0 g, 344.8 g, 12.5%"
 }
+
+test "a starter that keeps its percentage isn't piled in, so it spares the milk" {
+  locks = [:wetness(dough), :percent(water), Figure.total(salt)]
+  recipe = typing(locks, :flour_share(levain), 7_5)
+  expect shown(recipe, [:percent(milk), :percent(starter), :wetness(levain)])
+    == "16.67%, 2.94%, 100%"
+}
+
+test "when the flours' percentages force more starter in, the dough keeps its wetness" {
+  locks = [kept, cell(milk, dough), :percent(whole_wheat)]
+  expect shown(typing(locks, :percent(bread_flour), 64_11), [:wetness(dough)]) == "75%"
+}
