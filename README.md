@@ -52,14 +52,16 @@ To try it, open a new file and type `n`, `24`, Enter. The dough doubles, and the
     Refused: Final dough wetness at 10% would need -3662.6 g of Water in Final
     dough. Conflicting lock: Milk percentage (16.67%).
 
-Lock what you have on hand, and then size the batch by typing Loaves, Loaf weight or a stage's Weight. With the egg's Total locked at 200 g, 24 loaves are still at 75% wetness, with less egg in each. If the locks leave no way for flour and water to keep the wetness, the change goes through and you're told:
+Lock the day's order and what you have on hand, and then type any other figure. Every stage keeps its wetness if flour and the wettest ingredient can keep it, and nothing else is piled in. With Loaves and the egg's Total locked, a wetness of 70% is the same bread with less water. With the starter locked, a heavier levain is fed flour and water. If the locks leave no way to keep a wetness, the change goes through and you're told. Here the levain's water is locked:
 
-    Set Loaves at 13. The dough's wetness went from 75% to 90%.
+    Set Levain weight at 2500 g. Levain's wetness went from 100% to 59.7%.
+
+Typing an ingredient's grams, or the wettest ingredient's percentage, is a way to change a wetness, so it's left to change and isn't mentioned.
 
 ## What's proved
 - **Grams add up.** An ingredient's total is the sum of its cells, and its weights on all the cards come to that total. Drawing those numbers and printing them is only tested.
 - **Flour is counted once.** The flour that's weighed into the stages is either in the dough or kept back, through any chain of stages, and what's kept back takes its fair share. The same holds for water. Working out the flour in each ingredient, and the percentages, is only tested, against a separate model.
-- **Sizing never changes the wetness in silence.** If typing a size changes how the dough's wetness reads, the message gives it before and after. Writing those two numbers out and drawing the message is only tested.
+- **No wetness changes in silence.** If typing a figure changes how another wetness reads, in any stage, the message has a sentence about that stage. That leaves out typing an ingredient's grams or the wettest ingredient's percentage. Telling which ingredient is wettest, writing the stage's name and its two numbers into the sentence, and drawing it are only tested.
 
 ## What's checked on every change
 The solver works in floating point and isn't proved. Its answer is checked in whole numbers, and it's proved that no change gets past that check.
@@ -69,11 +71,19 @@ The solver works in floating point and isn't proved. Its answer is checked in wh
 ## What's only tested
 - A refusal changes nothing. The locks that it names rule the change out, and each is needed for that.
 - Which unlocked figures move, how weights are rounded, and the keys and the screen.
-- Sizing keeps the wetness when flour and the wettest ingredient can. On wild random recipes, it did so in all 13,000 cases where that needed care and reweighing the last bowl was seen to be enough. In 5 of them, a percentage gave way that needn't have. Where an early stage has to change too, there are only examples, and the search can miss an answer.
+- Every wetness is kept when flour and the wettest ingredient can keep it, and nothing else is piled in. The next section has the limits.
 - Saving, including a power cut, a failing disk and two windows on one file.
 - A change that the locks allow is accepted. This isn't guaranteed: starter that's kept back makes the problem nonlinear, and the search can miss an answer. Among 180,000 possible changes to wild random recipes, it wrongly blamed locks for 4, and gave up on 2.
 
-With 15 ingredients in 4 stages, a change takes about 0.01 s and a refusal 0.1 s. With 40 in 6 stages and 44 locks, they take 0.05 s and 1.6 s, and sizing around locked grams up to 0.3 s.
+With 15 ingredients in 4 stages, a change takes about 0.01 s and a refusal 0.1 s. With 40 in 6 stages and 44 locks, they take 0.05 s and 1.6 s, and a change that can't keep the dough's wetness takes 1 s. With every early stage's water and share locked, one took 7 s.
+
+## Where the table can miss a way to keep a wetness
+If it misses one, you're still told that the wetness changed.
+- **When some of a stage is kept back,** the search can miss an answer. On wild random recipes it missed 20 of 44,000 that needed care, and on the starting sourdough under random locks, none of 16,000. It's as likely to miss a way to keep a percentage: it piled something in needlessly in 7 of 3,200 wild cases and 2 of 3,400 on the sourdough, and the message doesn't mention that.
+- **It doesn't spoil an early stage just to change the mixture that's kept back.** With Water's Total locked, a much stiffer levain would leave a little more water for the dough. The table keeps the levain as it is instead.
+- **A stage with under 0.1 g of flour** shows no wetness, and can come to show one.
+
+With nothing kept back and no such stage, no miss was seen.
 
 ## The code
 | In src/ | What it has |
@@ -81,7 +91,8 @@ With 15 ingredients in 4 stages, a change takes about 0.01 s and a refusal 0.1 s
 | recipe, bowls, figures | A recipe, following it from bowl to bowl, and the figures that come from that |
 | sheet, flaws | A recipe with its locks, and the check that every change passes |
 | balance, wishes, conflicts | What a change demands, what else should stay, and why one is refused |
-| sizing | Keeping the wetness when a batch is sized around locked grams |
+| harms, roles | What an answer can spoil, and which ingredients may move to keep a wetness |
+| wetness, trials | A second search, for when the usual answer changes a wetness or piles something in |
 | solver, measures, region, rounding | Newton's method over the simplex method, and rounding to tenths |
 | drafts, pantry, sample | Changes to rows and stages, guesses for new ingredients, and the first recipe |
 | app, editing, view, grid, drawing, hints, messages, numbers | The interface |

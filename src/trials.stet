@@ -16,9 +16,11 @@ fn Batch.best_found(self, usual: [F64]) -> List<F64> {
   for earlier in [found, copy usual] {
     settled = @with_early_stages_of(earlier)
     point = settled.search(earlier) else continue
+    if not @meets_all(point, @dough_wetness) { continue }
+
+    // With the early stages settled, the weight may only have been made up by piling something in.
     trial = settled.try_out(@grams(:flour, point)) else continue
-    allowed = @flourless.filter(wish => @allows(wish, trial))
-    if @meets_all(point, @dough_wetness) and @meets_all(point, allowed) { return point }
+    if @meets_all(point, @flourless.filter(wish => @allows(wish, trial))) { return point }
   }
 
   found

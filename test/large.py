@@ -67,6 +67,9 @@ try:
     press(b"wkk ", b"Locked")
     press(b"n9500\r", b"went")
     press(b"u", b"Undone")
+    # Nor can it when the dough's water is typed.
+    press(b"wk3500000\r", b"went")
+    press(b"u", b"Undone")
     press(b"q", b"\x1b[?1049l")
     assert program.wait(30) == 0
 finally:
