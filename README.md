@@ -73,17 +73,19 @@ The solver works in floating point and isn't proved. Its answer is checked in wh
 - Which unlocked figures move, how weights are rounded, and the keys and the screen.
 - Every wetness is kept when flour and the wettest ingredient can keep it, and nothing else is piled in. The next section has the limits.
 - Saving, including a power cut, a failing disk and two windows on one file.
-- A change that the locks allow is accepted. This isn't guaranteed: starter that's kept back makes the problem nonlinear, and the search can miss an answer. Among 180,000 possible changes to wild random recipes, it wrongly blamed locks for 4, and gave up on 2.
+- A change that the locks allow is accepted. This isn't guaranteed: starter that's kept back makes the problem nonlinear, and the search can miss an answer. Among 180,000 possible changes to wild random recipes, it wrongly refused 4.
 
 With 15 ingredients in 4 stages, a change takes about 0.01 s and a refusal 0.1 s. With 40 in 6 stages and 44 locks, they take 0.05 s and 1.6 s, and a change that can't keep the dough's wetness takes 1 s. With every early stage's water and share locked, one took 7 s.
 
 ## Where the table can miss a way to keep a wetness
 If it misses one, you're still told that the wetness changed.
-- **When some of a stage is kept back,** the search can miss an answer. On wild random recipes it missed 20 of 44,000 that needed care, and on the starting sourdough under random locks, none of 16,000. It's as likely to miss a way to keep a percentage: it piled something in needlessly in 7 of 3,200 wild cases and 2 of 3,400 on the sourdough, and the message doesn't mention that.
+- **When some of a stage is kept back,** the search can miss an answer. On wild random recipes it missed 20 of 44,000 that needed care, and on the starting sourdough under random locks, none of 16,000.
 - **It doesn't spoil an early stage just to change the mixture that's kept back.** With Water's Total locked, a much stiffer levain would leave a little more water for the dough. The table keeps the levain as it is instead.
 - **A stage with under 0.1 g of flour** shows no wetness, and can come to show one.
 
-With nothing kept back and no such stage, no miss was seen.
+With nothing kept back and no such stage, no wetness was seen to be lost needlessly.
+
+The search can also miss a way to keep a percentage, and the message doesn't mention that. Of the cases that needed care, it piled something in needlessly in 7 of 3,200 wild ones and 2 of 3,400 on the sourdough. In 4 of 20,000 wild sizings, a percentage gave way that needn't have.
 
 ## The code
 | In src/ | What it has |
