@@ -1,138 +1,19 @@
 // Tries the rules in NOTES.md on random recipes, locks and changes.
 import random { Rng }
 import ./balance { Change, Entry }
-import ./cards
 import ./figures { Figure }
 import ./flaws
 import ./helpers
-import ./recipe { Amount, Ingredient, IngredientId, Nanograms, Recipe, Slot, Stage, StageId }
+import ./model { Model, expect_cards_add_up, expect_sound }
+import ./recipe { Amount, Ingredient, IngredientId, Nanograms, Recipe, Slot }
 import ./sheet { Sheet }
+import ./wild { flour_id, random_figure, random_reading, random_sheet, water_id }
 
-// The flour and water of a flour, water, a starter, milk, butter and salt.
-const contents = [(1000, 0), (0, 1000), (500, 500), (0, 870), (0, 160), (0, 0)]
-
-// Every random recipe begins with these two.
-const flour_id = IngredientId(0)
-const water_id = IngredientId(1)
-
-fn random_sheet(edit rng: Rng) -> Sheet {
-  stage_count = 1 + rng.below(4)
-  var recipe = Recipe {
-    title: "Test",
-    ingredients: List.filled_by(2 + rng.below(6), at => {
-      (flour, water) = contents[if at < 2 { at } else { rng.below(contents.size) }]
-      Ingredient { id: IngredientId(at), name: "Ingredient {at}", flour, water }
-    }),
-    stages: List.filled_by(stage_count, at => {
-      later = stage_count - at - 1
-      into: StageId? = if later == 0 { none } else { StageId(at + 1 + rng.below(later)) }
-      Stage { id: StageId(at), name: "Stage {at}", into }
-    }),
-    amounts: Map(),
-    loaf: Amount.of_tenths(500_0).nanograms,
+test "every figure of every stage agrees with the model" {
+  for seed in 0..2000 {
+    var rng = random.new(u64(seed))
+    expect_sound(random_sheet(edit rng).recipe)
   }
-
-  for stage in copy recipe.stages {
-    for ingredient in recipe.ingredients {
-      if rng.below(3) == 0 { continue }
-      recipe.amounts[:cell(ingredient.id, stage.id)] =
-        Amount.of_tenths(rng.below(10.pow(2 + rng.below(4))))
-    }
-
-    if stage.into is not none and rng.below(2) == 0 {
-      recipe.amounts[:kept(stage.id)] =
-        Amount.of_tenths(recipe.weight(stage.id) * rng.below(80) / 100)
-    }
-  }
-
-  var sheet = Sheet.new(recipe, [])
-  for _ in 0..rng.below(8) {
-    sheet = sheet.with_lock_toggled(random_figure(edit rng, sheet)) catch :no_reading { continue }
-  }
-
-  sheet
-}
-
-fn random_figure(edit rng: Rng, sheet: Sheet) -> Figure {
-  all = figures.all(sheet.recipe)
-  all[rng.below(all.size)]
-}
-
-// From nothing to three times what the figure is now.
-fn random_reading(edit rng: Rng, sheet: Sheet, figure: Figure) -> Int {
-  now = figure.reading(sheet.recipe) else 100_0
-  if rng.below(20) == 0 { 0 } else { min(rng.below(3 * now + 10), recipe.max_tenths) }
-}
-
-// A plain model, written from the spec: the grams of each ingredient that end up in the dough,
-// found by tipping each bowl into the next.
-fn baked_grams(recipe: Recipe) -> List<F64> {
-  var bowls = Map.of(recipe.stages, stage => {
-    (
-      stage.id,
-      recipe.ingredients.map(
-        each => F64(recipe.amounts.get(:cell(each.id, stage.id))?.nanograms else 0) / 1e9
-      ),
-    )
-  })
-
-  for stage in recipe.stages {
-    bowl = copy bowls.get(stage.id) else panic("each stage has a bowl")
-    into = stage.into else return bowl
-    kept = F64(recipe.amounts.get(:kept(stage.id))?.nanograms else 0) / 1e9
-    edit next = bowls.get(into) else panic("each stage has a bowl")
-    for at, grams in bowl {
-      if grams > 0 { next[at] += grams * (1 - kept / bowl.sum()) }
-    }
-  }
-
-  panic("the last stage is the dough")
-}
-
-fn is_shown_as(figure: Figure, recipe: Recipe, expected: F64) -> Bool {
-  reading = figure.reading(recipe) else return false
-  (F64(reading) - expected).abs() < 0.502 + expected * 1e-7
-}
-
-fn expect_sound(recipe: Recipe) {
-  baked = baked_grams(recipe)
-  var flour = 0.0, water = 0.0
-  for at, ingredient in recipe.ingredients {
-    flour += baked[at] * F64(ingredient.flour) / 1000
-    water += baked[at] * F64(ingredient.water) / 1000
-  }
-
-  expect baked.all(grams => grams > -1e-6)
-  expect is_shown_as(:flour(recipe.dough()), recipe, flour * 10)
-  expect is_shown_as(:water(recipe.dough()), recipe, water * 10)
-  expect is_shown_as(:loaves, recipe, baked.sum() / F64(recipe.loaf) * 1e11)
-  if flour >= 0.1 {
-    expect is_shown_as(:wetness(recipe.dough()), recipe, water / flour * 1000)
-    for at, each in recipe.ingredients {
-      expect is_shown_as(:percent(each.id), recipe, baked[at] / flour * 10_000)
-    }
-  }
-
-  // All that's weighed is either baked or kept.
-  expect recipe.ingredients.sum(each => recipe.total(each.id))
-    == recipe.weight(recipe.dough()) + recipe.stages.sum(stage => recipe.tenths(:kept(stage.id)))
-}
-
-// The sum of the first weight on each printed line that starts this way, in tenths of a gram.
-fn printed_sum(printed: Str, start: Str) -> Int {
-  printed.lines().filter_map(line => line.strip_prefix(start)).sum(rest => {
-    rest.trim().cut(' ').0.replace(".", "").to_int() else panic("no weight in {rest}")
-  })
-}
-
-fn expect_cards_add_up(recipe: Recipe) {
-  printed = cards.text(recipe)
-  expect not printed.contains(" -")
-  for each in recipe.ingredients {
-    expect printed_sum(printed, "[ ] {each.name} ") == recipe.total(each.id)
-  }
-
-  expect printed_sum(printed, "Mixes to ") == recipe.stages.sum(stage => recipe.weight(stage.id))
 }
 
 test "an accepted change gives what was typed, moves no lock, and agrees with the model" (
@@ -246,9 +127,7 @@ fn random_sizing(edit rng: Rng) -> (Sheet, Figure, Int) {
 
 // The grams of something in the dough, given its thousandths of each ingredient.
 fn baked_sum(recipe: Recipe, share: fn(Ingredient) -> Int) -> F64 {
-  var sum = 0.0
-  for at, grams in baked_grams(recipe) { sum += grams * F64(share(recipe.ingredients[at])) / 1000 }
-  sum
+  Model.of(recipe).mixed(recipe.dough(), share)
 }
 
 // Returns none if that would take more than there is.
@@ -284,8 +163,8 @@ fn remixed(start: Sheet, answer: Recipe) -> Recipe? {
 
   var recipe = copy answer
   for extra in extras {
-    at = Int(extra.id)
-    missing = baked_grams(start.recipe)[at] * scale - baked_grams(answer)[at]
+    percent = Figure.percent(extra.id)
+    missing = Model.of(start.recipe).grams(percent) * scale - Model.of(answer).grams(percent)
     recipe = try added_to_dough(recipe, extra.id, missing)
   }
 
@@ -295,27 +174,10 @@ fn remixed(start: Sheet, answer: Recipe) -> Recipe? {
   added_to_dough(try added_to_dough(recipe, flour_id, flour), water_id, water)
 }
 
-fn unrounded(figure: Figure, recipe: Recipe) -> F64 {
-  dough = recipe.dough()
-  flour = F64(recipe.part_in(:flour, dough))
-  match figure {
-    :amount(slot) => F64(recipe.nanograms(slot))
-    :total(id) => F64(recipe.stages.sum(stage => recipe.nanograms(:cell(id, stage.id))))
-    :weight(stage) => F64(recipe.exact_weight(stage))
-    :flour(stage) => F64(recipe.part_in(:flour, stage))
-    :water(stage) => F64(recipe.part_in(:water, stage))
-    :percent(id) => F64(recipe.part_in(:ingredient(id), dough)) / flour
-    :wetness(stage) => F64(recipe.part_in(:water, stage)) / F64(recipe.part_in(:flour, stage))
-    :flour_share(stage) => F64(recipe.flour_through(stage)) / flour
-    :loaves => F64(recipe.exact_weight(dough)) / F64(recipe.loaf)
-    :loaf_weight => F64(recipe.loaf)
-  }
-}
-
 // A lock is held unrounded, so this compares more than the digits that are shown.
 fn has_same(recipe: Recipe, other: Recipe, fixed: [Figure]) -> Bool {
   fixed.all(figure => {
-    (grams, other_grams) = (unrounded(figure, recipe), unrounded(figure, other))
+    (grams, other_grams) = (Model.of(recipe).value(figure), Model.of(other).value(figure))
     (grams - other_grams).abs() <= 1e-6 * grams
   })
 }

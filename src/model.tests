@@ -1,0 +1,166 @@
+// A plain model of the table, written from the spec. It reads a recipe's fields, and shares none of
+// the program's arithmetic.
+import ./cards
+import ./figures { Figure }
+import ./recipe { Ingredient, IngredientId, Recipe, Slot, StageId }
+
+// `cells` has the grams that are weighed into each stage, for each ingredient. `kept_shares` has
+// the fraction of each stage that's kept back. Both are in the recipe's order.
+pub data Model { recipe: read Recipe, cells: List<List<F64>>, kept_shares: List<F64> }
+
+pub fn Model.of(recipe: Recipe) -> Model {
+  var model = Model {
+    recipe,
+    cells: recipe.stages.map(stage => {
+      recipe.ingredients.map(each => grams_at(recipe, :cell(each.id, stage.id)))
+    }),
+    kept_shares: recipe.stages.map(_ => 0.0),
+  }
+
+  for at, stage in recipe.stages {
+    weight = model.mixed(stage.id, _ => 1000)
+    if weight > 0 {
+      model.kept_shares[at] = grams_at(recipe, :kept(stage.id)) / weight
+    }
+  }
+
+  model
+}
+
+fn grams_at(recipe: Recipe, slot: Slot) -> F64 {
+  F64(recipe.amounts.get(slot)?.nanograms else 0) / 1e9
+}
+
+fn Model.column(self, id: StageId) -> Size {
+  @recipe.stages.find_where(stage => stage.id == id) else panic("there's such a stage")
+}
+
+fn Model.row(self, id: IngredientId) -> Size {
+  @recipe.ingredients.find_where(each => each.id == id) else panic("there's such an ingredient")
+}
+
+// The fraction of one stage that ends up in another, which is 0 if it doesn't lead there.
+fn Model.reaching(self, from: StageId, to: StageId) -> F64 {
+  if from == to { return 1 }
+  at = @column(from)
+  next = @recipe.stages[at].into else return 0
+  (1 - @kept_shares[at]) * @reaching(next, to)
+}
+
+// The grams of something that are mixed in a stage, given its thousandths of each ingredient.
+pub fn Model.mixed(self, stage: StageId, share: fn(Ingredient) -> Int) -> F64 {
+  var sum = 0.0
+  for column, from in @recipe.stages {
+    reaching = @reaching(from.id, stage)
+    for row, ingredient in @recipe.ingredients {
+      sum += @cells[column][row] * reaching * F64(share(ingredient)) / 1000
+    }
+  }
+
+  sum
+}
+
+// The grams that a figure is about. For a percentage, those are what's measured against its `base`.
+pub fn Model.grams(self, figure: Figure) -> F64 {
+  dough = @recipe.dough()
+  match figure {
+    :amount(:cell(id, stage)) => @cells[@column(stage)][@row(id)]
+    :amount(:kept(stage)) => @mixed(stage, _ => 1000) * @kept_shares[@column(stage)]
+    :total(id) => @cells.sum(column => column[@row(id)])
+    :weight(stage) => @mixed(stage, _ => 1000)
+    :flour(stage) => @mixed(stage, each => each.flour)
+    :water(stage) | :wetness(stage) => @mixed(stage, each => each.water)
+    :percent(id) => @mixed(dough, each => if each.id == id { 1000 } else { 0 })
+    :flour_share(stage) => @mixed(stage, each => each.flour) * @reaching(stage, dough)
+    :loaves => @mixed(dough, _ => 1000)
+    :loaf_weight => F64(@recipe.loaf) / 1e9
+  }
+}
+
+// The figure that another is measured against, or none if it's a weight.
+pub fn base(figure: Figure, recipe: Recipe) -> Figure? {
+  match figure {
+    :amount(_) | :total(_) | :weight(_) | :flour(_) | :water(_) | :loaf_weight => none
+    :percent(_) | :flour_share(_) => :flour(recipe.dough())
+    :wetness(stage) => :flour(stage)
+    :loaves => :loaf_weight
+  }
+}
+
+// What a figure reads for each gram, or when it's equal to its base.
+pub fn scale(figure: Figure) -> F64 {
+  match figure {
+    :amount(_) | :total(_) | :weight(_) | :flour(_) | :water(_) | :loaf_weight => 10
+    :percent(_) => 100_00
+    :wetness(_) | :flour_share(_) => 100_0
+    :loaves => 1_00
+  }
+}
+
+// A figure before it's rounded, in grams or as a fraction of its base.
+pub fn Model.value(self, figure: Figure) -> F64 {
+  if base(figure, @recipe) is some(whole) { @grams(figure) / @grams(whole) } else { @grams(figure) }
+}
+
+// What a stage comes to on the scale, from the rounded weights.
+fn weighed(recipe: Recipe, id: StageId) -> Int {
+  var sum = 0
+  for slot, amount in recipe.amounts {
+    if slot is :cell(_, stage) and stage == id { sum += amount.tenths }
+  }
+
+  for stage in recipe.stages {
+    if stage.into != some(id) { continue }
+    sum += weighed(recipe, stage.id) - (recipe.amounts.get(:kept(stage.id))?.tenths else 0)
+  }
+
+  sum
+}
+
+fn Model.agrees_on(self, figure: Figure) -> Bool {
+  reading = figure.reading(@recipe)
+  if figure is :amount(_) | :total(_) { return true }  // Their claims say what they read.
+  if figure is :weight(stage) { return reading == some(weighed(@recipe, stage)) }
+
+  // Nothing is measured against less than 0.1 g, give or take a microgram or two.
+  if base(figure, @recipe) is some(whole) {
+    if reading is none { return @grams(whole) < 0.1 }
+    if @grams(whole) < 0.099_998 { return false }
+  }
+
+  expected = @value(figure) * scale(figure)
+  reading is some(shown) and (F64(shown) - expected).abs() < 0.502 + expected * 1e-7
+}
+
+// Every figure of every stage is the model's, and nothing is negative or goes missing.
+pub fn expect_sound(recipe: Recipe) {
+  model = Model.of(recipe)
+  expect figures.all(recipe).filter(figure => not model.agrees_on(figure)) == []
+  for stage in recipe.stages {
+    expect model.grams(:weight(stage.id)) - grams_at(recipe, :kept(stage.id)) > -1e-6
+    expect weighed(recipe, stage.id) >= recipe.tenths(:kept(stage.id))
+  }
+
+  expect recipe.ingredients.all(each => model.grams(:percent(each.id)) > -1e-6)
+
+  // All that's weighed is either baked or kept.
+  expect recipe.ingredients.sum(each => recipe.total(each.id))
+    == recipe.weight(recipe.dough()) + recipe.stages.sum(stage => recipe.tenths(:kept(stage.id)))
+}
+
+// The sum of the first weight on each printed line that starts this way, in tenths of a gram.
+fn printed_sum(printed: Str, start: Str) -> Int {
+  printed.lines().filter_map(line => line.strip_prefix(start)).sum(rest => {
+    rest.trim().cut(' ').0.replace(".", "").to_int() else panic("no weight in {rest}")
+  })
+}
+
+pub fn expect_cards_add_up(recipe: Recipe) {
+  printed = cards.text(recipe)
+  expect not printed.contains(" -")
+  for each in recipe.ingredients {
+    expect printed_sum(printed, "[ ] {each.name} ") == recipe.total(each.id)
+  }
+
+  expect printed_sum(printed, "Mixes to ") == recipe.stages.sum(stage => recipe.weight(stage.id))
+}

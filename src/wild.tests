@@ -1,0 +1,61 @@
+// Random recipes, locks and figures, far wilder than any baker's.
+import random { Rng }
+import ./figures { Figure }
+import ./recipe { Amount, Ingredient, IngredientId, Recipe, Stage, StageId }
+import ./sheet { Sheet }
+
+// The flour and water of a flour, water, a starter, milk, butter and salt.
+const contents = [(1000, 0), (0, 1000), (500, 500), (0, 870), (0, 160), (0, 0)]
+
+// Every random recipe begins with these two.
+pub const flour_id = IngredientId(0)
+pub const water_id = IngredientId(1)
+
+pub fn random_sheet(edit rng: Rng) -> Sheet {
+  stage_count = 1 + rng.below(4)
+  var recipe = Recipe {
+    title: "Test",
+    ingredients: List.filled_by(2 + rng.below(6), at => {
+      (flour, water) = contents[if at < 2 { at } else { rng.below(contents.size) }]
+      Ingredient { id: IngredientId(at), name: "Ingredient {at}", flour, water }
+    }),
+    stages: List.filled_by(stage_count, at => {
+      later = stage_count - at - 1
+      into: StageId? = if later == 0 { none } else { StageId(at + 1 + rng.below(later)) }
+      Stage { id: StageId(at), name: "Stage {at}", into }
+    }),
+    amounts: Map(),
+    loaf: Amount.of_tenths(500_0).nanograms,
+  }
+
+  for stage in copy recipe.stages {
+    for ingredient in recipe.ingredients {
+      if rng.below(3) == 0 { continue }
+      recipe.amounts[:cell(ingredient.id, stage.id)] =
+        Amount.of_tenths(rng.below(10.pow(2 + rng.below(4))))
+    }
+
+    if stage.into is not none and rng.below(2) == 0 {
+      recipe.amounts[:kept(stage.id)] =
+        Amount.of_tenths(recipe.weight(stage.id) * rng.below(80) / 100)
+    }
+  }
+
+  var sheet = Sheet.new(recipe, [])
+  for _ in 0..rng.below(8) {
+    sheet = sheet.with_lock_toggled(random_figure(edit rng, sheet)) catch :no_reading { continue }
+  }
+
+  sheet
+}
+
+pub fn random_figure(edit rng: Rng, sheet: Sheet) -> Figure {
+  all = figures.all(sheet.recipe)
+  all[rng.below(all.size)]
+}
+
+// From nothing to three times what the figure is now.
+pub fn random_reading(edit rng: Rng, sheet: Sheet, figure: Figure) -> Int {
+  now = figure.reading(sheet.recipe) else 100_0
+  if rng.below(20) == 0 { 0 } else { min(rng.below(3 * now + 10), recipe.max_tenths) }
+}
