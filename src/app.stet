@@ -58,12 +58,16 @@ pub fn App.new(take sheet: Sheet) -> App {
 
 pub fn App.spot(self) -> Spot { grid.layout(@sheet.recipe)[@row][@column] }
 
-// The cursor stops at the edges of the table.
 pub fn App.move(edit self, down: Int, right: Int) {
-  spots = grid.layout(@sheet.recipe)
-  @row = (@row + down).clamp(0, spots.size - 1)
-  @column = (@column + right).clamp(0, spots[0].size - 1)
+  @put_cursor(@row + down, @column + right)
   @dismiss_notice()
+}
+
+// The cursor stops at the edges of the table.
+fn App.put_cursor(edit self, row: Int, column: Int) {
+  spots = grid.layout(@sheet.recipe)
+  @row = row.clamp(0, spots.size - 1)
+  @column = column.clamp(0, spots[0].size - 1)
 }
 
 pub fn App.go_to(edit self, spot: Spot) {
@@ -121,6 +125,7 @@ fn App.show(edit self, take sheet: Sheet, text: Str) {
     existing.has(figure) and figure.reading(before.recipe) != figure.reading(@sheet.recipe)
   }))
 
+  @put_cursor(@row, @column)  // The table may have shrunk.
   @tell(text)
 }
 

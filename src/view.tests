@@ -219,6 +219,12 @@ test "a refusal, or typing what's already there, isn't a step to undo" {
   expect selected_after(each("80\r80\ru", "80\rn0\rwu")) == "75.0%"
 }
 
+test "the cursor stays on the table when undo or redo takes a row or a column away" {
+  expect selected_after("aRye\rnju" + "\x1b") == "900.0*"
+  expect selected_after("sSoaker\rllllu") == "Baker's %"
+  expect selected_after(top_left + "jjjjjjxu" + "njr" + "\x1b") == "900.0*"
+}
+
 const top_left = "k".repeat(30) + "\x1b[H"
 
 test "a new ingredient gets a row, a guess at its water, and the cursor" {
