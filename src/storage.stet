@@ -14,7 +14,7 @@ pub fn encode(sheet: Sheet) -> Text {
 
 pub data Problem { message: LogLine }
 
-fn decode(bytes: [u8]) -> Sheet {
+pub fn decode(bytes: [u8]) -> Sheet {
   saved = json.decode_saved<Saved>(bytes) catch e {
     fail Problem { message: "that file doesn't hold a recipe: {e}" }
   }

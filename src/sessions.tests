@@ -1,0 +1,254 @@
+// Random sessions at the table, in which a baker does everything that the keys allow while figures
+// are locked. The rules in NOTES.md are checked after each step.
+import random { Rng }
+import ./app { App }
+import ./figures { Figure }
+import ./grid { Spot }
+import ./model { expect_cards_add_up, expect_sound }
+import ./numbers
+import ./recipe { IngredientId, Part, Recipe, Slot, StageId }
+import ./sample
+import ./sheet { Sheet }
+import ./storage
+import ./wild { random_figure, random_reading, random_sheet }
+
+type Step =
+  | overtype(Figure, reading: Int)
+  | toggle_lock(Figure)
+  | add_ingredient(Text)
+  | remove_ingredient(IngredientId)
+  | set_content(IngredientId, Part, share: Int)
+  | add_stage(Text, before: StageId)
+  | remove_stage(StageId)
+  | reroute(StageId)
+  | empty(Slot)
+  | rename(Spot, Text)
+  | undo
+  | redo
+
+// The table guesses a new ingredient's flour and water from these.
+const endings: List<Text> = ["flour", "water", "starter", "milk", "butter", "seeds"]
+
+// `serial` makes a new name differ from all the others.
+fn random_step(edit rng: Rng, sheet: Sheet, serial: Int) -> Step {
+  recipe = sheet.recipe
+  stage = recipe.stages[rng.below(recipe.stages.size)].id
+  figure = random_figure(edit rng, sheet)
+  new_ingredient = Step.add_ingredient("No. {serial} {endings[rng.below(endings.size)]}")
+  id = rng.choice(recipe.ingredients)?.id else return new_ingredient
+  match rng.below(20) {
+    0..=4 => :overtype(figure, random_reading(edit rng, sheet, figure))
+    5..=6 => :toggle_lock(figure)
+    7 => new_ingredient
+    8 => :remove_ingredient(id)
+    9..=10 => :set_content(id, if rng.below(2) == 0 { :flour } else { :water }, 125 * rng.below(9))
+    11 => :add_stage("Bowl {serial}", stage)
+    12 => :remove_stage(stage)
+    13..=14 => :reroute(stage)
+    15 => :empty(rng.choice(recipe.amounts.keys()) else :cell(id, stage))
+    16 => :rename(if rng.below(2) == 0 { :ingredient(id) } else { :stage(stage) }, "Name {serial}")
+    17..=18 => :undo
+    else => :redo
+  }
+}
+
+fn answer(edit app: App, text: Str) {
+  edit prompt = app.prompt else return
+  prompt.answer = text
+  app.submit()
+}
+
+// Makes the calls that the keys would.
+fn perform(edit app: App, step: Step) {
+  if spot_of(step) is some(spot) { app.go_to(spot) }
+  match step {
+    :overtype(figure, reading) => {
+      app.start_typing("")
+      answer(edit app, numbers.format(reading, figure.unit().places))
+    }
+    :set_content(_, _, share) => {
+      app.start_typing("")
+      answer(edit app, numbers.format(share, 1))
+    }
+    :toggle_lock(_) => app.toggle_lock()
+    :add_ingredient(name) => {
+      app.ask_new_ingredient()
+      answer(edit app, name)
+    }
+    :add_stage(name, _) => {
+      app.ask_new_stage()
+      answer(edit app, name)
+    }
+    :rename(_, name) => {
+      app.open()
+      answer(edit app, name)
+    }
+    :remove_ingredient(_) | :remove_stage(_) | :empty(_) => app.remove()
+    :reroute(_) => app.open()
+    :undo => app.undo()
+    :redo => app.redo()
+  }
+}
+
+fn spot_of(step: Step) -> Spot? {
+  match step {
+    :overtype(figure, _) | :toggle_lock(figure) => :figure(figure)
+    :remove_ingredient(id) => :ingredient(id)
+    :set_content(id, part, _) => :content(id, part)
+    :add_stage(_, id) | :remove_stage(id) => :stage(id)
+    :reroute(id) => :destination(id)
+    :empty(slot) => :figure(:amount(slot))
+    :rename(spot, _) => spot
+    :add_ingredient(_) | :undo | :redo => none
+  }
+}
+
+fn is_done(step: Step, before: Sheet, after: Sheet) -> Bool {
+  (was, now) = (before.recipe, after.recipe)
+  match step {
+    :overtype(figure, reading) => figure.reading(now) == some(reading)
+    :toggle_lock(figure) => now == was and after.locks.has(figure) != before.locks.has(figure)
+    :add_ingredient(name) =>
+      now.ingredients.map(each => each.name) == was.ingredients.map(each => each.name) + [name]
+    :remove_ingredient(id) => now.ingredients == was.ingredients.filter(each => each.id != id)
+    :set_content(id, part, share) => now.ingredient(id).share_of(part) == share
+    :add_stage(name, next) => now.stages.filter(each => each.name != name) == was.stages
+      and now.stages[now.position(next) - 1].name == name
+    :remove_stage(id) => now.stages.size == was.stages.size - 1
+      and was.stages.filter(each => each.id != id).all(each => {
+        now.stage(each.id).into
+          == if each.into == some(id) { was.stage(id).into } else { each.into }
+      })
+    :reroute(id) => was.stages.all(each => (now.stage(each.id) != each) == (each.id == id))
+    :empty(slot) => not now.amounts.has(slot)
+    :rename(spot, name) => spot.text(now) == name and now.amounts == was.amounts
+    :undo | :redo => true  // The history says what these lead to.
+  }
+}
+
+fn is_taken_away(slot: Slot, step: Step) -> Bool {
+  match (step, slot) {
+    (:empty(emptied), _) => slot == emptied
+    (:remove_ingredient(removed), :cell(id, _)) => id == removed
+    (:remove_stage(removed), :cell(_, stage) | :kept(stage)) => stage == removed
+    else => false
+  }
+}
+
+// Only the baker fills an empty cell, or empties one.
+fn expect_same_cells(step: Step, before: Recipe, after: Recipe) {
+  var expected = Set.of(before.amounts.keys().filter(slot => not is_taken_away(slot, step)))
+  if step is :overtype(:amount(slot), _) { expected.add(slot) }
+  if step is :add_ingredient(_) {
+    expected.add(:cell(after.ingredients[before.ingredients.size].id, after.dough()))
+  }
+
+  expect Set.of(after.amounts.keys()) == expected
+}
+
+fn tenths_in(text: Str) -> Int {
+  if text == "·" { 0 } else { numbers.parse(text, 1, 1 << 32) }
+}
+
+// Adds up each ingredient's row as it's drawn.
+fn expect_rows_add_up(recipe: Recipe) {
+  for row in grid.layout(recipe)[1..=recipe.ingredients.size] {
+    tenths = row[3..row.size - 1].map(spot => tenths_in(spot.text(recipe)))
+    expect tenths[..recipe.stages.size].sum() == tenths[recipe.stages.size]
+  }
+}
+
+// Every sheet that undo and redo can reach, and which of them is on the screen.
+type History { sheets: List<Sheet>, at: Size = 0 }
+
+fn History.follow(edit self, step: Step, sheet: Sheet) {
+  if step is :undo {
+    @at -= 1
+  } else if step is :redo {
+    @at += 1
+  } else if sheet != @sheets[@at] {
+    @sheets.truncate(@at + 1)
+    @sheets.push(sheet)
+    @at += 1
+  }
+}
+
+fn expect_refusal_is_harmless(before: App, after: App, text: Str) {
+  expect (after.sheet, after.past, after.future) == (before.sheet, before.past, before.future)
+  expect after.blocking.all(lock => {
+    before.sheet.locks.has(lock) and text.contains(lock.name(before.sheet.recipe))
+  })
+}
+
+fn expect_rules_hold(step: Step, before: Sheet, after: Sheet) {
+  expect is_done(step, before, after)
+  expect before.locks.all(lock => lock.reading(after.recipe) == lock.reading(before.recipe))
+  if step is not :toggle_lock(_) | :undo | :redo { expect after.locks == before.locks }
+  if step is not :undo | :redo { expect_same_cells(step, before.recipe, after.recipe) }
+  expect_sound(after.recipe)
+  expect_rows_add_up(after.recipe)
+  expect_cards_add_up(after.recipe)
+  expect storage.decode(storage.encode(after)) == after
+}
+
+// Returns the steps that moved a weight while something was locked.
+fn play(seed: u64) -> List<Step> {
+  var rng = random.new(seed)
+  var app = App.new(if seed % 3 == 0 { sample.starting_sheet() } else { random_sheet(edit rng) })
+  var history = History { sheets: [app.sheet] }, rebalanced = List<Step>()
+  for serial in 0..30 {
+    step = random_step(edit rng, app.sheet, serial)
+    if step == :reroute(app.sheet.recipe.dough()) { continue }  // It has no such spot.
+
+    // The far corner is the first to go when the table shrinks.
+    app.cancel()
+    app.move(99, 99)
+    before = copy app
+    perform(edit app, step)
+    _ = app.spot()
+    if step is :undo { expect (app.notice is some(:done(_))) == (history.at > 0) }
+    if step is :redo {
+      expect (app.notice is some(:done(_))) == (history.at + 1 < history.sheets.size)
+    }
+
+    match app.notice else panic("each step says how it went") {
+      :refused(text) => expect_refusal_is_harmless(before, app, text)
+      :done(_) => {
+        history.follow(step, app.sheet)
+        expect app.sheet == history.sheets[history.at]
+        expect_rules_hold(step, before.sheet, app.sheet)
+        if not app.sheet.locks.is_empty()
+            and app.moved.any(
+              figure => figure is :amount(_) and figure.reading(app.sheet.recipe) is not none
+            ) {
+          rebalanced.push(step)
+        }
+      }
+    }
+  }
+
+  rebalanced
+}
+
+test "whatever a baker does, no lock moves, the table adds up, and a refusal changes nothing" (
+  seed: u64,
+) {
+  _ = play(seed)
+}
+
+test "sessions in which every kind of change has to work around locks" {
+  set_time_limit(120s)
+  steps = List.filled_by(300, seed => u64(seed)).flat_map(play)
+  counts = [
+    steps.count(step => step is :overtype(_, _)),
+    steps.count(step => step is :remove_ingredient(_)),
+    steps.count(step => step is :set_content(_, _, _)),
+    steps.count(step => step is :remove_stage(_)),
+    steps.count(step => step is :reroute(_)),
+    steps.count(step => step is :empty(_)),
+    steps.count(step => step is :undo),
+    steps.count(step => step is :redo),
+  ]
+
+  expect counts.filter(count => count < 10) == []
+}
