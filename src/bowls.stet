@@ -12,7 +12,7 @@ pub data Step { added: Portion, kept: Int, into: Size }
 pub data Bowl { mixed: Portion, kept: Portion }
 
 // The part is the same fraction of what's kept as of the whole bowl, to within one unit.
-spec fn is_fair_sample(bowl: Bowl, weight: Int) -> Bool {
+pub spec fn is_fair_sample(bowl: Bowl, weight: Int) -> Bool {
   excess = bowl.mixed.part * weight - bowl.kept.part * bowl.mixed.weight
   bowl.kept.weight == weight
     and (bowl.mixed.weight <= 0 or -bowl.mixed.weight < excess < bowl.mixed.weight)
@@ -24,6 +24,21 @@ fn sample(mixed: Portion, weight: Int) -> Portion {
 
   if mixed.weight <= 0 { return Portion { weight, part: 0 } }
   Portion { weight, part: Int(i128(mixed.part) * weight / mixed.weight) }
+}
+
+// What's left of those of the `earlier` bowls that go into the one at position `to`.
+pub spec fn brought(steps: [Step], earlier: [Bowl], to: Int) -> (Int, Int) {
+  bowl = earlier.last() else return (0, 0)
+  (weight, part) = brought(steps, earlier[..earlier.size - 1], to)
+  if steps.get(earlier.size - 1)?.into != some(to) { return (weight, part) }
+  (weight + bowl.mixed.weight - bowl.kept.weight, part + bowl.mixed.part - bowl.kept.part)
+}
+
+spec fn is_gathered(mixed: Portion, steps: [Step], earlier: [Bowl], to: Int) -> Bool {
+  (weight, part) = brought(steps, earlier, to)
+  steps.get(to) is some(step)
+    and mixed.weight == step.added.weight + weight
+    and mixed.part == step.added.part + part
 }
 
 pub fn pour(steps: [Step]) -> List<Bowl> {
@@ -41,6 +56,10 @@ pub fn pour(steps: [Step]) -> List<Bowl> {
   // What's kept back takes its share, neither more nor less.
   claim every at in 0..steps.size - 1 { is_fair_sample(result[at], steps[at].kept) }
 
+  // **The right bowl.** Each holds what's weighed into it, and what's left of those that go into
+  // it.
+  claim every at in 0..steps.size { is_gathered(result[at].mixed, steps, result[..at], at) }
+
   var waiting = steps.map(step => step.added), bowls = List<Bowl>()
   last = steps.size - 1
   for at in 0..last {
@@ -50,6 +69,8 @@ pub fn pour(steps: [Step]) -> List<Bowl> {
       == steps.sum(step => step.added.part)
     invariant waiting[at..].sum(mixed => mixed.weight) + steps[..at].sum(step => step.kept)
       == steps.sum(step => step.added.weight)
+    invariant every to in at..steps.size { is_gathered(waiting[to], steps, bowls, to) }
+    invariant every done in 0..at { is_gathered(bowls[done].mixed, steps, bowls[..done], done) }
 
     mixed = waiting[at]
     kept = sample(mixed, steps[at].kept)
