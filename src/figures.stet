@@ -30,6 +30,18 @@ pub fn Figure.unit(self) -> Unit {
   }
 }
 
+// Whether a reading is `part / whole` to the nearest whole number, as `rounded` explains. A part is
+// only negative if more is kept back than is mixed, which no sheet allows.
+spec fn is_nearest(reading: Int?, part: Int, whole: Int) -> Bool {
+  reading is some(shown)
+    and (part < 0 or -499 * whole < 1000 * (shown * whole - part) <= 501 * whole)
+}
+
+// The same for a percentage or a count, of which there's none if the whole is under 0.1 g.
+spec fn is_ratio(reading: Int?, part: Int, whole: Int) -> Bool {
+  if whole < 99_999_000 { reading is none } else { is_nearest(reading, part, whole) }
+}
+
 // The figure as it's shown, as a count of its last decimal place. An empty cell has none, and nor
 // has a percentage of no flour.
 pub fn Figure.reading(self, recipe: Recipe) -> Int? {
@@ -40,6 +52,40 @@ pub fn Figure.reading(self, recipe: Recipe) -> Int? {
   }
 
   claim if self is :amount(slot) { result == recipe.amounts.get(slot)?.tenths }
+
+  // **What's shown is what was followed,** from bowl to bowl.
+  spec last = recipe.stages.size - 1
+  claim every at, stage in recipe.stages {
+    if recipe.has_distinct_stages() {
+      match self {
+        :weight(id) if id == stage.id =>
+          result == some(recipe.follow_weight(:tenths)[at].mixed.weight)
+        :flour(id) if id == stage.id =>
+          is_nearest(result, recipe.follow(:flour)[at].mixed.part, 100_000_000)
+        :water(id) if id == stage.id =>
+          is_nearest(result, recipe.follow(:water)[at].mixed.part, 100_000_000)
+        :wetness(id) if id == stage.id => is_ratio(
+          result,
+          100_0 * recipe.follow(:water)[at].mixed.part,
+          recipe.follow(:flour)[at].mixed.part,
+        )
+        :flour_share(id) if id == stage.id => is_ratio(
+          result,
+          100_0 * recipe.follow_flour_of(at)[last].mixed.part,
+          recipe.follow(:flour)[last].mixed.part,
+        )
+        :percent(id) => is_ratio(
+          result,
+          100_00 * recipe.follow(:ingredient(id))[last].mixed.part,
+          recipe.follow(:flour)[last].mixed.part,
+        )
+        :loaves =>
+          is_ratio(result, 1_00 * recipe.follow_weight(:nanograms)[last].mixed.weight, recipe.loaf)
+        :loaf_weight => is_nearest(result, recipe.loaf, 100_000_000)
+        else => true
+      }
+    }
+  }
 
   dough = recipe.dough()
   match self {
@@ -61,6 +107,8 @@ pub fn to_tenths(nanograms: Int) -> Int { rounded(nanograms, nanograms_per_tenth
 
 // Nothing is measured against less than a tenth of a gram, give or take the solver's last digits.
 fn ratio(part: Int, whole: Int, scale: Int) -> Int? {
+  claim is_ratio(result, scale * part, whole)
+
   if whole < nanograms_per_tenth - 1000 { return none }
   rounded(i128(part) * scale, whole)
 }
@@ -68,6 +116,8 @@ fn ratio(part: Int, whole: Int, scale: Int) -> Int? {
 // Rounds up from 0.499 and not from 0.5. Recipes are full of exact halves, such as 2.125%, and the
 // solver's last digits would tip those back and forth.
 fn rounded(part: i128, whole: Int) -> Int {
+  claim if whole > 0 { is_nearest(result, part, whole) }
+
   Int((part * 1000 + i128(whole) * 501) / (i128(whole) * 1000))
 }
 

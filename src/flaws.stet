@@ -16,7 +16,7 @@ pub table Flaw | message: LogLine {
 
 // Each test relies on the ones before it.
 pub fn find(recipe: Recipe, locks: [Figure]) -> Flaw? {
-  claim if result is none { not is_overdrawn(recipe) }
+  claim if result is none { recipe.has_distinct_stages() and not is_overdrawn(recipe) }
 
   if has_repeat(recipe.ingredients.map(each => each.id))
       or has_repeat(recipe.stages.map(each => each.id)) {
@@ -82,6 +82,15 @@ fn is_rounded_closely(recipe: Recipe) -> Bool {
 }
 
 pub fn is_overdrawn(recipe: Recipe) -> Bool {
+  claim every at, stage in recipe.stages {
+    if recipe.has_distinct_stages()
+        and not result
+        and recipe.amounts.get(:kept(stage.id)) is some(kept) {
+      kept.tenths <= recipe.follow_weight(:tenths)[at].mixed.weight
+        and kept.nanograms <= recipe.follow_weight(:nanograms)[at].mixed.weight
+    }
+  }
+
   recipe.stages.any(stage => {
     recipe.passed_on(stage.id) < 0
       or recipe.nanograms(:kept(stage.id)) > recipe.exact_weight(stage.id)

@@ -83,20 +83,99 @@ pub fn Ingredient.share_of(self, part: Part) -> PerThousand {
 
 // The nanograms of a part in the ingredients that are weighed straight into a stage.
 fn Recipe.part_added(self, part: Part, stage: StageId) -> Int {
+  claim result == @ingredients.sum(each => {
+    nanograms = @amounts.get(:cell(each.id, stage))?.nanograms else 0
+    match part {
+      :flour => nanograms * each.flour / 1000
+      :water => nanograms * each.water / 1000
+      :ingredient(id) => if each.id == id { nanograms } else { 0 }
+    }
+  })
+
   @ingredients.sum(
     each => Int(i128(@nanograms(:cell(each.id, stage))) * each.share_of(part) / 1000)
   )
 }
 
-fn Recipe.step(self, stage: Stage, added: Portion, kept: Int) -> Step {
-  Step { added, kept, into: if stage.into is some(later) { @position(later) } else { 0 } }
+// Weights can be added up before they're rounded, or as the baker's scale would.
+pub type Scale = nanograms | tenths
+
+fn Recipe.weigh(self, slot: Slot, scale: Scale) -> Int {
+  if scale is :tenths { @tenths(slot) } else { @nanograms(slot) }
 }
 
-fn Recipe.steps(self, part: Part) -> List<Step> {
-  @stages.map(stage => {
-    weight = @ingredients.sum(each => @nanograms(:cell(each.id, stage.id)))
-    @step(stage, Portion { weight, part: @part_added(part, stage.id) }, @nanograms(:kept(stage.id)))
+pub spec fn Recipe.has_distinct_stages(self) -> Bool {
+  every at, stage in @stages {
+    every earlier in 0..at { @stages[earlier].id != stage.id }
+  }
+}
+
+// The weight and the part that are left in those of the `earlier` bowls that go into a stage.
+spec fn Recipe.brought(self, earlier: [Bowl], stage: StageId) -> (Int, Int) {
+  bowl = earlier.last() else return (0, 0)
+  (weight, part) = @brought(earlier[..earlier.size - 1], stage)
+  if not (@stages.get(earlier.size - 1) is some(from) and from.into == some(stage)) {
+    return (weight, part)
+  }
+
+  (weight + bowl.mixed.weight - bowl.kept.weight, part + bowl.mixed.part - bowl.kept.part)
+}
+
+// Each bowl holds what's weighed into its stage, and what's left of the stages that go into that.
+// What's kept back takes its share. `added` is the part that's weighed into each stage.
+spec fn Recipe.mixes_to(self, mixed: [Bowl], scale: Scale, added: [Int]) -> Bool {
+  mixed.size == @stages.size and added.size == @stages.size and every at, stage in @stages {
+    (weight, part) = @brought(mixed[..at], stage.id)
+    mixed[at].mixed.weight
+        == weight + @ingredients.sum(each => @weigh(:cell(each.id, stage.id), scale))
+      and mixed[at].mixed.part == part + added[at]
+      and (at == @stages.size - 1
+        or bowls.is_fair_sample(mixed[at], @weigh(:kept(stage.id), scale)))
+  }
+}
+
+proof fn routes_agree(recipe: Recipe, steps: [Step], earlier: [Bowl], to: Int) {
+  require 0 <= to < recipe.stages.size and earlier.size <= to and steps.size == recipe.stages.size
+  require every from in 0..to {
+    (steps[from].into == to) == (recipe.stages[from].into == some(recipe.stages[to].id))
+  }
+
+  claim bowls.brought(steps, earlier, to) == recipe.brought(earlier, recipe.stages[to].id)
+}
+
+// A bowl for each stage, given the part that's weighed into each.
+fn Recipe.mix(self, scale: Scale, added: [Int]) -> List<Bowl> {
+  require added.size == @stages.size
+
+  claim result.size == @stages.size
+  claim if @has_distinct_stages() { @mixes_to(result, scale, added) }
+  claim result[@stages.size - 1].mixed.part + result[..@stages.size - 1].sum(bowl => bowl.kept.part)
+    == added.sum()
+
+  steps = List.filled_by(@stages.size, at => {
+    stage = @stages[at]
+    weight = @ingredients.sum(each => @weigh(:cell(each.id, stage.id), scale))
+    Step {
+      added: Portion { weight, part: added[at] },
+      kept: @weigh(:kept(stage.id), scale),
+      into: if stage.into is some(later) { @position(later) } else { 0 },
+    }
   })
+
+  mixed = bowls.pour(steps)
+  prove if @has_distinct_stages() {
+    every at, stage in @stages {
+      bowls.brought(steps, mixed[..at], at) == @brought(mixed[..at], stage.id)
+    }
+  } by {
+    prove every at, stage in @stages {
+      bowls.brought(steps, mixed[..at], at) == @brought(mixed[..at], stage.id)
+    } by {
+      routes_agree(self, steps, mixed[..at], at)
+    }
+  }
+
+  mixed
 }
 
 // A bowl for each stage, in nanograms.
@@ -108,7 +187,12 @@ pub fn Recipe.follow(self, part: Part) -> List<Bowl> {
   claim result[@stages.size - 1].mixed.part + result[..@stages.size - 1].sum(bowl => bowl.kept.part)
     == @stages.sum(stage => @part_added(part, stage.id))
 
-  bowls.pour(@steps(part))
+  // **The right bowl.** On its way there, it goes where each stage says.
+  claim if @has_distinct_stages() {
+    @mixes_to(result, :nanograms, @stages.map(stage => @part_added(part, stage.id)))
+  }
+
+  @mix(:nanograms, @stages.map(stage => @part_added(part, stage.id)))
 }
 
 // The nanograms of a part that are mixed in a stage, including what earlier stages bring to it.
@@ -116,30 +200,41 @@ pub fn Recipe.part_in(self, part: Part, stage: StageId) -> Int {
   @follow(part)[@position(stage)].mixed.part
 }
 
-// Steps that follow no part. They can be poured even if more is kept back than is mixed, so a
-// recipe can be checked for that.
-fn Recipe.weight_steps(self, weigh: fn(Slot) -> Int) -> List<Step> {
-  @stages.map(stage => {
-    weight = @ingredients.sum(each => weigh(:cell(each.id, stage.id)))
-    @step(stage, Portion { weight, part: 0 }, weigh(:kept(stage.id)))
-  })
+// Follows just the flour that's mixed in the stage at one position.
+pub fn Recipe.follow_flour_of(self, from: Size) -> List<Bowl> {
+  claim result.size == @stages.size
+  claim if @has_distinct_stages() {
+    flour = @follow(:flour)[from].mixed.part
+    @mixes_to(result, :nanograms, List.filled(@stages.size, 0).with_item_at(from, flour))
+  }
+
+  var added = List.filled(@stages.size, 0)
+  added[from] = @follow(:flour)[from].mixed.part
+  @mix(:nanograms, added)
 }
 
 // The nanograms of the dough's flour that have been through a stage.
 pub fn Recipe.flour_through(self, stage: StageId) -> Int {
-  var steps = @weight_steps(slot => @nanograms(slot))
-  steps[@position(stage)].added.part = @part_in(:flour, stage)
-  bowls.pour(steps)[steps.size - 1].mixed.part
+  @follow_flour_of(@position(stage))[@stages.size - 1].mixed.part
+}
+
+// Follows no part. That can be done even if more is kept back than is mixed, so a recipe can be
+// checked for that.
+pub fn Recipe.follow_weight(self, scale: Scale) -> List<Bowl> {
+  claim result.size == @stages.size
+  claim if @has_distinct_stages() { @mixes_to(result, scale, List.filled(@stages.size, 0)) }
+
+  @mix(scale, List.filled(@stages.size, 0))
 }
 
 // What a stage weighs before any is kept back, in nanograms.
 pub fn Recipe.exact_weight(self, stage: StageId) -> Int {
-  bowls.pour(@weight_steps(slot => @nanograms(slot)))[@position(stage)].mixed.weight
+  @follow_weight(:nanograms)[@position(stage)].mixed.weight
 }
 
 // The same in tenths of a gram, as the sum of the rounded weights that go into it.
 pub fn Recipe.weight(self, stage: StageId) -> Int {
-  bowls.pour(@weight_steps(slot => @tenths(slot)))[@position(stage)].mixed.weight
+  @follow_weight(:tenths)[@position(stage)].mixed.weight
 }
 
 // The tenths of a gram that go on from a stage, once some has been kept back.

@@ -13,6 +13,9 @@ pub type Sheet { pub readonly recipe: Recipe, pub readonly locks: List<Figure> }
   // **Nothing negative.** An amount can't be, by its type, and nor can what a stage passes on.
   claim not flaws.is_overdrawn(@recipe)
 
+  // The claims about following a recipe from bowl to bowl suppose this.
+  claim @recipe.has_distinct_stages()
+
 pub Sheet is Equal
 
 pub type Refusal =
