@@ -28,25 +28,49 @@ pub data Prompt { question: Question, label: Text, answer: Text }
 
 pub type Page = table | cards | keys
 
-pub data App {
-  sheet: Sheet,
-  page: Page = :table,
+pub type App {
+  pub readonly sheet: Sheet,
+  pub page: Page = :table,
   // The cards are printed once the terminal has been given back.
-  prints_on_exit: Bool = false,
+  pub prints_on_exit: Bool = false,
   // The cursor's place in `grid.layout`.
-  row: Size = 0,
-  column: Size = 0,
-  prompt: Prompt? = none,
-  notice: Notice? = none,
-  save_failure: LogLine? = none,
+  pub readonly row: Size = 0,
+  pub readonly column: Size = 0,
+  pub prompt: Prompt? = none,
+  pub readonly notice: Notice? = none,
+  pub save_failure: LogLine? = none,
   // The figures that the last change moved.
-  moved: Set<Figure> = Set(),
+  pub readonly moved: Set<Figure> = Set(),
   // The locks that the last refusal named.
-  blocking: List<Figure> = [],
+  pub readonly blocking: List<Figure> = [],
   // The sheets that undo and redo lead to, with the nearest last. Locking is a step too, so going
   // back takes a lock off before its figure can move.
-  past: List<Frozen<Sheet>> = [],
-  future: List<Frozen<Sheet>> = [],
+  pub readonly past: List<Frozen<Sheet>> = [],
+  pub readonly future: List<Frozen<Sheet>> = [],
+}
+  // **A refusal changes nothing.** The recipe, its locks and the steps to undo only ever change
+  // along with a message that says what was done.
+  claim every method {
+    @notice is some(:done(_))
+      or (identical(@sheet, old @sheet)
+        and identical(@past, old @past)
+        and identical(@future, old @future))
+  }
+
+  // **Locked figures never move,** whatever the baker does, even by undo or redo.
+  claim every method { holds_locks(old @sheet, @sheet) }
+  claim leads_to(@past, @sheet) and leads_to(@future, @sheet)
+
+// Whatever is locked in either sheet reads the same in both.
+spec fn holds_locks(one: Sheet, other: Sheet) -> Bool {
+  identical(one.recipe, other.recipe) or every lock in one.locks + other.locks {
+    lock.reading(one.recipe) == lock.reading(other.recipe)
+  }
+}
+
+spec fn leads_to(steps: [Frozen<Sheet>], sheet: Sheet) -> Bool {
+  (every at in 1..steps.size { holds_locks(steps[at - 1].value, steps[at].value) })
+    and (steps.size == 0 or holds_locks(steps[steps.size - 1].value, sheet))
 }
 
 pub fn App.new(take sheet: Sheet) -> App {
@@ -97,32 +121,39 @@ pub fn App.toggle_lock(edit self) {
 
 pub fn App.undo(edit self) {
   sheet = @past.pop() else return @refuse("There's nothing to undo.")
-  @future.push(Frozen.of(@sheet))
-  @show(sheet.value, "Undone.")
+  before = Frozen.of(replace(edit @sheet, sheet.value))
+  @future.push(before)
+  @show_change(before.recipe, "Undone.")
 }
 
 pub fn App.redo(edit self) {
   sheet = @future.pop() else return @refuse("There's nothing to redo.")
-  @past.push(Frozen.of(@sheet))
-  @show(sheet.value, "Redone.")
+  before = Frozen.of(replace(edit @sheet, sheet.value))
+  @past.push(before)
+  @show_change(before.recipe, "Redone.")
 }
 
 fn App.accept(edit self, take sheet: Sheet, text: Str) {
+  proved require holds_locks(@sheet, sheet)
+
   claim identical(@sheet, old sheet) and @notice is some(:done(shown)) and shown == text
 
-  if sheet != @sheet {
-    @past.push(Frozen.of(@sheet))
-    @future.clear()
-  }
-
-  @show(sheet, text)
+  before = Frozen.of(replace(edit @sheet, sheet))
+  @past.push(before)
+  @future.clear()
+  @show_change(before.recipe, text)
 }
 
-fn App.show(edit self, take sheet: Sheet, text: Str) {
-  before = replace(edit @sheet, sheet)
-  existing = Set.of(figures.all(before.recipe))
+// A change that leaves the sheet as it was isn't a step to undo.
+fn App.leave_as_is(edit self, text: Str) {
+  @moved.clear()
+  @tell(text)
+}
+
+fn App.show_change(edit self, before: Recipe, text: Str) {
+  existing = Set.of(figures.all(before))
   @moved = Set.of(figures.all(@sheet.recipe).filter(figure => {
-    existing.has(figure) and figure.reading(before.recipe) != figure.reading(@sheet.recipe)
+    existing.has(figure) and figure.reading(before) != figure.reading(@sheet.recipe)
   }))
 
   @put_cursor(@row, @column)  // The table may have shrunk.

@@ -101,6 +101,13 @@ fn read_number(answer: Str, unit: figures.Unit, max_count: Size) -> Int {
 }
 
 fn App.overtype(edit self, figure: Figure, reading: Int) {
+  // **What you type is what you get,** or else you're told that it's refused.
+  claim match @notice {
+    some(:done(_)) => figure.reading(@sheet.recipe) == some(reading)
+    some(:refused(_)) => true
+    none => false
+  }
+
   // **Never in silence.** If a wetness changes that the baker didn't ask to change, the message
   // names its stage, and says from what to what.
   spec before = (old @sheet).recipe
@@ -112,6 +119,7 @@ fn App.overtype(edit self, figure: Figure, reading: Int) {
   }
 
   change = "{figure.name(@sheet.recipe)} at {figure.quantity(reading)}"
+  if figure.reading(@sheet.recipe) == some(reading) { return @leave_as_is("Set {change}.") }
   sheet = @sheet.overtyped(figure, reading) catch reason { return @refuse_change(reason, change) }
   @accept(sheet, messages.overtyped(change, figure, @sheet.recipe, sheet.recipe))
 }
@@ -191,5 +199,5 @@ fn App.reshape(
   preference: Preference = :same_weights,
 ) {
   sheet = @sheet.reshaped(draft, preference) catch reason { return @refuse_change(reason, change) }
-  @accept(sheet, done)
+  if sheet == @sheet { @leave_as_is(done) } else { @accept(sheet, done) }
 }

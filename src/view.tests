@@ -216,7 +216,7 @@ test "undo and redo go through changes and locks in order" {
 }
 
 test "a refusal, or typing what's already there, isn't a step to undo" {
-  expect selected_after(each("80\r80\ru", "80\rn0\rwu")) == "75.0%"
+  expect selected_after(each("80\r80\ru", "80\rn0\rwu", "80\rt\ru")) == "75.0%"
 }
 
 test "the cursor stays on the table when undo or redo takes a row or a column away" {
