@@ -161,6 +161,8 @@ fn App.show_change(edit self, before: Recipe, text: Str) {
 }
 
 fn App.refuse_change(edit self, reason: Refusal, change: Str) {
+  claim @notice is some(:refused(text)) and text == messages.refusal(reason, change, @sheet.recipe)
+
   @refuse(messages.refusal(reason, change, @sheet.recipe))
   if reason is :locked(figure) { @blocking = [figure] }
   if reason is :conflict(conflict) { @blocking = conflict.locks }

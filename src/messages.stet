@@ -9,6 +9,12 @@ import ./sheet { Refusal }
 
 // `change` is what was tried, worded to begin a sentence. `recipe` is as it was before.
 pub fn refusal(reason: Refusal, change: Str, recipe: Recipe) -> Text {
+  // **The locks are named.**
+  claim if reason is :locked(lock) { result.contains(lock.name(recipe)) }
+  claim if reason is :conflict(found) {
+    every lock in found.locks { result.contains(lock.name(recipe)) }
+  }
+
   match reason {
     :locked(figure) => "{figure.name(recipe)} is locked. Unlock it with Space first."
     :conflict(found) => "Refused: {change} {conflict(found, recipe)}"
@@ -27,7 +33,7 @@ pub spec fn is_unasked_change(
   stage: StageId,
 ) -> Bool {
   typed is not :amount(:cell(_, _)) | :total(_)
-    and not (typed is :percent(id) and roles.is_wettest(before.ingredient(id), before))
+    and not (typed is :percent(id) and roles.may_be_wettest(id, before))
     and typed != :wetness(stage)
     and Figure.wetness(stage).reading(after) != Figure.wetness(stage).reading(before)
 }
@@ -63,16 +69,32 @@ fn followed_by(text: Str, sentence: Str) -> Text {
 }
 
 pub fn wetness_change(stage: Stage, before: Recipe, after: Recipe) -> Text {
+  claim result
+    == stage.name
+      + "'s wetness went from "
+      + written_wetness(Figure.wetness(stage.id).reading(before))
+      + " to "
+      + written_wetness(Figure.wetness(stage.id).reading(after))
+      + "."
+
   figure = Figure.wetness(stage.id)
   (was, now) = (wetness(figure.reading(before)), wetness(figure.reading(after)))
   "{stage.name}'s wetness went from {was} to {now}."
 }
 
+spec fn written_wetness(reading: Int?) -> [u8] {
+  if reading is some(tenths) { numbers.written_tenths(tenths) + "%" } else { "none" }
+}
+
 fn wetness(reading: Int?) -> Text {
+  claim result == written_wetness(reading)
+
   if reading is some(tenths) { "{numbers.format_short(tenths, 1)}%" } else { "none" }
 }
 
 fn conflict(found: Conflict, recipe: Recipe) -> Text {
+  claim every lock in found.locks { result.contains(lock.name(recipe)) }
+
   reason = if found.shortfall is some(short) {
     "would need {shortfall(short, recipe)}."
   } else if found.locks.is_empty() {
@@ -97,6 +119,8 @@ fn shortfall(short: Shortfall, recipe: Recipe) -> Text {
 }
 
 fn lock_name(lock: Figure, recipe: Recipe) -> Text {
+  claim result.contains(lock.name(recipe))
+
   reading = lock.reading(recipe) else panic("a locked figure has a reading")
   "{lock.name(recipe)} ({lock.quantity(reading)})"
 }

@@ -9,11 +9,20 @@ pub fn format(count: Int, places: Places) -> Text {
   "{sign}{count.abs() / one}.{(count.abs() % one).zero_pad(places)}"
 }
 
-// The same, without zeros after the point.
+// A count of tenths as a baker would write it, such as 72.5 or 100.
+pub spec fn written_tenths(count: Int) -> [u8] {
+  sign = if count < 0 { "-" } else { "" }
+  whole = sign + signed_decimal(count.abs() / 10)
+  if count % 10 == 0 { whole } else { whole + "." + signed_decimal(count.abs() % 10) }
+}
+
+// The same as `format`, without zeros after the point.
 pub fn format_short(count: Int, places: Places) -> Text {
-  var text = format(count, places)
-  while text.ends_with("0") { text.truncate(text.size - 1) }
-  text.trim_suffix(".")
+  claim if places == 1 { result == written_tenths(count) }
+
+  one = if places == 1 { 10 } else { 100 }
+  if count % one == 0 { return "{count / one}" }
+  if count % 10 == 0 { format(count / 10, 1) } else { format(count, places) }
 }
 
 pub type Problem = not_a_number | negative | too_precise(Places) | too_large(Text)
