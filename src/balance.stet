@@ -32,12 +32,13 @@ fn Change.recipe_at(self, point: [F64], locks: [Figure]) -> Recipe {
 }
 
 pub fn Change.solve(self, locks: [Figure], floor: F64 = 0) -> List<F64>? {
+  (space, demands) = (Space.new(@draft), @demands(locks))
   wished = match @preference {
-    :same_weights => wishes.same_weights(@draft, locks)
+    :same_weights => solver.plainest_first(space, demands, wishes.same_weights(@draft, locks))
     :same_proportions => wishes.same_proportions(@before, @dough_grams())
   }
 
-  solver.solve(Space.new(@draft), @demands(locks), wished, floor)
+  solver.solve(space, demands, wished, floor)
 }
 
 // A lock is held at its unrounded value, so the locks can never contradict each other.

@@ -1,5 +1,6 @@
+import ./drafts
 import ./helpers { sample_with, shown }
-import ./sample { dough, levain, milk, salt, water }
+import ./sample { bread_flour, dough, levain, milk, salt, water, whole_wheat }
 
 test "a figure can be locked and unlocked, but an empty cell can't" {
   locked = sample_with([]).with_lock_toggled(:loaves)
@@ -52,4 +53,22 @@ test "no loaves, and more than ten tonnes, are refused" {
   expect sample_with([]).overtyped(each(Figure.loaves, Figure.loaf_weight), 0) fails :zero_loaf
   expect sample_with([]).overtyped(:loaves, each(11_200_00, recipe.max_tenths)) fails :too_heavy
   expect sample_with([]).overtyped(:loaves, 11_000_00).recipe.weight(dough) == 9_900_000_0
+}
+
+// The salt's two locks hold the dough's flour at 6000 g.
+fn with_salt_locked() -> Sheet { sample.starting_sheet().with_lock_toggled(:total(salt)) }
+
+test "a levain isn't drowned so that less of its flour is kept back" {
+  recipe = with_salt_locked().overtyped(:amount(:cell(bread_flour, dough)), 4500_0).recipe
+  expect shown(recipe, [:total(water), :amount(:cell(bread_flour, levain)), :weight(dough)])
+    == "3480 g, 705.9 g, 10805.9 g"
+}
+
+test "with the flour held, one flour can be removed and the other makes it up" {
+  sheet = with_salt_locked()
+  recipe = sheet.reshaped(drafts.remove_ingredient(sheet.recipe, bread_flour)).recipe
+
+  // The levain has 250 g of flour, and 900 g of its 1100 g go on.
+  expect shown(recipe, [:flour(dough), :total(water), :amount(:cell(whole_wheat, dough))])
+    == "6000 g, 3480 g, 5795.5 g"
 }

@@ -45,6 +45,15 @@ pub fn solve_from(
   none
 }
 
+// Moves to the end the wishes that could only be met by changing the mixture that's kept back.
+// Otherwise a levain is drowned, so that less of its flour is kept back and no flour has to move.
+pub fn plainest_first(space: Space, demands: [Goal], wishes: [Goal]) -> List<Goal> {
+  simpler = space.with_same_kept_mix()
+  point = next_point(simpler, space.start(), demands, wishes, 0)
+  if not meets_all(simpler, point, demands) { return copy wishes }
+  wishes.sorted_by(wish => not meets_all(simpler, point, [wish]))
+}
+
 // Tangents can mislead, most of all where a stage is empty or kept back whole. So after the first
 // come the recipe with nothing kept, and then a little of everything everywhere.
 fn starting_points(space: Space, first: [F64]) -> List<List<F64>> {
