@@ -38,7 +38,12 @@ pub fn Change.solve(self, locks: [Figure], floor: F64 = 0) -> List<F64>? {
     :same_proportions => wishes.same_proportions(@before, @dough_grams())
   }
 
-  solver.solve(space, demands, wished, floor)
+  // Thousands of loaves could be had from a light batch, but only by making them crumbs.
+  if floor < 0 or @dough_grams() > solver.modest_grams {
+    return solver.solve(space, demands, wished, floor)
+  }
+
+  solver.solve_firmly(space, demands, wished)
 }
 
 // A lock is held at its unrounded value, so the locks can never contradict each other.

@@ -12,6 +12,7 @@ pub type Measure =
   | total(IngredientId)
   | weight(StageId)
   | passed_on(StageId)
+  | batch  // all that's weighed
   // How much of the part that's in one stage is still there in that stage or a later one.
   | part(Part, from: StageId, to: StageId)
 
@@ -54,6 +55,9 @@ pub fn Space.form(self, measure: Measure, point: [F64]) -> List<F64> {
     :total(id) => for stage in @recipe.stages { @add_slot(edit form, :cell(id, stage.id), 1) }
     :weight(stage) => @add_weight(edit form, stage)
     :passed_on(stage) => @add_passed_on(edit form, stage)
+    :batch => for slot, _ in @variables {
+      if slot is :cell(_, _) { @add_slot(edit form, slot, 1) }
+    }
     :part(part, from, to) => {
       form = @part_form(part, from, point)
       var stage = from

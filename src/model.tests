@@ -6,7 +6,7 @@ import ./recipe { Ingredient, IngredientId, Recipe, Slot, StageId }
 
 // `cells` has the grams that are weighed into each stage, for each ingredient. `kept_shares` has
 // the fraction of each stage that's kept back. Both are in the recipe's order.
-pub data Model { recipe: read Recipe, cells: List<List<F64>>, kept_shares: List<F64> }
+pub data Model { recipe: read Recipe, cells: List<List<F64>>, kept_shares: List<F64>, loaf: F64 }
 
 pub fn Model.of(recipe: Recipe) -> Model {
   var model = Model {
@@ -15,6 +15,7 @@ pub fn Model.of(recipe: Recipe) -> Model {
       recipe.ingredients.map(each => grams_at(recipe, :cell(each.id, stage.id)))
     }),
     kept_shares: recipe.stages.map(_ => 0.0),
+    loaf: F64(recipe.loaf) / 1e9,
   }
 
   for at, stage in recipe.stages {
@@ -73,7 +74,7 @@ pub fn Model.grams(self, figure: Figure) -> F64 {
     :percent(id) => @mixed(dough, each => if each.id == id { 1000 } else { 0 })
     :flour_share(stage) => @mixed(stage, each => each.flour) * @reaching(stage, dough)
     :loaves => @mixed(dough, _ => 1000)
-    :loaf_weight => F64(@recipe.loaf) / 1e9
+    :loaf_weight => @loaf
   }
 }
 

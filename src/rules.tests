@@ -34,7 +34,7 @@ test "an accepted change gives what was typed, moves no lock, and agrees with th
 }
 
 // Makes a few changes, and types the first again. The locks allowed it once, so they still do, and
-// a conflict would be the solver's fault. Returns whether there was a change to go back to.
+// a refusal would be the solver's fault. Returns whether there was a change to go back to.
 fn goes_back(seed: Int) -> Bool {
   var rng = random.new(u64(seed))
   var sheet = random_sheet(edit rng), first: (Figure, Int)? = none
@@ -47,9 +47,13 @@ fn goes_back(seed: Int) -> Bool {
   }
 
   (figure, reading) = first else return false
+  _ = sheet.overtyped(figure, reading) catch refusal {
+    // Ten tonnes is only a fair answer if the other changes have taken the batch past one.
+    batch = sheet.recipe.ingredients.sum(each => sheet.recipe.total(each.id))
+    expect refusal is :too_heavy and batch > 1_000_000_0
+    return false
+  }
 
-  // Keeping the proportions of a recipe this wild can take more than ten tonnes.
-  _ = sheet.overtyped(figure, reading) catch :too_heavy { return false }
   true
 }
 
@@ -60,6 +64,11 @@ test "a figure that the locks once allowed can be typed again" {
 
 test "cases that were refused when the solver had one starting point" {
   expect goes_back(each(7401, 19_912, 32_759, 60_848, 69_983, 70_998, 91_356))
+}
+
+test "cases of a few kilograms that were refused as past ten tonnes" {
+  expect goes_back(each(59, 305, 410, 3640, 5641, 6098, 7144, 8209, 9494, 10_803, 11_365, 11_966))
+  expect not goes_back(9144)  // That batch has reached four tonnes.
 }
 
 fn is_conflict(recipe: Recipe, locks: [Figure], figure: Figure, reading: Int) -> Bool {

@@ -2,10 +2,17 @@
 //
 // Each round replaces the measures by their tangents and solves that linear problem, as in Newton's
 // method. It works in floats and only proposes an answer, which sheet.stet then checks.
+part rescue
+
 import ./measures { Measure, Space }
+import ./recipe { max_tenths }
 import ./region { Region, dot }
 
-pub type Goal = equal(Measure, F64) | ratio(Measure, Measure, F64) | at_least(Measure, F64)
+pub type Goal =
+  | equal(Measure, F64)
+  | ratio(Measure, Measure, F64)
+  | at_least(Measure, F64)
+  | at_most(Measure, F64)
 
 // A ratio says nothing about an empty bowl, so what it's measured against has to weigh this much.
 pub const least_grams = 0.1
@@ -121,6 +128,10 @@ fn Goal.tangent(self, space: Space, point: [F64]) -> Condition {
     }
     :at_least(measure, grams) => Condition {
       at_least: (space.form(measure, point), grams),
+      equal: none,
+    }
+    :at_most(measure, grams) => Condition {
+      at_least: (space.form(measure, point).map(gain => -gain), -grams),
       equal: none,
     }
     :ratio(part, whole, ratio) => {

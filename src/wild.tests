@@ -41,7 +41,10 @@ pub fn random_sheet(edit rng: Rng) -> Sheet {
     }
   }
 
-  var sheet = Sheet.new(recipe, [])
+  with_random_locks(edit rng, Sheet.new(recipe, []))
+}
+
+pub fn with_random_locks(edit rng: Rng, take sheet: Sheet) -> Sheet {
   for _ in 0..rng.below(8) {
     sheet = sheet.with_lock_toggled(random_figure(edit rng, sheet)) catch :no_reading { continue }
   }

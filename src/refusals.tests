@@ -1,0 +1,111 @@
+// Asks the reference whether each change that's refused could have been made.
+import random { Rng }
+import ./drafts
+import ./figures { Figure }
+import ./recipe { Amount, Recipe }
+import ./reference { as_in, can_meet }
+import ./sample
+import ./sheet { Refusal, Sheet }
+import ./wild { random_figure, random_reading, random_sheet, with_random_locks }
+
+// A change to the shape of a recipe, or none if the one that was drawn doesn't apply.
+fn random_draft(edit rng: Rng, recipe: Recipe) -> Recipe? {
+  id = (try rng.choice(recipe.ingredients)).id
+  stage = (try rng.choice(recipe.stages)).id
+  match rng.below(6) {
+    0 => drafts.remove_ingredient(recipe, id)
+    1 => drafts.remove_stage(recipe, stage)
+    2 => drafts.reroute(recipe, stage)
+    3 => drafts.set_content(recipe, id, :flour, 125 * rng.below(9))
+    4 => drafts.set_content(recipe, id, :water, 125 * rng.below(9))
+    else => drafts.empty_slot(recipe, try rng.choice(recipe.amounts.keys()))
+  }
+}
+
+// The locks that a refusal blames. One that names none has to hold under them all.
+fn blamed(refusal: Refusal, sheet: Sheet) -> List<Figure>? {
+  match refusal {
+    :conflict(conflict) => conflict.locks
+    :too_heavy | :failed_check => sheet.locks
+    :locked(_) | :no_reading | :zero_loaf => none
+  }
+}
+
+// One time in three it's the starting sourdough, under other locks.
+fn start_for(seed: Int, edit rng: Rng) -> Sheet {
+  if seed % 3 == 0 {
+    with_random_locks(edit rng, sample.starting_sheet())
+  } else {
+    random_sheet(edit rng)
+  }
+}
+
+// Returns whether the typing was refused.
+fn types_fairly(seed: Int) -> Bool {
+  var rng = random.new(u64(seed))
+  start = start_for(seed, edit rng)
+  figure = random_figure(edit rng, start)
+  reading = random_reading(edit rng, start, figure)
+  var draft = copy start.recipe
+  if figure is :amount(slot) { _ = draft.amounts.get_or_insert(slot, Amount.of_tenths(0)) }
+
+  typed = reference.typed(figure, reading)
+  _ = start.overtyped(figure, reading) catch refusal {
+    locks = blamed(refusal, start) else return false
+    expect not can_meet(draft, as_in(start.recipe, locks) + [typed])
+    return true
+  }
+
+  // The reference is tested too. With nothing kept back, it finds whatever the table does.
+  if not draft.amounts.any((slot, _) => slot is :kept(_))
+      and figure.reading(start.recipe) != some(reading) {
+    expect can_meet(draft, as_in(start.recipe, start.locks) + [typed])
+  }
+
+  false
+}
+
+test "a figure is only refused if the reference can't give it either" {
+  set_time_limit(120s)
+  expect List.filled_by(2000, seed => seed).count(types_fairly) > 300
+}
+
+// Returns whether the change was refused.
+fn reshapes_fairly(seed: Int) -> Bool {
+  var rng = random.new(u64(seed))
+  start = start_for(seed, edit rng)
+  draft = random_draft(edit rng, start.recipe) else return false
+  _ = start.reshaped(draft) catch refusal {
+    locks = blamed(refusal, start) else return false
+    expect not can_meet(draft, as_in(start.recipe, locks))
+    return true
+  }
+
+  false
+}
+
+test "a change of shape is only refused if the reference can't keep the locks either" {
+  set_time_limit(120s)
+  expect List.filled_by(3000, seed => seed).count(reshapes_fairly) > 100
+}
+
+test "cases that were refused as past ten tonnes" {
+  expect not types_fairly(each(2006, 3662, 9320, 16_820, 27_828, 32_724, 35_622))
+  expect not reshapes_fairly(each(767, 867, 10_759, 13_075, 24_605))
+}
+
+test "a case that was blamed on locks that allowed it" { expect types_fairly(13_956) }
+
+test "what no batch could give is a conflict, and what takes tonnes is too heavy" {
+  sheet = sample.starting_sheet()
+  locked = sheet
+    .with_lock_toggled(:flour_share(sample.levain))
+    .with_lock_toggled(:total(sample.egg))
+    .with_lock_toggled(:percent(sample.milk))
+  expect locked.overtyped(:percent(sample.bread_flour), 118_76) fails :conflict(_)
+  expect sheet.overtyped(:total(sample.salt), 300_000_0) fails :too_heavy
+  expect sheet.overtyped(
+    each(Figure.flour(sample.dough), Figure.weight(sample.levain)),
+    6_000_000_0,
+  ) fails :too_heavy
+}
