@@ -49,8 +49,12 @@ fn solve_steadily(space: Space, demands: [Goal], wishes: [Goal]) -> List<F64>? {
       held.push(:ratio(:amount(:kept(stage.id)), weight, fraction))
     }
 
-    found = next_point(space, point, held, wishes, 0)
-    if meets_all(space, found, demands) { return found }
+    // The wishes are the slow part, so they wait until the demands are known to allow something.
+    if meets_all(space, allowed_region(space, point, held, 0).point(), demands) {
+      found = next_point(space, point, held, wishes, 0)
+      if meets_all(space, found, demands) { return found }
+    }
+
     if held.size == demands.size { break }  // Nothing is kept back.
   }
 

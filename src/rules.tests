@@ -6,6 +6,7 @@ import ./flaws
 import ./helpers
 import ./model { Model, expect_cards_add_up, expect_sound }
 import ./recipe { Amount, Ingredient, IngredientId, Nanograms, Recipe, Slot }
+import ./reference
 import ./sheet { Sheet }
 import ./wild { flour_id, random_figure, random_reading, random_sheet, water_id }
 
@@ -67,8 +68,9 @@ test "cases that were refused when the solver had one starting point" {
 }
 
 test "cases of a few kilograms that were refused as past ten tonnes" {
-  expect goes_back(each(59, 305, 410, 3640, 5641, 6098, 7144, 8209, 9494, 10_803, 11_365, 11_966))
-  expect not goes_back(9144)  // That batch has reached four tonnes.
+  expect goes_back(
+    each(59, 305, 410, 3640, 5641, 6098, 7144, 8209, 9144, 9494, 10_803, 11_365, 11_966)
+  )
 }
 
 fn is_conflict(recipe: Recipe, locks: [Figure], figure: Figure, reading: Int) -> Bool {
@@ -287,9 +289,18 @@ fn extras_left_alone(start: Sheet, typed: Figure) -> List<Figure> {
   })
 }
 
-// Whether flour and water can give the typed figure and keep these others. The baker could show
-// that by locking them and all the extras, which leaves the table nothing to choose.
+// Whether flour and water can give the typed figure and keep these others. Either the reference or
+// the table may find a way, since each misses some when a stage is kept back.
 fn can_keep(start: Sheet, kept: [Figure], figure: Figure, reading: Int) -> Bool {
+  extras = extras_left_alone(start, figure).filter(each => each.reading(start.recipe) is not none)
+  held = reference.as_in(start.recipe, start.locks + extras + kept)
+  reference.can_meet(start.recipe, held + [reference.typed(figure, reading)])
+    or can_keep_by_locking(start, kept, figure, reading)
+}
+
+// The baker could show that by locking them and all the extras, which leaves the table nothing to
+// choose.
+fn can_keep_by_locking(start: Sheet, kept: [Figure], figure: Figure, reading: Int) -> Bool {
   var sheet = copy start
   for lock in extras_left_alone(start, figure) + kept {
     if sheet.locks.has(lock) { continue }
@@ -331,6 +342,10 @@ fn keeps_wetnesses(seed: Int) -> Bool {
 test "whatever figure is typed, every other wetness is kept whenever flour and water can keep it" {
   set_time_limit(120s)
   expect List.filled_by(2000, seed => seed).count(keeps_wetnesses) > 200
+}
+
+test "cases in which the search lost a wetness that could be kept" {
+  _ = keeps_wetnesses(each(12_082, 17_997, 19_212, 23_816, 26_317, 28_351, 28_526, 28_545, 32_834))
 }
 
 // A random typing. Two times in three, the dough's wetness is what's typed, or is locked.
@@ -406,4 +421,8 @@ fn piles_nothing_in(seed: Int) -> Bool {
 test "nothing is piled in unless the locks leave no other way, and a harmless answer stays" {
   set_time_limit(120s)
   expect List.filled_by(2000, seed => seed).count(piles_nothing_in) > 40
+}
+
+test "cases in which the search piled something in" {
+  expect piles_nothing_in(each(11_527, 23_200))
 }

@@ -94,12 +94,7 @@ fn next_point(
   wishes: [Goal],
   floor: F64,
 ) -> List<F64> {
-  var region = Region.new(point.size, floor)
-  for stage in space.recipe.stages {
-    region.at_least(space.form(:passed_on(stage.id), point), floor)
-  }
-
-  for demand in demands { pursue(edit region, demand.tangent(space, point)) }
+  var region = allowed_region(space, point, demands, floor)
 
   // A wish that can't be met in full waits its turn again, so that it doesn't use up the room that
   // later ones need.
@@ -115,6 +110,16 @@ fn next_point(
   }
 
   region.point()
+}
+
+fn allowed_region(space: Space, point: [F64], demands: [Goal], floor: F64) -> Region {
+  var region = Region.new(point.size, floor)
+  for stage in space.recipe.stages {
+    region.at_least(space.form(:passed_on(stage.id), point), floor)
+  }
+
+  for demand in demands { pursue(edit region, demand.tangent(space, point)) }
+  region
 }
 
 // A goal in linear terms: a form with its least value, and a form with its target.

@@ -57,7 +57,8 @@ fn Batch.new(space: Space, demands: [Goal], fixed: [Figure], dough_grams: F64) -
     space,
     demands: copy demands,
     dough_wetness: same_wetnesses(space, [dough], fixed),
-    early_wetnesses: same_wetnesses(space, wishes.early_stages(recipe), fixed),
+    early_wetnesses: same_wetnesses(space, wishes.early_stages(recipe), fixed)
+      + still_flourless(space, fixed),
     flourless: flourless.filter_map(each => wishes.same_percentage(space, each.id)),
     starters: starters.filter_map(each => wishes.same_percentage(space, each.id)),
     feeding: starters.flat_map(each => same_feeding(space, each, fixed)),
@@ -74,6 +75,16 @@ fn same_wetnesses(space: Space, stages: [StageId], fixed: [Figure]) -> List<Goal
   stages
     .filter(stage => not fixed.has(:wetness(stage)))
     .filter_map(stage => wishes.same_ratio(space, part_in(:water, stage), part_in(:flour, stage)))
+}
+
+// A stage with under 0.1 g of flour shows no wetness, and shouldn't come to show one.
+fn still_flourless(space: Space, fixed: [Figure]) -> List<Goal> {
+  wishes.early_stages(space.recipe)
+    .filter(
+      stage => not fixed.has(:wetness(stage))
+        and Figure.wetness(stage).reading(space.recipe) is none
+    )
+    .map(stage => :at_most(part_in(:flour, stage), 0.99 * least_grams))
 }
 
 fn same_feeding(space: Space, starter: Ingredient, fixed: [Figure]) -> List<Goal> {
@@ -98,7 +109,7 @@ fn Batch.keeping(self, wetnesses: [Goal]) -> List<F64>? {
 }
 
 fn Batch.meeting(self, needed: [Goal]) -> List<F64>? {
-  point = try solver.solve(@space, @demands + needed, @recipes + @proportions + @sizes)
+  point = try solver.solve_firmly(@space, @demands + needed, @recipes + @proportions + @sizes)
   if is_light_enough(point) { point } else { none }
 }
 
@@ -108,6 +119,7 @@ fn is_light_enough(point: [F64]) -> Bool { point.sum() * 10 <= F64(max_tenths) }
 fn Batch.keeping_most(self, usual: [F64]) -> List<F64> {
   var point = @best_found(usual)
   if @piles_in(point) { point = @keeping([]) else point }
+  if @piles_starter_in(point) { point = @keeping(@dough_wetness) else point }
 
   // As in `solve_near`, changing the mixture that's kept back is no way to keep the dough's.
   simpler = Batch { ..self, space: @space.with_same_kept_mix() }
@@ -133,6 +145,20 @@ fn Batch.piles_in(self, point: [F64]) -> Bool {
     is_topped_up = @exceeds(cell, point, growth) and not @meets(point, @same(cell, start))
     @exceeds(@in_dough(:ingredient(id)), point, growth)
       and (is_topped_up or (@dough_wetness.is_empty() and @exceeds(:total(id), point, 1)))
+  })
+}
+
+// Whether an early stage has more starter than it had, than its flour calls for, and than the
+// starter's percentage does.
+fn Batch.piles_starter_in(self, point: [F64]) -> Bool {
+  start = @space.start()
+  growth = @grams(:flour, point) / @grams(:flour, start)
+  @feeding.any(wish => {
+    :ratio(cell, flour, _) = wish else return false
+    :amount(:cell(id, _)) = cell else return false
+    stage_growth = @space.value(flour, point) / @space.value(flour, start)
+    @exceeds(cell, point, max(stage_growth, 1.0))
+      and @exceeds(@in_dough(:ingredient(id)), point, growth)
   })
 }
 

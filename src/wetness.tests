@@ -323,3 +323,12 @@ test "when the flours' percentages force more starter in, the dough keeps its we
   locks = [kept, cell(milk, dough), :percent(whole_wheat)]
   expect shown(typing(locks, :percent(bread_flour), 64_11), [:wetness(dough)]) == "75%"
 }
+
+test "with all the water locked, a wetter dough has less flour, and no more milk, egg or starter" {
+  locks = [:percent(salt), :total(salt), :weight(levain), :flour_share(levain), Figure.total(water)]
+  expect shown(typing(locks, :wetness(dough), 82_5), [
+    :percent(milk),
+    :percent(egg),
+    :total(starter),
+  ]) == "16.67%, 3.33%, 175.9 g"
+}

@@ -15,11 +15,11 @@ pub fn preference_after(typed: Figure, locks: [Figure]) -> Preference {
   }
 }
 
-// A goal that a ratio stays as it is now, unless it's a ratio to nothing.
+// A goal that a ratio stays as it is now, unless it's a ratio to too little to be shown.
 pub fn same_ratio(space: Space, part: Measure, whole: Measure) -> Goal? {
   start = space.start()
   whole_grams = space.value(whole, start)
-  if whole_grams < least_grams / 2 { return none }
+  if whole_grams < least_grams - 2e-6 { return none }
   :ratio(part, whole, space.value(part, start) / whole_grams)
 }
 
