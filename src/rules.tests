@@ -7,8 +7,9 @@ import ./helpers
 import ./model { Model, expect_cards_add_up, expect_sound }
 import ./recipe { Amount, Ingredient, IngredientId, Nanograms, Recipe, Slot }
 import ./reference
+import ./sample
 import ./sheet { Sheet }
-import ./wild { flour_id, random_figure, random_reading, random_sheet, water_id }
+import ./wild { flour_id, random_figure, random_reading, random_sheet, water_id, with_random_locks }
 
 test "every figure of every stage agrees with the model" {
   for seed in 0..2000 {
@@ -254,10 +255,18 @@ test "sizing keeps the wetness and the free percentages, whenever flour and wate
 // In a random bread, this is anything but flour and water.
 fn is_extra(ingredient: Ingredient) -> Bool { ingredient.flour < 1000 and ingredient.water < 1000 }
 
+type Bread = wild | sourdough
+
+// The starting sourdough under other locks, which half the time include its loaves.
+fn random_sourdough(edit rng: Rng) -> Sheet {
+  sheet = with_random_locks(edit rng, sample.starting_sheet())
+  if rng.below(2) == 0 { sheet.with_lock_toggled(:loaves) } else { sheet }
+}
+
 // A random bread, and any figure to type on it but an ingredient's grams or a water's percentage.
-fn random_typing(edit rng: Rng) -> (Sheet, Figure, Int) {
+fn random_typing(edit rng: Rng, bread: Bread) -> (Sheet, Figure, Int) {
   loop {
-    sheet = random_bread(edit rng)
+    sheet = if bread is :wild { random_bread(edit rng) } else { random_sourdough(edit rng) }
     figure = random_figure(edit rng, sheet)
     if sheet.locks.has(figure) or figure is :amount(:cell(_, _)) | :total(_) { continue }
     if figure is :percent(id) and sheet.recipe.ingredient(id).water == 1000 { continue }
@@ -312,9 +321,9 @@ fn can_keep_by_locking(start: Sheet, kept: [Figure], figure: Figure, reading: In
 }
 
 // Returns whether the usual answer lost a wetness, though flour and water could keep it.
-fn keeps_wetnesses(seed: Int) -> Bool {
+fn keeps_wetnesses(seed: Int, bread: Bread = :wild) -> Bool {
   var rng = random.new(u64(seed))
-  (start, figure, reading) = random_typing(edit rng)
+  (start, figure, reading) = random_typing(edit rng, bread)
   usual = usual_answer(start, figure, reading) else return false
   answer = start.overtyped(figure, reading).recipe
   expect figure.reading(answer) == some(reading)
@@ -341,7 +350,8 @@ fn keeps_wetnesses(seed: Int) -> Bool {
 
 test "whatever figure is typed, every other wetness is kept whenever flour and water can keep it" {
   set_time_limit(120s)
-  expect List.filled_by(2000, seed => seed).count(keeps_wetnesses) > 200
+  expect List.filled_by(2000, seed => seed).count(seed => keeps_wetnesses(seed)) > 200
+  expect List.filled_by(1000, seed => seed).count(seed => keeps_wetnesses(seed, :sourdough)) > 100
 }
 
 test "cases in which the search lost a wetness that could be kept" {
@@ -349,8 +359,8 @@ test "cases in which the search lost a wetness that could be kept" {
 }
 
 // A random typing. Two times in three, the dough's wetness is what's typed, or is locked.
-fn random_wetting(edit rng: Rng) -> (Sheet, Figure, Int) {
-  (sheet, figure, reading) = random_typing(edit rng)
+fn random_wetting(edit rng: Rng, bread: Bread) -> (Sheet, Figure, Int) {
+  (sheet, figure, reading) = random_typing(edit rng, bread)
   wetness = Figure.wetness(sheet.recipe.dough())
   if figure == wetness or sheet.locks.has(wetness) { return (sheet, figure, reading) }
 
@@ -405,9 +415,9 @@ fn is_harmless(start: Sheet, typed: Figure, after: Recipe) -> Bool {
 }
 
 // Returns whether the usual answer piled something in, though it had no need to.
-fn piles_nothing_in(seed: Int) -> Bool {
+fn piles_nothing_in(seed: Int, bread: Bread = :wild) -> Bool {
   var rng = random.new(u64(seed))
-  (start, figure, reading) = random_wetting(edit rng)
+  (start, figure, reading) = random_wetting(edit rng, bread)
   if figure.reading(start.recipe) == some(reading) { return false }
   usual = usual_answer(start, figure, reading) else return false
   answer = start.overtyped(figure, reading).recipe
@@ -420,7 +430,8 @@ fn piles_nothing_in(seed: Int) -> Bool {
 
 test "nothing is piled in unless the locks leave no other way, and a harmless answer stays" {
   set_time_limit(120s)
-  expect List.filled_by(2000, seed => seed).count(piles_nothing_in) > 40
+  expect List.filled_by(2000, seed => seed).count(seed => piles_nothing_in(seed)) > 40
+  expect List.filled_by(1000, seed => seed).count(seed => piles_nothing_in(seed, :sourdough)) > 20
 }
 
 test "cases in which the search piled something in" {
