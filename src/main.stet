@@ -22,6 +22,9 @@ data Options {
 
 Options is cli.Cli { file as "FILE" }
 
+// **The file is only written by a save,** which replaces it whole and spares other people's work.
+claim never uses files except [files.read, storage.RecipeFile.save]
+
 // How long the program has to finish after a signal such as SIGTERM.
 const time_to_stop = 5s
 

@@ -40,6 +40,9 @@ pub fn open(take path: Path) -> (RecipeFile, Sheet?) {
 
 // Never writes over someone else's work, such as a second window's on the same file.
 pub fn RecipeFile.save(edit self, sheet: Sheet) {
+  claim never uses files except [io.update]
+  claim if succeeds { io.update returned _ }
+
   bytes = encode(sheet).into_bytes()
   @expected.add(bytes)
   io.update(@path, wait: 2s, held => {
