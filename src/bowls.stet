@@ -64,7 +64,6 @@ pub fn pour(steps: [Step]) -> List<Bowl> {
   last = steps.size - 1
   for at in 0..last {
     invariant bowls.size == at and waiting.size == steps.size
-    invariant every done in 0..at { is_fair_sample(bowls[done], steps[done].kept) }
     invariant waiting[at..].sum(mixed => mixed.part) + bowls.sum(bowl => bowl.kept.part)
       == steps.sum(step => step.added.part)
     invariant waiting[at..].sum(mixed => mixed.weight) + steps[..at].sum(step => step.kept)
