@@ -3,6 +3,7 @@
 ## Open questions about the spec
 - **Should a levain be spoiled just to keep less water back?** With Water's Total locked, a few grams more could reach the dough if the 200 g that's kept back were much stiffer. I don't count that as a way to keep the dough's wetness, so 12.2 loaves are at 73.7%, the levain stays at 100%, and you're told.
 - **Should a typed wetness leave the milk alone, even though the old answer piled nothing in?** I took it that typing a wetness isn't a change that "keeps every wetness". So with Loaves and the egg locked, 76% keeps the milk at 16.67%, where it used to fall to 538.5 g. Other figures keep their old answers: with the wetness and the egg locked, 11.9 loaves still have only 307.7 g of milk. Should that one change too?
+- **Should the table say when a lock changes an early stage's wetness after grams are typed?** It doesn't, since typing grams is a way to change a wetness. But with the salt's Total locked, 100 g less bread flour in the dough is made up in the levain, which goes from 100% to 88.9% with no word.
 
 ## Rules that must always hold
 1. An ingredient's grams across the stages add up exactly to its total, on the screen and on the cards.
@@ -16,7 +17,7 @@
 
 ## Other rules
 ### What moves
-- After typing an ingredient's grams, or changing the table's rows or stages, only what a lock forces moves. Ingredients whose percentage is locked give way first, then the dough's wettest ingredient, then the main flour, and last what's kept back.
+- After typing an ingredient's grams, or changing the table's rows or stages, only what a lock forces moves. Ingredients whose percentage is locked give way first, then the dough's wettest ingredient, then the main flour, and last what's kept back. A stage isn't watered or otherwise spoiled just to change the mixture that's kept back, if another weight can give way.
 - After typing any other figure, or the grams of an ingredient whose percentage is locked, these stay if they can, most important first: each early stage's own recipe, its share of the dough, the dough's percentages from the lightest ingredient up, its wetness, the size of the batch, and what's kept back.
 - After typing any figure but an ingredient's grams or the wettest ingredient's percentage, if the order above would change how another wetness reads, or pile something in, this holds instead:
   - Every stage whose wetness wasn't typed keeps it, whenever more or less of the unlocked flours and of the wettest ingredient can keep it. If they can't keep them all, the dough's comes first, and the change still goes through. An early stage's changes for the dough's sake only when changing its share won't do.
@@ -40,7 +41,7 @@
 - A rounded weight is within 0.1 g of its unrounded value, unless it makes up a locked total.
 - Starter that's kept back is in each ingredient's total, and in no percentage of the dough.
 - A percentage of less than 0.1 g of flour isn't shown.
-- A batch weighs at most ten tonnes, which keeps the arithmetic accurate. A change whose rebalanced recipe would weigh more is refused. A loaf weighs at least 0.1 g.
+- A batch weighs at most ten tonnes, which keeps the arithmetic accurate. A change whose rebalanced recipe would weigh more is refused, with no lock named, unless other proportions give it in under a tonne. That doesn't save an order for more than a tonne of loaves. A loaf weighs at least 0.1 g.
 
 ### Stages and names
 - The last stage is the dough, and can't be removed. Every other stage goes into one later stage, and any of them may have some kept back.

@@ -59,33 +59,39 @@ Lock the day's order and what you have on hand, and then type any other figure. 
 Typing an ingredient's grams, or the wettest ingredient's percentage, is a way to change a wetness, so it's left to change and isn't mentioned.
 
 ## What's proved
+The proofs cover calls that return. That the program doesn't crash is only tested.
 - **Grams add up.** An ingredient's total is the sum of its cells, and its weights on all the cards come to that total. Drawing those numbers and printing them is only tested.
-- **Flour is counted once.** The flour that's weighed into the stages is either in the dough or kept back, through any chain of stages, and what's kept back takes its fair share. The same holds for water. Working out the flour in each ingredient, and the percentages, is only tested, against a separate model.
-- **No wetness changes in silence.** If typing a figure changes how another wetness reads, in any stage, the message has a sentence about that stage. That leaves out typing an ingredient's grams or the wettest ingredient's percentage. Telling which ingredient is wettest, writing the stage's name and its two numbers into the sentence, and drawing it are only tested.
+- **Flour is counted once.** The flour in the ingredients is either in the dough or kept back, through any chain of stages. Each stage goes into the stage that you chose, and what's kept back takes its fair share. The same holds for water, and for each ingredient.
+- **The figures come from that count.** Each stage's weight, flour, water, wetness and share, the baker's percentages and the loaves are that count's, to the nearest digit. Writing them out and putting each in its place on the screen is only tested.
+- **A refusal changes nothing.** The recipe, its locks and the steps to undo only change along with a message that says that something was done. If a refusal blames some locks, its message has the name of each. Finding those locks, and how a name is worded, are only tested.
+- **No wetness changes in silence.** If typing a figure changes how another wetness reads, in any stage, the message gives that stage's name, and its wetness before and after. That leaves out typing an ingredient's grams, or the percentage of one that's the wettest as NOTES.md defines it. Drawing the message is only tested.
+- **Only a save writes a file,** and only by the library call that replaces one whole. What it writes, and that it spares another window's work, are only tested.
 
 ## What's checked on every change
 The solver works in floating point and isn't proved. Its answer is checked in whole numbers, and it's proved that no change gets past that check.
-- Every locked figure reads as it did, and the figure that you typed reads as you typed it.
+- Every locked figure reads as it did, after any command, including undo and redo.
+- A figure reads as you typed it, unless you're told that it's refused. Reading your digits is only tested.
 - No amount is negative, and no stage has more kept back than is mixed. A file is checked for these too.
 
 ## What's only tested
-- A refusal changes nothing. The locks that it names rule the change out, and each is needed for that.
+- The locks that a refusal names rule the change out, and each is needed for that.
 - Which unlocked figures move, how weights are rounded, and the keys and the screen.
+- Adding, removing and rerouting do what they say, and undo and redo lead to the right step. Random sessions mix all of those with locks.
 - Every wetness is kept when flour and the wettest ingredient can keep it, and nothing else is piled in. The next section has the limits.
 - Saving, including a power cut, a failing disk and two windows on one file.
-- A change that the locks allow is accepted. This isn't guaranteed: starter that's kept back makes the problem nonlinear, and the search can miss an answer. Among 180,000 possible changes to wild random recipes, it wrongly refused 4.
+- A change that the locks allow is accepted. This isn't guaranteed: starter that's kept back makes the problem nonlinear, and the search can miss an answer. Of 25,800 random refusals, 2 were found to be wrong, both on wild recipes (seed 128089 of `reshapes_fairly` and 154976 of `types_fairly`).
+
+Refusals and wetnesses are judged by a reference that shares no code with the solver. When some of a stage is kept back, it misses answers too: 3% of those that the table found on wild recipes, and 9% on the sourdough. So the counts of misses here may be a little low.
 
 With 15 ingredients in 4 stages, a change takes about 0.01 s and a refusal 0.1 s. With 40 in 6 stages and 44 locks, they take 0.05 s and 1.6 s, and a change that can't keep the dough's wetness takes 1 s. With every early stage's water and share locked, one took 7 s.
 
 ## Where the table can miss a way to keep a wetness
 If it misses one, you're still told that the wetness changed.
-- **When some of a stage is kept back,** the search can miss an answer. On wild random recipes it missed 20 of 44,000 that needed care, and on the starting sourdough under random locks, none of 16,000.
+- **When some of a stage is kept back,** the search can miss an answer. It missed 2 in 70,000 changes to wild random recipes (seeds 7230 and 26257 of `keeps_wetnesses`), and 2 in 81,000 to the starting sourdough under random locks.
 - **It doesn't spoil an early stage just to change the mixture that's kept back.** With Water's Total locked, a much stiffer levain would leave a little more water for the dough. The table keeps the levain as it is instead.
-- **A stage with under 0.1 g of flour** shows no wetness, and can come to show one.
+- **A wetness of over 100,000%** that ends on an exact half can tip over in its last digit. That happened in 5 of those 70,000.
 
-With nothing kept back and no such stage, no wetness was seen to be lost needlessly.
-
-The search can also miss a way to keep a percentage, and the message doesn't mention that. Of the cases that needed care, it piled something in needlessly in 7 of 3,200 wild ones and 2 of 3,400 on the sourdough. In 4 of 20,000 wild sizings, a percentage gave way that needn't have.
+The search can also miss a way to keep a percentage, and the message doesn't mention that. It piled something in needlessly in 1 of 69,000 changes to wild recipes (seed 26257 of `piles_nothing_in`), and 1 of 80,000 to the sourdough.
 
 ## The code
 | In src/ | What it has |
@@ -95,9 +101,9 @@ The search can also miss a way to keep a percentage, and the message doesn't men
 | balance, wishes, conflicts | What a change demands, what else should stay, and why one is refused |
 | harms, roles | What an answer can spoil, and which ingredients may move to keep a wetness |
 | wetness, trials | A second search, for when the usual answer changes a wetness or piles something in |
-| solver, measures, region, rounding | Newton's method over the simplex method, and rounding to tenths |
+| solver, rescue, measures, region, rounding | Newton's method over the simplex method, what to try if it runs off, and rounding to tenths |
 | drafts, pantry, sample | Changes to rows and stages, guesses for new ingredients, and the first recipe |
 | app, editing, view, grid, drawing, hints, messages, numbers | The interface |
 | cards, storage, main | The cards, the file and the command line |
 
-src/rules.tests tries the rules in NOTES.md on random recipes, and the scripts in test/ type into the built program.
+rules.tests, refusals.tests and sessions.tests try the rules in NOTES.md on the random recipes of wild.tests. They judge by the plain model in model.tests and the second solver in reference.tests. The scripts in test/ type into the built program.
