@@ -256,6 +256,16 @@ test "x removes an ingredient or a stage, or empties a cell" {
   expect screen_after(top_left + "llllx").contains("has to stay")
 }
 
+test "x on what's kept back leaves the dough as wet as it was, or says that it couldn't" {
+  lock_loaves_and_starter = "n " + top_left + "jjjjlll "
+  screen = screen_after(lock_loaves_and_starter + "whkkkk x")
+  expect line_of(screen, "Kept back") == "Kept back ·"
+  expect line_of(screen, "Wetness") == "Wetness 100.0% 75.0%"
+
+  expect words_after(lock_loaves_and_starter + "wjh " + "kkkkk x")
+    .contains("Emptied Levain kept back. Final dough's wetness went from 75% to 53.8%.")
+}
+
 test "no keys move the cursor off the table, or move a figure while it's locked" (
   choices: List<u8>,
 ) {
