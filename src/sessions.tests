@@ -4,13 +4,14 @@ import random { Rng }
 import ./app { App }
 import ./figures { Figure }
 import ./grid { Spot }
+import ./helpers
 import ./model { expect_cards_add_up, expect_sound }
 import ./numbers
 import ./recipe { IngredientId, Part, Recipe, Slot, StageId }
 import ./sample
 import ./sheet { Sheet }
 import ./storage
-import ./wild { random_figure, random_reading, random_sheet }
+import ./wild { random_figure, random_reading, random_sheet, with_random_locks }
 
 type Step =
   | overtype(Figure, reading: Int)
@@ -251,4 +252,40 @@ test "sessions in which every kind of change has to work around locks" {
   ]
 
   expect counts.filter(count => count < 10) == []
+}
+
+fn app_after(sheet: Sheet, step: Step) -> App {
+  var app = App.new(sheet)
+  perform(edit app, step)
+  app
+}
+
+// What a message says after its first sentence, or none if it's a refusal.
+fn warnings(app: App) -> Text? {
+  :done(text) = try app.notice else return none
+  text.cut_text(". ").1 else ""
+}
+
+// Returns whether the baker had to be warned.
+fn empties_as_if_typed(seed: Int) -> Bool {
+  var rng = random.new(u64(seed))
+  start = if seed % 2 == 0 {
+    with_random_locks(edit rng, sample.starting_sheet().with_lock_toggled(:loaves))
+  } else {
+    random_sheet(edit rng)
+  }
+
+  slot = rng.choice(start.recipe.amounts.keys().filter(each => each is :kept(_))) else return false
+  kept = Figure.amount(slot)
+  sheet = if start.locks.has(kept) { start.with_lock_toggled(kept) } else { start }
+  (emptied, typed) = (app_after(sheet, :empty(slot)), app_after(sheet, :overtype(kept, 0)))
+  others = figures.all(sheet.recipe).filter(figure => figure != kept)
+  expect helpers.shown(emptied.sheet.recipe, others) == helpers.shown(typed.sheet.recipe, others)
+  expect warnings(emptied) == warnings(typed)
+  warnings(emptied) is some(text) and not text.is_empty()
+}
+
+test "emptying what's kept back gives the same figures and warnings as typing 0 g" {
+  set_time_limit(120s)
+  expect List.filled_by(600, seed => seed).count(empties_as_if_typed) > 5
 }
