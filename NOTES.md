@@ -30,6 +30,7 @@
 - The first order stands if it keeps every wetness and piles nothing in, even by leaving something out. With the loaves locked, a 9000 g levain gives 75% with no milk. But after typing the dough's wetness, what has no flour in it keeps its percentage for as long as the dough has liquid of its own.
 - A locked figure can't be overtyped. It has to be unlocked first.
 - A change is refused only if the locks or the empty cells rule it out. Short of that, unlocked figures give way, down to 0 g if they must.
+- Emptying what's kept back moves the other figures just as typing 0 g there does, and gives the same warnings.
 - An empty cell stays empty until it's typed in, and can't be locked. A cell that holds 0 g may be filled by the solver.
 - A loaf keeps its weight and the count follows the dough, unless the count is locked or typed. So the count can be a fraction, and the card then says how much dough is left over.
 - A refusal names one set of conflicting locks. Unlocking one may bring another set to light.

@@ -10,7 +10,6 @@ import ./messages
 import ./numbers
 import ./recipe { IngredientId, Name, Part, Recipe, StageId, is_name, max_tenths }
 import ./sheet { Refusal, Sheet }
-import ./wishes { Preference }
 
 pub type Notice = done(Text) | refused(Text)
 

@@ -61,7 +61,7 @@ test "what went into a stage that's removed goes on to the next" {
 
 test "keeping nothing back makes a smaller levain and the same dough" {
   start = sample_with([])
-  after = start.reshaped(empty_slot(start.recipe, :kept(levain)), :same_proportions)
+  after = start.keeping_nothing_back(levain)
   expect shown(after.recipe, [:weight(levain), :weight(dough), :amount(:kept(levain))])
     == "1500 g, 10800 g, none"
 }

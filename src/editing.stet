@@ -53,11 +53,10 @@ pub fn App.remove(edit self) {
         else return @refuse("The last stage is the dough, so it has to stay.")
       @remove_named(draft, recipe.stage(id).name)
     }
+    :figure(:amount(:kept(stage))) => @keep_nothing_back(stage)
     :figure(:amount(slot)) => {
-      figure = Figure.amount(slot)
-      preference: Preference = if slot is :kept(_) { :same_proportions } else { :same_weights }
-      name = figure.name(recipe)
-      @reshape(drafts.empty_slot(recipe, slot), "emptying {name}", "Emptied {name}.", preference)
+      name = Figure.amount(slot).name(recipe)
+      @reshape(drafts.empty_slot(recipe, slot), "emptying {name}", "Emptied {name}.")
     }
     else => @refuse("Only a cell, or the name of an ingredient or a stage, can be removed.")
   }
@@ -65,6 +64,20 @@ pub fn App.remove(edit self) {
 
 fn App.remove_named(edit self, draft: Recipe, name: Str) {
   @reshape(draft, "removing {name}", "Removed {name}. Press u to undo.")
+}
+
+fn App.keep_nothing_back(edit self, stage: StageId) {
+  claim tells_of_wetnesses(@notice, :amount(:kept(stage)), (old @sheet).recipe, @sheet.recipe)
+
+  figure = Figure.amount(:kept(stage))
+  name = figure.name(@sheet.recipe)
+  done = "Emptied {name}."
+  if not @sheet.recipe.amounts.has(:kept(stage)) { return @leave_as_is(done) }
+  sheet = @sheet.keeping_nothing_back(stage) catch reason {
+    return @refuse_change(reason, "emptying {name}")
+  }
+
+  @accept(sheet, messages.with_wetness_changes(done, figure, @sheet.recipe, sheet.recipe))
 }
 
 fn App.ask(edit self, question: Question, label: Str, answer: Str) {
@@ -100,6 +113,16 @@ fn read_number(answer: Str, unit: figures.Unit, max_count: Size) -> Int {
   }
 }
 
+// **Never in silence.** If a wetness changes that the baker didn't ask to change, the message names
+// its stage, and says from what to what.
+spec fn tells_of_wetnesses(notice: Notice?, typed: Figure, before: Recipe, after: Recipe) -> Bool {
+  every stage in before.stages {
+    if messages.is_unasked_change(before, after, typed, stage.id) {
+      notice is some(:done(text)) and text.contains(messages.wetness_change(stage, before, after))
+    }
+  }
+}
+
 fn App.overtype(edit self, figure: Figure, reading: Int) {
   // **What you type is what you get,** or else you're told that it's refused.
   claim match @notice {
@@ -108,20 +131,15 @@ fn App.overtype(edit self, figure: Figure, reading: Int) {
     none => false
   }
 
-  // **Never in silence.** If a wetness changes that the baker didn't ask to change, the message
-  // names its stage, and says from what to what.
-  spec before = (old @sheet).recipe
-  claim every stage in before.stages {
-    if messages.is_unasked_change(before, @sheet.recipe, figure, stage.id) {
-      @notice is some(:done(text))
-        and text.contains(messages.wetness_change(stage, before, @sheet.recipe))
-    }
-  }
+  claim tells_of_wetnesses(@notice, figure, (old @sheet).recipe, @sheet.recipe)
 
   change = "{figure.name(@sheet.recipe)} at {figure.quantity(reading)}"
   if figure.reading(@sheet.recipe) == some(reading) { return @leave_as_is("Set {change}.") }
   sheet = @sheet.overtyped(figure, reading) catch reason { return @refuse_change(reason, change) }
-  @accept(sheet, messages.overtyped(change, figure, @sheet.recipe, sheet.recipe))
+  @accept(
+    sheet,
+    messages.with_wetness_changes("Set {change}.", figure, @sheet.recipe, sheet.recipe),
+  )
 }
 
 fn App.content_name(self, id: IngredientId, part: Part) -> Text {
@@ -191,13 +209,7 @@ fn App.add(edit self, draft: Recipe, added: Spot, done: Str) {
 }
 
 // `change` is what to call it if it's refused, and `done` is what to say if it isn't.
-fn App.reshape(
-  edit self,
-  draft: Recipe,
-  change: Str,
-  done: Str,
-  preference: Preference = :same_weights,
-) {
-  sheet = @sheet.reshaped(draft, preference) catch reason { return @refuse_change(reason, change) }
+fn App.reshape(edit self, draft: Recipe, change: Str, done: Str) {
+  sheet = @sheet.reshaped(draft) catch reason { return @refuse_change(reason, change) }
   if sheet == @sheet { @leave_as_is(done) } else { @accept(sheet, done) }
 }

@@ -38,15 +38,15 @@ pub spec fn is_unasked_change(
     and Figure.wetness(stage).reading(after) != Figure.wetness(stage).reading(before)
 }
 
-// What to say once a figure has been typed. `change` is the figure with its new reading.
-pub fn overtyped(change: Str, typed: Figure, before: Recipe, after: Recipe) -> Text {
+// What to say once a figure has been typed. `opening` says what was asked for.
+pub fn with_wetness_changes(opening: Str, typed: Figure, before: Recipe, after: Recipe) -> Text {
   claim every stage in before.stages {
     if is_unasked_change(before, after, typed, stage.id) {
       result.contains(wetness_change(stage, before, after))
     }
   }
 
-  var text = "Set {change}."
+  var text = "{opening}"
   if not harms.spares_wetness(typed, before) { return text }
 
   changed = harms.wetness_changes(before, after, typed)

@@ -2,10 +2,11 @@
 // checked in whole numbers before it's accepted.
 import ./balance { Change, Entry }
 import ./conflicts { Conflict }
+import ./drafts
 import ./figures { Figure }
 import ./flaws { Flaw }
 import ./harms { Harm }
-import ./recipe { Amount, Recipe, Slot }
+import ./recipe { Amount, Recipe, Slot, StageId }
 import ./rounding { TooHeavy }
 import ./wishes { Preference }
 
@@ -95,7 +96,7 @@ fn Sheet.less_harmful(self, draft: Recipe, typed: Entry, usual: Recipe) -> Sheet
 
 // Takes on a draft whose ingredients, stages or cells differ, and rebalances it if a lock needs
 // that.
-pub fn Sheet.reshaped(self, draft: Recipe, preference: Preference = :same_weights) -> Sheet {
+pub fn Sheet.reshaped(self, draft: Recipe) -> Sheet {
   claim if succeeds { keeps_locks(self, result) }
 
   remaining = Set.of(figures.all(draft))
@@ -104,8 +105,15 @@ pub fn Sheet.reshaped(self, draft: Recipe, preference: Preference = :same_weight
     if is_emptied or not remaining.has(lock) { fail Refusal.locked(lock) }
   }
 
-  if preference is :same_weights and @checked(draft) is some(sheet) { return sheet }
-  @balanced(draft, none, preference)
+  @checked(draft) else @balanced(draft, none, :same_weights)
+}
+
+// The recipe is rebalanced just as if 0 g had been typed, and then that cell is emptied.
+pub fn Sheet.keeping_nothing_back(self, stage: StageId) -> Sheet {
+  claim if succeeds { keeps_locks(self, result) }
+
+  sheet = @overtyped(:amount(:kept(stage)), 0)
+  sheet.reshaped(drafts.empty_slot(sheet.recipe, :kept(stage)))
 }
 
 fn Sheet.balanced(self, draft: Recipe, typed: Entry?, preference: Preference) -> Sheet {

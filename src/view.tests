@@ -262,8 +262,10 @@ test "x on what's kept back leaves the dough as wet as it was, or says that it c
   expect line_of(screen, "Kept back") == "Kept back ·"
   expect line_of(screen, "Wetness") == "Wetness 100.0% 75.0%"
 
-  expect words_after(lock_loaves_and_starter + "wjh " + "kkkkk x")
-    .contains("Emptied Levain kept back. Final dough's wetness went from 75% to 53.8%.")
+  // All 1700 g of the levain has to go on, with just 750 g of flour in it.
+  lock_share_and_weight = "wjh " + "kkkkkk "
+  expect words_after(lock_loaves_and_starter + lock_share_and_weight + "j x")
+    .contains("Emptied Levain kept back. Levain's wetness went from 100% to 126.7%.")
 }
 
 test "no keys move the cursor off the table, or move a figure while it's locked" (
