@@ -62,6 +62,12 @@ test "a small screen scrolls to the cursor, and keeps the headings" {
   expect screen.contains("Final dough") and screen.contains("Loaf weight") and screen.contains("↑")
 }
 
+test "a total isn't cut short by the edge of the screen" {
+  screen = screen_after("sRye sour\rsSeed soaker\rn24\r")
+  expect line_of(screen, "Salt") == "Salt · · · · · 240.0"
+  expect line_of(screen, "Flour").ends_with("Final dough >")
+}
+
 test "a screen of any size can be drawn" (columns: u8, rows: u8, down: u8) {
   _ = after("k".repeat(Int(down % 20)), (Int(columns), Int(rows)))
 }
