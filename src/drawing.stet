@@ -37,10 +37,16 @@ pub fn draw_table(edit frame: Frame, app: App) {
     var x = 0
     for column, spot in spots[row] {
       if 0 < column < first_column { continue }
+
+      // The edge of the screen would make 240.0 read as 24. So a column that doesn't fit is left
+      // out, unless it's the only one.
+      room = max(frame.columns - x, 0)
+      if column > first_column and widths[column] > room { break }
+
       (mark, style) = look(app, spot)
       padding = " ".repeat(widths[column] - margins - tui.display_width(texts[row][column]))
       text = if column == 0 { texts[row][column] + padding } else { padding + texts[row][column] }
-      frame.put(x, y, " {text}{mark}", Style {
+      frame.put(x, y, tui.truncate(" {text}{mark}", room), Style {
         ..style,
         reverse: (row, column) == (app.row, app.column),
       })
