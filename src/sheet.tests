@@ -29,6 +29,14 @@ test "a locked total keeps its last digit at any size" {
   expect after.recipe.total(water) == sheet.recipe.total(water)
 }
 
+test "all of a locked total can go into one stage, though it was rounded up" {
+  sheet = sample.starting_sheet().overtyped(:loaves, 7_00).with_lock_toggled(:total(whole_wheat))
+  cells = [levain, dough].map(stage => Figure.amount(:cell(whole_wheat, stage)))
+  expect shown(sheet.recipe, cells + [:total(whole_wheat)]) == "94.9 g, 379.2 g, 474.1 g"
+  expect shown(sheet.overtyped(cells[1], 474_1).recipe, cells) == "0 g, 474.1 g"
+  expect sheet.overtyped(cells[1], 474_2) fails :conflict(_)
+}
+
 test "a percentage that's locked on an exact half doesn't tip over" {
   sheet = sample_with([]).overtyped(:total(salt), 127_5).with_lock_toggled(:percent(salt))
   expect shown(sheet.overtyped(:loaves, 1_00 * each(1..30)).recipe, [:percent(salt)]) == "2.13%"
