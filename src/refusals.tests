@@ -2,6 +2,7 @@
 import random { Rng }
 import ./drafts
 import ./figures { Figure }
+import ./flaws
 import ./recipe { Amount, Recipe }
 import ./reference { as_in, can_meet }
 import ./sample
@@ -108,4 +109,38 @@ test "what no batch could give is a conflict, and what takes tonnes is too heavy
     each(Figure.flour(sample.dough), Figure.weight(sample.levain)),
     6_000_000_0,
   ) fails :too_heavy
+}
+
+// The recipe as its cards have it, once all of one slot has been tipped into another, or left out.
+fn tipped(edit rng: Rng, take recipe: Recipe) -> Recipe? {
+  slots = recipe.amounts.keys()
+  (from, to) = (try rng.choice(slots), try rng.choice(slots))
+  recipe.amounts[to] = Amount.of_tenths(recipe.tenths(to) + recipe.tenths(from))
+  recipe.amounts[from] = Amount.of_tenths(0)
+  for slot in slots { recipe.amounts[slot] = Amount.of_tenths(recipe.tenths(slot)) }
+  if flaws.find(recipe, []) is none { recipe } else { none }
+}
+
+// Scales a recipe so that its weights are rounded, and asks for an answer that's known to exist,
+// with most of the weights that it shares locked. Returns whether there was one to ask for.
+fn allows_what_adds_up(seed: Int) -> Bool {
+  var rng = random.new(u64(seed))
+  start = Sheet.new(start_for(seed, edit rng).recipe, [])
+  scaled = start.overtyped(:loaves, 1_00 + rng.below(20_00)) catch _ { return false }
+  known = tipped(edit rng, scaled.recipe) else return false
+
+  weights = figures.all(known).filter(
+    figure => figure is :amount(_) | :total(_) | :weight(_) and figure.reading(known) is not none
+  )
+  same = weights.filter(figure => figure.reading(known) == figure.reading(scaled.recipe))
+  figure = rng.choice(weights.filter(each => not same.has(each))) else return false
+  reading = figure.reading(known) else panic("it was chosen for having one")
+  sheet = Sheet.new(scaled.recipe, same.filter(_ => rng.below(5) > 0))
+  expect sheet.overtyped(figure, reading) succeeds
+  true
+}
+
+test "a weight is accepted if it adds up with the locked weights as they're shown" {
+  set_time_limit(120s)
+  expect List.filled_by(1000, seed => seed).count(allows_what_adds_up) > 600
 }
