@@ -12,7 +12,22 @@ import ./wishes { Preference }
 pub data Entry { figure: Figure, reading: Int }
 
 // `draft` is `before` with any rows, stages and cells added or removed, and not yet balanced.
-pub data Change { before: read Recipe, draft: Recipe, typed: Entry?, preference: Preference }
+pub data Change {
+  before: read Recipe,
+  draft: Recipe,
+  typed: Entry?,
+  preference: Preference,
+  // Whether a locked weight is held at the tenths that it shows, and not at its unrounded value.
+  holds_shown_weights: Bool = false,
+}
+
+// A total that shows 474.1 g may be 474.02 g before rounding, and still has to allow 474.1 g in one
+// of its cells.
+pub fn Change.allowing_for_rounding(take self, locks: [Figure]) -> Change {
+  as_shown = Change { ..self, holds_shown_weights: true }
+  is_needed = as_shown.demands(locks) != @demands(locks) and @solve(locks) is none
+  if is_needed and as_shown.solve(locks) is not none { as_shown } else { self }
+}
 
 // Returns none if the solver can't make the change while these figures are locked.
 pub fn Change.balanced(self, locks: [Figure]) -> Recipe? { @recipe_at(try @solve(locks), locks) }
@@ -46,10 +61,12 @@ pub fn Change.solve(self, locks: [Figure], floor: F64 = 0) -> List<F64>? {
   solver.solve_firmly(space, demands, wished)
 }
 
-// A lock is held at its unrounded value, so the locks can never contradict each other.
+// Locks that are held at their unrounded values can never contradict each other.
 fn Change.demands(self, locks: [Figure]) -> List<Goal> {
   before = Space.new(@before)
   var demands = locks.filter_map(figure => match try terms(figure, @before) {
+    (grams, none) if @holds_shown_weights and is_weighed(figure) =>
+      Goal.equal(grams, F64(try figure.reading(@before)) / 10)
     (grams, none) => Goal.equal(grams, before.value(grams, before.start()))
     (part, some(whole)) => wishes.same_ratio(before, part, whole)
   })
@@ -126,12 +143,15 @@ fn Change.loaf_after(self, recipe: Recipe, locks: [Figure]) -> Nanograms {
   Nanograms.of(nanograms) else fail TooHeavy {}
 }
 
-// The figures that are sums of rounded weights have to come out at the tenths that they show.
+// Whether a figure is a sum of rounded weights.
+fn is_weighed(figure: Figure) -> Bool { figure is :amount(_) | :total(_) | :weight(_) }
+
+// Those figures have to come out at the tenths that they show.
 fn Change.pins(self, locks: [Figure]) -> List<Pin> {
   var entries = locks.filter_map(figure => Entry { figure, reading: try figure.reading(@before) })
   if @typed is some(entry) { entries.push(entry) }
   entries.filter_map(entry => {
-    if entry.figure is not :amount(_) | :total(_) | :weight(_) { return none }
+    if not is_weighed(entry.figure) { return none }
     Pin { measure: (try terms(entry.figure, @draft)).0, tenths: entry.reading }
   })
 }

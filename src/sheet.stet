@@ -71,14 +71,15 @@ pub fn Sheet.overtyped(self, figure: Figure, reading: Int) -> Sheet {
   var draft = copy @recipe
   if figure is :amount(slot) { _ = draft.amounts.get_or_insert(slot, Amount.of_tenths(0)) }
   typed = Entry { figure, reading }
-  sheet = @balanced(draft, typed, wishes.preference_after(figure, @locks))
+  change = @change(draft, typed, wishes.preference_after(figure, @locks))
+  sheet = @balanced(change)
   if figure.reading(sheet.recipe) != some(reading) { fail Refusal.failed_check }
   if not harms.spares_wetness(figure, @recipe) { return sheet }
-  @less_harmful(draft, typed, sheet.recipe) else sheet
+  @less_harmful(change, typed, sheet.recipe) else sheet
 }
 
 // Returns none if the `usual` answer does no harm, or if no sound answer beats it.
-fn Sheet.less_harmful(self, draft: Recipe, typed: Entry, usual: Recipe) -> Sheet? {
+fn Sheet.less_harmful(self, change: Change, typed: Entry, usual: Recipe) -> Sheet? {
   claim if result is some(sheet) {
     keeps_locks(self, sheet) and typed.figure.reading(sheet.recipe) == some(typed.reading)
   }
@@ -86,7 +87,6 @@ fn Sheet.less_harmful(self, draft: Recipe, typed: Entry, usual: Recipe) -> Sheet
   usual_harm = harms.harm(@recipe, usual, typed.figure, @locks)
   if usual_harm == Harm {} { return none }
 
-  change = Change { before: @recipe, draft, typed, preference: :same_proportions }
   recipe = try (change.keeping_wetness(@locks, usual) catch TooHeavy(_) { none })
   if typed.figure.reading(recipe) != some(typed.reading) { return none }
   sheet = try @checked(recipe)
@@ -105,7 +105,7 @@ pub fn Sheet.reshaped(self, draft: Recipe) -> Sheet {
     if is_emptied or not remaining.has(lock) { fail Refusal.locked(lock) }
   }
 
-  @checked(draft) else @balanced(draft, none, :same_weights)
+  @checked(draft) else @balanced(@change(draft, none, :same_weights))
 }
 
 // The recipe is rebalanced just as if 0 g had been typed, and then that cell is emptied.
@@ -116,10 +116,13 @@ pub fn Sheet.keeping_nothing_back(self, stage: StageId) -> Sheet {
   sheet.reshaped(drafts.empty_slot(sheet.recipe, :kept(stage)))
 }
 
-fn Sheet.balanced(self, draft: Recipe, typed: Entry?, preference: Preference) -> Sheet {
+fn Sheet.change(self, draft: Recipe, typed: Entry?, preference: Preference) -> Change {
+  Change { before: @recipe, draft, typed, preference }.allowing_for_rounding(@locks)
+}
+
+fn Sheet.balanced(self, change: Change) -> Sheet {
   claim if succeeds { keeps_locks(self, result) }
 
-  change = Change { before: @recipe, draft, typed, preference }
   proposal = change.balanced(@locks) catch TooHeavy(_) { fail Refusal.too_heavy }
   recipe = proposal else fail Refusal.conflict(conflicts.explain(change, @locks))
   if flaws.find(recipe, []) == some(Flaw.too_heavy) { fail Refusal.too_heavy }
