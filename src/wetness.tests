@@ -332,3 +332,19 @@ test "with all the water locked, a wetter dough has less flour, and no more milk
     :total(starter),
   ]) == "16.67%, 3.33%, 175.9 g"
 }
+
+test "a little more salt doesn't drown a levain whose share is locked" {
+  recipe = typing([cell(bread_flour, levain), :flour_share(levain)], cell(salt, dough), 136_8)
+  expect shown(recipe, both_wetnesses + [:weight(levain), :loaves]) == "75%, 100%, 1910 g, 13.68"
+}
+
+test "flours that leave room for more starter don't bring 400 kg of water with it" {
+  recipe = typing([cell(salt, dough), :percent(whole_wheat)], :percent(bread_flour), 64_11)
+  expect shown(recipe, both_wetnesses + [:weight(levain), :loaves]) == "75%, 100%, 7160 g, 12"
+}
+
+test "a salted levain isn't filled with salt to keep its wetness" {
+  salted = sample.starting_sheet().overtyped(cell(salt, levain), 30_0)
+  recipe = salted.with_lock_toggled(cell(water, levain)).overtyped(:flour(levain), 840_0).recipe
+  expect recipe.total(salt) < 150_0 and recipe.weight(dough) < 12_000_0
+}
