@@ -17,7 +17,7 @@
 
 ## Other rules
 ### What moves
-- After typing an ingredient's grams, or changing the table's rows or stages, only what a lock forces moves. Ingredients whose percentage is locked give way first, then the dough's wettest ingredient, then the main flour, and last what's kept back. A stage isn't watered or otherwise spoiled just to change the mixture that's kept back, if another weight can give way.
+- After typing an ingredient's grams, or changing the table's rows or stages, only what a lock forces moves. Ingredients whose percentage is locked give way first, then the dough's wettest ingredient, then the main flour, and last what's kept back.
 - After typing any other figure, or the grams of an ingredient whose percentage is locked, these stay if they can, most important first: each early stage's own recipe, its share of the dough, the dough's percentages from the lightest ingredient up, its wetness, the size of the batch, and what's kept back.
 - After typing any figure but an ingredient's grams or the wettest ingredient's percentage, if the order above would change how another wetness reads, or pile something in, this holds instead:
   - Every stage whose wetness wasn't typed keeps it, whenever more or less of the unlocked flours and of the wettest ingredient can keep it. If they can't keep them all, the dough's comes first, and the change still goes through. An early stage's changes for the dough's sake only when changing its share won't do.
@@ -28,6 +28,7 @@
   - A starter follows its stage's flour, unless that would cost a wetness. Then it keeps its grams, or else its percentage. A stage grows for the water or flour that its starter brings only if flour and the wettest ingredient can't give the typed figure.
   - A flour is anything with over three times as much flour as water. The wettest ingredient is the wettest that's weighed into the last stage, and after that any that nothing else in the recipe is wetter than.
 - The first order stands if it keeps every wetness and piles nothing in, even by leaving something out. With the loaves locked, a 9000 g levain gives 75% with no milk. But after typing the dough's wetness, what has no flour in it keeps its percentage for as long as the dough has liquid of its own.
+- After any change, a stage isn't watered or otherwise spoiled just to change the mixture that's kept back, if another weight can give way. An answer that doesn't do that wins if it piles no more in, and either keeps more wetnesses or saves the batch from tripling.
 - A locked figure can't be overtyped. It has to be unlocked first.
 - A change is refused only if the locks or the empty cells rule it out. Short of that, unlocked figures give way, down to 0 g if they must.
 - Emptying what's kept back moves the other figures just as typing 0 g there does, and gives the same warnings.

@@ -40,6 +40,21 @@ pub fn Change.keeping_wetness(self, locks: [Figure], usual: Recipe) -> Recipe? {
   @recipe_at(point, locks)
 }
 
+// Another answer, which doesn't try for a proportion by changing the mixture that's kept back.
+// Returns none if the usual one didn't either.
+pub fn Change.plainly(self, locks: [Figure]) -> Recipe? {
+  if @preference is :same_weights { return none }
+  wished = @wished(locks)
+  plainer = @plainest_first(wished, locks)
+  if plainer == wished { return none }
+  @recipe_at(try @solve_for(plainer, locks), locks)
+}
+
+// Another answer, in which a fixed fraction of each stage is kept back, so none gains by swelling.
+pub fn Change.steadily(self, locks: [Figure]) -> Recipe? {
+  @recipe_at(try solver.solve_steadily(Space.new(@draft), @demands(locks), @wished(locks)), locks)
+}
+
 fn Change.recipe_at(self, point: [F64], locks: [Figure]) -> Recipe {
   var recipe = rounding.round(Space.new(@draft), point, @pins(locks))
   recipe.loaf = @loaf_after(recipe, locks)
@@ -47,11 +62,22 @@ fn Change.recipe_at(self, point: [F64], locks: [Figure]) -> Recipe {
 }
 
 pub fn Change.solve(self, locks: [Figure], floor: F64 = 0) -> List<F64>? {
-  (space, demands) = (Space.new(@draft), @demands(locks))
-  wished = match @preference {
-    :same_weights => solver.plainest_first(space, demands, wishes.same_weights(@draft, locks))
+  @solve_for(@wished(locks), locks, floor)
+}
+
+fn Change.wished(self, locks: [Figure]) -> List<Goal> {
+  match @preference {
+    :same_weights => @plainest_first(wishes.same_weights(@draft, locks), locks)
     :same_proportions => wishes.same_proportions(@before, @dough_grams())
   }
+}
+
+fn Change.plainest_first(self, wished: [Goal], locks: [Figure]) -> List<Goal> {
+  solver.plainest_first(Space.new(@draft), @demands(locks), wished)
+}
+
+fn Change.solve_for(self, wished: [Goal], locks: [Figure], floor: F64 = 0) -> List<F64>? {
+  (space, demands) = (Space.new(@draft), @demands(locks))
 
   // Thousands of loaves could be had from a light batch, but only by making them crumbs.
   if floor < 0 or @dough_grams() > solver.modest_grams {

@@ -52,6 +52,40 @@ pub fn harm(before: Recipe, after: Recipe, typed: Figure, locks: [Figure]) -> Ha
   }
 }
 
+// An answer has swollen if it's this many times as heavy as another that would do.
+pub const max_swelling = 3
+
+// Whether an early stage has swollen with something other than flour.
+pub fn swamps_a_stage(before: Recipe, after: Recipe) -> Bool {
+  wishes.early_stages(before).any(stage => {
+    (was, now) = (i128(before.exact_weight(stage)), i128(after.exact_weight(stage)))
+    now > max_swelling * was
+      and now * before.part_in(:flour, stage) > max_swelling * was * after.part_in(:flour, stage)
+  })
+}
+
+// Whether one answer loses fewer wetnesses than another, or as many without swelling the batch as
+// the other does. It mustn't pile more in.
+pub fn spoils_less(
+  one: Recipe,
+  other: Recipe,
+  before: Recipe,
+  typed: Figure,
+  locks: [Figure],
+) -> Bool {
+  (its, others) = (harm(before, one, typed, locks), harm(before, other, typed, locks))
+  if its.piled_count > others.piled_count { return false }
+  if its.lost_wetnesses() != others.lost_wetnesses() {
+    return its.lost_wetnesses() < others.lost_wetnesses()
+  }
+
+  batch_weight(other) > max_swelling * max(batch_weight(one), batch_weight(before))
+}
+
+fn Harm.lost_wetnesses(self) -> (Bool, Int) { (@changes_dough, @changed_count) }
+
+fn batch_weight(recipe: Recipe) -> Int { recipe.ingredients.sum(each => recipe.total(each.id)) }
+
 type Answer { before: read Recipe, after: read Recipe, typed: Figure, fixed: List<Figure> }
 
 // More of something isn't piled in if it only followed its stage, unless the stage grew to bring it

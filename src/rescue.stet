@@ -34,7 +34,7 @@ fn is_modest(space: Space, found: List<F64>?) -> Bool {
 const fraction_changes = [(1.0, 0.0), (0.0, 0.0), (0.5, 0.0), (0.5, 0.5), (0.1, 0.9)]
 
 // With those fractions held the problem is linear, so one round is exact and can't be led astray.
-fn solve_steadily(space: Space, demands: [Goal], wishes: [Goal]) -> List<F64>? {
+pub fn solve_steadily(space: Space, demands: [Goal], wishes: [Goal]) -> List<F64>? {
   start = space.start()
   slots = space.recipe.amounts.keys()
   for (times, plus) in fraction_changes {

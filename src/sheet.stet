@@ -72,26 +72,55 @@ pub fn Sheet.overtyped(self, figure: Figure, reading: Int) -> Sheet {
   if figure is :amount(slot) { _ = draft.amounts.get_or_insert(slot, Amount.of_tenths(0)) }
   typed = Entry { figure, reading }
   change = @change(draft, typed, wishes.preference_after(figure, @locks))
-  sheet = @balanced(change)
-  if figure.reading(sheet.recipe) != some(reading) { fail Refusal.failed_check }
-  if not harms.spares_wetness(figure, @recipe) { return sheet }
-  @less_harmful(change, typed, sheet.recipe) else sheet
+  usual = @balanced(change)
+  if figure.reading(usual.recipe) != some(reading) { fail Refusal.failed_check }
+  @unspoiled(change, typed, @less_harmful(change, typed, usual.recipe) else usual)
 }
 
 // Returns none if the `usual` answer does no harm, or if no sound answer beats it.
 fn Sheet.less_harmful(self, change: Change, typed: Entry, usual: Recipe) -> Sheet? {
-  claim if result is some(sheet) {
-    keeps_locks(self, sheet) and typed.figure.reading(sheet.recipe) == some(typed.reading)
-  }
+  claim if result is some(sheet) { gives(self, typed, sheet) }
 
+  if not harms.spares_wetness(typed.figure, @recipe) { return none }
   usual_harm = harms.harm(@recipe, usual, typed.figure, @locks)
   if usual_harm == Harm {} { return none }
 
   recipe = try (change.keeping_wetness(@locks, usual) catch TooHeavy(_) { none })
-  if typed.figure.reading(recipe) != some(typed.reading) { return none }
-  sheet = try @checked(recipe)
+  sheet = try @giving(typed, recipe)
   harm = harms.harm(@recipe, recipe, typed.figure, @locks)
   if harm.beats(usual_harm) { sheet } else { none }
+}
+
+// The solver can spoil a stage so that less of it is kept back. Returns the `best` answer so far,
+// unless one that doesn't do that is better.
+fn Sheet.unspoiled(self, change: Change, typed: Entry, take best: Sheet) -> Sheet {
+  proved require gives(self, typed, best)
+
+  claim gives(self, typed, result)
+
+  plain = change.plainly(@locks) catch TooHeavy(_) { none }
+  better = @if_spoils_less(plain, typed, best.recipe) else best
+  if not harms.swamps_a_stage(@recipe, better.recipe) { return better }
+  steady = change.steadily(@locks) catch TooHeavy(_) { none }
+  @if_spoils_less(steady, typed, better.recipe) else better
+}
+
+fn Sheet.if_spoils_less(self, proposal: Recipe?, typed: Entry, other: Recipe) -> Sheet? {
+  claim if result is some(sheet) { gives(self, typed, sheet) }
+
+  sheet = try @giving(typed, try proposal)
+  if harms.spoils_less(sheet.recipe, other, @recipe, typed.figure, @locks) { sheet } else { none }
+}
+
+spec fn gives(before: Sheet, typed: Entry, after: Sheet) -> Bool {
+  keeps_locks(before, after) and typed.figure.reading(after.recipe) == some(typed.reading)
+}
+
+fn Sheet.giving(self, typed: Entry, recipe: Recipe) -> Sheet? {
+  claim if result is some(sheet) { gives(self, typed, sheet) }
+
+  if typed.figure.reading(recipe) != some(typed.reading) { return none }
+  @checked(recipe)
 }
 
 // Takes on a draft whose ingredients, stages or cells differ, and rebalances it if a lock needs

@@ -6,6 +6,7 @@
 part trials
 
 import ./figures { Figure }
+import ./harms
 import ./measures { Measure, Space, part_in }
 import ./recipe { Ingredient, IngredientId, Part, Slot, StageId, max_tenths }
 import ./roles
@@ -175,7 +176,11 @@ fn Batch.also_keeping(self, wetness: Goal, point: [F64]) -> List<F64>? {
   others = @flourless_as_at(point)
     + @starters.map(wish => @in_grams(wish, @grams(:flour, point)))
     + @amounts_at(point, slot => slot is :kept(_))
-  @keeping(wetnesses) else @meeting(others + wetnesses)
+  if @keeping(wetnesses) is some(found) { return found }
+
+  // More of a starter reaches the dough if its stage swells, but that's no way to keep a wetness.
+  found = try @meeting(others + wetnesses)
+  if found.sum() > F64(harms.max_swelling) * point.sum() { none } else { found }
 }
 
 // Has the starters follow their stages, and keeps all that `point` kept.
