@@ -37,6 +37,16 @@ test "all of a locked total can go into one stage, though it was rounded up" {
   expect sheet.overtyped(cells[1], 474_2) fails :conflict(_)
 }
 
+test "a locked total that was rounded up doesn't make room for a levain of half a tonne" {
+  sheet = sample.starting_sheet()
+    .overtyped(:flour(dough), 6253_0 + each(0..5) * 1_0)
+    .with_lock_toggled(:flour(dough))
+    .with_lock_toggled(:total(salt))
+
+  // All the salt has to reach the dough, and some of what's in the levain wouldn't.
+  expect sheet.overtyped(:amount(:cell(salt, levain)), 90_0) fails :conflict(_)
+}
+
 test "a percentage that's locked on an exact half doesn't tip over" {
   sheet = sample_with([]).overtyped(:total(salt), 127_5).with_lock_toggled(:percent(salt))
   expect shown(sheet.overtyped(:loaves, 1_00 * each(1..30)).recipe, [:percent(salt)]) == "2.13%"
