@@ -39,7 +39,7 @@
 
 ### Numbers
 - Weights are shown and typed to 0.1 g, baker's percentages and loaves to two places, and wetness and shares to one. A lock holds a figure to the digits that are shown.
-- A locked cell, total or stage weight allows whatever adds up with it as it's shown. Any other lock is held at its unrounded value, so it can refuse a change that would only have moved its hidden digits.
+- A locked cell, total or stage weight allows whatever adds up with it as it's shown, short of tripling the batch. Any other lock is held at its unrounded value, so it can refuse a change that would only have moved its hidden digits.
 - Percentages, All flour and All water come from unrounded weights, so they can differ in the last digit from what the rounded weights would give.
 - A rounded weight is within 0.1 g of its unrounded value, unless it makes up a locked total.
 - Starter that's kept back is in each ingredient's total, and in no percentage of the dough.

@@ -1,6 +1,7 @@
 // Rebalances a recipe after a change: turns locks and a typed figure into the solver's goals, and
 // its answer back into a recipe.
 import ./figures { Figure }
+import ./harms
 import ./measures { Measure, Space, part_in }
 import ./recipe { Nanograms, Recipe, nanograms_per_tenth }
 import ./rounding { Pin, TooHeavy }
@@ -25,8 +26,13 @@ pub data Change {
 // of its cells.
 pub fn Change.allowing_for_rounding(take self, locks: [Figure]) -> Change {
   as_shown = Change { ..self, holds_shown_weights: true }
-  is_needed = as_shown.demands(locks) != @demands(locks) and @solve(locks) is none
-  if is_needed and as_shown.solve(locks) is not none { as_shown } else { self }
+  if as_shown.demands(locks) == @demands(locks) or @solve(locks) is not none { return self }
+  point = as_shown.solve(locks) else return self
+
+  // A few hundredths of a gram can be all that a huge stage needs to keep back, which is no answer.
+  space = Space.new(@draft)
+  limit = F64(harms.max_swelling) * max(space.value(:batch, space.start()), @dough_grams())
+  if space.value(:batch, point) <= limit { as_shown } else { self }
 }
 
 // Returns none if the solver can't make the change while these figures are locked.
