@@ -38,3 +38,18 @@ test "dough that doesn't make a whole loaf is left over" {
   recipe = sample_with([]).overtyped(:weight(sample.dough), 1250_0).recipe
   expect text(recipe).ends_with("Divide into 1 loaf of 900.0 g, with 350.0 g left over.\n")
 }
+
+fn ending_for(dough_tenths: Int) -> Text {
+  printed = text(sample_with([]).overtyped(:weight(sample.dough), dough_tenths).recipe)
+  printed.lines().last() else panic("a card has lines")
+}
+
+test "a count that only rounds to whole loaves says what's over or short" {
+  expect ending_for(10_796_0) == "Divide into 12 loaves of 900.0 g, which leaves you 4.0 g short."
+  expect ending_for(10_804_0) == "Divide into 12 loaves of 900.0 g, with 4.0 g left over."
+}
+
+test "a loaf whose own weight is rounded needs no remark" {
+  recipe = sample_with([:weight(sample.dough)]).overtyped(:loaves, 7_00).recipe
+  expect text(recipe).ends_with("Divide into 7 loaves of 1542.9 g.\n")
+}
