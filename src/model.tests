@@ -164,4 +164,18 @@ pub fn expect_cards_add_up(recipe: Recipe) {
   }
 
   expect printed_sum(printed, "Mixes to ") == recipe.stages.sum(stage => recipe.weight(stage.id))
+  expect_loaves_add_up(printed, recipe.weight(recipe.dough()))
+}
+
+// The loaves and what's left over come to the dough. If the card mentions nothing but the loaves,
+// each is its share of the dough, to the nearest tenth of a gram.
+fn expect_loaves_add_up(printed: Str, dough: Int) {
+  line = printed.lines().last() else panic("a card has lines")
+  match line.words().filter_map(word => word.replace(",", "").replace(".", "").to_int()) {
+    [count, loaf] => { expect 2 * (dough - count * loaf).abs() <= count }
+    [count, loaf, rest] => {
+      expect count * loaf + (if line.ends_with("short.") { -rest } else { rest }) == dough
+    }
+    else => panic("can't read {line}")
+  }
 }
