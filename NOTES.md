@@ -33,13 +33,14 @@
 - A change is refused only if the locks or the empty cells rule it out. Short of that, unlocked figures give way, down to 0 g if they must.
 - Emptying what's kept back moves the other figures just as typing 0 g there does, and gives the same warnings.
 - An empty cell stays empty until it's typed in, and can't be locked. A cell that holds 0 g may be filled by the solver.
-- A loaf keeps its weight and the count follows the dough, unless the count is locked or typed. So the count can be a fraction, and the card then says how much dough is left over.
+- A loaf keeps its weight and the count follows the dough, unless the count is locked or typed. So the count can be a fraction, and the card then says how much dough is left over. If the count only rounds up to whole loaves, it says how much is short.
 - A refusal names one set of conflicting locks. Unlocking one may bring another set to light.
 - An ingredient, a stage or a cell can't be removed while one of its own figures is locked.
 
 ### Numbers
 - Weights are shown and typed to 0.1 g, baker's percentages and loaves to two places, and wetness and shares to one. A lock holds a figure to the digits that are shown.
 - A locked cell, total or stage weight allows whatever adds up with it as it's shown, short of tripling the batch. Any other lock is held at its unrounded value, so it can refuse a change that would only have moved its hidden digits.
+- Typing what a figure already reads changes nothing, even if it was rounded to that.
 - Percentages, All flour and All water come from unrounded weights, so they can differ in the last digit from what the rounded weights would give.
 - A rounded weight is within 0.1 g of its unrounded value, unless it makes up a locked total.
 - Starter that's kept back is in each ingredient's total, and in no percentage of the dough.

@@ -70,10 +70,14 @@ fn what_next(recipe: Recipe, stage: Stage) -> Text {
 fn division(recipe: Recipe) -> Text {
   hundredths = Figure.loaves.reading(recipe) else panic("a loaf weighs something")
   count = hundredths / 100
-  loaves = "{count.with_noun("loaf", "loaves")} of {grams(figures.to_tenths(recipe.loaf))}"
-  if hundredths % 100 == 0 { return "Divide into {loaves}.\n" }
-  left_over = figures.to_tenths(recipe.exact_weight(recipe.dough()) - count * recipe.loaf)
-  "Divide into {loaves}, with {grams(left_over)} left over.\n"
+  loaf = figures.to_tenths(recipe.loaf)
+  loaves = "Divide into {count.with_noun("loaf", "loaves")} of {grams(loaf)}"
+  spare = recipe.weight(recipe.dough()) - count * loaf
+
+  // Each loaf's own weight may have been rounded, by up to half a tenth.
+  if hundredths % 100 == 0 and 2 * spare.abs() <= count { return "{loaves}.\n" }
+  if spare < 0 { return "{loaves}, which leaves you {grams(-spare)} short.\n" }
+  "{loaves}, with {grams(spare)} left over.\n"
 }
 
 fn grams(tenths: Int) -> Text { "{numbers.format(tenths, 1)} g" }
