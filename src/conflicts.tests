@@ -1,6 +1,6 @@
 import ./balance { Entry }
 import ./wishes
-import ./sample { dough, egg, levain, milk, salt, water }
+import ./sample { bread_flour, dough, egg, levain, milk, salt, water, whole_wheat }
 
 fn conflict(figure: Figure, reading: Int, locks: [Figure]) -> Conflict {
   before = sample.sourdough()
@@ -28,4 +28,15 @@ test "keeping back more than a locked stage holds is a negative amount too" {
 test "locks that already decide a figure are named, with no shortfall" {
   found = conflict(:weight(dough), 9000_0, [:loaves, :wetness(dough), :loaf_weight])
   expect found == Conflict { locks: [:loaves, :loaf_weight], shortfall: none }
+}
+
+test "flours that come to 103% aren't said to be 0.1 g short" {
+  found = conflict(:percent(bread_flour), 90_00, [:percent(whole_wheat)])
+  expect found == Conflict { locks: [:percent(whole_wheat)], shortfall: none }
+}
+
+test "a little more whole wheat isn't said to need minus ten tonnes of water" {
+  totals = [bread_flour, whole_wheat].map(id => Figure.total(id))
+  found = conflict(:percent(whole_wheat), 14_86, totals + [:amount(:kept(levain))])
+  expect found.locks.size == 3 and found.shortfall is none
 }
