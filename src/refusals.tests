@@ -144,3 +144,43 @@ test "a weight is accepted if it adds up with the locked weights as they're show
   set_time_limit(120s)
   expect List.filled_by(1000, seed => seed).count(allows_what_adds_up) > 600
 }
+
+fn shortfall_tenths(sheet: Sheet, figure: Figure, reading: Int) -> Int? {
+  _ = sheet.overtyped(figure, reading) catch refusal {
+    :conflict(conflict) = refusal else return none
+    return conflict.shortfall?.tenths
+  }
+
+  none
+}
+
+fn times_ten(sheet: Sheet) -> Sheet {
+  var recipe = copy sheet.recipe
+  for slot, amount in sheet.recipe.amounts {
+    recipe.amounts[slot] = Amount.of_tenths(10 * amount.tenths)
+  }
+
+  recipe.loaf *= 10
+  Sheet.new(recipe, sheet.locks)
+}
+
+// Returns whether the change was refused, at both sizes, for needing a negative amount.
+fn falls_short_to_scale(seed: Int) -> Bool {
+  var rng = random.new(u64(seed))
+  start = with_random_locks(edit rng, sample.starting_sheet())
+  figure = random_figure(edit rng, start)
+  reading = random_reading(edit rng, start, figure)
+  small = shortfall_tenths(start, figure, reading) else return false
+  large_reading = if figure.unit() is :grams { 10 * reading } else { reading }
+  large = shortfall_tenths(times_ten(start), figure, large_reading) else return false
+
+  // The smaller is rounded to a tenth of a gram, so ten times it can be a gram out.
+  expect large > 1
+  expect (large - 10 * small).abs() <= 10 + large / 100
+  true
+}
+
+test "the negative amount in a refusal is ten times as much for ten times the recipe" {
+  set_time_limit(120s)
+  expect List.filled_by(2000, seed => seed).count(falls_short_to_scale) > 150
+}
