@@ -34,7 +34,7 @@
 - Emptying what's kept back moves the other figures just as typing 0 g there does, and gives the same warnings.
 - An empty cell stays empty until it's typed in, and can't be locked. A cell that holds 0 g may be filled by the solver.
 - A loaf keeps its weight and the count follows the dough, unless the count is locked or typed. So the count can be a fraction, and the card then says how much dough is left over. If the count only rounds up to whole loaves, it says how much is short.
-- A refusal names one set of conflicting locks. Unlocking one may bring another set to light.
+- A refusal names one set of conflicting locks. Unlocking one may bring another set to light. It also gives an amount that would be negative, unless the solver only found one in a recipe with almost no flour, or ten times the size.
 - An ingredient, a stage or a cell can't be removed while one of its own figures is locked.
 
 ### Numbers

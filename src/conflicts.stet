@@ -1,14 +1,16 @@
 // Explains a change that can't be made.
 import ./balance { Change }
 import ./figures { Figure }
-import ./measures { Space }
+import ./measures { Space, part_in }
 import ./recipe { Slot, StageId, max_tenths }
+import ./solver { least_grams }
 
 pub data Conflict {
   // These are enough to rule the change out, and no fewer of them are. If there are none, it's the
   // empty cells that rule it out.
   locks: List<Figure>,
-  // None if even a negative amount wouldn't help, as when the locks already decide the figure.
+  // None if even a negative amount wouldn't help, as when the locks already decide the figure, or
+  // if the solver finds no telling one.
   shortfall: Shortfall?,
 }
 
@@ -39,6 +41,8 @@ pub fn explain(change: Change, locks: [Figure]) -> Conflict {
 fn shortfall(change: Change, locks: [Figure]) -> Shortfall? {
   point = try change.solve(locks, floor: -F64(max_tenths / 10))
   space = Space.new(change.draft)
+  if not is_to_scale(space, point) { return none }
+
   amounts =
     change.draft.amounts.keys().map(slot => (Place.slot(slot), space.value(:amount(slot), point)))
   passed = change.draft.stages.map(
@@ -53,4 +57,12 @@ fn shortfall(change: Change, locks: [Figure]) -> Shortfall? {
   }
 
   none
+}
+
+// With negative amounts allowed, the solver may shrink the flour to the least that it can, or run
+// off to tonnes. The amounts that it has then say nothing about the recipe.
+fn is_to_scale(space: Space, point: [F64]) -> Bool {
+  flour = space.value(part_in(:flour, space.recipe.dough()), point)
+  (flour - least_grams).abs() > least_grams / 2
+    and point.sum(grams => grams.abs()) <= 10 * space.start().sum()
 }
