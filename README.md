@@ -64,22 +64,24 @@ The proofs cover calls that return. That the program doesn't crash is only teste
 - **Flour is counted once.** The flour in the ingredients is either in the dough or kept back, through any chain of stages. Each stage goes into the stage that you chose, and what's kept back takes its fair share. The same holds for water, and for each ingredient.
 - **The figures come from that count.** Each stage's weight, flour, water, wetness and share, the baker's percentages and the loaves are that count's, to the nearest digit. Writing them out and putting each in its place on the screen is only tested.
 - **A refusal changes nothing.** The recipe, its locks and the steps to undo only change along with a message that says that something was done. If a refusal blames some locks, its message has the name of each. Finding those locks, and how a name is worded, are only tested.
-- **No wetness changes in silence.** If typing a figure changes how another wetness reads, in any stage, the message gives that stage's name, and its wetness before and after. That leaves out typing an ingredient's grams, or the percentage of one that's the wettest as NOTES.md defines it. Drawing the message is only tested.
+- **No wetness changes in silence.** If typing a figure or emptying Kept back changes how another wetness reads, in any stage, the message gives that stage's name, and its wetness before and after. Drawing the message is only tested. There's no such message after typing an ingredient's grams, its Flour or Water column, or the percentage of the wettest as NOTES.md defines it, or after any other change to cells, rows or stages.
 - **Only a save writes a file,** and only by the library call that replaces one whole. What it writes, and that it spares another window's work, are only tested.
 
 ## What's checked on every change
 The solver works in floating point and isn't proved. Its answer is checked in whole numbers, and it's proved that no change gets past that check.
 - Every locked figure reads as it did, after any command, including undo and redo.
-- A figure reads as you typed it, unless you're told that it's refused. Reading your digits is only tested.
+- A figure reads as you typed it, unless you're told that it's refused. Reading your digits, and typing in the Flour and Water columns, are only tested.
 - No amount is negative, and no stage has more kept back than is mixed. A file is checked for these too.
 
 ## What's only tested
-- The locks that a refusal names rule the change out, and each is needed for that.
-- Which unlocked figures move, how weights are rounded, and the keys and the screen.
+- The locks that a refusal names rule the change out, and each is needed for that. The negative amount that it gives is from just one way of trying, so take it as a guide.
+- The loaves on the last card, with what's left over or short, come to the dough.
+- Which unlocked figures move, how weights are rounded, and the keys and the screen. No figure is cut short by the screen's edge without an ellipsis.
 - Adding, removing and rerouting do what they say, and undo and redo lead to the right step. Random sessions mix all of those with locks.
 - Every wetness is kept when flour and the wettest ingredient can keep it, and nothing else is piled in. The next section has the limits.
 - Saving, including a power cut, a failing disk and two windows on one file.
-- A change that the locks allow is accepted. This isn't guaranteed: starter that's kept back makes the problem nonlinear, and the search can miss an answer. Of 25,800 random refusals, 2 were found to be wrong, both on wild recipes (seed 128089 of `reshapes_fairly` and 154976 of `types_fairly`).
+- A change that the locks allow is accepted. This isn't guaranteed: starter that's kept back makes the problem nonlinear, and the search can miss an answer. Of 25,800 random refusals, 2 were found to be wrong, both on wild recipes (seed 128089 of `reshapes_fairly` and 154976 of `types_fairly`). Of 27,900 changes that add up with rounded weights, 1 was refused (seed 12466 of `allows_what_adds_up`).
+- A small change doesn't swamp a levain with water or anything else, if it can be made with every wetness as it was. But a batch can still swell with no warning: 11 of 195,000 small changes to the sourdough under random locks made it over 30 times as heavy, and the locks didn't force them all.
 
 Refusals and wetnesses are judged by a reference that shares no code with the solver. When some of a stage is kept back, it misses answers too: 3% of those that the table found on wild recipes, and 9% on the sourdough. So the counts of misses here may be a little low.
 
@@ -87,11 +89,11 @@ With 15 ingredients in 4 stages, a change takes about 0.01 s and a refusal 0.1 s
 
 ## Where the table can miss a way to keep a wetness
 If it misses one, you're still told that the wetness changed.
-- **When some of a stage is kept back,** the search can miss an answer. It missed 2 in 70,000 changes to wild random recipes (seeds 7230 and 26257 of `keeps_wetnesses`), and 2 in 81,000 to the starting sourdough under random locks.
+- **When some of a stage is kept back,** the search can miss an answer. It missed 2 in 70,000 changes to wild random recipes (seeds 7230 and 26257 of `keeps_wetnesses`), and none in 81,000 to the starting sourdough under random locks.
 - **It doesn't spoil an early stage just to change the mixture that's kept back.** With Water's Total locked, a much stiffer levain would leave a little more water for the dough. The table keeps the levain as it is instead.
 - **A wetness of over 100,000%** that ends on an exact half can tip over in its last digit. That happened in 5 of those 70,000.
 
-The search can also miss a way to keep a percentage, and the message doesn't mention that. It piled something in needlessly in 1 of 69,000 changes to wild recipes (seed 26257 of `piles_nothing_in`), and 1 of 80,000 to the sourdough.
+The search can also miss a way to keep a percentage, and the message doesn't mention that. It piled something in needlessly in 1 of 69,000 changes to wild recipes (seed 26257 of `piles_nothing_in`), and in none of 80,000 to the sourdough.
 
 ## The code
 | In src/ | What it has |
