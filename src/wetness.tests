@@ -348,3 +348,37 @@ test "a salted levain isn't filled with salt to keep its wetness" {
   recipe = salted.with_lock_toggled(cell(water, levain)).overtyped(:flour(levain), 840_0).recipe
   expect recipe.total(salt) < 150_0 and recipe.weight(dough) < 12_000_0
 }
+
+// Once these are toggled, the order is for 12 loaves at 75%, of any weight.
+const any_loaf_weight: List<Figure> = [:wetness(dough), :loaves, :loaf_weight]
+
+test "lighter loaves keep their milk, with the wetness and the eggs locked" {
+  recipe = typing(any_loaf_weight + [:total(egg)], :loaf_weight, 890_0)
+  expect shown(recipe, [:flour(dough), :total(milk), :percent(milk), :total(egg), :wetness(levain)])
+    == "5933 g, 988.8 g, 16.67%, 200 g, 100%"
+}
+
+test "lighter loaves keep their milk, with the wetness and the starter or the levain locked" {
+  lock = each(Figure.total(starter), Figure.weight(levain))
+  recipe = typing(any_loaf_weight + [lock], :loaf_weight, 890_0)
+  expect shown(recipe, [:flour(dough), :total(milk), :total(egg), :wetness(levain)])
+    == "5933.3 g, 988.9 g, 197.8 g, 100%"
+}
+
+test "fewer loaves or more salt keep the milk, with the wetness and the eggs locked" {
+  locks = [:wetness(dough), Figure.total(egg)]
+  expect shown(typing(locks, :loaves, 11_90), [:total(milk)]) == "991.6 g"
+  saltier = typing(locks + [:loaves, :percent(salt)], :percent(salt), 2_50)
+  expect shown(saltier, [:total(milk), :total(salt)]) == "997.2 g, 149.6 g"
+}
+
+test "fewer loaves keep their milk, when a lock on one of the egg's cells holds its percentage up" {
+  var sheet =
+    sample.starting_sheet().overtyped(cell(egg, dough), 0).overtyped(cell(egg, levain), 200_0)
+  for lock in [cell(egg, levain), :weight(levain), :wetness(dough)] {
+    sheet = sheet.with_lock_toggled(lock)
+  }
+
+  unmoved = [:percent(milk), :total(egg), Figure.wetness(levain)]
+  expect shown(sheet.overtyped(:loaves, 11_90).recipe, unmoved) == shown(sheet.recipe, unmoved)
+}
