@@ -1,11 +1,9 @@
 # Notes
 
 ## Open questions about the spec
-- **Should a levain be spoiled just to keep less water back?** With Water's Total locked, a few grams more could reach the dough if the 200 g that's kept back were much stiffer. I don't count that as a way to keep the dough's wetness, so 12.2 loaves are at 73.7%, the levain stays at 100%, and you're told.
-- **Should a typed wetness leave the milk alone, even though the old answer piled nothing in?** I took it that typing a wetness isn't a change that "keeps every wetness". So with Loaves and the egg locked, 76% keeps the milk at 16.67%, where it used to fall to 538.5 g. Other figures keep their old answers: with the wetness and the egg locked, 11.9 loaves still have only 307.7 g of milk. Should that one change too?
+- **Is there a batch too large to be worth keeping the milk for?** I set no limit short of ten tonnes. When a typed wetness takes all of the dough's own water, more flour can sometimes give it by thinning out the starter or a locked ingredient. The milk then keeps its percentage, the batch may grow many times over, and you're told of the loaves. The alternative is to cut the milk once the batch would triple.
 - **Should the table say when a lock changes a wetness after grams are typed?** It doesn't, since typing grams is a way to change a wetness. But with only Loaves locked on a new file, 130 g of salt takes the dough from 75% to 61.2% with no word, because the salt's 2% calls for more flour. And with the salt's Total locked, 100 g less bread flour in the dough takes the levain from 100% to 88.9%. The alternative is to give the usual message after every change.
 - **Should the table say when the batch changes size unasked?** It doesn't, and size is nearly the last thing that it keeps. With Whole wheat's percentage locked, typing 80% for the bread flour turns 12 loaves into 2.53. A few sets of locks still give tonnes. The alternatives are a message, or keeping the loaves ahead of the starter's grams.
-- **May an answer that kept every wetness be replaced if it needlessly tripled the batch?** Such answers were to stay as they are, but I took it that nobody wants 193 kg of dough for a little more starter. So the lighter answer now wins. That's rare, and seed 7843 of `piles_nothing_in` is a case.
 
 ## Rules that must always hold
 1. An ingredient's grams across the stages add up exactly to its total, on the screen and on the cards.
@@ -16,6 +14,7 @@
 6. My saved recipe is never lost or damaged.
 7. When I type any figure but an ingredient's grams or the wettest ingredient's percentage, no other wetness changes when flour and the wettest ingredient could have kept them all.
 8. When I type such a figure, no other wetness changes without my being told, in the dough or in any earlier stage.
+9. My milk isn't cut to reach a figure that flour and water could have given. When I type a figure as in rule 7, and flour and the wettest ingredient can give it with every other wetness kept, every other ingredient with no flour keeps its percentage, unless a lock on its own grams holds it.
 
 ## Other rules
 ### What moves
@@ -29,7 +28,10 @@
   - Nothing but flour and the wettest ingredient is piled in to keep a wetness, or to reach a typed one, unless the locks leave no other way to give the typed figure. Something is *piled in* if there's more of it than both the dough's percentage and its stage's recipe call for.
   - A starter follows its stage's flour, unless that would cost a wetness. Then it keeps its grams, or else its percentage. A stage grows for the water or flour that its starter brings only if flour and the wettest ingredient can't give the typed figure.
   - A flour is anything with over three times as much flour as water. The wettest ingredient is the wettest that's weighed into the last stage, and after that any that nothing else in the recipe is wetter than.
-- The first order stands if it keeps every wetness and piles nothing in, even by leaving something out, unless it needlessly triples the batch. With the loaves locked, a 9000 g levain gives 75% with no milk. But after typing the dough's wetness, what has no flour in it keeps its percentage for as long as the dough has liquid of its own.
+- Rule 9 comes ahead of both orders, so a stage's recipe, its share and the size of the batch all give way before the milk does. With the dough's flour locked, a wetness of 20% has all of its milk and a quarter of the levain.
+  - Flour and the wettest "can give" a figure if they do so at the unrounded wetnesses, with each starter at the grams that it has, or else in all its proportions. What's kept back may help if it's unlocked, short of tripling the batch.
+  - A lock on one of an ingredient's cells holds its percentage only if that cell alone is too much.
+- Where they can't give it, the first order stands if it keeps every wetness and piles nothing in, even by leaving something out, unless it needlessly triples the batch. With the loaves locked, a 9000 g levain gives 75% with no milk. But after typing the dough's wetness, what has no flour in it keeps its percentage for as long as the dough has liquid of its own.
 - After any change, a stage isn't watered or otherwise spoiled just to change the mixture that's kept back, if another weight can give way. An answer that doesn't do that wins if it piles no more in, and either keeps more wetnesses or saves the batch from tripling.
 - A locked figure can't be overtyped. It has to be unlocked first.
 - A change is refused only if the locks or the empty cells rule it out. Short of that, unlocked figures give way, down to 0 g if they must.

@@ -46,6 +46,14 @@ pub fn Change.keeping_wetness(self, locks: [Figure], usual: Recipe) -> Recipe? {
   @recipe_at(point, locks)
 }
 
+// Another answer, in which what has no flour keeps its percentage. Returns none if flour and the
+// wettest ingredient can't give the typed figure with every other wetness as it was.
+pub fn Change.keeping_percentages(self, locks: [Figure]) -> Recipe? {
+  fixed = locks + [(try @typed).figure]
+  point = try wetness.solve_strictly(Space.new(@draft), @demands(locks), fixed, @dough_grams())
+  @recipe_at(point, locks)
+}
+
 // Another answer, which doesn't try for a proportion by changing the mixture that's kept back.
 // Returns none if the usual one didn't either.
 pub fn Change.plainly(self, locks: [Figure]) -> Recipe? {

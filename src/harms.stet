@@ -52,6 +52,31 @@ pub fn harm(before: Recipe, after: Recipe, typed: Figure, locks: [Figure]) -> Ha
   }
 }
 
+// Counts of the ingredients with no flour whose percentage has moved. One is *held* if it has a
+// locked cell, and just didn't follow the flour down. Otherwise it has *strayed*.
+pub data LostPercentages { strayed_count: Size = 0, held_count: Size = 0 }
+
+pub fn LostPercentages.beats(self, other: LostPercentages) -> Bool {
+  @strayed_count == 0 and (other.strayed_count > 0 or @held_count < other.held_count)
+}
+
+pub fn lost_percentages(
+  before: Recipe,
+  after: Recipe,
+  typed: Figure,
+  locks: [Figure],
+) -> LostPercentages {
+  answer = Answer { before, after, typed, fixed: locks + [typed] }
+  lost = before.ingredients.filter(each => {
+    percent = Figure.percent(each.id)
+    roles.role(each, before, answer.fixed) is :flourless
+      and percent.reading(after) != percent.reading(before)
+  })
+
+  held_count = lost.count(each => answer.holds_up(each))
+  LostPercentages { strayed_count: lost.size - held_count, held_count }
+}
+
 // An answer has swollen if it's this many times as heavy as another that would do.
 pub const max_swelling = 3
 
@@ -110,6 +135,12 @@ fn Answer.thins_out(self, ingredient: Ingredient) -> Bool {
     and @after.tenths(:cell(liquid, dough)) > 0
     and roles.role(ingredient, @before, @fixed) is :flourless
     and @percent_gain(ingredient) < 0
+}
+
+fn Answer.holds_up(self, ingredient: Ingredient) -> Bool {
+  roles.fixed_tenths(ingredient.id, @before, @fixed) > 0
+    and @percent_gain(ingredient) > 0
+    and @after.total(ingredient.id) <= @before.total(ingredient.id)
 }
 
 fn Answer.types_doughs_wetness(self) -> Bool { @typed == :wetness(@before.dough()) }

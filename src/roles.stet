@@ -65,3 +65,11 @@ pub fn free_stages(ingredient: Ingredient, recipe: Recipe, fixed: [Figure]) -> L
     recipe.amounts.has(slot) and not fixed.has(:amount(slot))
   })
 }
+
+// How much of an ingredient is in cells that are locked.
+pub fn fixed_tenths(id: IngredientId, recipe: Recipe, fixed: [Figure]) -> Int {
+  recipe.stages
+    .map(stage => Slot.cell(id, stage.id))
+    .filter(slot => fixed.has(:amount(slot)))
+    .sum(slot => recipe.tenths(slot))
+}

@@ -227,7 +227,7 @@ fn sizes_soundly(seed: Int) -> Bool {
   expect_sound(answer)
 
   wetness = Figure.wetness(answer.dough())
-  if is_harmless(start, figure, usual) { expect answer == usual }
+  expect_harmless_answer_stays(start, figure, usual, answer)
   if wetness.reading(usual) == wetness.reading(start.recipe) {
     if raises_nothing(start, figure, usual) {
       expect wetness.reading(answer) == wetness.reading(usual)
@@ -415,6 +415,22 @@ fn is_harmless(start: Sheet, typed: Figure, after: Recipe) -> Bool {
     and raises_nothing(start, typed, after)
 }
 
+// It only gives way to an answer that wins a percentage back, keeps every wetness, and has lost no
+// percentage but where a cell is locked.
+fn expect_harmless_answer_stays(start: Sheet, typed: Figure, usual: Recipe, answer: Recipe) {
+  if answer == usual or not is_harmless(start, typed, usual) { return }
+
+  wetnesses = other_wetnesses(start.recipe, typed)
+  expect helpers.shown(answer, wetnesses) == helpers.shown(start.recipe, wetnesses)
+
+  percentages = flourless_percentages(start, typed)
+  lost = percentages.filter(each => each.reading(answer) != each.reading(start.recipe))
+  expect percentages.any(each => not lost.has(each) and each.reading(usual) != each.reading(answer))
+  expect lost.all(
+    each => each is :percent(id) and cells_of(answer, id).any(cell => start.locks.has(cell))
+  )
+}
+
 // Returns whether the usual answer piled something in, though it had no need to.
 fn piles_nothing_in(seed: Int, bread: Bread = :wild) -> Bool {
   var rng = random.new(u64(seed))
@@ -423,7 +439,7 @@ fn piles_nothing_in(seed: Int, bread: Bread = :wild) -> Bool {
   usual = usual_answer(start, figure, reading) else return false
   answer = start.overtyped(figure, reading).recipe
 
-  if is_harmless(start, figure, usual) { expect answer == usual }
+  expect_harmless_answer_stays(start, figure, usual, answer)
   if not can_keep(start, [], figure, reading) { return false }
   expect piled_in(start, figure, answer).is_empty()
   not piled_in(start, figure, usual).is_empty()
@@ -473,6 +489,10 @@ test "what has no flour keeps its percentage, whenever flour and water can give 
   set_time_limit(120s)
   expect List.filled_by(2000, seed => seed).count(seed => keeps_percentages(seed)) > 100
   expect List.filled_by(1000, seed => seed).count(seed => keeps_percentages(seed, :sourdough)) > 50
+}
+
+test "cases in which a stage swelled just to be kept back" {
+  expect keeps_percentages(each(1697, 7093, 12_419, 33_530))
 }
 
 test "a locked cell moves just its own percentage, and only once the other cells are down to 0 g" {

@@ -5,7 +5,7 @@ import ./conflicts { Conflict }
 import ./drafts
 import ./figures { Figure }
 import ./flaws { Flaw }
-import ./harms { Harm }
+import ./harms { Harm, LostPercentages }
 import ./recipe { Amount, Recipe, Slot, StageId }
 import ./rounding { TooHeavy }
 import ./wishes { Preference }
@@ -74,7 +74,8 @@ pub fn Sheet.overtyped(self, figure: Figure, reading: Int) -> Sheet {
   change = @change(draft, typed, wishes.preference_after(figure, @locks))
   usual = @balanced(change)
   if figure.reading(usual.recipe) != some(reading) { fail Refusal.failed_check }
-  @unspoiled(change, typed, @less_harmful(change, typed, usual.recipe) else usual)
+  best = @unspoiled(change, typed, @less_harmful(change, typed, usual.recipe) else usual)
+  @same_bread(change, typed, best.recipe) else best
 }
 
 // Returns none if the `usual` answer does no harm, or if no sound answer beats it.
@@ -110,6 +111,21 @@ fn Sheet.if_spoils_less(self, proposal: Recipe?, typed: Entry, other: Recipe) ->
 
   sheet = try @giving(typed, try proposal)
   if harms.spoils_less(sheet.recipe, other, @recipe, typed.figure, @locks) { sheet } else { none }
+}
+
+// An answer in which flour and the wettest ingredient do what the `best` so far did with the milk
+// or the like. Returns none if that left them alone, or if there's no such answer.
+fn Sheet.same_bread(self, change: Change, typed: Entry, best: Recipe) -> Sheet? {
+  claim if result is some(sheet) { gives(self, typed, sheet) }
+
+  if not harms.spares_wetness(typed.figure, @recipe) { return none }
+  lost = harms.lost_percentages(@recipe, best, typed.figure, @locks)
+  if lost == LostPercentages {} { return none }
+
+  recipe = try (change.keeping_percentages(@locks) catch TooHeavy(_) { none })
+  sheet = try @giving(typed, recipe)
+  still_lost = harms.lost_percentages(@recipe, recipe, typed.figure, @locks)
+  if still_lost.beats(lost) { sheet } else { none }
 }
 
 spec fn gives(before: Sheet, typed: Entry, after: Sheet) -> Bool {

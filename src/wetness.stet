@@ -48,6 +48,25 @@ pub fn solve(
   batch.fed(point) else point
 }
 
+// The same, but only if flour and the wettest ingredient can keep every wetness with no help from
+// anything else.
+pub fn solve_strictly(
+  space: Space,
+  demands: [Goal],
+  fixed: [Figure],
+  dough_grams: F64,
+) -> List<F64>? {
+  batch = Batch.new(space, demands, fixed, dough_grams)
+  point = batch.keeping_all(fixed)
+  if point is some(found) and not batch.keeps_too_much_back(found) { return point }
+
+  // A stage can swell just to be kept back, so this holds what's kept back where it is.
+  same_kept =
+    batch.amounts_at(space.start(), slot => slot is :kept(_) and not fixed.has(:amount(slot)))
+  if same_kept.is_empty() { return point }
+  Batch { ..batch, demands: demands + same_kept }.keeping_all(fixed)
+}
+
 fn Batch.new(space: Space, demands: [Goal], fixed: [Figure], dough_grams: F64) -> Batch {
   recipe = space.recipe
   dough = recipe.dough()
@@ -109,12 +128,46 @@ fn Batch.keeping(self, wetnesses: [Goal]) -> List<F64>? {
   @meeting(@flourless + in_proportion + wetnesses)
 }
 
+fn Batch.keeping_all(self, fixed: [Figure]) -> List<F64>? {
+  point = try (@keeping(@wetnesses()) else @keeping_around_locked_cells(fixed))
+  @fed(point) else point
+}
+
+// With less flour, an ingredient's locked cells can come to more than its percentage. So this lets
+// one such ingredient after another down to just those cells, in the order that they'd get there.
+fn Batch.keeping_around_locked_cells(self, fixed: [Figure]) -> List<F64>? {
+  recipe = @space.recipe
+  partly_locked = @flourless
+    .map(wish => ingredient_of(wish))
+    .filter(id => roles.fixed_tenths(id, recipe, fixed) > 0)
+    .sorted_by(id => F64(recipe.total(id)) / F64(roles.fixed_tenths(id, recipe, fixed)))
+
+  var batch = copy self
+  for id in partly_locked {
+    batch.flourless.retain(wish => ingredient_of(wish) != id)
+    for stage in roles.free_stages(recipe.ingredient(id), recipe, fixed) {
+      batch.demands.push(:equal(:amount(:cell(id, stage)), 0))
+    }
+
+    if batch.keeping(@wetnesses()) is some(found) { return found }
+  }
+
+  none
+}
+
 fn Batch.meeting(self, needed: [Goal]) -> List<F64>? {
   point = try solver.solve_firmly(@space, @demands + needed, @recipes + @proportions + @sizes)
   if is_light_enough(point) { point } else { none }
 }
 
 fn is_light_enough(point: [F64]) -> Bool { point.sum() * 10 <= F64(max_tenths) }
+
+// Whether the batch has swollen, and the dough hasn't.
+fn Batch.keeps_too_much_back(self, point: [F64]) -> Bool {
+  dough = @space.value(:weight(@space.recipe.dough()), point)
+  limit = F64(harms.max_swelling) * max(@space.value(:batch, @space.start()), dough)
+  @space.value(:batch, point) > limit
+}
 
 // For when the locks make a percentage or a starter move, or cost a wetness.
 fn Batch.keeping_most(self, usual: [F64]) -> List<F64> {

@@ -306,10 +306,12 @@ test "an answer that can't be bettered stays as it was" {
     == "798.4 g, 12.5%, 100%"
 }
 
-test "the milk still gives way once a typed wetness has taken all the dough's own water" {
-  recipe = typing([:flour(dough)], :wetness(dough), 20_0)
-  expect shown(recipe, [cell(water, dough), :total(milk), :flour_share(levain)])
-    == "0 g, 344.8 g, 12.5%"
+test "once a typed wetness has taken all the dough's own water, the levain gives way before the milk" {
+  watched = [cell(water, dough), :total(milk), :flour_share(levain)]
+  expect shown(typing([:flour(dough)], :wetness(dough), 20_0), watched) == "0 g, 1000 g, 3%"
+
+  // The milk and the eggs alone come to 17%.
+  expect shown(typing([:flour(dough)], :wetness(dough), 16_0), watched) == "0 g, 69 g, 12.5%"
 }
 
 test "a starter that keeps its percentage isn't piled in, so it spares the milk" {
@@ -381,4 +383,15 @@ test "fewer loaves keep their milk, when a lock on one of the egg's cells holds 
 
   unmoved = [:percent(milk), :total(egg), Figure.wetness(levain)]
   expect shown(sheet.overtyped(:loaves, 11_90).recipe, unmoved) == shown(sheet.recipe, unmoved)
+}
+
+test "the milk still gives way where it would take less starter to spare it" {
+  recipe = typing([:wetness(dough), :total(water)], :flour(dough), 5994_0)
+  expect shown(recipe, [:total(milk), :total(starter)]) == "995.1 g, 199.8 g"
+}
+
+test "100 kg of levain isn't kept back to spare the eggs" {
+  locks = [:percent(whole_wheat), :percent(water), :total(salt), cell(bread_flour, dough)]
+  recipe = typing(locks + [:wetness(dough), kept], :percent(milk), 18_33)
+  expect shown(recipe, [kept, :total(egg)]) == "200 g, 84.2 g"
 }
