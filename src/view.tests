@@ -127,6 +127,44 @@ test "a wetness isn't mentioned if it was typed, or follows from grams or the wa
   expect message_after([], :percent(sample.water), "60") == "Set Water percentage at 60%."
 }
 
+// The message after some keys, which has to be on an 80 by 24 screen in full.
+fn told_after(keys: Str) -> Text {
+  some(:done(text)) = after(keys).0.notice else panic("it was refused")
+  expect words_after(keys).contains(text)
+  text
+}
+
+const salt_in_dough = "wkkkkkkk"
+const bread_flour_in_dough = top_left + "jllll"
+const milks_name = top_left + "jjjjj"
+
+test "typed grams say what they did to each wetness, and then to the loaves" {
+  expect told_after("n " + salt_in_dough + "130\r")
+    == "Set Salt in Final dough at 130 g. Final dough's wetness went from 75% to 61.2%."
+  expect told_after(salt_in_dough + "l " + bread_flour_in_dough + "4500\r")
+    == "Set Bread flour in Final dough at 4500 g. Levain's wetness went from 100% to 88.9%. "
+      + "Final dough's wetness went from 75% to 75.1%. Loaves went from 12 to 12.01."
+}
+
+test "a change to the order is mentioned, unless it's what was typed" {
+  expect told_after(bread_flour_in_dough + "llj k80\r")
+    == "Set Bread flour percentage at 80%. Loaves went from 12 to 2.53."
+  expect told_after("n j " + bread_flour_in_dough + "jj3000\r")
+    == "Set Water in Final dough at 3000 g. Final dough's wetness went from 75% to 79.5%. "
+      + "Loaf weight went from 900 g to 922.5 g."
+  expect told_after(" " + salt_in_dough + "kl n j 890\r") == "Set Loaf weight at 890 g."
+  expect told_after(bread_flour_in_dough + "jjl n12.2\r")
+    == "Set Loaves at 12.2. Final dough's wetness went from 75% to 73.7%."
+}
+
+test "removing an ingredient says what else changed, but undo and redo don't" {
+  expect told_after(milks_name + "x")
+    == "Removed Milk. Press u to undo. Final dough's wetness went from 75% to 60.5%. "
+      + "Loaves went from 12 to 10.89."
+  expect told_after(milks_name + "xu") == "Undone." and told_after(milks_name + "xur") == "Redone."
+  expect told_after(milks_name + "xun24\r") == "Set Loaves at 24."
+}
+
 // Types a figure under each lock in turn, beside those on the size of the batch. Returns the stages
 // whose wetness changed.
 fn told_under_each_lock(typed: Figure, answer: Str) -> List<Text> {
