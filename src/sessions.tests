@@ -192,6 +192,29 @@ fn expect_rules_hold(step: Step, before: Sheet, after: Sheet) {
   expect storage.decode(storage.encode(after)) == after
 }
 
+// The message ends with each wetness, the loaves and their weight, if they changed and weren't
+// typed.
+fn expect_changes_are_told(step: Step, before: Recipe, after: Recipe, text: Str) {
+  if step is :undo | :redo {
+    expect text == if step is :undo { "Undone." } else { "Redone." }
+    return
+  }
+
+  var watched = after.stages
+    .filter(stage => before.stages.any(each => each.id == stage.id))
+    .map(stage => (Figure.wetness(stage.id), "{stage.name}'s wetness"))
+  watched.extend([(:loaves, "Loaves"), (:loaf_weight, "Loaf weight")])
+
+  var expected = ""
+  for (figure, name) in watched {
+    if step is :overtype(typed, _) and typed == figure { continue }
+    (was, now) = (helpers.shown(before, [figure]), helpers.shown(after, [figure]))
+    if was != now { expected.add(" {name} went from {was} to {now}.") }
+  }
+
+  expect text.ends_with(expected) and text.count(" went from ") == expected.count(" went from ")
+}
+
 // Returns the steps that moved a weight while something was locked.
 fn play(seed: u64) -> List<Step> {
   var rng = random.new(seed)
@@ -214,10 +237,11 @@ fn play(seed: u64) -> List<Step> {
 
     match app.notice else panic("each step says how it went") {
       :refused(text) => expect_refusal_is_harmless(before, app, text)
-      :done(_) => {
+      :done(text) => {
         history.follow(step, app.sheet)
         expect app.sheet == history.sheets[history.at]
         expect_rules_hold(step, before.sheet, app.sheet)
+        expect_changes_are_told(step, before.sheet.recipe, app.sheet.recipe, text)
         if not app.sheet.locks.is_empty()
             and app.moved.any(
               figure => figure is :amount(_) and figure.reading(app.sheet.recipe) is not none
