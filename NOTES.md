@@ -2,8 +2,6 @@
 
 ## Open questions about the spec
 - **Is there a batch too large to be worth keeping the milk for?** I set no limit short of ten tonnes. When a typed wetness takes all of the dough's own water, more flour can sometimes give it by thinning out the starter or a locked ingredient. The milk then keeps its percentage, the batch may grow many times over, and you're told of the loaves. The alternative is to cut the milk once the batch would triple.
-- **Should the table say when a lock changes a wetness after grams are typed?** It doesn't, since typing grams is a way to change a wetness. But with only Loaves locked on a new file, 130 g of salt takes the dough from 75% to 61.2% with no word, because the salt's 2% calls for more flour. And with the salt's Total locked, 100 g less bread flour in the dough takes the levain from 100% to 88.9%. The alternative is to give the usual message after every change.
-- **Should the table say when the batch changes size unasked?** It doesn't, and size is nearly the last thing that it keeps. With Whole wheat's percentage locked, typing 80% for the bread flour turns 12 loaves into 2.53. A few sets of locks still give tonnes. The alternatives are a message, or keeping the loaves ahead of the starter's grams.
 
 ## Rules that must always hold
 1. An ingredient's grams across the stages add up exactly to its total, on the screen and on the cards.
@@ -13,7 +11,7 @@
 5. A change that's refused changes nothing, and names the locks that are in its way.
 6. My saved recipe is never lost or damaged.
 7. When I type any figure but an ingredient's grams or the wettest ingredient's percentage, no other wetness changes when flour and the wettest ingredient could have kept them all.
-8. When I type such a figure, no other wetness changes without my being told, in the dough or in any earlier stage.
+8. No wetness, number of loaves or loaf weight changes without my being told, unless I typed it, or pressed undo or redo.
 9. My milk isn't cut to reach a figure that flour and water could have given. When I type a figure as in rule 7, and flour and the wettest ingredient can give it with every other wetness kept, every other ingredient with no flour keeps its percentage, unless a lock on its own grams holds it.
 
 ## Other rules
@@ -22,7 +20,6 @@
 - After typing any other figure, or the grams of an ingredient whose percentage is locked, these stay if they can, most important first: each early stage's own recipe, its share of the dough, the dough's percentages from the lightest ingredient up, its wetness, the size of the batch, and what's kept back.
 - After typing any figure but an ingredient's grams or the wettest ingredient's percentage, if the order above would change how another wetness reads, or pile something in, this holds instead:
   - Every stage whose wetness wasn't typed keeps it, whenever more or less of the unlocked flours and of the wettest ingredient can keep it. If they can't keep them all, the dough's comes first, and the change still goes through. An early stage's changes for the dough's sake only when changing its share won't do.
-  - The message names each stage whose wetness changed all the same, and gives it before and after. That of a stage with no flour is given as "none".
   - What gives way is the percentage of an ingredient whose grams are locked, or a stage's share. A stage that can keep its whole recipe does so, ahead of its share. The heaviest unlocked flour makes up for a locked one.
   - Other ingredients with no flour in them keep their percentages where the locks allow, even ahead of a stage's recipe. So with the loaves locked, a heavier soaker has the same seeds and more of the water.
   - Nothing but flour and the wettest ingredient is piled in to keep a wetness, or to reach a typed one, unless the locks leave no other way to give the typed figure. Something is *piled in* if there's more of it than both the dough's percentage and its stage's recipe call for.
@@ -40,6 +37,10 @@
 - A loaf keeps its weight and the count follows the dough, unless the count is locked or typed. So the count can be a fraction, and the card then says how much dough is left over. If the count only rounds up to whole loaves, it says how much is short.
 - A refusal names one set of conflicting locks. Unlocking one may bring another set to light. It also gives an amount that would be negative, unless the solver only found one in a recipe with almost no flour, or ten times the size.
 - An ingredient, a stage or a cell can't be removed while one of its own figures is locked.
+
+### Messages
+- After any accepted change but undo or redo, the message goes on to give what now reads differently and wasn't typed, before and after: each stage's wetness in the table's order, then the loaves, then the loaf weight.
+- A stage that was just added or removed is left out. The wetness of a stage with no flour is given as "none".
 
 ### Numbers
 - Weights are shown and typed to 0.1 g, baker's percentages and loaves to two places, and wetness and shares to one. A lock holds a figure to the digits that are shown.

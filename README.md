@@ -54,9 +54,10 @@ To try it, open a new file and type `n`, `24`, Enter. The dough doubles, and the
 
 Lock the day's order and what you have on hand, and then type any other figure. Every stage keeps its wetness if flour and the wettest ingredient can keep it, and nothing else is piled in. With Loaves and the egg's Total locked, a wetness of 70% is the same bread with less water. With the starter locked, a heavier levain is fed flour and water. If the locks leave no way to keep a wetness, the change goes through and you're told. Here the levain's water is locked:
 
-    Set Levain weight at 2500 g. Levain's wetness went from 100% to 59.7%.
+    Set Levain weight at 2500 g. Levain's wetness went from 100% to 59.7%. Loaves
+    went from 12 to 23.05.
 
-Typing an ingredient's grams, or the wettest ingredient's percentage, is a way to change a wetness, so it's left to change and isn't mentioned.
+Typing an ingredient's grams, or the wettest ingredient's percentage, is a way to change a wetness, so it's left to change. Whatever you change, you're told of each wetness, the loaves and the loaf weight that moved with it. Only undo and redo don't list them.
 
 ## What's proved
 The proofs cover calls that return. That the program doesn't crash is only tested.
@@ -64,7 +65,7 @@ The proofs cover calls that return. That the program doesn't crash is only teste
 - **Flour is counted once.** The flour in the ingredients is either in the dough or kept back, through any chain of stages. Each stage goes into the stage that you chose, and what's kept back takes its fair share. The same holds for water, and for each ingredient.
 - **The figures come from that count.** Each stage's weight, flour, water, wetness and share, the baker's percentages and the loaves are that count's, to the nearest digit. Writing them out and putting each in its place on the screen is only tested.
 - **A refusal changes nothing.** The recipe, its locks and the steps to undo only change along with a message that says that something was done. If a refusal blames some locks, its message has the name of each. Finding those locks, and how a name is worded, are only tested.
-- **No wetness changes in silence.** If typing a figure or emptying Kept back changes how another wetness reads, in any stage, the message gives that stage's name, and its wetness before and after. Drawing the message is only tested. There's no such message after typing an ingredient's grams, its Flour or Water column, or the percentage of the wettest as NOTES.md defines it, or after any other change to cells, rows or stages.
+- **No wetness, number of loaves or loaf weight changes in silence.** If any command but undo or redo changes how one of them reads, and it isn't the figure that you typed, the message has a sentence about it. For a wetness, that gives the stage's name, and the figure before and after. A stage that was just added or removed is left out. The wording for the loaves and their weight, the order of the sentences, and drawing them are only tested.
 - **Only a save writes a file,** and only by the library call that replaces one whole. What it writes, and that it spares another window's work, are only tested.
 
 ## What's checked on every change

@@ -60,6 +60,18 @@ pub type App {
   claim every method { holds_locks(old @sheet, @sheet) }
   claim leads_to(@past, @sheet) and leads_to(@future, @sheet)
 
+  // **No wetness, number of loaves or loaf weight changes in silence.** `submit` claims the same of
+  // all but the figure that's typed.
+  claim every pub method except [undo, redo, submit] {
+    tells_of_changes(@notice, none, old @sheet, @sheet)
+  }
+
+spec fn tells_of_changes(notice: Notice?, typed: Figure?, before: Sheet, after: Sheet) -> Bool {
+  identical(before.recipe, after.recipe)
+    or (notice is some(:done(text))
+      and messages.tells_of_changes(text, typed, before.recipe, after.recipe))
+}
+
 // Whatever is locked in either sheet reads the same in both.
 spec fn holds_locks(one: Sheet, other: Sheet) -> Bool {
   identical(one.recipe, other.recipe) or every lock in one.locks + other.locks {
@@ -132,11 +144,16 @@ pub fn App.redo(edit self) {
   @show_change(before.recipe, "Redone.")
 }
 
-fn App.accept(edit self, take sheet: Sheet, text: Str) {
+// `done` says what was asked for, and the message goes on to say what else changed.
+fn App.accept(edit self, take sheet: Sheet, done: Str, typed: Figure? = none) {
   proved require holds_locks(@sheet, sheet)
 
-  claim identical(@sheet, old sheet) and @notice is some(:done(shown)) and shown == text
+  claim identical(@sheet, old sheet)
+    and @notice is some(:done(shown))
+    and shown == messages.with_changes(done, typed, (old @sheet).recipe, @sheet.recipe)
+  claim tells_of_changes(@notice, typed, old @sheet, @sheet)
 
+  text = messages.with_changes(done, typed, @sheet.recipe, sheet.recipe)
   before = Frozen.of(replace(edit @sheet, sheet))
   @past.push(before)
   @future.clear()

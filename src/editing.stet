@@ -67,17 +67,16 @@ fn App.remove_named(edit self, draft: Recipe, name: Str) {
 }
 
 fn App.keep_nothing_back(edit self, stage: StageId) {
-  claim tells_of_wetnesses(@notice, :amount(:kept(stage)), (old @sheet).recipe, @sheet.recipe)
+  claim tells_of_changes(@notice, none, old @sheet, @sheet)
 
-  figure = Figure.amount(:kept(stage))
-  name = figure.name(@sheet.recipe)
+  name = Figure.amount(:kept(stage)).name(@sheet.recipe)
   done = "Emptied {name}."
   if not @sheet.recipe.amounts.has(:kept(stage)) { return @leave_as_is(done) }
   sheet = @sheet.keeping_nothing_back(stage) catch reason {
     return @refuse_change(reason, "emptying {name}")
   }
 
-  @accept(sheet, messages.with_wetness_changes(done, figure, @sheet.recipe, sheet.recipe))
+  @accept(sheet, done)
 }
 
 fn App.ask(edit self, question: Question, label: Str, answer: Str) {
@@ -86,8 +85,14 @@ fn App.ask(edit self, question: Question, label: Str, answer: Str) {
 
 type Unreadable { message: Text }
 
+spec fn being_typed(prompt: Prompt?) -> Figure? {
+  if prompt?.question is some(:figure(figure)) { figure } else { none }
+}
+
 // An answer that can't be read stays open, to be corrected.
 pub fn App.submit(edit self) {
+  claim tells_of_changes(@notice, being_typed(old @prompt), old @sheet, @sheet)
+
   prompt = copy @prompt else return
   answer = unicode.trim(prompt.answer)
   if answer.is_empty() { return @cancel() }
@@ -113,16 +118,6 @@ fn read_number(answer: Str, unit: figures.Unit, max_count: Size) -> Int {
   }
 }
 
-// **Never in silence.** If a wetness changes that the baker didn't ask to change, the message names
-// its stage, and says from what to what.
-spec fn tells_of_wetnesses(notice: Notice?, typed: Figure, before: Recipe, after: Recipe) -> Bool {
-  every stage in before.stages {
-    if messages.is_unasked_change(before, after, typed, stage.id) {
-      notice is some(:done(text)) and text.contains(messages.wetness_change(stage, before, after))
-    }
-  }
-}
-
 fn App.overtype(edit self, figure: Figure, reading: Int) {
   // **What you type is what you get,** or else you're told that it's refused.
   claim match @notice {
@@ -131,15 +126,12 @@ fn App.overtype(edit self, figure: Figure, reading: Int) {
     none => false
   }
 
-  claim tells_of_wetnesses(@notice, figure, (old @sheet).recipe, @sheet.recipe)
+  claim tells_of_changes(@notice, figure, old @sheet, @sheet)
 
   change = "{figure.name(@sheet.recipe)} at {figure.quantity(reading)}"
   if figure.reading(@sheet.recipe) == some(reading) { return @leave_as_is("Set {change}.") }
   sheet = @sheet.overtyped(figure, reading) catch reason { return @refuse_change(reason, change) }
-  @accept(
-    sheet,
-    messages.with_wetness_changes("Set {change}.", figure, @sheet.recipe, sheet.recipe),
-  )
+  @accept(sheet, "Set {change}.", typed: figure)
 }
 
 fn App.content_name(self, id: IngredientId, part: Part) -> Text {
@@ -147,6 +139,8 @@ fn App.content_name(self, id: IngredientId, part: Part) -> Text {
 }
 
 fn App.set_content(edit self, id: IngredientId, part: Part, share: Int) {
+  claim tells_of_changes(@notice, none, old @sheet, @sheet)
+
   draft = drafts.set_content(@sheet.recipe, id, part, share)
     else fail Unreadable { message: "Its flour and water would come to more than 100%." }
   change = "{@content_name(id, part)} at {numbers.format_short(share, 1)}%"
@@ -154,6 +148,8 @@ fn App.set_content(edit self, id: IngredientId, part: Part, share: Int) {
 }
 
 fn App.give_name(edit self, named: Named, name: Str) {
+  claim tells_of_changes(@notice, none, old @sheet, @sheet)
+
   if not is_name(name) {
     fail Unreadable { message: "A name is one line of printable text." }
   }
@@ -210,6 +206,8 @@ fn App.add(edit self, draft: Recipe, added: Spot, done: Str) {
 
 // `change` is what to call it if it's refused, and `done` is what to say if it isn't.
 fn App.reshape(edit self, draft: Recipe, change: Str, done: Str) {
+  claim tells_of_changes(@notice, none, old @sheet, @sheet)
+
   sheet = @sheet.reshaped(draft) catch reason { return @refuse_change(reason, change) }
   if sheet == @sheet { @leave_as_is(done) } else { @accept(sheet, done) }
 }

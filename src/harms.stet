@@ -14,11 +14,13 @@ pub fn spares_wetness(typed: Figure, recipe: Recipe) -> Bool {
   }
 }
 
-// The stages whose wetness wasn't typed, and no longer reads as it did.
-pub fn wetness_changes(before: Recipe, after: Recipe, typed: Figure) -> List<Stage> {
-  before.stages.filter(stage => {
+// The stages that are in both recipes, whose wetness wasn't typed and no longer reads as it did.
+pub fn wetness_changes(before: Recipe, after: Recipe, typed: Figure?) -> List<Stage> {
+  after.stages.filter(stage => {
     wetness = Figure.wetness(stage.id)
-    wetness != typed and wetness.reading(after) != wetness.reading(before)
+    before.stages.any(each => each.id == stage.id)
+      and typed != some(wetness)
+      and wetness.reading(after) != wetness.reading(before)
   })
 }
 

@@ -4,7 +4,6 @@ import ./figures { Figure }
 import ./harms
 import ./numbers
 import ./recipe { Recipe, Stage, StageId }
-import ./roles
 import ./sheet { Refusal }
 
 // `change` is what was tried, worded to begin a sentence. `recipe` is as it was before.
@@ -25,35 +24,43 @@ pub fn refusal(reason: Refusal, change: Str, recipe: Recipe) -> Text {
   }
 }
 
-// Typing an ingredient's grams or the wettest one's percentage is a way to change a wetness.
-pub spec fn is_unasked_change(
-  before: Recipe,
-  after: Recipe,
-  typed: Figure,
-  stage: StageId,
-) -> Bool {
-  typed is not :amount(:cell(_, _)) | :total(_)
-    and not (typed is :percent(id) and roles.may_be_wettest(id, before))
-    and typed != :wetness(stage)
-    and Figure.wetness(stage).reading(after) != Figure.wetness(stage).reading(before)
+spec fn is_unasked_change(figure: Figure, typed: Figure?, before: Recipe, after: Recipe) -> Bool {
+  typed != some(figure) and figure.reading(after) != figure.reading(before)
 }
 
-// What to say once a figure has been typed. `opening` says what was asked for.
-pub fn with_wetness_changes(opening: Str, typed: Figure, before: Recipe, after: Recipe) -> Text {
-  claim every stage in before.stages {
-    if is_unasked_change(before, after, typed, stage.id) {
-      result.contains(wetness_change(stage, before, after))
+// **Never in silence.** If the wetness of a stage that's in both recipes, the loaves or their
+// weight changes without being typed, the message names it, and says from what to what.
+pub spec fn tells_of_changes(text: [u8], typed: Figure?, before: Recipe, after: Recipe) -> Bool {
+  tells_of_wetnesses = every stage in after.stages {
+    if before.stages.any(each => each.id == stage.id)
+        and is_unasked_change(:wetness(stage.id), typed, before, after) {
+      text.contains(wetness_change(stage, before, after))
     }
   }
 
-  var text = "{opening}"
-  if not harms.spares_wetness(typed, before) { return text }
+  tells_of_wetnesses and every figure in [Figure.loaves, Figure.loaf_weight] {
+    if is_unasked_change(figure, typed, before, after) {
+      text.contains(order_change(figure, before, after))
+    }
+  }
+}
 
+// What to say once a change is accepted. `opening` says what was asked for.
+pub fn with_changes(opening: Str, typed: Figure?, before: Recipe, after: Recipe) -> Text {
+  claim tells_of_changes(result, typed, before, after)
+
+  var text = "{opening}"
   changed = harms.wetness_changes(before, after, typed)
   for at, stage in changed {
     invariant every done in 0..at { text.contains(wetness_change(changed[done], before, after)) }
 
     text = followed_by(text, wetness_change(stage, before, after))
+  }
+
+  for figure in [Figure.loaves, Figure.loaf_weight] {
+    if typed != some(figure) and figure.reading(after) != figure.reading(before) {
+      text = followed_by(text, order_change(figure, before, after))
+    }
   }
 
   text
@@ -68,7 +75,7 @@ fn followed_by(text: Str, sentence: Str) -> Text {
   "{text} {sentence}"
 }
 
-pub fn wetness_change(stage: Stage, before: Recipe, after: Recipe) -> Text {
+fn wetness_change(stage: Stage, before: Recipe, after: Recipe) -> Text {
   claim result
     == stage.name
       + "'s wetness went from "
@@ -90,6 +97,12 @@ fn wetness(reading: Int?) -> Text {
   claim result == written_wetness(reading)
 
   if reading is some(tenths) { "{numbers.format_short(tenths, 1)}%" } else { "none" }
+}
+
+fn order_change(figure: Figure, before: Recipe, after: Recipe) -> Text {
+  (some(was), some(now)) = (figure.reading(before), figure.reading(after))
+    else panic("a sheet's loaves and their weight have readings")
+  "{figure.name(after)} went from {figure.quantity(was)} to {figure.quantity(now)}."
 }
 
 fn conflict(found: Conflict, recipe: Recipe) -> Text {

@@ -27,32 +27,9 @@ pub fn role(ingredient: Ingredient, recipe: Recipe, fixed: [Figure]) -> Role {
   if ingredient.flour > 0 { :starter } else { :flourless }
 }
 
-// All that `is_wettest` may say yes to. It holds water, and either nothing that's weighed into the
-// last stage is wetter, or as wet and heavier, or else nothing that's weighed anywhere is wetter.
-pub spec fn may_be_wettest(id: IngredientId, recipe: Recipe) -> Bool {
-  dough = recipe.stages[recipe.stages.size - 1].id
-  any wettest in recipe.ingredients {
-    leads_dough = recipe.amounts.get(:cell(id, dough)) is some(own)
-      and every each in recipe.ingredients {
-        if recipe.amounts.get(:cell(each.id, dough)) is some(other) {
-          each.water < wettest.water
-            or (each.water == wettest.water and other.nanograms <= own.nanograms)
-        }
-      }
-
-    leads_all = every each in recipe.ingredients {
-      each.water <= wettest.water or recipe.total(each.id) == 0
-    }
-
-    wettest.id == id and wettest.water > 0 and (leads_dough or leads_all)
-  }
-}
-
 // The wettest that's weighed into the last stage, and any that nothing in the recipe is wetter
 // than.
 pub fn is_wettest(ingredient: Ingredient, recipe: Recipe) -> Bool {
-  claim if result and recipe.ingredients.has(ingredient) { may_be_wettest(ingredient.id, recipe) }
-
   if wishes.main_liquid(recipe, recipe.dough()) == some(ingredient.id) { return true }
   ingredient.water > 0
     and recipe.ingredients.all(each => each.water <= ingredient.water or recipe.total(each.id) == 0)

@@ -104,7 +104,8 @@ const levain_water = Figure.amount(:cell(sample.water, sample.levain))
 
 test "the message names each stage whose wetness changed, with what it was and is" {
   expect message_after([levain_water], :weight(sample.levain), "2500")
-    == "Set Levain weight at 2500 g. Levain's wetness went from 100% to 59.7%."
+    == "Set Levain weight at 2500 g. Levain's wetness went from 100% to 59.7%. "
+      + "Loaves went from 12 to 23.05."
   expect message_after([:loaves], :flour(sample.dough), "6500")
     == "Set Final dough flour at 6500 g. Final dough's wetness went from 75% to 61.2%."
   expect message_after([:loaves, :weight(sample.levain)], :flour_share(sample.levain), "20")
@@ -119,12 +120,17 @@ test "the screen shows the wetness of two stages at once" {
   )
 }
 
-test "a wetness isn't mentioned if it was typed, or follows from grams or the water's percentage" {
+test "a wetness isn't mentioned if it was typed, but is if it follows from grams or the water's percentage" {
   expect message_after([:loaves, :total(sample.egg)], :wetness(sample.dough), "70")
     == "Set Final dough wetness at 70%."
-  expect message_after([], levain_water, "900") == "Set Water in Levain at 900 g."
-  expect message_after([], :total(sample.milk), "2000") == "Set Milk total at 2000 g."
-  expect message_after([], :percent(sample.water), "60") == "Set Water percentage at 60%."
+  expect message_after([], levain_water, "900")
+    == "Set Water in Levain at 900 g. Levain's wetness went from 100% to 117.6%. "
+      + "Final dough's wetness went from 75% to 77.3%. Loaves went from 12 to 12.17."
+  expect message_after([], :total(sample.milk), "2000")
+    == "Set Milk total at 2000 g. Final dough's wetness went from 75% to 89.5%. "
+      + "Loaves went from 12 to 13.11."
+  expect message_after([], :percent(sample.water), "60")
+    == "Set Water percentage at 60%. Final dough's wetness went from 75% to 78.5%."
 }
 
 // The message after some keys, which has to be on an 80 by 24 screen in full.
@@ -163,6 +169,13 @@ test "removing an ingredient says what else changed, but undo and redo don't" {
       + "Loaves went from 12 to 10.89."
   expect told_after(milks_name + "xu") == "Undone." and told_after(milks_name + "xur") == "Redone."
   expect told_after(milks_name + "xun24\r") == "Set Loaves at 24."
+}
+
+test "a stage that was just added or removed isn't said to have changed its wetness" {
+  expect told_after("sSoaker\r") == "Added Soaker. Type grams in its column."
+  expect told_after("hkkkk " + top_left + "lllx")
+    == "Removed Levain. Press u to undo. Final dough's wetness went from 75% to 71.4%. "
+      + "Loaves went from 12 to 10.32."
 }
 
 // Types a figure under each lock in turn, beside those on the size of the batch. Returns the stages
