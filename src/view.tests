@@ -367,3 +367,10 @@ test "a blank sheet says how to begin" {
   var app = App.new(sample.blank_sheet()), session = ui.Session.new((80, 24))
   expect render(edit session, edit app).text().contains("Press a to add an ingredient.")
 }
+
+test "dry milk isn't counted as wet" {
+  expect told_after("aDry milk\r").starts_with("Added Dry milk, as 0% flour and 0% water.")
+  expect line_of(screen_after("aDry milk\r240\r"), "Wetness") == "Wetness 100.0% 75.0%"
+  expect told_after("aDry milk\r240\r")
+    == "Set Dry milk in Final dough at 240 g. Loaves went from 12 to 12.27."
+}
