@@ -55,7 +55,7 @@
 ### Stages and names
 - The last stage is the dough, and can't be removed. Every other stage goes into one later stage, and any of them may have some kept back.
 - Removing a stage removes its weights, and the stages that went into it go where it went.
-- A new ingredient's flour and water are guessed from how its name ends, and are 0% if it isn't known.
+- A new ingredient's flour and water are guessed from how its name ends, and are 0% if it isn't known. If the name has the whole word dry, dried, powdered or dehydrated, in any case, it has no water, and is 100% flour if it would have had any. Punctuation ends a word, so "Freeze-dried milk" is dry.
 - A name can't be given to two ingredients or to two stages.
 
 ### Files

@@ -32,7 +32,7 @@ A dough table for the terminal. It counts the flour and water hidden in starters
     tmp/main rye.json --blank       # starts a new file with no ingredients
     tmp/main bread.json --cards     # prints the cards, to pipe to a printer
 
-Every change is saved at once. Weights are in grams, and `*` marks a lock. The Flour and Water columns say how much of an ingredient counts as each, and you can type over them too.
+Every change is saved at once. Weights are in grams, and `*` marks a lock. The Flour and Water columns say how much of an ingredient counts as each, and you can type over them too. For a new ingredient they're only a guess from its name, so check them: "Milk" is taken to be 87% water, and anything dry, dried, powdered or dehydrated to have none.
 
 | Key | What it does |
 |-|-|

@@ -20,8 +20,26 @@ const known: List<(List<Text>, PerThousand, PerThousand)> = [
   (["butter"], 0, 160),
 ]
 
-// Goes by how the name ends, since rye starter is a starter and milk powder isn't milk.
+const words_for_dry: List<Text> = ["dry", "dried", "powdered", "dehydrated"]
+
 pub fn flour_and_water(name: Str) -> (PerThousand, PerThousand) {
+  (flour, water) = when_fresh(name)
+  if not is_dry(name) { return (flour, water) }
+  (if flour > 0 { 1000 } else { 0 }, 0)
+}
+
+// Punctuation ends a word too, as in "freeze-dried".
+fn is_dry(name: Str) -> Bool {
+  var spaced = ""
+  for char in unicode.lower(name).chars {
+    spaced.push_char(if unicode.is_letter(char) or char.is_digit() { char } else { ' ' })
+  }
+
+  spaced.words().any(word => words_for_dry.has(word))
+}
+
+// Goes by how the name ends, since rye starter is a starter and milk powder isn't milk.
+fn when_fresh(name: Str) -> (PerThousand, PerThousand) {
   words = " " + unicode.lower(name)
   for (endings, flour, water) in known {
     if endings.any(ending => words.trim_suffix("s").ends_with(" {ending}")) {
