@@ -374,3 +374,9 @@ test "dry milk isn't counted as wet" {
   expect told_after("aDry milk\r240\r")
     == "Set Dry milk in Final dough at 240 g. Loaves went from 12 to 12.27."
 }
+
+const long_name = "Stone-ground organic high-extraction bread flour from the mill up the valley"
+
+test "a long name doesn't hide the grams that are typed for it" {
+  expect screen_after("a{long_name}\r1234").contains("… in Final dough (g): 1234")
+}
