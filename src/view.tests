@@ -380,3 +380,14 @@ const long_name = "Stone-ground organic high-extraction bread flour from the mil
 test "a long name doesn't hide the grams that are typed for it" {
   expect screen_after("a{long_name}\r1234").contains("… in Final dough (g): 1234")
 }
+
+test "the longest number can be seen as it's typed, whatever the names and the screen's width" {
+  name = each("Rye", long_name, "全粒粉".repeat(20))
+  columns = each(20, 40, 80, 120)
+  spot = each("jl", "jlll", "jllllll", "j".repeat(14) + "lll")
+  rename_flour_and_levain = top_left + "j\r\x15{name}\r" + "klll\r\x15{name}\r"
+  screen = after(rename_flour_and_levain + top_left + spot + "10000000.0 g", (columns, 40)).1.text()
+
+  // Where there's room, so can its unit.
+  expect screen.contains(if columns >= 40 { "): 10000000.0 g" } else { " 10000000.0 g" })
+}
