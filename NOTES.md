@@ -56,6 +56,7 @@
 - The last stage is the dough, and can't be removed. Every other stage goes into one later stage, and any of them may have some kept back.
 - Removing a stage removes its weights, and the stages that went into it go where it went.
 - A new ingredient's flour and water are guessed from how its name ends, and are 0% if it isn't known. If the name has the whole word dry, dried, powdered or dehydrated, in any case, it has no water, and is 100% flour if it would have had any. Punctuation ends a word, so "Freeze-dried milk" is dry.
+- On the line where a figure is typed, long names are shortened with an ellipsis, to leave room for the longest number.
 - A name can't be given to two ingredients or to two stages.
 
 ### Files

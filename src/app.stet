@@ -23,7 +23,7 @@ pub type Named =
   | new_ingredient
   | new_stage(before: StageId)
 
-pub data Prompt { question: Question, label: Text, answer: Text }
+pub data Prompt { question: Question, answer: Text }
 
 pub type Page = table | cards | keys
 

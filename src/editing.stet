@@ -5,8 +5,8 @@ part of app
 pub fn App.start_typing(edit self, typed: Str) {
   match @spot() {
     :figure(figure) if @sheet.locks.has(figure) => @refuse_change(:locked(figure), "")
-    :figure(figure) => @ask(:figure(figure), figure.name(@sheet.recipe) + figure.unit().hint, typed)
-    :content(id, part) => @ask(:content(id, part), "{@content_name(id, part)} (%)", typed)
+    :figure(figure) => @ask(:figure(figure), typed)
+    :content(id, part) => @ask(:content(id, part), typed)
     :blank | :label(_) | :ingredient(_) | :stage(_) | :carried_in(_) | :destination(_) =>
       @refuse("That isn't a figure that you can type.")
   }
@@ -15,8 +15,8 @@ pub fn App.start_typing(edit self, typed: Str) {
 // Edits whatever is under the cursor.
 pub fn App.open(edit self) {
   match @spot() {
-    :ingredient(id) => @ask(:name(:ingredient(id)), "Name", @spot().text(@sheet.recipe))
-    :stage(id) => @ask(:name(:stage(id)), "Name", @spot().text(@sheet.recipe))
+    :ingredient(id) => @ask(:name(:ingredient(id)), @spot().text(@sheet.recipe))
+    :stage(id) => @ask(:name(:stage(id)), @spot().text(@sheet.recipe))
     :destination(id) => {
       draft = drafts.reroute(@sheet.recipe, id)
         else return @refuse("There's no other stage after this one.")
@@ -27,9 +27,9 @@ pub fn App.open(edit self) {
   }
 }
 
-pub fn App.ask_title(edit self) { @ask(:name(:title), "Title", copy @sheet.recipe.title) }
+pub fn App.ask_title(edit self) { @ask(:name(:title), copy @sheet.recipe.title) }
 
-pub fn App.ask_new_ingredient(edit self) { @ask(:name(:new_ingredient), "New ingredient", "") }
+pub fn App.ask_new_ingredient(edit self) { @ask(:name(:new_ingredient), "") }
 
 // It goes to the left of the cursor's stage, or else of the dough.
 pub fn App.ask_new_stage(edit self) {
@@ -39,7 +39,7 @@ pub fn App.ask_new_stage(edit self) {
     @sheet.recipe.dough()
   }
 
-  @ask(:name(:new_stage(before)), "New stage", "")
+  @ask(:name(:new_stage(before)), "")
 }
 
 // Removes the ingredient or the stage under the cursor, or empties the cell.
@@ -79,8 +79,19 @@ fn App.keep_nothing_back(edit self, stage: StageId) {
   @accept(sheet, done)
 }
 
-fn App.ask(edit self, question: Question, label: Str, answer: Str) {
-  (@prompt, @notice, @blocking) = (Prompt { question, label, answer }, none, [])
+fn App.ask(edit self, question: Question, answer: Str) {
+  (@prompt, @notice, @blocking) = (Prompt { question, answer }, none, [])
+}
+
+pub fn Question.label(self, recipe: Recipe) -> Text {
+  match self {
+    :figure(figure) => "{figure.name(recipe)}{figure.unit().hint}:"
+    :content(id, part) => "{content_name(id, part, recipe)} (%):"
+    :name(:title) => "Title:"
+    :name(:ingredient(_) | :stage(_)) => "Name:"
+    :name(:new_ingredient) => "New ingredient:"
+    :name(:new_stage(_)) => "New stage:"
+  }
 }
 
 type Unreadable { message: Text }
@@ -134,8 +145,8 @@ fn App.overtype(edit self, figure: Figure, reading: Int) {
   @accept(sheet, "Set {change}.", typed: figure)
 }
 
-fn App.content_name(self, id: IngredientId, part: Part) -> Text {
-  "{@sheet.recipe.ingredient(id).name}'s own {hints.noun(part)}"
+fn content_name(id: IngredientId, part: Part, recipe: Recipe) -> Text {
+  "{recipe.ingredient(id).name}'s own {hints.noun(part)}"
 }
 
 fn App.set_content(edit self, id: IngredientId, part: Part, share: Int) {
@@ -143,7 +154,7 @@ fn App.set_content(edit self, id: IngredientId, part: Part, share: Int) {
 
   draft = drafts.set_content(@sheet.recipe, id, part, share)
     else fail Unreadable { message: "Its flour and water would come to more than 100%." }
-  change = "{@content_name(id, part)} at {numbers.format_short(share, 1)}%"
+  change = "{content_name(id, part, @sheet.recipe)} at {numbers.format_short(share, 1)}%"
   @reshape(draft, change, "Set {change}.")
 }
 

@@ -1,10 +1,11 @@
 // What the screen shows, and what each key does.
 import extra/term_ui as ui
 import extra/tui { Key, Style }
-import ./app { App }
+import ./app { App, Question }
 import ./cards
 import ./drawing
 import ./hints
+import ./recipe { Name, Recipe }
 
 const page_rows = 10
 const alarm = Style { color: :red, bold: true }
@@ -123,14 +124,33 @@ fn table_keys(edit app: App) {
   leaving_keys(edit app, print_help: "")
 }
 
+// The longest number is "10000000.0 g", with a gap before it and the cursor after it.
+const answer_columns = 14
+
 fn prompt_line(edit app: App) {
   edit prompt = app.prompt else return
   var is_submitted = false
-  ui.row(gap: 1, () => {
-    ui.label("{prompt.label}:", style: Style { bold: true })
+  ui.with_size(height: :fixed(1), (columns, _) => ui.row(gap: 1, () => {
+    label = fitted_label(prompt.question, app.sheet.recipe, max(columns - answer_columns, 0))
+    ui.label(label, style: Style { bold: true })
     is_submitted = ui.text_input("answer", edit prompt.answer)
-  })
+  }))
 
   if is_submitted { app.submit() }
   if ui.is_pressed(:escape, help: "cancel") { app.cancel() }
+}
+
+// Shortens the longest names first, so that the label still says which figure it's for.
+fn fitted_label(question: Question, take recipe: Recipe, room: Size) -> Text {
+  for width in reverse 1..room {
+    if tui.display_width(question.label(recipe)) <= room { break }
+    for edit each in recipe.ingredients { each.name = shortened(each.name, width) }
+    for edit each in recipe.stages { each.name = shortened(each.name, width) }
+  }
+
+  tui.truncate(question.label(recipe), room)
+}
+
+fn shortened(name: Name, width: Size) -> Name {
+  Name.of(tui.truncate(name, width)) else panic("an ellipsis is printable, and isn't blank")
 }
