@@ -52,7 +52,7 @@ To try it, open a new file and type `n`, `24`, Enter. The dough doubles, and the
     Refused: Final dough wetness at 10% would need -3662.6 g of Water in Final
     dough. Conflicting lock: Milk percentage (16.67%).
 
-Lock the day's order and what you have on hand, and then type any other figure. Every stage keeps its wetness if flour and the wettest ingredient can keep it, and nothing else is piled in. With Loaves and the egg's Total locked, a wetness of 70% is the same bread with less water. With the starter locked, a heavier levain is fed flour and water. If the locks leave no way to keep a wetness, the change goes through and you're told. Here the levain's water is locked:
+Lock the day's order and what you have on hand, and then type any other figure. Every stage keeps its wetness if flour and the wettest ingredient can keep it, and nothing else is piled in. Whenever those two can give the figure at the same wetnesses, the milk and all else with no flour keep their percentages, unless a lock on their own grams holds them. With Loaves and the egg's Total locked, a wetness of 70% is the same bread with less water. With the starter locked, a heavier levain is fed flour and water. If the locks leave no way to keep a wetness, the change goes through and you're told. Here the levain's water is locked:
 
     Set Levain weight at 2500 g. Levain's wetness went from 100% to 59.7%. Loaves
     went from 12 to 23.05.
@@ -80,13 +80,15 @@ The solver works in floating point and isn't proved. Its answer is checked in wh
 - Which unlocked figures move, how weights are rounded, and the keys and the screen. No figure is cut short by the screen's edge without an ellipsis.
 - Adding, removing and rerouting do what they say, and undo and redo lead to the right step. Random sessions mix all of those with locks.
 - Every wetness is kept when flour and the wettest ingredient can keep it, and nothing else is piled in. The next section has the limits.
+- What has no flour keeps its percentage whenever flour and the wettest ingredient can give the typed figure at the same wetnesses. Where they can't, the milk may still be cut, and the message doesn't mention that.
+- The guess for a new ingredient, and that a long name leaves room for what you type.
 - Saving, including a power cut, a failing disk and two windows on one file.
 - A change that the locks allow is accepted. This isn't guaranteed: starter that's kept back makes the problem nonlinear, and the search can miss an answer. Of 25,800 random refusals, 2 were found to be wrong, both on wild recipes (seed 128089 of `reshapes_fairly` and 154976 of `types_fairly`). Of 27,900 changes that add up with rounded weights, 1 was refused (seed 12466 of `allows_what_adds_up`).
-- A small change doesn't swamp a levain with water or anything else, if it can be made with every wetness as it was. But a batch can still swell with no warning: 11 of 195,000 small changes to the sourdough under random locks made it over 30 times as heavy, and the locks didn't force them all.
+- A small change doesn't swamp a levain with water or anything else, if it can be made with every wetness as it was. But a batch can still swell, and you're only told if that changes the loaves or their weight: 11 of 195,000 small changes to the sourdough under random locks made it over 30 times as heavy, and the locks didn't force them all.
 
 Refusals and wetnesses are judged by a reference that shares no code with the solver. When some of a stage is kept back, it misses answers too: 3% of those that the table found on wild recipes, and 9% on the sourdough. So the counts of misses here may be a little low.
 
-With 15 ingredients in 4 stages, a change takes about 0.01 s and a refusal 0.1 s. With 40 in 6 stages and 44 locks, they take 0.05 s and 1.6 s, and a change that can't keep the dough's wetness takes 1 s. With every early stage's water and share locked, one took 7 s.
+With 15 ingredients in 4 stages, a change takes about 0.01 s and a refusal 0.1 s. With 40 in 6 stages and 44 locks, they take 0.05 s and 1.6 s, and a change that can't keep the dough's wetness takes 1 s. With every early stage's water and share locked, one took 7 s, and with a cell locked in each of a dozen ingredients, 2 to 6 s.
 
 ## Where the table can miss a way to keep a wetness
 If it misses one, you're still told that the wetness changed.
@@ -94,7 +96,7 @@ If it misses one, you're still told that the wetness changed.
 - **It doesn't spoil an early stage just to change the mixture that's kept back.** With Water's Total locked, a much stiffer levain would leave a little more water for the dough. The table keeps the levain as it is instead.
 - **A wetness of over 100,000%** that ends on an exact half can tip over in its last digit. That happened in 5 of those 70,000.
 
-The search can also miss a way to keep a percentage, and the message doesn't mention that. It piled something in needlessly in 1 of 69,000 changes to wild recipes (seed 26257 of `piles_nothing_in`), and in none of 80,000 to the sourdough.
+The search can also miss a way to keep a percentage, and the message doesn't mention that. It piled something in needlessly in 1 of 69,000 changes to wild recipes (seed 26257 of `piles_nothing_in`), and in none of 80,000 to the sourdough. Of 129,000 changes that flour and water could make at the same wetnesses, 3 lost a percentage. Each was over 200,000%, and moved in its last digit (seeds 2039, 27764 and 71652 of `keeps_percentages`).
 
 ## The code
 | In src/ | What it has |
@@ -103,7 +105,7 @@ The search can also miss a way to keep a percentage, and the message doesn't men
 | sheet, flaws | A recipe with its locks, and the check that every change passes |
 | balance, wishes, conflicts | What a change demands, what else should stay, and why one is refused |
 | harms, roles | What an answer can spoil, and which ingredients may move to keep a wetness |
-| wetness, trials | A second search, for when the usual answer changes a wetness or piles something in |
+| wetness, trials | A second search, for when the usual answer changes a wetness, piles something in or cuts the milk |
 | solver, rescue, measures, region, rounding | Newton's method over the simplex method, what to try if it runs off, and rounding to tenths |
 | drafts, pantry, sample | Changes to rows and stages, guesses for new ingredients, and the first recipe |
 | app, editing, view, grid, drawing, hints, messages, numbers | The interface |
