@@ -1,7 +1,8 @@
 # Notes
 
 ## Open questions about the spec
-- **Is there a batch too large to be worth keeping the milk for?** I set no limit short of ten tonnes. When a typed wetness takes all of the dough's own water, more flour can sometimes give it by thinning out the starter or a locked ingredient. The milk then keeps its percentage, the batch may grow many times over, and you're told of the loaves. The alternative is to cut the milk once the batch would triple.
+- **Is the last load's "left over" the whole dough's, or that load's own?** I took "just as today's card would" to mean the figure that a single card gives. The two only differ when the loaf weight is rounded, by up to 0.05 g a loaf.
+- **What if the other loads, each rounded, come to more than the dough?** That takes loaves of a few grams at most. The last load would be negative, against rule 4, so I pass over that count. If no count up to 50 will do, the change is refused as past 50 loads.
 
 ## Rules that must always hold
 1. An ingredient's grams across the stages add up exactly to its total, on the screen and on the cards.
@@ -11,8 +12,11 @@
 5. A change that's refused changes nothing, and names the locks that are in its way.
 6. My saved recipe is never lost or damaged.
 7. When I type any figure but an ingredient's grams or the wettest ingredient's percentage, no other wetness changes when flour and the wettest ingredient could have kept them all.
-8. No wetness, number of loaves or loaf weight changes without my being told, unless I typed it, or pressed undo or redo.
+8. No wetness, number of loaves, loaf weight or count of loads changes without my being told, unless I typed it, or pressed undo or redo.
 9. My milk isn't cut to reach a figure that flour and water could have given. When I type a figure as in rule 7, and flour and the wettest ingredient can give it with every other wetness kept, every other ingredient with no flour keeps its percentage, unless a lock on its own grams holds it.
+10. No card asks me to mix more than that stage's mixer holds.
+11. Each ingredient's grams on the cards of all the loads add up exactly to its total, and starter is kept back only once.
+12. Every load is the same dough: no line is 0.1 g or more from its share.
 
 ## Other rules
 ### What moves
@@ -25,21 +29,31 @@
   - Nothing but flour and the wettest ingredient is piled in to keep a wetness, or to reach a typed one, unless the locks leave no other way to give the typed figure. Something is *piled in* if there's more of it than both the dough's percentage and its stage's recipe call for.
   - A starter follows its stage's flour, unless that would cost a wetness. Then it keeps its grams, or else its percentage. A stage grows for the water or flour that its starter brings only if flour and the wettest ingredient can't give the typed figure.
   - A flour is anything with over three times as much flour as water. The wettest ingredient is the wettest that's weighed into the last stage, and after that any that nothing else in the recipe is wetter than.
-- Rule 9 comes ahead of both orders, so a stage's recipe, its share and the size of the batch all give way before the milk does. With the dough's flour locked, a wetness of 20% has all of its milk and a quarter of the levain.
+- Rule 9 comes ahead of both orders, so a stage's recipe, its share and the size of the batch all give way before the milk does. With the dough's flour locked, a wetness of 20% has all of its milk and a quarter of the levain. No batch short of ten tonnes is too large to keep the milk for.
   - Flour and the wettest "can give" a figure if they do so at the unrounded wetnesses, with each starter at the grams that it has, or else in all its proportions. What's kept back may help if it's unlocked, short of tripling the batch.
   - A lock on one of an ingredient's cells holds its percentage only if that cell alone is too much.
 - Where they can't give it, the first order stands if it keeps every wetness and piles nothing in, even by leaving something out, unless it needlessly triples the batch. With the loaves locked, a 9000 g levain gives 75% with no milk. But after typing the dough's wetness, what has no flour in it keeps its percentage for as long as the dough has liquid of its own.
 - After any change, a stage isn't watered or otherwise spoiled just to change the mixture that's kept back, if another weight can give way. An answer that doesn't do that wins if it piles no more in, and either keeps more wetnesses or saves the batch from tripling.
 - A locked figure can't be overtyped. It has to be unlocked first.
-- A change is refused only if the locks or the empty cells rule it out. Short of that, unlocked figures give way, down to 0 g if they must.
+- A change is refused only if the locks or the empty cells rule it out, or its result doesn't suit a mixer. Short of that, unlocked figures give way, down to 0 g if they must.
 - Emptying what's kept back moves the other figures just as typing 0 g there does, and gives the same warnings.
 - An empty cell stays empty until it's typed in, and can't be locked. A cell that holds 0 g may be filled by the solver.
 - A loaf keeps its weight and the count follows the dough, unless the count is locked or typed. So the count can be a fraction, and the card then says how much dough is left over. If the count only rounds up to whole loaves, it says how much is short.
 - A refusal names one set of conflicting locks. Unlocking one may bring another set to light. It also gives an amount that would be negative, unless the solver only found one in a recipe with almost no flour, or ten times the size.
 - An ingredient, a stage or a cell can't be removed while one of its own figures is locked.
 
+### Mixers and loads
+- What a mixer holds is empty, for no limit, or more than 0 g. It never moves a weight, and neither it nor the count of loads can be locked.
+- A stage takes the fewest loads for which none is heavier than its mixer holds, when they're shared as follows. Its whole Weight counts, including earlier stages and what's kept back.
+  - An early stage's loads are equal to within 0.1 g, heavier first.
+  - The dough's whole loaves are shared as evenly as possible, larger first. Each load but the last weighs its loaves times the unrounded loaf weight, to the nearest 0.1 g. The last has the rest, and may have no loaves.
+- Each line of a stage's card is shared in proportion to the loads' weights, and may be rounded either way. A line's parts add up exactly to the line, and a load's lines to its weight.
+- Only a stage's last card says to combine the loads, what to keep back and pass on, or what's left over or short.
+- A change is rebalanced as if there were no mixers. It's then refused, with no lock named, if the loaf weight as shown is above what the dough's mixer holds, or else if a stage takes over 50 loads. The first such stage is named. A file that breaks either limit is damaged.
+- The key f types, for Loaves, the dough's present Loads times the most loaves whose weight, rounded as a load's is, fits the mixer. If the loaf weight is rounded and the fit is exact, the last load can come out just over, and then there's one more load.
+
 ### Messages
-- After any accepted change but undo or redo, the message goes on to give what now reads differently and wasn't typed, before and after: each stage's wetness in the table's order, then the loaves, then the loaf weight.
+- After any accepted change but undo or redo, the message goes on to give what now reads differently and wasn't typed, before and after: each stage's wetness in the table's order, then the loaves, then the loaf weight, and last each stage's count of loads.
 - A stage that was just added or removed is left out. The wetness of a stage with no flour is given as "none".
 
 ### Numbers
