@@ -54,8 +54,11 @@ pub fn Sheet.with_lock_toggled(self, figure: Figure) -> Sheet {
 
 // **Locked figures never move.**
 spec fn keeps_locks(before: Sheet, after: Sheet) -> Bool {
-  after.locks == before.locks
-    and every lock in before.locks { lock.reading(after.recipe) == lock.reading(before.recipe) }
+  after.locks == before.locks and reads_as_locked(before, after.recipe)
+}
+
+spec fn reads_as_locked(before: Sheet, after: Recipe) -> Bool {
+  every lock in before.locks { lock.reading(after) == lock.reading(before.recipe) }
 }
 
 pub fn Sheet.overtyped(self, figure: Figure, reading: Int) -> Sheet {
@@ -73,70 +76,70 @@ pub fn Sheet.overtyped(self, figure: Figure, reading: Int) -> Sheet {
   typed = Entry { figure, reading }
   change = @change(draft, typed, wishes.preference_after(figure, @locks))
   usual = @balanced(change)
-  if figure.reading(usual.recipe) != some(reading) { fail Refusal.failed_check }
-  best = @unspoiled(change, typed, @less_harmful(change, typed, usual.recipe) else usual)
-  @same_bread(change, typed, best.recipe) else best
+  if figure.reading(usual) != some(reading) { fail Refusal.failed_check }
+  best = @unspoiled(change, typed, @less_harmful(change, typed, usual) else usual)
+  @with_recipe(@same_bread(change, typed, best) else best)
 }
 
 // Returns none if the `usual` answer does no harm, or if no sound answer beats it.
-fn Sheet.less_harmful(self, change: Change, typed: Entry, usual: Recipe) -> Sheet? {
-  claim if result is some(sheet) { gives(self, typed, sheet) }
+fn Sheet.less_harmful(self, change: Change, typed: Entry, usual: Recipe) -> Recipe? {
+  claim if result is some(recipe) { gives(self, typed, recipe) }
 
   if not harms.spares_wetness(typed.figure, @recipe) { return none }
   usual_harm = harms.harm(@recipe, usual, typed.figure, @locks)
   if usual_harm == Harm {} { return none }
 
   recipe = try (change.keeping_wetness(@locks, usual) catch TooHeavy(_) { none })
-  sheet = try @giving(typed, recipe)
+  if not @is_given_by(typed, recipe) { return none }
   harm = harms.harm(@recipe, recipe, typed.figure, @locks)
-  if harm.beats(usual_harm) { sheet } else { none }
+  if harm.beats(usual_harm) { recipe } else { none }
 }
 
 // The solver can spoil a stage so that less of it is kept back. Returns the `best` answer so far,
 // unless one that doesn't do that is better.
-fn Sheet.unspoiled(self, change: Change, typed: Entry, take best: Sheet) -> Sheet {
+fn Sheet.unspoiled(self, change: Change, typed: Entry, take best: Recipe) -> Recipe {
   proved require gives(self, typed, best)
 
   claim gives(self, typed, result)
 
   plain = change.plainly(@locks) catch TooHeavy(_) { none }
-  better = @if_spoils_less(plain, typed, best.recipe) else best
-  if not harms.swamps_a_stage(@recipe, better.recipe) { return better }
+  better = @if_spoils_less(plain, typed, best) else best
+  if not harms.swamps_a_stage(@recipe, better) { return better }
   steady = change.steadily(@locks) catch TooHeavy(_) { none }
-  @if_spoils_less(steady, typed, better.recipe) else better
+  @if_spoils_less(steady, typed, better) else better
 }
 
-fn Sheet.if_spoils_less(self, proposal: Recipe?, typed: Entry, other: Recipe) -> Sheet? {
-  claim if result is some(sheet) { gives(self, typed, sheet) }
+fn Sheet.if_spoils_less(self, proposal: Recipe?, typed: Entry, other: Recipe) -> Recipe? {
+  claim if result is some(recipe) { gives(self, typed, recipe) }
 
-  sheet = try @giving(typed, try proposal)
-  if harms.spoils_less(sheet.recipe, other, @recipe, typed.figure, @locks) { sheet } else { none }
+  recipe = try proposal
+  if not @is_given_by(typed, recipe) { return none }
+  if harms.spoils_less(recipe, other, @recipe, typed.figure, @locks) { recipe } else { none }
 }
 
 // An answer in which flour and the wettest ingredient do what the `best` so far did with the milk
 // or the like. Returns none if that left them alone, or if there's no such answer.
-fn Sheet.same_bread(self, change: Change, typed: Entry, best: Recipe) -> Sheet? {
-  claim if result is some(sheet) { gives(self, typed, sheet) }
+fn Sheet.same_bread(self, change: Change, typed: Entry, best: Recipe) -> Recipe? {
+  claim if result is some(recipe) { gives(self, typed, recipe) }
 
   if not harms.spares_wetness(typed.figure, @recipe) { return none }
   lost = harms.lost_percentages(@recipe, best, typed.figure, @locks)
   if lost == LostPercentages {} { return none }
 
   recipe = try (change.keeping_percentages(@locks) catch TooHeavy(_) { none })
-  sheet = try @giving(typed, recipe)
+  if not @is_given_by(typed, recipe) { return none }
   still_lost = harms.lost_percentages(@recipe, recipe, typed.figure, @locks)
-  if still_lost.beats(lost) { sheet } else { none }
+  if still_lost.beats(lost) { recipe } else { none }
 }
 
-spec fn gives(before: Sheet, typed: Entry, after: Sheet) -> Bool {
-  keeps_locks(before, after) and typed.figure.reading(after.recipe) == some(typed.reading)
+spec fn gives(before: Sheet, typed: Entry, after: Recipe) -> Bool {
+  is_sound(before, after) and typed.figure.reading(after) == some(typed.reading)
 }
 
-fn Sheet.giving(self, typed: Entry, recipe: Recipe) -> Sheet? {
-  claim if result is some(sheet) { gives(self, typed, sheet) }
+fn Sheet.is_given_by(self, typed: Entry, recipe: Recipe) -> Bool {
+  claim if result { gives(self, typed, recipe) }
 
-  if typed.figure.reading(recipe) != some(typed.reading) { return none }
-  @checked(recipe)
+  typed.figure.reading(recipe) == some(typed.reading) and @passes_check(recipe)
 }
 
 // Takes on a draft whose ingredients, stages or cells differ, and rebalances it if a lock needs
@@ -150,7 +153,8 @@ pub fn Sheet.reshaped(self, draft: Recipe) -> Sheet {
     if is_emptied or not remaining.has(lock) { fail Refusal.locked(lock) }
   }
 
-  @checked(draft) else @balanced(@change(draft, none, :same_weights))
+  if @passes_check(draft) { return @with_recipe(draft) }
+  @with_recipe(@balanced(@change(draft, none, :same_weights)))
 }
 
 // The recipe is rebalanced just as if 0 g had been typed, and then that cell is emptied.
@@ -165,19 +169,32 @@ fn Sheet.change(self, draft: Recipe, typed: Entry?, preference: Preference) -> C
   Change { before: @recipe, draft, typed, preference }.allowing_for_rounding(@locks)
 }
 
-fn Sheet.balanced(self, change: Change) -> Sheet {
-  claim if succeeds { keeps_locks(self, result) }
+fn Sheet.balanced(self, change: Change) -> Recipe {
+  claim if succeeds { is_sound(self, result) }
 
   proposal = change.balanced(@locks) catch TooHeavy(_) { fail Refusal.too_heavy }
   recipe = proposal else fail Refusal.conflict(conflicts.explain(change, @locks))
   if flaws.find(recipe, []) == some(Flaw.too_heavy) { fail Refusal.too_heavy }
-  @checked(recipe) else fail Refusal.failed_check
+  if not @passes_check(recipe) { fail Refusal.failed_check }
+  recipe
 }
 
-fn Sheet.checked(self, recipe: Recipe) -> Sheet? {
-  claim if result is some(sheet) { keeps_locks(self, sheet) }
+spec fn is_sound(before: Sheet, after: Recipe) -> Bool {
+  after.has_distinct_stages() and not flaws.is_overdrawn(after) and reads_as_locked(before, after)
+}
 
-  if flaws.find(recipe, @locks) is not none { return none }
-  if @locks.any(lock => lock.reading(recipe) != lock.reading(@recipe)) { return none }
+fn Sheet.passes_check(self, recipe: Recipe) -> Bool {
+  claim if result { is_sound(self, recipe) }
+
+  flaws.find(recipe, @locks) is none
+    and @locks.all(lock => lock.reading(recipe) == lock.reading(@recipe))
+}
+
+// Takes on the answer that was chosen.
+fn Sheet.with_recipe(self, take recipe: Recipe) -> Sheet {
+  proved require is_sound(self, recipe)
+
+  claim identical(result.recipe, old recipe) and keeps_locks(self, result)
+
   Sheet { recipe, locks: @locks }
 }
