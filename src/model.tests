@@ -2,7 +2,7 @@
 // the program's arithmetic.
 import ./cards
 import ./figures { Figure }
-import ./recipe { Ingredient, IngredientId, Recipe, Slot, StageId }
+import ./recipe { Ingredient, IngredientId, Recipe, Slot, Stage, StageId }
 
 // `cells` has the grams that are weighed into each stage, for each ingredient. `kept_shares` has
 // the fraction of each stage that's kept back. Both are in the recipe's order.
@@ -116,6 +116,33 @@ fn weighed(recipe: Recipe, id: StageId) -> Int {
   }
 
   sum
+}
+
+// Deals things out like cards, so that the first hands get any that are over.
+fn dealt(total: Int, hands: Int) -> List<Int> {
+  List.filled_by(hands, hand => (total - hand).ceil_div(hands))
+}
+
+// The tenths of a gram in some loaves. Like any figure, a half that's a hair short rounds up.
+pub fn weight_of_loaves(recipe: Recipe, count: Int) -> Int {
+  (count * recipe.loaf + 50_100_000) / 100_000_000
+}
+
+// The weight and the loaves of each of a stage's loads, or none if it would take over 50.
+pub fn loads(recipe: Recipe, stage: Stage) -> List<(Int, Int)>? {
+  weight = weighed(recipe, stage.id)
+  loaves = (try Figure.loaves.reading(recipe)) / 100
+  for count in 1..=50 {
+    var shared = dealt(weight, count).map(tenths => (tenths, 0))
+    if stage.into is none {
+      shared = dealt(loaves, count).map(each => (weight_of_loaves(recipe, each), each))
+      shared[count - 1].0 += weight - shared.sum(load => load.0)
+    }
+
+    if shared.all(load => 0 <= load.0 <= (stage.mixer else weight)) { return shared }
+  }
+
+  none
 }
 
 fn Model.agrees_on(self, figure: Figure) -> Bool {

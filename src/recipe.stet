@@ -31,8 +31,12 @@ pub fn Amount.of_tenths(tenths: Tenths) -> Amount {
 pub data Ingredient { id: IngredientId, name: Name, flour: PerThousand, water: PerThousand }
   where flour + water <= 1000, "its flour and water come to more than 100%"
 
-// Each stage goes into a later one, apart from the last, which is the dough.
-pub data Stage { id: StageId, name: Name, into: StageId? }
+// The tenths of a gram that a mixer holds.
+pub type Capacity = Int where 1 <= it <= max_tenths
+
+// Each stage goes into a later one, apart from the last, which is the dough. With no `mixer`,
+// there's no limit on what it mixes at once.
+pub data Stage { id: StageId, name: Name, into: StageId?, mixer: Capacity? = none }
 
 pub type Stages = List<Stage> where it.size > 0, "a recipe needs a stage"
 

@@ -1,7 +1,10 @@
 // Random recipes, locks and figures, far wilder than any baker's.
 import random { Rng }
 import ./figures { Figure }
-import ./recipe { Amount, Ingredient, IngredientId, Recipe, Stage, StageId }
+import ./recipe {
+  Amount, Capacity, Ingredient, IngredientId, Recipe, Stage, StageId, max_tenths,
+  nanograms_per_tenth,
+}
 import ./sheet { Sheet }
 
 // The flour and water of a flour, water, a starter, milk, butter and salt.
@@ -60,5 +63,21 @@ pub fn random_figure(edit rng: Rng, sheet: Sheet) -> Figure {
 // From nothing to three times what the figure is now.
 pub fn random_reading(edit rng: Rng, sheet: Sheet, figure: Figure) -> Int {
   now = figure.reading(sheet.recipe) else 100_0
-  if rng.below(20) == 0 { 0 } else { min(rng.below(3 * now + 10), recipe.max_tenths) }
+  if rng.below(20) == 0 { 0 } else { min(rng.below(3 * now + 10), max_tenths) }
+}
+
+// A recipe whose weights have been rounded, and whose loaves weigh from 0.1 g to 1 kg, unrounded.
+pub fn random_rounded_recipe(edit rng: Rng) -> Recipe {
+  sheet = random_sheet(edit rng)
+  weight = Figure.weight(sheet.recipe.dough())
+  resized = sheet.overtyped(weight, random_reading(edit rng, sheet, weight)) catch _ { sheet }
+  loaf = nanograms_per_tenth + rng.below(10.pow(8 + rng.below(5)))
+  Recipe { ..resized.recipe, loaf }
+}
+
+// A mixer for 1 to 60 loads, and most often a few. Half are within 0.1 g of an exact fit.
+pub fn random_capacity(edit rng: Rng, recipe: Recipe, stage: StageId) -> Capacity {
+  part = recipe.weight(stage) / (1 + rng.below(if rng.below(3) == 0 { 60 } else { 5 }))
+  room = if rng.below(2) == 0 { rng.below(3) - 1 } else { rng.below(part + 1) }
+  (part + room).clamp(1, max_tenths)
 }

@@ -1,0 +1,91 @@
+// Splits a stage into loads that its mixer can hold.
+import ./figures { Figure, to_tenths }
+import ./recipe { Capacity, Nanograms, Recipe, Stage }
+
+pub const max_loads = 50
+
+// A load's weight, and the whole loaves that it's divided into. An early stage's have none.
+pub data Load { tenths: Int, loaves: Int }
+
+// A stage's loads, in order. Returns none if its mixer can't take it in `max_loads`.
+pub fn of(recipe: Recipe, stage: Stage) -> List<Load>? {
+  claim if result is some(loads) {
+    1 <= loads.size <= max_loads and loads.sum(load => load.tenths) == recipe.weight(stage.id)
+  }
+
+  // **The mixer is never overfilled.**
+  claim if result is some(loads) and stage.mixer is some(holds) {
+    every load in loads { 0 <= load.tenths <= holds }
+  }
+
+  tenths = recipe.weight(stage.id)
+  batch: Batch = if stage.into is none {
+    :dough(tenths, whole_loaves(recipe), recipe.loaf)
+  } else {
+    :early(tenths)
+  }
+
+  batch.in_fewest(stage.mixer else return batch.shared(1))
+}
+
+// The loaves that the dough is divided into. A count that's shown as 12 has 12, even if it's short.
+pub fn whole_loaves(recipe: Recipe) -> Int {
+  (Figure.loaves.reading(recipe) else panic("a loaf weighs something")) / 100
+}
+
+// All that's mixed in a stage.
+type Batch = early(tenths: Int) | dough(tenths: Int, loaves: Int, loaf: Nanograms)
+
+fn Batch.in_fewest(self, holds: Capacity) -> List<Load>? {
+  // **No more loads than it takes.**
+  claim if result is some(loads) {
+    1 <= loads.size <= max_loads and loads == @shared(loads.size) and fit(loads, holds)
+  }
+
+  claim every count in 1..(result?.size else max_loads + 1) { not fit(@shared(count), holds) }
+
+  for count in 1..max_loads + 1 {
+    invariant every fewer in 1..count { not fit(@shared(fewer), holds) }
+
+    loads = @shared(count)
+    if fit(loads, holds) { return loads }
+  }
+
+  none
+}
+
+// If the loaves weigh only a gram or so, the rounding of the others can leave the last load less
+// than nothing. That's no way to mix it either.
+fn fit(loads: [Load], holds: Capacity) -> Bool { loads.all(load => 0 <= load.tenths <= holds) }
+
+fn Batch.shared(self, count: Int) -> List<Load> {
+  require count > 0
+
+  claim result.size == count
+  claim match self {
+    :early(tenths) | :dough(tenths, _, _) => result.sum(load => load.tenths) == tenths
+  }
+
+  match self {
+    :early(tenths) => evenly(tenths, count).map(part => Load { tenths: part, loaves: 0 })
+    :dough(tenths, loaves, loaf) => {
+      parts = evenly(loaves, count)
+      full = parts[..count - 1].map(part => Load { tenths: to_tenths(part * loaf), loaves: part })
+      rest = tenths - full.sum(load => load.tenths)
+      full + [Load { tenths: rest, loaves: parts[count - 1] }]
+    }
+  }
+}
+
+// Parts that differ by one at most, with the larger first.
+fn evenly(total: Int, count: Int) -> List<Int> {
+  require count > 0
+
+  claim result.size == count and result.sum() == total
+  claim every at, part in result {
+    every later in at..count { 0 <= part - result[later] <= 1 }
+  }
+
+  (each, extra) = (total.floor_div(count), total.floor_mod(count))
+  List.filled(extra, each + 1) + List.filled(count - extra, each)
+}
