@@ -1,0 +1,88 @@
+// Shares the lines of a card among its loads, in whole tenths of a gram. This knows nothing else
+// of baking.
+import graph { Network }
+
+// Whether `parts`, which has each load's part of each line, adds up both ways, and has every part
+// less than one from its exact share.
+pub spec fn is_fair(parts: [List<Int>], lines: [Int], loads: [Int]) -> Bool {
+  parts.size == loads.size
+    and (every load, own in parts { own.size == lines.size and own.sum() == loads[load] })
+    and (every line, whole in lines { parts.sum(own => own[line]) == whole })
+    and every load, own in parts {
+      every line, part in own { is_near_share(part, lines[line], loads[load], loads.sum()) }
+    }
+}
+
+spec fn is_near_share(part: Int, line: Int, load: Int, total: Int) -> Bool {
+  if total == 0 { part == line } else { -total < part * total - line * load < total }
+}
+
+// Each load's part of each line. The lines and the loads have to come to the same total.
+pub fn among(lines: [Int], loads: [Int]) -> List<List<Int>> {
+  claim is_fair(result, lines, loads)
+
+  parts = if loads.size == 1 { [copy lines] } else { rounded(lines, loads) }
+  if not passes_check(parts, lines, loads) { panic("lines can always be shared fairly") }
+  parts
+}
+
+// Every share is rounded down, and then what each line has left flows to the loads that are short,
+// at most one through each share that was rounded. The fractions that were dropped are such a flow,
+// so there's one in whole numbers too.
+fn rounded(lines: [Int], loads: [Int]) -> List<List<Int>> {
+  total = loads.sum()
+  var parts = loads.map(load => lines.map(line => line * load / total))
+
+  // The nodes are the lines, the loads, and these two.
+  (source, sink) = (lines.size + loads.size, lines.size + loads.size + 1)
+  var edges = List<(Int, Int)>(), limits = List<u32>()
+  for load, weight in loads {
+    for line, whole in lines {
+      edges.push((line, lines.size + load))
+      limits.push(if whole * weight % total == 0 { 0 } else { 1 })
+    }
+  }
+
+  for line, whole in lines {
+    edges.push((source, line))
+    limits.push(u32(whole - parts.sum(own => own[line])))
+  }
+
+  for load, weight in loads {
+    edges.push((lines.size + load, sink))
+    limits.push(u32(weight - parts[load].sum()))
+  }
+
+  network = Network.from_edges(sink + 1, edges) else panic("the edges join those nodes")
+  flows = network.max_flow(source, sink, limits).edge_flows
+  for load in 0..loads.size {
+    for line in 0..lines.size { parts[load][line] += flows[load * lines.size + line] }
+  }
+
+  parts
+}
+
+fn passes_check(parts: [List<Int>], lines: [Int], loads: [Int]) -> Bool {
+  claim if result { is_fair(parts, lines, loads) }
+
+  if parts.size != loads.size { return false }
+  total = loads.sum()
+  for load, own in parts {
+    if own.size != lines.size or own.sum() != loads[load] { return false }
+    for line, part in own {
+      is_near = if total == 0 {
+        part == lines[line]
+      } else {
+        (part * total - lines[line] * loads[load]).abs() < total
+      }
+
+      if not is_near { return false }
+    }
+  }
+
+  for line, whole in lines {
+    if parts.sum(own => own[line]) != whole { return false }
+  }
+
+  true
+}
