@@ -12,9 +12,11 @@ pub table Flaw | message: LogLine {
   overdrawn    | "more of a stage is kept back than is mixed"
   tiny_loaf    | "a loaf weighs less than 0.1 g"
   stray_lock   | "a lock isn't on a figure of its own"
+  small_mixer  | "a mixer is too small for a loaf, or to take its stage in 50 loads"
 }
 
-// Each test relies on the ones before it.
+// Each test relies on the ones before it. The mixers are left to the sheet, since they mustn't
+// decide among the solver's answers.
 pub fn find(recipe: Recipe, locks: [Figure]) -> Flaw? {
   claim if result is none { recipe.has_distinct_stages() and not is_overdrawn(recipe) }
 

@@ -1,6 +1,6 @@
 // Splits a stage into loads that its mixer can hold.
 import ./figures { Figure, to_tenths }
-import ./recipe { Capacity, Nanograms, Recipe, Stage }
+import ./recipe { Capacity, Nanograms, Recipe, Stage, StageId }
 
 pub const max_loads = 50
 
@@ -26,6 +26,22 @@ pub fn of(recipe: Recipe, stage: Stage) -> List<Load>? {
   }
 
   batch.in_fewest(stage.mixer else return batch.shared(1))
+}
+
+// Why a recipe can't be mixed in its mixers.
+pub type Misfit = heavy_loaf | too_many_loads(StageId)
+
+pub fn misfit(recipe: Recipe) -> Misfit? {
+  claim if result is none and recipe.stages[recipe.stages.size - 1].mixer is some(holds) {
+    to_tenths(recipe.loaf) <= holds
+  }
+
+  claim if result is none {
+    every stage in recipe.stages { of(recipe, stage) is not none }
+  }
+
+  if recipe.dough_mixer() is some(holds) and to_tenths(recipe.loaf) > holds { return :heavy_loaf }
+  :too_many_loads((try recipe.stages.first_where(stage => of(recipe, stage) is none)).id)
 }
 
 // The loaves that the dough is divided into. A count that's shown as 12 has 12, even if it's short.

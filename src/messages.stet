@@ -2,6 +2,7 @@
 import ./conflicts { Conflict, Shortfall }
 import ./figures { Figure }
 import ./harms
+import ./loads { max_loads }
 import ./numbers
 import ./recipe { Recipe, Stage, StageId }
 import ./sheet { Refusal }
@@ -18,8 +19,12 @@ pub fn refusal(reason: Refusal, change: Str, recipe: Recipe) -> Text {
     :locked(figure) => "{figure.name(recipe)} is locked. Unlock it with Space first."
     :conflict(found) => "Refused: {change} {conflict(found, recipe)}"
     :too_heavy => "Refused: {change} would take the batch past ten tonnes."
+    :misfit(:heavy_loaf) => "Refused: {change} would leave a loaf too heavy for the mixer."
+    :misfit(:too_many_loads(stage)) =>
+      "Refused: {change} would take {recipe.stage(stage).name} past {max_loads} loads."
     :no_reading => "There's no figure there to lock."
     :zero_loaf => "Refused: loaves and their weight have to be more than 0."
+    :zero_mixer => "Refused: a mixer has to hold more than 0 g."
     :failed_check => "Refused: {change} can't be worked out to the last digit."
   }
 }

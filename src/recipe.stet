@@ -64,6 +64,8 @@ pub fn Recipe.nanograms(self, slot: Slot) -> Nanograms { @amounts.get(slot)?.nan
 
 pub fn Recipe.dough(self) -> StageId { @stages[@stages.size - 1].id }
 
+pub fn Recipe.dough_mixer(self) -> Capacity? { @stages[@stages.size - 1].mixer }
+
 pub fn Recipe.position(self, stage: StageId) -> Size {
   @stages.find_where(each => each.id == stage) else panic("the recipe has that stage")
 }

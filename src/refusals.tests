@@ -29,6 +29,7 @@ fn blamed(refusal: Refusal, sheet: Sheet) -> List<Figure>? {
     :conflict(conflict) => conflict.locks
     :too_heavy | :failed_check => sheet.locks
     :locked(_) | :no_reading | :zero_loaf => none
+    :misfit(_) | :zero_mixer => panic("these sheets have no mixers")
   }
 }
 

@@ -6,13 +6,17 @@ import ./drafts
 import ./figures { Figure }
 import ./flaws { Flaw }
 import ./harms { Harm, LostPercentages }
-import ./recipe { Amount, Recipe, Slot, StageId }
+import ./loads { Misfit }
+import ./recipe { Amount, Capacity, Recipe, Slot, StageId, Tenths }
 import ./rounding { TooHeavy }
 import ./wishes { Preference }
 
 pub type Sheet { pub readonly recipe: Recipe, pub readonly locks: List<Figure> }
   // **Nothing negative.** An amount can't be, by its type, and nor can what a stage passes on.
   claim not flaws.is_overdrawn(@recipe)
+
+  // **It can be mixed.** A loaf fits the dough's mixer, and no stage takes too many loads.
+  claim loads.misfit(@recipe) is none
 
   // The claims about following a recipe from bowl to bowl suppose this.
   claim @recipe.has_distinct_stages()
@@ -23,8 +27,10 @@ pub type Refusal =
   | locked(Figure)  // The change is to a locked figure itself.
   | conflict(Conflict)
   | too_heavy
+  | misfit(Misfit)
   | no_reading  // There's nothing there to lock.
   | zero_loaf
+  | zero_mixer
   | failed_check  // The solver's answer wasn't accurate enough.
 
 pub fn Sheet.new(take recipe: Recipe, take locks: List<Figure>) -> Sheet {
@@ -33,6 +39,7 @@ pub fn Sheet.new(take recipe: Recipe, take locks: List<Figure>) -> Sheet {
   }
 
   if flaws.find(recipe, locks) is some(flaw) { fail flaw }
+  if loads.misfit(recipe) is not none { fail Flaw.small_mixer }
   Sheet { recipe, locks }
 }
 
@@ -165,6 +172,26 @@ pub fn Sheet.keeping_nothing_back(self, stage: StageId) -> Sheet {
   sheet.reshaped(drafts.empty_slot(sheet.recipe, :kept(stage)))
 }
 
+// Sets the tenths of a gram that a stage's mixer holds, or with none, takes its limit away.
+pub fn Sheet.with_mixer(self, stage: StageId, tenths: Tenths?) -> Sheet {
+  claim if succeeds { keeps_locks(self, result) }
+
+  // **A mixer never moves a weight.**
+  claim if succeeds {
+    identical(result.recipe, Recipe { ..@recipe, stages: result.recipe.stages })
+  }
+
+  var draft = copy @recipe
+  draft.stages[@recipe.position(stage)].mixer = if tenths is some(holds) {
+    Capacity.of(holds) else fail Refusal.zero_mixer
+  } else {
+    none
+  }
+
+  if not @passes_check(draft) { panic("no figure depends on a mixer") }
+  @with_recipe(draft)
+}
+
 fn Sheet.change(self, draft: Recipe, typed: Entry?, preference: Preference) -> Change {
   Change { before: @recipe, draft, typed, preference }.allowing_for_rounding(@locks)
 }
@@ -190,11 +217,14 @@ fn Sheet.passes_check(self, recipe: Recipe) -> Bool {
     and @locks.all(lock => lock.reading(recipe) == lock.reading(@recipe))
 }
 
-// Takes on the answer that was chosen.
+// Takes on the answer that was chosen. If it doesn't suit a mixer, no other is sought.
 fn Sheet.with_recipe(self, take recipe: Recipe) -> Sheet {
   proved require is_sound(self, recipe)
 
-  claim identical(result.recipe, old recipe) and keeps_locks(self, result)
+  claim if succeeds {
+    identical(result.recipe, old recipe) and keeps_locks(self, result)
+  }
 
+  if loads.misfit(recipe) is some(misfit) { fail Refusal.misfit(misfit) }
   Sheet { recipe, locks: @locks }
 }

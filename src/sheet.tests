@@ -90,3 +90,34 @@ test "with the flour held, one flour can be removed and the other makes it up" {
   expect shown(recipe, [:flour(dough), :total(water), :amount(:cell(whole_wheat, dough))])
     == "6000 g, 3480 g, 5795.5 g"
 }
+
+test "a mixer is set and emptied with no other change, and can't hold nothing" {
+  start = sample.starting_sheet()
+  sheet = start.with_mixer(dough, 900_0)
+  expect sheet.recipe.dough_mixer() == 900_0 and sheet.with_mixer(dough, none) == start
+  expect start.with_mixer(each(levain, dough), 0) fails :zero_mixer
+}
+
+test "a loaf has to fit the dough's mixer, as its weight is shown" {
+  expect sample.starting_sheet().with_mixer(dough, 899_9) fails :misfit(:heavy_loaf)
+
+  // Each of these loaves is 981.82 g.
+  sheet = sample_with([:weight(dough)]).overtyped(:loaves, 11_00).with_mixer(dough, 981_8)
+  expect sheet.overtyped(:loaf_weight, 981_9) fails :misfit(:heavy_loaf)
+}
+
+test "the first stage that would pass 50 loads is blamed, unless a loaf is too heavy" {
+  sheet = sample_with([]).with_mixer(dough, 900_0)
+  expect sheet.overtyped(:loaves, 51_00) fails Refusal.misfit(:too_many_loads(sample.dough))
+
+  both = sheet.with_mixer(levain, 34_0)
+  expect both.overtyped(:loaves, 51_00) fails Refusal.misfit(:too_many_loads(sample.levain))
+  expect both.overtyped(:loaf_weight, 5000_0) fails :misfit(:heavy_loaf)
+}
+
+test "emptying a cell is refused too, if a lock then makes a stage too heavy" {
+  sheet = sample_with([:total(water)]).with_mixer(levain, 34_0)
+  expect sheet.reshaped(drafts.empty_slot(sheet.recipe, :cell(water, dough))) fails :misfit(
+    :too_many_loads(_)
+  )
+}

@@ -24,3 +24,27 @@ test "any recipe is either refused or can be shown" (saved: Saved) {
   sheet = decode(json.encode(saved)) catch _ { return }
   for figure in figures.all(sheet.recipe) { _ = figure.reading(sheet.recipe) }
 }
+
+fn with_mixers() -> Sheet {
+  sample.starting_sheet().with_mixer(sample.levain, 34_0).with_mixer(sample.dough, 900_0)
+}
+
+test "mixers are saved, and a recipe with none is written as it always was" {
+  expect decode(encode(with_mixers())) == with_mixers()
+  expect not encode(sample.starting_sheet()).contains("mixer")
+}
+
+test "a file whose mixer is too small is damaged" {
+  (good, bad) = each((`"mixer": 340`, `"mixer": 339`), (`"mixer": 9000`, `"mixer": 8999`))
+  damaged = encode(with_mixers()).replace(good, bad)
+  _ = decode(damaged) catch problem {
+    expect "{problem.message}".contains("damaged: a mixer is too small")
+    return
+  }
+
+  panic("it was opened")
+}
+
+test "a file whose mixer holds nothing is refused" {
+  expect decode(encode(with_mixers()).replace(`"mixer": 340`, `"mixer": 0`)) fails Problem { .. }
+}
