@@ -1,24 +1,48 @@
-// A weighing card for each stage, to print and pin up by the scale.
+// A weighing card for each load of each stage, to print and pin up by the scale.
 import extra/tui
 import ./figures { Figure }
+import ./loads
 import ./numbers
-import ./recipe { Recipe, Stage, Tenths }
+import ./recipe { Recipe, Stage }
+import ./shares
 
-// `weights` has a place for each of the recipe's ingredients, which is none if its cell is empty.
-type Card { stage: Stage, weights: List<Tenths?> }
+// The card for load `number` of `load_count`. `weights` has a place for each of the recipe's
+// ingredients, even if its cell is empty, and then one for each stage that goes into this one.
+type Card { stage: Stage, number: Int, load_count: Int, weights: List<Int>, loaves: Int, kept: Int }
 
 fn cards(recipe: Recipe) -> List<Card> {
-  claim result.size == recipe.stages.size
-  claim every card in result { card.weights.size == recipe.ingredients.size }
+  claim every card in result { card.weights.size >= recipe.ingredients.size }
 
   // **It adds up.** An ingredient's grams on all the cards come to the total in the table.
   claim every at, ingredient in recipe.ingredients {
-    result.sum(card => card.weights[at] else 0) == recipe.total(ingredient.id)
+    result.sum(card => card.weights[at]) == recipe.total(ingredient.id)
   }
 
-  recipe.stages.map(stage => Card {
+  // **Kept back once,** however many loads there are.
+  claim result.sum(card => card.kept) == recipe.stages.sum(stage => recipe.tenths(:kept(stage.id)))
+
+  // **The mixer is never overfilled.**
+  claim every card in result { fits_mixer(card) }
+
+  recipe.stages.flat_map(stage => stage_cards(recipe, stage))
+}
+
+spec fn fits_mixer(card: Card) -> Bool {
+  if card.stage.mixer is some(holds) { card.weights.sum() <= holds } else { true }
+}
+
+fn stage_cards(recipe: Recipe, stage: Stage) -> List<Card> {
+  lines = recipe.ingredients.map(each => Int(recipe.tenths(:cell(each.id, stage.id))))
+    + recipe.feeders(stage.id).map(each => recipe.passed_on(each.id))
+  batches = loads.of(recipe, stage) else panic("a sheet's stages suit their mixers")
+  parts = shares.among(lines, batches.map(load => load.tenths))
+  List.filled_by(batches.size, at => Card {
     stage,
-    weights: recipe.ingredients.map(each => recipe.amounts.get(:cell(each.id, stage.id))?.tenths),
+    number: at + 1,
+    load_count: batches.size,
+    weights: parts[at],
+    loaves: batches[at].loaves,
+    kept: if at + 1 == batches.size { recipe.tenths(:kept(stage.id)) } else { 0 },
   })
 }
 
@@ -28,15 +52,19 @@ const least_name_width = 20
 const number_width = 13
 
 fn Card.text(self, recipe: Recipe) -> Text {
-  var lines =
-    recipe.feeders(@stage.id).map(each => ("{each.name} (mixed)", recipe.passed_on(each.id)))
-  for at, ingredient in recipe.ingredients {
-    if @weights[at] is some(tenths) { lines.push((ingredient.name, tenths)) }
+  var lines = List<(Text, Int)>()
+  for at, feeder in recipe.feeders(@stage.id) {
+    lines.push(("{feeder.name} (mixed)", @weights[recipe.ingredients.size + at]))
+  }
+
+  for at, each in recipe.ingredients {
+    if recipe.amounts.has(:cell(each.id, @stage.id)) { lines.push((each.name, @weights[at])) }
   }
 
   name_width = max(lines.map(((name, _)) => tui.display_width(name)).max() else 0, least_name_width)
   width = "[ ] ".size + name_width + 2 * number_width
-  position = "stage {recipe.position(@stage.id) + 1} of {recipe.stages.size}"
+  load = if @load_count > 1 { ", load {@number} of {@load_count}" } else { "" }
+  position = "stage {recipe.position(@stage.id) + 1} of {recipe.stages.size}{load}"
   var card =
     "{"=".repeat(width)}\n{recipe.title}: {@stage.name} ({position})\n{"=".repeat(width)}\n"
   card.add("{"Weigh".pad_start(width - number_width)}{"Scale reads".pad_start(number_width)}\n")
@@ -57,27 +85,32 @@ fn Card.text(self, recipe: Recipe) -> Text {
     card.add(", at {wetness.quantity(reading)} wetness")
   }
 
-  card + ".\n" + what_next(recipe, @stage)
+  card + ".\n" + @what_next(recipe)
 }
 
-fn what_next(recipe: Recipe, stage: Stage) -> Text {
-  into = stage.into else return division(recipe)
-  kept = recipe.tenths(:kept(stage.id))
-  keeping = if kept > 0 { "Keep back {grams(kept)} for tomorrow.\n" } else { "" }
-  "{keeping}Put {grams(recipe.passed_on(stage.id))} into {recipe.stage(into).name}.\n"
+fn Card.what_next(self, recipe: Recipe) -> Text {
+  is_last = @number == @load_count
+  into = @stage.into else {
+    loaf = grams(figures.to_tenths(recipe.loaf))
+    spare = if is_last { remainder(recipe) } else { "" }
+    return "Divide into {@loaves.with_noun("loaf", "loaves")} of {loaf}{spare}.\n"
+  }
+
+  if not is_last { return "Set aside.\n" }
+  combining = if @load_count > 1 { "Combine all {@load_count} loads.\n" } else { "" }
+  keeping = if @kept > 0 { "Keep back {grams(@kept)} for tomorrow.\n" } else { "" }
+  "{combining}{keeping}Put {grams(recipe.passed_on(@stage.id))} into {recipe.stage(into).name}.\n"
 }
 
-fn division(recipe: Recipe) -> Text {
-  hundredths = Figure.loaves.reading(recipe) else panic("a loaf weighs something")
-  count = hundredths / 100
-  loaf = figures.to_tenths(recipe.loaf)
-  loaves = "Divide into {count.with_noun("loaf", "loaves")} of {grams(loaf)}"
-  spare = recipe.weight(recipe.dough()) - count * loaf
+// What all of the dough's loaves leave over or short, worded to end a sentence.
+fn remainder(recipe: Recipe) -> Text {
+  count = loads.whole_loaves(recipe)
+  spare = recipe.weight(recipe.dough()) - count * figures.to_tenths(recipe.loaf)
 
   // Each loaf's own weight may have been rounded, by up to half a tenth.
-  if hundredths % 100 == 0 and 2 * spare.abs() <= count { return "{loaves}.\n" }
-  if spare < 0 { return "{loaves}, which leaves you {grams(-spare)} short.\n" }
-  "{loaves}, with {grams(spare)} left over.\n"
+  if Figure.loaves.reading(recipe) == some(count * 100) and 2 * spare.abs() <= count { return "" }
+  if spare < 0 { return ", which leaves you {grams(-spare)} short" }
+  ", with {grams(spare)} left over"
 }
 
 fn grams(tenths: Int) -> Text { "{numbers.format(tenths, 1)} g" }

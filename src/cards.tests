@@ -1,5 +1,7 @@
 import ./helpers { sample_with }
+import ./model
 import ./sample
+import ./sheet { Sheet }
 
 test "the sample has a card for the levain and one for the dough" {
   expect text(sample.sourdough()) == """
@@ -52,4 +54,109 @@ test "a count that only rounds to whole loaves says what's over or short" {
 test "a loaf whose own weight is rounded needs no remark" {
   recipe = sample_with([:weight(sample.dough)]).overtyped(:loaves, 7_00).recipe
   expect text(recipe).ends_with("Divide into 7 loaves of 1542.9 g.\n")
+}
+
+// The text of each card, which ends without a newline.
+fn cards_for(sheet: Sheet) -> List<Text> {
+  text(sheet.recipe).trim_end().split_text("\n\n").map(card => "{card}")
+}
+
+fn endings(sheet: Sheet) -> List<Text> {
+  cards_for(sheet).map(card => card.cut_text("Mixes to ").1 else panic("a card has its weight"))
+}
+
+test "a mixer that holds its whole stage leaves the cards as they were" {
+  sheet = sample_with([]).with_mixer(sample.levain, 1700_0).with_mixer(sample.dough, 10_800_0)
+  expect text(sheet.recipe) == text(sample.sourdough())
+}
+
+test "each load of the dough has a card, with its own scale and loaves" {
+  load = each(1, 2)
+  expect cards_for(sample_with([]).with_mixer(sample.dough, 10_799_9))[load] == """
+    ==================================================
+    Milk sourdough: Final dough (stage 2 of 2, load {load} of 2)
+    ==================================================
+                                    Weigh  Scale reads
+    [ ] Levain (mixed)            750.0 g      750.0 g
+    [ ] Bread flour              2300.0 g     3050.0 g
+    [ ] Whole wheat               325.0 g     3375.0 g
+    [ ] Water                    1365.0 g     4740.0 g
+    [ ] Milk                      500.0 g     5240.0 g
+    [ ] Egg                       100.0 g     5340.0 g
+    [ ] Salt                       60.0 g     5400.0 g
+    --------------------------------------------------
+    Mixes to 5400.0 g, at 75% wetness.
+    Divide into 6 loaves of 900.0 g.
+    """
+}
+
+fn weights_of(name: Str, sheet: Sheet) -> List<Int> {
+  printed = cards_for(sheet).filter(card => card.contains("Final dough (stage"))
+  printed.map(card => model.printed_sum(card, "[ ] {name} "))
+}
+
+test "loads with more loaves have more of every line" {
+  sheet = sample.starting_sheet().with_mixer(sample.dough, 20_000_0).overtyped(:loaves, 37_00)
+  expect weights_of("Levain (mixed)", sheet) == [2375_0, 2250_0]
+  expect weights_of("Water", sheet) == [4322_5, 4095_0]
+    and weights_of("Salt", sheet) == [190_0, 180_0]
+  expect endings(sheet)[1..] == [
+    "17100.0 g, at 75% wetness.\nDivide into 19 loaves of 900.0 g.",
+    "16200.0 g, at 75% wetness.\nDivide into 18 loaves of 900.0 g.",
+  ]
+}
+
+test "lines that don't divide evenly still add up, on each card and across them" {
+  sheet = sample_with([]).with_mixer(sample.dough, 4000_0)
+  expect weights_of("Levain (mixed)", sheet) == [500_0; 3]
+  expect weights_of("Water", sheet) == [910_0; 3] and weights_of("Salt", sheet) == [40_0; 3]
+  expect weights_of("Bread flour", sheet).sorted() == [1533_3, 1533_3, 1533_4]
+  expect weights_of("Whole wheat", sheet).sorted() == [216_6, 216_7, 216_7]
+  expect weights_of("Milk", sheet).sorted() == [333_3, 333_3, 333_4]
+  expect weights_of("Egg", sheet).sorted() == [66_6, 66_7, 66_7]
+  expect endings(sheet)[1..].all(ending => ending.starts_with("3600.0 g,"))
+}
+
+test "an early stage's loads are set aside, and combined before any is kept back" {
+  printed = cards_for(sample_with([]).with_mixer(sample.levain, 1600_0))
+  lines = """
+    ==================================================
+                                    Weigh  Scale reads
+    [ ] Bread flour               300.0 g      300.0 g
+    [ ] Whole wheat                75.0 g      375.0 g
+    [ ] Water                     375.0 g      750.0 g
+    [ ] Starter                   100.0 g      850.0 g
+    --------------------------------------------------
+    Mixes to 850.0 g, at 100% wetness.
+    """
+  expect printed[0].ends_with("Levain (stage 1 of 2, load 1 of 2)\n{lines}\nSet aside.")
+  expect printed[1].ends_with(
+    "Levain (stage 1 of 2, load 2 of 2)\n{lines}\nCombine all 2 loads.\n"
+      + "Keep back 200.0 g for tomorrow.\nPut 1500.0 g into Final dough."
+  )
+  expect printed[2..] == cards_for(sample_with([]))[1..]
+}
+
+test "only the last load gives what's left over or short" {
+  wetter = sample.starting_sheet().overtyped(:amount(:cell(sample.water, sample.dough)), 3000_0)
+  expect endings(wetter.with_mixer(sample.dough, 10_800_0))[1..] == [
+    "5400.0 g, at 79.5% wetness.\nDivide into 6 loaves of 900.0 g.",
+    "5670.0 g, at 79.5% wetness.\nDivide into 6 loaves of 900.0 g, with 270.0 g left over.",
+  ]
+  expect endings(wetter.with_mixer(sample.dough, 900_0))[12..] == [
+    "900.0 g, at 79.5% wetness.\nDivide into 1 loaf of 900.0 g.",
+    "270.0 g, at 79.5% wetness.\nDivide into 0 loaves of 900.0 g, with 270.0 g left over.",
+  ]
+
+  short = sample_with([]).overtyped(:weight(sample.dough), 10_796_0)
+  expect endings(short.with_mixer(sample.dough, 6000_0))[1..] == [
+    "5400.0 g, at 75% wetness.\nDivide into 6 loaves of 900.0 g.",
+    "5396.0 g, at 75% wetness.\nDivide into 6 loaves of 900.0 g, which leaves you 4.0 g short.",
+  ]
+}
+
+test "loaves whose own weight is rounded need no remark in loads either" {
+  sheet = sample_with([:weight(sample.dough)]).overtyped(:loaves, 7_00)
+  expect endings(sheet.with_mixer(sample.dough, 2000_0))[7]
+    == "1542.6 g, at 75% wetness.\nDivide into 1 loaf of 1542.9 g."
 }

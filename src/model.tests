@@ -177,7 +177,7 @@ pub fn expect_sound(recipe: Recipe) {
 }
 
 // The sum of the first weight on each printed line that starts this way, in tenths of a gram.
-fn printed_sum(printed: Str, start: Str) -> Int {
+pub fn printed_sum(printed: Str, start: Str) -> Int {
   printed.lines().filter_map(line => line.strip_prefix(start)).sum(rest => {
     rest.trim().cut(' ').0.replace(".", "").to_int() else panic("no weight in {rest}")
   })
