@@ -8,13 +8,13 @@ import ./grid { Spot }
 import ./hints
 import ./messages
 import ./numbers
-import ./recipe { IngredientId, Name, Part, Recipe, StageId, is_name, max_tenths }
+import ./recipe { IngredientId, Name, Part, Recipe, StageId, Tenths, is_name, max_tenths }
 import ./sheet { Refusal, Sheet }
 
 pub type Notice = done(Text) | refused(Text)
 
 // What a line of typing is for.
-pub type Question = figure(Figure) | content(IngredientId, Part) | name(Named)
+pub type Question = figure(Figure) | content(IngredientId, Part) | mixer(StageId) | name(Named)
 
 pub type Named =
   | title
@@ -38,8 +38,8 @@ pub type App {
   pub prompt: Prompt? = none,
   pub readonly notice: Notice? = none,
   pub save_failure: LogLine? = none,
-  // The figures that the last change moved.
-  pub readonly moved: Set<Figure> = Set(),
+  // The figures, mixers and counts of loads that the last change moved.
+  pub readonly moved: Set<Spot> = Set(),
   // The locks that the last refusal named.
   pub readonly blocking: List<Figure> = [],
   // The sheets that undo and redo lead to, with the nearest last. Locking is a step too, so going
@@ -167,13 +167,21 @@ fn App.leave_as_is(edit self, text: Str) {
 }
 
 fn App.show_change(edit self, before: Recipe, text: Str) {
-  existing = Set.of(figures.all(before))
-  @moved = Set.of(figures.all(@sheet.recipe).filter(figure => {
-    existing.has(figure) and figure.reading(before) != figure.reading(@sheet.recipe)
-  }))
-
+  @moved = moved_spots(before, @sheet.recipe)
   @put_cursor(@row, @column)  // The table may have shrunk.
   @tell(text)
+}
+
+fn moved_spots(before: Recipe, after: Recipe) -> Set<Spot> {
+  existing = Set.of(movable_spots(before))
+  Set.of(movable_spots(after)
+    .filter(spot => { existing.has(spot) and spot.text(before) != spot.text(after) }))
+}
+
+fn movable_spots(recipe: Recipe) -> List<Spot> {
+  var spots = figures.all(recipe).map(figure => Spot.figure(figure))
+  for stage in recipe.stages { spots.extend([:mixer(stage.id), :loads(stage.id)]) }
+  spots
 }
 
 fn App.refuse_change(edit self, reason: Refusal, change: Str) {

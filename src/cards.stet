@@ -34,7 +34,7 @@ spec fn fits_mixer(card: Card) -> Bool {
 fn stage_cards(recipe: Recipe, stage: Stage) -> List<Card> {
   lines = recipe.ingredients.map(each => Int(recipe.tenths(:cell(each.id, stage.id))))
     + recipe.feeders(stage.id).map(each => recipe.passed_on(each.id))
-  batches = loads.of(recipe, stage) else panic("a sheet's stages suit their mixers")
+  batches = loads.planned(recipe, stage)
   parts = shares.among(lines, batches.map(load => load.tenths))
   List.filled_by(batches.size, at => Card {
     stage,

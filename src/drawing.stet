@@ -76,8 +76,8 @@ fn look(app: App, spot: Spot) -> (Str, Style) {
   match spot {
     :figure(figure) if app.blocking.has(figure) => ("!", Style { color: :red, bold: true })
     :figure(figure) if app.sheet.locks.has(figure) => ("*", Style { color: :yellow, bold: true })
-    :figure(figure) if app.moved.has(figure) => (" ", Style { color: :cyan })
-    :figure(_) | :ingredient(_) | :blank => (" ", Style {})
+    _ if app.moved.has(spot) => (" ", Style { color: :cyan })
+    :figure(_) | :mixer(_) | :loads(_) | :ingredient(_) | :blank => (" ", Style {})
     :stage(_) | :label(_) => (" ", Style { bold: true })
     :content(_, _) | :carried_in(_) | :destination(_) => (" ", faint)
   }

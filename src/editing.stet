@@ -7,8 +7,14 @@ pub fn App.start_typing(edit self, typed: Str) {
     :figure(figure) if @sheet.locks.has(figure) => @refuse_change(:locked(figure), "")
     :figure(figure) => @ask(:figure(figure), typed)
     :content(id, part) => @ask(:content(id, part), typed)
-    :blank | :label(_) | :ingredient(_) | :stage(_) | :carried_in(_) | :destination(_) =>
-      @refuse("That isn't a figure that you can type.")
+    :mixer(id) => @ask(:mixer(id), typed)
+    :blank
+      | :label(_)
+      | :ingredient(_)
+      | :stage(_)
+      | :carried_in(_)
+      | :destination(_)
+      | :loads(_) => @refuse("That isn't a figure that you can type.")
   }
 }
 
@@ -23,7 +29,8 @@ pub fn App.open(edit self) {
       route = "{draft.stage(id).name} into {Spot.destination(id).text(draft)}"
       @reshape(draft, "mixing {route}", "Mixing {route}.")
     }
-    :blank | :label(_) | :content(_, _) | :carried_in(_) | :figure(_) => @start_typing("")
+    :blank | :label(_) | :content(_, _) | :carried_in(_) | :figure(_) | :mixer(_) | :loads(_) =>
+      @start_typing("")
   }
 }
 
@@ -58,6 +65,10 @@ pub fn App.remove(edit self) {
       name = Figure.amount(slot).name(recipe)
       @reshape(drafts.empty_slot(recipe, slot), "emptying {name}", "Emptied {name}.")
     }
+    :mixer(id) => {
+      name = mixer_name(id, recipe)
+      @set_mixer(id, none, "emptying {name}", "Emptied {name}.")
+    }
     else => @refuse("Only a cell, or the name of an ingredient or a stage, can be removed.")
   }
 }
@@ -87,6 +98,7 @@ pub fn Question.label(self, recipe: Recipe) -> Text {
   match self {
     :figure(figure) => "{figure.name(recipe)}{figure.unit().hint}:"
     :content(id, part) => "{content_name(id, part, recipe)} (%):"
+    :mixer(id) => "{mixer_name(id, recipe)} (g):"
     :name(:title) => "Title:"
     :name(:ingredient(_) | :stage(_)) => "Name:"
     :name(:new_ingredient) => "New ingredient:"
@@ -118,6 +130,11 @@ fn App.answer(edit self, question: Question, answer: Str) {
   match question {
     :figure(figure) => @overtype(figure, read_number(answer, figure.unit(), max_tenths))
     :content(id, part) => @set_content(id, part, read_number(answer, :percent, 1000))
+    :mixer(id) => {
+      tenths = read_number(answer, :grams, max_tenths)
+      change = "{mixer_name(id, @sheet.recipe)} at {numbers.format_short(tenths, 1)} g"
+      @set_mixer(id, tenths, change, "Set {change}.")
+    }
     :name(named) => @give_name(named, answer)
   }
 }
@@ -156,6 +173,15 @@ fn App.set_content(edit self, id: IngredientId, part: Part, share: Int) {
     else fail Unreadable { message: "Its flour and water would come to more than 100%." }
   change = "{content_name(id, part, @sheet.recipe)} at {numbers.format_short(share, 1)}%"
   @reshape(draft, change, "Set {change}.")
+}
+
+fn mixer_name(id: StageId, recipe: Recipe) -> Text { "{recipe.stage(id).name} mixer" }
+
+fn App.set_mixer(edit self, id: StageId, tenths: Tenths?, change: Str, done: Str) {
+  claim tells_of_changes(@notice, none, old @sheet, @sheet)
+
+  sheet = @sheet.with_mixer(id, tenths) catch reason { return @refuse_change(reason, change) }
+  if sheet == @sheet { @leave_as_is(done) } else { @accept(sheet, done) }
 }
 
 fn App.give_name(edit self, named: Named, name: Str) {

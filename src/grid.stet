@@ -1,5 +1,6 @@
 // Lays a recipe out as rows and columns, and says what each spot shows.
 import ./figures { Figure }
+import ./loads
 import ./numbers
 import ./recipe { IngredientId, Part, Recipe, Stage, StageId }
 
@@ -12,6 +13,8 @@ pub type Spot =
   | carried_in(StageId)          // what earlier stages bring
   | destination(StageId)
   | figure(Figure)
+  | mixer(StageId)  // what its mixer holds
+  | loads(StageId)
 
 // Every row has the same number of spots. The first row and the first column are headings.
 pub fn layout(recipe: Recipe) -> List<List<Spot>> {
@@ -34,7 +37,7 @@ fn ingredient_row(recipe: Recipe, id: IngredientId) -> List<Spot> {
 type Span = all_stages | before_dough | dough_only
 
 fn stage_rows(recipe: Recipe) -> List<List<Spot>> {
-  [
+  var rows: List<List<Spot>> = [
     stage_row(recipe, "Earlier stages", :all_stages, id => :carried_in(id)),
     stage_row(recipe, "Weight", :all_stages, id => :figure(:weight(id))),
     stage_row(recipe, "Kept back", :before_dough, id => :figure(:amount(:kept(id)))),
@@ -45,7 +48,14 @@ fn stage_rows(recipe: Recipe) -> List<List<Spot>> {
     stage_row(recipe, "Share of flour", :before_dough, id => :figure(:flour_share(id))),
     stage_row(recipe, "Loaves", :dough_only, _ => :figure(:loaves)),
     stage_row(recipe, "Loaf weight", :dough_only, _ => :figure(:loaf_weight)),
+    stage_row(recipe, "Mixer holds", :all_stages, id => :mixer(id)),
   ]
+
+  if recipe.stages.any(stage => stage.mixer is not none) {
+    rows.push(stage_row(recipe, "Loads", :all_stages, id => :loads(id)))
+  }
+
+  rows
 }
 
 fn stage_row(recipe: Recipe, label: Str, span: Span, spot: fn(StageId) -> Spot) -> List<Spot> {
@@ -95,5 +105,7 @@ pub fn Spot.text(self, recipe: Recipe) -> Text {
         :count => figure.quantity(reading)
       }
     }
+    :mixer(id) => numbers.format(recipe.stage(id).mixer else return empty, 1)
+    :loads(id) => "{loads.planned(recipe, recipe.stage(id)).size}"
   }
 }

@@ -28,6 +28,11 @@ pub fn of(recipe: Recipe, stage: Stage) -> List<Load>? {
   batch.in_fewest(stage.mixer else return batch.shared(1))
 }
 
+// The same, for a recipe that has no `misfit`, such as a sheet's.
+pub fn planned(recipe: Recipe, stage: Stage) -> List<Load> {
+  of(recipe, stage) else panic("a sheet's stages suit their mixers")
+}
+
 // Why a recipe can't be mixed in its mixers.
 pub type Misfit = heavy_loaf | too_many_loads(StageId)
 

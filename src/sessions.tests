@@ -244,7 +244,7 @@ fn play(seed: u64) -> List<Step> {
         expect_changes_are_told(step, before.sheet.recipe, app.sheet.recipe, text)
         if not app.sheet.locks.is_empty()
             and app.moved.any(
-              figure => figure is :amount(_) and figure.reading(app.sheet.recipe) is not none
+              spot => spot is :figure(:amount(slot)) and app.sheet.recipe.amounts.has(slot)
             ) {
           rebalanced.push(step)
         }

@@ -1,5 +1,6 @@
 // A Session runs the view with no terminal.
 import ./figures { Figure }
+import ./grid { Spot }
 import ./helpers
 import ./sample
 
@@ -46,7 +47,7 @@ test "the cursor starts on the wetness, moves by arrows or letters, and stops at
     and selected_after("nw") == "75.0%"
   expect selected_after("\x1b[D") == "100.0%" and selected_after("kk") == "6000.0"
   expect selected_after("k".repeat(40) + "l".repeat(9)) == "Baker's %"
-  expect selected_after("j".repeat(40) + "\x1b[H") == "Loaf weight"
+  expect selected_after("j".repeat(40) + "\x1b[H") == "Mixer holds"
 }
 
 test "Space locks and unlocks a figure" {
@@ -221,7 +222,8 @@ test "whichever figure is locked, the message mentions a wetness just when it ch
 
 test "the figures that moved are marked" {
   (app, _) = after("n24\r")
-  expect app.moved.has(:total(sample.salt)) and not app.moved.has(:percent(sample.milk))
+  expect app.moved.has(:figure(:total(sample.salt)))
+  expect not app.moved.has(:figure(:percent(sample.milk)))
 }
 
 test "a unit may be typed, and Esc or an empty line changes nothing" {
@@ -277,9 +279,9 @@ test "a refusal, or typing what's already there, isn't a step to undo" {
 }
 
 test "the cursor stays on the table when undo or redo takes a row or a column away" {
-  expect selected_after("aRye\rnju" + "\x1b") == "900.0*"
+  expect after("aRye\rnjju" + "\x1b").0.spot() == :mixer(sample.dough)
   expect selected_after("sSoaker\rllllu") == "Baker's %"
-  expect selected_after(top_left + "jjjjjjxu" + "njr" + "\x1b") == "900.0*"
+  expect after(top_left + "jjjjjjxu" + "njjr" + "\x1b").0.spot() == :mixer(sample.dough)
 }
 
 const top_left = "k".repeat(30) + "\x1b[H"
@@ -384,10 +386,84 @@ test "a long name doesn't hide the grams that are typed for it" {
 test "the longest number can be seen as it's typed, whatever the names and the screen's width" {
   name = each("Rye", long_name, "全粒粉".repeat(20))
   columns = each(20, 40, 80, 120)
-  spot = each("jl", "jlll", "jllllll", "j".repeat(14) + "lll")
+  spot = each("jl", "jlll", "jllllll", "j".repeat(14) + "lll", "j".repeat(18) + "lll")
   rename_flour_and_levain = top_left + "j\r\x15{name}\r" + "klll\r\x15{name}\r"
   screen = after(rename_flour_and_levain + top_left + spot + "10000000.0 g", (columns, 40)).1.text()
 
   // Where there's room, so can its unit.
   expect screen.contains(if columns >= 40 { "): 10000000.0 g" } else { " 10000000.0 g" })
+}
+
+const doughs_mixer = "njj"
+const levains_mixer = "njjh"
+
+fn refusal_after(keys: Str) -> Text {
+  some(:refused(text)) = after(keys).0.notice else panic("it wasn't refused")
+  expect words_after(keys).contains(text)
+  text
+}
+
+test "the mixers start empty, and the loads are only shown while one is set" {
+  expect line_of(screen_after(""), "Mixer holds") == "Mixer holds · ·"
+  expect not screen_after(doughs_mixer + each("", "5000\rx", "5000\ru")).contains("Loads")
+
+  expect told_after(doughs_mixer + "10800\r") == "Set Final dough mixer at 10800 g."
+  expect line_of(screen_after(doughs_mixer + "10800\r"), "Loads") == "Loads 1 1"
+
+  screen = screen_after(levains_mixer + "\r600 g\r")
+  expect line_of(screen, "Mixer holds") == "Mixer holds 600.0 ·"
+  expect line_of(screen, "Loads") == "Loads 3 1"
+}
+
+test "a mixer can be undone and redone, but isn't a step if it stays as it was" {
+  expect selected_after(doughs_mixer + "5000\r" + each("xu", "ur", "6000\ru")) == "5000.0"
+  expect selected_after(doughs_mixer + "5000\r5000\ru") == "·"
+  expect told_after(doughs_mixer + "x") == "Emptied Final dough mixer."
+  expect refusal_after(doughs_mixer + "xu") == "There's nothing to undo."
+  expect selected_after(doughs_mixer + "5000\rju") == "·"
+}
+
+test "a mixer can't be 0 g or be locked, and the loads can't be typed, emptied or locked" {
+  set = doughs_mixer + "5000\r"
+  expect refusal_after(set + "0\r") == "Refused: a mixer has to hold more than 0 g."
+  expect refusal_after(set + each(" ", "j ")).starts_with("That can't be locked.")
+  expect refusal_after(set + each("j2", "j\r")) == "That isn't a figure that you can type."
+  expect after(set + "jx").0.sheet == after(set).0.sheet
+}
+
+test "a mixer and its loads are marked when they move" {
+  expect after(doughs_mixer + "5000\r").0.moved
+    == Set.of([Spot.mixer(sample.dough), :loads(sample.dough)])
+}
+
+test "a change that doesn't suit a mixer is refused, with no lock named" {
+  (setup, keys, expected) = each(
+    (
+      doughs_mixer,
+      "899.9\r",
+      "Final dough mixer at 899.9 g would leave a loaf too heavy for the mixer.",
+    ),
+    (levains_mixer + "34\r", "33.9\r", "Levain mixer at 33.9 g would take Levain past 50 loads."),
+    (
+      doughs_mixer + "20000\rn1100\r",
+      "1101\r",
+      "Loaves at 1101 would take Final dough past 50 loads.",
+    ),
+  )
+  expect refusal_after(setup + keys) == "Refused: {expected}"
+
+  (before, refused) = (after(setup).0, after(setup + keys).0)
+  expect (refused.sheet, refused.past) == (before.sheet, before.past) and refused.blocking == []
+}
+
+test "a stage can take 50 loads" {
+  expect line_of(screen_after(levains_mixer + "34\r"), "Loads") == "Loads 50 1"
+  expect selected_after(doughs_mixer + "20000\rn1100\rjjj") == "50"
+}
+
+test "a stage keeps its mixer when it's renamed, and a new one doesn't inherit a removed one's" {
+  set = levains_mixer + "600\r"
+  expect line_of(screen_after(set + top_left + "lll\r\x15Sour\rn"), "Loads") == "Loads 3 1"
+  screen = screen_after(set + "whkkkk " + top_left + "lllxsSoaker\rn")
+  expect line_of(screen, "Mixer holds") == "Mixer holds · ·"
 }
