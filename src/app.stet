@@ -60,8 +60,8 @@ pub type App {
   claim every method { holds_locks(old @sheet, @sheet) }
   claim leads_to(@past, @sheet) and leads_to(@future, @sheet)
 
-  // **No wetness, number of loaves or loaf weight changes in silence.** `submit` claims the same of
-  // all but the figure that's typed.
+  // **No wetness, number of loaves, loaf weight or count of loads changes in silence.** `submit`
+  // claims the same of all but the figure that's typed.
   claim every pub method except [undo, redo, submit] {
     tells_of_changes(@notice, none, old @sheet, @sheet)
   }

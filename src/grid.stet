@@ -106,6 +106,6 @@ pub fn Spot.text(self, recipe: Recipe) -> Text {
       }
     }
     :mixer(id) => numbers.format(recipe.stage(id).mixer else return empty, 1)
-    :loads(id) => "{loads.planned(recipe, recipe.stage(id)).size}"
+    :loads(id) => "{loads.count_for(recipe, id)}"
   }
 }

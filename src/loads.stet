@@ -33,6 +33,10 @@ pub fn planned(recipe: Recipe, stage: Stage) -> List<Load> {
   of(recipe, stage) else panic("a sheet's stages suit their mixers")
 }
 
+pub fn count_for(recipe: Recipe, stage: StageId) -> Int {
+  planned(recipe, recipe.stage(stage)).size
+}
+
 // Why a recipe can't be mixed in its mixers.
 pub type Misfit = heavy_loaf | too_many_loads(StageId)
 

@@ -33,8 +33,9 @@ spec fn is_unasked_change(figure: Figure, typed: Figure?, before: Recipe, after:
   typed != some(figure) and figure.reading(after) != figure.reading(before)
 }
 
-// **Never in silence.** If the wetness of a stage that's in both recipes, the loaves or their
-// weight changes without being typed, the message names it, and says from what to what.
+// **Never in silence.** If the wetness or the count of loads of a stage that's in both recipes, the
+// loaves or their weight changes without being typed, the message names it, and says from what to
+// what.
 pub spec fn tells_of_changes(text: [u8], typed: Figure?, before: Recipe, after: Recipe) -> Bool {
   tells_of_wetnesses = every stage in after.stages {
     if before.stages.any(each => each.id == stage.id)
@@ -43,7 +44,14 @@ pub spec fn tells_of_changes(text: [u8], typed: Figure?, before: Recipe, after: 
     }
   }
 
-  tells_of_wetnesses and every figure in [Figure.loaves, Figure.loaf_weight] {
+  tells_of_loads = every stage in after.stages {
+    if before.stages.any(each => each.id == stage.id)
+        and loads.count_for(after, stage.id) != loads.count_for(before, stage.id) {
+      text.contains(loads_change(stage, before, after))
+    }
+  }
+
+  tells_of_wetnesses and tells_of_loads and every figure in [Figure.loaves, Figure.loaf_weight] {
     if is_unasked_change(figure, typed, before, after) {
       text.contains(order_change(figure, before, after))
     }
@@ -65,6 +73,13 @@ pub fn with_changes(opening: Str, typed: Figure?, before: Recipe, after: Recipe)
   for figure in [Figure.loaves, Figure.loaf_weight] {
     if typed != some(figure) and figure.reading(after) != figure.reading(before) {
       text = followed_by(text, order_change(figure, before, after))
+    }
+  }
+
+  for stage in after.stages {
+    if before.stages.any(each => each.id == stage.id)
+        and loads.count_for(after, stage.id) != loads.count_for(before, stage.id) {
+      text = followed_by(text, loads_change(stage, before, after))
     }
   }
 
@@ -108,6 +123,11 @@ fn order_change(figure: Figure, before: Recipe, after: Recipe) -> Text {
   (some(was), some(now)) = (figure.reading(before), figure.reading(after))
     else panic("a sheet's loaves and their weight have readings")
   "{figure.name(after)} went from {figure.quantity(was)} to {figure.quantity(now)}."
+}
+
+fn loads_change(stage: Stage, before: Recipe, after: Recipe) -> Text {
+  (was, now) = (loads.count_for(before, stage.id), loads.count_for(after, stage.id))
+  "{stage.name}'s loads went from {was} to {now}."
 }
 
 fn conflict(found: Conflict, recipe: Recipe) -> Text {

@@ -467,3 +467,28 @@ test "a stage keeps its mixer when it's renamed, and a new one doesn't inherit a
   screen = screen_after(set + "whkkkk " + top_left + "lllxsSoaker\rn")
   expect line_of(screen, "Mixer holds") == "Mixer holds · ·"
 }
+
+test "the message ends with each count of loads that changed" {
+  set = doughs_mixer + "10800\r10799.9\r"
+  expect told_after(set)
+    == "Set Final dough mixer at 10799.9 g. Final dough's loads went from 1 to 2."
+  expect told_after(set + "x") == "Emptied Final dough mixer. Final dough's loads went from 2 to 1."
+  expect told_after(levains_mixer + "1600\r")
+    == "Set Levain mixer at 1600 g. Levain's loads went from 1 to 2."
+  expect told_after(doughs_mixer + "20000\rn37\r")
+    == "Set Loaves at 37. Final dough's loads went from 1 to 2."
+}
+
+test "the loads come after the wetnesses and the loaves, in the table's order" {
+  expect told_after(doughs_mixer + "10800\r" + bread_flour_in_dough + "jj3000\r")
+    == "Set Water in Final dough at 3000 g. Final dough's wetness went from 75% to 79.5%. "
+      + "Loaves went from 12 to 12.3. Final dough's loads went from 1 to 2."
+  expect told_after(levains_mixer + "2000\rl20000\rn37\r")
+    == "Set Loaves at 37. Levain's loads went from 1 to 3. Final dough's loads went from 1 to 2."
+}
+
+test "removing an ingredient tells of the loads, but undo and redo don't" {
+  removed = doughs_mixer + "10000\r" + milks_name + "x"
+  expect told_after(removed).ends_with("to 10.89. Final dough's loads went from 2 to 1.")
+  expect told_after(removed + "u") == "Undone." and told_after(removed + "ur") == "Redone."
+}
