@@ -6,6 +6,7 @@ import ./drafts
 import ./figures { Figure }
 import ./grid { Spot }
 import ./hints
+import ./loads
 import ./messages
 import ./numbers
 import ./recipe { IngredientId, Name, Part, Recipe, StageId, Tenths, is_name, max_tenths }
@@ -61,8 +62,8 @@ pub type App {
   claim leads_to(@past, @sheet) and leads_to(@future, @sheet)
 
   // **No wetness, number of loaves, loaf weight or count of loads changes in silence.** `submit`
-  // claims the same of all but the figure that's typed.
-  claim every pub method except [undo, redo, submit] {
+  // and `fill_mixer` claim the same of all but the figure that's typed.
+  claim every pub method except [undo, redo, submit, fill_mixer] {
     tells_of_changes(@notice, none, old @sheet, @sheet)
   }
 

@@ -123,6 +123,16 @@ pub fn App.submit(edit self) {
   @prompt = none
 }
 
+// Types as many loaves as the dough's present loads can hold.
+pub fn App.fill_mixer(edit self) {
+  claim tells_of_changes(@notice, Figure.loaves, old @sheet, @sheet)
+
+  loaves = loads.loaves_to_fill(@sheet.recipe)
+    else return @refuse("Type what the dough's mixer holds first.")
+  if @sheet.locks.has(:loaves) { return @refuse_change(:locked(:loaves), "") }
+  @answer(:figure(:loaves), "{loaves}") catch problem { @refuse(problem.message) }
+}
+
 // Closes the prompt, and clears any refusal with its marks.
 pub fn App.cancel(edit self) { (@prompt, @notice, @blocking) = (none, none, []) }
 

@@ -1,6 +1,6 @@
 // Splits a stage into loads that its mixer can hold.
 import ./figures { Figure, to_tenths }
-import ./recipe { Capacity, Nanograms, Recipe, Stage, StageId }
+import ./recipe { Capacity, Nanograms, Recipe, Stage, StageId, nanograms_per_tenth }
 
 pub const max_loads = 50
 
@@ -56,6 +56,16 @@ pub fn misfit(recipe: Recipe) -> Misfit? {
 // The loaves that the dough is divided into. A count that's shown as 12 has 12, even if it's short.
 pub fn whole_loaves(recipe: Recipe) -> Int {
   (Figure.loaves.reading(recipe) else panic("a loaf weighs something")) / 100
+}
+
+// The loaves that would fill each of the dough's present loads, or none if it has no mixer.
+pub fn loaves_to_fill(recipe: Recipe) -> Int? {
+  holds = try recipe.dough_mixer()
+
+  // A load's weight is rounded, so its loaves may come to a little more than the mixer holds.
+  var in_one = (holds + 1) * nanograms_per_tenth / recipe.loaf
+  while to_tenths(in_one * recipe.loaf) > holds { in_one -= 1 }
+  count_for(recipe, recipe.dough()) * in_one
 }
 
 // All that's mixed in a stage.

@@ -33,6 +33,7 @@ const key_list = """
   Enter             rename an ingredient or a stage, or pick where a stage goes
   a, s              add an ingredient, or a stage
   x, Delete         empty a cell, or remove an ingredient or a stage
+  f                 fill the dough's mixer with whole loaves, in each load
   t                 change the title
   u, r              undo, redo
   c                 see the weighing cards
@@ -115,6 +116,7 @@ fn table_keys(edit app: App) {
   if ui.is_pressed(:char(' '), help: "lock") { app.toggle_lock() }
   if ui.is_pressed(:char('a'), help: "add") { app.ask_new_ingredient() }
   if ui.is_pressed(:char('s'), help: "stage") { app.ask_new_stage() }
+  if ui.is_pressed(:char('f')) { app.fill_mixer() }
   if ui.is_pressed(:char('t')) { app.ask_title() }
   if ui.is_pressed(:char('x')) or ui.is_pressed(:delete) { app.remove() }
   if ui.is_pressed(:char('u'), help: "undo") { app.undo() }

@@ -343,7 +343,7 @@ test "no keys move the cursor off the table, or move a figure while it's locked"
 
 const keys_to_try: List<Text> = [
   "k", "kkkk", "j", "h", "l", "\x1b[H", "\x1b[5~", "w", "n", " ", "x", "u", "r", "\r", "\x1b",
-  "0\r", "3\r", "65\r", "900\r", "aRye\r", "aButter\r", "sSoaker\r",
+  "0\r", "3\r", "65\r", "900\r", "aRye\r", "aButter\r", "sSoaker\r", "njj", "4000\r", "f",
 ]
 
 test "c shows the cards, which scroll, and ? shows the keys" {
@@ -491,4 +491,28 @@ test "removing an ingredient tells of the loads, but undo and redo don't" {
   removed = doughs_mixer + "10000\r" + milks_name + "x"
   expect told_after(removed).ends_with("to 10.89. Final dough's loads went from 2 to 1.")
   expect told_after(removed + "u") == "Undone." and told_after(removed + "ur") == "Redone."
+}
+
+const order_of_37 = doughs_mixer + "20000\rh5000\rn37\r"
+
+test "f fills each of the dough's loads with whole loaves, in one step" {
+  expect told_after(order_of_37 + "f") == "Set Loaves at 44. Levain's loads went from 1 to 2."
+  printed = cards.text(after(order_of_37 + "f").0.sheet.recipe)
+  expect printed.count("Mixes to 19800.0 g") == 2 and printed.count("Mixes to 2850.0 g") == 2
+  expect printed.count("Keep back") == 1 and printed.contains("Keep back 200.0 g")
+  expect selected_after(order_of_37 + each("fu", "ffu")) == "37"
+  expect screen_after("?").contains("fill the dough's mixer")
+}
+
+test "f needs a mixer for the dough, and is refused where typing would be" {
+  expect refusal_after(each("", levains_mixer + "5000\r") + "f")
+    == "Type what the dough's mixer holds first."
+  expect refusal_after(order_of_37 + each(" f", "f f"))
+    == "Loaves is locked. Unlock it with Space first."
+  expect refusal_after(doughs_mixer + "20000\rh34\rf")
+    == "Refused: Loaves at 22 would take Levain past 50 loads."
+
+  crumbs = "nj 1\rj10000000\rf"
+  expect refusal_after(crumbs) == "That figure can't be more than 1000000."
+    and after(crumbs).0.prompt is none
 }
