@@ -1,7 +1,9 @@
+import random
 import ./helpers { sample_with }
 import ./model
 import ./sample
 import ./sheet { Sheet }
+import ./wild
 
 test "the sample has a card for the levain and one for the dough" {
   expect text(sample.sourdough()) == """
@@ -159,4 +161,22 @@ test "loaves whose own weight is rounded need no remark in loads either" {
   sheet = sample_with([:weight(sample.dough)]).overtyped(:loaves, 7_00)
   expect endings(sheet.with_mixer(sample.dough, 2000_0))[7]
     == "1542.6 g, at 75% wetness.\nDivide into 1 loaf of 1542.9 g."
+}
+
+test "the cards of any recipe in any mixers add up, and each load is the same dough" {
+  set_time_limit(120s)
+  var split_count = 0
+  for seed in 0..1000 {
+    var rng = random.new(u64(seed))
+    var sheet = Sheet.new(wild.random_rounded_recipe(edit rng), [])
+    for stage in copy sheet.recipe.stages {
+      holds = wild.random_capacity(edit rng, sheet.recipe, stage.id)
+      sheet = sheet.with_mixer(stage.id, holds) catch :misfit(_) { continue }
+    }
+
+    model.expect_cards_add_up(sheet.recipe)
+    if text(sheet.recipe).contains("load 3 of") { split_count += 1 }
+  }
+
+  expect split_count > 500
 }

@@ -176,12 +176,15 @@ pub fn expect_sound(recipe: Recipe) {
     == recipe.weight(recipe.dough()) + recipe.stages.sum(stage => recipe.tenths(:kept(stage.id)))
 }
 
-// The sum of the first weight on each printed line that starts this way, in tenths of a gram.
+// The sum of the first number on each printed line that starts this way. A weight is in tenths of a
+// gram.
 pub fn printed_sum(printed: Str, start: Str) -> Int {
   printed.lines().filter_map(line => line.strip_prefix(start)).sum(rest => {
-    rest.trim().cut(' ').0.replace(".", "").to_int() else panic("no weight in {rest}")
+    number_in(rest.trim().cut(' ').0) else panic("no number in {rest}")
   })
 }
+
+fn number_in(word: Str) -> Int? { word.replace(",", "").replace(".", "").to_int() }
 
 pub fn expect_cards_add_up(recipe: Recipe) {
   printed = cards.text(recipe)
@@ -191,18 +194,48 @@ pub fn expect_cards_add_up(recipe: Recipe) {
   }
 
   expect printed_sum(printed, "Mixes to ") == recipe.stages.sum(stage => recipe.weight(stage.id))
+  expect printed_sum(printed, "Keep back ")
+    == recipe.stages.sum(stage => recipe.tenths(:kept(stage.id)))
   expect_loaves_add_up(printed, recipe.weight(recipe.dough()))
+  for stage in recipe.stages { expect_loads_are_printed(printed, recipe, stage) }
 }
 
-// The loaves and what's left over come to the dough. If the card mentions nothing but the loaves,
+// The loaves and what's left over come to the dough. If the cards mention nothing but the loaves,
 // each is its share of the dough, to the nearest tenth of a gram.
 fn expect_loaves_add_up(printed: Str, dough: Int) {
+  count = printed_sum(printed, "Divide into ")
   line = printed.lines().last() else panic("a card has lines")
-  match line.words().filter_map(word => word.replace(",", "").replace(".", "").to_int()) {
-    [count, loaf] => { expect 2 * (dough - count * loaf).abs() <= count }
-    [count, loaf, rest] => {
+  match line.words().filter_map(number_in) {
+    [_, loaf] => { expect 2 * (dough - count * loaf).abs() <= count }
+    [_, loaf, rest] => {
       expect count * loaf + (if line.ends_with("short.") { -rest } else { rest }) == dough
     }
     else => panic("can't read {line}")
+  }
+}
+
+// The name and weight of each line that a single card for the stage would have.
+fn lines_of(recipe: Recipe, id: StageId) -> List<(Text, Int)> {
+  mixtures = recipe.stages.filter(stage => stage.into == some(id)).map(stage => {
+    ("{stage.name} (mixed)", weighed(recipe, stage.id) - recipe.tenths(:kept(stage.id)))
+  })
+
+  mixtures + recipe.ingredients.map(each => ("{each.name}", Int(recipe.tenths(:cell(each.id, id)))))
+}
+
+// Each load has a card that fits the mixer, and has every line to within 0.1 g of its share.
+fn expect_loads_are_printed(printed: Str, recipe: Recipe, stage: Stage) {
+  expected = loads(recipe, stage) else panic("{stage.name} takes too many loads")
+  own = printed.split_text("\n\n").filter(card => card.contains(": {stage.name} (stage "))
+  expect own.map(card => (printed_sum(card, "Mixes to "), printed_sum(card, "Divide into ")))
+    == expected
+
+  total = weighed(recipe, stage.id)
+  for (name, whole) in lines_of(recipe, stage.id) {
+    parts = own.map(card => printed_sum(card, "[ ] {name} "))
+    expect parts.sum() == whole
+    for at, (weight, _) in expected {
+      expect (parts[at] * total - whole * weight).abs() < max(total, 1)
+    }
   }
 }

@@ -7,11 +7,11 @@ import ./grid { Spot }
 import ./helpers
 import ./model { expect_cards_add_up, expect_sound }
 import ./numbers
-import ./recipe { IngredientId, Part, Recipe, Slot, StageId }
+import ./recipe { IngredientId, Part, Recipe, Slot, Stage, StageId }
 import ./sample
 import ./sheet { Sheet }
 import ./storage
-import ./wild { random_figure, random_reading, random_sheet, with_random_locks }
+import ./wild { random_capacity, random_figure, random_reading, random_sheet, with_random_locks }
 
 type Step =
   | overtype(Figure, reading: Int)
@@ -24,6 +24,8 @@ type Step =
   | reroute(StageId)
   | empty(Slot)
   | rename(Spot, Text)
+  | set_mixer(StageId, tenths: Int?)
+  | fill
   | undo
   | redo
 
@@ -53,6 +55,15 @@ fn random_step(edit rng: Rng, sheet: Sheet, serial: Int) -> Step {
   }
 }
 
+fn random_mixer_step(edit rng: Rng, recipe: Recipe) -> Step {
+  stage = recipe.stages[rng.below(recipe.stages.size)].id
+  match rng.below(6) {
+    0 => :set_mixer(stage, none)
+    1..=2 => :fill
+    else => :set_mixer(stage, random_capacity(edit rng, recipe, stage))
+  }
+}
+
 fn answer(edit app: App, text: Str) {
   edit prompt = app.prompt else return
   prompt.answer = text
@@ -67,9 +78,9 @@ fn perform(edit app: App, step: Step) {
       app.start_typing("")
       answer(edit app, numbers.format(reading, figure.unit().places))
     }
-    :set_content(_, _, share) => {
+    :set_content(_, _, tenths) | :set_mixer(_, some(tenths)) => {
       app.start_typing("")
-      answer(edit app, numbers.format(share, 1))
+      answer(edit app, numbers.format(tenths, 1))
     }
     :toggle_lock(_) => app.toggle_lock()
     :add_ingredient(name) => {
@@ -84,7 +95,8 @@ fn perform(edit app: App, step: Step) {
       app.open()
       answer(edit app, name)
     }
-    :remove_ingredient(_) | :remove_stage(_) | :empty(_) => app.remove()
+    :remove_ingredient(_) | :remove_stage(_) | :empty(_) | :set_mixer(_, none) => app.remove()
+    :fill => app.fill_mixer()
     :reroute(_) => app.open()
     :undo => app.undo()
     :redo => app.redo()
@@ -100,7 +112,8 @@ fn spot_of(step: Step) -> Spot? {
     :reroute(id) => :destination(id)
     :empty(slot) => :figure(:amount(slot))
     :rename(spot, _) => spot
-    :add_ingredient(_) | :undo | :redo => none
+    :set_mixer(id, _) => :mixer(id)
+    :add_ingredient(_) | :fill | :undo | :redo => none
   }
 }
 
@@ -123,8 +136,22 @@ fn is_done(step: Step, before: Sheet, after: Sheet) -> Bool {
     :reroute(id) => was.stages.all(each => (now.stage(each.id) != each) == (each.id == id))
     :empty(slot) => not now.amounts.has(slot)
     :rename(spot, name) => spot.text(now) == name and now.amounts == was.amounts
+    :set_mixer(id, tenths) =>
+      now.stage(id).mixer == tenths and now.amounts == was.amounts and now.loaf == was.loaf
+    :fill => is_done(as_typed(step, was), before, after)
     :undo | :redo => true  // The history says what these lead to.
   }
+}
+
+fn load_count(recipe: Recipe, id: StageId) -> Int? { model.loads(recipe, recipe.stage(id))?.size }
+
+// Filling the mixer is typing the most loaves that the dough's loads hold.
+fn as_typed(step: Step, recipe: Recipe) -> Step {
+  if step is not :fill { return step }
+  holds = recipe.dough_mixer() else return step
+  var in_one = 0
+  while model.weight_of_loaves(recipe, in_one + 1) <= holds { in_one += 1 }
+  :overtype(:loaves, 1_00 * in_one * (load_count(recipe, recipe.dough()) else panic("it fits")))
 }
 
 fn is_taken_away(slot: Slot, step: Step) -> Bool {
@@ -193,35 +220,80 @@ fn expect_rules_hold(step: Step, before: Sheet, after: Sheet) {
 }
 
 // The message ends with each wetness, the loaves and their weight, if they changed and weren't
-// typed.
+// typed, and then each count of loads that changed.
 fn expect_changes_are_told(step: Step, before: Recipe, after: Recipe, text: Str) {
   if step is :undo | :redo {
     expect text == if step is :undo { "Undone." } else { "Redone." }
     return
   }
 
-  var watched = after.stages
-    .filter(stage => before.stages.any(each => each.id == stage.id))
-    .map(stage => (Figure.wetness(stage.id), "{stage.name}'s wetness"))
+  stages = after.stages.filter(stage => before.stages.any(each => each.id == stage.id))
+  var watched = stages.map(stage => (Figure.wetness(stage.id), "{stage.name}'s wetness"))
   watched.extend([(:loaves, "Loaves"), (:loaf_weight, "Loaf weight")])
 
   var expected = ""
   for (figure, name) in watched {
-    if step is :overtype(typed, _) and typed == figure { continue }
+    if as_typed(step, before) is :overtype(typed, _) and typed == figure { continue }
     (was, now) = (helpers.shown(before, [figure]), helpers.shown(after, [figure]))
     if was != now { expected.add(" {name} went from {was} to {now}.") }
+  }
+
+  for stage in stages {
+    (some(was), some(now)) = (load_count(before, stage.id), load_count(after, stage.id))
+      else panic("{stage.name} takes too many loads")
+    if was != now {
+      expected.add(" {stage.name}'s loads went from {was} to {now}.")
+    }
   }
 
   expect text.ends_with(expected) and text.count(" went from ") == expected.count(" went from ")
 }
 
+// The recipe, with the mixers that its stages have among some others.
+fn with_mixers_of(others: [Stage], recipe: Recipe) -> Recipe {
+  stages = recipe.stages.map(stage => {
+    Stage { ..stage, mixer: others.first_where(each => each.id == stage.id)?.mixer }
+  })
+
+  Recipe { ..recipe, stages }
+}
+
+// How the refusal of a recipe that doesn't suit its mixers has to end.
+fn misfit_words(recipe: Recipe) -> Text? {
+  if recipe.dough_mixer() is some(holds) and model.weight_of_loaves(recipe, 1) > holds {
+    return " would leave a loaf too heavy for the mixer."
+  }
+
+  stage = try recipe.stages.first_where(each => load_count(recipe, each.id) is none)
+  " would take {stage.name} past 50 loads."
+}
+
+// A step does just what it would with no mixers, unless the result doesn't suit them.
+fn expect_mixers_only_refuse(step: Step, before: Sheet, after: App) {
+  if step is :set_mixer(_, _) | :fill | :undo | :redo { return }
+
+  free = app_after(Sheet.new(with_mixers_of([], before.recipe), before.locks), step)
+  expected = with_mixers_of(before.recipe.stages, free.sheet.recipe)
+  if misfit_words(expected) is some(words) {
+    expect after.notice is some(:refused(text)) and text.ends_with(words) and after.blocking == []
+  } else {
+    expect after.sheet.recipe == expected
+    if free.notice is some(:refused(_)) { expect after.notice == free.notice }
+  }
+}
+
 // Returns the steps that moved a weight while something was locked.
-fn play(seed: u64) -> List<Step> {
+fn play(seed: u64, has_mixers: Bool = false) -> List<Step> {
   var rng = random.new(seed)
   var app = App.new(if seed % 3 == 0 { sample.starting_sheet() } else { random_sheet(edit rng) })
   var history = History { sheets: [app.sheet] }, rebalanced = List<Step>()
   for serial in 0..30 {
-    step = random_step(edit rng, app.sheet, serial)
+    step = if has_mixers and rng.below(3) == 0 {
+      random_mixer_step(edit rng, app.sheet.recipe)
+    } else {
+      random_step(edit rng, app.sheet, serial)
+    }
+
     if step == :reroute(app.sheet.recipe.dough()) { continue }  // It has no such spot.
 
     // The far corner is the first to go when the table shrinks.
@@ -230,6 +302,10 @@ fn play(seed: u64) -> List<Step> {
     before = copy app
     perform(edit app, step)
     _ = app.spot()
+    if has_mixers {
+      expect_mixers_only_refuse(as_typed(step, before.sheet.recipe), before.sheet, app)
+    }
+
     if step is :undo { expect (app.notice is some(:done(_))) == (history.at > 0) }
     if step is :redo {
       expect (app.notice is some(:done(_))) == (history.at + 1 < history.sheets.size)
@@ -263,7 +339,7 @@ test "whatever a baker does, no lock moves, the table adds up, and a refusal cha
 
 test "sessions in which every kind of change has to work around locks" {
   set_time_limit(120s)
-  steps = List.filled_by(300, seed => u64(seed)).flat_map(play)
+  steps = List.filled_by(300, seed => u64(seed)).flat_map(seed => play(seed))
   counts = [
     steps.count(step => step is :overtype(_, _)),
     steps.count(step => step is :remove_ingredient(_)),
@@ -276,6 +352,12 @@ test "sessions in which every kind of change has to work around locks" {
   ]
 
   expect counts.filter(count => count < 10) == []
+}
+
+test "mixers sway no weight, refuse just what doesn't suit them, and are never overfilled" {
+  set_time_limit(120s)
+  steps = List.filled_by(200, seed => u64(seed)).flat_map(seed => play(seed, has_mixers: true))
+  expect steps.count(step => step is :fill) > 20
 }
 
 fn app_after(sheet: Sheet, step: Step) -> App {
