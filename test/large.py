@@ -1,6 +1,6 @@
 #!/usr/bin/env python3
 """Types into the built program, $PROGRAM, with a recipe far larger than a bakery's, and checks the
-cards that it prints."""
+cards that it prints, with every stage in as many loads as are allowed."""
 import fcntl
 import json
 import os
@@ -59,6 +59,15 @@ def press(keys, expected):
     print(f"{keys}: {time.monotonic() - started:.2f} s")
 
 
+def printed_cards():
+    return subprocess.check_output([os.environ["PROGRAM"], "large.json", "--cards"], text=True)
+
+
+def weights(label, cards):
+    """The tenths of a gram after each match of the label."""
+    return [int(grams.replace(".", "")) for grams in re.findall(label + r" +([\d.]+) g", cards)]
+
+
 try:
     press(b"", b"quit")
     press(b"n9000\r", b"Set")
@@ -70,12 +79,28 @@ try:
     # Nor can it when the dough's water is typed.
     press(b"wk3500000\r", b"went")
     press(b"u", b"Undone")
+
+    cards = printed_cards()
+    assert "Divide into 9,000 loaves of 900.0 g." in cards, cards[-300:]
+    assert sum(weights(r"\[ \] Item \d+", cards)) == 9000 * 9000 + DOUGH * 1000
+
+    # Give each stage the smallest mixer that takes it in 50 loads, starting from the dough.
+    mixers = [-(-weight // 50) for weight in weights("Mixes to", cards)]
+    press(b"njj", b"limit")
+    for tenths in reversed(mixers):
+        press(b"%d.%d\r" % divmod(tenths, 10), b"went")
+        press(b"h", b"")
+    press(b"n9001\r", b"past")
+    press(b"f", b"Set")
+    press(b"c", b"reads")
     press(b"q", b"\x1b[?1049l")
     assert program.wait(30) == 0
 finally:
     program.kill()
 
-cards = subprocess.check_output([os.environ["PROGRAM"], "large.json", "--cards"], text=True)
-weighed = sum(int(g.replace(".", "")) for g in re.findall(r"\[ \] Item \d+ +([\d.]+) g", cards))
-assert "Divide into 9,000 loaves of 900.0 g." in cards, cards[-300:]
-assert weighed == 9000 * 9000 + DOUGH * 1000, weighed
+cards = printed_cards()
+assert cards.count("Divide into 180 loaves of 900.0 g.") == 50, cards[-300:]
+assert sum(weights(r"\[ \] Item \d+", cards)) == 9000 * 9000 + DOUGH * 1000
+assert weights("Keep back", cards) == [1000] * DOUGH
+loads = weights("Mixes to", cards)
+assert len(loads) == 50 * STAGES and all(load <= mixers[at // 50] for at, load in enumerate(loads))
