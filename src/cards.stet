@@ -13,29 +13,67 @@ type Card { stage: Stage, number: Int, load_count: Int, weights: List<Int>, loav
 fn cards(recipe: Recipe) -> List<Card> {
   claim every card in result { card.weights.size >= recipe.ingredients.size }
 
-  // **It adds up.** An ingredient's grams on all the cards come to the total in the table.
+  // **It adds up.** An ingredient's grams on all the cards come to the sum of its cells, which
+  // `Figure.reading` claims is the total in the table.
   claim every at, ingredient in recipe.ingredients {
-    result.sum(card => card.weights[at]) == recipe.total(ingredient.id)
+    result.sum(card => card.weights[at]) == recipe.stages.sum(
+      stage => recipe.amounts.get(:cell(ingredient.id, stage.id))?.tenths else 0
+    )
   }
 
   // **Kept back once,** however many loads there are.
   claim result.sum(card => card.kept) == recipe.stages.sum(stage => recipe.tenths(:kept(stage.id)))
 
   // **The mixer is never overfilled.**
-  claim every card in result { fits_mixer(card) }
+  claim every card in result { fits_mixer(card, recipe) }
 
-  recipe.stages.flat_map(stage => stage_cards(recipe, stage))
+  var all = List<Card>()
+  for done, stage in recipe.stages {
+    invariant every card in all {
+      card.weights.size >= recipe.ingredients.size and fits_mixer(card, recipe)
+    }
+
+    invariant every at, ingredient in recipe.ingredients {
+      all.sum(card => card.weights[at])
+        == recipe.stages[..done].sum(each => recipe.tenths(:cell(ingredient.id, each.id)))
+    }
+
+    invariant all.sum(card => card.kept)
+      == recipe.stages[..done].sum(each => recipe.tenths(:kept(each.id)))
+
+    all += stage_cards(recipe, stage)
+  }
+
+  all
 }
 
-spec fn fits_mixer(card: Card) -> Bool {
-  if card.stage.mixer is some(holds) { card.weights.sum() <= holds } else { true }
+spec fn fits_mixer(card: Card, recipe: Recipe) -> Bool {
+  recipe.stages.has(card.stage)
+    and if card.stage.mixer is some(holds) { card.weights.sum() <= holds } else { true }
 }
 
 fn stage_cards(recipe: Recipe, stage: Stage) -> List<Card> {
-  lines = recipe.ingredients.map(each => Int(recipe.tenths(:cell(each.id, stage.id))))
-    + recipe.feeders(stage.id).map(each => recipe.passed_on(each.id))
+  proved require recipe.stages.has(stage)
+
+  claim every card in result {
+    card.weights.size >= recipe.ingredients.size and fits_mixer(card, recipe)
+  }
+
+  claim every at, ingredient in recipe.ingredients {
+    result.sum(card => card.weights[at]) == recipe.tenths(:cell(ingredient.id, stage.id))
+  }
+
+  claim result.sum(card => card.kept) == recipe.tenths(:kept(stage.id))
+
+  // **The same dough.** Each load has its share of every line.
+  claim shares.is_fair(
+    result.map(card => card.weights),
+    whole_lines(recipe, stage),
+    loads.planned(recipe, stage).map(load => load.tenths),
+  )
+
   batches = loads.planned(recipe, stage)
-  parts = shares.among(lines, batches.map(load => load.tenths))
+  parts = shares.among(whole_lines(recipe, stage), batches.map(load => load.tenths))
   List.filled_by(batches.size, at => Card {
     stage,
     number: at + 1,
@@ -44,6 +82,12 @@ fn stage_cards(recipe: Recipe, stage: Stage) -> List<Card> {
     loaves: batches[at].loaves,
     kept: if at + 1 == batches.size { recipe.tenths(:kept(stage.id)) } else { 0 },
   })
+}
+
+// The `weights` of a stage that's mixed in one load.
+fn whole_lines(recipe: Recipe, stage: Stage) -> List<Int> {
+  recipe.ingredients.map(each => Int(recipe.tenths(:cell(each.id, stage.id))))
+    + recipe.feeders(stage.id).map(each => recipe.passed_on(each.id))
 }
 
 pub fn text(recipe: Recipe) -> Text { cards(recipe).map(card => card.text(recipe)).join("\n") }

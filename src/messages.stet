@@ -44,18 +44,19 @@ pub spec fn tells_of_changes(text: [u8], typed: Figure?, before: Recipe, after: 
     }
   }
 
-  tells_of_loads = every stage in after.stages {
-    if before.stages.any(each => each.id == stage.id)
-        and loads.count_for(after, stage.id) != loads.count_for(before, stage.id) {
-      text.contains(loads_change(stage, before, after))
+  tells_of_wetnesses
+    and (every stage in after.stages { tells_of_loads(text, stage, before, after) })
+    and every figure in [Figure.loaves, Figure.loaf_weight] {
+      if is_unasked_change(figure, typed, before, after) {
+        text.contains(order_change(figure, before, after))
+      }
     }
-  }
+}
 
-  tells_of_wetnesses and tells_of_loads and every figure in [Figure.loaves, Figure.loaf_weight] {
-    if is_unasked_change(figure, typed, before, after) {
-      text.contains(order_change(figure, before, after))
-    }
-  }
+spec fn tells_of_loads(text: [u8], stage: Stage, before: Recipe, after: Recipe) -> Bool {
+  not before.stages.any(each => each.id == stage.id)
+    or loads.count_for(after, stage.id) == loads.count_for(before, stage.id)
+    or text.contains(loads_change(stage, before, after))
 }
 
 // What to say once a change is accepted. `opening` says what was asked for.
@@ -76,7 +77,22 @@ pub fn with_changes(opening: Str, typed: Figure?, before: Recipe, after: Recipe)
     }
   }
 
-  for stage in after.stages {
+  with_loads_changes(text, before, after)
+}
+
+fn with_loads_changes(opening: Str, before: Recipe, after: Recipe) -> Text {
+  claim every stage in after.stages { tells_of_loads(result, stage, before, after) }
+  claim every part: Text {
+    if opening.contains(part) { result.contains(part) }
+  }
+
+  var text = "{opening}"
+  for at, stage in after.stages {
+    invariant every done in 0..at { tells_of_loads(text, after.stages[done], before, after) }
+    invariant every part: Text {
+      if opening.contains(part) { text.contains(part) }
+    }
+
     if before.stages.any(each => each.id == stage.id)
         and loads.count_for(after, stage.id) != loads.count_for(before, stage.id) {
       text = followed_by(text, loads_change(stage, before, after))

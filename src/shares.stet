@@ -14,7 +14,7 @@ pub spec fn is_fair(parts: [List<Int>], lines: [Int], loads: [Int]) -> Bool {
 }
 
 spec fn is_near_share(part: Int, line: Int, load: Int, total: Int) -> Bool {
-  if total == 0 { part == line } else { -total < part * total - line * load < total }
+  part >= 0 and if total == 0 { part == line } else { -total < part * total - line * load < total }
 }
 
 // Each load's part of each line. The lines and the loads have to come to the same total.
@@ -76,7 +76,7 @@ fn passes_check(parts: [List<Int>], lines: [Int], loads: [Int]) -> Bool {
         (part * total - lines[line] * loads[load]).abs() < total
       }
 
-      if not is_near { return false }
+      if part < 0 or not is_near { return false }
     }
   }
 
