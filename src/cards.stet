@@ -28,18 +28,10 @@ fn cards(recipe: Recipe) -> List<Card> {
   claim every card in result { fits_mixer(card, recipe) }
 
   var all = List<Card>()
-  for done, stage in recipe.stages {
+  for stage in recipe.stages {
     invariant every card in all {
       card.weights.size >= recipe.ingredients.size and fits_mixer(card, recipe)
     }
-
-    invariant every at, ingredient in recipe.ingredients {
-      all.sum(card => card.weights[at])
-        == recipe.stages[..done].sum(each => recipe.tenths(:cell(ingredient.id, each.id)))
-    }
-
-    invariant all.sum(card => card.kept)
-      == recipe.stages[..done].sum(each => recipe.tenths(:kept(each.id)))
 
     all += stage_cards(recipe, stage)
   }

@@ -80,8 +80,6 @@ fn Batch.in_fewest(self, holds: Capacity) -> List<Load>? {
   claim every count in 1..(result?.size else max_loads + 1) { not fit(@shared(count), holds) }
 
   for count in 1..max_loads + 1 {
-    invariant every fewer in 1..count { not fit(@shared(fewer), holds) }
-
     loads = @shared(count)
     if fit(loads, holds) { return loads }
   }

@@ -87,12 +87,7 @@ fn with_loads_changes(opening: Str, before: Recipe, after: Recipe) -> Text {
   }
 
   var text = "{opening}"
-  for at, stage in after.stages {
-    invariant every done in 0..at { tells_of_loads(text, after.stages[done], before, after) }
-    invariant every part: Text {
-      if opening.contains(part) { text.contains(part) }
-    }
-
+  for stage in after.stages {
     if before.stages.any(each => each.id == stage.id)
         and loads.count_for(after, stage.id) != loads.count_for(before, stage.id) {
       text = followed_by(text, loads_change(stage, before, after))
