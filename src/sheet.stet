@@ -7,7 +7,7 @@ import ./figures { Figure }
 import ./flaws { Flaw }
 import ./harms { Harm, LostPercentages }
 import ./loads { Misfit }
-import ./recipe { Amount, Capacity, Recipe, Slot, StageId, Tenths }
+import ./recipe { Amount, Capacity, Recipe, Slot, Stage, StageId, Tenths }
 import ./rounding { TooHeavy }
 import ./wishes { Preference }
 
@@ -178,7 +178,10 @@ pub fn Sheet.with_mixer(self, stage: StageId, tenths: Tenths?) -> Sheet {
 
   // **A mixer never moves a weight.**
   claim if succeeds {
-    identical(result.recipe, Recipe { ..@recipe, stages: result.recipe.stages })
+    stages = result.recipe.stages
+    identical(result.recipe, Recipe { ..@recipe, stages })
+      and stages.size == @recipe.stages.size
+      and every at, each in stages { Stage { ..@recipe.stages[at], mixer: each.mixer } == each }
   }
 
   var draft = copy @recipe
