@@ -1,6 +1,6 @@
 # The Baker's Formula Table
 
-A dough table for the terminal. It counts the flour and water hidden in starters, milk and eggs. Lock the figures that matter and overtype another, and it solves for the remaining weights, including starter kept back for tomorrow. Then it prints a weighing card for each stage.
+A dough table for the terminal. It counts the flour and water hidden in starters, milk and eggs. Lock the figures that matter and overtype another, and it solves for the remaining weights, including starter kept back for tomorrow. Then it prints a weighing card for each stage, or for each load that your mixer takes.
 
 ```
  Milk sourdough
@@ -23,6 +23,7 @@ A dough table for the terminal. It counts the flour and water hidden in starters
  Share of flour                  12.5%
  Loaves                                          12
  Loaf weight                                  900.0*
+ Mixer holds                         ·            ·
 ```
 
 ## Running it
@@ -42,6 +43,7 @@ Every change is saved at once. Weights are in grams, and `*` marks a lock. The F
 | Enter | Rename an ingredient or a stage, or pick where a stage goes |
 | a, s | Add an ingredient, or a stage |
 | x, Delete | Empty a cell, or remove an ingredient or a stage |
+| f | Fill the dough's mixer with whole loaves, in each load |
 | t | Change the title |
 | u, r | Undo, redo |
 | c, p | See the cards, or print them and quit |
@@ -57,15 +59,43 @@ Lock the day's order and what you have on hand, and then type any other figure. 
     Set Levain weight at 2500 g. Levain's wetness went from 100% to 59.7%. Loaves
     went from 12 to 23.05.
 
-Typing an ingredient's grams, or the wettest ingredient's percentage, is a way to change a wetness, so it's left to change. Whatever you change, you're told of each wetness, the loaves and the loaf weight that moved with it. Only undo and redo don't list them.
+Typing an ingredient's grams, or the wettest ingredient's percentage, is a way to change a wetness, so it's left to change. Whatever you change, you're told of each wetness, the loaves, the loaf weight and each count of loads that moved with it. Only undo and redo don't list them.
+
+## Mixing in loads
+Type what a stage's mixer holds, or press x there for no limit. With 20000 for the dough's and 37 loaves, the table ends:
+
+     Loaves                                          37
+     Loaf weight                                  900.0*
+     Mixer holds                         ·      20000.0
+     Loads                               1            2
+
+A stage takes the fewest loads that fit, and each has its own card. The dough's loads hold whole loaves, here 19 and 18, and the last has anything that's left over. An early stage's loads are equal, and are combined before any is kept back.
+
+    ==================================================
+    Milk sourdough: Final dough (stage 2 of 2, load 1 of 2)
+    ==================================================
+                                    Weigh  Scale reads
+    [ ] Levain (mixed)           2375.0 g     2375.0 g
+    [ ] Bread flour              7283.4 g     9658.4 g
+    [ ] Whole wheat              1029.2 g    10687.6 g
+    [ ] Water                    4322.5 g    15010.1 g
+    [ ] Milk                     1583.3 g    16593.4 g
+    [ ] Egg                       316.6 g    16910.0 g
+    [ ] Salt                      190.0 g    17100.0 g
+    --------------------------------------------------
+    Mixes to 17100.0 g, at 75% wetness.
+    Divide into 19 loaves of 900.0 g.
+
+Press f to fill both loads, which sets Loaves at 44. A mixer never moves a weight. A change is refused if it would leave a loaf too heavy for the dough's mixer, or take a stage past 50 loads.
 
 ## What's proved
 The proofs cover calls that return. That the program doesn't crash is only tested.
-- **Grams add up.** An ingredient's total is the sum of its cells, and its weights on all the cards come to that total. Drawing those numbers and printing them is only tested.
+- **Grams add up.** An ingredient's total is the sum of its cells, and its weights on all the cards come to that total. For a stage in several loads, that rests on the check of the cards, below. Drawing those numbers and printing them is only tested.
 - **Flour is counted once.** The flour in the ingredients is either in the dough or kept back, through any chain of stages. Each stage goes into the stage that you chose, and what's kept back takes its fair share. The same holds for water, and for each ingredient.
 - **The figures come from that count.** Each stage's weight, flour, water, wetness and share, the baker's percentages and the loaves are that count's, to the nearest digit. Writing them out and putting each in its place on the screen is only tested.
+- **Every load fits its mixer.** A stage's loads come to its weight, there are at most 50, and none is heavier than its mixer holds. A loaf fits the dough's mixer. Setting a mixer moves no weight, and a stage's cards keep its starter back just once. Printing that is only tested.
 - **A refusal changes nothing.** The recipe, its locks and the steps to undo only change along with a message that says that something was done. If a refusal blames some locks, its message has the name of each. Finding those locks, and how a name is worded, are only tested.
-- **No wetness, number of loaves or loaf weight changes in silence.** If any command but undo or redo changes how one of them reads, and it isn't the figure that you typed, the message has a sentence about it. For a wetness, that gives the stage's name, and the figure before and after. A stage that was just added or removed is left out. The wording for the loaves and their weight, the order of the sentences, and drawing them are only tested.
+- **No wetness, number of loaves, loaf weight or count of loads changes in silence.** If any command but undo or redo changes how one of them reads, and it isn't the figure that you typed, the message has a sentence about it. For a wetness, that gives the stage's name, and the figure before and after. A stage that was just added or removed is left out. The wording for the loaves, their weight and the loads, the order of the sentences, and drawing them are only tested.
 - **Only a save writes a file,** and only by the library call that replaces one whole. What it writes, and that it spares another window's work, are only tested.
 
 ## What's checked on every change
@@ -74,9 +104,12 @@ The solver works in floating point and isn't proved. Its answer is checked in wh
 - A figure reads as you typed it, unless you're told that it's refused. Reading your digits, and typing in the Flour and Water columns, are only tested.
 - No amount is negative, and no stage has more kept back than is mixed. A file is checked for these too.
 
+The sharing of a card's lines among loads is checked too, each time that the cards are made, and it's proved that no card gets past that check. Each line's parts add up to the line, and each is less than 0.1 g from its share. A card's lines add up to its load, so they fit the mixer. That the sharing always passes is only tested, and if it didn't, you'd get no cards.
+
 ## What's only tested
 - The locks that a refusal names rule the change out, and each is needed for that. The negative amount that it gives is from just one way of trying, so take it as a guide.
-- The loaves on the last card, with what's left over or short, come to the dough.
+- The loaves on the dough's cards, with what's left over or short, come to the dough.
+- A stage takes the fewest loads, with the weights and loaves that NOTES.md gives, and f fills them. A change gives the same weights as it would with no mixers, and a mixer refuses it only if those don't fit.
 - Which unlocked figures move, how weights are rounded, and the keys and the screen. No figure is cut short by the screen's edge without an ellipsis.
 - Adding, removing and rerouting do what they say, and undo and redo lead to the right step. Random sessions mix all of those with locks.
 - Every wetness is kept when flour and the wettest ingredient can keep it, and nothing else is piled in. The next section has the limits.
@@ -88,7 +121,7 @@ The solver works in floating point and isn't proved. Its answer is checked in wh
 
 Refusals and wetnesses are judged by a reference that shares no code with the solver. When some of a stage is kept back, it misses answers too: 3% of those that the table found on wild recipes, and 9% on the sourdough. So the counts of misses here may be a little low.
 
-With 15 ingredients in 4 stages, a change takes about 0.01 s and a refusal 0.1 s. With 40 in 6 stages and 44 locks, they take 0.05 s and 1.6 s, and a change that can't keep the dough's wetness takes 1 s. With every early stage's water and share locked, one took 7 s, and with a cell locked in each of a dozen ingredients, 2 to 6 s.
+With 15 ingredients in 4 stages, a change takes about 0.01 s and a refusal 0.1 s. With 40 in 6 stages and 44 locks, they take 0.05 s and 1.6 s, and a change that can't keep the dough's wetness takes 1 s. With every early stage's water and share locked, one took 7 s, and with a cell locked in each of a dozen ingredients, 2 to 6 s. With all 6 stages in 50 loads, the 300 cards take 0.01 s.
 
 ## Where the table can miss a way to keep a wetness
 If it misses one, you're still told that the wetness changed.
@@ -107,6 +140,7 @@ The search can also miss a way to keep a percentage, and the message doesn't men
 | harms, roles | What an answer can spoil, and which ingredients may move to keep a wetness |
 | wetness, trials | A second search, for when the usual answer changes a wetness, piles something in or cuts the milk |
 | solver, rescue, measures, region, rounding | Newton's method over the simplex method, what to try if it runs off, and rounding to tenths |
+| loads, shares | The loads that a mixer can hold, and sharing a card's lines among them |
 | drafts, pantry, sample | Changes to rows and stages, guesses for new ingredients, and the first recipe |
 | app, editing, view, grid, drawing, hints, messages, numbers | The interface |
 | cards, storage, main | The cards, the file and the command line |
