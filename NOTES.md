@@ -1,8 +1,7 @@
 # Notes
 
 ## Open questions about the spec
-- **Is the last load's "left over" the whole dough's, or that load's own?** I took "just as today's card would" to mean the figure that a single card gives. The two only differ when the loaf weight is rounded, by up to 0.05 g a loaf.
-- **What if the other loads, each rounded, come to more than the dough?** That takes loaves of a few grams at most. The last load would be negative, against rule 4, so I pass over that count. If no count up to 50 will do, the change is refused as past 50 loads.
+- **May a run's card be a few tenths of a gram out?** I took it that it may not. The ticket asks for one card for each run, but 220 loaves in a 20000 g mixer have 84333.3 g of bread flour for ten loads, and no weight to 0.1 g makes that ten times over. Rules 1 and 11 outrank the ticket, so such a run is split: that order has two dough cards, for 3 loads and for 7. Most orders split like this. One card would need those rules to allow up to 0.1 g a load.
 
 ## Rules that must always hold
 1. An ingredient's grams across the stages add up exactly to its total, on the screen and on the cards.
@@ -15,8 +14,9 @@
 8. No wetness, number of loaves, loaf weight or count of loads changes without my being told, unless I typed it, or pressed undo or redo.
 9. My milk isn't cut to reach a figure that flour and water could have given. When I type a figure as in rule 7, and flour and the wettest ingredient can give it with every other wetness kept, every other ingredient with no flour keeps its percentage, unless a lock on its own grams holds it.
 10. No card asks me to mix more than that stage's mixer holds.
-11. Each ingredient's grams on the cards of all the loads add up exactly to its total, and starter is kept back only once.
+11. Each ingredient's grams on the cards, counted as often as each card is mixed, add up exactly to its total, and starter is kept back only once.
 12. Every load is the same dough: no line is 0.1 g or more from its share.
+13. Each of a stage's loads is on exactly one card, in order.
 
 ## Other rules
 ### What moves
@@ -46,9 +46,13 @@
 - What a mixer holds is empty, for no limit, or more than 0 g. It never moves a weight, and neither it nor the count of loads can be locked.
 - A stage takes the fewest loads for which none is heavier than its mixer holds, when they're shared as follows. Its whole Weight counts, including earlier stages and what's kept back.
   - An early stage's loads are equal to within 0.1 g, heavier first.
-  - The dough's whole loaves are shared as evenly as possible, larger first. Each load but the last weighs its loaves times the unrounded loaf weight, to the nearest 0.1 g. The last has the rest, and may have no loaves.
+  - The dough's whole loaves are shared as evenly as possible, larger first. Each load but the last weighs its loaves times the unrounded loaf weight, to the nearest 0.1 g. The last has the rest, and may have no loaves. A count that would leave it negative is passed over.
 - Each line of a stage's card is shared in proportion to the loads' weights, and may be rounded either way. A line's parts add up exactly to the line, and a load's lines to its weight.
-- Only a stage's last card says to combine the loads, what to keep back and pass on, or what's left over or short.
+- Only a stage's last card says to combine the loads, what to keep back and pass on, or what's left over or short. That's the whole dough's figure, as a single card would give it.
+- A *run* is two or more of a stage's loads in a row with the same weight and loaves. A last load that tells of dough left over or short is in none.
+  - A run has one card, which gives its first and last load, how often to mix it, and the lines of one load. An early stage's ends "Set each load aside.", unless it has the stage's last load.
+  - A load that's in no run has the card that it would have if there were no runs. Its lines aren't rounded another way to suit a run.
+  - If no rounding of the runs' lines lets one card add up, the run is split. Its neighboring loads whose lines are the same still share a card, and its cards differ by 0.1 g at most in any line.
 - A change is rebalanced as if there were no mixers. It's then refused, with no lock named, if the loaf weight as shown is above what the dough's mixer holds, or else if a stage takes over 50 loads. The first such stage is named. A file that breaks either limit is damaged.
 - The key f types, for Loaves, the dough's present Loads times the most loaves whose weight, rounded as a load's is, fits the mixer. If the loaf weight is rounded and the fit is exact, the last load can come out just over, and then there's one more load.
 
