@@ -1,4 +1,4 @@
-// A weighing card for each load of each stage, to print and pin up by the scale.
+// The weighing cards for each stage, to print and pin up by the scale. Loads that repeat share one.
 import extra/tui
 import ./figures { Figure }
 import ./loads
@@ -6,17 +6,29 @@ import ./numbers
 import ./recipe { Recipe, Stage }
 import ./shares
 
-// The card for load `number` of `load_count`. `weights` has a place for each of the recipe's
-// ingredients, even if its cell is empty, and then one for each stage that goes into this one.
-type Card { stage: Stage, number: Int, load_count: Int, weights: List<Int>, loaves: Int, kept: Int }
+// The card for loads `first` to `last` of `load_count`, counted from 1. `weights` and `loaves` are
+// for one load. `weights` has a place for each of the recipe's ingredients, even if its cell is
+// empty, and then one for each stage that goes into this one.
+type Card {
+  stage: Stage,
+  first: Int,
+  last: Int,
+  load_count: Int,
+  weights: List<Int>,
+  loaves: Int,
+  kept: Int,
+}
+
+// How often the card is mixed.
+fn Card.times(self) -> Int { @last - @first + 1 }
 
 fn cards(recipe: Recipe) -> List<Card> {
   claim every card in result { card.weights.size >= recipe.ingredients.size }
 
-  // **It adds up.** An ingredient's grams on all the cards come to the sum of its cells, which
-  // `Figure.reading` claims is the total in the table.
+  // **It adds up.** An ingredient's grams on all the cards, each as often as it's mixed, come to
+  // the sum of its cells, which `Figure.reading` claims is the total in the table.
   claim every at, ingredient in recipe.ingredients {
-    result.sum(card => card.weights[at]) == recipe.stages.sum(
+    result.sum(card => card.weighed(at)) == recipe.stages.sum(
       stage => recipe.amounts.get(:cell(ingredient.id, stage.id))?.tenths else 0
     )
   }
@@ -39,6 +51,9 @@ fn cards(recipe: Recipe) -> List<Card> {
   all
 }
 
+// What's weighed for one line, over all of the card's loads.
+spec fn Card.weighed(self, line: Int) -> Int { (@last - @first + 1) * @weights[line] }
+
 spec fn fits_mixer(card: Card, recipe: Recipe) -> Bool {
   recipe.stages.has(card.stage)
     and if card.stage.mixer is some(holds) { card.weights.sum() <= holds } else { true }
@@ -52,28 +67,48 @@ fn stage_cards(recipe: Recipe, stage: Stage) -> List<Card> {
   }
 
   claim every at, ingredient in recipe.ingredients {
-    result.sum(card => card.weights[at]) == recipe.tenths(:cell(ingredient.id, stage.id))
+    result.sum(card => card.weighed(at)) == recipe.tenths(:cell(ingredient.id, stage.id))
   }
 
   claim result.sum(card => card.kept) == recipe.tenths(:kept(stage.id))
 
   // **The same dough.** Each load has its share of every line.
   claim shares.is_fair(
-    result.map(card => card.weights),
+    result.flat_map(card => List.filled(card.last - card.first + 1, card.weights)),
     whole_lines(recipe, stage),
     loads.planned(recipe, stage).map(load => load.tenths),
   )
 
   batches = loads.planned(recipe, stage)
   parts = shares.among(whole_lines(recipe, stage), batches.map(load => load.tenths))
-  List.filled_by(batches.size, at => Card {
-    stage,
-    number: at + 1,
-    load_count: batches.size,
-    weights: parts[at],
-    loaves: batches[at].loaves,
-    kept: if at + 1 == batches.size { recipe.tenths(:kept(stage.id)) } else { 0 },
-  })
+  sharing = sharing_count(recipe, stage, batches.size)
+  var own = List<Card>()
+  for at, load in batches {
+    // Loads of one weight can have lines that are rounded differently, and then one card for them
+    // wouldn't add up.
+    if 0 < at < sharing and load == batches[at - 1] and parts[at] == parts[at - 1] {
+      own[own.size - 1].last += 1
+    } else {
+      own.push(Card {
+        stage,
+        first: at + 1,
+        last: at + 1,
+        load_count: batches.size,
+        weights: parts[at],
+        loaves: load.loaves,
+        kept: 0,
+      })
+    }
+  }
+
+  own[own.size - 1].kept = recipe.tenths(:kept(stage.id))
+  own
+}
+
+// How many of a stage's loads, from the first, may share a card. That's all of them, unless the
+// last tells of dough that's left over or short.
+fn sharing_count(recipe: Recipe, stage: Stage, load_count: Int) -> Int {
+  if stage.into is none and remainder(recipe) != "" { load_count - 1 } else { load_count }
 }
 
 // The `weights` of a stage that's mixed in one load.
@@ -99,10 +134,10 @@ fn Card.text(self, recipe: Recipe) -> Text {
 
   name_width = max(lines.map(((name, _)) => tui.display_width(name)).max() else 0, least_name_width)
   width = "[ ] ".size + name_width + 2 * number_width
-  load = if @load_count > 1 { ", load {@number} of {@load_count}" } else { "" }
-  position = "stage {recipe.position(@stage.id) + 1} of {recipe.stages.size}{load}"
+  position = "stage {recipe.position(@stage.id) + 1} of {recipe.stages.size}{@which_loads()}"
   var card =
     "{"=".repeat(width)}\n{recipe.title}: {@stage.name} ({position})\n{"=".repeat(width)}\n"
+  if @times() > 1 { card.add("Mix this {@times()} times.\n") }
   card.add("{"Weigh".pad_start(width - number_width)}{"Scale reads".pad_start(number_width)}\n")
 
   // The second column is for weighing it all into one bowl without zeroing the scale.
@@ -124,15 +159,22 @@ fn Card.text(self, recipe: Recipe) -> Text {
   card + ".\n" + @what_next(recipe)
 }
 
+// The end of the heading.
+fn Card.which_loads(self) -> Text {
+  if @times() > 1 { return ", loads {@first} to {@last} of {@load_count}" }
+  if @load_count > 1 { ", load {@first} of {@load_count}" } else { "" }
+}
+
 fn Card.what_next(self, recipe: Recipe) -> Text {
-  is_last = @number == @load_count
+  each_load = if @times() > 1 { " each load" } else { "" }
+  is_last = @last == @load_count
   into = @stage.into else {
     loaf = grams(figures.to_tenths(recipe.loaf))
     spare = if is_last { remainder(recipe) } else { "" }
-    return "Divide into {@loaves.with_noun("loaf", "loaves")} of {loaf}{spare}.\n"
+    return "Divide{each_load} into {@loaves.with_noun("loaf", "loaves")} of {loaf}{spare}.\n"
   }
 
-  if not is_last { return "Set aside.\n" }
+  if not is_last { return "Set{each_load} aside.\n" }
   combining = if @load_count > 1 { "Combine all {@load_count} loads.\n" } else { "" }
   keeping = if @kept > 0 { "Keep back {grams(@kept)} for tomorrow.\n" } else { "" }
   "{combining}{keeping}Put {grams(recipe.passed_on(@stage.id))} into {recipe.stage(into).name}.\n"

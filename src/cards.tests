@@ -72,12 +72,15 @@ test "a mixer that holds its whole stage leaves the cards as they were" {
   expect text(sheet.recipe) == text(sample.sourdough())
 }
 
-test "each load of the dough has a card, with its own scale and loaves" {
-  load = each(1, 2)
-  expect cards_for(sample_with([]).with_mixer(sample.dough, 10_799_9))[load] == """
+test "loads that repeat have one card, with the scale and loaves of one load" {
+  [levain, dough] = cards_for(sample_with([]).with_mixer(sample.dough, each(6000_0, 10_799_9)))
+    else panic("there should be two cards")
+  expect levain == cards_for(sample_with([]))[0]
+  expect dough == """
     ==================================================
-    Milk sourdough: Final dough (stage 2 of 2, load {load} of 2)
+    Milk sourdough: Final dough (stage 2 of 2, loads 1 to 2 of 2)
     ==================================================
+    Mix this 2 times.
                                     Weigh  Scale reads
     [ ] Levain (mixed)            750.0 g      750.0 g
     [ ] Bread flour              2300.0 g     3050.0 g
@@ -88,12 +91,13 @@ test "each load of the dough has a card, with its own scale and loaves" {
     [ ] Salt                       60.0 g     5400.0 g
     --------------------------------------------------
     Mixes to 5400.0 g, at 75% wetness.
-    Divide into 6 loaves of 900.0 g.
+    Divide each load into 6 loaves of 900.0 g.
     """
 }
 
+// A line's weight in each of the dough's loads.
 fn weights_of(name: Str, sheet: Sheet) -> List<Int> {
-  printed = cards_for(sheet).filter(card => card.contains("Final dough (stage"))
+  printed = model.followed(text(sheet.recipe)).filter(card => card.contains("Final dough (stage"))
   printed.map(card => model.printed_sum(card, "[ ] {name} "))
 }
 
@@ -119,10 +123,11 @@ test "lines that don't divide evenly still add up, on each card and across them"
   expect endings(sheet)[1..].all(ending => ending.starts_with("3600.0 g,"))
 }
 
-test "an early stage's loads are set aside, and combined before any is kept back" {
+test "an early stage's loads are combined before any is kept back" {
   printed = cards_for(sample_with([]).with_mixer(sample.levain, 1600_0))
   lines = """
     ==================================================
+    Mix this 2 times.
                                     Weigh  Scale reads
     [ ] Bread flour               300.0 g      300.0 g
     [ ] Whole wheat                75.0 g      375.0 g
@@ -131,12 +136,20 @@ test "an early stage's loads are set aside, and combined before any is kept back
     --------------------------------------------------
     Mixes to 850.0 g, at 100% wetness.
     """
-  expect printed[0].ends_with("Levain (stage 1 of 2, load 1 of 2)\n{lines}\nSet aside.")
-  expect printed[1].ends_with(
-    "Levain (stage 1 of 2, load 2 of 2)\n{lines}\nCombine all 2 loads.\n"
+  expect printed[0].ends_with(
+    "Levain (stage 1 of 2, loads 1 to 2 of 2)\n{lines}\nCombine all 2 loads.\n"
       + "Keep back 200.0 g for tomorrow.\nPut 1500.0 g into Final dough."
   )
-  expect printed[2..] == cards_for(sample_with([]))[1..]
+  expect printed[1..] == cards_for(sample_with([]))[1..]
+}
+
+test "an early stage's load that's in no run is set aside" {
+  sheet = sample_with([]).overtyped(:amount(:cell(sample.water, sample.levain)), 750_1)
+  expect endings(sheet.with_mixer(sample.levain, 1600_0))[..2] == [
+    "850.1 g, at 100% wetness.\nSet aside.",
+    "850.0 g, at 100% wetness.\nCombine all 2 loads.\n"
+      + "Keep back 200.0 g for tomorrow.\nPut 1500.1 g into Final dough.",
+  ]
 }
 
 test "only the last load gives what's left over or short" {
@@ -145,8 +158,8 @@ test "only the last load gives what's left over or short" {
     "5400.0 g, at 79.5% wetness.\nDivide into 6 loaves of 900.0 g.",
     "5670.0 g, at 79.5% wetness.\nDivide into 6 loaves of 900.0 g, with 270.0 g left over.",
   ]
-  expect endings(wetter.with_mixer(sample.dough, 900_0))[12..] == [
-    "900.0 g, at 79.5% wetness.\nDivide into 1 loaf of 900.0 g.",
+  expect endings(wetter.with_mixer(sample.dough, 900_0))[1..].last_items(2) == [
+    "900.0 g, at 79.5% wetness.\nDivide each load into 1 loaf of 900.0 g.",
     "270.0 g, at 79.5% wetness.\nDivide into 0 loaves of 900.0 g, with 270.0 g left over.",
   ]
 
@@ -159,13 +172,13 @@ test "only the last load gives what's left over or short" {
 
 test "loaves whose own weight is rounded need no remark in loads either" {
   sheet = sample_with([:weight(sample.dough)]).overtyped(:loaves, 7_00)
-  expect endings(sheet.with_mixer(sample.dough, 2000_0))[7]
+  expect endings(sheet.with_mixer(sample.dough, 2000_0)).last()
     == "1542.6 g, at 75% wetness.\nDivide into 1 loaf of 1542.9 g."
 }
 
 test "the cards of any recipe in any mixers add up, and each load is the same dough" {
   set_time_limit(120s)
-  var split_count = 0
+  var split_count = 0, repeat_count = 0
   for seed in 0..1000 {
     var rng = random.new(u64(seed))
     var sheet = Sheet.new(wild.random_rounded_recipe(edit rng), [])
@@ -175,8 +188,9 @@ test "the cards of any recipe in any mixers add up, and each load is the same do
     }
 
     model.expect_cards_add_up(sheet.recipe)
-    if text(sheet.recipe).contains("load 3 of") { split_count += 1 }
+    if cards(sheet.recipe).any(card => card.load_count >= 3) { split_count += 1 }
+    if text(sheet.recipe).contains("Mix this ") { repeat_count += 1 }
   }
 
-  expect split_count > 500
+  expect split_count > 500 and repeat_count > 500
 }

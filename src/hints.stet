@@ -14,7 +14,8 @@ pub fn about(spot: Spot, recipe: Recipe) -> Text {
     :carried_in(_) => "What earlier stages bring to this one, after any is kept back."
     :destination(_) => "The stage that this one is mixed into. Enter picks another."
     :mixer(id) => "The most of {recipe.stage(id).name} that you can mix at once. Type its grams, or x for no limit."
-    :loads(id) => "How many loads {recipe.stage(id).name} is mixed in. Each has its own card."
+    :loads(id) =>
+      "How many loads {recipe.stage(id).name} is mixed in. Loads that repeat share a card."
     :figure(figure) => about_figure(figure, recipe)
   }
 }

@@ -78,14 +78,15 @@ test "--cards prints a saved recipe's cards, with no terminal" {
   expect main() == 0 and Stdout.out == cards.text(sample.sourdough())
 }
 
-test "a mixer is saved, and --cards then prints a card for each load" {
+test "a mixer is saved, and --cards then prints the cards for its loads" {
   run_as_written()
   Stdin.after(1s, "njj10799.9\rxuq")
   expect main() == 0 and storage.open("bread.json").1?.recipe.dough_mixer() == 10_799_9
 
   Env.arguments = ["bread.json", "--cards"]
   printed = Stdout.out.size
-  expect main() == 0 and Stdout.out[printed..].utf8_lossy().count("Mixes to") == 3
+  expect main() == 0 and Stdout.out[printed..].utf8_lossy().count("Mixes to") == 2
+  expect Stdout.out[printed..].contains("Mix this 2 times.")
 }
 
 test "a file that isn't a recipe is left alone" {

@@ -186,8 +186,30 @@ pub fn printed_sum(printed: Str, start: Str) -> Int {
 
 fn number_in(word: Str) -> Int? { word.replace(",", "").replace(".", "").to_int() }
 
+// The first and last load in a card's heading, and how many its stage has.
+pub fn loads_on(card: Str) -> (Int, Int, Int) {
+  match card.lines()[1].cut_last('(').1?.trim_suffix(")").words().filter_map(number_in) {
+    some([_, _]) => (1, 1, 1)
+    some([_, _, load, count]) => (load, load, count)
+    some([_, _, first, last, count]) => (first, last, count)
+    else => panic("can't read the heading of {card}")
+  }
+}
+
+// What a baker who follows the printed cards does: the card for each load in turn, with what it
+// says to do at the very end left for its last load.
+pub fn followed(printed: Str) -> List<Text> {
+  printed.trim_end().split_text("\n\n").flat_map(card => {
+    times = max(printed_sum(card, "Mix this "), 1)
+    once = card.replace("Divide each load into ", "Divide into ")
+    List.filled(times - 1, "{once.cut_text("\nCombine all ").0}") + [once]
+  })
+}
+
 pub fn expect_cards_add_up(recipe: Recipe) {
-  printed = cards.text(recipe)
+  pinned_up = cards.text(recipe)
+  for stage in recipe.stages { expect_a_card_for_each_load(pinned_up, recipe, stage) }
+  printed = followed(pinned_up).join("\n\n")
   expect not printed.contains(" -")
   for each in recipe.ingredients {
     expect printed_sum(printed, "[ ] {each.name} ") == recipe.total(each.id)
@@ -198,6 +220,30 @@ pub fn expect_cards_add_up(recipe: Recipe) {
     == recipe.stages.sum(stage => recipe.tenths(:kept(stage.id)))
   expect_loaves_add_up(printed, recipe.weight(recipe.dough()))
   for stage in recipe.stages { expect_loads_are_printed(printed, recipe, stage) }
+}
+
+fn cards_of(stage: Stage, printed: Str) -> List<Str> {
+  printed.trim_end().split_text("\n\n").filter(card => card.contains(": {stage.name} (stage "))
+}
+
+// Each load is on one card, in order, and no card is the same mix as the one before it.
+fn expect_a_card_for_each_load(printed: Str, recipe: Recipe, stage: Stage) {
+  count = loads(recipe, stage)?.size else panic("{stage.name} takes too many loads")
+  var done = 0, mix_before = ""
+  for card in cards_of(stage, printed) {
+    (first, last, of) = loads_on(card)
+    expect first == done + 1 and first <= last and of == count
+    expect printed_sum(card, "Mix this ") == if last > first { last - first + 1 } else { 0 }
+
+    as_one = followed(card)[0]
+    mix = "{as_one.lines().filter(line => line.starts_with("[ ] "))} {printed_sum(as_one, "Divide into ")}"
+    has_remainder = card.ends_with(" left over.") or card.ends_with(" short.")
+    expect if has_remainder { first == count } else { mix != mix_before }
+    done = last
+    mix_before = mix
+  }
+
+  expect done == count
 }
 
 // The loaves and what's left over come to the dough. If the cards mention nothing but the loaves,
@@ -226,7 +272,7 @@ fn lines_of(recipe: Recipe, id: StageId) -> List<(Text, Int)> {
 // Each load has a card that fits the mixer, and has every line to within 0.1 g of its share.
 fn expect_loads_are_printed(printed: Str, recipe: Recipe, stage: Stage) {
   expected = loads(recipe, stage) else panic("{stage.name} takes too many loads")
-  own = printed.split_text("\n\n").filter(card => card.contains(": {stage.name} (stage "))
+  own = cards_of(stage, printed)
   expect own.map(card => (printed_sum(card, "Mixes to "), printed_sum(card, "Divide into ")))
     == expected
 

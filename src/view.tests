@@ -3,6 +3,7 @@ import ./figures { Figure }
 import ./grid { Spot }
 import ./helpers
 import ./sample
+import ./model
 
 fn render(edit session: ui.Session, edit app: App) -> tui.Frame {
   session.render((edit provider) => with ui.View = edit provider { show(edit app) })
@@ -497,7 +498,7 @@ const order_of_37 = doughs_mixer + "20000\rh5000\rn37\r"
 
 test "f fills each of the dough's loads with whole loaves, in one step" {
   expect told_after(order_of_37 + "f") == "Set Loaves at 44. Levain's loads went from 1 to 2."
-  printed = cards.text(after(order_of_37 + "f").0.sheet.recipe)
+  printed = model.followed(cards.text(after(order_of_37 + "f").0.sheet.recipe)).join("\n")
   expect printed.count("Mixes to 19800.0 g") == 2 and printed.count("Mixes to 2850.0 g") == 2
   expect printed.count("Keep back") == 1 and printed.contains("Keep back 200.0 g")
   expect selected_after(order_of_37 + each("fu", "ffu")) == "37"

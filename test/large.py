@@ -60,7 +60,13 @@ def press(keys, expected):
 
 
 def printed_cards():
-    return subprocess.check_output([os.environ["PROGRAM"], "large.json", "--cards"], text=True)
+    """Each card as often as it's mixed, with what's done after combining left for its last load."""
+    printed = subprocess.check_output([os.environ["PROGRAM"], "large.json", "--cards"], text=True)
+    loads = []
+    for card in printed.replace("Divide each load into", "Divide into").split("\n\n"):
+        repeats = re.search(r"^Mix this (\d+) times\.$", card, re.MULTILINE)
+        loads += [card.split("Combine all")[0]] * (int(repeats[1]) - 1 if repeats else 0) + [card]
+    return "\n\n".join(loads)
 
 
 def weights(label, cards):
