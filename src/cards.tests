@@ -1,6 +1,7 @@
 import random
 import ./helpers { sample_with }
 import ./model
+import ./recipe { Amount, Slot }
 import ./sample
 import ./sheet { Sheet }
 import ./wild
@@ -193,4 +194,94 @@ test "the cards of any recipe in any mixers add up, and each load is the same do
   }
 
   expect split_count > 500 and repeat_count > 500
+}
+
+// Each card's stage and loads, as its heading gives them.
+fn headings(sheet: Sheet) -> List<Text> {
+  cards_for(sheet).map(card => "{card.lines()[1].trim_prefix("Milk sourdough: ")}")
+}
+
+// The grams to weigh, in a card's order.
+fn lines_on(card: Str) -> Text {
+  lines = card.lines().filter(line => line.starts_with("[ ] "))
+  lines.map(line => line.words().list().reversed()[3]).join(", ")
+}
+
+fn large_loaves(hundredths: Int, holds: Int) -> Sheet {
+  sheet = sample_with([:amount(:kept(sample.levain)), :percent(sample.salt)])
+  sheet
+    .overtyped(:loaf_weight, 1080_0)
+    .overtyped(:loaves, hundredths)
+    .with_mixer(sample.dough, holds)
+}
+
+test "loads with different numbers of loaves keep their own cards" {
+  sheet = sample.starting_sheet().with_mixer(sample.dough, 20_000_0).overtyped(:loaves, 37_00)
+  expect headings(sheet) == [
+    "Levain (stage 1 of 2)",
+    "Final dough (stage 2 of 2, load 1 of 2)",
+    "Final dough (stage 2 of 2, load 2 of 2)",
+  ]
+  expect lines_on(cards_for(sheet)[1]) == "2375.0, 7283.4, 1029.2, 4322.5, 1583.3, 316.6, 190.0"
+  expect not text(sheet.recipe).contains("Mix this")
+}
+
+test "each run of the dough's loads has a card" {
+  sheet = large_loaves(22_00, 7000_0)
+  expect headings(sheet)[1..] == [
+    "Final dough (stage 2 of 2, loads 1 to 2 of 4)",
+    "Final dough (stage 2 of 2, loads 3 to 4 of 4)",
+  ]
+  expect cards_for(sheet)[1..].map(lines_on) == [
+    "900.0, 2760.0, 390.0, 1638.0, 600.0, 120.0, 72.0",
+    "750.0, 2300.0, 325.0, 1365.0, 500.0, 100.0, 60.0",
+  ]
+  expect endings(sheet)[1..] == [
+    "6480.0 g, at 75% wetness.\nDivide each load into 6 loaves of 1080.0 g.",
+    "5400.0 g, at 75% wetness.\nDivide each load into 5 loaves of 1080.0 g.",
+  ]
+  expect cards_for(sheet)[1..].all(card => card.lines()[3] == "Mix this 2 times.")
+}
+
+test "a load after a run has the card that it would have alone" {
+  sheet = large_loaves(23_00, 7000_0)
+  expect headings(sheet)[1..]
+    == ["Final dough (stage 2 of 2, loads 1 to 3 of 4)", "Final dough (stage 2 of 2, load 4 of 4)"]
+  expect cards_for(sheet)[1].lines()[3] == "Mix this 3 times."
+  expect cards_for(sheet)[2].lines()[3].ends_with("Weigh  Scale reads")
+  expect endings(sheet)[2] == "5400.0 g, at 75% wetness.\nDivide into 5 loaves of 1080.0 g."
+}
+
+test "a last load with dough left over keeps a card of its own" {
+  sheet = large_loaves(12_50, 5000_0)
+  expect headings(sheet)[1..]
+    == ["Final dough (stage 2 of 2, loads 1 to 2 of 3)", "Final dough (stage 2 of 2, load 3 of 3)"]
+  expect endings(sheet)[1..] == [
+    "4320.0 g, at 75% wetness.\nDivide each load into 4 loaves of 1080.0 g.",
+    "4860.0 g, at 75% wetness.\nDivide into 4 loaves of 1080.0 g, with 540.0 g left over.",
+  ]
+}
+
+test "it does so even if it's the same mix as the load before it" {
+  // Two loaves of 0.93 g make a load of 1.9 g.
+  amounts = Map.of_pairs([(Slot.cell(sample.bread_flour, sample.dough), Amount.of_tenths(3_8))])
+  crumbs = Sheet.new(Recipe { ..sample.sourdough(), amounts, loaf: 930_000_000 }, [])
+  expect endings(crumbs.with_mixer(sample.dough, 1_9))[1..] == [
+    "1.9 g, at 0% wetness.\nDivide into 2 loaves of 0.9 g.",
+    "1.9 g, at 0% wetness.\nDivide into 2 loaves of 0.9 g, with 0.2 g left over.",
+  ]
+}
+
+test "a run with an early stage's last load ends as that load's card would" {
+  sheet = sample.starting_sheet().with_mixer(sample.levain, 500_0)
+  expect headings(sheet)
+    == ["Levain (stage 1 of 2, loads 1 to 4 of 4)", "Final dough (stage 2 of 2)"]
+  expect cards_for(sheet)[0].lines()[3] == "Mix this 4 times."
+  expect lines_on(cards_for(sheet)[0]) == "150.0, 37.5, 187.5, 50.0"
+  expect endings(sheet)[0] == """
+    425.0 g, at 100% wetness.
+    Combine all 4 loads.
+    Keep back 200.0 g for tomorrow.
+    Put 1500.0 g into Final dough.
+    """
 }

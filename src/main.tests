@@ -89,6 +89,25 @@ test "a mixer is saved, and --cards then prints the cards for its loads" {
   expect Stdout.out[printed..].contains("Mix this 2 times.")
 }
 
+test "p and --cards print the same one card for 50 loads" {
+  run_as_written()
+  Stdin.after(1s, "nj 1080\rn900\rjj20000\rp")
+  expect main() == 0
+  on_exit = Stdout.out.utf8_lossy()
+
+  Env.arguments = ["bread.json", "--cards"]
+  expect main() == 0
+  printed = Stdout.out[on_exit.size..].utf8_lossy()
+  expect on_exit.ends_with(printed) and on_exit.count("Mixes to") == 2
+
+  [levain, dough] = printed.split_text("\n\n").list() else panic("there should be two cards")
+  expect levain.contains("Levain (stage 1 of 2)")
+  expect dough.contains("loads 1 to 50 of 50)") and dough.contains("=\nMix this 50 times.\n")
+  expect dough.ends_with(
+    "Mixes to 19440.0 g, at 75% wetness.\nDivide each load into 18 loaves of 1080.0 g.\n"
+  )
+}
+
 test "a file that isn't a recipe is left alone" {
   run_as_written()
   io.save("bread.json", "shopping list")

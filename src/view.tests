@@ -517,3 +517,30 @@ test "f needs a mixer for the dough, and is refused where typing would be" {
   expect refusal_after(crumbs) == "That figure can't be more than 1000000."
     and after(crumbs).0.prompt is none
 }
+
+test "an early stage's run is set aside, if it doesn't have the last load" {
+  keys = "sSoaker\r" + top_left + "jjjllll1000.1\r" + levains_mixer + "400\r"
+  [_, run, last, _] = cards.text(after(keys).0.sheet.recipe).split_text("\n\n").list()
+    else panic("there should be four cards")
+  expect run.contains("Soaker (stage 2 of 3, loads 1 to 2 of 3)")
+    and run.contains("Mix this 2 times.")
+  expect model.printed_sum(run, "[ ] Water") == 333_4 and run.ends_with("\nSet each load aside.")
+  expect last.contains("Soaker (stage 2 of 3, load 3 of 3)") and not last.contains("Mix this")
+  expect model.printed_sum(last, "[ ] Water") == 333_3
+  expect last.ends_with("\nCombine all 3 loads.\nPut 1000.1 g into Final dough.")
+}
+
+test "the table and the message count loads, and not cards" {
+  expect line_of(screen_after(doughs_mixer + "6000\r"), "Loads") == "Loads 1 2"
+  expect screen_after(doughs_mixer + "6000\rj").contains("Loads that repeat share a card.")
+
+  keys = "nj 1080\rn900\r" + doughs_mixer + "20000\r"
+  expect told_after(keys)
+    == "Set Final dough mixer at 20000 g. Final dough's loads went from 1 to 50."
+
+  // The page of cards has just what's printed.
+  (app, frame) = after(keys + "c", (80, 40))
+  shown = frame.text().lines().map(line => line.trim()).join("\n")
+  expect shown.starts_with(cards.text(app.sheet.recipe).lines().map(line => line.trim()).join("\n"))
+  expect shown.count("Mixes to") == 2
+}
