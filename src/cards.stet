@@ -1,10 +1,10 @@
 // The weighing cards for each stage, to print and pin up by the scale. Loads that repeat share one.
 import extra/tui
 import ./figures { Figure }
-import ./loads
+import ./loads { Load }
 import ./numbers
 import ./recipe { Recipe, Stage }
-import ./shares
+import ./shares { Run }
 
 // The card for loads `first` to `last` of `load_count`, counted from 1. `weights` and `loaves` are
 // for one load. `weights` has a place for each of the recipe's ingredients, even if its cell is
@@ -80,13 +80,12 @@ fn stage_cards(recipe: Recipe, stage: Stage) -> List<Card> {
   )
 
   batches = loads.planned(recipe, stage)
-  parts = shares.among(whole_lines(recipe, stage), batches.map(load => load.tenths))
-  sharing = sharing_count(recipe, stage, batches.size)
+  runs = runs_of(recipe, stage, batches)
+  parts = shares.among(whole_lines(recipe, stage), batches.map(load => load.tenths), runs)
   var own = List<Card>()
   for at, load in batches {
-    // Loads of one weight can have lines that are rounded differently, and then one card for them
-    // wouldn't add up.
-    if 0 < at < sharing and load == batches[at - 1] and parts[at] == parts[at - 1] {
+    // A run whose lines don't divide evenly has to be split, since one card wouldn't add up.
+    if runs.any(run => run.start < at < run.end) and parts[at] == parts[at - 1] {
       own[own.size - 1].last += 1
     } else {
       own.push(Card {
@@ -105,10 +104,18 @@ fn stage_cards(recipe: Recipe, stage: Stage) -> List<Card> {
   own
 }
 
-// How many of a stage's loads, from the first, may share a card. That's all of them, unless the
-// last tells of dough that's left over or short.
-fn sharing_count(recipe: Recipe, stage: Stage, load_count: Int) -> Int {
-  if stage.into is none and remainder(recipe) != "" { load_count - 1 } else { load_count }
+// Each run of two or more loads with the same weight and loaves. A last load that tells of dough
+// left over or short is in none.
+fn runs_of(recipe: Recipe, stage: Stage, batches: [Load]) -> List<Run> {
+  has_remainder = stage.into is none and remainder(recipe) != ""
+  sharing = if has_remainder { batches[..batches.size - 1] } else { batches }
+  var runs = List<Run>(), start = 0
+  for alike in sharing.chunks_by(load => load) {
+    if alike.size > 1 { runs.push(Run { start, end: start + alike.size }) }
+    start += alike.size
+  }
+
+  runs
 }
 
 // The `weights` of a stage that's mixed in one load.

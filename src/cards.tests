@@ -285,3 +285,21 @@ test "a run with an early stage's last load ends as that load's card would" {
     Put 1500.0 g into Final dough.
     """
 }
+
+fn order(loaves: Int, holds: Int) -> Sheet {
+  sample.starting_sheet().overtyped(:loaves, loaves * 100).with_mixer(sample.dough, holds)
+}
+
+test "a run whose lines don't divide evenly is split, so that its cards add up" {
+  sheet = order(220, 20_000_0)
+  expect sheet.recipe.tenths(:cell(sample.bread_flour, sample.dough)) == 84_333_3
+  expect headings(sheet)[1..] == [
+    "Final dough (stage 2 of 2, loads 1 to 3 of 10)",
+    "Final dough (stage 2 of 2, loads 4 to 10 of 10)",
+  ]
+  expect cards_for(sheet)[1..].map(lines_on) == [
+    "2750.0, 8433.4, 1191.6, 5005.0, 1833.4, 366.6, 220.0",
+    "2750.0, 8433.3, 1191.7, 5005.0, 1833.3, 366.7, 220.0",
+  ]
+  model.expect_cards_add_up(sheet.recipe)
+}

@@ -17,11 +17,17 @@ spec fn is_near_share(part: Int, line: Int, load: Int, total: Int) -> Bool {
   part >= 0 and if total == 0 { part == line } else { -total < part * total - line * load < total }
 }
 
-// Each load's part of each line. The lines and the loads have to come to the same total.
-pub fn among(lines: [Int], loads: [Int]) -> List<List<Int>> {
+// The loads in `start..end`, which weigh the same, and would best have the same parts too.
+pub data Run { start: Int, end: Int }
+
+fn Run.size(self) -> Int { @end - @start }
+
+// Each load's part of each line. The lines and the loads have to come to the same total. A load
+// that's in none of the `runs` has the parts that it would have without them.
+pub fn among(lines: [Int], loads: [Int], runs: [Run] = []) -> List<List<Int>> {
   claim is_fair(result, lines, loads)
 
-  parts = if loads.size == 1 { [copy lines] } else { rounded(lines, loads) }
+  parts = if loads.size == 1 { [copy lines] } else { evened(rounded(lines, loads), runs) }
   if not passes_check(parts, lines, loads) { panic("lines can always be shared fairly") }
   parts
 }
@@ -60,6 +66,37 @@ fn rounded(lines: [Int], loads: [Int]) -> List<List<Int>> {
   }
 
   parts
+}
+
+// Rounds the runs' parts another way, if that leaves fewer runs split, or else fewer pieces.
+fn evened(take parts: List<List<Int>>, runs: [Run]) -> List<List<Int>> {
+  var dealt = parts
+  for run in runs { deal(edit dealt, run, run.totals(parts)) }
+
+  choices = [parts, dealt]
+  choices.min_by(choice => {
+    pieces = runs.map(run => choice[run.start..run.end].chunks_by(own => own[..]).size)
+    (pieces.count(count => count > 1), pieces.sum())
+  }) else panic("there's a choice")
+}
+
+// What a run's loads have of each line between them.
+fn Run.totals(self, parts: [List<Int>]) -> List<Int> {
+  List.filled_by(parts[@start].size, line => parts[@start..@end].sum(own => own[line]))
+}
+
+// Shares each line's total evenly among a run's loads. What's over is dealt out in turn, each line
+// going on from where the last one stopped. That keeps the loads' weights equal, and neighbors
+// only differ where a line stopped.
+fn deal(edit parts: List<List<Int>>, run: Run, totals: [Int]) {
+  for load in run.start..run.end { parts[load] = totals.map(total => total / run.size()) }
+  var turn = 0
+  for line, total in totals {
+    for _ in 0..total % run.size() {
+      parts[run.start + turn % run.size()][line] += 1
+      turn += 1
+    }
+  }
 }
 
 fn passes_check(parts: [List<Int>], lines: [Int], loads: [Int]) -> Bool {

@@ -36,3 +36,11 @@ test "any lines can be shared among any loads, up to ten tonnes" (seed: u64) {
     }
   }
 }
+
+test "a run's parts are rounded another way only if that leaves it in fewer pieces" {
+  expect among([1, 3, 1, 3], [2; 4], [Run { start: 0, end: 4 }])
+    == [[1, 0, 1, 0], [0, 1, 0, 1], [0, 1, 0, 1], [0, 1, 0, 1]]
+
+  tied: List<List<Int>> = [[0, 1], [1, 0]]
+  expect evened(tied, [Run { start: 0, end: 2 }]) == tied
+}
