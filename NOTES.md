@@ -52,7 +52,7 @@
 - A *run* is two or more of a stage's loads in a row with the same weight and loaves. A last load that tells of dough left over or short is in none.
   - A run has one card, which gives its first and last load, how often to mix it, and the lines of one load. An early stage's ends "Set each load aside.", unless it has the stage's last load.
   - A load that's in no run has the card that it would have if there were no runs. Its lines aren't rounded another way to suit a run.
-  - If no rounding of the runs' lines lets one card add up, the run is split. Its neighboring loads whose lines are the same still share a card, and its cards differ by 0.1 g at most in any line.
+  - If no rounding of the runs' lines lets one card add up, the run is split. As many of a stage's runs stay whole as can. A split run's neighboring loads whose lines are the same still share a card, and its cards differ by 0.1 g at most in any line. They aren't always the fewest possible.
 - A change is rebalanced as if there were no mixers. It's then refused, with no lock named, if the loaf weight as shown is above what the dough's mixer holds, or else if a stage takes over 50 loads. The first such stage is named. A file that breaks either limit is damaged.
 - The key f types, for Loaves, the dough's present Loads times the most loaves whose weight, rounded as a load's is, fits the mixer. If the loaf weight is rounded and the fit is exact, the last load can come out just over, and then there's one more load.
 

@@ -303,3 +303,12 @@ test "a run whose lines don't divide evenly is split, so that its cards add up" 
   ]
   model.expect_cards_add_up(sheet.recipe)
 }
+
+test "two runs trade their rounding, if that gives each one card" {
+  sheet = order(97, 20_000_0)
+  expect headings(sheet)[1..] == [
+    "Final dough (stage 2 of 2, loads 1 to 2 of 5)",
+    "Final dough (stage 2 of 2, loads 3 to 5 of 5)",
+  ]
+  model.expect_cards_add_up(sheet.recipe)
+}

@@ -27,7 +27,12 @@ fn Run.size(self) -> Int { @end - @start }
 pub fn among(lines: [Int], loads: [Int], runs: [Run] = []) -> List<List<Int>> {
   claim is_fair(result, lines, loads)
 
-  parts = if loads.size == 1 { [copy lines] } else { evened(rounded(lines, loads), runs) }
+  parts = if loads.size == 1 {
+    [copy lines]
+  } else {
+    evened(rounded(lines, loads), lines, loads, runs)
+  }
+
   if not passes_check(parts, lines, loads) { panic("lines can always be shared fairly") }
   parts
 }
@@ -69,15 +74,61 @@ fn rounded(lines: [Int], loads: [Int]) -> List<List<Int>> {
 }
 
 // Rounds the runs' parts another way, if that leaves fewer runs split, or else fewer pieces.
-fn evened(take parts: List<List<Int>>, runs: [Run]) -> List<List<Int>> {
+fn evened(parts: List<List<Int>>, lines: [Int], loads: [Int], runs: [Run]) -> List<List<Int>> {
   var dealt = parts
   for run in runs { deal(edit dealt, run, run.totals(parts)) }
 
-  choices = [parts, dealt]
+  var choices: List<List<List<Int>>> = [parts, dealt]
+
+  // A stage's loads come in two sizes, apart from the last, so there are at most two runs. If both
+  // can be whole, making the longer one whole does that.
+  if runs is [a, b] {
+    if made_whole(parts, lines, loads, a, b) is some(choice) { choices.push(choice) }
+    if made_whole(parts, lines, loads, b, a) is some(choice) { choices.push(choice) }
+  }
+
   choices.min_by(choice => {
     pieces = runs.map(run => choice[run.start..run.end].chunks_by(own => own[..]).size)
     (pieces.count(count => count > 1), pieces.sum())
   }) else panic("there's a choice")
+}
+
+// Gives all of `run`'s loads the same parts, by trading with `other`'s. Returns none if no fair
+// rounding does that.
+fn made_whole(
+  take parts: List<List<Int>>,
+  lines: [Int],
+  loads: [Int],
+  run: Run,
+  other: Run,
+) -> List<List<Int>>? {
+  total = loads.sum()
+  (ours, theirs) = (run.totals(parts), other.totals(parts))
+  var least = List<Int>(), most = List<Int>()
+  for line, whole in lines {
+    (share, other_share) = (whole * loads[run.start], whole * loads[other.start])
+    fair = [share / total, share.ceil_div(total)].filter(part => {
+      left = ours[line] + theirs[line] - part * run.size()
+      other_share / total * other.size() <= left <= other_share.ceil_div(total) * other.size()
+    })
+
+    least.push(try fair.first())
+    most.push(try fair.last())
+  }
+
+  if not least.sum() <= loads[run.start] <= most.sum() { return none }
+  var own = least
+  for line in 0..lines.size {
+    if own.sum() < loads[run.start] { own[line] = most[line] }
+  }
+
+  for load in run.start..run.end { parts[load] = own }
+  deal(
+    edit parts,
+    other,
+    List.filled_by(lines.size, line => ours[line] + theirs[line] - own[line] * run.size()),
+  )
+  parts
 }
 
 // What a run's loads have of each line between them.
