@@ -1,7 +1,7 @@
 // The weighing cards for each stage, to print and pin up by the scale. Loads that repeat share one.
 import extra/tui
 import ./figures { Figure }
-import ./loads { Load }
+import ./loads
 import ./numbers
 import ./recipe { Recipe, Stage }
 import ./shares { Run }
@@ -52,7 +52,7 @@ fn cards(recipe: Recipe) -> List<Card> {
 }
 
 // What's weighed for one line, over all of the card's loads.
-spec fn Card.weighed(self, line: Int) -> Int { (@last - @first + 1) * @weights[line] }
+spec fn Card.weighed(self, line: Int) -> Int { (@last - @first + 1) * (@weights.get(line) else 0) }
 
 spec fn fits_mixer(card: Card, recipe: Recipe) -> Bool {
   recipe.stages.has(card.stage)
@@ -72,41 +72,103 @@ fn stage_cards(recipe: Recipe, stage: Stage) -> List<Card> {
 
   claim result.sum(card => card.kept) == recipe.tenths(:kept(stage.id))
 
+  // **Each load is on exactly one card, in order,** which has the lines that were shared out to it.
+  claim covers(result, loads.planned(recipe, stage).size)
+  claim every card in result { has_lines_of(card, load_cards(recipe, stage)) }
+
+  joined(load_cards(recipe, stage), runs_of(recipe, stage))
+}
+
+// Whether the cards are for loads 1 to `count`, with no gap or overlap.
+spec fn covers(all: [Card], count: Int) -> Bool {
+  (all.last()?.last else 0) == count and every at, card in all {
+    card.first == (if at == 0 { 1 } else { all[at - 1].last + 1 }) and card.first <= card.last
+  }
+}
+
+// Whether a card has the lines of each load that it's for, and is for their stage.
+spec fn has_lines_of(card: Card, singles: [Card]) -> Bool {
+  1 <= card.first <= card.last <= singles.size
+    and every at in card.first - 1..card.last { card.weights == singles[at].weights }
+    and card.stage == singles[card.last - 1].stage
+}
+
+// Makes one card of the neighbors in each run that have the same lines. A run whose lines don't
+// divide evenly stays split, since one card for it wouldn't add up.
+fn joined(singles: [Card], runs: [Run]) -> List<Card> {
+  proved require every at, card in singles { card.first == at + 1 and card.last == at + 1 }
+
+  claim covers(result, singles.size)
+  claim every card in result { has_lines_of(card, singles) }
+  claim result.sum(card => card.kept) == singles.sum(card => card.kept)
+  claim every line: Int {
+    result.sum(card => card.weighed(line)) == singles.sum(card => card.weighed(line))
+  }
+
+  var all = List<Card>()
+  for at, single in singles {
+    invariant covers(all, at) and every card in all { has_lines_of(card, singles) }
+    invariant all.sum(card => card.kept) == singles[..at].sum(card => card.kept)
+    invariant every line: Int {
+      all.sum(card => card.weighed(line)) == singles[..at].sum(card => card.weighed(line))
+    }
+
+    is_repeat = runs.any(run => run.start < at < run.end)
+    if is_repeat and single.weights == all[all.size - 1].weights {
+      before = all.pop() else panic("a run starts with a card")
+      all.push(Card { ..single, first: before.first, kept: before.kept + single.kept })
+    } else {
+      all.push(single)
+    }
+  }
+
+  all
+}
+
+// A card for each one of a stage's loads.
+fn load_cards(recipe: Recipe, stage: Stage) -> List<Card> {
+  proved require recipe.stages.has(stage)
+
+  claim result.size == loads.planned(recipe, stage).size
+  claim every at, card in result { card.first == at + 1 and card.last == at + 1 }
+  claim every card in result {
+    card.weights.size >= recipe.ingredients.size and fits_mixer(card, recipe)
+  }
+
+  claim every at, ingredient in recipe.ingredients {
+    result.sum(card => card.weighed(at)) == recipe.tenths(:cell(ingredient.id, stage.id))
+  }
+
+  claim result.sum(card => card.kept) == recipe.tenths(:kept(stage.id))
+
   // **The same dough.** Each load has its share of every line.
   claim shares.is_fair(
-    result.flat_map(card => List.filled(card.last - card.first + 1, card.weights)),
+    result.map(card => card.weights),
     whole_lines(recipe, stage),
     loads.planned(recipe, stage).map(load => load.tenths),
   )
 
   batches = loads.planned(recipe, stage)
-  runs = runs_of(recipe, stage, batches)
-  parts = shares.among(whole_lines(recipe, stage), batches.map(load => load.tenths), runs)
-  var own = List<Card>()
-  for at, load in batches {
-    // A run whose lines don't divide evenly has to be split, since one card wouldn't add up.
-    if runs.any(run => run.start < at < run.end) and parts[at] == parts[at - 1] {
-      own[own.size - 1].last += 1
-    } else {
-      own.push(Card {
-        stage,
-        first: at + 1,
-        last: at + 1,
-        load_count: batches.size,
-        weights: parts[at],
-        loaves: load.loaves,
-        kept: 0,
-      })
-    }
-  }
-
-  own[own.size - 1].kept = recipe.tenths(:kept(stage.id))
-  own
+  parts = shares.among(
+    whole_lines(recipe, stage),
+    batches.map(load => load.tenths),
+    runs_of(recipe, stage),
+  )
+  List.filled_by(batches.size, at => Card {
+    stage,
+    first: at + 1,
+    last: at + 1,
+    load_count: batches.size,
+    weights: parts[at],
+    loaves: batches[at].loaves,
+    kept: if at + 1 == batches.size { recipe.tenths(:kept(stage.id)) } else { 0 },
+  })
 }
 
 // Each run of two or more loads with the same weight and loaves. A last load that tells of dough
 // left over or short is in none.
-fn runs_of(recipe: Recipe, stage: Stage, batches: [Load]) -> List<Run> {
+fn runs_of(recipe: Recipe, stage: Stage) -> List<Run> {
+  batches = loads.planned(recipe, stage)
   has_remainder = stage.into is none and remainder(recipe) != ""
   sharing = if has_remainder { batches[..batches.size - 1] } else { batches }
   var runs = List<Run>(), start = 0
