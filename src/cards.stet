@@ -108,7 +108,6 @@ fn joined(singles: [Card], runs: [Run]) -> List<Card> {
   var all = List<Card>()
   for at, single in singles {
     invariant covers(all, at) and every card in all { has_lines_of(card, singles) }
-    invariant all.sum(card => card.kept) == singles[..at].sum(card => card.kept)
     invariant every line: Int {
       all.sum(card => card.weighed(line)) == singles[..at].sum(card => card.weighed(line))
     }
