@@ -1,6 +1,6 @@
 # The Baker's Formula Table
 
-A dough table for the terminal. It counts the flour and water hidden in starters, milk and eggs. Lock the figures that matter and overtype another, and it solves for the remaining weights, including starter kept back for tomorrow. Then it prints a weighing card for each stage, or for each load that your mixer takes.
+A dough table for the terminal. It counts the flour and water hidden in starters, milk and eggs. Lock the figures that matter and overtype another, and it solves for the remaining weights, including starter kept back for tomorrow. Then it prints a weighing card for each stage, or for the loads that your mixer takes.
 
 ```
  Milk sourdough
@@ -69,7 +69,7 @@ Type what a stage's mixer holds, or press x there for no limit. With 20000 for t
      Mixer holds                         ·      20000.0
      Loads                               1            2
 
-A stage takes the fewest loads that fit, and each has its own card. The dough's loads hold whole loaves, here 19 and 18, and the last has anything that's left over. An early stage's loads are equal, and are combined before any is kept back.
+A stage takes the fewest loads that fit, and each has its own card unless it repeats. The dough's loads hold whole loaves, here 19 and 18, and the last has anything that's left over. An early stage's loads are equal, and are combined before any is kept back.
 
     ==================================================
     Milk sourdough: Final dough (stage 2 of 2, load 1 of 2)
@@ -88,12 +88,33 @@ A stage takes the fewest loads that fit, and each has its own card. The dough's 
 
 Press f to fill both loads, which sets Loaves at 44. A mixer never moves a weight. A change is refused if it would leave a loaf too heavy for the dough's mixer, or take a stage past 50 loads.
 
+Loads in a row with the same weight and loaves share one card, which says how often to mix it. Its weights are for one load. A last load with dough left over or short keeps a card of its own. This is a new file with 6000 for the dough's mixer:
+
+    ==================================================
+    Milk sourdough: Final dough (stage 2 of 2, loads 1 to 2 of 2)
+    ==================================================
+    Mix this 2 times.
+                                    Weigh  Scale reads
+    [ ] Levain (mixed)            750.0 g      750.0 g
+    [ ] Bread flour              2300.0 g     3050.0 g
+    [ ] Whole wheat               325.0 g     3375.0 g
+    [ ] Water                    1365.0 g     4740.0 g
+    [ ] Milk                      500.0 g     5240.0 g
+    [ ] Egg                       100.0 g     5340.0 g
+    [ ] Salt                       60.0 g     5400.0 g
+    --------------------------------------------------
+    Mixes to 5400.0 g, at 75% wetness.
+    Divide each load into 6 loaves of 900.0 g.
+
+The cards always add up to the table's totals, so such a run takes more than one card if a line doesn't divide evenly among its loads. With 20000 for the mixer, 220 loaves have 84333.3 g of bread flour in ten loads. Loads 1 to 3 get a card with 8433.4 g, and loads 4 to 10 get one with 8433.3 g.
+
 ## What's proved
 The proofs cover calls that return. That the program doesn't crash is only tested.
-- **Grams add up.** An ingredient's total is the sum of its cells, and its weights on all the cards come to that total. For a stage in several loads, that rests on the check of the cards, below. Drawing those numbers and printing them is only tested.
+- **Grams add up.** An ingredient's total is the sum of its cells, and its weights on all the cards, each counted as often as it's mixed, come to that total. For a stage in several loads, that rests on the check of the cards, below. Drawing those numbers and printing them is only tested.
 - **Flour is counted once.** The flour in the ingredients is either in the dough or kept back, through any chain of stages. Each stage goes into the stage that you chose, and what's kept back takes its fair share. The same holds for water, and for each ingredient.
 - **The figures come from that count.** Each stage's weight, flour, water, wetness and share, the baker's percentages and the loaves are that count's, to the nearest digit. Writing them out and putting each in its place on the screen is only tested.
 - **Every load fits its mixer.** A stage's loads come to its weight, there are at most 50, and none is heavier than its mixer holds. A loaf fits the dough's mixer. Setting a mixer moves no weight, and a stage's cards keep its starter back just once. Printing that is only tested.
+- **Each of a stage's loads is on exactly one card, in order.** A card that's shared has the very lines that were shared out to each of its loads. Which loads share a card, and printing its heading and how often to mix it, are only tested.
 - **A refusal changes nothing.** The recipe, its locks and the steps to undo only change along with a message that says that something was done. If a refusal blames some locks, its message has the name of each. Finding those locks, and how a name is worded, are only tested.
 - **No wetness, number of loaves, loaf weight or count of loads changes in silence.** If any command but undo or redo changes how one of them reads, and it isn't the figure that you typed, the message has a sentence about it. For a wetness, that gives the stage's name, and the figure before and after. A stage that was just added or removed is left out. The wording for the loaves, their weight and the loads, the order of the sentences, and drawing them are only tested.
 - **Only a save writes a file,** and only by the library call that replaces one whole. What it writes, and that it spares another window's work, are only tested.
@@ -110,6 +131,7 @@ The sharing of a card's lines among loads is checked too, each time that the car
 - The locks that a refusal names rule the change out, and each is needed for that. The negative amount that it gives is from just one way of trying, so take it as a guide.
 - The loaves on the dough's cards, with what's left over or short, come to the dough.
 - A stage takes the fewest loads, with the weights and loaves that NOTES.md gives, and f fills them. A change gives the same weights as it would with no mixers, and a mixer refuses it only if those don't fit.
+- Loads that repeat share a card. A run of them is only split if no rounding of the runs' lines keeps more runs whole, and a load that's in no run isn't rounded to suit one.
 - Which unlocked figures move, how weights are rounded, and the keys and the screen. No figure is cut short by the screen's edge without an ellipsis.
 - Adding, removing and rerouting do what they say, and undo and redo lead to the right step. Random sessions mix all of those with locks.
 - Every wetness is kept when flour and the wettest ingredient can keep it, and nothing else is piled in. The next section has the limits.
@@ -121,7 +143,7 @@ The sharing of a card's lines among loads is checked too, each time that the car
 
 Refusals and wetnesses are judged by a reference that shares no code with the solver. When some of a stage is kept back, it misses answers too: 3% of those that the table found on wild recipes, and 9% on the sourdough. So the counts of misses here may be a little low.
 
-With 15 ingredients in 4 stages, a change takes about 0.01 s and a refusal 0.1 s. With 40 in 6 stages and 44 locks, they take 0.05 s and 1.6 s, and a change that can't keep the dough's wetness takes 1 s. With every early stage's water and share locked, one took 7 s, and with a cell locked in each of a dozen ingredients, 2 to 6 s. With all 6 stages in 50 loads, the 300 cards take 0.01 s.
+With 15 ingredients in 4 stages, a change takes about 0.01 s and a refusal 0.1 s. With 40 in 6 stages and 44 locks, they take 0.05 s and 1.6 s, and a change that can't keep the dough's wetness takes 1 s. With every early stage's water and share locked, one took 7 s, and with a cell locked in each of a dozen ingredients, 2 to 6 s. With all 6 stages in 50 loads, the cards for the 300 loads take 0.01 s.
 
 ## Where the table can miss a way to keep a wetness
 If it misses one, you're still told that the wetness changed.
