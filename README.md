@@ -109,23 +109,23 @@ Loads in a row with the same weight and loaves share one card, which says how of
 The cards always add up to the table's totals, so such a run takes more than one card if a line doesn't divide evenly among its loads. With 20000 for the mixer, 220 loaves have 84333.3 g of bread flour in ten loads. Loads 1 to 3 get a card with 8433.4 g, and loads 4 to 10 get one with 8433.3 g.
 
 ## What's proved
-The proofs cover calls that return. That the program doesn't crash is only tested.
-- **Grams add up.** An ingredient's total is the sum of its cells, and its weights on all the cards, each counted as often as it's mixed, come to that total. For a stage in several loads, that rests on the check of the cards, below. Drawing those numbers and printing them is only tested.
-- **Flour is counted once.** The flour in the ingredients is either in the dough or kept back, through any chain of stages. Each stage goes into the stage that you chose, and what's kept back takes its fair share. The same holds for water, and for each ingredient.
-- **The figures come from that count.** Each stage's weight, flour, water, wetness and share, the baker's percentages and the loaves are that count's, to the nearest digit. Writing them out and putting each in its place on the screen is only tested.
-- **Every load fits its mixer.** A stage's loads come to its weight, there are at most 50, and none is heavier than its mixer holds. A loaf fits the dough's mixer. Setting a mixer moves no weight, and a stage's cards keep its starter back just once. Printing that is only tested.
-- **Each of a stage's loads is on exactly one card, in order.** A card that's shared has the very lines that were shared out to each of its loads. Which loads share a card, and printing its heading and how often to mix it, are only tested.
-- **A refusal changes nothing.** The recipe, its locks and the steps to undo only change along with a message that says that something was done. If a refusal blames some locks, its message has the name of each. Finding those locks, and how a name is worded, are only tested.
-- **No wetness, number of loaves, loaf weight or count of loads changes in silence.** If any command but undo or redo changes how one of them reads, and it isn't the figure that you typed, the message has a sentence about it. For a wetness, that gives the stage's name, and the figure before and after. A stage that was just added or removed is left out. The wording for the loaves, their weight and the loads, the order of the sentences, and drawing them are only tested.
-- **Only a save writes a file,** and only by the library call that replaces one whole. What it writes, and that it spares another window's work, are only tested.
+These rules are proved of the numbers and messages that the program works out. Drawing them on the screen and printing them on cards are only tested, and so is that the program doesn't crash.
+- **Grams add up.** An ingredient's total is the sum of its cells. Its weights on the cards come to that total too, counting each card as often as it's mixed. For a stage in several loads, that rests on the check of the cards, below.
+- **Flour is counted once.** The flour in the ingredients is either in the dough or kept back, through any chain of stages. It goes where the Goes into row says, and what's kept back takes its fair share. The same holds for water, and for each ingredient.
+- **The figures come from that count.** Each stage's flour, water, wetness and share, the baker's percentages and the loaves are right to the nearest digit, for the weights before they're rounded. That the grams you weigh are close to those weights is only tested. A stage's Weight is the sum of the rounded grams that go into it.
+- **Every load fits its mixer.** A stage's loads come to its weight, there are at most 50, and none is heavier than the table says its mixer holds. A loaf fits the dough's mixer. Setting a mixer moves no weight, and a stage's cards keep its starter back just once.
+- **Each of a stage's loads is on exactly one card, in order.** Loads only share a card if they have the same weight of everything on it. Which loads share one, and the loaves that a card gives, are only tested.
+- **A refusal changes nothing.** The recipe, its locks and the steps to undo stay as they are unless the message says that something was done. If a refusal blames some locks, its message names each one. Finding the right locks, and wording their names, are only tested.
+- **No wetness, number of loaves, loaf weight or count of loads changes in silence.** If a command changes how one of them reads, the message has a sentence about it. That leaves out undo and redo, the figure that you typed, and a stage that was just added or removed. For a wetness, the sentence gives the stage's name and the figure before and after. The other sentences' wording, and the order of them all, are only tested.
+- **Only a save writes a file,** and it replaces the whole file at once. What it writes, and that it spares another window's work, are only tested.
 
 ## What's checked on every change
 The solver works in floating point and isn't proved. Its answer is checked in whole numbers, and it's proved that no change gets past that check.
 - Every locked figure reads as it did, after any command, including undo and redo.
-- A figure reads as you typed it, unless you're told that it's refused. Reading your digits, and typing in the Flour and Water columns, are only tested.
+- A figure reads as you typed it, unless you're told that it's refused. Reading your digits is only tested, and so is typing in the Flour and Water columns or the Mixer holds row.
 - No amount is negative, and no stage has more kept back than is mixed. A file is checked for these too.
 
-The sharing of a card's lines among loads is checked too, each time that the cards are made, and it's proved that no card gets past that check. Each line's parts add up to the line, and each is less than 0.1 g from its share. A card's lines add up to its load, so they fit the mixer. That the sharing always passes is only tested, and if it didn't, you'd get no cards.
+The cards are checked too, each time that they're made, and it's proved that no card gets past that check. When a stage is in several loads, each thing that's weighed into it is shared among them with nothing gained or lost, and each load is less than 0.1 g from its fair share. A card's weights add up to its load, so they fit the mixer. That the check always passes is only tested. If it failed, the program would stop, and you'd get no cards.
 
 ## What's only tested
 - The locks that a refusal names rule the change out, and each is needed for that. The negative amount that it gives is from just one way of trying, so take it as a guide.
