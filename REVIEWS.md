@@ -33,3 +33,35 @@ The first three follow NOTES.md or a gap that README.md names, but could spoil a
 - Each of the sourdough's figures typed 15% up and down, under each single extra lock, with and without Loaves locked: 4,500 changes. The large swings and a sample of the refusals were read by eye.
 - Files that were cut short, empty, removed while open, reached through a link or in a missing folder. Two windows on one file, Ctrl-C, and a hangup after a failed save.
 - Odd numbers, wide and very long names, pasted text, screens down to one cell, and the 40 ingredients in 6 stages of test/large.py.
+
+## 2027-01-09, at 97f284b
+Two more bugs. The code is as it was for the review above, so that review's bugs and questions still stand. This one looked mostly at recipes other than the sourdough. Unless it gives another recipe, each input starts from a new file's sourdough, and was typed into the built program.
+
+### Bug 3: salt or yeast in an early stage is piled in to keep that stage's wetness
+- **Input.** Type 15 for Salt in the Levain. Lock Loaves and the levain's All flour, and type 1800 for the levain's Weight.
+- **Right answer.** A wetter levain with about its 15 g of salt, and a sentence about the wetness. Flour and water can't keep that wetness, and README.md says that "nothing else is piled in", and that the change then "goes through and you're told". With no salt in the levain and Loaves unlocked, the table does say "Levain's wetness went from 100% to 111.8%." NOTES.md's "piled in" doesn't cover this, since the dough's percentage holds, but a levain with 12% salt won't rise.
+- **What it did.** The levain has 101.8 g of salt, taken from the dough's bowl. The whole message is "Set Levain weight at 1800 g.", and every wetness and the salt's 2% read as before, so nothing warns the baker.
+- **If the dough has none to spare, the batch swells to match.**
+  - This is README.md's own example, with a pinch of yeast. Add Yeast, and type 2 for it in the Levain. Lock the levain's Water, and type 2500 for its Weight: "Set Levain weight at 2500 g. Loaves went from 12 to 5004.94." The levain has 800 g of yeast, and the dough weighs 4.5 tonnes. With the yeast's Total locked first, it gives the right answer: 23.02 loaves, and a levain at 59.7%.
+  - An ordinary poolish does it too. Take 3300 g each of flour and water with 2 g of yeast, going into 6700 g of flour, 3300 g of water, 35 g of yeast and 200 g of salt, in 350 g loaves. Lock the poolish's flour cell, and type 7000 for its Weight of 6602. It gets 400 g of yeast, and "Loaves went from 48.11 to 520.06."
+
+### Bug 4: with a levain in two builds, a small change to a percentage leaves no dough, or soup
+- **Input.** Add a stage named First build before the Levain, and send it into the Levain. Type 100 for its Bread flour, 100 for its Water and 20 for its Starter, and empty the Levain's Starter. Lock Whole wheat's percentage, and type 84 for Bread flour's, which reads 86.83%.
+- **Right answer.** Still about 12 loaves, at the same wetnesses, with more starter in a larger first build. The locks allow it: typing 12 for Loaves after the wrong answer gives that recipe, with 84%, every wetness as it was, and the milk, egg and salt at their percentages. NOTES.md lists the wetnesses and the size of the batch among what stays if it can.
+- **What it did.** "Set Bread flour percentage at 84%. Loaves went from 12.02 to 0." The dough weighs 0.2 g. With Loaves locked first, it's "Final dough's wetness went from 75% to 2795.6%.", with 10092.8 g of water and 99.5 g of bread flour in the last bowl. Either is saved at once, and u brings the recipe back.
+- Typing 85 gives 15.2 loaves, 82 and 80 give 0, and 75 gives 12.07. Unlike in bug 1, every stage has flour to begin with. A rye in three builds, with 40 g kept back from the last, also went to 0 loaves when its wetness was locked and Water's percentage went from 73.16 to 71.
+
+### For the owner to decide
+These follow NOTES.md or a gap that README.md names, but could spoil a bake.
+
+5. **Should eggs count as "the wettest ingredient"?** In a dough with no water they do, so they're used like water, unmentioned. Take a brioche with a sponge of 1000 g of flour, 700 g of milk and 20 g of yeast. Its dough adds 4000 g of flour, 2500 g each of egg and butter, 600 g of sugar, 50 g of yeast and 100 g of salt. Lock Loaves and Loaf weight, and type 5150 for the dough's All flour of 5000. The egg goes from 2500 g to 80.3 g, the sponge is four times as heavy, and the message is only "Set Dough flour at 5150 g."
+6. **Is a wetness worth any batch, and any bread?** Lock Water's percentage and the Totals of Bread flour and Egg, and type 20.83 for Milk's percentage. The wetness stays at 75%, as rule 7 asks, by making 86 loaves that are 88% whole wheat and have no levain. Only the loaves are mentioned. With just Whole wheat's percentage locked, typing 80 for Bread flour's gives 2.53 loaves, where 12 would only have taken the levain's wetness to 98%.
+7. **Should typing a percentage keep the flour that you just typed?** With --blank, add Flour and type 1000 g. Add Water and type 70%, and Salt and 2%. The batch stays at 1000 g, so the flour drops to 581.4 g, unmentioned. A baker would expect 1000, 700 and 20 g.
+
+### What else was tried, with no bug found
+- Seven other recipes: a brioche, a rye in three builds, a seed soaker, a poolish, a one-bowl sourdough, a tangzhong and a panettone. Each figure was typed 10% up and down, with and without Loaves locked.
+- 49,800 changes to those and the sourdough under one to three random extra locks, including the Flour and Water columns, emptied cells and removed rows. The largest swings were read by eye, which found the bugs above. Nothing crashed or took over 0.2 s, and none was refused for its last digit.
+- The cards of 4,000 files with random mixers, against the program as it was before the ticket (b4d0100). Every load kept its weight and loaves, and each one that's in no run kept its card to the letter.
+- Recipes built from --blank with the percentages first, a second water, and pressing f again and again. The extra load that NOTES.md says f can add did come up, and the message told of it.
+- A file's permissions, a dangling link, reading from a pipe, a full disk for the cards, and files with a byte-order mark, CRLF, an unknown field or a cell given twice. Look-alike names, resizing while typing, SIGTERM, many keys at once, and scrolling the cards at 80 by 24.
+- Not tried: saving as a user who may not write the file.
