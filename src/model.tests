@@ -61,6 +61,10 @@ pub fn Model.mixed(self, stage: StageId, share: fn(Ingredient) -> Int) -> F64 {
   sum
 }
 
+pub fn Model.grams_in(self, id: IngredientId, stage: StageId) -> F64 {
+  @mixed(stage, each => if each.id == id { 1000 } else { 0 })
+}
+
 // The grams that a figure is about. For a percentage, those are what's measured against its `base`.
 pub fn Model.grams(self, figure: Figure) -> F64 {
   dough = @recipe.dough()
@@ -71,7 +75,7 @@ pub fn Model.grams(self, figure: Figure) -> F64 {
     :weight(stage) => @mixed(stage, _ => 1000)
     :flour(stage) => @mixed(stage, each => each.flour)
     :water(stage) | :wetness(stage) => @mixed(stage, each => each.water)
-    :percent(id) => @mixed(dough, each => if each.id == id { 1000 } else { 0 })
+    :percent(id) => @grams_in(id, dough)
     :flour_share(stage) => @mixed(stage, each => each.flour) * @reaching(stage, dough)
     :loaves => @mixed(dough, _ => 1000)
     :loaf_weight => @loaf

@@ -1,5 +1,5 @@
 import ./baker { Baker, cell }
-import ./sample { dough, levain, milk, salt, water }
+import ./sample { bread_flour, dough, levain, milk, salt, starter, water }
 import ./figures
 
 test "a salted levain gets wetter, and doesn't take the dough's salt" {
@@ -41,4 +41,35 @@ test "a poolish whose flour is locked gets wetter, and keeps its pinch of yeast"
   baker.overtype(:weight(poolish), "7000")
   expect baker.sees(cells + [:loaves]) == "3300 g, 3698 g, 2 g, 48.11"
   expect baker.told() == "Set Poolish weight at 7000 g. Poolish's wetness went from 100% to 112.1%."
+}
+
+test "a starter isn't piled in either, though its percentage is locked" {
+  var baker = Baker()
+  baker.toggle_locks([:percent(starter), cell(water, levain)])
+  baker.overtype(:weight(levain), "2500")
+  expect baker.sees([cell(starter, levain), :wetness(levain), :loaves]) == "368.4 g, 59.7%, 23.05"
+}
+
+test "a locked wetness is kept with water, and not with the dough's milk" {
+  var baker = Baker()
+  baker.overtype(cell(milk, levain), "100")
+  baker.toggle_locks([:percent(milk), :wetness(levain)])
+  baker.overtype(cell(bread_flour, levain), "700")
+  expect baker.sees([cell(milk, levain), cell(water, levain)]) == "100 g, 860.2 g"
+}
+
+test "seeds go into a soaker beyond its recipe to keep their percentage" {
+  var baker = Baker()
+  (seeds, soaker) = (baker.add_ingredient("Seeds"), baker.add_stage("Soaker"))
+  baker.empty(cell(seeds, dough))
+  baker.overtype(cell(seeds, soaker), "500")
+  baker.overtype(cell(water, soaker), "500")
+  baker.toggle_locks([:loaves])
+  baker.overtype(:weight(soaker), "900")
+  expect baker.sees([cell(seeds, soaker), cell(water, soaker)]) == "500 g, 400 g"
+
+  baker.toggle_locks([:loaves, :weight(soaker)])
+  baker.overtype(:loaves, "15")
+  expect baker.sees([cell(seeds, soaker), :percent(seeds), :wetness(dough)])
+    == "572 g, 8.33%, 83.3%"
 }

@@ -8,7 +8,7 @@
 import random
 import ./figures { Figure }
 import ./model { Model, base, scale }
-import ./recipe { Recipe }
+import ./recipe { IngredientId, Recipe, StageId }
 
 // A figure with its unrounded value. That's none for a percentage that mustn't be shown.
 pub data Target { figure: Figure, value: F64? }
@@ -22,11 +22,18 @@ pub fn typed(figure: Figure, reading: Int) -> Target {
   Target { figure, value: F64(reading) / scale(figure) }
 }
 
+// The most of an ingredient that a stage may hold: some grams, and so much for each gram of `size`.
+pub data Limit { id: IngredientId, stage: StageId, size: Figure, grams: F64 = 0, per_gram: F64 = 0 }
+
+fn Limit.counted(self, model: Model) -> F64 {
+  model.grams_in(@id, @stage) - @per_gram * model.grams(@size)
+}
+
 // An answer counts if it weighs at most half a tonne.
 const max_grams = 500_000.0
 
 // Whether the cells that are filled in a recipe can be reweighed to meet all the targets.
-pub fn can_meet(recipe: Recipe, targets: [Target]) -> Bool {
+pub fn can_meet(recipe: Recipe, targets: [Target], limits: [Limit] = []) -> Bool {
   now = Model.of(recipe).kept_shares.map(share => share.clamp(0, 1))
   can_keep = recipe.stages.map(stage => recipe.amounts.has(:kept(stage.id)))
   var rng = random.new(0)
@@ -36,13 +43,13 @@ pub fn can_meet(recipe: Recipe, targets: [Target]) -> Bool {
       [0.0, now[at], now[at] * 2 * rng.float(), rng.float()][rng.below(4)].clamp(0, 1)
     })
 
-    if can_meet_with(recipe, kept_shares, targets) { return true }
+    if can_meet_with(recipe, kept_shares, targets, limits) { return true }
   }
 
   false
 }
 
-fn can_meet_with(recipe: Recipe, kept_shares: [F64], targets: [Target]) -> Bool {
+fn can_meet_with(recipe: Recipe, kept_shares: [F64], targets: [Target], limits: [Limit]) -> Bool {
   // The variables are the filled cells, and then the loaf's weight.
   count = 1 + recipe.amounts.count((slot, _) => slot is :cell(_, _))
   units = List.filled_by(count, at => {
@@ -58,12 +65,20 @@ fn can_meet_with(recipe: Recipe, kept_shares: [F64], targets: [Target]) -> Bool 
     Row { gains: gains(units, :loaf_weight), relation: :at_least, grams: 0.1 },
   ]
   for target in targets { rows += rows_for(target, recipe, units) }
+  for limit in limits {
+    rows.push(Row {
+      gains: units.map(unit => limit.counted(unit)),
+      relation: :at_most,
+      grams: limit.grams,
+    })
+  }
 
   point = nearest_point(rows, count)
   found = model_at(recipe, kept_shares, point)
   point.all(grams => grams > -1e-9)
     and point.sum() < max_grams + 1
     and targets.all(target => meets(found, target))
+    and limits.all(limit => limit.counted(found) < limit.grams + 1e-8)
 }
 
 fn model_at(recipe: Recipe, kept_shares: [F64], point: [F64]) -> Model {

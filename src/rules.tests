@@ -6,8 +6,8 @@ import ./figures { Figure }
 import ./flaws
 import ./helpers
 import ./model { Model, expect_cards_add_up, expect_sound }
-import ./recipe { Amount, Ingredient, IngredientId, Nanograms, Recipe, Slot }
-import ./reference
+import ./recipe { Amount, Ingredient, IngredientId, Nanograms, Recipe, Slot, StageId }
+import ./reference { Limit, Target }
 import ./sample
 import ./sheet { Sheet }
 import ./wild { flour_id, random_figure, random_reading, random_sheet, water_id, with_random_locks }
@@ -256,7 +256,7 @@ test "sizing keeps the wetness and the free percentages, whenever flour and wate
 // In a random bread, this is anything but flour and water.
 fn is_extra(ingredient: Ingredient) -> Bool { ingredient.flour < 1000 and ingredient.water < 1000 }
 
-type Bread = wild | sourdough
+type Bread = wild | sourdough | enriched
 
 // The starting sourdough under other locks, which half the time include its loaves.
 fn random_sourdough(edit rng: Rng) -> Sheet {
@@ -264,10 +264,48 @@ fn random_sourdough(edit rng: Rng) -> Sheet {
   if rng.below(2) == 0 { sheet.with_lock_toggled(:loaves) } else { sheet }
 }
 
+// The sourdough with some of its salt, milk, egg or yeast in the levain. It may have a soaker too,
+// and starter in its dough.
+fn random_enriched(edit rng: Rng) -> Sheet {
+  var recipe = drafts.add_stage(sample.sourdough(), "Soaker", sample.levain)
+  for name in ["Yeast", "Seeds"] { recipe = drafts.add_ingredient(recipe, name) }
+  (soaker, yeast, seeds) = (recipe.stages[0].id, recipe.ingredients[7].id, recipe.ingredients[8].id)
+  if rng.below(3) == 0 { recipe.stages[0].into = sample.levain }
+  for id in [yeast, seeds] {
+    if rng.below(2) == 0 { recipe = drafts.empty_slot(recipe, :cell(id, sample.dough)) }
+  }
+
+  for (id, stage, most) in [
+    (sample.salt, sample.levain, 30_0),
+    (sample.milk, sample.levain, 300_0),
+    (sample.egg, sample.levain, 100_0),
+    (yeast, sample.levain, 5_0),
+    (seeds, soaker, 600_0),
+    (sample.water, soaker, 600_0),
+    (sample.salt, soaker, 20_0),
+    (sample.starter, sample.dough, 200_0),
+  ] {
+    if rng.below(2) == 0 {
+      recipe.amounts[:cell(id, stage)] = Amount.of_tenths(rng.below(most))
+    }
+  }
+
+  sheet = with_random_locks(edit rng, Sheet.new(recipe, sample.starting_sheet().locks))
+  if rng.below(2) == 0 { sheet.with_lock_toggled(:loaves) } else { sheet }
+}
+
+fn random_start(edit rng: Rng, bread: Bread) -> Sheet {
+  match bread {
+    :wild => random_bread(edit rng)
+    :sourdough => random_sourdough(edit rng)
+    :enriched => random_enriched(edit rng)
+  }
+}
+
 // A random bread, and any figure to type on it but an ingredient's grams or a water's percentage.
 fn random_typing(edit rng: Rng, bread: Bread) -> (Sheet, Figure, Int) {
   loop {
-    sheet = if bread is :wild { random_bread(edit rng) } else { random_sourdough(edit rng) }
+    sheet = random_start(edit rng, bread)
     figure = random_figure(edit rng, sheet)
     if sheet.locks.has(figure) or figure is :amount(:cell(_, _)) | :total(_) { continue }
     if figure is :percent(id) and sheet.recipe.ingredient(id).water == 1000 { continue }
@@ -297,6 +335,62 @@ fn extras_left_alone(start: Sheet, typed: Figure) -> List<Figure> {
     is_locked = start.locks.has(:total(each.id)) or cells.all(cell => start.locks.has(cell))
     if is_locked or each.flour > 0 { cells } else { [percent] }
   })
+}
+
+// Limits the extras among these ingredients, in each early stage, to the grams that it has.
+fn as_weighed(recipe: Recipe, ingredients: [Ingredient]) -> List<Limit> {
+  model = Model.of(recipe)
+  recipe.stages.filter(stage => stage.into is not none).flat_map(stage => {
+    has_flour = Figure.wetness(stage.id).reading(recipe) is not none
+    ingredients.filter(is_extra).map(each => Limit {
+      id: each.id,
+      stage: stage.id,
+      size: if has_flour { :flour(stage.id) } else { :weight(stage.id) },
+      grams: model.grams_in(each.id, stage.id),
+    })
+  })
+}
+
+// The same limit, as a proportion of its stage's flour, or of its weight if it has no flour.
+fn in_proportion(recipe: Recipe, limit: Limit) -> Limit {
+  Limit { ..limit, grams: 0, per_gram: limit.grams / max(Model.of(recipe).grams(limit.size), 0.1) }
+}
+
+// The extras of which an early stage has more than it had, and more than its recipe calls for.
+fn beyond_recipe(before: Recipe, after: Recipe) -> List<Ingredient> {
+  model = Model.of(after)
+  before.ingredients.filter(each => as_weighed(before, [each]).any(limit => {
+    allowed = max(limit.grams, in_proportion(before, limit).per_gram * model.grams(limit.size))
+    model.grams_in(each.id, limit.stage) > allowed + 0.05
+  }))
+}
+
+// Whether the last bowl can make up an ingredient's percentage, so that no other has to.
+fn can_top_up(start: Sheet, typed: Figure, ingredient: Ingredient) -> Bool {
+  cell = Figure.amount(:cell(ingredient.id, start.recipe.dough()))
+  cell.reading(start.recipe) is not none and cell != typed and not start.locks.has(cell)
+}
+
+// Whether the targets can be met with these ingredients within each early stage's recipe. The
+// reference starts from the fractions that `near` keeps back.
+fn can_meet_unpiled(
+  before: Recipe,
+  targets: [Target],
+  limited: [Ingredient],
+  near: Recipe,
+) -> Bool {
+  limits = as_weighed(before, limited)
+  reference.can_meet(near, targets, limits)
+    or reference.can_meet(near, targets, limits.map(limit => in_proportion(before, limit)))
+}
+
+// The locks, the typed figure and the early stages' figures among those that are kept, leaving out
+// the percentages and what's kept back.
+fn apart_from_percentages(start: Sheet, kept: [Figure], typed: Target) -> List<Target> {
+  early = kept.filter(each => each != :wetness(start.recipe.dough()))
+  (reference.as_in(start.recipe, start.locks + early) + [typed]).filter(
+    target => target.figure is not :percent(_) | :amount(:kept(_))
+  )
 }
 
 // Whether flour and water can give the typed figure and keep these others. Either the reference or
@@ -453,6 +547,61 @@ test "nothing is piled in unless the locks leave no other way, and a harmless an
 
 test "cases in which the search piled something in" {
   expect piles_nothing_in(each(11_527, 23_200))
+}
+
+// A random bread with one or two more locks on an early stage, and a change to that stage's column.
+fn random_squeeze(edit rng: Rng, bread: Bread) -> (Sheet, Figure, Int)? {
+  var sheet = random_start(edit rng, bread)
+  stage = (try rng.choice(sheet.recipe.stages.filter(each => each.into is not none))).id
+  column = figures.all(sheet.recipe).filter(figure => match figure {
+    :amount(:cell(_, at))
+      | :weight(at)
+      | :flour(at)
+      | :water(at)
+      | :wetness(at)
+      | :flour_share(at) => at == stage and figure.reading(sheet.recipe) is not none
+    else => false
+  })
+
+  for _ in 0..1 + rng.below(2) { sheet = sheet.with_lock_toggled(try rng.choice(column)) }
+  figure = if rng.below(4) == 0 { random_figure(edit rng, sheet) } else { try rng.choice(column) }
+  reading = (try figure.reading(sheet.recipe)) * (70 + rng.below(80)) / 100
+  (sheet, figure, min(reading, recipe.max_tenths))
+}
+
+// Whatever is beyond its recipe in an early stage is there for the locks or for a percentage, and
+// the wetnesses could do without it. Returns whether a wetness had to change.
+fn keeps_stage_recipes(seed: Int, bread: Bread) -> Bool {
+  var rng = random.new(u64(seed))
+  (start, figure, reading) = random_squeeze(edit rng, bread) else return false
+  before = start.recipe
+  answer = start.overtyped(figure, reading).recipe catch _ { return false }
+  wetnesses = before.stages.map(stage => Figure.wetness(stage.id))
+  kept = wetnesses.filter(each => each.reading(answer) == each.reading(before))
+
+  // Typed grams only move what a lock forces, so they keep no wetness but a locked one.
+  is_keeping =
+    figure is not :amount(:cell(_, _)) | :total(_) or kept.any(each => start.locks.has(each))
+  piled = beyond_recipe(before, answer)
+  if is_keeping and not piled.is_empty() {
+    (typed, limits) = (reference.typed(figure, reading), as_weighed(before, before.ingredients))
+    undiluted = limits + limits.map(limit => in_proportion(before, limit))
+    if reference.can_meet(before, reference.as_in(before, start.locks) + [typed], undiluted) {
+      expect piled.all(each => not can_top_up(start, figure, each))
+      targets = apart_from_percentages(start, kept, typed)
+      expect [answer, before].any(
+        near => can_meet_unpiled(before, targets, before.ingredients, near)
+      )
+    }
+  }
+
+  kept != wetnesses
+}
+
+test "nothing but flour and water goes into an early stage, beyond its recipe, to keep a wetness" {
+  set_time_limit(120s)
+  bread = each(Bread.wild, Bread.enriched)
+  expect List.filled_by(1500, seed => seed).count(seed => keeps_stage_recipes(seed, bread)) > 200
 }
 
 // A random wetting. Half the time it's a small change, which one ingredient could make up alone.
