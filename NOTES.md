@@ -1,7 +1,7 @@
 # Notes
 
 ## Open questions about the spec
-- **May a run's card be a few tenths of a gram out?** I took it that it may not. The ticket asks for one card for each run, but 220 loaves in a 20000 g mixer have 84333.3 g of bread flour for ten loads, and no weight to 0.1 g makes that ten times over. Rules 1 and 11 outrank the ticket, so such a run is split: that order has two dough cards, for 3 loads and for 7. Most orders split like this. One card would need those rules to allow up to 0.1 g a load.
+- **Should a change be refused if only salt or the like can give it?** I took it that it shouldn't, since the locks ask for it. With 15 g of salt in the levain, lock its All flour and its wetness, and type 1800 for its Weight. Neither flour nor water may move, so the levain gets about 100 g of salt. The message doesn't mention that, as no percentage moves.
 
 ## Rules that must always hold
 1. An ingredient's grams across the stages add up exactly to its total, on the screen and on the cards.
@@ -17,6 +17,7 @@
 11. Each ingredient's grams on the cards, counted as often as each card is mixed, add up exactly to its total, and starter is kept back only once.
 12. Every load is the same dough: no line is 0.1 g or more from its share.
 13. Each of a stage's loads is on exactly one card, in order.
+14. Salt, yeast and the like are never piled into a stage to keep a wetness.
 
 ## Other rules
 ### What moves
@@ -29,6 +30,9 @@
   - Nothing but flour and the wettest ingredient is piled in to keep a wetness, or to reach a typed one, unless the locks leave no other way to give the typed figure. Something is *piled in* if there's more of it than both the dough's percentage and its stage's recipe call for.
   - A starter follows its stage's flour, unless that would cost a wetness. Then it keeps its grams, or else its percentage. A stage grows for the water or flour that its starter brings only if flour and the wettest ingredient can't give the typed figure.
   - A flour is anything with over three times as much flour as water. The wettest ingredient is the wettest that's weighed into the last stage, and after that any that nothing else in the recipe is wetter than.
+- Rule 14 comes ahead of both orders. Nothing but flour and the wettest ingredient goes into an early stage beyond its recipe to keep a wetness, even if its percentage would stay. The wetness changes instead, and a locked one is kept another way if there is one.
+  - Something is *beyond the recipe* if the stage's bowl has more of it than it had, and more than it had for each gram of the stage's flour. A stage with no flour goes by its weight.
+  - That's allowed for the ingredient's own percentage, if the dough has no unlocked cell to make that up, and the early wetnesses could be kept without it.
 - Rule 9 comes ahead of both orders, so a stage's recipe, its share and the size of the batch all give way before the milk does. With the dough's flour locked, a wetness of 20% has all of its milk and a quarter of the levain. No batch short of ten tonnes is too large to keep the milk for.
   - Flour and the wettest "can give" a figure if they do so at the unrounded wetnesses, with each starter at the grams that it has, or else in all its proportions. What's kept back may help if it's unlocked, short of tripling the batch.
   - A lock on one of an ingredient's cells holds its percentage only if that cell alone is too much.
@@ -52,7 +56,7 @@
 - A *run* is two or more of a stage's loads in a row with the same weight and loaves. A last load that tells of dough left over or short is in none.
   - A run has one card, which gives its first and last load, how often to mix it, and the lines of one load. An early stage's ends "Set each load aside.", unless it has the stage's last load.
   - A load that's in no run has the card that it would have if there were no runs. Its lines aren't rounded another way to suit a run.
-  - If no rounding of the runs' lines lets one card add up, the run is split. As many of a stage's runs stay whole as can. A split run's neighboring loads whose lines are the same still share a card, and its cards differ by 0.1 g at most in any line. They aren't always the fewest possible.
+  - A run's card may not be out by any amount. If no rounding of the runs' lines lets one card add up, the run is split. As many of a stage's runs stay whole as can. A split run's neighboring loads whose lines are the same still share a card, and its cards differ by 0.1 g at most in any line. They aren't always the fewest possible.
 - A change is rebalanced as if there were no mixers. It's then refused, with no lock named, if the loaf weight as shown is above what the dough's mixer holds, or else if a stage takes over 50 loads. The first such stage is named. A file that breaks either limit is damaged.
 - The key f types, for Loaves, the dough's present Loads times the most loaves whose weight, rounded as a load's is, fits the mixer. If the loaf weight is rounded and the fit is exact, the last load can come out just over, and then there's one more load.
 

@@ -1,9 +1,12 @@
 // Rebalances a recipe after a change: turns locks and a typed figure into the solver's goals, and
 // its answer back into a recipe.
+part piles
+
 import ./figures { Figure }
 import ./harms
 import ./measures { Measure, Space, part_in }
-import ./recipe { Nanograms, Recipe, nanograms_per_tenth }
+import ./recipe { IngredientId, Nanograms, Recipe, Slot, StageId, nanograms_per_tenth }
+import ./roles
 import ./rounding { Pin, TooHeavy }
 import ./solver { Goal, least_grams }
 import ./wetness
@@ -20,6 +23,8 @@ pub data Change {
   preference: Preference,
   // Whether a locked weight is held at the tenths that it shows, and not at its unrounded value.
   holds_shown_weights: Bool = false,
+  // Goals that are demanded as well as the locks and the typed figure.
+  limits: List<Goal> = [],
 }
 
 // A total that shows 474.1 g may be 474.02 g before rounding, and still has to allow 474.1 g in one
@@ -67,6 +72,10 @@ pub fn Change.plainly(self, locks: [Figure]) -> Recipe? {
 // Another answer, in which a fixed fraction of each stage is kept back, so none gains by swelling.
 pub fn Change.steadily(self, locks: [Figure]) -> Recipe? {
   @recipe_at(try solver.solve_steadily(Space.new(@draft), @demands(locks), @wished(locks)), locks)
+}
+
+pub fn Change.is_within_limits(self, recipe: Recipe) -> Bool {
+  solver.meets_all(Space.new(@draft), Space.new(recipe).start(), @limits)
 }
 
 fn Change.recipe_at(self, point: [F64], locks: [Figure]) -> Recipe {
@@ -133,7 +142,7 @@ fn Change.demands(self, locks: [Figure]) -> List<Goal> {
     )
   }
 
-  demands
+  demands + @limits
 }
 
 // A figure as so many grams, or as one measure against another. Loaves aren't either.

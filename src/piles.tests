@@ -1,5 +1,5 @@
 import ./baker { Baker, cell }
-import ./sample { bread_flour, dough, levain, milk, salt, starter, water }
+import ./sample { bread_flour, dough, egg, levain, milk, salt, starter, water }
 import ./figures
 
 test "a salted levain gets wetter, and doesn't take the dough's salt" {
@@ -56,6 +56,14 @@ test "a locked wetness is kept with water, and not with the dough's milk" {
   baker.toggle_locks([:percent(milk), :wetness(levain)])
   baker.overtype(cell(bread_flour, levain), "700")
   expect baker.sees([cell(milk, levain), cell(water, levain)]) == "100 g, 860.2 g"
+}
+
+test "water takes the place of an egg that's taken out of the levain, if its wetness is locked" {
+  var baker = Baker()
+  for id in [milk, egg] { baker.overtype(cell(id, levain), "100") }
+  baker.toggle_locks([:percent(milk), :wetness(levain)])
+  baker.empty(cell(egg, levain))
+  expect baker.sees([cell(milk, levain), cell(water, levain)]) == "100 g, 825 g"
 }
 
 test "seeds go into a soaker beyond its recipe to keep their percentage" {

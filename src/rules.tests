@@ -393,26 +393,35 @@ fn apart_from_percentages(start: Sheet, kept: [Figure], typed: Target) -> List<T
   )
 }
 
-// Whether flour and water can give the typed figure and keep these others. Either the reference or
+// Whether flour and water can give the typed figure and keep these others. Nothing else may go
+// beyond an early stage's recipe, unless that's just for its percentage. Either the reference or
 // the table may find a way, since each misses some when a stage is kept back.
 fn can_keep(start: Sheet, kept: [Figure], figure: Figure, reading: Int) -> Bool {
-  extras = extras_left_alone(start, figure).filter(each => each.reading(start.recipe) is not none)
-  held = reference.as_in(start.recipe, start.locks + extras + kept)
-  reference.can_meet(start.recipe, held + [reference.typed(figure, reading)])
-    or can_keep_by_locking(start, kept, figure, reading)
+  (before, typed) = (start.recipe, reference.typed(figure, reading))
+  extras = extras_left_alone(start, figure).filter(each => each.reading(before) is not none)
+  held = reference.as_in(before, start.locks + extras + kept)
+  topped_up = before.ingredients.filter(each => can_top_up(start, figure, each))
+  way = way_by_locking(start, kept, figure, reading)
+  piled = way.map(found => beyond_recipe(before, found))
+  if piled is some([]) { return true }
+
+  is_found = (piled is some(found) and not found.any(each => topped_up.has(each)))
+    or can_meet_unpiled(before, held + [typed], topped_up, before)
+  targets = apart_from_percentages(start, kept, typed)
+  is_found and can_meet_unpiled(before, targets, before.ingredients, way else before)
 }
 
 // The baker could show that by locking them and all the extras, which leaves the table nothing to
 // choose.
-fn can_keep_by_locking(start: Sheet, kept: [Figure], figure: Figure, reading: Int) -> Bool {
+fn way_by_locking(start: Sheet, kept: [Figure], figure: Figure, reading: Int) -> Recipe? {
   var sheet = copy start
   for lock in extras_left_alone(start, figure) + kept {
     if sheet.locks.has(lock) { continue }
     sheet = sheet.with_lock_toggled(lock) catch :no_reading { continue }
   }
 
-  way = usual_answer(sheet, figure, reading) else return false
-  helpers.shown(way, kept) == helpers.shown(start.recipe, kept)
+  way = try usual_answer(sheet, figure, reading)
+  if helpers.shown(way, kept) == helpers.shown(start.recipe, kept) { way } else { none }
 }
 
 // Returns whether the usual answer lost a wetness, though flour and water could keep it.
@@ -495,11 +504,13 @@ fn piled_in(start: Sheet, typed: Figure, after: Recipe) -> List<Text> {
   piled.map(each => each.name)
 }
 
-// Whether an answer raises no extra's percentage, and no starter's grams.
+// Whether an answer raises no extra's percentage and no starter's grams, and takes no early stage
+// beyond its recipe.
 fn raises_nothing(start: Sheet, typed: Figure, after: Recipe) -> Bool {
   starters = start.recipe.ingredients.filter(each => is_extra(each) and each.flour > 0)
   risen(start, typed, after).is_empty()
     and starters.all(each => after.total(each.id) <= start.recipe.total(each.id))
+    and beyond_recipe(start.recipe, after).is_empty()
 }
 
 fn is_harmless(start: Sheet, typed: Figure, after: Recipe) -> Bool {
@@ -641,7 +652,13 @@ test "what has no flour keeps its percentage, whenever flour and water can give 
 }
 
 test "cases in which a stage swelled just to be kept back" {
-  expect keeps_percentages(each(1697, 7093, 12_419, 33_530))
+  var rng = random.new(each(1697, 7093, 12_419, 33_530))
+  (start, figure, reading) = random_nudge(edit rng, :wild)
+  kept = flourless_percentages(start, figure)
+  usual = usual_answer(start, figure, reading) else panic("the locks allow it")
+  expect helpers.shown(usual, kept) != helpers.shown(start.recipe, kept)
+  expect helpers.shown(start.overtyped(figure, reading).recipe, kept)
+    == helpers.shown(start.recipe, kept)
 }
 
 test "a locked cell moves just its own percentage, and only once the other cells are down to 0 g" {

@@ -84,8 +84,38 @@ pub fn Sheet.overtyped(self, figure: Figure, reading: Int) -> Sheet {
   change = @change(draft, typed, wishes.preference_after(figure, @locks))
   usual = @balanced(change)
   if figure.reading(usual) != some(reading) { fail Refusal.failed_check }
+  @with_recipe(@best_answer(change, typed, usual))
+}
+
+// If the answer that would be chosen piles something into an early stage, this chooses again from
+// those that don't.
+fn Sheet.best_answer(self, change: Change, typed: Entry, usual: Recipe) -> Recipe {
+  proved require gives(self, typed, usual)
+
+  claim gives(self, typed, result)
+
+  best = @bettered(change, typed, usual)
+  limited = change.unpiled(@locks, usual, best) else return best
+  if limited.is_within_limits(usual) { return @bettered(limited, typed, usual) }
+  @bettered(limited, typed, @usual_answer(limited, typed) else return best)
+}
+
+// Returns none if there's no sound one.
+fn Sheet.usual_answer(self, change: Change, typed: Entry) -> Recipe? {
+  claim if result is some(recipe) { gives(self, typed, recipe) }
+
+  recipe = try (change.balanced(@locks) catch TooHeavy(_) { none })
+  if @is_given_by(typed, recipe) { recipe } else { none }
+}
+
+// The `usual` answer, or one that does less harm.
+fn Sheet.bettered(self, change: Change, typed: Entry, usual: Recipe) -> Recipe {
+  proved require gives(self, typed, usual)
+
+  claim gives(self, typed, result)
+
   best = @unspoiled(change, typed, @less_harmful(change, typed, usual) else usual)
-  @with_recipe(@same_bread(change, typed, best) else best)
+  @same_bread(change, typed, best) else best
 }
 
 // Returns none if the `usual` answer does no harm, or if no sound answer beats it.
@@ -161,7 +191,11 @@ pub fn Sheet.reshaped(self, draft: Recipe) -> Sheet {
   }
 
   if @passes_check(draft) { return @with_recipe(draft) }
-  @with_recipe(@balanced(@change(draft, none, :same_weights)))
+  change = @change(draft, none, :same_weights)
+  usual = @balanced(change)
+  limited = change.unpiled(@locks, usual, usual) else return @with_recipe(usual)
+  found = limited.balanced(@locks) catch TooHeavy(_) { none }
+  @with_recipe(if found is some(recipe) and @passes_check(recipe) { recipe } else { usual })
 }
 
 // The recipe is rebalanced just as if 0 g had been typed, and then that cell is emptied.

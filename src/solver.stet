@@ -13,6 +13,7 @@ pub type Goal =
   | ratio(Measure, Measure, F64)
   | at_least(Measure, F64)
   | at_most(Measure, F64)
+  | ratio_at_most(Measure, Measure, F64)
 
 // A ratio says nothing about an empty bowl, so what it's measured against has to weigh this much.
 pub const least_grams = 0.1
@@ -138,6 +139,11 @@ fn Goal.tangent(self, space: Space, point: [F64]) -> Condition {
     :at_most(measure, grams) => Condition {
       at_least: (space.form(measure, point).map(gain => -gain), -grams),
       equal: none,
+    }
+    :ratio_at_most(part, whole, ratio) => {
+      var room = space.form(whole, point).map(gain => ratio * gain)
+      for variable, gain in space.form(part, point) { room[variable] -= gain }
+      Condition { at_least: (room, 0.0), equal: none }
     }
     :ratio(part, whole, ratio) => {
       whole_form = space.form(whole, point)

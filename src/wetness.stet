@@ -94,7 +94,7 @@ fn Batch.new(space: Space, demands: [Goal], fixed: [Figure], dough_grams: F64) -
 fn same_wetnesses(space: Space, stages: [StageId], fixed: [Figure]) -> List<Goal> {
   stages
     .filter(stage => not fixed.has(:wetness(stage)))
-    .filter_map(stage => wishes.same_ratio(space, part_in(:water, stage), part_in(:flour, stage)))
+    .filter_map(stage => wishes.same_wetness(space, stage))
 }
 
 // A stage with under 0.1 g of flour shows no wetness, and shouldn't come to show one.

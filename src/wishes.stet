@@ -23,6 +23,10 @@ pub fn same_ratio(space: Space, part: Measure, whole: Measure) -> Goal? {
   :ratio(part, whole, space.value(part, start) / whole_grams)
 }
 
+pub fn same_wetness(space: Space, stage: StageId) -> Goal? {
+  same_ratio(space, part_in(:water, stage), part_in(:flour, stage))
+}
+
 // If a lock forces some amount to move, the ones at the end of this list go first.
 pub fn same_weights(recipe: Recipe, locks: [Figure]) -> List<Goal> {
   main_flour = recipe.ingredients.max_by(each => recipe.total(each.id) * each.flour)?.id
@@ -54,8 +58,7 @@ pub fn same_proportions(recipe: Recipe, dough_grams: F64) -> List<Goal> {
   dough = recipe.dough()
 
   var wishes = stage_recipes(space) + stage_shares(space) + percentages(space)
-  flour = part_in(:flour, dough)
-  if same_ratio(space, part_in(:water, dough), flour) is some(wish) { wishes.push(wish) }
+  if same_wetness(space, dough) is some(wish) { wishes.push(wish) }
   wishes.push(:equal(:weight(dough), dough_grams))
   wishes + same_kept(recipe)
 }
@@ -95,7 +98,7 @@ fn same_amount(recipe: Recipe, slot: Slot) -> Goal {
 // A stage with no flour, such as a soaker, is measured against its weight.
 fn stage_recipe(space: Space, stage: StageId) -> List<Goal> {
   recipe = space.recipe
-  wetness = same_ratio(space, part_in(:water, stage), part_in(:flour, stage))
+  wetness = same_wetness(space, stage)
   whole = if wetness is none { Measure.weight(stage) } else { part_in(:flour, stage) }
   liquid = if wetness is none { none } else { main_liquid(recipe, stage) }
 
