@@ -1,0 +1,58 @@
+import ./baker { Baker, cell }
+import ./figures { Figure }
+import ./recipe { StageId }
+import ./sample { bread_flour, dough, egg, levain, milk, salt, starter, water, whole_wheat }
+
+const order: List<Figure> = [:loaves, :loaf_weight]
+
+test "a new poolish can have a share of the flour, in the same batch" {
+  var baker = Baker()
+  baker.toggle_locks(each([], order))
+  poolish = baker.add_stage("Poolish")
+  for id in [bread_flour, water] { baker.overtype(cell(id, poolish), "0") }
+  baker.overtype(:flour_share(poolish), "20")
+  expect baker.sees(order + [:wetness(dough), cell(bread_flour, poolish)])
+    == "12, 900 g, 75%, 1200 g"
+}
+
+test "a levain can be taken out and brought back, in the same batch" {
+  var baker = Baker()
+  baker.toggle_locks([:amount(:kept(levain))])
+  baker.empty(:amount(:kept(levain)))
+  for share in ["0", "12.5"] { baker.overtype(:flour_share(levain), share) }
+  expect baker.sees(order + [:wetness(dough)]) == "12, 900 g, 75%"
+}
+
+test "a scald can be given its rye by a percentage, in the same batch" {
+  var baker = Baker()
+  (scald, rye) = (baker.add_stage("Scald"), baker.add_ingredient("Rye flour"))
+  baker.empty(cell(rye, dough))
+  baker.overtype(cell(rye, scald), "0")
+  baker.overtype(cell(water, scald), "500")
+  baker.overtype(:percent(rye), "10")
+  expect baker.sees([:loaves, :wetness(dough), cell(rye, scald)]) == "12.56, 83.3%, 600 g"
+}
+
+// The starting sourdough with its levain in two builds, and the first of them.
+fn two_builds() -> (Baker, StageId) {
+  var baker = Baker()
+  first = baker.add_stage("First build", before: levain)
+  baker.app.go_to(:destination(first))
+  baker.app.open()
+  for (id, grams) in [(bread_flour, "100"), (water, "100"), (starter, "20")] {
+    baker.overtype(cell(id, first), grams)
+  }
+
+  baker.empty(cell(starter, levain))
+  (baker, first)
+}
+
+test "with a levain in two builds, less bread flour leaves the same batch at the same wetnesses" {
+  (start, first) = two_builds()
+  var baker = copy start
+  baker.toggle_locks([:percent(whole_wheat)] + each([], [Figure.loaves]))
+  baker.overtype(:percent(bread_flour), each("84", "82"))
+  expect baker.sees(order + [first, levain, dough].map(stage => Figure.wetness(stage)))
+    == "12.02, 900 g, 100%, 100%, 75%"
+  expect baker.sees([milk, egg, salt].map(id => Figure.percent(id))) == "16.64%, 3.33%, 2%"
+}
