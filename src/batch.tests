@@ -1,5 +1,6 @@
 import ./baker { Baker, cell }
 import ./figures { Figure }
+import ./helpers { shown }
 import ./recipe { StageId }
 import ./sample { bread_flour, dough, egg, levain, milk, salt, starter, water, whole_wheat }
 
@@ -55,4 +56,28 @@ test "with a levain in two builds, less bread flour leaves the same batch at the
   expect baker.sees(order + [first, levain, dough].map(stage => Figure.wetness(stage)))
     == "12.02, 900 g, 100%, 100%, 75%"
   expect baker.sees([milk, egg, salt].map(id => Figure.percent(id))) == "16.64%, 3.33%, 2%"
+}
+
+test "however much starter the flours call for, the dough is no soup and no scrap" {
+  start = each(sample.starting_sheet(), two_builds().0.app.sheet)
+  var sheet = start.with_lock_toggled(:percent(whole_wheat))
+  if each(false, true) { sheet = sheet.with_lock_toggled(:loaves) }
+  for reading in 60_00..85_40 by 25 {
+    recipe = sheet.overtyped(:percent(bread_flour), reading).recipe
+    expect shown(recipe, [:wetness(dough)]) == "75%" and recipe.weight(dough) >= 3600_0
+  }
+}
+
+test "a starter that the flours call for doesn't have to keep its grams" {
+  var baker = Baker()
+  baker.toggle_locks([:percent(whole_wheat)])
+  baker.overtype(:percent(bread_flour), "80")
+  expect baker.sees([:loaves, :wetness(levain), :wetness(dough)]) == "12, 100%, 75%"
+}
+
+test "the batch still shrinks for a wetness that the whole of it would lose" {
+  var baker = Baker()
+  baker.toggle_locks([cell(water, levain)])
+  baker.overtype(:flour_share(levain), "50")
+  expect baker.sees([:loaves, :wetness(levain), :wetness(dough)]) == "3, 100%, 75%"
 }

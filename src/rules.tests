@@ -6,7 +6,7 @@ import ./figures { Figure }
 import ./flaws
 import ./helpers
 import ./model { Model, expect_cards_add_up, expect_sound }
-import ./recipe { Amount, Ingredient, IngredientId, Nanograms, Recipe, Slot, StageId }
+import ./recipe { Amount, Ingredient, IngredientId, Nanograms, Recipe, Slot, StageId, max_tenths }
 import ./reference { Limit, Target }
 import ./sample
 import ./sheet { Sheet }
@@ -311,7 +311,7 @@ fn random_typing(edit rng: Rng, bread: Bread) -> (Sheet, Figure, Int) {
     if figure is :percent(id) and sheet.recipe.ingredient(id).water == 1000 { continue }
     now = figure.reading(sheet.recipe) else continue
     reading = now * (50 + rng.below(150)) / 100
-    if 0 < reading <= recipe.max_tenths and reading != now { return (sheet, figure, reading) }
+    if 0 < reading <= max_tenths and reading != now { return (sheet, figure, reading) }
   }
 }
 
@@ -470,7 +470,7 @@ fn random_wetting(edit rng: Rng, bread: Bread) -> (Sheet, Figure, Int) {
 
   now = wetness.reading(sheet.recipe) else return (sheet, figure, reading)
   match rng.below(3) {
-    0 => (sheet, wetness, min(now * (80 + rng.below(40)) / 100, recipe.max_tenths))
+    0 => (sheet, wetness, min(now * (80 + rng.below(40)) / 100, max_tenths))
     1 => (sheet.with_lock_toggled(wetness), figure, reading)
     else => (sheet, figure, reading)
   }
@@ -511,6 +511,10 @@ fn raises_nothing(start: Sheet, typed: Figure, after: Recipe) -> Bool {
   risen(start, typed, after).is_empty()
     and starters.all(each => after.total(each.id) <= start.recipe.total(each.id))
     and beyond_recipe(start.recipe, after).is_empty()
+}
+
+fn has_shrunk(before: Recipe, after: Recipe) -> Bool {
+  3 * after.weight(after.dough()) < before.weight(before.dough())
 }
 
 fn is_harmless(start: Sheet, typed: Figure, after: Recipe) -> Bool {
@@ -577,7 +581,7 @@ fn random_squeeze(edit rng: Rng, bread: Bread) -> (Sheet, Figure, Int)? {
   for _ in 0..1 + rng.below(2) { sheet = sheet.with_lock_toggled(try rng.choice(column)) }
   figure = if rng.below(4) == 0 { random_figure(edit rng, sheet) } else { try rng.choice(column) }
   reading = (try figure.reading(sheet.recipe)) * (70 + rng.below(80)) / 100
-  (sheet, figure, min(reading, recipe.max_tenths))
+  (sheet, figure, min(reading, max_tenths))
 }
 
 // Whatever is beyond its recipe in an early stage is there for the locks or for a percentage, and
@@ -619,7 +623,7 @@ test "nothing but flour and water goes into an early stage, beyond its recipe, t
 fn random_nudge(edit rng: Rng, bread: Bread) -> (Sheet, Figure, Int) {
   (sheet, figure, reading) = random_wetting(edit rng, bread)
   now = figure.reading(sheet.recipe) else panic("what's typed over has a reading")
-  nudged = min(now + (reading - now) / 30, recipe.max_tenths)
+  nudged = min(now + (reading - now) / 30, max_tenths)
   (sheet, figure, if rng.below(2) == 0 { reading } else { nudged })
 }
 
@@ -682,6 +686,84 @@ test "a locked cell moves just its own percentage, and only once the other cells
     is_held = now > was and answer.tenths(:cell(id, sample.dough)) == 0
     expect now == was or is_held
   }
+}
+
+// A random bread, and a percentage, share or wetness to type on it. One of its cells may be down to
+// 0 g, and one of its early stages may have lost all its flour.
+fn random_proportion(edit rng: Rng, bread: Bread) -> (Sheet, Figure, Int)? {
+  sheet = random_start(edit rng, bread)
+  var recipe = copy sheet.recipe
+  stage = try rng.choice(recipe.stages)
+  if stage.into is not none and rng.below(3) == 0 {
+    recipe = drafts.empty_slot(recipe, :kept(stage.id))
+    for each in sheet.recipe.ingredients {
+      if each.flour > 0 {
+        recipe.amounts[:cell(each.id, stage.id)] = Amount.of_tenths(0)
+      }
+    }
+  }
+
+  var start = Sheet.new(recipe, sheet.locks) catch _ { return none }
+  ratios = figures.all(recipe).filter(figure => {
+    figure is :percent(_) | :flour_share(_) | :wetness(_) and figure.reading(recipe) is not none
+  })
+
+  start = start.with_lock_toggled(try rng.choice(ratios))
+  figure = try rng.choice(ratios.filter(each => not start.locks.has(each)))
+  now = try figure.reading(recipe)
+  reading = if now == 0 {
+    rng.below(30_0)
+  } else {
+    now * (70 + rng.below(if rng.below(2) == 0 { 40 } else { 400 })) / 100
+  }
+
+  (start, figure, min(reading, max_tenths))
+}
+
+// Limits each extra in an early stage, and each starter in the dough, to the proportion that it had
+// or that it has in an answer, whichever is more. A scrap of dough's are a little inexact.
+fn as_strong_as(answer: Recipe, before: Recipe) -> List<Limit> {
+  starters = before.ingredients.filter(each => is_extra(each) and each.flour > 0).map(each => {
+    Limit { id: each.id, stage: before.dough(), size: :flour(before.dough()) }
+  })
+
+  (as_weighed(before, before.ingredients) + starters).map(limit => {
+    strengths = [before, answer].map(recipe => {
+      model = Model.of(recipe)
+      model.grams_in(limit.id, limit.stage) / max(model.grams(limit.size), 0.1)
+    })
+
+    Limit { ..limit, grams: 0, per_gram: max(strengths[0], strengths[1] + 5e-6) }
+  })
+}
+
+// An answer with under a third of the dough can't be matched by the whole batch, unless that piles
+// more in. Returns whether there was such an answer.
+fn keeps_batch(seed: Int, bread: Bread) -> Bool {
+  var rng = random.new(u64(seed))
+  (start, figure, reading) = random_proportion(edit rng, bread) else return false
+  before = start.recipe
+  answer = start.overtyped(figure, reading).recipe catch _ { return false }
+  if not has_shrunk(before, answer) { return false }
+
+  flourless = before.ingredients.filter(each => is_extra(each) and each.flour == 0)
+  watched = other_wetnesses(before, figure) + flourless.map(each => Figure.percent(each.id))
+  shown = watched.filter(each => each != figure and each.reading(before) is not none)
+  asked = reference.as_in(before, start.locks + [:weight(before.dough())])
+    + [reference.typed(figure, reading)]
+  for like in [before, answer] {
+    same = reference.as_in(like, shown.filter(each => not start.locks.has(each)))
+    expect not reference.can_meet(before, asked + same, as_strong_as(answer, before))
+  }
+
+  true
+}
+
+test "a typed percentage, share or wetness keeps the batch, if less than a third would do no better" {
+  set_time_limit(120s)
+  expect Bread.all.sum(
+    bread => List.filled_by(1500, seed => seed).count(seed => keeps_batch(seed, bread))
+  ) > 10
 }
 
 // The levain's weight for each gram of its flour.
