@@ -1,11 +1,11 @@
 // Rebalances a recipe after a change: turns locks and a typed figure into the solver's goals, and
 // its answer back into a recipe.
-part piles
+part batch, piles
 
 import ./figures { Figure }
 import ./harms
 import ./measures { Measure, Space, part_in }
-import ./recipe { IngredientId, Nanograms, Recipe, Slot, StageId, nanograms_per_tenth }
+import ./recipe { Ingredient, IngredientId, Nanograms, Recipe, Slot, StageId, nanograms_per_tenth }
 import ./roles
 import ./rounding { Pin, TooHeavy }
 import ./solver { Goal, least_grams }

@@ -59,9 +59,13 @@ fn Change.needs_piles(self, locks: [Figure], answer: Recipe) -> Bool {
 // All of an ingredient that's mixed in an early stage, including what other stages bring to it.
 data Extra { id: IngredientId, stage: StageId }
 
-// One for each early stage, and each ingredient but the flours and the wettest.
+// All but the flours and the wettest.
+fn extra_ingredients(recipe: Recipe) -> List<Ingredient> {
+  recipe.ingredients.filter(each => roles.role(each, recipe, []) is not :adjustable)
+}
+
 fn extras(recipe: Recipe) -> List<Extra> {
-  ingredients = recipe.ingredients.filter(each => roles.role(each, recipe, []) is not :adjustable)
+  ingredients = extra_ingredients(recipe)
   wishes.early_stages(recipe)
     .flat_map(stage => ingredients.map(each => Extra { id: each.id, stage }))
 }

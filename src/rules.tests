@@ -70,9 +70,25 @@ test "cases that were refused when the solver had one starting point" {
 }
 
 test "cases of a few kilograms that were refused as past ten tonnes" {
-  expect goes_back(
-    each(59, 305, 410, 3640, 5641, 6098, 7144, 8209, 9144, 9494, 10_803, 11_365, 11_966)
-  )
+  expect goes_back(each(59, 305, 410, 5641, 6098, 7144, 8209, 9144, 9494, 10_803, 11_365, 11_966))
+}
+
+test "a case that was refused as past ten tonnes, with its stages kept back almost whole" {
+  var rng = random.new(3640)
+  start = random_sheet(edit rng)
+  var recipe = copy start.recipe
+  for at, nanograms in [
+    962_068_827_731, 3_400_000_000, 75_900_000_000, 5_078_600_000_000, 95_131_172_269,
+    1_432_949_227_277, 26_299_083_564_026, 32_905_335_953_627, 388_200_000_000, 137_650_772_723,
+    1_567_082_571_975, 0, 530_016_684_143,
+  ] {
+    recipe.amounts[start.recipe.amounts.keys()[at]] = Amount {
+      tenths: figures.to_tenths(nanograms),
+      nanograms,
+    }
+  }
+
+  expect Sheet.new(recipe, start.locks).overtyped(:flour(recipe.dough()), 4223_6) succeeds
 }
 
 fn is_conflict(recipe: Recipe, locks: [Figure], figure: Figure, reading: Int) -> Bool {
@@ -522,6 +538,8 @@ fn is_harmless(start: Sheet, typed: Figure, after: Recipe) -> Bool {
   if typed == :wetness(after.dough()) { watched += extras_left_alone(start, typed) }
   helpers.shown(after, watched) == helpers.shown(start.recipe, watched)
     and raises_nothing(start, typed, after)
+    and not (typed is :percent(_) | :flour_share(_) | :wetness(_)
+      and has_shrunk(start.recipe, after))
 }
 
 // It only gives way to an answer that wins a percentage back, keeps every wetness, and has lost no

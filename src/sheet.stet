@@ -84,7 +84,9 @@ pub fn Sheet.overtyped(self, figure: Figure, reading: Int) -> Sheet {
   change = @change(draft, typed, wishes.preference_after(figure, @locks))
   usual = @balanced(change)
   if figure.reading(usual) != some(reading) { fail Refusal.failed_check }
-  @with_recipe(@best_answer(change, typed, usual))
+  best = @best_answer(change, typed, usual)
+  whole = change.in_whole_batch(@locks, best) catch TooHeavy(_) { none }
+  @with_recipe(if whole is some(recipe) and @is_given_by(typed, recipe) { recipe } else { best })
 }
 
 // If the answer that would be chosen piles something into an early stage, this chooses again from

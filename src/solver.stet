@@ -13,6 +13,7 @@ pub type Goal =
   | ratio(Measure, Measure, F64)
   | at_least(Measure, F64)
   | at_most(Measure, F64)
+  | ratio_at_least(Measure, Measure, F64)
   | ratio_at_most(Measure, Measure, F64)
 
 // A ratio says nothing about an empty bowl, so what it's measured against has to weigh this much.
@@ -140,18 +141,29 @@ fn Goal.tangent(self, space: Space, point: [F64]) -> Condition {
       at_least: (space.form(measure, point).map(gain => -gain), -grams),
       equal: none,
     }
-    :ratio_at_most(part, whole, ratio) => {
-      var room = space.form(whole, point).map(gain => ratio * gain)
-      for variable, gain in space.form(part, point) { room[variable] -= gain }
-      Condition { at_least: (room, 0.0), equal: none }
+    :ratio_at_least(part, whole, ratio) => Condition {
+      at_least: (excess(space.form(part, point), space.form(whole, point), ratio), 0.0),
+      equal: none,
+    }
+    :ratio_at_most(part, whole, ratio) => Condition {
+      at_least: (
+        excess(space.form(part, point), space.form(whole, point), ratio).map(gain => -gain),
+        0.0,
+      ),
+      equal: none,
     }
     :ratio(part, whole, ratio) => {
       whole_form = space.form(whole, point)
-      var excess = space.form(part, point)
-      for variable, gain in whole_form { excess[variable] -= ratio * gain }
-      Condition { at_least: (whole_form, least_grams), equal: (excess, 0.0) }
+      equal = (excess(space.form(part, point), whole_form, ratio), 0.0)
+      Condition { at_least: (whole_form, least_grams), equal }
     }
   }
+}
+
+// The form of how much more there is of a part than its ratio to the whole calls for.
+fn excess(take part: List<F64>, whole: [F64], ratio: F64) -> List<F64> {
+  for variable, gain in whole { part[variable] -= ratio * gain }
+  part
 }
 
 fn pursue(edit region: Region, condition: Condition) {

@@ -155,8 +155,8 @@ test "typed grams say what they did to each wetness, and then to the loaves" {
 }
 
 test "a change to the order is mentioned, unless it's what was typed" {
-  expect told_after(bread_flour_in_dough + "llj k80\r")
-    == "Set Bread flour percentage at 80%. Loaves went from 12 to 2.53."
+  expect told_after("kk " + milks_name + "llllll25\r")
+    == "Set Milk percentage at 25%. Loaves went from 12 to 12.07."
   expect told_after("n j " + bread_flour_in_dough + "jj3000\r")
     == "Set Water in Final dough at 3000 g. Final dough's wetness went from 75% to 79.5%. "
       + "Loaf weight went from 900 g to 922.5 g."

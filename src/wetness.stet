@@ -78,7 +78,7 @@ fn Batch.new(space: Space, demands: [Goal], fixed: [Figure], dough_grams: F64) -
     demands: copy demands,
     dough_wetness: same_wetnesses(space, [dough], fixed),
     early_wetnesses: same_wetnesses(space, wishes.early_stages(recipe), fixed)
-      + still_flourless(space, fixed),
+      + still_flourless(space, demands, fixed),
     flourless: flourless.filter_map(each => wishes.same_percentage(space, each.id)),
     starters: starters.filter_map(each => wishes.same_percentage(space, each.id)),
     feeding: starters.flat_map(each => same_feeding(space, each, fixed)),
@@ -97,13 +97,17 @@ fn same_wetnesses(space: Space, stages: [StageId], fixed: [Figure]) -> List<Goal
     .filter_map(stage => wishes.same_wetness(space, stage))
 }
 
-// A stage with under 0.1 g of flour shows no wetness, and shouldn't come to show one.
-fn still_flourless(space: Space, fixed: [Figure]) -> List<Goal> {
+// A stage with under 0.1 g of flour shows no wetness, and shouldn't come to show one needlessly.
+// But it has none to keep if the typed figure calls for flour there.
+fn still_flourless(space: Space, demands: [Goal], fixed: [Figure]) -> List<Goal> {
   wishes.early_stages(space.recipe)
-    .filter(
-      stage => not fixed.has(:wetness(stage))
+    .filter(stage => {
+      flour = part_in(:flour, stage)
+      no_more = Goal.at_most(flour, space.value(flour, space.start()))
+      not fixed.has(:wetness(stage))
         and Figure.wetness(stage).reading(space.recipe) is none
-    )
+        and solver.solve(space, demands + [no_more], []) is not none
+    })
     .map(stage => :at_most(part_in(:flour, stage), 0.99 * least_grams))
 }
 
