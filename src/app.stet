@@ -7,7 +7,7 @@ import ./figures { Figure }
 import ./grid { Spot }
 import ./hints
 import ./loads
-import ./messages
+import ./messages { Cause }
 import ./numbers
 import ./recipe { IngredientId, Name, Part, Recipe, StageId, Tenths, is_name, max_tenths }
 import ./sheet { Refusal, Sheet }
@@ -71,6 +71,12 @@ spec fn tells_of_changes(notice: Notice?, typed: Figure?, before: Sheet, after: 
   identical(before.recipe, after.recipe)
     or (notice is some(:done(text))
       and messages.tells_of_changes(text, typed, before.recipe, after.recipe))
+}
+
+spec fn tells_of_swings(notice: Notice?, cause: Cause, before: Sheet, after: Sheet) -> Bool {
+  identical(before.recipe, after.recipe)
+    or (notice is some(:done(text))
+      and messages.tells_of_swings(text, cause, before.recipe, after.recipe))
 }
 
 // Whatever is locked in either sheet reads the same in both.

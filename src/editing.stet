@@ -79,6 +79,7 @@ fn App.remove_named(edit self, draft: Recipe, name: Str) {
 
 fn App.keep_nothing_back(edit self, stage: StageId) {
   claim tells_of_changes(@notice, none, old @sheet, @sheet)
+  claim tells_of_swings(@notice, :figure(:amount(:kept(stage))), old @sheet, @sheet)
 
   name = Figure.amount(:kept(stage)).name(@sheet.recipe)
   done = "Emptied {name}."
@@ -108,13 +109,18 @@ pub fn Question.label(self, recipe: Recipe) -> Text {
 
 type Unreadable { message: Text }
 
-spec fn being_typed(prompt: Prompt?) -> Figure? {
-  if prompt?.question is some(:figure(figure)) { figure } else { none }
+spec fn being_typed(prompt: Prompt?) -> Cause {
+  match prompt?.question {
+    some(:figure(figure)) => :figure(figure)
+    some(:content(_, _)) => :content
+    else => :other
+  }
 }
 
 // An answer that can't be read stays open, to be corrected.
 pub fn App.submit(edit self) {
-  claim tells_of_changes(@notice, being_typed(old @prompt), old @sheet, @sheet)
+  claim tells_of_changes(@notice, being_typed(old @prompt).typed(), old @sheet, @sheet)
+  claim tells_of_swings(@notice, being_typed(old @prompt), old @sheet, @sheet)
 
   prompt = copy @prompt else return
   answer = unicode.trim(prompt.answer)
@@ -126,6 +132,7 @@ pub fn App.submit(edit self) {
 // Types as many loaves as the dough's present loads can hold.
 pub fn App.fill_mixer(edit self) {
   claim tells_of_changes(@notice, Figure.loaves, old @sheet, @sheet)
+  claim tells_of_swings(@notice, :figure(:loaves), old @sheet, @sheet)
 
   loaves = loads.loaves_to_fill(@sheet.recipe)
     else return @refuse("Type what the dough's mixer holds first.")

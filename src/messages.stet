@@ -29,6 +29,13 @@ pub fn refusal(reason: Refusal, change: Str, recipe: Recipe) -> Text {
   }
 }
 
+// What the baker changed. `content` is the flour or water in an ingredient.
+pub type Cause = figure(Figure) | content | other
+
+pub fn Cause.typed(self) -> Figure? {
+  if self is :figure(figure) { figure } else { none }
+}
+
 spec fn is_unasked_change(figure: Figure, typed: Figure?, before: Recipe, after: Recipe) -> Bool {
   typed != some(figure) and figure.reading(after) != figure.reading(before)
 }
@@ -57,6 +64,34 @@ spec fn tells_of_loads(text: [u8], stage: Stage, before: Recipe, after: Recipe) 
   not before.stages.any(each => each.id == stage.id)
     or loads.count_for(after, stage.id) == loads.count_for(before, stage.id)
     or text.contains(loads_change(stage, before, after))
+}
+
+// **Never another bread in silence.** If any figure but an ingredient's grams is typed, the message
+// names each other share and baker's percentage that moves by over a quarter of what it read.
+pub spec fn tells_of_swings(text: [u8], cause: Cause, before: Recipe, after: Recipe) -> Bool {
+  tells_of_shares = every stage in after.stages {
+    stage.into is none or tells_of_swing(text, cause, :flour_share(stage.id), before, after)
+  }
+
+  tells_of_percentages = every each in after.ingredients {
+    tells_of_swing(text, cause, :percent(each.id), before, after)
+  }
+
+  cause is :other | :figure(:amount(:cell(_, _)) | :total(_))
+    or (tells_of_shares and tells_of_percentages)
+}
+
+spec fn tells_of_swing(
+  text: [u8],
+  cause: Cause,
+  figure: Figure,
+  before: Recipe,
+  after: Recipe,
+) -> Bool {
+  (some(was), some(now)) = (figure.reading(before), figure.reading(after)) else return true
+  cause == :figure(figure)
+    or 3 * was <= 4 * now <= 5 * was
+    or text.contains(swing(figure, was, now, after))
 }
 
 // What to say once a change is accepted. `opening` says what was asked for.
@@ -139,6 +174,16 @@ fn order_change(figure: Figure, before: Recipe, after: Recipe) -> Text {
 fn loads_change(stage: Stage, before: Recipe, after: Recipe) -> Text {
   (was, now) = (loads.count_for(before, stage.id), loads.count_for(after, stage.id))
   "{stage.name}'s loads went from {was} to {now}."
+}
+
+fn swing(figure: Figure, was: Int, now: Int, recipe: Recipe) -> Text {
+  name = match figure {
+    :flour_share(stage) => "{recipe.stage(stage).name}'s share of flour"
+    :percent(id) => "{recipe.ingredient(id).name}"
+    else => figure.name(recipe)
+  }
+
+  "{name} went from {figure.quantity(was)} to {figure.quantity(now)}."
 }
 
 fn conflict(found: Conflict, recipe: Recipe) -> Text {

@@ -220,7 +220,7 @@ fn expect_rules_hold(step: Step, before: Sheet, after: Sheet) {
 }
 
 // The message ends with each wetness, the loaves and their weight, if they changed and weren't
-// typed, and then each count of loads that changed.
+// typed, then each count of loads that changed, and then any `swings`.
 fn expect_changes_are_told(step: Step, before: Recipe, after: Recipe, text: Str) {
   if step is :undo | :redo {
     expect text == if step is :undo { "Undone." } else { "Redone." }
@@ -246,7 +246,32 @@ fn expect_changes_are_told(step: Step, before: Recipe, after: Recipe, text: Str)
     }
   }
 
+  expected += swings(as_typed(step, before), before, after)
   expect text.ends_with(expected) and text.count(" went from ") == expected.count(" went from ")
+}
+
+// A sentence for each share and then each baker's percentage that moved by over a quarter, going by
+// what the table shows.
+fn swings(step: Step, before: Recipe, after: Recipe) -> Text {
+  is_typed = step is :overtype(_, _) | :set_content(_, _, _) | :empty(:kept(_))
+  if not is_typed or step is :overtype(:amount(:cell(_, _)) | :total(_), _) { return "" }
+
+  spots = grid.layout(after).flat_map(row => row)
+  watched = after.stages.map(each => (Figure.flour_share(each.id), "{each.name}'s share of flour"))
+    + after.ingredients.map(each => (Figure.percent(each.id), "{each.name}"))
+  var sentences = ""
+  for (figure, name) in watched {
+    if not spots.has(:figure(figure)) or (step is :overtype(typed, _) and typed == figure) {
+      continue
+    }
+
+    (some(was), some(now)) = (figure.reading(before), figure.reading(after)) else continue
+    if F64((now - was).abs()) > 0.25 * F64(was) {
+      sentences.add(" {name} went from {figure.quantity(was)} to {figure.quantity(now)}.")
+    }
+  }
+
+  sentences
 }
 
 // The recipe, with the mixers that its stages have among some others.
