@@ -19,6 +19,7 @@
 13. Each of a stage's loads is on exactly one card, in order.
 14. Salt, yeast and the like are never piled into a stage to keep a wetness.
 15. A typed percentage, share or wetness never leaves under a third of my batch, when the whole batch would do as well.
+16. No typed figure but an ingredient's grams moves another share or baker's percentage by over a quarter without my being told.
 
 ## Other rules
 ### What moves
@@ -66,7 +67,9 @@
 - The key f types, for Loaves, the dough's present Loads times the most loaves whose weight, rounded as a load's is, fits the mixer. If the loaf weight is rounded and the fit is exact, the last load can come out just over, and then there's one more load.
 
 ### Messages
-- After any accepted change but undo or redo, the message goes on to give what now reads differently and wasn't typed, before and after: each stage's wetness in the table's order, then the loaves, then the loaf weight, and last each stage's count of loads.
+- After any accepted change but undo or redo, the message goes on to give what now reads differently and wasn't typed, before and after: each stage's wetness in the table's order, then the loaves, then the loaf weight, and then each stage's count of loads.
+- After typing any figure but an ingredient's grams, pressing f or emptying what's kept back, it ends with each stage's share of flour, and then each baker's percentage, that moved by more than a quarter of what it read. They're in the table's order. Any rise from 0% counts. The typed figure is left out, and so is one that isn't shown before or after.
+  - An ingredient's grams are its cells and its Total. What's typed in the Flour and Water columns counts as a figure here.
 - A stage that was just added or removed is left out. The wetness of a stage with no flour is given as "none".
 
 ### Numbers

@@ -152,15 +152,16 @@ pub fn App.redo(edit self) {
 }
 
 // `done` says what was asked for, and the message goes on to say what else changed.
-fn App.accept(edit self, take sheet: Sheet, done: Str, typed: Figure? = none) {
+fn App.accept(edit self, take sheet: Sheet, done: Str, cause: Cause = :other) {
   proved require holds_locks(@sheet, sheet)
 
   claim identical(@sheet, old sheet)
     and @notice is some(:done(shown))
-    and shown == messages.with_changes(done, typed, (old @sheet).recipe, @sheet.recipe)
-  claim tells_of_changes(@notice, typed, old @sheet, @sheet)
+    and shown == messages.with_changes(done, cause, (old @sheet).recipe, @sheet.recipe)
+  claim tells_of_changes(@notice, cause.typed(), old @sheet, @sheet)
+  claim tells_of_swings(@notice, cause, old @sheet, @sheet)
 
-  text = messages.with_changes(done, typed, @sheet.recipe, sheet.recipe)
+  text = messages.with_changes(done, cause, @sheet.recipe, sheet.recipe)
   before = Frozen.of(replace(edit @sheet, sheet))
   @past.push(before)
   @future.clear()

@@ -88,7 +88,7 @@ fn App.keep_nothing_back(edit self, stage: StageId) {
     return @refuse_change(reason, "emptying {name}")
   }
 
-  @accept(sheet, done)
+  @accept(sheet, done, :figure(:amount(:kept(stage))))
 }
 
 fn App.ask(edit self, question: Question, answer: Str) {
@@ -172,11 +172,12 @@ fn App.overtype(edit self, figure: Figure, reading: Int) {
   }
 
   claim tells_of_changes(@notice, figure, old @sheet, @sheet)
+  claim tells_of_swings(@notice, :figure(figure), old @sheet, @sheet)
 
   change = "{figure.name(@sheet.recipe)} at {figure.quantity(reading)}"
   if figure.reading(@sheet.recipe) == some(reading) { return @leave_as_is("Set {change}.") }
   sheet = @sheet.overtyped(figure, reading) catch reason { return @refuse_change(reason, change) }
-  @accept(sheet, "Set {change}.", typed: figure)
+  @accept(sheet, "Set {change}.", :figure(figure))
 }
 
 fn content_name(id: IngredientId, part: Part, recipe: Recipe) -> Text {
@@ -185,11 +186,12 @@ fn content_name(id: IngredientId, part: Part, recipe: Recipe) -> Text {
 
 fn App.set_content(edit self, id: IngredientId, part: Part, share: Int) {
   claim tells_of_changes(@notice, none, old @sheet, @sheet)
+  claim tells_of_swings(@notice, :content, old @sheet, @sheet)
 
   draft = drafts.set_content(@sheet.recipe, id, part, share)
     else fail Unreadable { message: "Its flour and water would come to more than 100%." }
   change = "{content_name(id, part, @sheet.recipe)} at {numbers.format_short(share, 1)}%"
-  @reshape(draft, change, "Set {change}.")
+  @reshape(draft, change, "Set {change}.", :content)
 }
 
 fn mixer_name(id: StageId, recipe: Recipe) -> Text { "{recipe.stage(id).name} mixer" }
@@ -259,9 +261,10 @@ fn App.add(edit self, draft: Recipe, added: Spot, done: Str) {
 }
 
 // `change` is what to call it if it's refused, and `done` is what to say if it isn't.
-fn App.reshape(edit self, draft: Recipe, change: Str, done: Str) {
-  claim tells_of_changes(@notice, none, old @sheet, @sheet)
+fn App.reshape(edit self, draft: Recipe, change: Str, done: Str, cause: Cause = :other) {
+  claim tells_of_changes(@notice, cause.typed(), old @sheet, @sheet)
+  claim tells_of_swings(@notice, cause, old @sheet, @sheet)
 
   sheet = @sheet.reshaped(draft) catch reason { return @refuse_change(reason, change) }
-  if sheet == @sheet { @leave_as_is(done) } else { @accept(sheet, done) }
+  if sheet == @sheet { @leave_as_is(done) } else { @accept(sheet, done, cause) }
 }

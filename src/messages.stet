@@ -4,7 +4,7 @@ import ./figures { Figure }
 import ./harms
 import ./loads { max_loads }
 import ./numbers
-import ./recipe { Recipe, Stage, StageId }
+import ./recipe { Ingredient, Recipe, Stage, StageId }
 import ./sheet { Refusal }
 
 // `change` is what was tried, worded to begin a sentence. `recipe` is as it was before.
@@ -69,16 +69,33 @@ spec fn tells_of_loads(text: [u8], stage: Stage, before: Recipe, after: Recipe) 
 // **Never another bread in silence.** If any figure but an ingredient's grams is typed, the message
 // names each other share and baker's percentage that moves by over a quarter of what it read.
 pub spec fn tells_of_swings(text: [u8], cause: Cause, before: Recipe, after: Recipe) -> Bool {
-  tells_of_shares = every stage in after.stages {
+  cause is :other | :figure(:amount(:cell(_, _)) | :total(_))
+    or (tells_of_shares(text, cause, after.stages, before, after)
+      and tells_of_percentages(text, cause, after.ingredients, before, after))
+}
+
+spec fn tells_of_shares(
+  text: [u8],
+  cause: Cause,
+  stages: [Stage],
+  before: Recipe,
+  after: Recipe,
+) -> Bool {
+  every stage in stages {
     stage.into is none or tells_of_swing(text, cause, :flour_share(stage.id), before, after)
   }
+}
 
-  tells_of_percentages = every each in after.ingredients {
+spec fn tells_of_percentages(
+  text: [u8],
+  cause: Cause,
+  ingredients: [Ingredient],
+  before: Recipe,
+  after: Recipe,
+) -> Bool {
+  every each in ingredients {
     tells_of_swing(text, cause, :percent(each.id), before, after)
   }
-
-  cause is :other | :figure(:amount(:cell(_, _)) | :total(_))
-    or (tells_of_shares and tells_of_percentages)
 }
 
 spec fn tells_of_swing(
@@ -95,9 +112,11 @@ spec fn tells_of_swing(
 }
 
 // What to say once a change is accepted. `opening` says what was asked for.
-pub fn with_changes(opening: Str, typed: Figure?, before: Recipe, after: Recipe) -> Text {
-  claim tells_of_changes(result, typed, before, after)
+pub fn with_changes(opening: Str, cause: Cause, before: Recipe, after: Recipe) -> Text {
+  claim tells_of_changes(result, cause.typed(), before, after)
+  claim tells_of_swings(result, cause, before, after)
 
+  typed = cause.typed()
   var text = "{opening}"
   changed = harms.wetness_changes(before, after, typed)
   for at, stage in changed {
@@ -112,7 +131,7 @@ pub fn with_changes(opening: Str, typed: Figure?, before: Recipe, after: Recipe)
     }
   }
 
-  with_loads_changes(text, before, after)
+  with_swings(with_loads_changes(text, before, after), cause, before, after)
 }
 
 fn with_loads_changes(opening: Str, before: Recipe, after: Recipe) -> Text {
@@ -130,6 +149,44 @@ fn with_loads_changes(opening: Str, before: Recipe, after: Recipe) -> Text {
   }
 
   text
+}
+
+fn with_swings(opening: Str, cause: Cause, before: Recipe, after: Recipe) -> Text {
+  claim tells_of_swings(result, cause, before, after)
+  claim every part: Text {
+    if opening.contains(part) { result.contains(part) }
+  }
+
+  var text = "{opening}"
+  if cause is :other | :figure(:amount(:cell(_, _)) | :total(_)) { return text }
+
+  for at, stage in after.stages {
+    invariant tells_of_shares(text, cause, after.stages[..at], before, after)
+
+    if stage.into is not none {
+      text = with_swing(text, cause, :flour_share(stage.id), before, after)
+    }
+  }
+
+  for at, each in after.ingredients {
+    invariant tells_of_shares(text, cause, after.stages, before, after)
+    invariant tells_of_percentages(text, cause, after.ingredients[..at], before, after)
+
+    text = with_swing(text, cause, :percent(each.id), before, after)
+  }
+
+  text
+}
+
+fn with_swing(text: Str, cause: Cause, figure: Figure, before: Recipe, after: Recipe) -> Text {
+  claim tells_of_swing(result, cause, figure, before, after)
+  claim every part: Text {
+    if text.contains(part) { result.contains(part) }
+  }
+
+  (some(was), some(now)) = (figure.reading(before), figure.reading(after)) else return "{text}"
+  if cause == :figure(figure) or 4 * (now - was).abs() <= was { return "{text}" }
+  followed_by(text, swing(figure, was, now, after))
 }
 
 fn followed_by(text: Str, sentence: Str) -> Text {

@@ -1,5 +1,5 @@
 import ./baker { Baker, cell }
-import ./sample { bread_flour, dough, levain, whole_wheat }
+import ./sample { bread_flour, dough, egg, levain, milk, salt, whole_wheat }
 
 fn told_after(toggled: [Figure], figure: Figure, answer: Str) -> Text {
   var baker = Baker()
@@ -23,6 +23,51 @@ test "it leaves out the figure that was typed, and one that moved by less" {
   expect told_after([], :flour_share(levain), "20")
     == "Set Levain share of flour at 20%. Starter went from 2.94% to 4.71%."
   expect told_after([], :wetness(dough), "80") == "Set Final dough wetness at 80%."
+}
+
+test "exactly a quarter isn't over a quarter, and any rise from 0% is" {
+  eggs = [Figure.total(egg)]
+  expect told_after([:total(salt), :percent(salt)], :flour(dough), each("4800", "8000"))
+      .count("Salt")
+    == 0
+  expect told_after([:total(salt), :percent(salt)], :flour(dough), "4780")
+    .ends_with("Salt went from 2% to 2.51%.")
+  expect told_after(eggs, :loaves, "24").ends_with("Egg went from 3.33% to 1.66%.")
+
+  var baker = Baker()
+  rye = baker.add_ingredient("Rye flour")
+  baker.toggle_locks([:percent(whole_wheat), :percent(sample.starter)])
+  baker.overtype(:percent(bread_flour), "85.48")
+  expect baker.told().ends_with("Rye flour went from 0% to 0.01%.")
+    and baker.sees([:total(rye)]) != "0 g"
+}
+
+test "an ingredient's grams aren't followed by percentages, but the flour that's in one is" {
+  expect not told_after([], each(cell(milk, dough), :total(milk)), "3000").contains("Milk went")
+
+  var baker = Baker()
+  baker.app.go_to(:content(bread_flour, :flour))
+  baker.app.start_typing("50")
+  baker.app.submit()
+  expect baker.told().contains("Milk went from 16.67% to 29.11%.")
+}
+
+test "f and emptying what's kept back tell of them too, after the loads" {
+  var filled = Baker(sample.starting_sheet().with_mixer(dough, 20_000_0).with_mixer(levain, 2000_0))
+  filled.toggle_locks([:total(egg)])
+  filled.app.fill_mixer()
+  expect filled.told()
+    == "Set Loaves at 22. Levain's loads went from 1 to 2. Egg went from 3.33% to 1.81%."
+
+  (kept, weight) = (Figure.amount(:kept(levain)), Figure.weight(levain))
+  var emptied = Baker()
+  emptied.toggle_locks([kept, :loaves])
+  emptied.overtype(kept, "1500")
+  emptied.toggle_locks([weight])
+  emptied.empty(kept)
+  expect emptied.told()
+    == "Emptied Levain kept back. Levain's share of flour went from 12.5% to 25%. "
+      + "Starter went from 2.94% to 5.88%."
 }
 
 test "a brioche doesn't lose its egg in silence" {

@@ -111,7 +111,8 @@ test "the message names each stage whose wetness changed, with what it was and i
   expect message_after([:loaves], :flour(sample.dough), "6500")
     == "Set Final dough flour at 6500 g. Final dough's wetness went from 75% to 61.2%."
   expect message_after([:loaves, :weight(sample.levain)], :flour_share(sample.levain), "20")
-    == "Set Levain share of flour at 20%. Levain's wetness went from 100% to 25%."
+    == "Set Levain share of flour at 20%. Levain's wetness went from 100% to 25%. "
+      + "Starter went from 2.94% to 4.71%."
 }
 
 test "the screen shows the wetness of two stages at once" {
@@ -171,6 +172,11 @@ test "removing an ingredient says what else changed, but undo and redo don't" {
       + "Loaves went from 12 to 10.89."
   expect told_after(milks_name + "xu") == "Undone." and told_after(milks_name + "xur") == "Redone."
   expect told_after(milks_name + "xun24\r") == "Set Loaves at 24."
+}
+
+test "a message about thirty ingredients is on the screen in full" {
+  added = List.filled_by(30, at => "aSeed {at}\r60\r").join("")
+  expect told_after(added + top_left.repeat(2) + "jl50\r").count(" went from 1% to ") == 30
 }
 
 test "a stage that was just added or removed isn't said to have changed its wetness" {
