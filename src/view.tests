@@ -308,6 +308,27 @@ test "a new stage goes left of the cursor, and can be sent into another" {
   expect line_of(screen, "Earlier stages") == "Earlier stages · 50.0 1550.0"
 }
 
+// A soaker with 1000 g of water before the levain, a scald after it, and the levain's wetness
+// locked.
+const soaker_and_scald = "sScald\r" + top_left + "lllsSoaker\rjjj1000\r" + "whh "
+const soakers_route = "whhhkkk"
+
+test "a stage that's sent past another keeps its weights, and comes back as it was" {
+  keys = soaker_and_scald + soakers_route
+  expect told_after(keys + "\r\r")
+    == "Mixing Soaker into Scald. Final dough's wetness went from 75% to 91.7%. "
+      + "Loaves went from 12 to 13.11."
+  expect line_of(screen_after(keys + "\r\r"), "Weight") == "Weight 1000.0 1700.0 1000.0 11800.0"
+  expect after(keys + "\r\r\r").0.sheet == after(keys).0.sheet
+}
+
+test "a stage can be sent past one that refuses it" {
+  keys = soaker_and_scald + "kk " + top_left + "jjjlll " + soakers_route
+  expect refusal_after(keys + "\r")
+    .starts_with("Refused: mixing Soaker into Levain would need -250 g of Water in Levain.")
+  expect told_after(keys + "\r\r") == "Mixing Soaker into Scald."
+}
+
 test "things can be renamed, but not to a name that's taken" {
   expect screen_after(top_left + "j\r\x15Spelt\r").contains("Spelt")
   expect screen_after(top_left + "lll\r\x15Poolish\rt\x15Tin loaf\r").starts_with(" Tin loaf")
