@@ -391,6 +391,47 @@ fn app_after(sheet: Sheet, step: Step) -> App {
   app
 }
 
+// Presses Enter on a stage's Goes into until it has been round twice. Each press has to do what
+// sending it straight there would. Returns whether a stop on the way was refused, or moved a
+// weight.
+fn goes_round(seed: Int) -> Bool {
+  var rng = random.new(u64(seed))
+  start = random_sheet(edit rng)
+  stages = start.recipe.stages
+  if stages.size < 3 { return false }
+
+  at = rng.below(stages.size - 2)
+  later = stages[at + 1..].map(stage => stage.id)
+  first = later.find_where(id => stages[at].into == some(id)) else panic("it goes into one")
+  var app = App.new(start), is_rough = false
+  app.go_to(:destination(stages[at].id))
+  for press in 1..=2 * later.size {
+    var draft = copy start.recipe
+    draft.stages[at].into = later[(first + press) % later.size]
+    before = copy app
+    app.open()
+    straight = start.reshaped(draft) catch _ {
+      some(:refused(text)) = app.notice else panic("it should be refused")
+      expect_refusal_is_harmless(before, app, text)
+      is_rough = true
+      continue
+    }
+
+    expect app.sheet == straight
+    some(:done(text)) = app.notice else panic("it should be accepted")
+    expect_changes_are_told(:reroute(stages[at].id), before.sheet.recipe, straight.recipe, text)
+    if straight.recipe.amounts != start.recipe.amounts { is_rough = true }
+  }
+
+  expect app.sheet == start
+  is_rough
+}
+
+test "Enter offers every later stage in turn, each as if it were the first choice" {
+  set_time_limit(120s)
+  expect List.filled_by(600, seed => seed).count(goes_round) > 50
+}
+
 // What a message says after its first sentence, or none if it's a refusal.
 fn warnings(app: App) -> Text? {
   :done(text) = try app.notice else return none
