@@ -84,6 +84,7 @@
 
 ### Stages and names
 - The last stage is the dough, and can't be removed. Every other stage goes into one later stage, and any of them may have some kept back.
+- Enter on a stage's Goes into tries the next later stage. Pressed again with no other key between, it tries the one after that, even if the last was refused. Each is worked out from the recipe as it was before the first press, so going all the way round gives that back. The message tells what differs from the screen just before, and each accepted stop is a step to undo.
 - Removing a stage removes its weights, and the stages that went into it go where it went.
 - A new ingredient's flour and water are guessed from how its name ends, and are 0% if it isn't known. If the name has the whole word dry, dried, powdered or dehydrated, in any case, it has no water, and is 100% flour if it would have had any. Punctuation ends a word, so "Freeze-dried milk" is dry.
 - On the line where a figure is typed, long names are shortened with an ellipsis, to leave room for the longest number.

@@ -28,6 +28,10 @@ pub data Prompt { question: Question, answer: Text }
 
 pub type Page = table | cards | keys
 
+// A run of Enters on a stage's Goes into. `draft` is the recipe of `start` with the last route that
+// was tried, whether or not that was refused.
+type Rerouting { stage: StageId, start: Frozen<Sheet>, draft: Recipe }
+
 pub type App {
   pub readonly sheet: Sheet,
   pub page: Page = :table,
@@ -47,6 +51,7 @@ pub type App {
   // back takes a lock off before its figure can move.
   pub readonly past: List<Frozen<Sheet>> = [],
   pub readonly future: List<Frozen<Sheet>> = [],
+  rerouting: Rerouting? = none,
 }
   // **A refusal changes nothing.** The recipe, its locks and the steps to undo only ever change
   // along with a message that says what was done.
@@ -60,6 +65,9 @@ pub type App {
   // **Locked figures never move,** whatever the baker does, even by undo or redo.
   claim every method { holds_locks(old @sheet, @sheet) }
   claim leads_to(@past, @sheet) and leads_to(@future, @sheet)
+  claim if @rerouting is some(run) {
+    run.start.locks == @sheet.locks and holds_locks(run.start.value, @sheet)
+  }
 
   // **No wetness, number of loaves, loaf weight or count of loads changes in silence.** `submit`
   // and `fill_mixer` claim the same of all but the figure that's typed.
@@ -138,6 +146,7 @@ pub fn App.toggle_lock(edit self) {
 }
 
 pub fn App.undo(edit self) {
+  @stop_rerouting()
   sheet = @past.pop() else return @refuse("There's nothing to undo.")
   before = Frozen.of(replace(edit @sheet, sheet.value))
   @future.push(before)
@@ -145,6 +154,7 @@ pub fn App.undo(edit self) {
 }
 
 pub fn App.redo(edit self) {
+  @stop_rerouting()
   sheet = @future.pop() else return @refuse("There's nothing to redo.")
   before = Frozen.of(replace(edit @sheet, sheet.value))
   @past.push(before)
@@ -161,6 +171,7 @@ fn App.accept(edit self, take sheet: Sheet, done: Str, cause: Cause = :other) {
   claim tells_of_changes(@notice, cause.typed(), old @sheet, @sheet)
   claim tells_of_swings(@notice, cause, old @sheet, @sheet)
 
+  @stop_rerouting()
   text = messages.with_changes(done, cause, @sheet.recipe, sheet.recipe)
   before = Frozen.of(replace(edit @sheet, sheet))
   @past.push(before)

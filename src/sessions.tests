@@ -72,6 +72,7 @@ fn answer(edit app: App, text: Str) {
 
 // Makes the calls that the keys would.
 fn perform(edit app: App, step: Step) {
+  app.stop_rerouting()
   if spot_of(step) is some(spot) { app.go_to(spot) }
   match step {
     :overtype(figure, reading) => {

@@ -50,6 +50,11 @@ const key_list = """
 
 // This runs again after every key, so the state only changes inside a handler.
 pub fn show(edit app: App) {
+  ui.intercept_keys(event => {
+    if event is not :key(:enter, _) { app.stop_rerouting() }
+    false
+  })
+
   if app.save_failure is some(reason) { ui.text(" Not saved: {reason}", style: alarm) }
   match app.page {
     :table => table_page(edit app)

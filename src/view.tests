@@ -329,6 +329,18 @@ test "a stage can be sent past one that refuses it" {
   expect told_after(keys + "\r\r") == "Mixing Soaker into Scald."
 }
 
+test "any other key makes the stage's last stop its starting point" {
+  keys = soaker_and_scald + soakers_route + "\r" + each("jk", "\x1b", "cc", "z", " ", "ur") + "\r"
+  expect told_after(keys) == "Mixing Soaker into Scald."
+  expect line_of(screen_after(keys), "Weight") == "Weight 0.0 1700.0 0.0 10800.0"
+}
+
+test "each stop that's accepted is a step to undo" {
+  keys = soaker_and_scald + soakers_route
+  expect after(keys + "\r\ru").0.sheet == after(keys + "\r").0.sheet
+  expect after(keys + "\r\ruu").0.sheet == after(keys).0.sheet
+}
+
 test "things can be renamed, but not to a name that's taken" {
   expect screen_after(top_left + "j\r\x15Spelt\r").contains("Spelt")
   expect screen_after(top_left + "lll\r\x15Poolish\rt\x15Tin loaf\r").starts_with(" Tin loaf")
