@@ -544,6 +544,18 @@ test "f fills each of the dough's loads with whole loaves, in one step" {
   expect screen_after("?").contains("fill the dough's mixer")
 }
 
+test "f doesn't add a load when the loaves only just fill the mixer" {
+  keys = "n j wkkkkk10000\rn " + doughs_mixer + "3333.3\r"
+  expect line_of(screen_after(keys), "Loads") == "Loads 1 4"
+  expect told_after(keys + "f") == "Set Loaves at 15."
+
+  filled = after(keys + "f").0
+  printed = model.followed(cards.text(filled.sheet.recipe))
+  expect printed[1..].map(card => model.printed_sum(card, "Divide into ")) == [4, 4, 4, 3]
+  again = after(keys + "ff").0
+  expect (again.sheet, again.past) == (filled.sheet, filled.past)
+}
+
 test "f needs a mixer for the dough, and is refused where typing would be" {
   expect refusal_after(each("", levains_mixer + "5000\r") + "f")
     == "Type what the dough's mixer holds first."
