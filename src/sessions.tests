@@ -433,6 +433,37 @@ test "Enter offers every later stage in turn, each as if it were the first choic
   expect List.filled_by(600, seed => seed).count(goes_round) > 50
 }
 
+// Presses f with a mixer that a few loaves fill to within 0.1 g. If the loaves keep their weight,
+// there are no more loads, and no room in them for another loaf. Returns whether they kept it.
+fn fills_present_loads(seed: Int) -> Bool {
+  var rng = random.new(u64(seed))
+  locks = with_random_locks(edit rng, sample.starting_sheet()).locks.filter(lock => lock != :loaves)
+  sized =
+    helpers.sample_with([:loaves]).overtyped(:weight(sample.dough), 1000_0 + rng.below(20_000_0))
+  holds = model.weight_of_loaves(sized.recipe, 1 + rng.below(6)) + rng.below(3) - 1
+  start = Sheet.new(sized.recipe, locks).with_mixer(sample.dough, holds) catch _ { return false }
+  present = load_count(start.recipe, sample.dough) else panic("it fits")
+
+  filled = app_after(start, :fill)
+  if filled.notice is some(:refused(_)) or filled.sheet.recipe.loaf != start.recipe.loaf {
+    return false
+  }
+
+  expect load_count(filled.sheet.recipe, sample.dough) is some(count) and count <= present
+  expect app_after(filled.sheet, :fill).sheet == filled.sheet
+
+  loaves = Figure.loaves.reading(filled.sheet.recipe) else panic("there are loaves")
+  more = start.overtyped(:loaves, loaves + 1_00).recipe catch _ { return true }
+  expect more.loaf != start.recipe.loaf
+    or (load_count(more, sample.dough) is some(count) and count > present)
+  true
+}
+
+test "f gives the most loaves that the dough's loads hold, however the weights are rounded" {
+  set_time_limit(120s)
+  expect List.filled_by(1000, seed => seed).count(fills_present_loads) > 700
+}
+
 // What a message says after its first sentence, or none if it's a refusal.
 fn warnings(app: App) -> Text? {
   :done(text) = try app.notice else return none
