@@ -64,7 +64,7 @@
   - A load that's in no run has the card that it would have if there were no runs. Its lines aren't rounded another way to suit a run.
   - A run's card may not be out by any amount. If no rounding of the runs' lines lets one card add up, the run is split. As many of a stage's runs stay whole as can. A split run's neighboring loads whose lines are the same still share a card, and its cards differ by 0.1 g at most in any line. They aren't always the fewest possible.
 - A change is rebalanced as if there were no mixers. It's then refused, with no lock named, if the loaf weight as shown is above what the dough's mixer holds, or else if a stage takes over 50 loads. The first such stage is named. A file that breaks either limit is damaged.
-- The key f types, for Loaves, the dough's present Loads times the most loaves whose weight, rounded as a load's is, fits the mixer. If the loaf weight is rounded and the fit is exact, the last load can come out just over, and then there's one more load.
+- The key f types, for Loaves, the most whole loaves that fit in the dough's present Loads, at the present loaf weight. The last load takes up the others' rounding, so it may be a loaf short of them. If the locks then change the loaf weight, the loads follow that.
 
 ### Messages
 - After any accepted change but undo or redo, the message goes on to give what now reads differently and wasn't typed, before and after: each stage's wetness in the table's order, then the loaves, then the loaf weight, and then each stage's count of loads.

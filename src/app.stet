@@ -6,7 +6,6 @@ import ./drafts
 import ./figures { Figure }
 import ./grid { Spot }
 import ./hints
-import ./loads
 import ./messages { Cause }
 import ./numbers
 import ./recipe { IngredientId, Name, Part, Recipe, StageId, Tenths, is_name, max_tenths }

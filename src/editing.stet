@@ -156,8 +156,7 @@ pub fn App.fill_mixer(edit self) {
   claim tells_of_changes(@notice, Figure.loaves, old @sheet, @sheet)
   claim tells_of_swings(@notice, :figure(:loaves), old @sheet, @sheet)
 
-  loaves = loads.loaves_to_fill(@sheet.recipe)
-    else return @refuse("Type what the dough's mixer holds first.")
+  loaves = @sheet.loaves_to_fill() else return @refuse("Type what the dough's mixer holds first.")
   if @sheet.locks.has(:loaves) { return @refuse_change(:locked(:loaves), "") }
   @answer(:figure(:loaves), "{loaves}") catch problem { @refuse(problem.message) }
 }

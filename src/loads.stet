@@ -58,14 +58,27 @@ pub fn whole_loaves(recipe: Recipe) -> Int {
   (Figure.loaves.reading(recipe) else panic("a loaf weighs something")) / 100
 }
 
-// The loaves that would fill each of the dough's present loads, or none if it has no mixer.
-pub fn loaves_to_fill(recipe: Recipe) -> Int? {
+// The most whole loaves that the dough's present loads can hold, or none if it has no mixer.
+// `weigh` gives the tenths of a gram that their dough comes to once it's rounded, if it knows.
+pub fn loaves_to_fill(recipe: Recipe, weigh: fn(Int) -> Int?) -> Int? {
   holds = try recipe.dough_mixer()
+  count = count_for(recipe, recipe.dough())
 
-  // A load's weight is rounded, so its loaves may come to a little more than the mixer holds.
-  var in_one = (holds + 1) * nanograms_per_tenth / recipe.loaf
-  while to_tenths(in_one * recipe.loaf) > holds { in_one -= 1 }
-  count_for(recipe, recipe.dough()) * in_one
+  // Each load's weight is rounded, and the last takes up the difference. So this counts down from
+  // the most that could fit, and only asks for the weight where a tenth of a gram would matter.
+  var loaves = count * ((holds + 1) * nanograms_per_tenth / recipe.loaf)
+  loop {
+    nearest = to_tenths(loaves * recipe.loaf)
+    is_close = fits_in(count, holds, :dough(nearest - 1, loaves, recipe.loaf))
+      != fits_in(count, holds, :dough(nearest + 1, loaves, recipe.loaf))
+    tenths = if is_close { weigh(loaves) else nearest } else { nearest }
+    if fits_in(count, holds, :dough(tenths, loaves, recipe.loaf)) { return loaves }
+    loaves -= 1
+  }
+}
+
+fn fits_in(count: Int, holds: Capacity, batch: Batch) -> Bool {
+  batch.in_fewest(holds) is some(loads) and loads.size <= count
 }
 
 // All that's mixed in a stage.

@@ -63,8 +63,10 @@ test "the loads of any stage are the model's" (seed: u64) {
 }
 
 test "a mixer is filled by the loaves' weight as a load's is rounded" {
-  // Each loaf is 981.818 g, so six are 5890.909 g and seven are 6872.727 g.
+  // Each loaf is 981.818 g, so six are 5890.909 g and seven are 6872.727 g. Fourteen are 13745.5 g,
+  // which is 0.1 g more than two such loads.
   sheet = helpers.sample_with([:weight(dough)]).overtyped(:loaves, 11_00)
-  (holds, loaves) = each((981_8, 12), (5890_9, 12), (6872_6, 12), (6872_7, 14), (10_800_0, 11))
-  expect loaves_to_fill(sheet.with_mixer(dough, holds).recipe) == loaves
+  (holds, loaves) =
+    each((981_8, 11), (5890_9, 12), (6872_6, 12), (6872_7, 13), (6872_8, 14), (10_800_0, 11))
+  expect sheet.with_mixer(dough, holds).loaves_to_fill() == loaves
 }

@@ -149,6 +149,21 @@ pub fn loads(recipe: Recipe, stage: Stage) -> List<(Int, Int)>? {
   none
 }
 
+// The most loaves that go into so many loads or fewer, with the last taking the rest of the dough.
+pub fn most_loaves(recipe: Recipe, count: Int, holds: Int) -> Int {
+  var in_one = 0
+  while weight_of_loaves(recipe, in_one + 1) <= holds { in_one += 1 }
+  for loaves in reverse 1..count * in_one + 1 {
+    for hands in 1..=count {
+      others = dealt(loaves, hands)[..hands - 1].map(each => weight_of_loaves(recipe, each))
+      last = weight_of_loaves(recipe, loaves) - others.sum()
+      if (others + [last]).all(load => 0 <= load <= holds) { return loaves }
+    }
+  }
+
+  panic("a loaf fits the mixer")
+}
+
 fn Model.agrees_on(self, figure: Figure) -> Bool {
   reading = figure.reading(@recipe)
   if figure is :amount(_) | :total(_) { return true }  // Their claims say what they read.

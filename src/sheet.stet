@@ -208,6 +208,14 @@ pub fn Sheet.keeping_nothing_back(self, stage: StageId) -> Sheet {
   sheet.reshaped(drafts.empty_slot(sheet.recipe, :kept(stage)))
 }
 
+// The most whole loaves, at their present weight, that the dough's present loads can hold.
+pub fn Sheet.loaves_to_fill(self) -> Int? {
+  loads.loaves_to_fill(@recipe, loaves => {
+    filled = @overtyped(:loaves, try Tenths.of(1_00 * loaves)).recipe catch _ { return none }
+    if filled.loaf == @recipe.loaf { filled.weight(filled.dough()) } else { none }
+  })
+}
+
 // Sets the tenths of a gram that a stage's mixer holds, or with none, takes its limit away.
 pub fn Sheet.with_mixer(self, stage: StageId, tenths: Tenths?) -> Sheet {
   claim if succeeds { keeps_locks(self, result) }
