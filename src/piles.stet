@@ -9,7 +9,7 @@ pub fn Change.unpiled(self, locks: [Figure], usual: Recipe, best: Recipe) -> Cha
   if @preference is :same_weights and not locks.any(lock => lock is :wetness(_)) { return none }
 
   (space, first, point) = (Space.new(@draft), Space.new(usual).start(), Space.new(best).start())
-  all = extras(@draft)
+  all = extras(@draft).filter(each => not @types_grams_of(each.id))
   piled = all.filter(each => each.is_beyond_recipe(space, point))
   if piled.is_empty() { return none }
 
@@ -23,11 +23,23 @@ pub fn Change.unpiled(self, locks: [Figure], usual: Recipe, best: Recipe) -> Cha
   wished = limited
     .sorted_by(each => each.is_beyond_recipe(space, first))
     .flat_map(each => each.undiluted_limit(space, first))
-  least = try solver.solve_from(first, space, @demands(locks), wished)
+  least = try solver.solve_from(
+    first,
+    space,
+    @demands(locks),
+    wished + piled.map(each => each.less_than_at(space, point)),
+  )
   allowed =
     limited.filter(each => solver.meets_all(space, least, each.undiluted_limit(space, first)))
-  if not piled.any(each => allowed.has(each)) { return none }
-  Change { ..self, limits: @limits + allowed.map(each => each.limit(space, first)) }
+  is_needless = piled.any(
+    each => allowed.has(each) and solver.meets_all(space, least, [each.less_than_at(space, point)])
+  )
+  if not is_needless { return none }
+  Change { ..self, limits: allowed.map(each => each.limit(space, first)) }
+}
+
+fn Change.types_grams_of(self, id: IngredientId) -> Bool {
+  @typed?.figure is some(:amount(:cell(typed, _)) | :total(typed)) and typed == id
 }
 
 // Whether its percentage could be why an answer has more of it in an early stage, because the dough
@@ -94,6 +106,10 @@ fn Extra.limit(self, space: Space, point: [F64]) -> Goal {
 // The same, but not by swelling its stage beyond its size at `point`.
 fn Extra.undiluted_limit(self, space: Space, point: [F64]) -> List<Goal> {
   [@limit(space, point), :at_most(@measure(), @allowed_grams(space, point))]
+}
+
+fn Extra.less_than_at(self, space: Space, point: [F64]) -> Goal {
+  :at_most(@measure(), @grams(space, point) - least_grams / 2)
 }
 
 // Whether its stage is larger at `point`. If a lock has held the flour still, the weight says.

@@ -66,6 +66,24 @@ test "water takes the place of an egg that's taken out of the levain, if its wet
   expect baker.sees([cell(milk, levain), cell(water, levain)]) == "100 g, 825 g"
 }
 
+test "a starter that the typed figure calls for isn't diluted with flour" {
+  var baker = Baker()
+  baker.toggle_locks([:flour(dough), cell(water, levain)])
+  baker.overtype(:water(levain), "1317.5")
+  expect baker.sees([cell(starter, levain), :wetness(levain)]) == "1135 g, 100%"
+}
+
+test "seeds that are typed into the levain aren't diluted either" {
+  var baker = Baker()
+  (seeds, soaker) = (baker.add_ingredient("Seeds"), baker.add_stage("Soaker", before: levain))
+  baker.app.go_to(:destination(soaker))
+  baker.app.open()
+  baker.overtype(cell(seeds, soaker), "400")
+  baker.toggle_locks([:wetness(dough), :weight(levain)])
+  baker.overtype(cell(seeds, levain), "100")
+  expect baker.sees([:flour(levain), cell(seeds, soaker)]) == "850 g, 400 g"
+}
+
 test "seeds go into a soaker beyond its recipe to keep their percentage" {
   var baker = Baker()
   (seeds, soaker) = (baker.add_ingredient("Seeds"), baker.add_stage("Soaker"))
