@@ -41,7 +41,7 @@
 - Where they can't give it, the first order stands if it keeps every wetness and piles nothing in, even by leaving something out, unless it needlessly triples the batch. With the loaves locked, a 9000 g levain gives 75% with no milk. But after typing the dough's wetness, what has no flour in it keeps its percentage for as long as the dough has liquid of its own.
 - A wetness that flour and water can keep comes ahead of the batch's size. But if a typed percentage, share or wetness would leave the dough under a third of its weight, it keeps its old weight if that does as well.
   - It *does as well* if no wetness, and no percentage of an ingredient with no flour, is further from what it was. No starter's percentage may rise further either, and rule 14 still holds.
-  - The same goes for an answer that makes the dough wetter while a starter's percentage rises, if the old weight can also keep the dough's wetness. So when the flours' percentages call for more starter, it's weighed in.
+  - The same goes for an answer that makes the dough wetter where the locks call for a higher percentage of starter, if the old weight can also keep the dough's wetness. So when the flours' percentages call for more starter, it's weighed in.
   - A stage with no flour has no wetness to keep. It gets none needlessly, but gets what the typed figure calls for.
 - After any change, a stage isn't watered or otherwise spoiled just to change the mixture that's kept back, if another weight can give way. An answer that doesn't do that wins if it piles no more in, and either keeps more wetnesses or saves the batch from tripling.
 - A locked figure can't be overtyped. It has to be unlocked first.

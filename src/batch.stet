@@ -13,7 +13,7 @@ pub fn Change.in_whole_batch(self, locks: [Figure], best: Recipe) -> Recipe? {
   (space, point) = (Space.new(@draft), Space.new(best).start())
   var needed = @demands(locks) + [Goal.equal(:weight(@draft.dough()), @dough_grams())]
   if not harms.has_shrunk(@before, best) {
-    if not harms.is_soup(@before, best, typed) { return none }
+    if not @is_soup(locks, typed, best) { return none }
     needed.push(try wishes.same_wetness(space, @draft.dough()))
   }
 
@@ -21,6 +21,18 @@ pub fn Change.in_whole_batch(self, locks: [Figure], best: Recipe) -> Recipe? {
   needed += kept.flat_map(wish => no_further_off(wish, space, point)) + @no_more_piled(locks, best)
   wished = (if harms.spares_wetness(typed, @before) { kept } else { [] }) + @wished(locks)
   @recipe_at(try solver.solve_firmly(space, needed, wished), locks)
+}
+
+// Whether an answer's dough is wetter, where the change calls for a higher percentage of starter.
+// That can come of cutting the flour until the starter is enough, and making it up with water.
+fn Change.is_soup(self, locks: [Figure], typed: Figure, answer: Recipe) -> Bool {
+  wetness = Figure.wetness(@draft.dough())
+  is_wetter = (wetness.reading(answer) else 0) > (wetness.reading(@before) else 0)
+  if not is_wetter or typed == wetness or not harms.spares_wetness(typed, @before) { return false }
+
+  space = Space.new(@draft)
+  no_more = starter_percentages(@draft).map(ratio => at_most_as_at(ratio, space, space.start()))
+  solver.solve(space, @demands(locks) + no_more, []) is none
 }
 
 // How far out a ratio can be in an answer with next to no flour. It's too little to be shown.
@@ -54,17 +66,24 @@ fn no_further_off(wish: Goal, space: Space, point: [F64]) -> List<Goal> {
 // Goals that no starter's percentage has risen further than in an answer, and that no early stage
 // is further beyond its recipe, unless that may be for a percentage.
 fn Change.no_more_piled(self, locks: [Figure], answer: Recipe) -> List<Goal> {
-  (space, point, dough) = (Space.new(@draft), Space.new(answer).start(), @draft.dough())
-  starters = extra_ingredients(@draft)
-    .filter(each => each.flour > 0)
-    .map(each => (part_in(:ingredient(each.id), dough), part_in(:flour, dough)))
+  (space, point) = (Space.new(@draft), Space.new(answer).start())
   in_stages = extras(@draft)
     .filter(each => not @may_be_for_percentage(each, locks, answer))
     .map(each => (each.measure(), each.base(space)))
-  (starters + in_stages).map(((part, whole)) => {
-    (was, now) = (ratio_at(part, whole, space, space.start()), ratio_at(part, whole, space, point))
-    :ratio_at_most(part, whole, max(was else 0.0, (now else 0.0) + noise))
-  })
+  (starter_percentages(@draft) + in_stages).map(ratio => at_most_as_at(ratio, space, point))
+}
+
+fn starter_percentages(recipe: Recipe) -> List<(Measure, Measure)> {
+  extra_ingredients(recipe)
+    .filter(each => each.flour > 0)
+    .map(each => (part_in(:ingredient(each.id), recipe.dough()), part_in(:flour, recipe.dough())))
+}
+
+// A goal that one measure is no more against another than it is now, or than it is at `point`.
+fn at_most_as_at(ratio: (Measure, Measure), space: Space, point: [F64]) -> Goal {
+  (part, whole) = ratio
+  (was, now) = (ratio_at(part, whole, space, space.start()), ratio_at(part, whole, space, point))
+  :ratio_at_most(part, whole, max(was else 0.0, (now else 0.0) + noise))
 }
 
 fn ratio_at(part: Measure, whole: Measure, space: Space, point: [F64]) -> F64? {

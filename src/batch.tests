@@ -81,3 +81,10 @@ test "the batch still shrinks for a wetness that the whole of it would lose" {
   baker.overtype(:flour_share(levain), "50")
   expect baker.sees([:loaves, :wetness(levain), :wetness(dough)]) == "3, 100%, 75%"
 }
+
+test "a dough that's a little wetter is no soup, and doesn't cost the levain its starter" {
+  var baker = Baker()
+  baker.toggle_locks([:total(water), :flour(levain), :loaves])
+  baker.overtype(:percent(egg), "4.09")
+  expect baker.sees([cell(starter, levain), :wetness(dough)]) == "200 g, 75.9%"
+}

@@ -87,19 +87,6 @@ pub fn has_shrunk(before: Recipe, after: Recipe) -> Bool {
   3 * after.weight(after.dough()) < before.weight(before.dough())
 }
 
-// Whether the dough has got wetter while a starter's percentage rose. That can come of cutting the
-// flour until the starter is enough, and making up the weight with water.
-pub fn is_soup(before: Recipe, after: Recipe, typed: Figure) -> Bool {
-  answer = Answer { before, after, typed, fixed: [] }
-  wetness = Figure.wetness(before.dough())
-  spares_wetness(typed, before)
-    and typed != wetness
-    and (wetness.reading(after) else 0) > (wetness.reading(before) else 0)
-    and before.ingredients.any(
-      each => roles.role(each, before, []) is :starter and answer.percent_gain(each) > 0
-    )
-}
-
 // Whether an early stage has swollen with something other than flour.
 pub fn swamps_a_stage(before: Recipe, after: Recipe) -> Bool {
   wishes.early_stages(before).any(stage => {
