@@ -35,6 +35,7 @@
 - Rule 14 comes ahead of both orders. Nothing but flour and the wettest ingredient goes into an early stage beyond its recipe to keep a wetness, even if its percentage would stay. The wetness changes instead, and a locked one is kept another way if there is one.
   - Something is *beyond the recipe* if the stage's bowl has more of it than it had, and more than it had for each gram of the stage's flour. A stage with no flour goes by its weight.
   - That's allowed for the ingredient's own percentage, if the dough has no unlocked cell to make that up, and the early wetnesses could be kept without it.
+  - What the typed figure or the locks leave no way around stays, and the stage isn't swollen to dilute it.
 - Rule 9 comes ahead of both orders, so a stage's recipe, its share and the size of the batch all give way before the milk does. With the dough's flour locked, a wetness of 20% has all of its milk and a quarter of the levain. No batch short of ten tonnes is too large to keep the milk for.
   - Flour and the wettest "can give" a figure if they do so at the unrounded wetnesses, with each starter at the grams that it has, or else in all its proportions. What's kept back may help if it's unlocked, short of tripling the batch.
   - A lock on one of an ingredient's cells holds its percentage only if that cell alone is too much.

@@ -40,10 +40,10 @@ Every change is saved at once. Weights are in grams, and `*` marks a lock. The F
 | Arrows, or h j k l | Move. w goes to the dough's wetness, and n to the number of loaves |
 | 0 to 9 | Overtype a figure. Enter rebalances, and Esc cancels |
 | Space | Lock or unlock a figure |
-| Enter | Rename an ingredient or a stage, or pick where a stage goes |
+| Enter | Rename an ingredient or a stage, or pick where a stage goes. Press it again for the next stage |
 | a, s | Add an ingredient, or a stage |
 | x, Delete | Empty a cell, or remove an ingredient or a stage |
-| f | Fill the dough's mixer with whole loaves, in each load |
+| f | Type the most whole loaves that fit in the dough's present loads |
 | t | Change the title |
 | u, r | Undo, redo |
 | c, p | See the cards, or print them and quit |
@@ -60,6 +60,13 @@ Lock the day's order and what you have on hand, and then type any other figure. 
     went from 12 to 23.05.
 
 Typing an ingredient's grams, or the wettest ingredient's percentage, is a way to change a wetness, so it's left to change. Whatever you change, you're told of each wetness, the loaves, the loaf weight and each count of loads that moved with it. Only undo and redo don't list them.
+
+Salt, yeast and the like don't go into an early stage beyond its recipe to keep a wetness. The wetness changes instead. And a typed percentage, share or wetness doesn't cut the dough to under a third of its weight, if the whole batch does as well.
+
+After you type any figure but an ingredient's grams, you're also told of each share of flour and baker's percentage that moved by over a quarter. Lock Bread flour's Total in a new file, and type `n`, `10.2`, Enter:
+
+    Set Loaves at 10.2. Whole wheat went from 13.04% to 0%. Starter went from
+    2.94% to 0%.
 
 ## Mixing in loads
 Type what a stage's mixer holds, or press x there for no limit. With 20000 for the dough's and 37 loaves, the table ends:
@@ -117,6 +124,7 @@ These rules are proved of the numbers and messages that the program works out. D
 - **Each of a stage's loads is on exactly one card, in order.** Loads only share a card if they have the same weight of everything on it. Which loads share one, and the loaves that a card gives, are only tested.
 - **A refusal changes nothing.** The recipe, its locks and the steps to undo stay as they are unless the message says that something was done. If a refusal blames some locks, its message names each one. Finding the right locks, and wording their names, are only tested.
 - **No wetness, number of loaves, loaf weight or count of loads changes in silence.** If a command changes how one of them reads, the message has a sentence about it. That leaves out undo and redo, the figure that you typed, and a stage that was just added or removed. For a wetness, the sentence gives the stage's name and the figure before and after. The other sentences' wording, and the order of them all, are only tested.
+- **No share of flour or baker's percentage moves by over a quarter in silence,** when you type any figure but an ingredient's grams, press f or empty what's kept back. The message has a sentence about each one, going by the figures as they're shown. That leaves out the figure that you typed, and any that isn't shown before or after. The sentences' wording and order, and that smaller moves go unmentioned, are only tested.
 - **Only a save writes a file,** and it replaces the whole file at once. What it writes, and that it spares another window's work, are only tested.
 
 ## What's checked on every change
@@ -130,12 +138,14 @@ The cards are checked too, each time that they're made, and it's proved that no 
 ## What's only tested
 - The locks that a refusal names rule the change out, and each is needed for that. The negative amount that it gives is from just one way of trying, so take it as a guide.
 - The loaves on the dough's cards, with what's left over or short, come to the dough.
-- A stage takes the fewest loads, with the weights and loaves that NOTES.md gives, and f fills them. A change gives the same weights as it would with no mixers, and a mixer refuses it only if those don't fit.
+- A stage takes the fewest loads, with the weights and loaves that NOTES.md gives, and f fills them without adding one. A change gives the same weights as it would with no mixers, and a mixer refuses it only if those don't fit.
 - Loads that repeat share a card. A run of them is only split if no rounding of the runs' lines keeps more runs whole, and a load that's in no run isn't rounded to suit one.
 - Which unlocked figures move, how weights are rounded, and the keys and the screen. No figure is cut short by the screen's edge without an ellipsis.
-- Adding, removing and rerouting do what they say, and undo and redo lead to the right step. Random sessions mix all of those with locks.
+- Adding, removing and rerouting do what they say, and undo and redo lead to the right step. Random sessions mix all of those with locks. Each Enter on a Goes into does what going straight to that stage would.
 - Every wetness is kept when flour and the wettest ingredient can keep it, and nothing else is piled in. The next section has the limits.
-- What has no flour keeps its percentage whenever flour and the wettest ingredient can give the typed figure at the same wetnesses. Where they can't, the milk may still be cut, and the message doesn't mention that.
+- What has no flour keeps its percentage whenever flour and the wettest ingredient can give the typed figure at the same wetnesses. Where they can't, the milk may still be cut, and you're only told if that's by over a quarter.
+- Nothing but flour and the wettest ingredient goes into an early stage, beyond its recipe, to keep a wetness. The next section has the limits.
+- A typed percentage, share or wetness leaves at least a third of the dough, if the whole batch would do as well. There was no miss in 60,000 random tries.
 - The guess for a new ingredient, and that a long name leaves room for what you type.
 - Saving, including a power cut, a failing disk and two windows on one file.
 - A change that the locks allow is accepted. This isn't guaranteed: starter that's kept back makes the problem nonlinear, and the search can miss an answer. Of 25,800 random refusals, 2 were found to be wrong, both on wild recipes (seed 128089 of `reshapes_fairly` and 154976 of `types_fairly`). Of 27,900 changes that add up with rounded weights, 1 was refused (seed 12466 of `allows_what_adds_up`).
@@ -147,11 +157,21 @@ With 15 ingredients in 4 stages, a change takes about 0.01 s and a refusal 0.1 s
 
 ## Where the table can miss a way to keep a wetness
 If it misses one, you're still told that the wetness changed.
-- **When some of a stage is kept back,** the search can miss an answer. It missed 2 in 70,000 changes to wild random recipes (seeds 7230 and 26257 of `keeps_wetnesses`), and none in 81,000 to the starting sourdough under random locks.
+- **When some of a stage is kept back,** the search can miss an answer.
 - **It doesn't spoil an early stage just to change the mixture that's kept back.** With Water's Total locked, a much stiffer levain would leave a little more water for the dough. The table keeps the levain as it is instead.
-- **A wetness of over 100,000%** that ends on an exact half can tip over in its last digit. That happened in 5 of those 70,000.
+- **It may pass over a way that shrinks an early stage** and leaves all of its salt or the like in it.
+- **A wetness of over 100,000%** that ends on an exact half can tip over in its last digit.
 
-The search can also miss a way to keep a percentage, and the message doesn't mention that. It piled something in needlessly in 1 of 69,000 changes to wild recipes (seed 26257 of `piles_nothing_in`), and in none of 80,000 to the sourdough. Of 129,000 changes that flour and water could make at the same wetnesses, 3 lost a percentage. Each was over 200,000%, and moved in its last digit (seeds 2039, 27764 and 71652 of `keeps_percentages`).
+The search can also miss a way to keep a percentage, or to keep a stage within its recipe. The message only mentions that if a percentage moves by over a quarter. These are the misses in the first 20,000 seeds of each check, under random locks, with some of their seeds. An enriched bread is the sourdough with some salt, milk, egg, yeast or seeds in its early stages.
+
+| Check | Sourdough | Enriched | Wild |
+|-|-|-|-|
+| `keeps_wetnesses` | 0 | 11 (2674, 4425) | 13 (3999, 6060) |
+| `keeps_percentages` | 0 | 2 (511, 6073) | 4 (2039, 3658) |
+| `piles_nothing_in` | 0 | 2 (6073, 13292) | 1 (7843) |
+| `keeps_stage_recipes` | 0 | 1 (18341) | 14 (1888, 2974) |
+
+Some in the last row are the check's own mistakes. In seed 18341, the salt that it objects to is the salt that was typed.
 
 ## The code
 | In src/ | What it has |
@@ -159,6 +179,7 @@ The search can also miss a way to keep a percentage, and the message doesn't men
 | recipe, bowls, figures | A recipe, following it from bowl to bowl, and the figures that come from that |
 | sheet, flaws | A recipe with its locks, and the check that every change passes |
 | balance, wishes, conflicts | What a change demands, what else should stay, and why one is refused |
+| piles, batch | Parts of balance, which keep an early stage within its recipe, and the batch whole |
 | harms, roles | What an answer can spoil, and which ingredients may move to keep a wetness |
 | wetness, trials | A second search, for when the usual answer changes a wetness, piles something in or cuts the milk |
 | solver, rescue, measures, region, rounding | Newton's method over the simplex method, what to try if it runs off, and rounding to tenths |
