@@ -1,6 +1,8 @@
-// A baker at the table, for tests that take many steps to set up a recipe.
+// A baker at the table, for tests that say which figure they mean, and not which keys reach it. A
+// step has to be accepted, unless its name begins with `try`.
 import ./app { App }
 import ./figures { Figure }
+import ./grid { Spot }
 import ./helpers
 import ./recipe { IngredientId, StageId }
 import ./sample
@@ -16,49 +18,101 @@ pub fn cell(ingredient: IngredientId, stage: StageId) -> Figure {
   :amount(:cell(ingredient, stage))
 }
 
-fn Baker.answer(edit self, text: Str) {
-  edit prompt = @app.prompt else panic("there's nothing to answer")
+// Types a line at the prompt, if one is open.
+pub fn answer(edit app: App, text: Str) {
+  edit prompt = app.prompt else return
   prompt.answer = text
-  @app.submit()
-  expect @app.notice is some(:done(_))
+  app.submit()
 }
 
-pub fn Baker.overtype(edit self, figure: Figure, text: Str) {
-  @app.go_to(:figure(figure))
-  @app.start_typing("")
-  @answer(text)
+fn Baker.expect_done(self) { expect @app.notice is some(:done(_)) }
+
+// Moving the cursor takes a key, which ends any run of Enters.
+pub fn Baker.go_to(edit self, spot: Spot) {
+  @app.stop_rerouting()
+  @app.go_to(spot)
+  expect @app.spot() == spot
 }
+
+pub fn Baker.try_typing(edit self, spot: Spot, text: Str) {
+  @go_to(spot)
+  @app.start_typing("")
+  answer(edit @app, text)
+}
+
+pub fn Baker.type_at(edit self, spot: Spot, text: Str) {
+  @try_typing(spot, text)
+  @expect_done()
+}
+
+pub fn Baker.overtype(edit self, figure: Figure, text: Str) { @type_at(:figure(figure), text) }
+
+pub fn Baker.set_mixer(edit self, stage: StageId, text: Str) { @type_at(:mixer(stage), text) }
 
 pub fn Baker.toggle_locks(edit self, toggled: [Figure]) {
   for figure in toggled {
-    @app.go_to(:figure(figure))
+    @go_to(:figure(figure))
     @app.toggle_lock()
+    @expect_done()
   }
 }
 
-pub fn Baker.empty(edit self, figure: Figure) {
-  @app.go_to(:figure(figure))
+pub fn Baker.remove(edit self, spot: Spot) {
+  @go_to(spot)
   @app.remove()
+  @expect_done()
 }
+
+pub fn Baker.empty(edit self, figure: Figure) { @remove(:figure(figure)) }
 
 pub fn Baker.add_ingredient(edit self, name: Str) -> IngredientId {
   @app.ask_new_ingredient()
-  @answer(name)
+  answer(edit @app, name)
+  @expect_done()
   @app.sheet.recipe.ingredients.last()?.id else panic("it was added")
 }
 
 pub fn Baker.add_stage(edit self, name: Str, before: StageId = sample.dough) -> StageId {
-  @app.go_to(:stage(before))
+  @go_to(:stage(before))
   @app.ask_new_stage()
-  @answer(name)
+  answer(edit @app, name)
+  @expect_done()
   @app.sheet.recipe.stages[@app.sheet.recipe.position(before) - 1].id
 }
 
-// The message on the screen, which may be a refusal.
+// Sends a stage into the next one that it can go into.
+pub fn Baker.reroute(edit self, stage: StageId) {
+  @go_to(:destination(stage))
+  @app.open()
+  @expect_done()
+}
+
+// A stage with 100 g each of bread flour and water, which goes into the levain.
+pub fn Baker.add_first_build(edit self) -> StageId {
+  first = @add_stage("First build", before: sample.levain)
+  @reroute(first)
+  for id in [sample.bread_flour, sample.water] { @overtype(cell(id, first), "100") }
+  first
+}
+
+// The starting sourdough with its starter in a first build, and that stage.
+pub fn two_builds() -> (Baker, StageId) {
+  var baker = Baker()
+  first = baker.add_first_build()
+  baker.overtype(cell(sample.starter, first), "20")
+  baker.empty(cell(sample.starter, sample.levain))
+  (baker, first)
+}
+
+// The message about a change that was accepted.
 pub fn Baker.told(self) -> Text {
-  match @app.notice else panic("there's no message") {
-    :done(text) | :refused(text) => text
-  }
+  some(:done(text)) = @app.notice else panic("nothing was accepted")
+  text
+}
+
+pub fn Baker.refusal(self) -> Text {
+  some(:refused(text)) = @app.notice else panic("nothing was refused")
+  text
 }
 
 pub fn Baker.sees(self, wanted: [Figure]) -> Text { helpers.shown(@app.sheet.recipe, wanted) }

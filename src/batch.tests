@@ -1,7 +1,6 @@
-import ./baker { Baker, cell }
+import ./baker { Baker, cell, two_builds }
 import ./figures { Figure }
 import ./helpers { shown }
-import ./recipe { StageId }
 import ./sample { bread_flour, dough, egg, levain, milk, salt, starter, water, whole_wheat }
 
 const order: List<Figure> = [:loaves, :loaf_weight]
@@ -32,20 +31,6 @@ test "a scald can be given its rye by a percentage, in the same batch" {
   baker.overtype(cell(water, scald), "500")
   baker.overtype(:percent(rye), "10")
   expect baker.sees([:loaves, :wetness(dough), cell(rye, scald)]) == "12.56, 83.3%, 600 g"
-}
-
-// The starting sourdough with its levain in two builds, and the first of them.
-fn two_builds() -> (Baker, StageId) {
-  var baker = Baker()
-  first = baker.add_stage("First build", before: levain)
-  baker.app.go_to(:destination(first))
-  baker.app.open()
-  for (id, grams) in [(bread_flour, "100"), (water, "100"), (starter, "20")] {
-    baker.overtype(cell(id, first), grams)
-  }
-
-  baker.empty(cell(starter, levain))
-  (baker, first)
 }
 
 test "with a levain in two builds, less bread flour leaves the same batch at the same wetnesses" {

@@ -1,7 +1,7 @@
+import ./baker { Baker }
 import ./figures { Figure }
 import ./helpers { sample_with, shown }
 import ./sample { bread_flour, dough, egg, levain, milk, salt, starter, water }
-import ./sheet { Sheet }
 
 const dough_water = Figure.amount(:cell(water, dough))
 
@@ -32,31 +32,25 @@ test "changing what an ingredient holds keeps the locks" {
   expect set_content(start.recipe, milk, :flour, 131) is none
 }
 
-// A first build of 100 g of flour and 100 g of water that goes into the levain, and its id.
-fn two_builds() -> (Sheet, StageId) {
-  var sheet = sample_with([])
-  sheet = sheet.reshaped(add_stage(sheet.recipe, "Refresh", before: levain))
-  refresh = sheet.recipe.stages[0].id
-  sheet = sheet.reshaped(reroute(sheet.recipe, refresh) else panic("there's a choice"))
-  for id in [bread_flour, water] { sheet = sheet.overtyped(:amount(:cell(id, refresh)), 100_0) }
-  (sheet, refresh)
-}
-
 test "a starter can be built in two stages, and scales as one" {
-  (sheet, refresh) = two_builds()
+  var baker = Baker(sample_with([]))
+  first = baker.add_first_build()
+  sheet = baker.app.sheet
   expect shown(sheet.recipe, [:weight(levain), :flour(dough)]) == "1900 g, 6100 g"
   doubled = sheet.overtyped(:weight(dough), 22_000_0).recipe
 
   // Twice 189.47 g, each weighed as 189.5 g.
-  expect shown(doubled, [:weight(levain), :weight(refresh)]) == "3600 g, 379 g"
+  expect shown(doubled, [:weight(levain), :weight(first)]) == "3600 g, 379 g"
 }
 
 test "what went into a stage that's removed goes on to the next" {
-  (sheet, refresh) = two_builds()
+  var baker = Baker(sample_with([]))
+  first = baker.add_first_build()
+  sheet = baker.app.sheet
   after = sheet.reshaped(remove_stage(sheet.recipe, levain) else panic("it isn't the dough")).recipe
-  expect after.stage(refresh).into == dough
+  expect after.stage(first).into == dough
     and shown(after, [:total(starter), :weight(dough)]) == "0 g, 9500 g"
-  expect remove_stage(after, dough) is none and reroute(after, refresh) is none
+  expect remove_stage(after, dough) is none and reroute(after, first) is none
 }
 
 test "keeping nothing back makes a smaller levain and the same dough" {

@@ -46,9 +46,7 @@ test "an ingredient's grams aren't followed by percentages, but the flour that's
   expect not told_after([], each(cell(milk, dough), :total(milk)), "3000").contains("Milk went")
 
   var baker = Baker()
-  baker.app.go_to(:content(bread_flour, :flour))
-  baker.app.start_typing("50")
-  baker.app.submit()
+  baker.type_at(:content(bread_flour, :flour), "50")
   expect baker.told().contains("Milk went from 16.67% to 29.11%.")
 }
 

@@ -76,8 +76,7 @@ test "a starter that the typed figure calls for isn't diluted with flour" {
 test "seeds that are typed into the levain aren't diluted either" {
   var baker = Baker()
   (seeds, soaker) = (baker.add_ingredient("Seeds"), baker.add_stage("Soaker", before: levain))
-  baker.app.go_to(:destination(soaker))
-  baker.app.open()
+  baker.reroute(soaker)
   baker.overtype(cell(seeds, soaker), "400")
   baker.toggle_locks([:wetness(dough), :weight(levain)])
   baker.overtype(cell(seeds, levain), "100")

@@ -2,6 +2,7 @@
 // are locked. The rules in NOTES.md are checked after each step.
 import random { Rng }
 import ./app { App }
+import ./baker { answer }
 import ./figures { Figure }
 import ./grid { Spot }
 import ./helpers
@@ -62,12 +63,6 @@ fn random_mixer_step(edit rng: Rng, recipe: Recipe) -> Step {
     1..=2 => :fill
     else => :set_mixer(stage, random_capacity(edit rng, recipe, stage))
   }
-}
-
-fn answer(edit app: App, text: Str) {
-  edit prompt = app.prompt else return
-  prompt.answer = text
-  app.submit()
 }
 
 // Makes the calls that the keys would.
