@@ -15,6 +15,29 @@ test "a new poolish can have a share of the flour, in the same batch" {
     == "12, 900 g, 75%, 1200 g"
 }
 
+test "a new poolish can have its share and then its wetness, and the dough gives up the water" {
+  var baker = Baker()
+  poolish = baker.add_stage("Poolish")
+  for id in [bread_flour, water] { baker.overtype(cell(id, poolish), "0") }
+  baker.overtype(:flour_share(poolish), "20")
+  baker.overtype(:wetness(poolish), "100")
+  expect baker.sees([cell(bread_flour, poolish), cell(water, poolish), cell(water, dough), :loaves])
+    == "1200 g, 1200 g, 1530 g, 12"
+  expect baker.told() == "Set Poolish wetness at 100%."
+}
+
+test "a scald of plain water keeps its weight when it's given a wetness" {
+  var baker = Baker()
+  scald = baker.add_stage("Scald")
+  baker.overtype(cell(whole_wheat, scald), "0")
+  baker.overtype(cell(water, scald), "500")
+  baker.overtype(:wetness(scald), "200")
+  expect baker.sees([:weight(scald), cell(whole_wheat, scald), cell(water, scald)])
+    == "500 g, 166.7 g, 333.3 g"
+  expect baker.sees([cell(whole_wheat, dough), cell(water, dough)]) == "483.3 g, 2896.7 g"
+  expect baker.told() == "Set Scald wetness at 200%. Scald's share of flour went from 0% to 2.8%."
+}
+
 test "a levain can be taken out and brought back, in the same batch" {
   var baker = Baker()
   baker.toggle_locks([:amount(:kept(levain))])

@@ -1,4 +1,5 @@
 import random
+import ./baker { two_builds }
 import ./helpers { sample_with }
 import ./model
 import ./recipe { Amount, Slot }
@@ -283,6 +284,28 @@ test "a run with an early stage's last load ends as that load's card would" {
     Combine all 4 loads.
     Keep back 200.0 g for tomorrow.
     Put 1500.0 g into Final dough.
+    """
+}
+
+test "a run's card has each load's share of an earlier stage" {
+  var baker = two_builds().0
+  baker.set_mixer(sample.levain, "1000")
+  [_, levain, _] = cards_for(baker.app.sheet) else panic("there should be three cards")
+  expect levain == """
+    ==================================================
+    Milk sourdough: Levain (stage 2 of 3, loads 1 to 2 of 2)
+    ==================================================
+    Mix this 2 times.
+                                    Weigh  Scale reads
+    [ ] First build (mixed)       110.0 g      110.0 g
+    [ ] Bread flour               300.0 g      410.0 g
+    [ ] Whole wheat                75.0 g      485.0 g
+    [ ] Water                     375.0 g      860.0 g
+    --------------------------------------------------
+    Mixes to 860.0 g, at 100% wetness.
+    Combine all 2 loads.
+    Keep back 200.0 g for tomorrow.
+    Put 1520.0 g into Final dough.
     """
 }
 

@@ -1,5 +1,5 @@
 import ./baker { Baker, cell }
-import ./sample { bread_flour, dough, egg, levain, milk, salt, whole_wheat }
+import ./sample { bread_flour, dough, egg, levain, milk, salt, starter, water, whole_wheat }
 
 fn told_after(toggled: [Figure], figure: Figure, answer: Str) -> Text {
   var baker = Baker()
@@ -36,7 +36,7 @@ test "exactly a quarter isn't over a quarter, and any rise from 0% is" {
 
   var baker = Baker()
   rye = baker.add_ingredient("Rye flour")
-  baker.toggle_locks([:percent(whole_wheat), :percent(sample.starter)])
+  baker.toggle_locks([:percent(whole_wheat), :percent(starter)])
   baker.overtype(:percent(bread_flour), "85.48")
   expect baker.told().ends_with("Rye flour went from 0% to 0.01%.")
     and baker.sees([:total(rye)]) != "0 g"
@@ -90,4 +90,28 @@ test "a brioche doesn't lose its egg in silence" {
   expect baker.told()
     == "Set Final dough flour at 5150 g. Sponge's share of flour went from 20% to 79.7%. "
       + "Milk went from 14% to 55.76%. Egg went from 50% to 1.56%."
+}
+
+test "a wetness comes first, then the loaves, the loads and a percentage" {
+  var baker = Baker()
+  baker.set_mixer(dough, "12000")
+  baker.toggle_locks([cell(water, levain), :total(egg)])
+  baker.overtype(:weight(levain), "2500")
+  expect baker.told()
+    == "Set Levain weight at 2500 g. Levain's wetness went from 100% to 59.7%. "
+      + "Loaves went from 12 to 23. Final dough's loads went from 1 to 2. "
+      + "Egg went from 3.33% to 1.74%."
+}
+
+test "typing a starter's own water and flour tells of each wetness" {
+  var baker = Baker()
+  baker.type_at(:content(starter, :water), "37.5")
+  expect baker.told()
+    == "Set Starter's own water at 37.5%. Levain's wetness went from 100% to 97.1%. "
+      + "Final dough's wetness went from 75% to 74.6%."
+  baker.type_at(:content(starter, :flour), "62.5")
+  expect baker.told()
+    == "Set Starter's own flour at 62.5%. Levain's wetness went from 97.1% to 94.3%. "
+      + "Final dough's wetness went from 74.6% to 74.4%."
+  expect baker.sees([:flour(levain), :water(levain), :total(salt)]) == "875 g, 825 g, 120.4 g"
 }

@@ -1,6 +1,5 @@
 import ./baker { Baker, cell }
 import ./sample { bread_flour, dough, egg, levain, milk, salt, starter, water }
-import ./figures
 
 test "a salted levain gets wetter, and doesn't take the dough's salt" {
   var baker = Baker()
@@ -10,6 +9,23 @@ test "a salted levain gets wetter, and doesn't take the dough's salt" {
   expect baker.sees([cell(salt, levain), :wetness(dough), :percent(salt), :percent(milk)])
     == "15 g, 75%, 2%, 16.67%"
   expect baker.told() == "Set Levain weight at 1800 g. Levain's wetness went from 100% to 110.2%."
+}
+
+test "a weight that the locks leave only salt to give is accepted, and refused if there's no salt" {
+  locks: [Figure] = [:flour(levain), :wetness(levain)]
+  var plain = Baker()
+  plain.toggle_locks(locks)
+  plain.try_typing(:figure(:weight(levain)), "1800")
+  expect plain.refusal()
+    == "Refused: Levain weight at 1800 g would move a locked figure. "
+      + "Conflicting locks: Levain flour (850 g), Levain wetness (100%)."
+
+  var salted = Baker()
+  salted.overtype(cell(salt, levain), "15")
+  salted.toggle_locks(locks)
+  salted.overtype(:weight(levain), "1800")
+  expect salted.sees([cell(salt, levain)]) == "101.8 g"
+  expect salted.told() == "Set Levain weight at 1800 g. Loaves went from 12 to 12.08."
 }
 
 test "a yeasted levain gets stiffer, and the batch doesn't swell to make room for yeast" {
@@ -24,11 +40,12 @@ test "a yeasted levain gets stiffer, and the batch doesn't swell to make room fo
       + "Loaves went from 12 to 23."
 }
 
-test "a poolish whose flour is locked gets wetter, and keeps its pinch of yeast" {
+// A poolish with 2 g of yeast, and a dough of 350 g loaves. Returns the poolish and its cells too.
+fn yeasted_poolish() -> (Baker, StageId, List<Figure>) {
   var baker = Baker(sample.blank_sheet())
   baker.overtype(:loaf_weight, "350")
   poolish = baker.add_stage("Poolish")
-  var cells = List<figures.Figure>()
+  var cells = List<Figure>()
   for (name, early, late) in [("Flour", 3300, 6700), ("Water", 3300, 3300), ("Yeast", 2, 35)] {
     id = baker.add_ingredient(name)
     baker.overtype(cell(id, poolish), "{early}")
@@ -37,10 +54,27 @@ test "a poolish whose flour is locked gets wetter, and keeps its pinch of yeast"
   }
 
   baker.overtype(cell(baker.add_ingredient("Salt"), dough), "200")
+  (baker, poolish, cells)
+}
+
+test "a poolish whose flour is locked gets wetter, and keeps its pinch of yeast" {
+  (start, poolish, cells) = yeasted_poolish()
+  var baker = copy start
   baker.toggle_locks([cells[0]])
   baker.overtype(:weight(poolish), "7000")
   expect baker.sees(cells + [:loaves]) == "3300 g, 3698 g, 2 g, 48.11"
   expect baker.told() == "Set Poolish weight at 7000 g. Poolish's wetness went from 100% to 112.1%."
+}
+
+test "with its wetness locked too, only yeast can make a poolish heavier" {
+  (start, poolish, cells) = yeasted_poolish()
+  var baker = copy start
+  baker.toggle_locks([cells[0], :wetness(poolish)])
+  baker.overtype(:weight(poolish), "7000")
+  expect baker.sees(cells) == "3300 g, 3300 g, 400 g"
+  expect baker.told()
+    == "Set Poolish weight at 7000 g. Loaves went from 48.11 to 520.06. "
+      + "Poolish's share of flour went from 33% to 3.1%."
 }
 
 test "a starter isn't piled in either, though its percentage is locked" {
