@@ -41,10 +41,12 @@ pub fn Change.allowing_for_rounding(take self, locks: [Figure]) -> Change {
 }
 
 // Returns none if the solver can't make the change while these figures are locked.
-pub fn Change.balanced(self, locks: [Figure]) -> Recipe? { @recipe_at(try @solve(locks), locks) }
+pub fn Change.usual_answer(self, locks: [Figure]) -> Recipe? {
+  @recipe_at(try @solve(locks), locks)
+}
 
 // Another answer, for when the `usual` one does harm.
-pub fn Change.keeping_wetness(self, locks: [Figure], usual: Recipe) -> Recipe? {
+pub fn Change.answer_keeping_wetnesses(self, locks: [Figure], usual: Recipe) -> Recipe? {
   fixed = locks + [(try @typed).figure]
   first = Space.new(usual).start()
   point = wetness.solve(Space.new(@draft), @demands(locks), fixed, @dough_grams(), first)
@@ -53,7 +55,7 @@ pub fn Change.keeping_wetness(self, locks: [Figure], usual: Recipe) -> Recipe? {
 
 // Another answer, in which what has no flour keeps its percentage. Returns none if flour and the
 // wettest ingredient can't give the typed figure with every other wetness as it was.
-pub fn Change.keeping_percentages(self, locks: [Figure]) -> Recipe? {
+pub fn Change.answer_keeping_percentages(self, locks: [Figure]) -> Recipe? {
   fixed = locks + [(try @typed).figure]
   point = try wetness.solve_strictly(Space.new(@draft), @demands(locks), fixed, @dough_grams())
   @recipe_at(point, locks)
@@ -61,7 +63,7 @@ pub fn Change.keeping_percentages(self, locks: [Figure]) -> Recipe? {
 
 // Another answer, which doesn't try for a proportion by changing the mixture that's kept back.
 // Returns none if the usual one didn't either.
-pub fn Change.plainly(self, locks: [Figure]) -> Recipe? {
+pub fn Change.answer_with_same_kept_mix(self, locks: [Figure]) -> Recipe? {
   if @preference is :same_weights { return none }
   wished = @wished(locks)
   plainer = @plainest_first(wished, locks)
@@ -70,7 +72,7 @@ pub fn Change.plainly(self, locks: [Figure]) -> Recipe? {
 }
 
 // Another answer, in which a fixed fraction of each stage is kept back, so none gains by swelling.
-pub fn Change.steadily(self, locks: [Figure]) -> Recipe? {
+pub fn Change.answer_with_fixed_kept_fractions(self, locks: [Figure]) -> Recipe? {
   @recipe_at(try solver.solve_steadily(Space.new(@draft), @demands(locks), @wished(locks)), locks)
 }
 

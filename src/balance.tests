@@ -9,7 +9,7 @@ fn cell(ingredient: IngredientId, stage: StageId) -> Figure { :amount(:cell(ingr
 fn retyped(before: Recipe, figure: Figure, reading: Int, locks: [Figure] = []) -> Recipe {
   preference = wishes.preference_after(figure, locks)
   change = Change { before, draft: before, typed: Entry { figure, reading }, preference }
-  change.balanced(locks) else panic("it was refused")
+  change.usual_answer(locks) else panic("it was refused")
 }
 
 fn typing(figure: Figure, reading: Int, locks: [Figure] = []) -> Recipe {

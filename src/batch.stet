@@ -6,7 +6,7 @@ part of balance
 
 // Another answer, with the dough at its old weight, for when the `best` so far has under a third of
 // that or is a soup. Returns none unless it mends that and does no worse in any other way.
-pub fn Change.in_whole_batch(self, locks: [Figure], best: Recipe) -> Recipe? {
+pub fn Change.answer_with_old_dough_weight(self, locks: [Figure], best: Recipe) -> Recipe? {
   typed = (try @typed).figure
   if typed is not :percent(_) | :flour_share(_) | :wetness(_) { return none }
 

@@ -5,7 +5,12 @@ part of balance
 
 // The same change, with what's in the early stages limited to their recipes as far as the locks
 // allow. Returns none if the `best` answer so far has piled in nothing that it could do without.
-pub fn Change.unpiled(self, locks: [Figure], usual: Recipe, best: Recipe) -> Change? {
+pub fn Change.limited_to_stage_recipes(
+  self,
+  locks: [Figure],
+  usual: Recipe,
+  best: Recipe,
+) -> Change? {
   if @preference is :same_weights and not locks.any(lock => lock is :wetness(_)) { return none }
 
   (space, first, point) = (Space.new(@draft), Space.new(usual).start(), Space.new(best).start())

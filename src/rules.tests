@@ -222,7 +222,7 @@ fn usual_answer(start: Sheet, figure: Figure, reading: Int) -> Recipe? {
     preference: :same_proportions,
   }
 
-  recipe = try (change.balanced(start.locks) catch _ { none })
+  recipe = try (change.usual_answer(start.locks) catch _ { none })
   is_sound = flaws.find(recipe, start.locks) is none
     and figure.reading(recipe) == some(reading)
     and helpers.shown(recipe, start.locks) == helpers.shown(start.recipe, start.locks)

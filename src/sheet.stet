@@ -85,7 +85,7 @@ pub fn Sheet.overtyped(self, figure: Figure, reading: Int) -> Sheet {
   usual = @balanced(change)
   if figure.reading(usual) != some(reading) { fail Refusal.failed_check }
   best = @best_answer(change, typed, usual)
-  whole = change.in_whole_batch(@locks, best) catch TooHeavy(_) { none }
+  whole = change.answer_with_old_dough_weight(@locks, best) catch TooHeavy(_) { none }
   @with_recipe(if whole is some(recipe) and @is_given_by(typed, recipe) { recipe } else { best })
 }
 
@@ -97,7 +97,7 @@ fn Sheet.best_answer(self, change: Change, typed: Entry, usual: Recipe) -> Recip
   claim gives(self, typed, result)
 
   best = @bettered(change, typed, usual)
-  limited = change.unpiled(@locks, usual, best) else return best
+  limited = change.limited_to_stage_recipes(@locks, usual, best) else return best
   if limited.is_within_limits(usual) { return @bettered(limited, typed, usual) }
   @bettered(limited, typed, @usual_answer(limited, typed) else return best)
 }
@@ -106,7 +106,7 @@ fn Sheet.best_answer(self, change: Change, typed: Entry, usual: Recipe) -> Recip
 fn Sheet.usual_answer(self, change: Change, typed: Entry) -> Recipe? {
   claim if result is some(recipe) { gives(self, typed, recipe) }
 
-  recipe = try (change.balanced(@locks) catch TooHeavy(_) { none })
+  recipe = try (change.usual_answer(@locks) catch TooHeavy(_) { none })
   if @is_given_by(typed, recipe) { recipe } else { none }
 }
 
@@ -128,7 +128,7 @@ fn Sheet.less_harmful(self, change: Change, typed: Entry, usual: Recipe) -> Reci
   usual_harm = harms.harm(@recipe, usual, typed.figure, @locks)
   if usual_harm == Harm {} { return none }
 
-  recipe = try (change.keeping_wetness(@locks, usual) catch TooHeavy(_) { none })
+  recipe = try (change.answer_keeping_wetnesses(@locks, usual) catch TooHeavy(_) { none })
   if not @is_given_by(typed, recipe) { return none }
   harm = harms.harm(@recipe, recipe, typed.figure, @locks)
   if harm.beats(usual_harm) { recipe } else { none }
@@ -141,10 +141,10 @@ fn Sheet.unspoiled(self, change: Change, typed: Entry, take best: Recipe) -> Rec
 
   claim gives(self, typed, result)
 
-  plain = change.plainly(@locks) catch TooHeavy(_) { none }
+  plain = change.answer_with_same_kept_mix(@locks) catch TooHeavy(_) { none }
   better = @if_spoils_less(plain, typed, best) else best
   if not harms.swamps_a_stage(@recipe, better) { return better }
-  steady = change.steadily(@locks) catch TooHeavy(_) { none }
+  steady = change.answer_with_fixed_kept_fractions(@locks) catch TooHeavy(_) { none }
   @if_spoils_less(steady, typed, better) else better
 }
 
@@ -165,7 +165,7 @@ fn Sheet.same_bread(self, change: Change, typed: Entry, best: Recipe) -> Recipe?
   lost = harms.lost_percentages(@recipe, best, typed.figure, @locks)
   if lost == LostPercentages {} { return none }
 
-  recipe = try (change.keeping_percentages(@locks) catch TooHeavy(_) { none })
+  recipe = try (change.answer_keeping_percentages(@locks) catch TooHeavy(_) { none })
   if not @is_given_by(typed, recipe) { return none }
   still_lost = harms.lost_percentages(@recipe, recipe, typed.figure, @locks)
   if still_lost.beats(lost) { recipe } else { none }
@@ -195,8 +195,8 @@ pub fn Sheet.reshaped(self, draft: Recipe) -> Sheet {
   if @passes_check(draft) { return @with_recipe(draft) }
   change = @change(draft, none, :same_weights)
   usual = @balanced(change)
-  limited = change.unpiled(@locks, usual, usual) else return @with_recipe(usual)
-  found = limited.balanced(@locks) catch TooHeavy(_) { none }
+  limited = change.limited_to_stage_recipes(@locks, usual, usual) else return @with_recipe(usual)
+  found = limited.usual_answer(@locks) catch TooHeavy(_) { none }
   @with_recipe(if found is some(recipe) and @passes_check(recipe) { recipe } else { usual })
 }
 
@@ -246,7 +246,7 @@ fn Sheet.change(self, draft: Recipe, typed: Entry?, preference: Preference) -> C
 fn Sheet.balanced(self, change: Change) -> Recipe {
   claim if succeeds { is_sound(self, result) }
 
-  proposal = change.balanced(@locks) catch TooHeavy(_) { fail Refusal.too_heavy }
+  proposal = change.usual_answer(@locks) catch TooHeavy(_) { fail Refusal.too_heavy }
   recipe = proposal else fail Refusal.conflict(conflicts.explain(change, @locks))
   if flaws.find(recipe, []) == some(Flaw.too_heavy) { fail Refusal.too_heavy }
   if not @passes_check(recipe) { fail Refusal.failed_check }
