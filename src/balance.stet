@@ -1,5 +1,5 @@
 // Rebalances a recipe after a change: turns locks and a typed figure into the solver's goals, and
-// its answer back into a recipe.
+// its answer back into a recipe. choice.stet says when each kind of answer is tried.
 part batch, piles
 
 import ./figures { Figure }

@@ -1,11 +1,11 @@
 // A recipe with its locks. Every change goes through here, and whatever the solver proposes is
-// checked in whole numbers before it's accepted.
+// checked in whole numbers before it's accepted. choice.stet picks among the answers that pass.
 import ./balance { Change, Entry }
+import ./choice
 import ./conflicts { Conflict }
 import ./drafts
 import ./figures { Figure }
 import ./flaws { Flaw }
-import ./harms { Harm, LostPercentages }
 import ./loads { Misfit }
 import ./recipe { Amount, Capacity, Recipe, Slot, Stage, StageId, Tenths }
 import ./rounding { TooHeavy }
@@ -82,103 +82,9 @@ pub fn Sheet.overtyped(self, figure: Figure, reading: Int) -> Sheet {
   if figure is :amount(slot) { _ = draft.amounts.get_or_insert(slot, Amount.of_tenths(0)) }
   typed = Entry { figure, reading }
   change = @change(draft, typed, wishes.preference_after(figure, @locks))
-  usual = @balanced(change)
+  usual = @usual_answer(change)
   if figure.reading(usual) != some(reading) { fail Refusal.failed_check }
-  best = @best_answer(change, typed, usual)
-  whole = change.answer_with_old_dough_weight(@locks, best) catch TooHeavy(_) { none }
-  @with_recipe(if whole is some(recipe) and @is_given_by(typed, recipe) { recipe } else { best })
-}
-
-// If the answer that would be chosen piles something into an early stage, this chooses again from
-// those that don't.
-fn Sheet.best_answer(self, change: Change, typed: Entry, usual: Recipe) -> Recipe {
-  proved require gives(self, typed, usual)
-
-  claim gives(self, typed, result)
-
-  best = @bettered(change, typed, usual)
-  limited = change.limited_to_stage_recipes(@locks, usual, best) else return best
-  if limited.is_within_limits(usual) { return @bettered(limited, typed, usual) }
-  @bettered(limited, typed, @usual_answer(limited, typed) else return best)
-}
-
-// Returns none if there's no sound one.
-fn Sheet.usual_answer(self, change: Change, typed: Entry) -> Recipe? {
-  claim if result is some(recipe) { gives(self, typed, recipe) }
-
-  recipe = try (change.usual_answer(@locks) catch TooHeavy(_) { none })
-  if @is_given_by(typed, recipe) { recipe } else { none }
-}
-
-// The `usual` answer, or one that does less harm.
-fn Sheet.bettered(self, change: Change, typed: Entry, usual: Recipe) -> Recipe {
-  proved require gives(self, typed, usual)
-
-  claim gives(self, typed, result)
-
-  best = @unspoiled(change, typed, @less_harmful(change, typed, usual) else usual)
-  @same_bread(change, typed, best) else best
-}
-
-// Returns none if the `usual` answer does no harm, or if no sound answer beats it.
-fn Sheet.less_harmful(self, change: Change, typed: Entry, usual: Recipe) -> Recipe? {
-  claim if result is some(recipe) { gives(self, typed, recipe) }
-
-  if not harms.spares_wetness(typed.figure, @recipe) { return none }
-  usual_harm = harms.harm(@recipe, usual, typed.figure, @locks)
-  if usual_harm == Harm {} { return none }
-
-  recipe = try (change.answer_keeping_wetnesses(@locks, usual) catch TooHeavy(_) { none })
-  if not @is_given_by(typed, recipe) { return none }
-  harm = harms.harm(@recipe, recipe, typed.figure, @locks)
-  if harm.beats(usual_harm) { recipe } else { none }
-}
-
-// The solver can spoil a stage so that less of it is kept back. Returns the `best` answer so far,
-// unless one that doesn't do that is better.
-fn Sheet.unspoiled(self, change: Change, typed: Entry, take best: Recipe) -> Recipe {
-  proved require gives(self, typed, best)
-
-  claim gives(self, typed, result)
-
-  plain = change.answer_with_same_kept_mix(@locks) catch TooHeavy(_) { none }
-  better = @if_spoils_less(plain, typed, best) else best
-  if not harms.swamps_a_stage(@recipe, better) { return better }
-  steady = change.answer_with_fixed_kept_fractions(@locks) catch TooHeavy(_) { none }
-  @if_spoils_less(steady, typed, better) else better
-}
-
-fn Sheet.if_spoils_less(self, proposal: Recipe?, typed: Entry, other: Recipe) -> Recipe? {
-  claim if result is some(recipe) { gives(self, typed, recipe) }
-
-  recipe = try proposal
-  if not @is_given_by(typed, recipe) { return none }
-  if harms.spoils_less(recipe, other, @recipe, typed.figure, @locks) { recipe } else { none }
-}
-
-// An answer in which flour and the wettest ingredient do what the `best` so far did with the milk
-// or the like. Returns none if that left them alone, or if there's no such answer.
-fn Sheet.same_bread(self, change: Change, typed: Entry, best: Recipe) -> Recipe? {
-  claim if result is some(recipe) { gives(self, typed, recipe) }
-
-  if not harms.spares_wetness(typed.figure, @recipe) { return none }
-  lost = harms.lost_percentages(@recipe, best, typed.figure, @locks)
-  if lost == LostPercentages {} { return none }
-
-  recipe = try (change.answer_keeping_percentages(@locks) catch TooHeavy(_) { none })
-  if not @is_given_by(typed, recipe) { return none }
-  still_lost = harms.lost_percentages(@recipe, recipe, typed.figure, @locks)
-  if still_lost.beats(lost) { recipe } else { none }
-}
-
-spec fn gives(before: Sheet, typed: Entry, after: Recipe) -> Bool {
-  is_sound(before, after) and typed.figure.reading(after) == some(typed.reading)
-}
-
-fn Sheet.is_given_by(self, typed: Entry, recipe: Recipe) -> Bool {
-  claim if result { gives(self, typed, recipe) }
-
-  typed.figure.reading(recipe) == some(typed.reading) and @passes_check(recipe)
+  @with_recipe(choice.after_typing(self, change, typed, usual))
 }
 
 // Takes on a draft whose ingredients, stages or cells differ, and rebalances it if a lock needs
@@ -194,10 +100,7 @@ pub fn Sheet.reshaped(self, draft: Recipe) -> Sheet {
 
   if @passes_check(draft) { return @with_recipe(draft) }
   change = @change(draft, none, :same_weights)
-  usual = @balanced(change)
-  limited = change.limited_to_stage_recipes(@locks, usual, usual) else return @with_recipe(usual)
-  found = limited.usual_answer(@locks) catch TooHeavy(_) { none }
-  @with_recipe(if found is some(recipe) and @passes_check(recipe) { recipe } else { usual })
+  @with_recipe(choice.after_reshaping(self, change, @usual_answer(change)))
 }
 
 // The recipe is rebalanced just as if 0 g had been typed, and then that cell is emptied.
@@ -243,7 +146,8 @@ fn Sheet.change(self, draft: Recipe, typed: Entry?, preference: Preference) -> C
   Change { before: @recipe, draft, typed, preference }.allowing_for_rounding(@locks)
 }
 
-fn Sheet.balanced(self, change: Change) -> Recipe {
+// The answer that a choice starts from. If there's none, the change is refused.
+fn Sheet.usual_answer(self, change: Change) -> Recipe {
   claim if succeeds { is_sound(self, result) }
 
   proposal = change.usual_answer(@locks) catch TooHeavy(_) { fail Refusal.too_heavy }
@@ -262,6 +166,19 @@ fn Sheet.passes_check(self, recipe: Recipe) -> Bool {
 
   flaws.find(recipe, @locks) is none
     and @locks.all(lock => lock.reading(recipe) == lock.reading(@recipe))
+}
+
+// Whether an answer is sound, and gives any figure that was typed.
+pub spec fn gives(before: Sheet, typed: Entry?, after: Recipe) -> Bool {
+  is_sound(before, after)
+    and if typed is some(entry) { entry.figure.reading(after) == some(entry.reading) } else { true }
+}
+
+pub fn Sheet.can_take(self, typed: Entry?, recipe: Recipe) -> Bool {
+  claim if result { gives(self, typed, recipe) }
+
+  if typed is some(entry) and entry.figure.reading(recipe) != some(entry.reading) { return false }
+  @passes_check(recipe)
 }
 
 // Takes on the answer that was chosen. If it doesn't suit a mixer, no other is sought.
