@@ -179,7 +179,7 @@ Some in the last row are the check's own mistakes. In seed 18341, the salt that 
 | recipe, bowls, figures | A recipe, following it from bowl to bowl, and the figures that come from that |
 | sheet, flaws | A recipe with its locks, and the check that every change passes |
 | balance, wishes, conflicts | What a change demands, what else should stay, and why one is refused |
-| piles, batch | Parts of balance, which keep an early stage within its recipe, and the batch whole |
+| piles, scraps | Parts of balance, which keep an early stage within its recipe, and the batch whole |
 | harms, roles | What an answer can spoil, and which ingredients may move to keep a wetness |
 | wetness, trials | A second search, for when the usual answer changes a wetness, piles something in or cuts the milk |
 | solver, rescue, measures, region, rounding | Newton's method over the simplex method, what to try if it runs off, and rounding to tenths |

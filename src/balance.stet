@@ -1,10 +1,10 @@
 // Rebalances a recipe after a change: turns locks and a typed figure into the solver's goals, and
 // its answer back into a recipe. choice.stet says when each kind of answer is tried.
-part batch, piles
+part scraps, piles
 
 import ./figures { Figure }
 import ./harms
-import ./measures { Measure, Space, part_in }
+import ./measures { Measure, Space, max_swelling, part_in }
 import ./recipe { Ingredient, IngredientId, Nanograms, Recipe, Slot, StageId, nanograms_per_tenth }
 import ./roles
 import ./rounding { Pin, TooHeavy }
@@ -36,7 +36,7 @@ pub fn Change.allowing_for_rounding(take self, locks: [Figure]) -> Change {
 
   // A few hundredths of a gram can be all that a huge stage needs to keep back, which is no answer.
   space = Space.new(@draft)
-  limit = F64(harms.max_swelling) * max(space.value(:batch, space.start()), @dough_grams())
+  limit = F64(max_swelling) * max(space.value(:batch, space.start()), @dough_grams())
   if space.value(:batch, point) <= limit { as_shown } else { self }
 }
 

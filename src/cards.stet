@@ -147,29 +147,29 @@ fn load_cards(recipe: Recipe, stage: Stage) -> List<Card> {
     loads.planned(recipe, stage).map(load => load.tenths),
   )
 
-  batches = loads.planned(recipe, stage)
+  planned = loads.planned(recipe, stage)
   parts = shares.among(
     whole_lines(recipe, stage),
-    batches.map(load => load.tenths),
+    planned.map(load => load.tenths),
     runs_of(recipe, stage),
   )
-  List.filled_by(batches.size, at => Card {
+  List.filled_by(planned.size, at => Card {
     stage,
     first: at + 1,
     last: at + 1,
-    load_count: batches.size,
+    load_count: planned.size,
     weights: parts[at],
-    loaves: batches[at].loaves,
-    kept: if at + 1 == batches.size { recipe.tenths(:kept(stage.id)) } else { 0 },
+    loaves: planned[at].loaves,
+    kept: if at + 1 == planned.size { recipe.tenths(:kept(stage.id)) } else { 0 },
   })
 }
 
 // Each run of two or more loads with the same weight and loaves. A last load that tells of dough
 // left over or short is in none.
 fn runs_of(recipe: Recipe, stage: Stage) -> List<Run> {
-  batches = loads.planned(recipe, stage)
+  planned = loads.planned(recipe, stage)
   has_remainder = stage.into is none and remainder(recipe) != ""
-  sharing = if has_remainder { batches[..batches.size - 1] } else { batches }
+  sharing = if has_remainder { planned[..planned.size - 1] } else { planned }
   var runs = List<Run>(), start = 0
   for alike in sharing.chunks_by(load => load) {
     if alike.size > 1 { runs.push(Run { start, end: start + alike.size }) }

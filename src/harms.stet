@@ -3,6 +3,7 @@ import ./figures { Figure }
 import ./recipe { Ingredient, Recipe, Slot, Stage, StageId, nanograms_per_tenth }
 import ./roles
 import ./wishes
+import ./measures { max_swelling }
 
 // Whether typing this figure is meant to leave every other wetness alone. Typing an ingredient's
 // grams or the wettest one's percentage is a way to change a wetness.
@@ -79,12 +80,9 @@ pub fn lost_percentages(
   LostPercentages { strayed_count: lost.size - held_count, held_count }
 }
 
-// An answer has swollen if it's this many times as heavy as another that would do.
-pub const max_swelling = 3
-
 // Whether under a third of the dough is left.
 pub fn has_shrunk(before: Recipe, after: Recipe) -> Bool {
-  3 * after.weight(after.dough()) < before.weight(before.dough())
+  max_swelling * after.weight(after.dough()) < before.weight(before.dough())
 }
 
 // Whether an early stage has swollen with something other than flour.

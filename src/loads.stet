@@ -19,13 +19,13 @@ pub fn of(recipe: Recipe, stage: Stage) -> List<Load>? {
   }
 
   tenths = recipe.weight(stage.id)
-  batch: Batch = if stage.into is none {
+  mix: StageMix = if stage.into is none {
     :dough(tenths, whole_loaves(recipe), recipe.loaf)
   } else {
     :early(tenths)
   }
 
-  batch.in_fewest(stage.mixer else return batch.shared(1))
+  mix.in_fewest(stage.mixer else return mix.shared(1))
 }
 
 // The same, for a recipe that has no `misfit`, such as a sheet's.
@@ -77,14 +77,14 @@ pub fn loaves_to_fill(recipe: Recipe, weigh: fn(Int) -> Int?) -> Int? {
   }
 }
 
-fn fits_in(count: Int, holds: Capacity, batch: Batch) -> Bool {
-  batch.in_fewest(holds) is some(loads) and loads.size <= count
+fn fits_in(count: Int, holds: Capacity, mix: StageMix) -> Bool {
+  mix.in_fewest(holds) is some(loads) and loads.size <= count
 }
 
 // All that's mixed in a stage.
-type Batch = early(tenths: Int) | dough(tenths: Int, loaves: Int, loaf: Nanograms)
+type StageMix = early(tenths: Int) | dough(tenths: Int, loaves: Int, loaf: Nanograms)
 
-fn Batch.in_fewest(self, holds: Capacity) -> List<Load>? {
+fn StageMix.in_fewest(self, holds: Capacity) -> List<Load>? {
   // **No more loads than it takes.**
   claim if result is some(loads) {
     1 <= loads.size <= max_loads and loads == @shared(loads.size) and fit(loads, holds)
@@ -104,7 +104,7 @@ fn Batch.in_fewest(self, holds: Capacity) -> List<Load>? {
 // than nothing. That's no way to mix it either.
 fn fit(loads: [Load], holds: Capacity) -> Bool { loads.all(load => 0 <= load.tenths <= holds) }
 
-fn Batch.shared(self, count: Int) -> List<Load> {
+fn StageMix.shared(self, count: Int) -> List<Load> {
   require count > 0
 
   claim result.size == count

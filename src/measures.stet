@@ -12,11 +12,15 @@ pub type Measure =
   | total(IngredientId)
   | weight(StageId)
   | passed_on(StageId)
-  | batch  // all that's weighed
+  | batch  // all that's weighed, which is the dough and what's kept back
   // How much of the part that's in one stage is still there in that stage or a later one.
   | part(Part, from: StageId, to: StageId)
 
 pub fn part_in(part: Part, stage: StageId) -> Measure { :part(part, stage, stage) }
+
+// A weight has swollen if it's over this many times another that would do, and has shrunk if that
+// other is over this many times it.
+pub const max_swelling = 3
 
 pub const nanograms_per_gram = 10 * nanograms_per_tenth
 

@@ -16,7 +16,8 @@ pub fn solve_firmly(space: Space, demands: [Goal], wishes: [Goal]) -> List<F64>?
   usual = solve(space, demands, wishes)
   if usual is some(point) and space.value(:batch, point) <= max_grams { return point }
 
-  restrained = [Goal.at_most(:batch, 3 * space.value(:batch, space.start()))] + wishes
+  unswollen = Goal.at_most(:batch, F64(max_swelling) * space.value(:batch, space.start()))
+  restrained = [unswollen] + wishes
   steady = solve_steadily(space, demands, restrained)
   if usual is none or is_modest(space, steady) { return steady }
 

@@ -4,7 +4,7 @@
 // method. It works in floats and only proposes an answer, which sheet.stet then checks.
 part rescue
 
-import ./measures { Measure, Space }
+import ./measures { Measure, Space, max_swelling }
 import ./recipe { max_tenths }
 import ./region { Region, dot }
 

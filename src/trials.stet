@@ -8,7 +8,7 @@ part of wetness
 // The second guess is nearly always right.
 const max_guesses = 6
 
-fn Batch.best_found(self, usual: [F64]) -> List<F64> {
+fn Goals.best_found(self, usual: [F64]) -> List<F64> {
   found = if @search(usual) is some(point) and is_light_enough(point) { point } else { copy usual }
 
   // What's kept back can lead the search astray, but not once the early stages are settled. So this
@@ -26,13 +26,13 @@ fn Batch.best_found(self, usual: [F64]) -> List<F64> {
   found
 }
 
-fn Batch.with_early_stages_of(self, point: [F64]) -> Batch {
+fn Goals.with_early_stages_of(self, point: [F64]) -> Goals {
   dough = @space.recipe.dough()
   settled = @amounts_at(point, slot => not (slot is :cell(_, stage) and stage == dough))
-  Batch { ..self, demands: settled + @demands }
+  Goals { ..self, demands: settled + @demands }
 }
 
-fn Batch.search(self, first: [F64]) -> List<F64>? {
+fn Goals.search(self, first: [F64]) -> List<F64>? {
   var point = copy first, flour = @flour_needed(first, @space.recipe.ingredients)
   for _ in 0..max_guesses {
     trial = try @try_out(flour)
@@ -49,14 +49,14 @@ fn Batch.search(self, first: [F64]) -> List<F64>? {
 
 // The flour that a point's dough would have, if its flour, its water and these ingredients were
 // back in proportion.
-fn Batch.flour_needed(self, point: [F64], following: [Ingredient]) -> F64 {
+fn Goals.flour_needed(self, point: [F64], following: [Ingredient]) -> F64 {
   if @dough_wetness.is_empty() { return @grams(:flour, point) }
   start = @space.start()
   @grams(:flour, start) * @grams_with(following, point) / @grams_with(following, start)
 }
 
 // The dough's flour and water, and whatever else is in these ingredients.
-fn Batch.grams_with(self, ingredients: [Ingredient], point: [F64]) -> F64 {
+fn Goals.grams_with(self, ingredients: [Ingredient], point: [F64]) -> F64 {
   solids = ingredients.sum(each => {
     @grams(:ingredient(each.id), point) * F64(1000 - each.flour - each.water) / 1000
   })
@@ -65,7 +65,7 @@ fn Batch.grams_with(self, ingredients: [Ingredient], point: [F64]) -> F64 {
 }
 
 // The ingredients that kept their percentages.
-fn Batch.following(self, point: [F64]) -> List<Ingredient> {
+fn Goals.following(self, point: [F64]) -> List<Ingredient> {
   @space.recipe.ingredients.filter(
     each => wishes.same_percentage(@space, each.id) is some(wish) and @meets(point, wish)
   )
@@ -76,7 +76,7 @@ type Trial { flour: F64, point: List<F64> }
 
 // Asks for every percentage and share in grams, and not for the dough's weight. That way, only a
 // lock can stop something from following the flour.
-fn Batch.try_out(self, flour: F64) -> Trial? {
+fn Goals.try_out(self, flour: F64) -> Trial? {
   dough_weight = Measure.weight(@space.recipe.dough())
   demands =
     @demands.filter(demand => not (demand is :equal(measure, _) and measure == dough_weight))
@@ -86,7 +86,7 @@ fn Batch.try_out(self, flour: F64) -> Trial? {
   Trial { flour, point: try solver.solve(@space, demands, wished) }
 }
 
-fn Batch.in_grams(self, wish: Goal, flour: F64) -> Goal {
+fn Goals.in_grams(self, wish: Goal, flour: F64) -> Goal {
   if wish is :ratio(part, whole, ratio) and whole == @in_dough(:flour) {
     :equal(part, ratio * flour)
   } else {
@@ -94,18 +94,18 @@ fn Batch.in_grams(self, wish: Goal, flour: F64) -> Goal {
   }
 }
 
-fn Batch.allows(self, wish: Goal, trial: Trial) -> Bool {
+fn Goals.allows(self, wish: Goal, trial: Trial) -> Bool {
   @meets(trial.point, @in_grams(wish, trial.flour))
 }
 
 // What couldn't follow the flour in the trial stays at the grams that it got to.
-fn Batch.as_allowed(self, wished: [Goal], trial: Trial) -> List<Goal> {
+fn Goals.as_allowed(self, wished: [Goal], trial: Trial) -> List<Goal> {
   wished.map(wish => if @allows(wish, trial) { wish } else { @held(wish, trial.point) })
 }
 
 // Everything else is tied down ahead of the wetnesses, so only flours and liquid can move to keep
 // them.
-fn Batch.solve_near(self, trial: Trial) -> List<F64>? {
+fn Goals.solve_near(self, trial: Trial) -> List<F64>? {
   others =
     @as_allowed(@flourless + @topping_up, trial) + @feeding.map(wish => @held(wish, trial.point))
   later = @recipes + @as_allowed(@proportions, trial) + @sizes

@@ -6,15 +6,14 @@
 part trials
 
 import ./figures { Figure }
-import ./harms
-import ./measures { Measure, Space, part_in }
+import ./measures { Measure, Space, max_swelling, part_in }
 import ./recipe { Ingredient, IngredientId, Part, Slot, StageId, max_tenths }
 import ./roles
 import ./solver { Goal, least_grams }
 import ./wishes
 
-// The goals that an answer is made from.
-type Batch {
+// All that an answer is made from, sorted by what each is for.
+type Goals {
   space: Space,
   demands: List<Goal>,
   // This is empty if it's locked or typed, or if the dough has no flour.
@@ -30,7 +29,7 @@ type Batch {
   recipes: List<Goal>,
   // The stages' shares, and then the dough's percentages.
   proportions: List<Goal>,
-  // The size of the batch, and what's kept back.
+  // The dough's weight, and what's kept back.
   sizes: List<Goal>,
 }
 
@@ -43,9 +42,9 @@ pub fn solve(
   dough_grams: F64,
   usual: [F64],
 ) -> List<F64> {
-  batch = Batch.new(space, demands, fixed, dough_grams)
-  point = batch.keeping(batch.wetnesses()) else batch.keeping_most(usual)
-  batch.fed(point) else point
+  goals = Goals.new(space, demands, fixed, dough_grams)
+  point = goals.keeping(goals.wetnesses()) else goals.keeping_most(usual)
+  goals.fed(point) else point
 }
 
 // The same, but only if flour and the wettest ingredient can keep every wetness with no help from
@@ -56,24 +55,24 @@ pub fn solve_strictly(
   fixed: [Figure],
   dough_grams: F64,
 ) -> List<F64>? {
-  batch = Batch.new(space, demands, fixed, dough_grams)
-  point = batch.keeping_all(fixed)
-  if point is some(found) and not batch.keeps_too_much_back(found) { return point }
+  goals = Goals.new(space, demands, fixed, dough_grams)
+  point = goals.keeping_all(fixed)
+  if point is some(found) and not goals.keeps_too_much_back(found) { return point }
 
   // A stage can swell just to be kept back, so this holds what's kept back where it is.
   same_kept =
-    batch.amounts_at(space.start(), slot => slot is :kept(_) and not fixed.has(:amount(slot)))
+    goals.amounts_at(space.start(), slot => slot is :kept(_) and not fixed.has(:amount(slot)))
   if same_kept.is_empty() { return point }
-  Batch { ..batch, demands: demands + same_kept }.keeping_all(fixed)
+  Goals { ..goals, demands: demands + same_kept }.keeping_all(fixed)
 }
 
-fn Batch.new(space: Space, demands: [Goal], fixed: [Figure], dough_grams: F64) -> Batch {
+fn Goals.new(space: Space, demands: [Goal], fixed: [Figure], dough_grams: F64) -> Goals {
   recipe = space.recipe
   dough = recipe.dough()
   lightest_first = recipe.ingredients.sorted_by(each => recipe.total(each.id))
   flourless = lightest_first.filter(each => roles.role(each, recipe, fixed) is :flourless)
   starters = lightest_first.filter(each => roles.role(each, recipe, fixed) is :starter)
-  Batch {
+  Goals {
     space,
     demands: copy demands,
     dough_wetness: same_wetnesses(space, [dough], fixed),
@@ -120,11 +119,11 @@ fn same_feeding(space: Space, starter: Ingredient, fixed: [Figure]) -> List<Goal
   })
 }
 
-fn Batch.wetnesses(self) -> List<Goal> { @dough_wetness + @early_wetnesses }
+fn Goals.wetnesses(self) -> List<Goal> { @dough_wetness + @early_wetnesses }
 
 // Keeps these wetnesses and every flourless percentage, with the starters at the grams that they
 // have now, or else in all their proportions.
-fn Batch.keeping(self, wetnesses: [Goal]) -> List<F64>? {
+fn Goals.keeping(self, wetnesses: [Goal]) -> List<F64>? {
   in_proportion = @feeding + @starters
   same_grams = in_proportion.map(wish => @held(wish, @space.start()))
   found = @meeting(@flourless + same_grams + wetnesses)
@@ -132,34 +131,34 @@ fn Batch.keeping(self, wetnesses: [Goal]) -> List<F64>? {
   @meeting(@flourless + in_proportion + wetnesses)
 }
 
-fn Batch.keeping_all(self, fixed: [Figure]) -> List<F64>? {
+fn Goals.keeping_all(self, fixed: [Figure]) -> List<F64>? {
   point = try (@keeping(@wetnesses()) else @keeping_around_locked_cells(fixed))
   @fed(point) else point
 }
 
 // With less flour, an ingredient's locked cells can come to more than its percentage. So this lets
 // one such ingredient after another down to just those cells, in the order that they'd get there.
-fn Batch.keeping_around_locked_cells(self, fixed: [Figure]) -> List<F64>? {
+fn Goals.keeping_around_locked_cells(self, fixed: [Figure]) -> List<F64>? {
   recipe = @space.recipe
   partly_locked = @flourless
     .map(wish => ingredient_of(wish))
     .filter(id => roles.fixed_tenths(id, recipe, fixed) > 0)
     .sorted_by(id => F64(recipe.total(id)) / F64(roles.fixed_tenths(id, recipe, fixed)))
 
-  var batch = copy self
+  var goals = copy self
   for id in partly_locked {
-    batch.flourless.retain(wish => ingredient_of(wish) != id)
+    goals.flourless.retain(wish => ingredient_of(wish) != id)
     for stage in roles.free_stages(recipe.ingredient(id), recipe, fixed) {
-      batch.demands.push(:equal(:amount(:cell(id, stage)), 0))
+      goals.demands.push(:equal(:amount(:cell(id, stage)), 0))
     }
 
-    if batch.keeping(@wetnesses()) is some(found) { return found }
+    if goals.keeping(@wetnesses()) is some(found) { return found }
   }
 
   none
 }
 
-fn Batch.meeting(self, needed: [Goal]) -> List<F64>? {
+fn Goals.meeting(self, needed: [Goal]) -> List<F64>? {
   point = try solver.solve_firmly(@space, @demands + needed, @recipes + @proportions + @sizes)
   if is_light_enough(point) { point } else { none }
 }
@@ -167,20 +166,20 @@ fn Batch.meeting(self, needed: [Goal]) -> List<F64>? {
 fn is_light_enough(point: [F64]) -> Bool { point.sum() * 10 <= F64(max_tenths) }
 
 // Whether the batch has swollen, and the dough hasn't.
-fn Batch.keeps_too_much_back(self, point: [F64]) -> Bool {
+fn Goals.keeps_too_much_back(self, point: [F64]) -> Bool {
   dough = @space.value(:weight(@space.recipe.dough()), point)
-  limit = F64(harms.max_swelling) * max(@space.value(:batch, @space.start()), dough)
+  limit = F64(max_swelling) * max(@space.value(:batch, @space.start()), dough)
   @space.value(:batch, point) > limit
 }
 
 // For when the locks make a percentage or a starter move, or cost a wetness.
-fn Batch.keeping_most(self, usual: [F64]) -> List<F64> {
+fn Goals.keeping_most(self, usual: [F64]) -> List<F64> {
   var point = @best_found(usual)
   if @piles_in(point) { point = @keeping([]) else point }
   if @piles_starter_in(point) { point = @keeping(@dough_wetness) else point }
 
   // As in `solve_near`, changing the mixture that's kept back is no way to keep the dough's.
-  simpler = Batch { ..self, space: @space.with_same_kept_mix() }
+  simpler = Goals { ..self, space: @space.with_same_kept_mix() }
   if not @meets_all(point, @dough_wetness) and simpler.keeping(@dough_wetness) is not none {
     point = @keeping(@dough_wetness) else point
   }
@@ -194,7 +193,7 @@ fn Batch.keeping_most(self, usual: [F64]) -> List<F64> {
 
 // A trial can't tell that another amount of flour would give the typed figure with nothing piled
 // in. More in an early stage may be the locks' doing, unless the dough's wetness is fixed.
-fn Batch.piles_in(self, point: [F64]) -> Bool {
+fn Goals.piles_in(self, point: [F64]) -> Bool {
   start = @space.start()
   growth = @grams(:flour, point) / @grams(:flour, start)
   (@flourless + @topping_up).any(wish => {
@@ -208,7 +207,7 @@ fn Batch.piles_in(self, point: [F64]) -> Bool {
 
 // Whether an early stage has more starter than it had, than its flour calls for, and than the
 // starter's percentage does.
-fn Batch.piles_starter_in(self, point: [F64]) -> Bool {
+fn Goals.piles_starter_in(self, point: [F64]) -> Bool {
   start = @space.start()
   growth = @grams(:flour, point) / @grams(:flour, start)
   @feeding.any(wish => {
@@ -221,14 +220,14 @@ fn Batch.piles_starter_in(self, point: [F64]) -> Bool {
 }
 
 // Whether a measure is visibly more than so many times what it is now.
-fn Batch.exceeds(self, measure: Measure, point: [F64], times: F64) -> Bool {
+fn Goals.exceeds(self, measure: Measure, point: [F64], times: F64) -> Bool {
   @space.value(measure, point) > times * @space.value(measure, @space.start()) + least_grams / 2
 }
 
 // Keeps one more wetness than `point` does. For that, a starter may keep its percentage and not its
 // stage's recipe. Then the grams that reach the dough are held, and so is what's kept back, since
 // either could make room to pile it in.
-fn Batch.also_keeping(self, wetness: Goal, point: [F64]) -> List<F64>? {
+fn Goals.also_keeping(self, wetness: Goal, point: [F64]) -> List<F64>? {
   wetnesses = @met(point, @wetnesses()) + [wetness]
   others = @flourless_as_at(point)
     + @starters.map(wish => @in_grams(wish, @grams(:flour, point)))
@@ -237,11 +236,11 @@ fn Batch.also_keeping(self, wetness: Goal, point: [F64]) -> List<F64>? {
 
   // More of a starter reaches the dough if its stage swells, but that's no way to keep a wetness.
   found = try @meeting(others + wetnesses)
-  if found.sum() > F64(harms.max_swelling) * point.sum() { none } else { found }
+  if found.sum() > F64(max_swelling) * point.sum() { none } else { found }
 }
 
 // Has the starters follow their stages, and keeps all that `point` kept.
-fn Batch.fed(self, point: [F64]) -> List<F64>? {
+fn Goals.fed(self, point: [F64]) -> List<F64>? {
   needed = @demands + @flourless_as_at(point) + @met(point, @wetnesses()) + @feeding + @topping_up
 
   // A proportion that holds the flour still does no harm once the dough's wetness is safe.
@@ -257,13 +256,13 @@ fn Batch.fed(self, point: [F64]) -> List<F64>? {
 }
 
 // A goal that the grams behind a ratio stay as they are at `point`.
-fn Batch.held(self, wish: Goal, point: [F64]) -> Goal {
+fn Goals.held(self, wish: Goal, point: [F64]) -> Goal {
   :ratio(part, _, _) = wish else return wish
   @same(if part is :part(:ingredient(id), _, _) { :total(id) } else { part }, point)
 }
 
 // What has lost its percentage at `point` stays just where it is.
-fn Batch.flourless_as_at(self, point: [F64]) -> List<Goal> {
+fn Goals.flourless_as_at(self, point: [F64]) -> List<Goal> {
   @flourless.flat_map(wish => {
     if @meets(point, wish) { return [wish] }
     @amounts_at(point, slot => slot is :cell(id, _) and id == ingredient_of(wish))
@@ -275,24 +274,24 @@ fn ingredient_of(percentage: Goal) -> IngredientId {
   id
 }
 
-fn Batch.amounts_at(self, point: [F64], is_wanted: fn(Slot) -> Bool) -> List<Goal> {
+fn Goals.amounts_at(self, point: [F64], is_wanted: fn(Slot) -> Bool) -> List<Goal> {
   @space.recipe.amounts.keys().filter(is_wanted).map(slot => @same(:amount(slot), point))
 }
 
-fn Batch.same(self, measure: Measure, point: [F64]) -> Goal {
+fn Goals.same(self, measure: Measure, point: [F64]) -> Goal {
   :equal(measure, @space.value(measure, point))
 }
 
-fn Batch.in_dough(self, part: Part) -> Measure { part_in(part, @space.recipe.dough()) }
+fn Goals.in_dough(self, part: Part) -> Measure { part_in(part, @space.recipe.dough()) }
 
-fn Batch.grams(self, part: Part, point: [F64]) -> F64 { @space.value(@in_dough(part), point) }
+fn Goals.grams(self, part: Part, point: [F64]) -> F64 { @space.value(@in_dough(part), point) }
 
-fn Batch.met(self, point: [F64], goals: [Goal]) -> List<Goal> {
+fn Goals.met(self, point: [F64], goals: [Goal]) -> List<Goal> {
   goals.filter(goal => @meets(point, goal))
 }
 
-fn Batch.meets(self, point: [F64], goal: Goal) -> Bool { @meets_all(point, [goal]) }
+fn Goals.meets(self, point: [F64], goal: Goal) -> Bool { @meets_all(point, [goal]) }
 
-fn Batch.meets_all(self, point: [F64], goals: [Goal]) -> Bool {
+fn Goals.meets_all(self, point: [F64], goals: [Goal]) -> Bool {
   solver.meets_all(@space, point, goals)
 }

@@ -52,7 +52,7 @@ pub fn same_weights(recipe: Recipe, locks: [Figure]) -> List<Goal> {
 }
 
 // Each early stage's own recipe, then its share of the dough, then the dough's percentages and
-// wetness, then the size of the batch, and last what's kept back.
+// wetness, then its weight, and last what's kept back.
 pub fn same_proportions(recipe: Recipe, dough_grams: F64) -> List<Goal> {
   space = Space.new(recipe)
   dough = recipe.dough()

@@ -1,6 +1,6 @@
 // Keeps a typed percentage, share or wetness from leaving a scrap of dough, or a soup.
 //
-// Those figures hold at any size. So a wish that can't be had in a whole batch, such as that a
+// Those figures hold at any size. So a wish that can't be had in the whole dough, such as that a
 // starter keeps its grams, can come true once there's next to no flour in the dough.
 part of balance
 
