@@ -2,6 +2,7 @@
 // its answer back into a recipe. choice.stet says when each kind of answer is tried.
 part scraps, piles
 
+import ./excess { Base }
 import ./figures { Figure }
 import ./harms
 import ./measures { Measure, Space, max_swelling, part_in }

@@ -1,4 +1,5 @@
 // What an answer can spoil, even though it keeps the locks and gives the figure that was typed.
+import ./excess { Base }
 import ./figures { Figure }
 import ./recipe { Ingredient, Recipe, Slot, Stage, StageId, nanograms_per_tenth }
 import ./roles
@@ -119,7 +120,7 @@ fn batch_weight(recipe: Recipe) -> Int { recipe.ingredients.sum(each => recipe.t
 type Answer { before: read Recipe, after: read Recipe, typed: Figure, fixed: List<Figure> }
 
 // More of something isn't piled in if it only followed its stage, unless the stage grew to bring it
-// along, as a soaker can for a wetter dough.
+// along, as a soaker can for a wetter dough. excess.stet compares this with the tests like it.
 fn Answer.piles_in(self, ingredient: Ingredient) -> Bool {
   if @percent_gain(ingredient) <= 0 { return false }
 
@@ -159,14 +160,11 @@ fn Answer.percent_gain(self, ingredient: Ingredient) -> Int {
   }
 }
 
-// Whether there's visibly more of it in a stage than that stage's recipe had. A stage with no flour
-// is measured against its weight.
+// Whether its cell has visibly more of it, for the size of the stage, than the stage's recipe had.
+// Unlike in `excess.is_beyond_recipe`, the same grams in a smaller stage count as more.
 fn Answer.outgrows(self, ingredient: Ingredient, stage: StageId) -> Bool {
-  (was, now) = if Figure.wetness(stage).reading(@before) is none {
-    (@before.exact_weight(stage), @after.exact_weight(stage))
-  } else {
-    (@before.part_in(:flour, stage), @after.part_in(:flour, stage))
-  }
+  base = Base.for_stage(stage, has_flour: Figure.wetness(stage).reading(@before) is not none)
+  (was, now) = (base.nanograms(@before), base.nanograms(@after))
 
   slot = Slot.cell(ingredient.id, stage)
   visible = @after.nanograms(slot) - nanograms_per_tenth / 2

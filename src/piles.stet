@@ -88,12 +88,12 @@ fn extras(recipe: Recipe) -> List<Extra> {
 }
 
 fn Extra.is_beyond_recipe(self, space: Space, point: [F64]) -> Bool {
-  @grams(space, point) > @allowed_grams(space, point) + least_grams / 2
+  excess.is_beyond_recipe(@measure(), stage_growth(@base(space), space, point), space, point)
 }
 
 // What it has now, or what its stage's recipe calls for at `point` if that's more.
 fn Extra.allowed_grams(self, space: Space, point: [F64]) -> F64 {
-  max(growth(@base(space), space, point), 1.0) * @grams(space, space.start())
+  max(stage_growth(@base(space), space, point), 1.0) * @grams(space, space.start())
 }
 
 // A goal that it's within the recipe. It may keep its grams if it does so at `point`, in a stage
@@ -119,11 +119,11 @@ fn Extra.less_than_at(self, space: Space, point: [F64]) -> Goal {
 
 // Whether its stage is larger at `point`. If a lock has held the flour still, the weight says.
 fn Extra.grows(self, space: Space, point: [F64]) -> Bool {
-  times = growth(@base(space), space, point)
+  times = stage_growth(@base(space), space, point)
   if (times - 1).abs() > 1e-6 {
     times > 1
   } else {
-    growth(:weight(@stage), space, point) > 1 + 1e-6
+    stage_growth(:weight(@stage), space, point) > 1 + 1e-6
   }
 }
 
@@ -131,14 +131,14 @@ fn Extra.grams(self, space: Space, point: [F64]) -> F64 { space.value(@measure()
 
 fn Extra.measure(self) -> Measure { part_in(:ingredient(@id), @stage) }
 
-// What its stage's recipe is measured against, which is its weight if it has no flour.
 fn Extra.base(self, space: Space) -> Measure {
-  flour = part_in(:flour, @stage)
-  if space.value(flour, space.start()) < least_grams { :weight(@stage) } else { flour }
+  flour = space.value(part_in(:flour, @stage), space.start())
+  Base.for_stage(@stage, has_flour: flour >= least_grams).measure()
 }
 
-// How many times as large a measure is at `point`. An empty stage has no recipe to follow.
-fn growth(measure: Measure, space: Space, point: [F64]) -> F64 {
+// How many times as large a stage is at `point`, by this measure. An empty one has no recipe to
+// follow.
+fn stage_growth(measure: Measure, space: Space, point: [F64]) -> F64 {
   now = space.value(measure, space.start())
   if now < least_grams { 1.0 } else { space.value(measure, point) / now }
 }

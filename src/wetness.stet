@@ -5,6 +5,7 @@
 // starter brings.
 part trials
 
+import ./excess
 import ./figures { Figure }
 import ./measures { Measure, Space, max_swelling, part_in }
 import ./recipe { Ingredient, IngredientId, Part, Slot, StageId, max_tenths }
@@ -175,8 +176,8 @@ fn Goals.keeps_too_much_back(self, point: [F64]) -> Bool {
 // For when the locks make a percentage or a starter move, or cost a wetness.
 fn Goals.keeping_most(self, usual: [F64]) -> List<F64> {
   var point = @best_found(usual)
-  if @piles_in(point) { point = @keeping([]) else point }
-  if @piles_starter_in(point) { point = @keeping(@dough_wetness) else point }
+  if @overfills_dough(point) { point = @keeping([]) else point }
+  if @overfeeds_a_stage(point) { point = @keeping(@dough_wetness) else point }
 
   // As in `solve_near`, changing the mixture that's kept back is no way to keep the dough's.
   simpler = Goals { ..self, space: @space.with_same_kept_mix() }
@@ -191,37 +192,29 @@ fn Goals.keeping_most(self, usual: [F64]) -> List<F64> {
   point
 }
 
-// A trial can't tell that another amount of flour would give the typed figure with nothing piled
-// in. More in an early stage may be the locks' doing, unless the dough's wetness is fixed.
-fn Goals.piles_in(self, point: [F64]) -> Bool {
-  start = @space.start()
-  growth = @grams(:flour, point) / @grams(:flour, start)
+// Whether something is above its percentage, with more of it weighed into the last bowl. A trial
+// can't tell that another amount of flour would give the typed figure without that. More in an
+// early stage may be the locks' doing, so it only counts if the dough's wetness is fixed.
+fn Goals.overfills_dough(self, point: [F64]) -> Bool {
   (@flourless + @topping_up).any(wish => {
     id = ingredient_of(wish)
+    if not excess.is_above_percentage(id, @space, point) { return false }
+
     cell = Measure.amount(:cell(id, @space.recipe.dough()))
-    is_topped_up = @exceeds(cell, point, growth) and not @meets(point, @same(cell, start))
-    @exceeds(@in_dough(:ingredient(id)), point, growth)
-      and (is_topped_up or (@dough_wetness.is_empty() and @exceeds(:total(id), point, 1)))
+    is_topped_up = excess.exceeds(cell, excess.flour_growth(@space, point), @space, point)
+      and not @meets(point, @same(cell, @space.start()))
+    is_topped_up or (@dough_wetness.is_empty() and excess.exceeds(:total(id), 1, @space, point))
   })
 }
 
-// Whether an early stage has more starter than it had, than its flour calls for, and than the
-// starter's percentage does.
-fn Goals.piles_starter_in(self, point: [F64]) -> Bool {
-  start = @space.start()
-  growth = @grams(:flour, point) / @grams(:flour, start)
+// Whether a starter is beyond its recipe in an early stage's cell, and above its percentage too.
+fn Goals.overfeeds_a_stage(self, point: [F64]) -> Bool {
   @feeding.any(wish => {
     :ratio(cell, flour, _) = wish else return false
     :amount(:cell(id, _)) = cell else return false
-    stage_growth = @space.value(flour, point) / @space.value(flour, start)
-    @exceeds(cell, point, max(stage_growth, 1.0))
-      and @exceeds(@in_dough(:ingredient(id)), point, growth)
+    excess.is_beyond_recipe(cell, excess.growth(flour, @space, point), @space, point)
+      and excess.is_above_percentage(id, @space, point)
   })
-}
-
-// Whether a measure is visibly more than so many times what it is now.
-fn Goals.exceeds(self, measure: Measure, point: [F64], times: F64) -> Bool {
-  @space.value(measure, point) > times * @space.value(measure, @space.start()) + least_grams / 2
 }
 
 // Keeps one more wetness than `point` does. For that, a starter may keep its percentage and not its

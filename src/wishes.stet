@@ -1,4 +1,5 @@
 // Locks seldom settle every weight. This decides what else stays as it was, most important first.
+import ./excess { Base }
 import ./figures { Figure }
 import ./measures { Measure, Space, part_in }
 import ./recipe { Ingredient, IngredientId, Recipe, Slot, Stage, StageId }
@@ -95,11 +96,11 @@ fn same_amount(recipe: Recipe, slot: Slot) -> Goal {
   :equal(:amount(slot), measures.grams(recipe.nanograms(slot)))
 }
 
-// A stage with no flour, such as a soaker, is measured against its weight.
+// Each thing that goes into a stage against its base, and then its wetness.
 fn stage_recipe(space: Space, stage: StageId) -> List<Goal> {
   recipe = space.recipe
   wetness = same_wetness(space, stage)
-  whole = if wetness is none { Measure.weight(stage) } else { part_in(:flour, stage) }
+  whole = Base.for_stage(stage, has_flour: wetness is not none).measure()
   liquid = if wetness is none { none } else { main_liquid(recipe, stage) }
 
   parts = recipe.feeders(stage).map(feeder => Measure.passed_on(feeder.id))
