@@ -71,13 +71,13 @@ pub type App {
   // **No wetness, number of loaves, loaf weight or count of loads changes in silence.** `submit`
   // and `fill_mixer` claim the same of all but the figure that's typed.
   claim every pub method except [undo, redo, submit, fill_mixer] {
-    tells_of_changes(@notice, none, old @sheet, @sheet)
+    tells_of_changes(@notice, :other, old @sheet, @sheet)
   }
 
-spec fn tells_of_changes(notice: Notice?, typed: Figure?, before: Sheet, after: Sheet) -> Bool {
+spec fn tells_of_changes(notice: Notice?, cause: Cause, before: Sheet, after: Sheet) -> Bool {
   identical(before.recipe, after.recipe)
     or (notice is some(:done(text))
-      and messages.tells_of_changes(text, typed, before.recipe, after.recipe))
+      and messages.tells_of_changes(text, cause, before.recipe, after.recipe))
 }
 
 spec fn tells_of_swings(notice: Notice?, cause: Cause, before: Sheet, after: Sheet) -> Bool {
@@ -167,7 +167,7 @@ fn App.accept(edit self, take sheet: Sheet, done: Str, cause: Cause = :other) {
   claim identical(@sheet, old sheet)
     and @notice is some(:done(shown))
     and shown == messages.with_changes(done, cause, (old @sheet).recipe, @sheet.recipe)
-  claim tells_of_changes(@notice, cause.typed(), old @sheet, @sheet)
+  claim tells_of_changes(@notice, cause, old @sheet, @sheet)
   claim tells_of_swings(@notice, cause, old @sheet, @sheet)
 
   @stop_rerouting()

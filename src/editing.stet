@@ -32,7 +32,7 @@ pub fn App.open(edit self) {
 // Tries the next stage for this one to go into. It starts from the sheet as it was before this run
 // of Enters, so the stops on the way leave no mark.
 fn App.reroute(edit self, id: StageId) {
-  claim tells_of_changes(@notice, none, old @sheet, @sheet)
+  claim tells_of_changes(@notice, :other, old @sheet, @sheet)
 
   run = if @rerouting is some(current) and current.stage == id {
     copy current
@@ -100,7 +100,7 @@ fn App.remove_named(edit self, draft: Recipe, name: Str) {
 }
 
 fn App.keep_nothing_back(edit self, stage: StageId) {
-  claim tells_of_changes(@notice, none, old @sheet, @sheet)
+  claim tells_of_changes(@notice, :other, old @sheet, @sheet)
   claim tells_of_swings(@notice, :figure(:amount(:kept(stage))), old @sheet, @sheet)
 
   name = Figure.amount(:kept(stage)).name(@sheet.recipe)
@@ -141,7 +141,7 @@ spec fn being_typed(prompt: Prompt?) -> Cause {
 
 // An answer that can't be read stays open, to be corrected.
 pub fn App.submit(edit self) {
-  claim tells_of_changes(@notice, being_typed(old @prompt).typed(), old @sheet, @sheet)
+  claim tells_of_changes(@notice, being_typed(old @prompt), old @sheet, @sheet)
   claim tells_of_swings(@notice, being_typed(old @prompt), old @sheet, @sheet)
 
   prompt = copy @prompt else return
@@ -153,7 +153,7 @@ pub fn App.submit(edit self) {
 
 // Types as many loaves as the dough's present loads can hold.
 pub fn App.fill_mixer(edit self) {
-  claim tells_of_changes(@notice, Figure.loaves, old @sheet, @sheet)
+  claim tells_of_changes(@notice, :figure(:loaves), old @sheet, @sheet)
   claim tells_of_swings(@notice, :figure(:loaves), old @sheet, @sheet)
 
   loaves = @sheet.loaves_to_fill() else return @refuse("Type what the dough's mixer holds first.")
@@ -192,7 +192,7 @@ fn App.overtype(edit self, figure: Figure, reading: Int) {
     none => false
   }
 
-  claim tells_of_changes(@notice, figure, old @sheet, @sheet)
+  claim tells_of_changes(@notice, :figure(figure), old @sheet, @sheet)
   claim tells_of_swings(@notice, :figure(figure), old @sheet, @sheet)
 
   change = "{figure.name(@sheet.recipe)} at {figure.quantity(reading)}"
@@ -206,7 +206,7 @@ fn content_name(id: IngredientId, part: Part, recipe: Recipe) -> Text {
 }
 
 fn App.set_content(edit self, id: IngredientId, part: Part, share: Int) {
-  claim tells_of_changes(@notice, none, old @sheet, @sheet)
+  claim tells_of_changes(@notice, :other, old @sheet, @sheet)
   claim tells_of_swings(@notice, :content, old @sheet, @sheet)
 
   draft = drafts.set_content(@sheet.recipe, id, part, share)
@@ -218,14 +218,14 @@ fn App.set_content(edit self, id: IngredientId, part: Part, share: Int) {
 fn mixer_name(id: StageId, recipe: Recipe) -> Text { "{recipe.stage(id).name} mixer" }
 
 fn App.set_mixer(edit self, id: StageId, tenths: Tenths?, change: Str, done: Str) {
-  claim tells_of_changes(@notice, none, old @sheet, @sheet)
+  claim tells_of_changes(@notice, :other, old @sheet, @sheet)
 
   sheet = @sheet.with_mixer(id, tenths) catch reason { return @refuse_change(reason, change) }
   if sheet == @sheet { @leave_as_is(done) } else { @accept(sheet, done) }
 }
 
 fn App.give_name(edit self, named: Named, name: Str) {
-  claim tells_of_changes(@notice, none, old @sheet, @sheet)
+  claim tells_of_changes(@notice, :other, old @sheet, @sheet)
 
   if not is_name(name) {
     fail Unreadable { message: "A name is one line of printable text." }
@@ -283,7 +283,7 @@ fn App.add(edit self, draft: Recipe, added: Spot, done: Str) {
 
 // `change` is what to call it if it's refused, and `done` is what to say if it isn't.
 fn App.reshape(edit self, draft: Recipe, change: Str, done: Str, cause: Cause = :other) {
-  claim tells_of_changes(@notice, cause.typed(), old @sheet, @sheet)
+  claim tells_of_changes(@notice, cause, old @sheet, @sheet)
   claim tells_of_swings(@notice, cause, old @sheet, @sheet)
 
   sheet = @sheet.reshaped(draft) catch reason { return @refuse_change(reason, change) }

@@ -30,6 +30,13 @@ pub fn Figure.unit(self) -> Unit {
   }
 }
 
+// The ingredient whose grams this figure is, if it's one of its cells or its Total.
+pub fn Figure.grams_of(self) -> IngredientId? {
+  if self is :amount(:cell(id, _)) | :total(id) { id } else { none }
+}
+
+pub fn Figure.is_ingredient_grams(self) -> Bool { @grams_of() is not none }
+
 // Whether a reading is `part / whole` to the nearest whole number, as `rounded` explains. A part is
 // only negative if more is kept back than is mixed, which no sheet allows.
 spec fn is_nearest(reading: Int?, part: Int, whole: Int) -> Bool {

@@ -1,7 +1,7 @@
 // What an answer can spoil, even though it keeps the locks and gives the figure that was typed.
 import ./excess { Base }
 import ./figures { Figure }
-import ./recipe { Ingredient, Recipe, Slot, Stage, StageId, nanograms_per_tenth }
+import ./recipe { Ingredient, Recipe, Slot, StageId, nanograms_per_tenth }
 import ./roles
 import ./wishes
 import ./measures { max_swelling }
@@ -9,21 +9,8 @@ import ./measures { max_swelling }
 // Whether typing this figure is meant to leave every other wetness alone. Typing an ingredient's
 // grams or the wettest one's percentage is a way to change a wetness.
 pub fn spares_wetness(typed: Figure, recipe: Recipe) -> Bool {
-  match typed {
-    :amount(:cell(_, _)) | :total(_) => false
-    :percent(id) => not roles.is_wettest(recipe.ingredient(id), recipe)
-    else => true
-  }
-}
-
-// The stages that are in both recipes, whose wetness wasn't typed and no longer reads as it did.
-pub fn wetness_changes(before: Recipe, after: Recipe, typed: Figure?) -> List<Stage> {
-  after.stages.filter(stage => {
-    wetness = Figure.wetness(stage.id)
-    before.stages.any(each => each.id == stage.id)
-      and typed != some(wetness)
-      and wetness.reading(after) != wetness.reading(before)
-  })
+  if typed.is_ingredient_grams() { return false }
+  not (typed is :percent(id) and roles.is_wettest(recipe.ingredient(id), recipe))
 }
 
 pub data Harm {
@@ -47,7 +34,7 @@ fn Harm.worst_first(self) -> (Bool, Int, Int, Int) {
 
 pub fn harm(before: Recipe, after: Recipe, typed: Figure, locks: [Figure]) -> Harm {
   answer = Answer { before, after, typed, fixed: locks + [typed] }
-  changed = wetness_changes(before, after, typed)
+  changed = after.stages.filter(stage => answer.changes_wetness(stage.id))
   Harm {
     changes_dough: changed.any(stage => stage.id == before.dough()),
     changed_count: changed.size,
@@ -118,6 +105,12 @@ fn Harm.lost_wetnesses(self) -> (Bool, Int) { (@changes_dough, @changed_count) }
 fn batch_weight(recipe: Recipe) -> Int { recipe.ingredients.sum(each => recipe.total(each.id)) }
 
 type Answer { before: read Recipe, after: read Recipe, typed: Figure, fixed: List<Figure> }
+
+// Whether a wetness that wasn't typed no longer reads as it did.
+fn Answer.changes_wetness(self, stage: StageId) -> Bool {
+  wetness = Figure.wetness(stage)
+  @typed != wetness and wetness.reading(@after) != wetness.reading(@before)
+}
 
 // More of something isn't piled in if it only followed its stage, unless the stage grew to bring it
 // along, as a soaker can for a wetter dough. excess.stet compares this with the tests like it.

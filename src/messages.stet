@@ -1,7 +1,6 @@
 // What the baker is told about a change.
 import ./conflicts { Conflict, Shortfall }
 import ./figures { Figure }
-import ./harms
 import ./loads { max_loads }
 import ./numbers
 import ./recipe { Ingredient, Recipe, Stage, StageId }
@@ -32,32 +31,37 @@ pub fn refusal(reason: Refusal, change: Str, recipe: Recipe) -> Text {
 // What the baker changed. `content` is the flour or water in an ingredient.
 pub type Cause = figure(Figure) | content | other
 
-pub fn Cause.typed(self) -> Figure? {
-  if self is :figure(figure) { figure } else { none }
-}
-
-spec fn is_unasked_change(figure: Figure, typed: Figure?, before: Recipe, after: Recipe) -> Bool {
-  typed != some(figure) and figure.reading(after) != figure.reading(before)
+spec fn is_unasked_change(figure: Figure, cause: Cause, before: Recipe, after: Recipe) -> Bool {
+  cause != :figure(figure) and figure.reading(after) != figure.reading(before)
 }
 
 // **Never in silence.** If the wetness or the count of loads of a stage that's in both recipes, the
 // loaves or their weight changes without being typed, the message names it, and says from what to
 // what.
-pub spec fn tells_of_changes(text: [u8], typed: Figure?, before: Recipe, after: Recipe) -> Bool {
-  tells_of_wetnesses = every stage in after.stages {
-    if before.stages.any(each => each.id == stage.id)
-        and is_unasked_change(:wetness(stage.id), typed, before, after) {
-      text.contains(wetness_change(stage, before, after))
+pub spec fn tells_of_changes(text: [u8], cause: Cause, before: Recipe, after: Recipe) -> Bool {
+  (every stage in after.stages { tells_of_wetness(text, cause, stage, before, after) })
+    and tells_of_loaves(text, cause, before, after)
+    and every stage in after.stages { tells_of_loads(text, stage, before, after) }
+}
+
+spec fn tells_of_wetness(
+  text: [u8],
+  cause: Cause,
+  stage: Stage,
+  before: Recipe,
+  after: Recipe,
+) -> Bool {
+  not before.stages.any(each => each.id == stage.id)
+    or not is_unasked_change(:wetness(stage.id), cause, before, after)
+    or text.contains(wetness_change(stage, before, after))
+}
+
+spec fn tells_of_loaves(text: [u8], cause: Cause, before: Recipe, after: Recipe) -> Bool {
+  every figure in [Figure.loaves, Figure.loaf_weight] {
+    if is_unasked_change(figure, cause, before, after) {
+      text.contains(loaves_change(figure, before, after))
     }
   }
-
-  tells_of_wetnesses
-    and (every stage in after.stages { tells_of_loads(text, stage, before, after) })
-    and every figure in [Figure.loaves, Figure.loaf_weight] {
-      if is_unasked_change(figure, typed, before, after) {
-        text.contains(order_change(figure, before, after))
-      }
-    }
 }
 
 spec fn tells_of_loads(text: [u8], stage: Stage, before: Recipe, after: Recipe) -> Bool {
@@ -68,6 +72,7 @@ spec fn tells_of_loads(text: [u8], stage: Stage, before: Recipe, after: Recipe) 
 
 // **Never another bread in silence.** If any figure but an ingredient's grams is typed, the message
 // names each other share and baker's percentage that moves by over a quarter of what it read.
+// It spells out an ingredient's grams, so that a slip in `is_ingredient_grams` can't hide.
 pub spec fn tells_of_swings(text: [u8], cause: Cause, before: Recipe, after: Recipe) -> Bool {
   cause is :other | :figure(:amount(:cell(_, _)) | :total(_))
     or (tells_of_shares(text, cause, after.stages, before, after)
@@ -113,25 +118,43 @@ spec fn tells_of_swing(
 
 // What to say once a change is accepted. `opening` says what was asked for.
 pub fn with_changes(opening: Str, cause: Cause, before: Recipe, after: Recipe) -> Text {
-  claim tells_of_changes(result, cause.typed(), before, after)
+  claim tells_of_changes(result, cause, before, after)
   claim tells_of_swings(result, cause, before, after)
 
-  typed = cause.typed()
+  var text = with_wetness_changes(opening, cause, before, after)
+  text = with_loaves_changes(text, cause, before, after)
+  text = with_loads_changes(text, before, after)
+  with_swings(text, cause, before, after)
+}
+
+fn with_wetness_changes(opening: Str, cause: Cause, before: Recipe, after: Recipe) -> Text {
+  claim every stage in after.stages { tells_of_wetness(result, cause, stage, before, after) }
+
   var text = "{opening}"
-  changed = harms.wetness_changes(before, after, typed)
-  for at, stage in changed {
-    invariant every done in 0..at { text.contains(wetness_change(changed[done], before, after)) }
-
-    text = followed_by(text, wetness_change(stage, before, after))
-  }
-
-  for figure in [Figure.loaves, Figure.loaf_weight] {
-    if typed != some(figure) and figure.reading(after) != figure.reading(before) {
-      text = followed_by(text, order_change(figure, before, after))
+  for stage in after.stages {
+    if is_in(before, stage) and moved_unasked(:wetness(stage.id), cause, before, after) {
+      text = followed_by(text, wetness_change(stage, before, after))
     }
   }
 
-  with_swings(with_loads_changes(text, before, after), cause, before, after)
+  text
+}
+
+// The number of loaves, and then their weight.
+fn with_loaves_changes(opening: Str, cause: Cause, before: Recipe, after: Recipe) -> Text {
+  claim tells_of_loaves(result, cause, before, after)
+  claim every part: Text {
+    if opening.contains(part) { result.contains(part) }
+  }
+
+  var text = "{opening}"
+  for figure in [Figure.loaves, Figure.loaf_weight] {
+    if moved_unasked(figure, cause, before, after) {
+      text = followed_by(text, loaves_change(figure, before, after))
+    }
+  }
+
+  text
 }
 
 fn with_loads_changes(opening: Str, before: Recipe, after: Recipe) -> Text {
@@ -142,7 +165,7 @@ fn with_loads_changes(opening: Str, before: Recipe, after: Recipe) -> Text {
 
   var text = "{opening}"
   for stage in after.stages {
-    if before.stages.any(each => each.id == stage.id)
+    if is_in(before, stage)
         and loads.count_for(after, stage.id) != loads.count_for(before, stage.id) {
       text = followed_by(text, loads_change(stage, before, after))
     }
@@ -158,7 +181,7 @@ fn with_swings(opening: Str, cause: Cause, before: Recipe, after: Recipe) -> Tex
   }
 
   var text = "{opening}"
-  if cause is :other | :figure(:amount(:cell(_, _)) | :total(_)) { return text }
+  if cause is :other or (cause is :figure(typed) and typed.is_ingredient_grams()) { return text }
 
   for at, stage in after.stages {
     invariant tells_of_shares(text, cause, after.stages[..at], before, after)
@@ -187,6 +210,13 @@ fn with_swing(text: Str, cause: Cause, figure: Figure, before: Recipe, after: Re
   (some(was), some(now)) = (figure.reading(before), figure.reading(after)) else return "{text}"
   if cause == :figure(figure) or 4 * (now - was).abs() <= was { return "{text}" }
   followed_by(text, swing(figure, was, now, after))
+}
+
+// A stage that was just added has nothing to be compared with.
+fn is_in(recipe: Recipe, stage: Stage) -> Bool { recipe.stages.any(each => each.id == stage.id) }
+
+fn moved_unasked(figure: Figure, cause: Cause, before: Recipe, after: Recipe) -> Bool {
+  cause != :figure(figure) and figure.reading(after) != figure.reading(before)
 }
 
 fn followed_by(text: Str, sentence: Str) -> Text {
@@ -222,7 +252,7 @@ fn wetness(reading: Int?) -> Text {
   if reading is some(tenths) { "{numbers.format_short(tenths, 1)}%" } else { "none" }
 }
 
-fn order_change(figure: Figure, before: Recipe, after: Recipe) -> Text {
+fn loaves_change(figure: Figure, before: Recipe, after: Recipe) -> Text {
   (some(was), some(now)) = (figure.reading(before), figure.reading(after))
     else panic("a sheet's loaves and their weight have readings")
   "{figure.name(after)} went from {figure.quantity(was)} to {figure.quantity(now)}."

@@ -14,7 +14,8 @@ pub fn Change.limited_to_stage_recipes(
   if @preference is :same_weights and not locks.any(lock => lock is :wetness(_)) { return none }
 
   (space, first, point) = (Space.new(@draft), Space.new(usual).start(), Space.new(best).start())
-  all = extras(@draft).filter(each => not @types_grams_of(each.id))
+  typed_grams_of = if @typed is some(entry) { entry.figure.grams_of() } else { none }
+  all = extras(@draft).filter(each => some(each.id) != typed_grams_of)
   piled = all.filter(each => each.is_beyond_recipe(space, point))
   if piled.is_empty() { return none }
 
@@ -41,10 +42,6 @@ pub fn Change.limited_to_stage_recipes(
   )
   if not is_needless { return none }
   Change { ..self, limits: allowed.map(each => each.limit(space, first)) }
-}
-
-fn Change.types_grams_of(self, id: IngredientId) -> Bool {
-  @typed?.figure is some(:amount(:cell(typed, _)) | :total(typed)) and typed == id
 }
 
 // Whether its percentage could be why an answer has more of it in an early stage, because the dough

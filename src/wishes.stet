@@ -10,10 +10,8 @@ pub type Preference = same_weights | same_proportions
 // Typing an ingredient's grams changes that ingredient, unless its percentage is locked. Typing
 // anything else adjusts the recipe as a whole.
 pub fn preference_after(typed: Figure, locks: [Figure]) -> Preference {
-  match typed {
-    :amount(:cell(id, _)) | :total(id) if not locks.has(:percent(id)) => :same_weights
-    else => :same_proportions
-  }
+  id = typed.grams_of() else return :same_proportions
+  if locks.has(:percent(id)) { :same_proportions } else { :same_weights }
 }
 
 // A goal that a ratio stays as it is now, unless it's a ratio to too little to be shown.
