@@ -1,5 +1,5 @@
 // The state of the interface, and what the baker can do to it. There are no ports here.
-part editing
+part editing, rerouting
 
 import unicode
 import ./drafts
@@ -26,10 +26,6 @@ pub type Named =
 pub data Prompt { question: Question, answer: Text }
 
 pub type Page = table | cards | keys
-
-// A run of Enters on a stage's Goes into. `draft` is the recipe of `start` with the last route that
-// was tried, whether or not that was refused.
-type Rerouting { stage: StageId, start: Frozen<Sheet>, draft: Recipe }
 
 pub type App {
   pub readonly sheet: Sheet,
@@ -64,9 +60,7 @@ pub type App {
   // **Locked figures never move,** whatever the baker does, even by undo or redo.
   claim every method { holds_locks(old @sheet, @sheet) }
   claim leads_to(@past, @sheet) and leads_to(@future, @sheet)
-  claim if @rerouting is some(run) {
-    run.start.locks == @sheet.locks and holds_locks(run.start.value, @sheet)
-  }
+  claim if @rerouting is some(run) { can_go_on(run, @sheet) }
 
   // **No wetness, number of loaves, loaf weight or count of loads changes in silence.** `submit`
   // and `fill_mixer` claim the same of all but the figure that's typed.
@@ -145,19 +139,13 @@ pub fn App.toggle_lock(edit self) {
 }
 
 pub fn App.undo(edit self) {
-  @stop_rerouting()
-  sheet = @past.pop() else return @refuse("There's nothing to undo.")
-  before = Frozen.of(replace(edit @sheet, sheet.value))
-  @future.push(before)
-  @show_change(before.recipe, "Undone.")
+  if @past.is_empty() { return @refuse("There's nothing to undo.") }
+  @take_step(:back, "Undone.")
 }
 
 pub fn App.redo(edit self) {
-  @stop_rerouting()
-  sheet = @future.pop() else return @refuse("There's nothing to redo.")
-  before = Frozen.of(replace(edit @sheet, sheet.value))
-  @past.push(before)
-  @show_change(before.recipe, "Redone.")
+  if @future.is_empty() { return @refuse("There's nothing to redo.") }
+  @take_step(:forward, "Redone.")
 }
 
 // `done` says what was asked for, and the message goes on to say what else changed.
@@ -170,23 +158,40 @@ fn App.accept(edit self, take sheet: Sheet, done: Str, cause: Cause = :other) {
   claim tells_of_changes(@notice, cause, old @sheet, @sheet)
   claim tells_of_swings(@notice, cause, old @sheet, @sheet)
 
-  @stop_rerouting()
   text = messages.with_changes(done, cause, @sheet.recipe, sheet.recipe)
-  before = Frozen.of(replace(edit @sheet, sheet))
-  @past.push(before)
-  @future.clear()
-  @show_change(before.recipe, text)
+  @take_step(:to(sheet), text)
+}
+
+type Step = back | forward | to(Sheet)
+
+// The only place where the sheet changes.
+fn App.take_step(edit self, take step: Step, text: Str) {
+  proved require if step is :to(sheet) { holds_locks(@sheet, sheet) }
+
+  claim if (old step) is :to(sheet) { identical(@sheet, sheet) }
+  claim @notice is some(:done(shown)) and shown == text
+
+  @stop_rerouting()
+  is_back = step is :back
+  next = match take step {
+    :back => (@past.pop() else panic("there's a step to undo")).value
+    :forward => (@future.pop() else panic("there's a step to redo")).value
+    :to(sheet) => {
+      @future.clear()
+      sheet
+    }
+  }
+
+  before = Frozen.of(replace(edit @sheet, next))
+  if is_back { @future.push(before) } else { @past.push(before) }
+  @moved = moved_spots(before.recipe, @sheet.recipe)
+  @put_cursor(@row, @column)  // The table may have shrunk.
+  @tell(text)
 }
 
 // A change that leaves the sheet as it was isn't a step to undo.
 fn App.leave_as_is(edit self, text: Str) {
   @moved.clear()
-  @tell(text)
-}
-
-fn App.show_change(edit self, before: Recipe, text: Str) {
-  @moved = moved_spots(before, @sheet.recipe)
-  @put_cursor(@row, @column)  // The table may have shrunk.
   @tell(text)
 }
 

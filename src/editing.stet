@@ -29,33 +29,6 @@ pub fn App.open(edit self) {
   }
 }
 
-// Tries the next stage for this one to go into. It starts from the sheet as it was before this run
-// of Enters, so the stops on the way leave no mark.
-fn App.reroute(edit self, id: StageId) {
-  claim tells_of_changes(@notice, :other, old @sheet, @sheet)
-
-  run = if @rerouting is some(current) and current.stage == id {
-    copy current
-  } else {
-    Rerouting { stage: id, start: Frozen.of(@sheet), draft: @sheet.recipe }
-  }
-
-  draft =
-    drafts.reroute(run.draft, id) else return @refuse("There's no other stage after this one.")
-  route = "{draft.stage(id).name} into {Spot.destination(id).text(draft)}"
-  next = Rerouting { ..run, draft }
-  sheet = next.start.reshaped(next.draft) catch reason {
-    @rerouting = next
-    return @refuse_change(reason, "mixing {route}")
-  }
-
-  if sheet == @sheet { @leave_as_is("Mixing {route}.") } else { @accept(sheet, "Mixing {route}.") }
-  @rerouting = next
-}
-
-// The next Enter on a Goes into starts from the sheet as it is then.
-pub fn App.stop_rerouting(edit self) { @rerouting = none }
-
 pub fn App.ask_title(edit self) { @ask(:name(:title), copy @sheet.recipe.title) }
 
 pub fn App.ask_new_ingredient(edit self) { @ask(:name(:new_ingredient), "") }

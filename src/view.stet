@@ -50,17 +50,22 @@ const key_list = """
 
 // This runs again after every key, so the state only changes inside a handler.
 pub fn show(edit app: App) {
-  ui.intercept_keys(event => {
-    if event is not :key(:enter, _) { app.stop_rerouting() }
-    false
-  })
-
+  stop_rerouting_on_other_keys(edit app)
   if app.save_failure is some(reason) { ui.text(" Not saved: {reason}", style: alarm) }
   match app.page {
     :table => table_page(edit app)
     :cards => text_page(edit app, "cards", cards.text(app.sheet.recipe))
     :keys => text_page(edit app, "keys", key_list)
   }
+}
+
+// Any key but Enter ends a run of Enters, even one that does nothing. So this sees each key ahead
+// of the handlers, and then passes it on.
+fn stop_rerouting_on_other_keys(edit app: App) {
+  ui.intercept_keys(event => {
+    if event is not :key(:enter, _) { app.stop_rerouting() }
+    false
+  })
 }
 
 fn text_page(edit app: App, name: Str, text: Str) {
