@@ -1,13 +1,17 @@
 // Tries the rules in NOTES.md on random recipes, locks and changes.
 import random { Rng }
-import ./balance { Change, Entry }
 import ./drafts
 import ./figures { Figure }
-import ./flaws
 import ./helpers
 import ./model { Model, expect_cards_add_up, expect_sound }
 import ./recipe { Amount, Ingredient, IngredientId, Nanograms, Recipe, Slot, StageId, max_tenths }
 import ./reference { Limit, Target }
+import ./rules/breads { Bread, random_bread, random_start, random_typing, random_wetting }
+import ./rules/judges {
+  apart_from_percentages, as_weighed, baked_sum, beyond_recipe, can_keep, can_meet_unpiled,
+  can_top_up, expect_harmless_answer_stays, flourless_percentages, has_shrunk, in_proportion,
+  is_extra, other_wetnesses, raises_nothing, risen, usual_answer,
+}
 import ./sample
 import ./sheet { Sheet }
 import ./wild { flour_id, random_figure, random_reading, random_sheet, water_id, with_random_locks }
@@ -127,23 +131,6 @@ test "the locks that are named rule the change out by themselves, and each is ne
   expect named_count > 100
 }
 
-// A random sheet whose dough has flour and water of its own.
-fn random_bread(edit rng: Rng) -> Sheet {
-  var sheet = random_sheet(edit rng)
-  while not [flour_id, water_id].all(
-    id => sheet.recipe.tenths(:cell(id, sheet.recipe.dough())) > 0
-  ) {
-    sheet = random_sheet(edit rng)
-  }
-
-  // Unless the size of the dough is fixed, it can give way and the wetness has no need to.
-  for fixed in [Figure.loaves, Figure.loaf_weight] {
-    if rng.below(3) > 0 and not sheet.locks.has(fixed) { sheet = sheet.with_lock_toggled(fixed) }
-  }
-
-  sheet
-}
-
 // A random bread, and a size to type on it.
 fn random_sizing(edit rng: Rng) -> (Sheet, Figure, Int) {
   var sheet = random_bread(edit rng)
@@ -152,11 +139,6 @@ fn random_sizing(edit rng: Rng) -> (Sheet, Figure, Int) {
   if sheet.locks.has(figure) { sheet = sheet.with_lock_toggled(figure) }
   now = figure.reading(sheet.recipe) else panic("a size has a reading")
   (sheet, figure, now * (50 + rng.below(200)) / 100)
-}
-
-// The grams of something in the dough, given its thousandths of each ingredient.
-fn baked_sum(recipe: Recipe, share: fn(Ingredient) -> Int) -> F64 {
-  Model.of(recipe).mixed(recipe.dough(), share)
 }
 
 // Returns none if that would take more than there is.
@@ -211,24 +193,6 @@ fn has_same(recipe: Recipe, other: Recipe, fixed: [Figure]) -> Bool {
   })
 }
 
-// What the proportions that hold after any other figure make of a change, if that would be
-// accepted.
-fn usual_answer(start: Sheet, figure: Figure, reading: Int) -> Recipe? {
-  typed = Entry { figure, reading }
-  change = Change {
-    before: start.recipe,
-    draft: start.recipe,
-    typed,
-    preference: :same_proportions,
-  }
-
-  recipe = try (change.usual_answer(start.locks) catch _ { none })
-  is_sound = flaws.find(recipe, start.locks) is none
-    and figure.reading(recipe) == some(reading)
-    and helpers.shown(recipe, start.locks) == helpers.shown(start.recipe, start.locks)
-  if is_sound { recipe } else { none }
-}
-
 // Returns whether the usual answer lost the wetness, though flour and water could keep it.
 fn sizes_soundly(seed: Int) -> Bool {
   var rng = random.new(u64(seed))
@@ -269,177 +233,6 @@ test "sizing keeps the wetness and the free percentages, whenever flour and wate
   expect List.filled_by(3000, seed => seed).count(sizes_soundly) > 300
 }
 
-// In a random bread, this is anything but flour and water.
-fn is_extra(ingredient: Ingredient) -> Bool { ingredient.flour < 1000 and ingredient.water < 1000 }
-
-type Bread = wild | sourdough | enriched
-
-// The starting sourdough under other locks, which half the time include its loaves.
-fn random_sourdough(edit rng: Rng) -> Sheet {
-  sheet = with_random_locks(edit rng, sample.starting_sheet())
-  if rng.below(2) == 0 { sheet.with_lock_toggled(:loaves) } else { sheet }
-}
-
-// The sourdough with some of its salt, milk, egg or yeast in the levain. It may have a soaker too,
-// and starter in its dough.
-fn random_enriched(edit rng: Rng) -> Sheet {
-  var recipe = drafts.add_stage(sample.sourdough(), "Soaker", sample.levain)
-  for name in ["Yeast", "Seeds"] { recipe = drafts.add_ingredient(recipe, name) }
-  (soaker, yeast, seeds) = (recipe.stages[0].id, recipe.ingredients[7].id, recipe.ingredients[8].id)
-  if rng.below(3) == 0 { recipe.stages[0].into = sample.levain }
-  for id in [yeast, seeds] {
-    if rng.below(2) == 0 { recipe = drafts.empty_slot(recipe, :cell(id, sample.dough)) }
-  }
-
-  for (id, stage, most) in [
-    (sample.salt, sample.levain, 30_0),
-    (sample.milk, sample.levain, 300_0),
-    (sample.egg, sample.levain, 100_0),
-    (yeast, sample.levain, 5_0),
-    (seeds, soaker, 600_0),
-    (sample.water, soaker, 600_0),
-    (sample.salt, soaker, 20_0),
-    (sample.starter, sample.dough, 200_0),
-  ] {
-    if rng.below(2) == 0 {
-      recipe.amounts[:cell(id, stage)] = Amount.of_tenths(rng.below(most))
-    }
-  }
-
-  sheet = with_random_locks(edit rng, Sheet.new(recipe, sample.starting_sheet().locks))
-  if rng.below(2) == 0 { sheet.with_lock_toggled(:loaves) } else { sheet }
-}
-
-fn random_start(edit rng: Rng, bread: Bread) -> Sheet {
-  match bread {
-    :wild => random_bread(edit rng)
-    :sourdough => random_sourdough(edit rng)
-    :enriched => random_enriched(edit rng)
-  }
-}
-
-// A random bread, and any figure to type on it but an ingredient's grams or a water's percentage.
-fn random_typing(edit rng: Rng, bread: Bread) -> (Sheet, Figure, Int) {
-  loop {
-    sheet = random_start(edit rng, bread)
-    figure = random_figure(edit rng, sheet)
-    if sheet.locks.has(figure) or figure is :amount(:cell(_, _)) | :total(_) { continue }
-    if figure is :percent(id) and sheet.recipe.ingredient(id).water == 1000 { continue }
-    now = figure.reading(sheet.recipe) else continue
-    reading = now * (50 + rng.below(150)) / 100
-    if 0 < reading <= max_tenths and reading != now { return (sheet, figure, reading) }
-  }
-}
-
-fn other_wetnesses(recipe: Recipe, typed: Figure) -> List<Figure> {
-  recipe.stages.map(stage => Figure.wetness(stage.id)).filter(figure => figure != typed)
-}
-
-fn cells_of(recipe: Recipe, id: IngredientId) -> List<Figure> {
-  recipe.amounts.keys()
-    .filter(slot => slot is :cell(each, _) and each == id)
-    .map(slot => Figure.amount(slot))
-}
-
-// The figures that say that an extra was left alone. A starter keeps its grams, and anything else
-// its percentage, unless the baker has said otherwise.
-fn extras_left_alone(start: Sheet, typed: Figure) -> List<Figure> {
-  start.recipe.ingredients.filter(is_extra).flat_map(each => {
-    cells = cells_of(start.recipe, each.id)
-    percent = Figure.percent(each.id)
-    if percent == typed or start.locks.has(percent) { return [] }
-    is_locked = start.locks.has(:total(each.id)) or cells.all(cell => start.locks.has(cell))
-    if is_locked or each.flour > 0 { cells } else { [percent] }
-  })
-}
-
-// Limits the extras among these ingredients, in each early stage, to the grams that it has.
-fn as_weighed(recipe: Recipe, ingredients: [Ingredient]) -> List<Limit> {
-  model = Model.of(recipe)
-  recipe.stages.filter(stage => stage.into is not none).flat_map(stage => {
-    has_flour = Figure.wetness(stage.id).reading(recipe) is not none
-    ingredients.filter(is_extra).map(each => Limit {
-      id: each.id,
-      stage: stage.id,
-      size: if has_flour { :flour(stage.id) } else { :weight(stage.id) },
-      grams: model.grams_in(each.id, stage.id),
-    })
-  })
-}
-
-// The same limit, as a proportion of its stage's flour, or of its weight if it has no flour.
-fn in_proportion(recipe: Recipe, limit: Limit) -> Limit {
-  Limit { ..limit, grams: 0, per_gram: limit.grams / max(Model.of(recipe).grams(limit.size), 0.1) }
-}
-
-// The extras of which an early stage has more than it had, and more than its recipe calls for.
-fn beyond_recipe(before: Recipe, after: Recipe) -> List<Ingredient> {
-  model = Model.of(after)
-  before.ingredients.filter(each => as_weighed(before, [each]).any(limit => {
-    allowed = max(limit.grams, in_proportion(before, limit).per_gram * model.grams(limit.size))
-    model.grams_in(each.id, limit.stage) > allowed + 0.05
-  }))
-}
-
-// Whether the last bowl can make up an ingredient's percentage, so that no other has to.
-fn can_top_up(start: Sheet, typed: Figure, ingredient: Ingredient) -> Bool {
-  cell = Figure.amount(:cell(ingredient.id, start.recipe.dough()))
-  cell.reading(start.recipe) is not none and cell != typed and not start.locks.has(cell)
-}
-
-// Whether the targets can be met with these ingredients within each early stage's recipe. The
-// reference starts from the fractions that `near` keeps back.
-fn can_meet_unpiled(
-  before: Recipe,
-  targets: [Target],
-  limited: [Ingredient],
-  near: Recipe,
-) -> Bool {
-  limits = as_weighed(before, limited)
-  reference.can_meet(near, targets, limits)
-    or reference.can_meet(near, targets, limits.map(limit => in_proportion(before, limit)))
-}
-
-// The locks, the typed figure and the early stages' figures among those that are kept, leaving out
-// the percentages and what's kept back.
-fn apart_from_percentages(start: Sheet, kept: [Figure], typed: Target) -> List<Target> {
-  early = kept.filter(each => each != :wetness(start.recipe.dough()))
-  (reference.as_in(start.recipe, start.locks + early) + [typed]).filter(
-    target => target.figure is not :percent(_) | :amount(:kept(_))
-  )
-}
-
-// Whether flour and water can give the typed figure and keep these others. Nothing else may go
-// beyond an early stage's recipe, unless that's just for its percentage. Either the reference or
-// the table may find a way, since each misses some when a stage is kept back.
-fn can_keep(start: Sheet, kept: [Figure], figure: Figure, reading: Int) -> Bool {
-  (before, typed) = (start.recipe, reference.typed(figure, reading))
-  extras = extras_left_alone(start, figure).filter(each => each.reading(before) is not none)
-  held = reference.as_in(before, start.locks + extras + kept)
-  topped_up = before.ingredients.filter(each => can_top_up(start, figure, each))
-  way = way_by_locking(start, kept, figure, reading)
-  piled = way.map(found => beyond_recipe(before, found))
-  if piled is some([]) { return true }
-
-  is_found = (piled is some(found) and not found.any(each => topped_up.has(each)))
-    or can_meet_unpiled(before, held + [typed], topped_up, before)
-  targets = apart_from_percentages(start, kept, typed)
-  is_found and can_meet_unpiled(before, targets, before.ingredients, way else before)
-}
-
-// The baker could show that by locking them and all the extras, which leaves the table nothing to
-// choose.
-fn way_by_locking(start: Sheet, kept: [Figure], figure: Figure, reading: Int) -> Recipe? {
-  var sheet = copy start
-  for lock in extras_left_alone(start, figure) + kept {
-    if sheet.locks.has(lock) { continue }
-    sheet = sheet.with_lock_toggled(lock) catch :no_reading { continue }
-  }
-
-  way = try usual_answer(sheet, figure, reading)
-  if helpers.shown(way, kept) == helpers.shown(start.recipe, kept) { way } else { none }
-}
-
 // Returns whether the usual answer lost a wetness, though flour and water could keep it.
 fn keeps_wetnesses(seed: Int, bread: Bread = :wild) -> Bool {
   var rng = random.new(u64(seed))
@@ -478,32 +271,6 @@ test "cases in which the search lost a wetness that could be kept" {
   _ = keeps_wetnesses(each(12_082, 17_997, 19_212, 23_816, 26_317, 28_351, 28_526, 28_545, 32_834))
 }
 
-// A random typing. Two times in three, the dough's wetness is what's typed, or is locked.
-fn random_wetting(edit rng: Rng, bread: Bread) -> (Sheet, Figure, Int) {
-  (sheet, figure, reading) = random_typing(edit rng, bread)
-  wetness = Figure.wetness(sheet.recipe.dough())
-  if figure == wetness or sheet.locks.has(wetness) { return (sheet, figure, reading) }
-
-  now = wetness.reading(sheet.recipe) else return (sheet, figure, reading)
-  match rng.below(3) {
-    0 => (sheet, wetness, min(now * (80 + rng.below(40)) / 100, max_tenths))
-    1 => (sheet.with_lock_toggled(wetness), figure, reading)
-    else => (sheet, figure, reading)
-  }
-}
-
-// The extras whose percentage went up, though they have no lock and weren't typed.
-fn risen(start: Sheet, typed: Figure, after: Recipe) -> List<Ingredient> {
-  start.recipe.ingredients.filter(each => {
-    percent = Figure.percent(each.id)
-    is_extra(each)
-      and percent != typed
-      and not start.locks.has(:total(each.id))
-      and not cells_of(after, each.id).all(cell => start.locks.has(cell))
-      and (percent.reading(after) else 0) > (percent.reading(start.recipe) else 0)
-  })
-}
-
 // What has risen and has no flour. It may have come along with a larger share of an early stage,
 // but not if the last bowl has more of it too, or if that was the way to the dough's wetness.
 fn piled_in(start: Sheet, typed: Figure, after: Recipe) -> List<Text> {
@@ -518,44 +285,6 @@ fn piled_in(start: Sheet, typed: Figure, after: Recipe) -> List<Text> {
   })
 
   piled.map(each => each.name)
-}
-
-// Whether an answer raises no extra's percentage and no starter's grams, and takes no early stage
-// beyond its recipe.
-fn raises_nothing(start: Sheet, typed: Figure, after: Recipe) -> Bool {
-  starters = start.recipe.ingredients.filter(each => is_extra(each) and each.flour > 0)
-  risen(start, typed, after).is_empty()
-    and starters.all(each => after.total(each.id) <= start.recipe.total(each.id))
-    and beyond_recipe(start.recipe, after).is_empty()
-}
-
-fn has_shrunk(before: Recipe, after: Recipe) -> Bool {
-  3 * after.weight(after.dough()) < before.weight(before.dough())
-}
-
-fn is_harmless(start: Sheet, typed: Figure, after: Recipe) -> Bool {
-  var watched = other_wetnesses(start.recipe, typed)
-  if typed == :wetness(after.dough()) { watched += extras_left_alone(start, typed) }
-  helpers.shown(after, watched) == helpers.shown(start.recipe, watched)
-    and raises_nothing(start, typed, after)
-    and not (typed is :percent(_) | :flour_share(_) | :wetness(_)
-      and has_shrunk(start.recipe, after))
-}
-
-// It only gives way to an answer that wins a percentage back, keeps every wetness, and has lost no
-// percentage but where a cell is locked.
-fn expect_harmless_answer_stays(start: Sheet, typed: Figure, usual: Recipe, answer: Recipe) {
-  if answer == usual or not is_harmless(start, typed, usual) { return }
-
-  wetnesses = other_wetnesses(start.recipe, typed)
-  expect helpers.shown(answer, wetnesses) == helpers.shown(start.recipe, wetnesses)
-
-  percentages = flourless_percentages(start, typed)
-  lost = percentages.filter(each => each.reading(answer) != each.reading(start.recipe))
-  expect percentages.any(each => not lost.has(each) and each.reading(usual) != each.reading(answer))
-  expect lost.all(
-    each => each is :percent(id) and cells_of(answer, id).any(cell => start.locks.has(cell))
-  )
 }
 
 // Returns whether the usual answer piled something in, though it had no need to.
@@ -643,10 +372,6 @@ fn random_nudge(edit rng: Rng, bread: Bread) -> (Sheet, Figure, Int) {
   now = figure.reading(sheet.recipe) else panic("what's typed over has a reading")
   nudged = min(now + (reading - now) / 30, max_tenths)
   (sheet, figure, if rng.below(2) == 0 { reading } else { nudged })
-}
-
-fn flourless_percentages(start: Sheet, typed: Figure) -> List<Figure> {
-  extras_left_alone(start, typed).filter(figure => figure is :percent(_))
 }
 
 // Returns whether the usual answer moved a percentage, though flour and water could keep it.
