@@ -1,14 +1,15 @@
 // Rule 5 in NOTES.md: only the locks that a refusal names are in the way. refusals.tests asks the
 // reference about that too.
 import random
+import ./cases { Case, count_hard }
 import ../figures { Figure }
-import ../recipe { Amount, Recipe }
+import ../recipe { Amount, Recipe, Slot }
 import ../sheet { Sheet }
 import ../wild { random_figure, random_reading, random_sheet }
 
 // Makes a few changes, and types the first again. The locks allowed it once, so they still do, and
-// a refusal would be the solver's fault. Returns whether there was a change to go back to.
-fn goes_back(seed: Int) -> Bool {
+// a refusal would be the solver's fault. It's hard if there was a change to go back to.
+fn check_going_back(seed: Int) -> Case {
   var rng = random.new(u64(seed))
   var sheet = random_sheet(edit rng), first: (Figure, Int)? = none
   for _ in 0..4 {
@@ -19,46 +20,62 @@ fn goes_back(seed: Int) -> Bool {
     if first is none and is_new { first = (figure, reading) }
   }
 
-  (figure, reading) = first else return false
+  (figure, reading) = first else return :easy
   _ = sheet.overtyped(figure, reading) catch refusal {
     // Ten tonnes is only a fair answer if the other changes have taken the batch past one.
     batch = sheet.recipe.ingredients.sum(each => sheet.recipe.total(each.id))
     expect refusal is :too_heavy and batch > 1_000_000_0
-    return false
+    return :easy
   }
 
-  true
+  :hard
 }
 
 test "a figure that the locks once allowed can be typed again" {
   set_time_limit(120s)
-  expect List.filled_by(2000, seed => seed).count(goes_back) > 1750
+  expect count_hard(2000, check_going_back) > 1750
 }
 
 test "cases that were refused when the solver had one starting point" {
-  expect goes_back(each(7401, 19_912, 32_759, 60_848, 69_983, 70_998, 91_356))
+  expect check_going_back(each(7401, 19_912, 32_759, 60_848, 69_983, 70_998, 91_356)) is :hard
 }
 
 test "cases of a few kilograms that were refused as past ten tonnes" {
-  expect goes_back(each(59, 305, 410, 5641, 6098, 7144, 8209, 9144, 9494, 10_803, 11_365, 11_966))
+  expect check_going_back(
+    each(59, 305, 410, 5641, 6098, 7144, 8209, 9144, 9494, 10_803, 11_365, 11_966)
+  ) is :hard
 }
 
+// `check_going_back(3640)` once came to these weights before it typed its first figure again. The
+// solver now takes that seed another way, so they're written out, to the nanogram, on its recipe.
 test "a case that was refused as past ten tonnes, with its stages kept back almost whole" {
   var rng = random.new(3640)
   start = random_sheet(edit rng)
+  [flour, water, milk, salt] =
+    start.recipe.ingredients.map(each => each.id) else panic("it has four ingredients")
+  [first, second, third, dough] =
+    start.recipe.stages.map(each => each.id) else panic("it has four stages")
+
   var recipe = copy start.recipe
-  for at, nanograms in [
-    962_068_827_731, 3_400_000_000, 75_900_000_000, 5_078_600_000_000, 95_131_172_269,
-    1_432_949_227_277, 26_299_083_564_026, 32_905_335_953_627, 388_200_000_000, 137_650_772_723,
-    1_567_082_571_975, 0, 530_016_684_143,
+  for (slot, nanograms) in [
+    (Slot.cell(water, first), 962_068_827_731),
+    (:cell(milk, first), 3_400_000_000),
+    (:cell(salt, first), 75_900_000_000),
+    (:cell(flour, second), 5_078_600_000_000),
+    (:cell(water, second), 95_131_172_269),
+    (:cell(milk, second), 1_432_949_227_277),
+    (:cell(salt, second), 26_299_083_564_026),
+    (:kept(second), 32_905_335_953_627),
+    (:cell(flour, third), 388_200_000_000),
+    (:cell(milk, third), 137_650_772_723),
+    (:kept(third), 1_567_082_571_975),
+    (:cell(flour, dough), 0),
+    (:cell(salt, dough), 530_016_684_143),
   ] {
-    recipe.amounts[start.recipe.amounts.keys()[at]] = Amount {
-      tenths: figures.to_tenths(nanograms),
-      nanograms,
-    }
+    recipe.amounts[slot] = Amount { tenths: figures.to_tenths(nanograms), nanograms }
   }
 
-  expect Sheet.new(recipe, start.locks).overtyped(:flour(recipe.dough()), 4223_6) succeeds
+  expect Sheet.new(recipe, start.locks).overtyped(:flour(dough), 4223_6) succeeds
 }
 
 fn is_conflict(recipe: Recipe, locks: [Figure], figure: Figure, reading: Int) -> Bool {

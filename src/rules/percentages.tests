@@ -1,6 +1,7 @@
 // Rule 9 in NOTES.md: the milk isn't cut to reach a figure that flour and water could have given.
 import random { Rng }
 import ./breads { Bread, random_wetting }
+import ./cases { Case, count_hard, hard_if }
 import ./judges { can_keep, flourless_percentages, other_wetnesses, usual_answer }
 import ../drafts
 import ../figures { Figure }
@@ -17,28 +18,28 @@ fn random_nudge(edit rng: Rng, bread: Bread) -> (Sheet, Figure, Int) {
   (sheet, figure, if rng.below(2) == 0 { reading } else { nudged })
 }
 
-// Returns whether the usual answer moved a percentage, though flour and water could keep it.
-fn keeps_percentages(seed: Int, bread: Bread = :wild) -> Bool {
+// It's hard if the usual answer moved a percentage, though flour and water could keep it.
+fn check_percentages(seed: Int, bread: Bread = :wild) -> Case {
   var rng = random.new(u64(seed))
   (start, figure, reading) = random_nudge(edit rng, bread)
-  usual = usual_answer(start, figure, reading) else return false
+  usual = usual_answer(start, figure, reading) else return :easy
 
   // What's kept back is neither flour nor water, so it doesn't have to help.
   kept_back =
     start.recipe.amounts.keys().filter(slot => slot is :kept(_)).map(slot => Figure.amount(slot))
   unmoved = other_wetnesses(start.recipe, figure) + kept_back.filter(each => each != figure)
-  if not can_keep(start, unmoved, figure, reading) { return false }
+  if not can_keep(start, unmoved, figure, reading) { return :easy }
 
   kept = flourless_percentages(start, figure)
   answer = start.overtyped(figure, reading).recipe
   expect helpers.shown(answer, kept) == helpers.shown(start.recipe, kept)
-  helpers.shown(usual, kept) != helpers.shown(start.recipe, kept)
+  hard_if(helpers.shown(usual, kept) != helpers.shown(start.recipe, kept))
 }
 
 test "what has no flour keeps its percentage, whenever flour and water can give the typed figure" {
   set_time_limit(120s)
-  expect List.filled_by(2000, seed => seed).count(seed => keeps_percentages(seed)) > 100
-  expect List.filled_by(1000, seed => seed).count(seed => keeps_percentages(seed, :sourdough)) > 50
+  expect count_hard(2000, seed => check_percentages(seed)) > 100
+  expect count_hard(1000, seed => check_percentages(seed, :sourdough)) > 50
 }
 
 test "cases in which a stage swelled just to be kept back" {

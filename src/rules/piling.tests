@@ -1,6 +1,7 @@
 // Rule 14 in NOTES.md: salt, yeast and the like are never piled in to keep a wetness.
 import random { Rng }
 import ./breads { Bread, random_start, random_wetting }
+import ./cases { Case, count_hard, hard_if }
 import ./judges {
   apart_from_percentages, as_weighed, baked_sum, beyond_recipe, can_keep, can_meet_unpiled,
   can_top_up, expect_harmless_answer_stays, in_proportion, risen, usual_answer,
@@ -27,28 +28,28 @@ fn piled_in(start: Sheet, typed: Figure, after: Recipe) -> List<Text> {
   piled.map(each => each.name)
 }
 
-// Returns whether the usual answer piled something in, though it had no need to.
-fn piles_nothing_in(seed: Int, bread: Bread = :wild) -> Bool {
+// It's hard if the usual answer piled something in, though it had no need to.
+fn check_piling(seed: Int, bread: Bread = :wild) -> Case {
   var rng = random.new(u64(seed))
   (start, figure, reading) = random_wetting(edit rng, bread)
-  if figure.reading(start.recipe) == some(reading) { return false }
-  usual = usual_answer(start, figure, reading) else return false
+  if figure.reading(start.recipe) == some(reading) { return :easy }
+  usual = usual_answer(start, figure, reading) else return :easy
   answer = start.overtyped(figure, reading).recipe
 
   expect_harmless_answer_stays(start, figure, usual, answer)
-  if not can_keep(start, [], figure, reading) { return false }
+  if not can_keep(start, [], figure, reading) { return :easy }
   expect piled_in(start, figure, answer).is_empty()
-  not piled_in(start, figure, usual).is_empty()
+  hard_if(not piled_in(start, figure, usual).is_empty())
 }
 
 test "nothing is piled in unless the locks leave no other way, and a harmless answer stays" {
   set_time_limit(120s)
-  expect List.filled_by(2000, seed => seed).count(seed => piles_nothing_in(seed)) > 40
-  expect List.filled_by(1000, seed => seed).count(seed => piles_nothing_in(seed, :sourdough)) > 20
+  expect count_hard(2000, seed => check_piling(seed)) > 40
+  expect count_hard(1000, seed => check_piling(seed, :sourdough)) > 20
 }
 
 test "cases in which the search piled something in" {
-  expect piles_nothing_in(each(11_527, 23_200))
+  expect check_piling(each(11_527, 23_200)) is :hard
 }
 
 // A random bread with one or two more locks on an early stage, and a change to that stage's column.
@@ -72,12 +73,12 @@ fn random_squeeze(edit rng: Rng, bread: Bread) -> (Sheet, Figure, Int)? {
 }
 
 // Whatever is beyond its recipe in an early stage is there for the locks or for a percentage, and
-// the wetnesses could do without it. Returns whether a wetness had to change.
-fn keeps_stage_recipes(seed: Int, bread: Bread) -> Bool {
+// the wetnesses could do without it. It's hard if a wetness had to change.
+fn check_stage_recipes(seed: Int, bread: Bread) -> Case {
   var rng = random.new(u64(seed))
-  (start, figure, reading) = random_squeeze(edit rng, bread) else return false
+  (start, figure, reading) = random_squeeze(edit rng, bread) else return :easy
   before = start.recipe
-  answer = start.overtyped(figure, reading).recipe catch _ { return false }
+  answer = start.overtyped(figure, reading).recipe catch _ { return :easy }
   wetnesses = before.stages.map(stage => Figure.wetness(stage.id))
   kept = wetnesses.filter(each => each.reading(answer) == each.reading(before))
 
@@ -97,11 +98,11 @@ fn keeps_stage_recipes(seed: Int, bread: Bread) -> Bool {
     }
   }
 
-  kept != wetnesses
+  hard_if(kept != wetnesses)
 }
 
 test "nothing but flour and water goes into an early stage, beyond its recipe, to keep a wetness" {
   set_time_limit(120s)
   bread = each(Bread.wild, Bread.enriched)
-  expect List.filled_by(1500, seed => seed).count(seed => keeps_stage_recipes(seed, bread)) > 200
+  expect count_hard(1500, seed => check_stage_recipes(seed, bread)) > 200
 }

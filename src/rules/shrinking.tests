@@ -1,6 +1,7 @@
 // Rule 13 in NOTES.md: a typed percentage, share or wetness doesn't leave a scrap of dough.
 import random { Rng }
 import ./breads { Bread, random_start }
+import ./cases { Case, count_hard }
 import ./judges { as_weighed, has_shrunk, is_extra, other_wetnesses }
 import ../drafts
 import ../figures { Figure }
@@ -58,14 +59,14 @@ fn as_strong_as(answer: Recipe, before: Recipe) -> List<Limit> {
   })
 }
 
-// An answer with under a third of the dough can't be matched by the whole batch, unless that piles
-// more in. Returns whether there was such an answer.
-fn keeps_batch(seed: Int, bread: Bread) -> Bool {
+// An answer with under a third of the dough can't be matched by the whole dough, unless that piles
+// more in. It's hard if there was such an answer.
+fn check_shrinking(seed: Int, bread: Bread) -> Case {
   var rng = random.new(u64(seed))
-  (start, figure, reading) = random_proportion(edit rng, bread) else return false
+  (start, figure, reading) = random_proportion(edit rng, bread) else return :easy
   before = start.recipe
-  answer = start.overtyped(figure, reading).recipe catch _ { return false }
-  if not has_shrunk(before, answer) { return false }
+  answer = start.overtyped(figure, reading).recipe catch _ { return :easy }
+  if not has_shrunk(before, answer) { return :easy }
 
   flourless = before.ingredients.filter(each => is_extra(each) and each.flour == 0)
   watched = other_wetnesses(before, figure) + flourless.map(each => Figure.percent(each.id))
@@ -77,12 +78,10 @@ fn keeps_batch(seed: Int, bread: Bread) -> Bool {
     expect not reference.can_meet(before, asked + same, as_strong_as(answer, before))
   }
 
-  true
+  :hard
 }
 
 test "a typed percentage, share or wetness keeps the batch, if less than a third would do no better" {
   set_time_limit(120s)
-  expect Bread.all.sum(
-    bread => List.filled_by(1500, seed => seed).count(seed => keeps_batch(seed, bread))
-  ) > 10
+  expect Bread.all.sum(bread => count_hard(1500, seed => check_shrinking(seed, bread))) > 10
 }

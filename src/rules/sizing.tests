@@ -1,6 +1,7 @@
 // Rules 7 and 9 in NOTES.md, when a size is typed: the dough keeps its wetness and its percentages.
 import random { Rng }
 import ./breads { random_bread }
+import ./cases { Case, count_hard }
 import ./judges { baked_sum, expect_harmless_answer_stays, raises_nothing, usual_answer }
 import ../figures { Figure }
 import ../helpers
@@ -41,6 +42,10 @@ fn free_extras(sheet: Sheet) -> List<Ingredient> {
 
 // A baker's way to put an answer right, with no solver. It reweighs just the last bowl, for the
 // same weight of dough at the old wetness, with the free extras at their old percentages.
+//
+// It's kept beside reference.tests because they miss different answers. The reference only tries a
+// few fractions for what's kept back. This starts from the early stages of a real answer, so it has
+// the right fractions, but it can't reweigh those stages.
 fn remixed(start: Sheet, answer: Recipe) -> Recipe? {
   extras = free_extras(start)
   old_flour = baked_sum(start.recipe, each => each.flour)
@@ -71,14 +76,14 @@ fn has_same(recipe: Recipe, other: Recipe, fixed: [Figure]) -> Bool {
   })
 }
 
-// Returns whether the usual answer lost the wetness, though flour and water could keep it.
-fn sizes_soundly(seed: Int) -> Bool {
+// It's hard if the usual answer lost the wetness, though flour and water could keep it.
+fn check_sizing(seed: Int) -> Case {
   var rng = random.new(u64(seed))
   (start, figure, reading) = random_sizing(edit rng)
   is_zero_loaf = figure is :loaves | :loaf_weight and reading == 0
-  if is_zero_loaf or figure.reading(start.recipe) == some(reading) { return false }
+  if is_zero_loaf or figure.reading(start.recipe) == some(reading) { return :easy }
 
-  usual = usual_answer(start, figure, reading) else return false
+  usual = usual_answer(start, figure, reading) else return :easy
   answer = start.overtyped(figure, reading).recipe
   expect figure.reading(answer) == some(reading)
   expect start.locks.all(lock => lock.reading(answer) == lock.reading(start.recipe))
@@ -91,7 +96,7 @@ fn sizes_soundly(seed: Int) -> Bool {
       expect wetness.reading(answer) == wetness.reading(usual)
     }
 
-    return false
+    return :easy
   }
 
   flourless = free_extras(start).filter(each => each.flour == 0)
@@ -101,12 +106,12 @@ fn sizes_soundly(seed: Int) -> Bool {
       and helpers.shown(by_hand, unmoved) == helpers.shown(start.recipe, unmoved)
   })
 
-  if not is_possible { return false }
+  if not is_possible { return :easy }
   expect helpers.shown(answer, unmoved) == helpers.shown(start.recipe, unmoved)
-  true
+  :hard
 }
 
 test "sizing keeps the wetness and the free percentages, whenever flour and water can" {
   set_time_limit(120s)
-  expect List.filled_by(3000, seed => seed).count(sizes_soundly) > 300
+  expect count_hard(3000, check_sizing) > 300
 }

@@ -1,5 +1,6 @@
 // Step 6 of "What moves" in NOTES.md: a stage isn't spoiled to change what's kept back.
 import random
+import ./cases { Case, count_hard }
 import ./judges { other_wetnesses }
 import ../figures { Figure }
 import ../model { Model }
@@ -15,8 +16,8 @@ fn dilution(recipe: Recipe) -> F64 {
 }
 
 // Changes any figure of the sourdough by up to 30%, and sometimes has salt or egg in its levain.
-// Returns whether the change was made.
-fn swamps_nothing(seed: Int) -> Bool {
+// It's hard if the change was made.
+fn check_swamping(seed: Int) -> Case {
   var rng = random.new(u64(seed))
   extra = Figure.amount(:cell([sample.salt, sample.egg][rng.below(2)], sample.levain))
   sourdough = sample.starting_sheet()
@@ -27,9 +28,9 @@ fn swamps_nothing(seed: Int) -> Bool {
 
   // The salt's percentage is locked, so its grams size the whole batch.
   figure = if rng.below(3) == 0 { :total(sample.salt) } else { random_figure(edit rng, start) }
-  now = figure.reading(start.recipe) else return false
+  now = figure.reading(start.recipe) else return :easy
   reading = now * (70 + rng.below(60)) / 100
-  answer = start.overtyped(figure, reading).recipe catch _ { return false }
+  answer = start.overtyped(figure, reading).recipe catch _ { return :easy }
 
   has_swollen = answer.weight(sample.levain) > 10 * start.recipe.weight(sample.levain)
   if has_swollen and dilution(answer) > 3 * dilution(start.recipe) {
@@ -37,10 +38,10 @@ fn swamps_nothing(seed: Int) -> Bool {
     expect not reference.can_meet(start.recipe, held + [reference.typed(figure, reading)])
   }
 
-  true
+  :hard
 }
 
 test "a small change never swamps the levain, if it can be made with every wetness as it was" {
   set_time_limit(120s)
-  expect List.filled_by(3000, seed => seed).count(swamps_nothing) > 2000
+  expect count_hard(3000, check_swamping) > 2000
 }

@@ -1,16 +1,17 @@
 // Rule 7 in NOTES.md: no wetness changes that flour and the wettest ingredient could have kept.
 import random
 import ./breads { Bread, random_typing }
+import ./cases { Case, count_hard, hard_if }
 import ./judges { can_keep, other_wetnesses, usual_answer }
 import ../figures { Figure }
 import ../helpers
 import ../model { expect_sound }
 
-// Returns whether the usual answer lost a wetness, though flour and water could keep it.
-fn keeps_wetnesses(seed: Int, bread: Bread = :wild) -> Bool {
+// It's hard if the usual answer lost a wetness, though flour and water could keep it.
+fn check_wetnesses(seed: Int, bread: Bread = :wild) -> Case {
   var rng = random.new(u64(seed))
   (start, figure, reading) = random_typing(edit rng, bread)
-  usual = usual_answer(start, figure, reading) else return false
+  usual = usual_answer(start, figure, reading) else return :easy
   answer = start.overtyped(figure, reading).recipe
   expect figure.reading(answer) == some(reading)
   expect start.locks.all(lock => lock.reading(answer) == lock.reading(start.recipe))
@@ -31,15 +32,15 @@ fn keeps_wetnesses(seed: Int, bread: Bread = :wild) -> Bool {
     expect not can_keep(start, if has_kept { wetnesses } else { [dough] }, figure, reading)
   }
 
-  helpers.shown(usual, kept) != helpers.shown(start.recipe, kept)
+  hard_if(helpers.shown(usual, kept) != helpers.shown(start.recipe, kept))
 }
 
 test "whatever figure is typed, every other wetness is kept whenever flour and water can keep it" {
   set_time_limit(120s)
-  expect List.filled_by(2000, seed => seed).count(seed => keeps_wetnesses(seed)) > 200
-  expect List.filled_by(1000, seed => seed).count(seed => keeps_wetnesses(seed, :sourdough)) > 100
+  expect count_hard(2000, seed => check_wetnesses(seed)) > 200
+  expect count_hard(1000, seed => check_wetnesses(seed, :sourdough)) > 100
 }
 
 test "cases in which the search lost a wetness that could be kept" {
-  _ = keeps_wetnesses(each(12_082, 17_997, 19_212, 23_816, 26_317, 28_351, 28_526, 28_545, 32_834))
+  _ = check_wetnesses(each(12_082, 17_997, 19_212, 23_816, 26_317, 28_351, 28_526, 28_545, 32_834))
 }
