@@ -4,7 +4,7 @@ import ./app { App }
 import ./figures { Figure }
 import ./grid { Spot }
 import ./helpers
-import ./recipe { IngredientId, StageId }
+import ./recipe { IngredientId, Recipe, StageId }
 import ./sample
 import ./sheet { Sheet }
 
@@ -69,7 +69,7 @@ pub fn Baker.add_ingredient(edit self, name: Str) -> IngredientId {
   @app.ask_new_ingredient()
   answer(edit @app, name)
   @expect_done()
-  @app.sheet.recipe.ingredients.last()?.id else panic("it was added")
+  @recipe().ingredients.last()?.id else panic("it was added")
 }
 
 pub fn Baker.add_stage(edit self, name: Str, before: StageId = sample.dough) -> StageId {
@@ -77,7 +77,7 @@ pub fn Baker.add_stage(edit self, name: Str, before: StageId = sample.dough) -> 
   @app.ask_new_stage()
   answer(edit @app, name)
   @expect_done()
-  @app.sheet.recipe.stages[@app.sheet.recipe.position(before) - 1].id
+  @recipe().stages[@recipe().position(before) - 1].id
 }
 
 // Sends a stage into the next one that it can go into.
@@ -85,6 +85,14 @@ pub fn Baker.reroute(edit self, stage: StageId) {
   @go_to(:destination(stage))
   @app.open()
   @expect_done()
+}
+
+// The starting sourdough, once Space has been pressed on these figures and another has been typed.
+pub fn typing(toggled: [Figure], figure: Figure, text: Str) -> Baker {
+  var baker = Baker()
+  baker.toggle_locks(toggled)
+  baker.overtype(figure, text)
+  baker
 }
 
 // A stage with 100 g each of bread flour and water, which goes into the levain.
@@ -115,4 +123,6 @@ pub fn Baker.refusal(self) -> Text {
   text
 }
 
-pub fn Baker.sees(self, wanted: [Figure]) -> Text { helpers.shown(@app.sheet.recipe, wanted) }
+pub fn Baker.recipe(self) -> read Recipe { @app.sheet.recipe }
+
+pub fn Baker.sees(self, wanted: [Figure]) -> Text { helpers.shown(@recipe(), wanted) }

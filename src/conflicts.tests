@@ -1,11 +1,9 @@
-import ./balance { Entry }
-import ./wishes
+import ./helpers
 import ./sample { bread_flour, dough, egg, levain, milk, salt, water, whole_wheat }
 
 fn conflict(figure: Figure, reading: Int, locks: [Figure]) -> Conflict {
   before = sample.sourdough()
-  preference = wishes.preference_after(figure, locks)
-  change = Change { before, draft: before, typed: Entry { figure, reading }, preference }
+  change = helpers.typed_change(before, figure, reading, locks)
   expect change.solve(locks) is none
   explain(change, locks)
 }

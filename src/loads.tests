@@ -1,4 +1,5 @@
 import random
+import ./baker { cell, typing }
 import ./helpers
 import ./model
 import ./recipe { StageId }
@@ -8,10 +9,6 @@ import ./wild
 fn loads_in(recipe: Recipe, stage: StageId, holds: Capacity) -> List<(Int, Int)>? {
   found = try of(recipe, Stage { ..recipe.stage(stage), mixer: holds })
   found.map(load => (load.tenths, load.loaves))
-}
-
-fn typed(figure: Figure, reading: Int) -> Recipe {
-  sample.starting_sheet().overtyped(figure, reading).recipe
 }
 
 test "a stage with no mixer, or an exact fit, is one load" {
@@ -29,13 +26,13 @@ test "an early stage's loads are equal, heavier first, and include what's kept b
 }
 
 test "the dough's loads hold whole loaves, larger first" {
-  recipe = typed(:loaves, 37_00)
+  recipe = typing([], :loaves, "37").recipe()
   expect loads_in(recipe, dough, 20_000_0) == [(17_100_0, 19), (16_200_0, 18)]
   expect loads_in(recipe, dough, 17_000_0) == [(11_700_0, 13), (10_800_0, 12), (10_800_0, 12)]
 }
 
 test "the last load has what's left over, and may have no loaves" {
-  recipe = typed(:amount(:cell(water, dough)), 3000_0)
+  recipe = typing([], cell(water, dough), "3000").recipe()
   expect loads_in(recipe, dough, 10_800_0) == [(5400_0, 6), (5670_0, 6)]
   expect loads_in(recipe, dough, 5500_0) == [(3600_0, 4), (3600_0, 4), (3870_0, 4)]
   expect loads_in(recipe, dough, 900_0) == List.filled(12, (900_0, 1)) + [(270_0, 0)]
@@ -48,7 +45,7 @@ test "a load is weighed from the unrounded loaf" {
 
 test "no load is negative, though the others were all rounded up" {
   // Nine loads of one 0.15 g loaf would take 1.8 g of the 1.5 g that there is.
-  recipe = Recipe { ..typed(:weight(dough), 1_5), loaf: 150_000_000 }
+  recipe = Recipe { ..typing([], :weight(dough), "1.5").recipe(), loaf: 150_000_000 }
   expect loads_in(recipe, dough, 3)?.size == 5 and loads_in(recipe, dough, 2) is none
 }
 

@@ -1,38 +1,33 @@
-import ./baker { Baker, cell }
+import ./baker { Baker, cell, typing }
 import ./sample { bread_flour, dough, egg, levain, milk, salt, starter, water, whole_wheat }
 
-fn told_after(toggled: [Figure], figure: Figure, answer: Str) -> Text {
-  var baker = Baker()
-  baker.toggle_locks(toggled)
-  baker.overtype(figure, answer)
-  baker.told()
-}
-
 test "the message ends with each share and percentage that moved by over a quarter" {
-  expect told_after([:total(bread_flour)], :loaves, "10.2")
+  expect typing([:total(bread_flour)], :loaves, "10.2").told()
     == "Set Loaves at 10.2. Whole wheat went from 13.04% to 0%. Starter went from 2.94% to 0%."
-  expect told_after([], :percent(whole_wheat), "0")
+  expect typing([], :percent(whole_wheat), "0").told()
     == "Set Whole wheat percentage at 0%. Levain's share of flour went from 12.5% to 0%. "
       + "Starter went from 2.94% to 0%."
-  expect told_after([:loaves, :flour(dough)], :wetness(dough), "70")
+  expect typing([:loaves, :flour(dough)], :wetness(dough), "70").told()
     == "Set Final dough wetness at 70%. Water went from 56.53% to 18.07%. "
       + "Milk went from 16.67% to 55.13%."
 }
 
 test "it leaves out the figure that was typed, and one that moved by less" {
-  expect told_after([], :flour_share(levain), "20")
+  expect typing([], :flour_share(levain), "20").told()
     == "Set Levain share of flour at 20%. Starter went from 2.94% to 4.71%."
-  expect told_after([], :wetness(dough), "80") == "Set Final dough wetness at 80%."
+  expect typing([], :wetness(dough), "80").told() == "Set Final dough wetness at 80%."
 }
 
 test "exactly a quarter isn't over a quarter, and any rise from 0% is" {
   eggs = [Figure.total(egg)]
-  expect told_after([:total(salt), :percent(salt)], :flour(dough), each("4800", "8000"))
+  expect typing([:total(salt), :percent(salt)], :flour(dough), each("4800", "8000"))
+      .told()
       .count("Salt")
     == 0
-  expect told_after([:total(salt), :percent(salt)], :flour(dough), "4780")
+  expect typing([:total(salt), :percent(salt)], :flour(dough), "4780")
+    .told()
     .ends_with("Salt went from 2% to 2.51%.")
-  expect told_after(eggs, :loaves, "24").ends_with("Egg went from 3.33% to 1.66%.")
+  expect typing(eggs, :loaves, "24").told().ends_with("Egg went from 3.33% to 1.66%.")
 
   var baker = Baker()
   rye = baker.add_ingredient("Rye flour")
@@ -43,7 +38,7 @@ test "exactly a quarter isn't over a quarter, and any rise from 0% is" {
 }
 
 test "an ingredient's grams aren't followed by percentages, but the flour that's in one is" {
-  expect not told_after([], each(cell(milk, dough), :total(milk)), "3000").contains("Milk went")
+  expect not typing([], each(cell(milk, dough), :total(milk)), "3000").told().contains("Milk went")
 
   var baker = Baker()
   baker.type_at(:content(bread_flour, :flour), "50")

@@ -1,4 +1,5 @@
 // A Session runs the view with no terminal.
+import ./baker { typing }
 import ./figures { Figure }
 import ./grid { Spot }
 import ./helpers
@@ -90,27 +91,15 @@ test "sizing says so when the locks make it change the wetness" {
     .contains("Set Loaves at 13. Final dough's wetness went from 75% to 90%.")
 }
 
-// The message after locking some figures of the starting sourdough and typing another.
-fn message_after(toggled: [Figure], figure: Figure, answer: Str) -> Text {
-  var sheet = sample.starting_sheet()
-  for lock in toggled { sheet = sheet.with_lock_toggled(lock) }
-  var app = App.new(sheet)
-  app.go_to(:figure(figure))
-  app.start_typing(answer)
-  app.submit()
-  some(:done(text)) = app.notice else panic("it was refused")
-  text
-}
-
 const levain_water = Figure.amount(:cell(sample.water, sample.levain))
 
 test "the message names each stage whose wetness changed, with what it was and is" {
-  expect message_after([levain_water], :weight(sample.levain), "2500")
+  expect typing([levain_water], :weight(sample.levain), "2500").told()
     == "Set Levain weight at 2500 g. Levain's wetness went from 100% to 59.7%. "
       + "Loaves went from 12 to 23.05."
-  expect message_after([:loaves], :flour(sample.dough), "6500")
+  expect typing([:loaves], :flour(sample.dough), "6500").told()
     == "Set Final dough flour at 6500 g. Final dough's wetness went from 75% to 61.2%."
-  expect message_after([:loaves, :weight(sample.levain)], :flour_share(sample.levain), "20")
+  expect typing([:loaves, :weight(sample.levain)], :flour_share(sample.levain), "20").told()
     == "Set Levain share of flour at 20%. Levain's wetness went from 100% to 25%. "
       + "Starter went from 2.94% to 4.71%."
 }
@@ -124,15 +113,15 @@ test "the screen shows the wetness of two stages at once" {
 }
 
 test "a wetness isn't mentioned if it was typed, but is if it follows from grams or the water's percentage" {
-  expect message_after([:loaves, :total(sample.egg)], :wetness(sample.dough), "70")
+  expect typing([:loaves, :total(sample.egg)], :wetness(sample.dough), "70").told()
     == "Set Final dough wetness at 70%."
-  expect message_after([], levain_water, "900")
+  expect typing([], levain_water, "900").told()
     == "Set Water in Levain at 900 g. Levain's wetness went from 100% to 117.6%. "
       + "Final dough's wetness went from 75% to 77.3%. Loaves went from 12 to 12.17."
-  expect message_after([], :total(sample.milk), "2000")
+  expect typing([], :total(sample.milk), "2000").told()
     == "Set Milk total at 2000 g. Final dough's wetness went from 75% to 89.5%. "
       + "Loaves went from 12 to 13.11."
-  expect message_after([], :percent(sample.water), "60")
+  expect typing([], :percent(sample.water), "60").told()
     == "Set Water percentage at 60%. Final dough's wetness went from 75% to 78.5%."
 }
 

@@ -1,58 +1,50 @@
+import ./baker { Baker, cell, typing }
 import ./drafts
 import ./helpers { shown }
 import ./recipe { IngredientId, Recipe, StageId }
 import ./sample { bread_flour, dough, egg, levain, milk, salt, starter, water, whole_wheat }
 import ./sheet { Sheet }
 
-fn cell(ingredient: IngredientId, stage: StageId) -> Figure { :amount(:cell(ingredient, stage)) }
-
-// The starting sourdough, once Space has been pressed on these figures and another has been typed.
-fn typing(toggled: [Figure], figure: Figure, reading: Int) -> Recipe {
-  var sheet = sample.starting_sheet()
-  for lock in toggled { sheet = sheet.with_lock_toggled(lock) }
-  sheet.overtyped(figure, reading).recipe
-}
-
 const wetness_and_flour: List<Figure> = [:wetness(dough), :flour(dough)]
+const levain_column = [bread_flour, whole_wheat, water, starter].map(id => cell(id, levain))
 
 test "with the eggs locked, more loaves have a little less egg in each" {
-  recipe = typing([:total(egg)], :loaves, 13_00)
-  expect shown(recipe, wetness_and_flour) == "75%, 6502.3 g"
-  expect shown(recipe, [:total(egg), :percent(egg), :total(milk), :percent(milk), :total(salt)])
+  baker = typing([:total(egg)], :loaves, "13")
+  expect baker.sees(wetness_and_flour) == "75%, 6502.3 g"
+  expect baker.sees([:total(egg), :percent(egg), :total(milk), :percent(milk), :total(salt)])
     == "200 g, 3.08%, 1083.7 g, 16.67%, 130 g"
-  expect shown(recipe, [:flour_share(levain)]) == "12.5%"
-  expect shown(typing([:total(egg)], :loaves, 24_00), [:wetness(dough)]) == "75%"
+  expect baker.sees([:flour_share(levain)]) == "12.5%"
+  expect typing([:total(egg)], :loaves, "24").sees([:wetness(dough)]) == "75%"
 }
 
 test "with the starter locked, the levain stays as it is and its share gives way" {
-  recipe = typing([cell(starter, levain)], :loaves, 24_00)
-  expect shown(recipe, wetness_and_flour) == "75%, 12000 g"
-  expect shown(recipe, [:total(milk), :total(egg), :total(salt)]) == "2000 g, 400 g, 240 g"
-  expect shown(recipe, [bread_flour, whole_wheat, water, starter].map(id => cell(id, levain)))
-    == "600 g, 150 g, 750 g, 200 g"
-  expect shown(recipe, [:flour_share(levain), :percent(whole_wheat)]) == "6.3%, 13.04%"
+  baker = typing([cell(starter, levain)], :loaves, "24")
+  expect baker.sees(wetness_and_flour) == "75%, 12000 g"
+  expect baker.sees([:total(milk), :total(egg), :total(salt)]) == "2000 g, 400 g, 240 g"
+  expect baker.sees(levain_column) == "600 g, 150 g, 750 g, 200 g"
+  expect baker.sees([:flour_share(levain), :percent(whole_wheat)]) == "6.3%, 13.04%"
 }
 
 test "with one flour locked, the other makes it up" {
-  recipe = typing([:total(bread_flour)], :loaves, 24_00)
-  expect shown(recipe, wetness_and_flour) == "75%, 12000 g"
-  expect shown(recipe, [:total(bread_flour), :total(whole_wheat), :total(milk), :total(egg)])
+  baker = typing([:total(bread_flour)], :loaves, "24")
+  expect baker.sees(wetness_and_flour) == "75%, 12000 g"
+  expect baker.sees([:total(bread_flour), :total(whole_wheat), :total(milk), :total(egg)])
     == "5200 g, 6711.8 g, 2000 g, 400 g"
-  expect shown(recipe, [:weight(levain), :wetness(levain), :flour_share(levain)])
+  expect baker.sees([:weight(levain), :wetness(levain), :flour_share(levain)])
     == "3200 g, 100%, 12.5%"
 }
 
 test "a larger levain for the same loaves makes the same bread" {
-  recipe = typing([:loaves], :weight(levain), 2500_0)
-  expect shown(recipe, wetness_and_flour) == "75%, 6000 g"
-  expect shown(recipe, [:total(milk), :total(egg), cell(water, dough)]) == "1000 g, 200 g, 2330 g"
-  expect shown(recipe, [:wetness(levain), :flour_share(levain)]) == "100%, 19.2%"
+  baker = typing([:loaves], :weight(levain), "2500")
+  expect baker.sees(wetness_and_flour) == "75%, 6000 g"
+  expect baker.sees([:total(milk), :total(egg), cell(water, dough)]) == "1000 g, 200 g, 2330 g"
+  expect baker.sees([:wetness(levain), :flour_share(levain)]) == "100%, 19.2%"
 }
 
 test "heavier loaves from the same levain have a smaller share of it" {
-  recipe = typing([:loaves, :weight(levain), :loaf_weight], :loaf_weight, 1000_0)
-  expect shown(recipe, wetness_and_flour) == "75%, 6666.7 g"
-  expect shown(recipe, [:total(milk), :flour_share(levain)]) == "1111.1 g, 11.3%"
+  baker = typing([:loaves, :weight(levain), :loaf_weight], :loaf_weight, "1000")
+  expect baker.sees(wetness_and_flour) == "75%, 6666.7 g"
+  expect baker.sees([:total(milk), :flour_share(levain)]) == "1111.1 g, 11.3%"
 }
 
 // A blank sheet with these ingredients in its dough. Their ids count from 1.
@@ -78,39 +70,38 @@ test "milk keeps the wetness when it's the wettest ingredient" {
 }
 
 test "with the flour locked, more loaves can only be wetter" {
-  recipe = typing([:flour(dough)], :loaves, 13_00)
-  expect shown(recipe, [cell(water, dough), :total(milk), :total(egg), :wetness(dough)])
+  baker = typing([:flour(dough)], :loaves, "13")
+  expect baker.sees([cell(water, dough), :total(milk), :total(egg), :wetness(dough)])
     == "3630 g, 1000 g, 200 g, 90%"
 }
 
 test "the wetness follows the water's percentage" {
-  expect shown(typing([:total(egg)], :percent(water), 60_00), [:wetness(dough), :percent(milk)])
+  expect typing([:total(egg)], :percent(water), "60").sees([:wetness(dough), :percent(milk)])
     == "78.5%, 16.67%"
 }
 
 test "with the water locked, neither milk nor starter is piled in, and the levain keeps its recipe" {
   watched = [:percent(milk), :percent(egg), :flour_share(levain), Figure.wetness(levain)]
-  expect shown(typing([:total(water)], :loaves, each(10_00, 12_20, 13_00, 24_00)), watched)
+  expect typing([:total(water)], :loaves, each("10", "12.2", "13", "24")).sees(watched)
     == "16.67%, 3.33%, 12.5%, 100%"
 }
 
 test "where the wetness can't be kept, a locked ingredient's percentage still gives way" {
-  recipe = typing([:total(water), :total(egg)], :loaves, 24_00)
-  expect shown(recipe, [:percent(milk), :total(egg), :flour_share(levain)])
-    == "16.67%, 200 g, 12.5%"
+  baker = typing([:total(water), :total(egg)], :loaves, "24")
+  expect baker.sees([:percent(milk), :total(egg), :flour_share(levain)]) == "16.67%, 200 g, 12.5%"
 }
 
 test "the levain gets wetter or stiffer only if neither the dough's water nor its share will do" {
   watched = [:wetness(dough), :percent(milk), :wetness(levain), cell(water, dough)]
-  expect shown(typing([cell(water, dough)], :loaves, 13_00), watched) == "75%, 16.67%, 100%, 2730 g"
-  expect shown(typing([cell(water, dough), :flour_share(levain)], :loaves, 13_00), watched)
+  expect typing([cell(water, dough)], :loaves, "13").sees(watched) == "75%, 16.67%, 100%, 2730 g"
+  expect typing([cell(water, dough), :flour_share(levain)], :loaves, "13").sees(watched)
     == "75%, 16.67%, 128%, 2730 g"
-  expect shown(typing([:loaves], :weight(levain), 8000_0), watched) == "75%, 16.67%, 80.6%, 0 g"
+  expect typing([:loaves], :weight(levain), "8000").sees(watched) == "75%, 16.67%, 80.6%, 0 g"
 }
 
 test "a change that keeps the wetness anyway keeps the percentages too" {
-  recipe = typing([:total(egg), :loaf_weight], :loaves, 24_00)
-  expect shown(recipe, [:wetness(dough), :percent(egg), :loaf_weight]) == "75%, 3.33%, 450 g"
+  baker = typing([:total(egg), :loaf_weight], :loaves, "24")
+  expect baker.sees([:wetness(dough), :percent(egg), :loaf_weight]) == "75%, 3.33%, 450 g"
 }
 
 test "milk in a locked levain keeps its percentage until the dough has none left to give" {
@@ -151,11 +142,8 @@ test "whichever figure is locked, the milk and the egg keep their percentages un
   )
   for lock in figures.all(start.recipe) {
     if lock == figure or start.locks.has(lock) or lock.reading(start.recipe) is none { continue }
-    recipe = typing(
-      if figure is :loaves { [lock] } else { [lock, :loaves] },
-      figure,
-      reading,
-    ) catch :conflict(_) {
+    sheet = if figure is :loaves { sample.starting_sheet() } else { start }
+    recipe = sheet.with_lock_toggled(lock).overtyped(figure, reading).recipe catch :conflict(_) {
       continue
     }
 
@@ -190,98 +178,94 @@ test "a heavier soaker for the same loaves has the same seeds, and more of the w
 const both_wetnesses: List<Figure> = [:wetness(dough), :wetness(levain)]
 const kept = Figure.amount(:kept(levain))
 
-fn levain_column(recipe: Recipe) -> Text {
-  shown(recipe, [bread_flour, whole_wheat, water, starter].map(id => cell(id, levain)))
-}
-
 test "a larger share from the same starter is fed flour and water" {
-  recipe = typing([:loaves, cell(starter, levain)], :flour_share(levain), 20_0)
-  expect shown(recipe, both_wetnesses) == "75%, 100%"
-  expect shown(recipe, [:flour(dough), :total(milk), :weight(levain)]) == "6000 g, 1000 g, 2600 g"
-  expect shown(recipe, [cell(water, levain), cell(water, dough)]) == "1200 g, 2280 g"
+  baker = typing([:loaves, cell(starter, levain)], :flour_share(levain), "20")
+  expect baker.sees(both_wetnesses) == "75%, 100%"
+  expect baker.sees([:flour(dough), :total(milk), :weight(levain)]) == "6000 g, 1000 g, 2600 g"
+  expect baker.sees([cell(water, levain), cell(water, dough)]) == "1200 g, 2280 g"
 }
 
 test "keeping more back from the same starter leaves the levain as it is, with a smaller share" {
-  recipe = typing([:loaves, cell(starter, levain), kept], kept, 600_0)
-  expect shown(recipe, both_wetnesses) == "75%, 100%"
-  expect levain_column(recipe) == levain_column(sample.sourdough())
-  expect shown(recipe, [:flour(dough), :flour_share(levain), cell(water, dough)])
+  baker = typing([:loaves, cell(starter, levain), kept], kept, "600")
+  expect baker.sees(both_wetnesses) == "75%, 100%"
+  expect baker.sees(levain_column) == Baker().sees(levain_column)
+  expect baker.sees([:flour(dough), :flour_share(levain), cell(water, dough)])
     == "6000 g, 9.2%, 2930 g"
 }
 
 test "more flour in the levain for the same loaves makes the same bread" {
-  recipe = typing([:loaves], :flour(levain), 1200_0)
-  expect shown(recipe, both_wetnesses) == "75%, 100%"
-  expect shown(recipe, [:flour(dough), :total(milk), :weight(levain), :flour_share(levain)])
+  baker = typing([:loaves], :flour(levain), "1200")
+  expect baker.sees(both_wetnesses) == "75%, 100%"
+  expect baker.sees([:flour(dough), :total(milk), :weight(levain), :flour_share(levain)])
     == "6000 g, 1000 g, 2400 g, 18.3%"
 }
 
 test "a heavier or lighter levain from the same starter is as wet as it was" {
   watched = [:flour(levain), cell(water, levain), :flour_share(levain), Figure.loaves]
-  heavier = typing([cell(starter, levain)], :weight(levain), 2500_0)
-  expect shown(heavier, both_wetnesses + watched) == "75%, 100%, 1250 g, 1150 g, 12.5%, 18.4"
-  lighter = typing([cell(starter, levain)], :weight(levain), 1000_0)
-  expect shown(lighter, both_wetnesses + watched) == "75%, 100%, 500 g, 400 g, 12.5%, 6.4"
+  heavier = typing([cell(starter, levain)], :weight(levain), "2500")
+  expect heavier.sees(both_wetnesses + watched) == "75%, 100%, 1250 g, 1150 g, 12.5%, 18.4"
+  lighter = typing([cell(starter, levain)], :weight(levain), "1000")
+  expect lighter.sees(both_wetnesses + watched) == "75%, 100%, 500 g, 400 g, 12.5%, 6.4"
 }
 
 test "with the dough's own water locked, a larger share of the same levain brings the rest" {
-  recipe = typing([cell(water, dough)], :loaves, 13_00)
-  expect shown(recipe, both_wetnesses) == "75%, 100%"
-  expect shown(recipe, [:flour(dough), :total(milk), :weight(levain), :flour_share(levain)])
+  baker = typing([cell(water, dough)], :loaves, "13")
+  expect baker.sees(both_wetnesses) == "75%, 100%"
+  expect baker.sees([:flour(dough), :total(milk), :weight(levain), :flour_share(levain)])
     == "6500 g, 1083.3 g, 2280 g, 16%"
-  expect levain_column(recipe) == "804.7 g, 201.2 g, 1005.9 g, 268.2 g"
+  expect baker.sees(levain_column) == "804.7 g, 201.2 g, 1005.9 g, 268.2 g"
 }
 
 test "with the levain's water locked, a heavier levain is stiffer, and its starter follows its flour" {
-  recipe = typing([cell(water, levain)], :weight(levain), 2500_0)
-  expect shown(recipe, both_wetnesses + [cell(starter, levain), :flour_share(levain)])
+  baker = typing([cell(water, levain)], :weight(levain), "2500")
+  expect baker.sees(both_wetnesses + [cell(starter, levain), :flour_share(levain)])
     == "75%, 59.7%, 368.4 g, 12.5%"
 }
 
 test "more flour in the same loaves can only be stiffer" {
-  recipe = typing([:loaves], :flour(dough), 6500_0)
-  expect shown(recipe, both_wetnesses + [:total(milk)]) == "61.2%, 100%, 1083.3 g"
+  baker = typing([:loaves], :flour(dough), "6500")
+  expect baker.sees(both_wetnesses + [:total(milk)]) == "61.2%, 100%, 1083.3 g"
 }
 
 test "a starter doesn't follow its levain where that would cost a wetness" {
   watched = both_wetnesses + [cell(starter, levain)]
-  expect shown(typing([:loaves, :total(water)], :weight(levain), 2500_0), watched)
+  expect typing([:loaves, :total(water)], :weight(levain), "2500").sees(watched)
     == "75%, 100%, 200 g"
-  expect shown(typing([:loaves, :percent(water)], :weight(levain), 2500_0), watched)
+  expect typing([:loaves, :percent(water)], :weight(levain), "2500").sees(watched)
     == "75%, 100%, 191.8 g"
-  expect shown(typing([:loaves, :percent(water)], :flour_share(levain), 20_0), watched)
+  expect typing([:loaves, :percent(water)], :flour_share(levain), "20").sees(watched)
     == "75%, 100%, 191.2 g"
 }
 
 test "a levain that leaves no room for the milk takes its place" {
-  recipe = typing([:loaves], :weight(levain), 9000_0)
-  expect shown(recipe, both_wetnesses + [:total(milk)]) == "75%, 100%, 0 g"
+  baker = typing([:loaves], :weight(levain), "9000")
+  expect baker.sees(both_wetnesses + [:total(milk)]) == "75%, 100%, 0 g"
 }
 
 test "with the eggs locked, a stiffer dough is the same bread with less water" {
-  recipe = typing([:loaves, :total(egg)], :wetness(dough), 70_0)
-  expect shown(recipe, [:flour(dough), :total(milk), :percent(milk), :total(egg), :percent(egg)])
+  baker = typing([:loaves, :total(egg)], :wetness(dough), "70")
+  expect baker.sees([:flour(dough), :total(milk), :percent(milk), :total(egg), :percent(egg)])
     == "6172.2 g, 1028.7 g, 16.67%, 200 g, 3.24%"
-  expect shown(recipe, [:total(salt), :flour_share(levain), :wetness(levain)])
+  expect baker.sees([:total(salt), :flour_share(levain), :wetness(levain)])
     == "123.4 g, 12.5%, 100%"
 }
 
 test "with the eggs locked, a wetter dough keeps its milk" {
-  recipe = typing([:loaves, :total(egg)], :wetness(dough), each(76_0, 77_0, 80_0))
-  expect shown(recipe, [:percent(milk), :flour_share(levain), :wetness(levain)])
+  baker = typing([:loaves, :total(egg)], :wetness(dough), each("76", "77", "80"))
+  expect baker.sees([:percent(milk), :flour_share(levain), :wetness(levain)])
     == "16.67%, 12.5%, 100%"
 }
 
 test "milk isn't piled in to keep a wetness that's locked" {
-  recipe = typing([:wetness(dough), :total(egg)], :loaves, 12_20)
-  expect shown(recipe, [:percent(milk), :flour_share(levain)]) == "16.67%, 12.5%"
+  baker = typing([:wetness(dough), :total(egg)], :loaves, "12.2")
+  expect baker.sees([:percent(milk), :flour_share(levain)]) == "16.67%, 12.5%"
 }
 
 test "with the dough's own water locked, the levain's share gives a typed wetness" {
   watched = [:percent(milk), :wetness(levain), Figure.flour_share(levain)]
   locks = [:loaves, cell(water, dough)]
-  expect shown(typing(locks, :wetness(dough), 80_0), watched) == "16.67%, 100%, 16.2%"
-  expect shown(typing(locks, :wetness(dough), 70_0), watched) == "16.67%, 100%, 8.8%"
+  expect typing(locks, :wetness(dough), "80").sees(watched) == "16.67%, 100%, 16.2%"
+  expect typing(locks, :wetness(dough), "70").sees(watched) == "16.67%, 100%, 8.8%"
 }
 
 test "seeds aren't piled in for the water in their soaker" {
@@ -296,53 +280,50 @@ test "seeds aren't piled in for the water in their soaker" {
 
 test "milk is piled in when the locks leave no other way" {
   locks = [:flour(dough), :total(water), :total(starter), Figure.percent(egg)]
-  recipe = typing(locks, :wetness(dough), 89_5)
-  expect shown(recipe, [:total(milk), :wetness(levain)]) == "2000 g, 100%"
+  baker = typing(locks, :wetness(dough), "89.5")
+  expect baker.sees([:total(milk), :wetness(levain)]) == "2000 g, 100%"
 }
 
 test "an answer that can't be bettered stays as it was" {
-  recipe = typing([:loaves, :total(water)], :wetness(dough), 70_0)
-  expect shown(recipe, [:total(milk), :flour_share(levain), :wetness(levain)])
+  baker = typing([:loaves, :total(water)], :wetness(dough), "70")
+  expect baker.sees([:total(milk), :flour_share(levain), :wetness(levain)])
     == "798.4 g, 12.5%, 100%"
 }
 
 test "once a typed wetness has taken all the dough's own water, the levain gives way before the milk" {
   watched = [cell(water, dough), :total(milk), :flour_share(levain)]
-  expect shown(typing([:flour(dough)], :wetness(dough), 20_0), watched) == "0 g, 1000 g, 3%"
+  expect typing([:flour(dough)], :wetness(dough), "20").sees(watched) == "0 g, 1000 g, 3%"
 
   // The milk and the eggs alone come to 17%.
-  expect shown(typing([:flour(dough)], :wetness(dough), 16_0), watched) == "0 g, 69 g, 12.5%"
+  expect typing([:flour(dough)], :wetness(dough), "16").sees(watched) == "0 g, 69 g, 12.5%"
 }
 
 test "a starter that keeps its percentage isn't piled in, so it spares the milk" {
   locks = [:wetness(dough), :percent(water), Figure.total(salt)]
-  recipe = typing(locks, :flour_share(levain), 7_5)
-  expect shown(recipe, [:percent(milk), :percent(starter), :wetness(levain)])
-    == "16.67%, 2.94%, 100%"
+  baker = typing(locks, :flour_share(levain), "7.5")
+  expect baker.sees([:percent(milk), :percent(starter), :wetness(levain)]) == "16.67%, 2.94%, 100%"
 }
 
 test "when the flours' percentages force more starter in, the dough keeps its wetness" {
   locks = [kept, cell(milk, dough), :percent(whole_wheat)]
-  expect shown(typing(locks, :percent(bread_flour), 64_11), [:wetness(dough)]) == "75%"
+  expect typing(locks, :percent(bread_flour), "64.11").sees([:wetness(dough)]) == "75%"
 }
 
 test "with all the water locked, a wetter dough has less flour, and no more milk, egg or starter" {
   locks = [:percent(salt), :total(salt), :weight(levain), :flour_share(levain), Figure.total(water)]
-  expect shown(typing(locks, :wetness(dough), 82_5), [
-    :percent(milk),
-    :percent(egg),
-    :total(starter),
-  ]) == "16.67%, 3.33%, 175.9 g"
+  expect typing(locks, :wetness(dough), "82.5")
+      .sees([:percent(milk), :percent(egg), :total(starter)])
+    == "16.67%, 3.33%, 175.9 g"
 }
 
 test "a little more salt doesn't drown a levain whose share is locked" {
-  recipe = typing([cell(bread_flour, levain), :flour_share(levain)], cell(salt, dough), 136_8)
-  expect shown(recipe, both_wetnesses + [:weight(levain), :loaves]) == "75%, 100%, 1910 g, 13.68"
+  baker = typing([cell(bread_flour, levain), :flour_share(levain)], cell(salt, dough), "136.8")
+  expect baker.sees(both_wetnesses + [:weight(levain), :loaves]) == "75%, 100%, 1910 g, 13.68"
 }
 
 test "flours that leave room for more starter don't bring 400 kg of water with it" {
-  recipe = typing([cell(salt, dough), :percent(whole_wheat)], :percent(bread_flour), 64_11)
-  expect shown(recipe, both_wetnesses + [:weight(levain), :loaves]) == "75%, 100%, 7160 g, 12"
+  baker = typing([cell(salt, dough), :percent(whole_wheat)], :percent(bread_flour), "64.11")
+  expect baker.sees(both_wetnesses + [:weight(levain), :loaves]) == "75%, 100%, 7160 g, 12"
 }
 
 test "a salted levain isn't filled with salt to keep its wetness" {
@@ -355,23 +336,23 @@ test "a salted levain isn't filled with salt to keep its wetness" {
 const any_loaf_weight: List<Figure> = [:wetness(dough), :loaves, :loaf_weight]
 
 test "lighter loaves keep their milk, with the wetness and the eggs locked" {
-  recipe = typing(any_loaf_weight + [:total(egg)], :loaf_weight, 890_0)
-  expect shown(recipe, [:flour(dough), :total(milk), :percent(milk), :total(egg), :wetness(levain)])
+  baker = typing(any_loaf_weight + [:total(egg)], :loaf_weight, "890")
+  expect baker.sees([:flour(dough), :total(milk), :percent(milk), :total(egg), :wetness(levain)])
     == "5933 g, 988.8 g, 16.67%, 200 g, 100%"
 }
 
 test "lighter loaves keep their milk, with the wetness and the starter or the levain locked" {
   lock = each(Figure.total(starter), Figure.weight(levain))
-  recipe = typing(any_loaf_weight + [lock], :loaf_weight, 890_0)
-  expect shown(recipe, [:flour(dough), :total(milk), :total(egg), :wetness(levain)])
+  baker = typing(any_loaf_weight + [lock], :loaf_weight, "890")
+  expect baker.sees([:flour(dough), :total(milk), :total(egg), :wetness(levain)])
     == "5933.3 g, 988.9 g, 197.8 g, 100%"
 }
 
 test "fewer loaves or more salt keep the milk, with the wetness and the eggs locked" {
   locks = [:wetness(dough), Figure.total(egg)]
-  expect shown(typing(locks, :loaves, 11_90), [:total(milk)]) == "991.6 g"
-  saltier = typing(locks + [:loaves, :percent(salt)], :percent(salt), 2_50)
-  expect shown(saltier, [:total(milk), :total(salt)]) == "997.2 g, 149.6 g"
+  expect typing(locks, :loaves, "11.9").sees([:total(milk)]) == "991.6 g"
+  saltier = typing(locks + [:loaves, :percent(salt)], :percent(salt), "2.5")
+  expect saltier.sees([:total(milk), :total(salt)]) == "997.2 g, 149.6 g"
 }
 
 test "fewer loaves keep their milk, when a lock on one of the egg's cells holds its percentage up" {
@@ -386,12 +367,12 @@ test "fewer loaves keep their milk, when a lock on one of the egg's cells holds 
 }
 
 test "the milk still gives way where it would take less starter to spare it" {
-  recipe = typing([:wetness(dough), :total(water)], :flour(dough), 5994_0)
-  expect shown(recipe, [:total(milk), :total(starter)]) == "995.1 g, 199.8 g"
+  baker = typing([:wetness(dough), :total(water)], :flour(dough), "5994")
+  expect baker.sees([:total(milk), :total(starter)]) == "995.1 g, 199.8 g"
 }
 
 test "100 kg of levain isn't kept back to spare the eggs" {
   locks = [:percent(whole_wheat), :percent(water), :total(salt), cell(bread_flour, dough)]
-  recipe = typing(locks + [:wetness(dough), kept], :percent(milk), 18_33)
-  expect shown(recipe, [kept, :total(egg)]) == "200 g, 84.2 g"
+  baker = typing(locks + [:wetness(dough), kept], :percent(milk), "18.33")
+  expect baker.sees([kept, :total(egg)]) == "200 g, 84.2 g"
 }
