@@ -1,5 +1,7 @@
 // A baker at the table, for tests that say which figure they mean, and not which keys reach it. A
 // step has to be accepted, unless its name begins with `try`.
+import extra/term_ui as ui
+import extra/tui
 import ./app { App }
 import ./figures { Figure }
 import ./grid { Spot }
@@ -7,6 +9,7 @@ import ./helpers
 import ./recipe { IngredientId, Recipe, StageId }
 import ./sample
 import ./sheet { Sheet }
+import ./view
 
 pub data Baker { app: App }
 
@@ -95,6 +98,13 @@ pub fn typing(toggled: [Figure], figure: Figure, text: Str) -> Baker {
   baker
 }
 
+// The starting sourdough, with the grams that a stage's mixer holds.
+pub fn mixing(stage: StageId, text: Str) -> Baker {
+  var baker = Baker()
+  baker.set_mixer(stage, text)
+  baker
+}
+
 // A stage with 100 g each of bread flour and water, which goes into the levain.
 pub fn Baker.add_first_build(edit self) -> StageId {
   first = @add_stage("First build", before: sample.levain)
@@ -112,14 +122,41 @@ pub fn two_builds() -> (Baker, StageId) {
   (baker, first)
 }
 
-// The message about a change that was accepted.
+// Presses some keys, and returns the screen that they lead to. A Session needs no terminal.
+pub fn Baker.press(edit self, keys: Str, size: (Int, Int) = (80, 24)) -> tui.Frame {
+  var session = ui.Session.new(size)
+  session.send_keys(keys, uses_alt: false)
+  session.render((edit provider) => with ui.View = edit provider { view.show(edit @app) })
+}
+
+// A baker who has gone on to press some keys.
+pub fn Baker.after(take self, keys: Str) -> Baker {
+  _ = @press(keys)
+  self
+}
+
+// A baker who has gone on to a spot.
+pub fn Baker.at(take self, spot: Spot) -> Baker {
+  @go_to(spot)
+  self
+}
+
+pub fn Baker.screen(take self) -> Text { @press("").text() }
+
+// The whole screen as one line, so that it doesn't matter where a message wraps.
+pub fn Baker.words(self) -> Text { @screen().words().list().join(" ") }
+
+// The message about a change that was accepted, which has to be on an 80 by 24 screen in full.
 pub fn Baker.told(self) -> Text {
   some(:done(text)) = @app.notice else panic("nothing was accepted")
+  expect @words().contains(text)
   text
 }
 
+// The same for one that was refused.
 pub fn Baker.refusal(self) -> Text {
   some(:refused(text)) = @app.notice else panic("nothing was refused")
+  expect @words().contains(text)
   text
 }
 

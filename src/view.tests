@@ -1,8 +1,5 @@
 // A Session runs the view with no terminal.
-import ./baker { typing }
-import ./figures { Figure }
 import ./grid { Spot }
-import ./helpers
 import ./sample
 import ./model
 
@@ -86,134 +83,11 @@ test "a digit starts overtyping, and Enter rebalances the table" {
   expect line_of(screen, "Kept back") == "Kept back 200.0*"
 }
 
-test "sizing says so when the locks make it change the wetness" {
-  expect words_after("kk n13\r")
-    .contains("Set Loaves at 13. Final dough's wetness went from 75% to 90%.")
-}
-
-const levain_water = Figure.amount(:cell(sample.water, sample.levain))
-
-test "the message names each stage whose wetness changed, with what it was and is" {
-  expect typing([levain_water], :weight(sample.levain), "2500").told()
-    == "Set Levain weight at 2500 g. Levain's wetness went from 100% to 59.7%. "
-      + "Loaves went from 12 to 23.05."
-  expect typing([:loaves], :flour(sample.dough), "6500").told()
-    == "Set Final dough flour at 6500 g. Final dough's wetness went from 75% to 61.2%."
-  expect typing([:loaves, :weight(sample.levain)], :flour_share(sample.levain), "20").told()
-    == "Set Levain share of flour at 20%. Levain's wetness went from 100% to 25%. "
-      + "Starter went from 2.94% to 4.71%."
-}
-
-test "the screen shows the wetness of two stages at once" {
-  lock_loaves_and_both_waters = "n " + top_left + "jjjlll l "
-  expect words_after(lock_loaves_and_both_waters + "whkkkkk2500\r").contains(
-    "Set Levain weight at 2500 g. Levain's wetness went from 100% to 59.7%. "
-      + "Final dough's wetness went from 75% to 77.7%."
-  )
-}
-
-test "a wetness isn't mentioned if it was typed, but is if it follows from grams or the water's percentage" {
-  expect typing([:loaves, :total(sample.egg)], :wetness(sample.dough), "70").told()
-    == "Set Final dough wetness at 70%."
-  expect typing([], levain_water, "900").told()
-    == "Set Water in Levain at 900 g. Levain's wetness went from 100% to 117.6%. "
-      + "Final dough's wetness went from 75% to 77.3%. Loaves went from 12 to 12.17."
-  expect typing([], :total(sample.milk), "2000").told()
-    == "Set Milk total at 2000 g. Final dough's wetness went from 75% to 89.5%. "
-      + "Loaves went from 12 to 13.11."
-  expect typing([], :percent(sample.water), "60").told()
-    == "Set Water percentage at 60%. Final dough's wetness went from 75% to 78.5%."
-}
-
 // The message after some keys, which has to be on an 80 by 24 screen in full.
 fn told_after(keys: Str) -> Text {
   some(:done(text)) = after(keys).0.notice else panic("it was refused")
   expect words_after(keys).contains(text)
   text
-}
-
-const salt_in_dough = "wkkkkkkk"
-const bread_flour_in_dough = top_left + "jllll"
-const milks_name = top_left + "jjjjj"
-
-test "typed grams say what they did to each wetness, and then to the loaves" {
-  expect told_after("n " + salt_in_dough + "130\r")
-    == "Set Salt in Final dough at 130 g. Final dough's wetness went from 75% to 61.2%."
-  expect told_after(salt_in_dough + "l " + bread_flour_in_dough + "4500\r")
-    == "Set Bread flour in Final dough at 4500 g. Levain's wetness went from 100% to 88.9%. "
-      + "Final dough's wetness went from 75% to 75.1%. Loaves went from 12 to 12.01."
-}
-
-test "a change to the order is mentioned, unless it's what was typed" {
-  expect told_after("kk " + milks_name + "llllll25\r")
-    == "Set Milk percentage at 25%. Loaves went from 12 to 12.07."
-  expect told_after("n j " + bread_flour_in_dough + "jj3000\r")
-    == "Set Water in Final dough at 3000 g. Final dough's wetness went from 75% to 79.5%. "
-      + "Loaf weight went from 900 g to 922.5 g."
-  expect told_after(" " + salt_in_dough + "kl n j 890\r") == "Set Loaf weight at 890 g."
-  expect told_after(bread_flour_in_dough + "jjl n12.2\r")
-    == "Set Loaves at 12.2. Final dough's wetness went from 75% to 73.7%."
-}
-
-test "removing an ingredient says what else changed, but undo and redo don't" {
-  expect told_after(milks_name + "x")
-    == "Removed Milk. Press u to undo. Final dough's wetness went from 75% to 60.5%. "
-      + "Loaves went from 12 to 10.89."
-  expect told_after(milks_name + "xu") == "Undone." and told_after(milks_name + "xur") == "Redone."
-  expect told_after(milks_name + "xun24\r") == "Set Loaves at 24."
-}
-
-test "a message about thirty ingredients is on the screen in full" {
-  added = List.filled_by(30, at => "aSeed {at}\r60\r").join("")
-  expect told_after(added + top_left.repeat(2) + "jl50\r").count(" went from 1% to ") == 30
-}
-
-test "a stage that was just added or removed isn't said to have changed its wetness" {
-  expect told_after("sSoaker\r") == "Added Soaker. Type grams in its column."
-  expect told_after("hkkkk " + top_left + "lllx")
-    == "Removed Levain. Press u to undo. Final dough's wetness went from 75% to 71.4%. "
-      + "Loaves went from 12 to 10.32."
-}
-
-// Types a figure under each lock in turn, beside those on the size of the batch. Returns the stages
-// whose wetness changed.
-fn told_under_each_lock(typed: Figure, answer: Str) -> List<Text> {
-  fixed: List<Figure> = [:loaves, :loaf_weight, :amount(:kept(sample.levain))]
-  start = helpers.sample_with(fixed.filter(figure => figure != typed))
-  var told = List<Text>()
-  for lock in figures.all(start.recipe) {
-    var app = App.new(start.with_lock_toggled(lock) catch :no_reading { continue })
-    app.go_to(:figure(typed))
-    app.start_typing(answer)
-    app.submit()
-    some(:done(text)) = app.notice else continue
-    for stage in start.recipe.stages {
-      wetness = Figure.wetness(stage.id)
-      was = helpers.shown(start.recipe, [wetness])
-      now = helpers.shown(app.sheet.recipe, [wetness])
-      if now == was or wetness == typed {
-        expect not text.contains("{stage.name}'s wetness")
-      } else {
-        expect text.contains("{stage.name}'s wetness went from {was} to {now}.")
-        told.push_unique(stage.name)
-      }
-    }
-  }
-
-  told.sorted()
-}
-
-test "whichever figure is locked, the message mentions a wetness just when it changes" {
-  set_time_limit(120s)
-  expect told_under_each_lock(:loaves, "13").has("Final dough")
-  expect told_under_each_lock(:loaf_weight, "800").has("Final dough")
-  expect told_under_each_lock(:weight(sample.levain), "2500") == ["Levain"]
-  expect told_under_each_lock(:flour_share(sample.levain), "20") == ["Final dough", "Levain"]
-  expect told_under_each_lock(:flour(sample.levain), "1200").has("Levain")
-  expect told_under_each_lock(:amount(:kept(sample.levain)), "600").has("Final dough")
-  expect told_under_each_lock(:percent(sample.milk), "25").has("Final dough")
-  expect told_under_each_lock(:wetness(sample.levain), "60") == ["Final dough"]
-  expect not told_under_each_lock(:wetness(sample.dough), "80").has("Final dough")
 }
 
 test "the figures that moved are marked" {
@@ -247,10 +121,6 @@ test "a refusal names its locks, marks them in the table, and changes nothing" {
   )
   expect line_of(screen_after(keys + "kk"), "All flour") == "All flour 850.0 6000.0!"
   expect after(keys).0.sheet == after(lock_flour_and_milk).0.sheet
-}
-
-test "a refusal with no lock behind it says so" {
-  expect words_after("jh101\r").contains("No lock is in the way")
 }
 
 test "the line under the table says where the flour and water are hidden" {
@@ -389,21 +259,9 @@ test "a refusal stays while the cursor moves, until Esc or the next change" {
   expect not screen.contains("Refused") and not screen.contains("!")
 }
 
-test "an empty stage's wetness can't be typed" {
-  expect words_after("sPoolish\r" + "j".repeat(14) + "90\r")
-    .contains("can't be reached with the cells that are filled in")
-}
-
 test "a blank sheet says how to begin" {
   var app = App.new(sample.blank_sheet()), session = ui.Session.new((80, 24))
   expect render(edit session, edit app).text().contains("Press a to add an ingredient.")
-}
-
-test "dry milk isn't counted as wet" {
-  expect told_after("aDry milk\r").starts_with("Added Dry milk, as 0% flour and 0% water.")
-  expect line_of(screen_after("aDry milk\r240\r"), "Wetness") == "Wetness 100.0% 75.0%"
-  expect told_after("aDry milk\r240\r")
-    == "Set Dry milk in Final dough at 240 g. Loaves went from 12 to 12.27."
 }
 
 const long_name = "Stone-ground organic high-extraction bread flour from the mill up the valley"
@@ -465,26 +323,6 @@ test "a mixer and its loads are marked when they move" {
     == Set.of([Spot.mixer(sample.dough), :loads(sample.dough)])
 }
 
-test "a change that doesn't suit a mixer is refused, with no lock named" {
-  (setup, keys, expected) = each(
-    (
-      doughs_mixer,
-      "899.9\r",
-      "Final dough mixer at 899.9 g would leave a loaf too heavy for the mixer.",
-    ),
-    (levains_mixer + "34\r", "33.9\r", "Levain mixer at 33.9 g would take Levain past 50 loads."),
-    (
-      doughs_mixer + "20000\rn1100\r",
-      "1101\r",
-      "Loaves at 1101 would take Final dough past 50 loads.",
-    ),
-  )
-  expect refusal_after(setup + keys) == "Refused: {expected}"
-
-  (before, refused) = (after(setup).0, after(setup + keys).0)
-  expect (refused.sheet, refused.past) == (before.sheet, before.past) and refused.blocking == []
-}
-
 test "a stage can take 50 loads" {
   expect line_of(screen_after(levains_mixer + "34\r"), "Loads") == "Loads 50 1"
   expect selected_after(doughs_mixer + "20000\rn1100\rjjj") == "50"
@@ -495,31 +333,6 @@ test "a stage keeps its mixer when it's renamed, and a new one doesn't inherit a
   expect line_of(screen_after(set + top_left + "lll\r\x15Sour\rn"), "Loads") == "Loads 3 1"
   screen = screen_after(set + "whkkkk " + top_left + "lllxsSoaker\rn")
   expect line_of(screen, "Mixer holds") == "Mixer holds · ·"
-}
-
-test "the message ends with each count of loads that changed" {
-  set = doughs_mixer + "10800\r10799.9\r"
-  expect told_after(set)
-    == "Set Final dough mixer at 10799.9 g. Final dough's loads went from 1 to 2."
-  expect told_after(set + "x") == "Emptied Final dough mixer. Final dough's loads went from 2 to 1."
-  expect told_after(levains_mixer + "1600\r")
-    == "Set Levain mixer at 1600 g. Levain's loads went from 1 to 2."
-  expect told_after(doughs_mixer + "20000\rn37\r")
-    == "Set Loaves at 37. Final dough's loads went from 1 to 2."
-}
-
-test "the loads come after the wetnesses and the loaves, in the table's order" {
-  expect told_after(doughs_mixer + "10800\r" + bread_flour_in_dough + "jj3000\r")
-    == "Set Water in Final dough at 3000 g. Final dough's wetness went from 75% to 79.5%. "
-      + "Loaves went from 12 to 12.3. Final dough's loads went from 1 to 2."
-  expect told_after(levains_mixer + "2000\rl20000\rn37\r")
-    == "Set Loaves at 37. Levain's loads went from 1 to 3. Final dough's loads went from 1 to 2."
-}
-
-test "removing an ingredient tells of the loads, but undo and redo don't" {
-  removed = doughs_mixer + "10000\r" + milks_name + "x"
-  expect told_after(removed).ends_with("to 10.89. Final dough's loads went from 2 to 1.")
-  expect told_after(removed + "u") == "Undone." and told_after(removed + "ur") == "Redone."
 }
 
 const order_of_37 = doughs_mixer + "20000\rh5000\rn37\r"
