@@ -1,5 +1,5 @@
 import random
-import ./baker { two_builds }
+import ./baker { Baker, cell, two_builds }
 import ./helpers { sample_with }
 import ./model
 import ./recipe { Amount, Slot }
@@ -285,6 +285,20 @@ test "a run with an early stage's last load ends as that load's card would" {
     Keep back 200.0 g for tomorrow.
     Put 1500.0 g into Final dough.
     """
+}
+
+test "an early stage's run is set aside, if it doesn't have the last load" {
+  var baker = Baker()
+  soaker = baker.add_stage("Soaker")
+  baker.overtype(cell(sample.water, soaker), "1000.1")
+  baker.set_mixer(soaker, "400")
+  [_, run, last, _] = cards_for(baker.app.sheet) else panic("there should be four cards")
+  expect run.contains("Soaker (stage 2 of 3, loads 1 to 2 of 3)")
+    and run.contains("Mix this 2 times.")
+  expect model.printed_sum(run, "[ ] Water") == 333_4 and run.ends_with("\nSet each load aside.")
+  expect last.contains("Soaker (stage 2 of 3, load 3 of 3)") and not last.contains("Mix this")
+  expect model.printed_sum(last, "[ ] Water") == 333_3
+  expect last.ends_with("\nCombine all 3 loads.\nPut 1000.1 g into Final dough.")
 }
 
 test "a run's card has each load's share of an earlier stage" {

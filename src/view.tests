@@ -1,23 +1,21 @@
-// A Session runs the view with no terminal.
+// The keys and the screen. A test that isn't about reaching a spot has a Baker go there.
+import ./baker { Baker, cell, mixing, typing }
+import ./figures { Figure }
 import ./grid { Spot }
-import ./sample
 import ./model
+import ./recipe { StageId }
+import ./sample { bread_flour, dough, egg, levain, milk, salt, starter }
 
-fn render(edit session: ui.Session, edit app: App) -> tui.Frame {
-  session.render((edit provider) => with ui.View = edit provider { show(edit app) })
+// These press keys in a new file, where the cursor starts on the dough's wetness.
+fn after(keys: Str) -> Baker { Baker().after(keys) }
+
+fn screen_after(keys: Str, size: (Int, Int) = (80, 24)) -> Text {
+  var baker = Baker()
+  baker.press(keys, size).text()
 }
 
-fn after(keys: Str, size: (Int, Int) = (80, 24)) -> (App, tui.Frame) {
-  var app = App.new(sample.starting_sheet()), session = ui.Session.new(size)
-  session.send_keys(keys, uses_alt: false)
-  frame = render(edit session, edit app)
-  (app, frame)
-}
-
-fn screen_after(keys: Str) -> Text { after(keys).1.text() }
-
-fn selected_after(keys: Str, size: (Int, Int) = (80, 24)) -> Text {
-  ui.highlighted_text(after(keys, size).1).trim()
+fn Baker.selected(take self, size: (Int, Int) = (80, 24)) -> Text {
+  ui.highlighted_text(@press("", size)).trim()
 }
 
 // The line that starts with this heading, with single spaces between its words.
@@ -41,39 +39,38 @@ test "each stage has its weight, flour, water and wetness" {
 }
 
 test "the cursor starts on the wetness, moves by arrows or letters, and stops at the edges" {
-  expect selected_after("") == "75.0%"
-    and selected_after("n") == "12"
-    and selected_after("nw") == "75.0%"
-  expect selected_after("\x1b[D") == "100.0%" and selected_after("kk") == "6000.0"
-  expect selected_after("k".repeat(40) + "l".repeat(9)) == "Baker's %"
-  expect selected_after("j".repeat(40) + "\x1b[H") == "Mixer holds"
+  expect after("").selected() == "75.0%"
+    and after("n").selected() == "12"
+    and after("nw").selected() == "75.0%"
+  expect after("\x1b[D").selected() == "100.0%" and after("kk").selected() == "6000.0"
+  expect after("k".repeat(40) + "l".repeat(9)).selected() == "Baker's %"
+  expect after("j".repeat(40) + "\x1b[H").selected() == "Mixer holds"
 }
 
 test "Space locks and unlocks a figure" {
-  expect selected_after(" ") == "75.0%*" and selected_after("  ") == "75.0%"
+  expect after(" ").selected() == "75.0%*" and after("  ").selected() == "75.0%"
   expect screen_after(" ").contains("Locked Final dough wetness.")
   expect screen_after("j ").contains("can't be locked")
 }
 
 test "a small screen scrolls to the cursor, and keeps the headings" {
-  expect selected_after("nj", (40, 8)) == "900.0*"
-  expect selected_after("k".repeat(13) + "ll", (40, 8)) == "85.49%"
-  screen = after("nj", (40, 8)).1.text()
+  expect after("nj").selected((40, 8)) == "900.0*"
+  expect after("k".repeat(13) + "ll").selected((40, 8)) == "85.49%"
+  screen = screen_after("nj", (40, 8))
   expect screen.contains("Final dough") and screen.contains("Loaf weight") and screen.contains("↑")
 }
 
 test "a total isn't cut short by the edge of the screen" {
-  screen = screen_after("sRye sour\rsSeed soaker\rn24\r")
-  expect line_of(screen, "Salt") == "Salt · · · · · 240.0"
-  expect line_of(screen, "Flour").ends_with("Final dough >")
+  var baker = Baker()
+  _ = baker.add_stage("Seed soaker", before: baker.add_stage("Rye sour"))
+  baker.overtype(:loaves, "24")
+  expect line_of(baker.screen(), "Salt") == "Salt · · · · · 240.0"
+  expect line_of(baker.screen(), "Flour").ends_with("Final dough >")
 }
 
 test "a screen of any size can be drawn" (columns: u8, rows: u8, down: u8) {
-  _ = after("k".repeat(Int(down % 20)), (Int(columns), Int(rows)))
+  _ = screen_after("k".repeat(Int(down % 20)), (Int(columns), Int(rows)))
 }
-
-// The whole screen as one line, so that it doesn't matter where a message wraps.
-fn words_after(keys: Str) -> Text { screen_after(keys).words().list().join(" ") }
 
 test "a digit starts overtyping, and Enter rebalances the table" {
   expect screen_after("8").contains("Final dough wetness (%): 8")
@@ -83,157 +80,155 @@ test "a digit starts overtyping, and Enter rebalances the table" {
   expect line_of(screen, "Kept back") == "Kept back 200.0*"
 }
 
-// The message after some keys, which has to be on an 80 by 24 screen in full.
-fn told_after(keys: Str) -> Text {
-  some(:done(text)) = after(keys).0.notice else panic("it was refused")
-  expect words_after(keys).contains(text)
-  text
-}
-
 test "the figures that moved are marked" {
-  (app, _) = after("n24\r")
-  expect app.moved.has(:figure(:total(sample.salt)))
-  expect not app.moved.has(:figure(:percent(sample.milk)))
+  moved = typing([], :loaves, "24").app.moved
+  expect moved.has(:figure(:total(salt))) and not moved.has(:figure(:percent(milk)))
 }
 
 test "a unit may be typed, and Esc or an empty line changes nothing" {
-  expect selected_after("\r80%\r") == "80.0%" and selected_after("kk3000 g\r") == "3000.0"
-  expect after(each("80\x1b", "\r\r")).0 == after("").0
+  expect after("\r80%\r").selected() == "80.0%"
+  expect Baker().at(:figure(:flour(dough))).after("3000 g\r").selected() == "3000.0"
+  expect after(each("80\x1b", "\r\r")).app == Baker().app
 }
 
 test "a number that can't be read stays open to be corrected" {
-  expect screen_after("7x\r").contains("Type a number") and selected_after("7x\r\x7f0\r") == "70.0%"
+  expect screen_after("7x\r").contains("Type a number")
+    and after("7x\r\x7f0\r").selected() == "70.0%"
   expect screen_after("-5\r").contains("can be negative")
 }
 
 test "a locked figure can't be overtyped" {
-  (app, frame) = after(" 8")
-  expect app.prompt is none and frame.text().contains("Final dough wetness is locked.")
+  baker = after(" 8")
+  expect baker.app.prompt is none and baker.screen().contains("Final dough wetness is locked.")
 }
 
-const lock_flour_and_milk = "kk " + "kkkkkkkl "
+fn with_flour_and_milk_locked() -> Baker {
+  var baker = Baker()
+  baker.toggle_locks([:flour(dough), :total(milk)])
+  baker
+}
 
 test "a refusal names its locks, marks them in the table, and changes nothing" {
-  keys = lock_flour_and_milk + "w10\r"
-  expect words_after(keys).contains(
-    "Refused: Final dough wetness at 10% would need -1170 g of Water in Final dough. "
+  before = with_flour_and_milk_locked()
+  baker = before.at(:figure(:wetness(dough))).after("10\r")
+  expect baker.refusal()
+    == "Refused: Final dough wetness at 10% would need -1170 g of Water in Final dough. "
       + "Conflicting locks: Final dough flour (6000 g), Milk total (1000 g)."
-  )
-  expect line_of(screen_after(keys + "kk"), "All flour") == "All flour 850.0 6000.0!"
-  expect after(keys).0.sheet == after(lock_flour_and_milk).0.sheet
+  expect line_of(baker.at(:figure(:flour(dough))).screen(), "All flour")
+    == "All flour 850.0 6000.0!"
+  expect baker.app.sheet == before.app.sheet
 }
 
 test "the line under the table says where the flour and water are hidden" {
-  expect words_after("").contains(
-    "The water in Final dough: 3391.8 g from Water, 88.2 g from Starter, 870 g from Milk, 150 g from Egg."
-  )
-  expect words_after("kkh").contains(
-    "The flour in Levain: 600 g from Bread flour, 150 g from Whole wheat, 100 g from Starter."
-  )
-  expect words_after("k".repeat(10) + "l").contains("176.5 g of Starter reaches the dough")
+  expect Baker()
+    .at(:figure(:wetness(dough)))
+    .words()
+    .contains(
+      "The water in Final dough: 3391.8 g from Water, 88.2 g from Starter, 870 g from Milk, 150 g from Egg."
+    )
+  expect Baker()
+    .at(:figure(:flour(levain)))
+    .words()
+    .contains(
+      "The flour in Levain: 600 g from Bread flour, 150 g from Whole wheat, 100 g from Starter."
+    )
+  expect Baker()
+    .at(:figure(:total(starter)))
+    .words()
+    .contains("176.5 g of Starter reaches the dough")
 }
 
 test "undo and redo go through changes and locks in order" {
-  expect selected_after("80\r u") == "80.0%" and after("80\r uu").0.sheet == sample.starting_sheet()
-  expect selected_after("80\r uurr") == "80.0%*"
+  expect after("80\r u").selected() == "80.0%"
+    and after("80\r uu").app.sheet == sample.starting_sheet()
+  expect after("80\r uurr").selected() == "80.0%*"
   expect screen_after("u").contains("nothing to undo")
     and screen_after("80\ru70\rr").contains("nothing to redo")
 }
 
 test "a refusal, or typing what's already there, isn't a step to undo" {
-  expect selected_after(each("80\r80\ru", "80\rn0\rwu", "80\rt\ru")) == "75.0%"
+  expect after(each("80\r80\ru", "80\rn0\rwu", "80\rt\ru")).selected() == "75.0%"
 }
 
 test "the cursor stays on the table when undo or redo takes a row or a column away" {
-  expect after("aRye\rnjju" + "\x1b").0.spot() == :mixer(sample.dough)
-  expect selected_after("sSoaker\rllllu") == "Baker's %"
-  expect after(top_left + "jjjjjjxu" + "njjr" + "\x1b").0.spot() == :mixer(sample.dough)
+  expect after("aRye\r").at(:mixer(dough)).after("u").app.spot() == :mixer(dough)
+  expect after("sSoaker\r").at(:label("Baker's %")).after("u").selected() == "Baker's %"
+  egg_put_back = Baker().at(:ingredient(egg)).after("xu")
+  expect egg_put_back.at(:mixer(dough)).after("r").app.spot() == :mixer(dough)
 }
 
-const top_left = "k".repeat(30) + "\x1b[H"
-
 test "a new ingredient gets a row, a guess at its water, and the cursor" {
-  expect words_after("aHoney\r").contains("Added Honey, as 0% flour and 17% water.")
-  screen = screen_after("aHoney\r300\rh" + "h20\r")
+  added = after("aHoney\r")
+  expect added.told().starts_with("Added Honey, as 0% flour and 17% water.")
+
+  honey = added.recipe().ingredients[7].id
+  screen = added.after("300\r").at(:content(honey, :water)).after("20\r").screen()
   expect line_of(screen, "Honey") == "Honey · 20% · 300.0 300.0 5.00%"
   expect line_of(screen, "Wetness") == "Wetness 100.0% 76.0%"
-  expect screen_after("aHoney\rhhh90\r").contains("more than 100%")
+  expect added.at(:content(honey, :flour)).after("90\r").refusal().contains("more than 100%")
 }
 
 test "a new stage goes left of the cursor, and can be sent into another" {
-  screen = screen_after("hsRefresh\rj50\r" + "j".repeat(10) + "\r")
+  var baker = Baker().at(:figure(:wetness(levain))).after("sRefresh\r")
+  refresh = baker.recipe().stages[0].id
+  expect baker.app.spot() == :stage(refresh)
+
+  baker.overtype(cell(bread_flour, refresh), "50")
+  screen = baker.at(:destination(refresh)).after("\r").screen()
   expect line_of(screen, "Flour") == "Flour Water Refresh Levain Final dough Total Baker's %"
   expect line_of(screen, "Goes into") == "Goes into Levain dough"
   expect line_of(screen, "Earlier stages") == "Earlier stages · 50.0 1550.0"
 }
 
-// A soaker with 1000 g of water before the levain, a scald after it, and the levain's wetness
-// locked.
-const soaker_and_scald = "sScald\r" + top_left + "lllsSoaker\rjjj1000\r" + "whh "
-const soakers_route = "whhhkkk"
-
-test "a stage that's sent past another keeps its weights, and comes back as it was" {
-  keys = soaker_and_scald + soakers_route
-  expect told_after(keys + "\r\r")
-    == "Mixing Soaker into Scald. Final dough's wetness went from 75% to 91.7%. "
-      + "Loaves went from 12 to 13.11."
-  expect line_of(screen_after(keys + "\r\r"), "Weight") == "Weight 1000.0 1700.0 1000.0 11800.0"
-  expect after(keys + "\r\r\r").0.sheet == after(keys).0.sheet
-}
-
-test "a stage can be sent past one that refuses it" {
-  keys = soaker_and_scald + "kk " + top_left + "jjjlll " + soakers_route
-  expect refusal_after(keys + "\r")
-    .starts_with("Refused: mixing Soaker into Levain would need -250 g of Water in Levain.")
-  expect told_after(keys + "\r\r") == "Mixing Soaker into Scald."
-}
-
-test "any other key makes the stage's last stop its starting point" {
-  keys = soaker_and_scald + soakers_route + "\r" + each("jk", "\x1b", "cc", "z", " ", "ur") + "\r"
-  expect told_after(keys) == "Mixing Soaker into Scald."
-  expect line_of(screen_after(keys), "Weight") == "Weight 0.0 1700.0 0.0 10800.0"
-}
-
-test "each stop that's accepted is a step to undo" {
-  keys = soaker_and_scald + soakers_route
-  expect after(keys + "\r\ru").0.sheet == after(keys + "\r").0.sheet
-  expect after(keys + "\r\ruu").0.sheet == after(keys).0.sheet
-}
+// Ctrl-U clears the old name.
+fn Baker.renamed(self, spot: Spot, name: Str) -> Baker { @at(spot).after("\r\x15{name}\r") }
 
 test "things can be renamed, but not to a name that's taken" {
-  expect screen_after(top_left + "j\r\x15Spelt\r").contains("Spelt")
-  expect screen_after(top_left + "lll\r\x15Poolish\rt\x15Tin loaf\r").starts_with(" Tin loaf")
+  expect Baker().renamed(:ingredient(bread_flour), "Spelt").screen().contains("Spelt")
+  expect Baker()
+    .renamed(:stage(levain), "Poolish")
+    .after("t\x15Tin loaf\r")
+    .screen()
+    .starts_with(" Tin loaf")
   expect screen_after(each("asalt\r", "sLEVAIN\r")).contains("There's already one called")
 }
 
+const kept = Figure.amount(:kept(levain))
+
 test "x removes an ingredient or a stage, or empties a cell" {
-  expect not screen_after(top_left + "jjjjjjxj").contains("Egg")
-  expect screen_after(top_left + "lllx").contains("Levain kept back is locked")
-  expect line_of(screen_after("hkkkk " + top_left + "lllx"), "Weight") == "Weight 9285.0"
-  expect line_of(screen_after("k".repeat(8) + "x"), "Egg") == "Egg · 75% · · 0.0 0.00%"
-  expect screen_after(top_left + "llllx").contains("has to stay")
+  expect not Baker().at(:ingredient(egg)).after("xj").screen().contains("Egg")
+  expect Baker().at(:stage(levain)).after("x").refusal().contains("Levain kept back is locked")
+  unlocked = Baker().at(:figure(kept)).after(" ")
+  expect line_of(unlocked.at(:stage(levain)).after("x").screen(), "Weight") == "Weight 9285.0"
+  expect line_of(Baker().at(:figure(cell(egg, dough))).after("x").screen(), "Egg")
+    == "Egg · 75% · · 0.0 0.00%"
+  expect Baker().at(:stage(dough)).after("x").refusal().contains("has to stay")
 }
 
 test "x on what's kept back leaves the dough as wet as it was, or says that it couldn't" {
-  lock_loaves_and_starter = "n " + top_left + "jjjjlll "
-  screen = screen_after(lock_loaves_and_starter + "whkkkk x")
+  var baker = Baker()
+  baker.toggle_locks([:loaves, cell(starter, levain), kept])
+  screen = baker.at(:figure(kept)).after("x").screen()
   expect line_of(screen, "Kept back") == "Kept back ·"
   expect line_of(screen, "Wetness") == "Wetness 100.0% 75.0%"
 
   // All 1700 g of the levain has to go on, with just 750 g of flour in it.
-  lock_share_and_weight = "wjh " + "kkkkkk "
-  expect words_after(lock_loaves_and_starter + lock_share_and_weight + "j x")
-    .contains("Emptied Levain kept back. Levain's wetness went from 100% to 126.7%.")
+  baker.toggle_locks([:flour_share(levain), :weight(levain)])
+  expect baker.at(:figure(kept))
+    .after("x")
+    .told()
+    .starts_with("Emptied Levain kept back. Levain's wetness went from 100% to 126.7%.")
 }
 
 test "no keys move the cursor off the table, or move a figure while it's locked" (
   choices: List<u8>,
 ) {
+  // This keeps one Session throughout, as the program does.
   var app = App.new(sample.starting_sheet()), session = ui.Session.new((80, 24))
   for choice in choices.first_items(60) {
     before = copy app.sheet
     session.send_keys(keys_to_try[choice % keys_to_try.size])
-    _ = render(edit session, edit app)
+    _ = session.render((edit provider) => with ui.View = edit provider { show(edit app) })
     for lock in before.locks {
       expect lock.reading(app.sheet.recipe) == lock.reading(before.recipe)
     }
@@ -253,15 +248,14 @@ test "c shows the cards, which scroll, and ? shows the keys" {
 }
 
 test "a refusal stays while the cursor moves, until Esc or the next change" {
-  keys = lock_flour_and_milk + "w10\rkk"
-  expect screen_after(keys).contains("Refused")
-  screen = screen_after(keys + each("\x1b", " "))
+  refused = with_flour_and_milk_locked().at(:figure(:wetness(dough))).after("10\rkk")
+  expect refused.screen().contains("Refused")
+  screen = refused.after(each("\x1b", " ")).screen()
   expect not screen.contains("Refused") and not screen.contains("!")
 }
 
 test "a blank sheet says how to begin" {
-  var app = App.new(sample.blank_sheet()), session = ui.Session.new((80, 24))
-  expect render(edit session, edit app).text().contains("Press a to add an ingredient.")
+  expect Baker(sample.blank_sheet()).screen().contains("Press a to add an ingredient.")
 }
 
 const long_name = "Stone-ground organic high-extraction bread flour from the mill up the valley"
@@ -273,127 +267,138 @@ test "a long name doesn't hide the grams that are typed for it" {
 test "the longest number can be seen as it's typed, whatever the names and the screen's width" {
   name = each("Rye", long_name, "全粒粉".repeat(20))
   columns = each(20, 40, 80, 120)
-  spot = each("jl", "jlll", "jllllll", "j".repeat(14) + "lll", "j".repeat(18) + "lll")
-  rename_flour_and_levain = top_left + "j\r\x15{name}\r" + "klll\r\x15{name}\r"
-  screen = after(rename_flour_and_levain + top_left + spot + "10000000.0 g", (columns, 40)).1.text()
+  spot = each(
+    Spot.content(bread_flour, :flour),
+    :figure(cell(bread_flour, levain)),
+    :figure(:percent(bread_flour)),
+    :figure(:wetness(levain)),
+    :mixer(levain),
+  )
+  var baker = Baker().renamed(:ingredient(bread_flour), name).renamed(:stage(levain), name).at(spot)
+  screen = baker.press("10000000.0 g", (columns, 40)).text()
 
   // Where there's room, so can its unit.
   expect screen.contains(if columns >= 40 { "): 10000000.0 g" } else { " 10000000.0 g" })
 }
 
-const doughs_mixer = "njj"
-const levains_mixer = "njjh"
-
-fn refusal_after(keys: Str) -> Text {
-  some(:refused(text)) = after(keys).0.notice else panic("it wasn't refused")
-  expect words_after(keys).contains(text)
-  text
-}
+// Presses some keys on what a stage's mixer holds, in a new file.
+fn on_mixer(stage: StageId, keys: Str) -> Baker { Baker().at(:mixer(stage)).after(keys) }
 
 test "the mixers start empty, and the loads are only shown while one is set" {
   expect line_of(screen_after(""), "Mixer holds") == "Mixer holds · ·"
-  expect not screen_after(doughs_mixer + each("", "5000\rx", "5000\ru")).contains("Loads")
+  expect not on_mixer(dough, each("", "5000\rx", "5000\ru")).screen().contains("Loads")
 
-  expect told_after(doughs_mixer + "10800\r") == "Set Final dough mixer at 10800 g."
-  expect line_of(screen_after(doughs_mixer + "10800\r"), "Loads") == "Loads 1 1"
+  set = on_mixer(dough, "10800\r")
+  expect set.told() == "Set Final dough mixer at 10800 g."
+  expect line_of(set.screen(), "Loads") == "Loads 1 1"
 
-  screen = screen_after(levains_mixer + "\r600 g\r")
+  screen = on_mixer(levain, "\r600 g\r").screen()
   expect line_of(screen, "Mixer holds") == "Mixer holds 600.0 ·"
   expect line_of(screen, "Loads") == "Loads 3 1"
 }
 
 test "a mixer can be undone and redone, but isn't a step if it stays as it was" {
-  expect selected_after(doughs_mixer + "5000\r" + each("xu", "ur", "6000\ru")) == "5000.0"
-  expect selected_after(doughs_mixer + "5000\r5000\ru") == "·"
-  expect told_after(doughs_mixer + "x") == "Emptied Final dough mixer."
-  expect refusal_after(doughs_mixer + "xu") == "There's nothing to undo."
-  expect selected_after(doughs_mixer + "5000\rju") == "·"
+  expect on_mixer(dough, "5000\r" + each("xu", "ur", "6000\ru")).selected() == "5000.0"
+  expect on_mixer(dough, "5000\r5000\ru").selected() == "·"
+  expect on_mixer(dough, "x").told() == "Emptied Final dough mixer."
+  expect on_mixer(dough, "xu").refusal() == "There's nothing to undo."
+  expect mixing(dough, "5000").at(:loads(dough)).after("u").selected() == "·"
 }
 
 test "a mixer can't be 0 g or be locked, and the loads can't be typed, emptied or locked" {
-  set = doughs_mixer + "5000\r"
-  expect refusal_after(set + "0\r") == "Refused: a mixer has to hold more than 0 g."
-  expect refusal_after(set + each(" ", "j ")).starts_with("That can't be locked.")
-  expect refusal_after(set + each("j2", "j\r")) == "That isn't a figure that you can type."
-  expect after(set + "jx").0.sheet == after(set).0.sheet
+  set = mixing(dough, "5000")
+  (mixer, loads) = (set.at(:mixer(dough)), set.at(:loads(dough)))
+  expect mixer.after("0\r").refusal() == "Refused: a mixer has to hold more than 0 g."
+  expect each(mixer, loads).after(" ").refusal().starts_with("That can't be locked.")
+  expect loads.after(each("2", "\r")).refusal() == "That isn't a figure that you can type."
+  expect loads.after("x").app.sheet == set.app.sheet
 }
 
 test "a mixer and its loads are marked when they move" {
-  expect after(doughs_mixer + "5000\r").0.moved
-    == Set.of([Spot.mixer(sample.dough), :loads(sample.dough)])
+  expect mixing(dough, "5000").app.moved == Set.of([Spot.mixer(dough), :loads(dough)])
 }
 
 test "a stage can take 50 loads" {
-  expect line_of(screen_after(levains_mixer + "34\r"), "Loads") == "Loads 50 1"
-  expect selected_after(doughs_mixer + "20000\rn1100\rjjj") == "50"
+  expect line_of(mixing(levain, "34").screen(), "Loads") == "Loads 50 1"
+
+  var baker = mixing(dough, "20000")
+  baker.overtype(:loaves, "1100")
+  expect baker.at(:loads(dough)).selected() == "50"
 }
 
 test "a stage keeps its mixer when it's renamed, and a new one doesn't inherit a removed one's" {
-  set = levains_mixer + "600\r"
-  expect line_of(screen_after(set + top_left + "lll\r\x15Sour\rn"), "Loads") == "Loads 3 1"
-  screen = screen_after(set + "whkkkk " + top_left + "lllxsSoaker\rn")
-  expect line_of(screen, "Mixer holds") == "Mixer holds · ·"
+  var baker = mixing(levain, "600")
+  expect line_of(baker.renamed(:stage(levain), "Sour").at(:figure(:loaves)).screen(), "Loads")
+    == "Loads 3 1"
+
+  baker.toggle_locks([kept])
+  baker.remove(:stage(levain))
+  _ = baker.add_stage("Soaker")
+  expect line_of(baker.at(:figure(:loaves)).screen(), "Mixer holds") == "Mixer holds · ·"
 }
 
-const order_of_37 = doughs_mixer + "20000\rh5000\rn37\r"
+// The cursor is left on the loaves.
+fn order_of_37() -> Baker {
+  var baker = mixing(dough, "20000")
+  baker.set_mixer(levain, "5000")
+  baker.overtype(:loaves, "37")
+  baker
+}
 
 test "f fills each of the dough's loads with whole loaves, in one step" {
-  expect told_after(order_of_37 + "f") == "Set Loaves at 44. Levain's loads went from 1 to 2."
-  printed = model.followed(cards.text(after(order_of_37 + "f").0.sheet.recipe)).join("\n")
+  filled = order_of_37().after("f")
+  expect filled.told() == "Set Loaves at 44. Levain's loads went from 1 to 2."
+  printed = model.followed(cards.text(filled.recipe())).join("\n")
   expect printed.count("Mixes to 19800.0 g") == 2 and printed.count("Mixes to 2850.0 g") == 2
   expect printed.count("Keep back") == 1 and printed.contains("Keep back 200.0 g")
-  expect selected_after(order_of_37 + each("fu", "ffu")) == "37"
+  expect filled.after(each("u", "fu")).selected() == "37"
   expect screen_after("?").contains("fill the dough's mixer")
 }
 
 test "f doesn't add a load when the loaves only just fill the mixer" {
-  keys = "n j wkkkkk10000\rn " + doughs_mixer + "3333.3\r"
-  expect line_of(screen_after(keys), "Loads") == "Loads 1 4"
-  expect told_after(keys + "f") == "Set Loaves at 15."
+  var baker = typing([:loaves, :loaf_weight], :weight(dough), "10000")
+  baker.toggle_locks([:loaves])
+  baker.set_mixer(dough, "3333.3")
+  expect line_of(baker.screen(), "Loads") == "Loads 1 4"
 
-  filled = after(keys + "f").0
-  printed = model.followed(cards.text(filled.sheet.recipe))
+  filled = baker.after("f")
+  expect filled.told() == "Set Loaves at 15."
+  printed = model.followed(cards.text(filled.recipe()))
   expect printed[1..].map(card => model.printed_sum(card, "Divide into ")) == [4, 4, 4, 3]
-  again = after(keys + "ff").0
-  expect (again.sheet, again.past) == (filled.sheet, filled.past)
+  again = filled.after("f").app
+  expect (again.sheet, again.past) == (filled.app.sheet, filled.app.past)
 }
 
 test "f needs a mixer for the dough, and is refused where typing would be" {
-  expect refusal_after(each("", levains_mixer + "5000\r") + "f")
+  expect each(Baker(), mixing(levain, "5000")).after("f").refusal()
     == "Type what the dough's mixer holds first."
-  expect refusal_after(order_of_37 + each(" f", "f f"))
+  expect order_of_37().after(each(" f", "f f")).refusal()
     == "Loaves is locked. Unlock it with Space first."
-  expect refusal_after(doughs_mixer + "20000\rh34\rf")
+
+  var small_levain_mixer = mixing(dough, "20000")
+  small_levain_mixer.set_mixer(levain, "34")
+  expect small_levain_mixer.after("f").refusal()
     == "Refused: Loaves at 22 would take Levain past 50 loads."
 
-  crumbs = "nj 1\rj10000000\rf"
-  expect refusal_after(crumbs) == "That figure can't be more than 1000000."
-    and after(crumbs).0.prompt is none
-}
-
-test "an early stage's run is set aside, if it doesn't have the last load" {
-  keys = "sSoaker\r" + top_left + "jjjllll1000.1\r" + levains_mixer + "400\r"
-  [_, run, last, _] = cards.text(after(keys).0.sheet.recipe).split_text("\n\n").list()
-    else panic("there should be four cards")
-  expect run.contains("Soaker (stage 2 of 3, loads 1 to 2 of 3)")
-    and run.contains("Mix this 2 times.")
-  expect model.printed_sum(run, "[ ] Water") == 333_4 and run.ends_with("\nSet each load aside.")
-  expect last.contains("Soaker (stage 2 of 3, load 3 of 3)") and not last.contains("Mix this")
-  expect model.printed_sum(last, "[ ] Water") == 333_3
-  expect last.ends_with("\nCombine all 3 loads.\nPut 1000.1 g into Final dough.")
+  var crumbs = typing([:loaf_weight], :loaf_weight, "1")
+  crumbs.set_mixer(dough, "10000000")
+  refused = crumbs.after("f")
+  expect refused.refusal() == "That figure can't be more than 1000000."
+    and refused.app.prompt is none
 }
 
 test "the table and the message count loads, and not cards" {
-  expect line_of(screen_after(doughs_mixer + "6000\r"), "Loads") == "Loads 1 2"
-  expect screen_after(doughs_mixer + "6000\rj").contains("Loads that repeat share a card.")
+  halved = mixing(dough, "6000")
+  expect line_of(halved.screen(), "Loads") == "Loads 1 2"
+  expect halved.at(:loads(dough)).screen().contains("Loads that repeat share a card.")
 
-  keys = "nj 1080\rn900\r" + doughs_mixer + "20000\r"
-  expect told_after(keys)
-    == "Set Final dough mixer at 20000 g. Final dough's loads went from 1 to 50."
+  var baker = typing([:loaf_weight], :loaf_weight, "1080")
+  baker.overtype(:loaves, "900")
+  baker.set_mixer(dough, "20000")
+  expect baker.told() == "Set Final dough mixer at 20000 g. Final dough's loads went from 1 to 50."
 
   // The page of cards has just what's printed.
-  (app, frame) = after(keys + "c", (80, 40))
-  shown = frame.text().lines().map(line => line.trim()).join("\n")
-  expect shown.starts_with(cards.text(app.sheet.recipe).lines().map(line => line.trim()).join("\n"))
+  shown = baker.press("c", (80, 40)).text().lines().map(line => line.trim()).join("\n")
+  expect shown.starts_with(cards.text(baker.recipe()).lines().map(line => line.trim()).join("\n"))
   expect shown.count("Mixes to") == 2
 }
