@@ -41,7 +41,7 @@ This is what a change holds on to, most important first. Steps 3 to 5 only apply
    - Other ingredients with no flour keep their percentages where the locks allow, even ahead of a stage's recipe. So with the loaves locked, a heavier soaker has the same seeds and more of the water.
    - A starter follows its stage's flour, unless that would cost a wetness. Then it keeps its grams, or else its percentage. A stage grows for the water or flour that its starter brings only if flour and the wettest ingredient can't give the typed figure.
    - A stage with no flour has no wetness to keep. It gets no flour needlessly, but gets what the typed figure calls for.
-6. **No stage spoiled for what's kept back.** A stage isn't watered or otherwise spoiled just to change the mixture that's kept back, if another weight can give way. An answer that doesn't do that wins if it piles no more in, and either keeps more wetnesses or saves the batch from tripling.
+6. **No stage spoiled for what's kept back.** A stage isn't watered or otherwise spoiled just to change the mixture that's kept back, if another weight can give way. So with Water's Total locked, the levain isn't made much stiffer to leave a little more water for the dough. An answer that doesn't do that wins if it piles no more in, and either keeps more wetnesses or saves the batch from tripling.
 7. **A third of the dough** (rule 13). If a typed percentage, share or wetness would leave less, the dough keeps its old weight if that does as well.
    - It *does as well* if no wetness, and no percentage of an ingredient with no flour, is further from what it was. No starter's percentage may rise further either, and step 2 still holds.
    - The same goes for an answer that makes the dough wetter where the locks call for a higher percentage of starter, if the old weight can also keep the dough's wetness. So when the flours' percentages call for more starter, it's weighed in.
@@ -55,11 +55,11 @@ This is what a change holds on to, most important first. Steps 3 to 5 only apply
 - Emptying what's kept back moves the other figures just as typing 0 g there does, and gives the same warnings.
 - An ingredient, a stage or a cell can't be removed while one of its own figures is locked.
 - A loaf keeps its weight and the count follows the dough, unless the count is locked or typed. So the count can be a fraction, and the card then says how much dough is left over. If the count only rounds up to whole loaves, it says how much is short.
-- A refusal names one set of conflicting locks. Unlocking one may bring another set to light. It also gives an amount that would be negative, unless the solver only found one in a recipe with almost no flour, or ten times the size.
+- A refusal names one set of locks that rule the change out, each of which is needed for that. Unlocking one may bring another set to light. It also gives an amount that would be negative, unless the solver only found one in a recipe with almost no flour, or ten times the size.
 
 ### Mixers and loads
 - What a mixer holds is empty, for no limit, or more than 0 g. Neither it nor the count of loads can be locked.
-- A stage takes the fewest loads for which none is heavier than its mixer holds, when they're shared as follows. Its whole Weight counts, including earlier stages and what's kept back.
+- The fewest loads that fit are found by sharing a stage out as follows. Its whole Weight counts, including earlier stages and what's kept back.
   - An early stage's loads are equal to within 0.1 g, heavier first.
   - The dough's whole loaves are shared as evenly as possible, larger first. Each load but the last weighs its loaves times the unrounded loaf weight, to the nearest 0.1 g. The last has the rest, and may have no loaves. A count that would leave it negative is passed over.
 - Each line of a stage's card is shared in proportion to the loads' weights, and may be rounded either way. A line's parts add up exactly to the line, and a load's lines to its weight.
@@ -77,14 +77,13 @@ This is what a change holds on to, most important first. Steps 3 to 5 only apply
 - A stage that was just added or removed is left out. The wetness of a stage with no flour is given as "none".
 
 ### Numbers
-- Weights are shown and typed to 0.1 g, baker's percentages and loaves to two places, and wetness and shares to one. A lock holds a figure to the digits that are shown.
-- A locked cell, total or stage weight allows whatever adds up with it as it's shown, short of tripling the batch. Any other lock is held at its unrounded value, so it can refuse a change that would only have moved its hidden digits.
+- A lock holds a figure to the digits that are shown. A locked cell, total or stage weight allows whatever adds up with it as it's shown, short of tripling the batch. Any other lock is held at its unrounded value, so it can refuse a change that would only have moved its hidden digits.
 - Typing what a figure already reads changes nothing, even if it was rounded to that.
-- Percentages, All flour and All water come from unrounded weights, so they can differ in the last digit from what the rounded weights would give.
 - A rounded weight is within 0.1 g of its unrounded value, unless it makes up a locked total.
 - Starter that's kept back is in each ingredient's total, and in no percentage of the dough.
 - A percentage of less than 0.1 g of flour isn't shown.
-- A batch weighs at most ten tonnes, which keeps the arithmetic accurate. A change whose rebalanced recipe would weigh more is refused, with no lock named, unless other proportions give it in under a tonne. That doesn't save an order for more than a tonne of loaves. A loaf weighs at least 0.1 g.
+- No figure is cut short by the screen's edge without an ellipsis.
+- A change whose rebalanced batch would be past ten tonnes is refused, with no lock named, unless other proportions give it in under a tonne. That doesn't save an order for more than a tonne of loaves.
 
 ### Stages and names
 - The last stage is the dough, and can't be removed. Every other stage goes into one later stage, and any of them may have some kept back.

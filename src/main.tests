@@ -44,6 +44,20 @@ test "p prints the cards after giving the terminal back" {
   expect main() == 0 and Stdout.out.ends_with("Divide into 6 loaves of 900.0 g.\n")
 }
 
+const readme: [u8] = embed "../README.md"
+
+test "README.md's example prints the cards that it shows" {
+  run_as_written()
+  Stdin.after(1s, "n24\r w80\rp")
+  expect main() == 0
+  on_exit = Stdout.out.utf8_lossy()
+
+  Env.arguments = ["bread.json", "--cards"]
+  expect main() == 0
+  printed = Stdout.out[on_exit.size..].utf8_lossy()
+  expect on_exit.ends_with(printed) and readme.contains("```\n{printed}```")
+}
+
 fn saved_loaves() -> Int? {
   (_, sheet) = storage.open("bread.json")
   figures.Figure.loaves.reading((try sheet).recipe)

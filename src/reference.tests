@@ -4,7 +4,8 @@
 // Once the fraction that's kept back of each stage is chosen, every figure of the model is linear
 // in the weights. So this tries some fractions, and solves for the weights by the textbook's
 // simplex method. What it finds is checked against the model. If nothing is kept back it misses
-// nothing.
+// nothing. Otherwise it missed 3% of the answers that the table found on wild recipes, and 9% on
+// the sourdough, so the counts of the table's misses may be a little low.
 import random
 import ./figures { Figure }
 import ./model { Model, base, scale }

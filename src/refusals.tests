@@ -1,4 +1,8 @@
 // Asks the reference whether each change that's refused could have been made.
+//
+// Starter that's kept back makes the problem nonlinear, so the search can miss an answer. Of 25,800
+// random refusals, 2 were found to be wrong, both on wild recipes: seed 128089 of `reshapes_fairly`
+// and seed 154976 of `types_fairly`.
 import random { Rng }
 import ./drafts
 import ./figures { Figure }
@@ -124,6 +128,8 @@ fn tipped(edit rng: Rng, take recipe: Recipe) -> Recipe? {
 
 // Scales a recipe so that its weights are rounded, and asks for an answer that's known to exist,
 // with most of the weights that it shares locked. Returns whether there was one to ask for.
+//
+// Of 27,900 such changes, 1 was refused (seed 12466).
 fn allows_what_adds_up(seed: Int) -> Bool {
   var rng = random.new(u64(seed))
   start = Sheet.new(start_for(seed, edit rng).recipe, [])

@@ -1,6 +1,11 @@
 #!/usr/bin/env python3
 """Types into the built program, $PROGRAM, with a recipe far larger than a bakery's, and checks the
-cards that it prints, with every stage in as many loads as are allowed."""
+cards that it prints, with every stage in as many loads as are allowed.
+
+With 40 ingredients in 6 stages and 44 locks, a change takes about 0.05 s, a refusal 1.6 s, and a
+change that can't keep the dough's wetness 1 s. The cards for the 300 loads take 0.01 s. Under other
+locks it's slower: 7 s with every early stage's water and share locked, and 2 to 6 s with a cell
+locked in each of a dozen ingredients."""
 import fcntl
 import json
 import os

@@ -19,6 +19,9 @@ fn random_nudge(edit rng: Rng, bread: Bread) -> (Sheet, Figure, Int) {
 }
 
 // It's hard if the usual answer moved a percentage, though flour and water could keep it.
+//
+// Of the first 20,000 seeds, the search misses none on the sourdough, 2 on enriched breads (511 and
+// 6073) and 4 on wild ones (such as 2039 and 3658).
 fn check_percentages(seed: Int, bread: Bread = :wild) -> Case {
   var rng = random.new(u64(seed))
   (start, figure, reading) = random_nudge(edit rng, bread)

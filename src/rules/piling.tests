@@ -29,6 +29,9 @@ fn piled_in(start: Sheet, typed: Figure, after: Recipe) -> List<Text> {
 }
 
 // It's hard if the usual answer piled something in, though it had no need to.
+//
+// Of the first 20,000 seeds, the search misses none on the sourdough, 2 on enriched breads (6073
+// and 13292) and 1 on wild ones (7843).
 fn check_piling(seed: Int, bread: Bread = :wild) -> Case {
   var rng = random.new(u64(seed))
   (start, figure, reading) = random_wetting(edit rng, bread)
@@ -74,6 +77,10 @@ fn random_squeeze(edit rng: Rng, bread: Bread) -> (Sheet, Figure, Int)? {
 
 // Whatever is beyond its recipe in an early stage is there for the locks or for a percentage, and
 // the wetnesses could do without it. It's hard if a wetness had to change.
+//
+// Of the first 20,000 seeds, this fails none on the sourdough, 1 on enriched breads (18341) and 14
+// on wild ones (such as 1888 and 2974). Some are its own mistakes. In seed 18341, the salt that it
+// objects to is the salt that was typed.
 fn check_stage_recipes(seed: Int, bread: Bread) -> Case {
   var rng = random.new(u64(seed))
   (start, figure, reading) = random_squeeze(edit rng, bread) else return :easy

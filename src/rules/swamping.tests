@@ -17,6 +17,9 @@ fn dilution(recipe: Recipe) -> F64 {
 
 // Changes any figure of the sourdough by up to 30%, and sometimes has salt or egg in its levain.
 // It's hard if the change was made.
+//
+// A batch can still swell. Of 195,000 small changes to the sourdough under random locks, 11 made it
+// over 30 times as heavy, and the locks didn't force them all.
 fn check_swamping(seed: Int) -> Case {
   var rng = random.new(u64(seed))
   extra = Figure.amount(:cell([sample.salt, sample.egg][rng.below(2)], sample.levain))

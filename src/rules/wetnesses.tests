@@ -8,6 +8,11 @@ import ../helpers
 import ../model { expect_sound }
 
 // It's hard if the usual answer lost a wetness, though flour and water could keep it.
+//
+// Of the first 20,000 seeds, the search misses none on the sourdough, 11 on enriched breads (such
+// as 2674 and 4425) and 13 on wild ones (3999 and 6060). It can miss a way when some of a stage is
+// kept back, or pass over one that shrinks an early stage and leaves all of its salt in it. And a
+// wetness of over 100,000% that ends on an exact half can tip over in its last digit.
 fn check_wetnesses(seed: Int, bread: Bread = :wild) -> Case {
   var rng = random.new(u64(seed))
   (start, figure, reading) = random_typing(edit rng, bread)
